@@ -1,0 +1,15 @@
+# Notes
+
+## Open questions
+- **Does the last line end with a line break?** SPEC.md doesn't say. The encoder writes one, as PEM and the base64 command do. The decoder accepts the text with it or without it.
+- **Does strict decoding hold the text to the line length?** We take it that it does, so text that's wrapped at 64 is refused by a format that wraps at 76.
+- **Where does a fault "first occur" if it only shows later?** We name the character that's at fault, and not the one that gave it away. So `QQ==QQ==` has misplaced padding at 2, and `QR==` has leftover bits at 1.
+
+## Rules that must always hold
+1. What I encode, I get back when I decode it.
+2. The text, the bytes and the fault are the same however I divide the input.
+3. They're the same as a plain version's, whichever method and vector width the package uses.
+4. An alphabet with a repeated character is refused, and a sound one never is.
+5. Text that the encoder couldn't have written is refused, unless all that it lacks is optional padding or the last line break.
+6. A fault names the first place where the text is wrong, and I get no bytes from that place or beyond it.
+7. No input crashes my program.
