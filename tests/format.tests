@@ -1,0 +1,42 @@
+import printable { Format }
+
+test "the alphabets of RFC 4648 are accepted" {
+  alphabet = each(
+    printable.base16, printable.base32, printable.base32_hex, printable.base64,
+    printable.base64_url,
+  )
+  expect Format.new(alphabet) succeeds
+}
+
+test "a repeated character is refused where it comes again" {
+  again = each(1..64)
+  var alphabet = copy printable.base64.bytes
+  alphabet[again] = alphabet[each(0, again / 2, again - 1)]
+  expect Format.new(alphabet.utf8_lossy()) fails :repeated_character(at) and at == again
+}
+
+test "an alphabet has 16, 32 or 64 characters" {
+  expect Format.new("") fails :wrong_alphabet_size(0)
+  expect Format.new("01234567") fails :wrong_alphabet_size(8)
+  expect Format.new(printable.base64[..63]) fails :wrong_alphabet_size(63)
+  expect Format.new(printable.base64 + "!") fails :wrong_alphabet_size(65)
+}
+
+test "an alphabet is printable ASCII" {
+  expect Format.new(" 123456789abcde~") succeeds
+  expect Format.new("0123456789abcde\n") fails :unprintable_character(15)
+  expect Format.new("0123456789abcde\u{7f}") fails :unprintable_character(15)
+  expect Format.new("0123456789abcdé") fails :unprintable_character(14)
+}
+
+test "padding can't be mistaken for anything else" {
+  expect Format.new(printable.base64, :required('+')) fails :padding_in_alphabet
+  expect Format.new(printable.base64, :optional('A')) fails :padding_in_alphabet
+  expect Format.new(printable.base64, :required('\n')) fails :unprintable_padding
+  expect Format.new("0123456789abcde=", :omitted) succeeds
+}
+
+test "a line has room for a character" {
+  expect Format.new(printable.base64, line_length: each(0, -1)) fails :line_length_not_positive
+  expect Format.new(printable.base64, line_length: each(1, Int.max_value())) succeeds
+}
