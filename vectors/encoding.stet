@@ -1,0 +1,69 @@
+// Turns bytes into characters, a vector at a time. It knows nothing of padding or lines.
+
+import ./lookup { Chain }
+
+// How values are turned into the characters of one alphabet.
+pub type Plan = tables(Chain<4>)
+
+pub fn Plan.new(alphabet: [u8]) -> Plan {
+  :tables(Chain<4>.new(value => alphabet.get(value) else 0))
+}
+
+// Appends a character for every `bits` bits. Zero bits fill out the last one.
+pub fn Plan.encode<bits>(self, bytes: [u8], edit out: List<u8>) {
+  match self {
+    :tables(chain) => encode_by_tables<bits>(chain, bytes, edit out)
+  }
+}
+
+simd fn encode_by_tables<bits>(chain: Chain<4>, bytes: [u8], edit out: List<u8>) {
+  encode_rows<bits, 32>(
+    bytes,
+    edit out,
+    value => chain.get(value, first: 0, used: (1 << bits) / 16),
+  )
+}
+
+inline fn encode_rows<bits, lanes>(bytes: [u8], edit out: List<u8>, character: fn(u8) -> u8) {
+  end = out.size + (bytes.size * 8).ceil_div(bits)
+  step = lanes * bits / 8
+
+  var at: Size = 0
+  while at + lanes <= bytes.size {
+    out.extend(encode_row<bits, lanes>(bytes, at, character))
+    at += step
+  }
+
+  // A row is loaded whole, so the last bytes are copied to where zeros follow them.
+  var last = [u8(0); 2 * lanes]
+  left = bytes.size - at
+  last[..left].copy_from(bytes[at..])
+  if left > 0 { out.extend(encode_row<bits, lanes>(last, 0, character)) }
+  if left > step { out.extend(encode_row<bits, lanes>(last, step, character)) }
+  out.truncate(end)
+}
+
+// Encodes the first `lanes * bits / 8` bytes from `at`.
+inline fn encode_row<bits, lanes>(bytes: [u8], at: Size, character: fn(u8) -> u8) -> [u8; lanes] {
+  require at + lanes <= bytes.size
+
+  var loaded = [u8(0); lanes], row = [u8(0); lanes], pairs = [u16(0); lanes / 2]
+  for k in 0..lanes { loaded[k] = bytes[at + k] }
+
+  // The bits of two neighboring characters never span more than two bytes. Each pair gets those
+  // bytes as a big-endian number, and a multiplication moves its bits to the top.
+  for k in 0..lanes { row[k] = loaded[k / 2 * bits / 4 + 1 - k % 2] }
+  for k in 0..lanes / 2 {
+    pairs[k] = row.load_le16(2 * k) *% (u16(1) << (2 * bits * k % 8))
+  }
+
+  // The first value goes to the pair's low byte, and the second to its high byte.
+  for k in 0..lanes / 2 {
+    second = (pairs[k] <<% (2 * bits - 8)) & (((u16(1) << bits) - 1) << 8)
+    pairs[k] = (pairs[k] >> (16 - bits)) | second
+  }
+
+  for k in 0..lanes / 2 { row.store_le16(2 * k, pairs[k]) }
+  for k in 0..lanes { row[k] = character(row[k]) }
+  row
+}
