@@ -2,6 +2,11 @@
 
 pub module
 
+part encoder
+
+import ./vectors/encoding
+import ./vectors/lines
+
 // The alphabets of RFC 4648.
 pub const base16 = "0123456789ABCDEF"
 pub const base32 = "ABCDEFGHIJKLMNOPQRSTUVWXYZ234567"
@@ -50,7 +55,12 @@ FormatError is Shown {
   }
 }
 
-type LineLength = Int where it >= 1
+// A group is the fewest characters that stand for a whole number of bytes. It's 2 characters for 1
+// byte in an alphabet of 16, 8 for 5 in one of 32, and 4 for 3 in one of 64.
+const max_group_bytes = 5
+
+// A large piece is handled in blocks, so that what one pass writes is in the cache for the next.
+const block_characters = 4096
 
 // An alphabet, a padding policy and a line length that have been checked. Make one, and use it for
 // any number of texts.
@@ -58,8 +68,9 @@ pub type Format {
   // The number of bits that one character stands for.
   bits: Int,
   padding: Padding,
-  line_length: LineLength?,
   line_break: LineBreak,
+  layout: lines.Layout?,
+  encoding: encoding.Plan,
 } where 4 <= bits <= 6
 
 // `alphabet` lists the characters in the order of their values. With no `line_length`, the text has
@@ -90,8 +101,24 @@ pub fn Format.new(
   }
 
   if line_length is some(length) and length < 1 { fail :line_length_not_positive }
-  Format { bits, padding, line_length, line_break }
+  Format {
+    bits,
+    padding,
+    line_break,
+    layout: line_length.map(length => lines.Layout.new(length, line_break.characters)),
+    encoding: encoding.Plan.new(alphabet),
+  }
 }
+
+fn Format.group_bytes(self) -> Int {
+  match @bits {
+    4 => 1
+    5 => 5
+    else => 3
+  }
+}
+
+fn Format.is_whole_groups(self, characters: Size) -> Bool { characters * @bits % 8 == 0 }
 
 fn is_printable(character: u8) -> Bool { character is ' '..='~' }
 

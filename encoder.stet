@@ -1,0 +1,86 @@
+part of printable
+
+// Encodes bytes that arrive in pieces. Call `push` for each piece, and then `finish`.
+pub unique type Encoder {
+  format: Format,
+  // The first `held_size` bytes begin a group that the next piece may complete.
+  held: [u8; max_group_bytes] = [0; max_group_bytes],
+  held_size: Size = 0,
+  // The number of characters on the current line, if the format has lines.
+  column: Size = 0,
+  // Characters on their way to being cut into lines. It's empty between calls.
+  unwrapped: List<u8> = [],
+}
+
+pub fn Encoder.new(format: Format) -> Encoder { Encoder { format } }
+
+// Appends the text for `bytes` to `out`. Up to four bytes are held back until their group is whole.
+pub fn Encoder.push(edit self, bytes: [u8], edit out: List<u8>) {
+  group_size = @format.group_bytes()
+  var at: Size = 0
+  if @held_size > 0 {
+    at = min(group_size - @held_size, bytes.size)
+    @held[@held_size..@held_size + at].copy_from(bytes[..at])
+    @held_size += at
+    if @held_size < group_size { return }
+    @write_held(edit out)
+  }
+
+  @held_size = (bytes.size - at) % group_size
+  end = bytes.size - @held_size
+  @held[..@held_size].copy_from(bytes[end..])
+  for block in bytes[at..end].chunks(block_characters / 8 * @format.bits) {
+    @write(block, edit out)
+  }
+}
+
+// Appends the end of the text to `out`: the bytes that were held back, any padding, and the line
+// break that ends the last line.
+pub fn Encoder.finish(take self, edit out: List<u8>) {
+  if @held_size > 0 { @write_held(edit out) }
+  if @column > 0 { out.extend(@format.line_break.characters) }
+}
+
+fn Encoder.write_held(edit self, edit out: List<u8>) {
+  held = copy @held
+  @write(held[..@held_size], edit out)
+}
+
+fn Encoder.write(edit self, bytes: [u8], edit out: List<u8>) {
+  layout = @format.layout else return @format.write_unwrapped(bytes, edit out)
+  @format.write_unwrapped(bytes, edit @unwrapped)
+  layout.wrap(edit @unwrapped, edit @column, edit out)
+}
+
+// Appends the characters for `bytes`, with padding if they end partway through a group.
+fn Format.write_unwrapped(self, bytes: [u8], edit out: List<u8>) {
+  start = out.size
+  match @bits {
+    4 => @encoding.encode<4>(bytes, edit out)
+    5 => @encoding.encode<5>(bytes, edit out)
+    else => @encoding.encode<6>(bytes, edit out)
+  }
+
+  if @padding.character() is some(pad) {
+    while not @is_whole_groups(out.size - start) { out.push(pad) }
+  }
+}
+
+// Returns the text for bytes that are all at hand.
+pub fn Format.encode(self, bytes: [u8]) -> Text {
+  var encoder = Encoder.new(self), out = List<u8>()
+
+  // Room for all of the text saves moving it as it grows. The extra is for padding and overshoot.
+  characters = bytes.size * 8 / @bits + 256
+  breaks = if @layout is some(layout) {
+    characters / layout.length * layout.newline_size
+  } else {
+    0
+  }
+
+  out.reserve(characters + breaks)
+
+  encoder.push(bytes, edit out)
+  encoder.finish(edit out)
+  out.into_text() else panic("a format's characters are all ASCII")
+}

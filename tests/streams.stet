@@ -1,0 +1,55 @@
+// Drives the package in pieces, with the settings that the plain version takes.
+
+import printable { Encoder, Format, LineBreak, Padding }
+import random
+import ./plain { Settings }
+import ./samples
+
+pub fn format_of(settings: Settings) -> Format {
+  Format.new(settings.alphabet, settings.padding, settings.line_length, settings.line_break)
+}
+
+pub fn any_settings(edit rng: random.Rng) -> Settings {
+  known = samples.alphabets[rng.below(samples.alphabets.size)]
+  lengths: List<Int?> = [
+    none,
+    none,
+    64,
+    76,
+    1 + rng.below(9),
+    1 + rng.below(200),
+    1 + rng.below(9000),
+  ]
+  Settings {
+    alphabet: if rng.below(2) == 0 { known } else { samples.any_alphabet(edit rng) },
+    padding: [Padding.required('='), :optional('='), :omitted][rng.below(3)],
+    line_length: lengths[rng.below(lengths.size)],
+    line_break: LineBreak.all[rng.below(2)],
+  }
+}
+
+// Returns the sizes of pieces that add up to `size`. Some may be empty.
+pub fn any_pieces(edit rng: random.Rng, size: Size) -> List<Size> {
+  var sizes = List<Size>(), left = size
+  largest = [2, 10, 100, 1000, 20_000][rng.below(5)]
+  while left > 0 {
+    piece = min(rng.below(largest + 1), left)
+    sizes.push(piece)
+    left -= piece
+  }
+
+  sizes
+}
+
+pub fn encode(format: Format, bytes: [u8], pieces: [Size]) -> List<u8> {
+  require pieces.sum() == bytes.size
+
+  var encoder = Encoder.new(format), out = List<u8>(), at = 0
+  for size in pieces {
+    encoder.push(bytes[at..at + size], edit out)
+    at += size
+  }
+
+  encoder.finish(edit out)
+  out
+}
