@@ -2,10 +2,11 @@
 
 pub module
 
-part encoder
+part encoder, decoder
 
 import ./vectors/encoding
 import ./vectors/lines
+import ./vectors/values { Values }
 
 // The alphabets of RFC 4648.
 pub const base16 = "0123456789ABCDEF"
@@ -70,6 +71,7 @@ pub type Format {
   padding: Padding,
   line_break: LineBreak,
   layout: lines.Layout?,
+  values: Values,
   encoding: encoding.Plan,
 } where 4 <= bits <= 6
 
@@ -106,6 +108,7 @@ pub fn Format.new(
     padding,
     line_break,
     layout: line_length.map(length => lines.Layout.new(length, line_break.characters)),
+    values: Values.new(alphabet),
     encoding: encoding.Plan.new(alphabet),
   }
 }

@@ -1,8 +1,8 @@
 // Drives the package in pieces, with the settings that the plain version takes.
 
-import printable { Encoder, Format, LineBreak, Padding }
+import printable { Decoder, Encoder, Format, LineBreak, Padding }
 import random
-import ./plain { Settings }
+import ./plain { Outcome, Settings }
 import ./samples
 
 pub fn format_of(settings: Settings) -> Format {
@@ -52,4 +52,17 @@ pub fn encode(format: Format, bytes: [u8], pieces: [Size]) -> List<u8> {
 
   encoder.finish(edit out)
   out
+}
+
+pub fn decode(format: Format, text: [u8], pieces: [Size]) -> Outcome {
+  require pieces.sum() == text.size
+
+  var decoder = Decoder.new(format), bytes = List<u8>(), at = 0
+  for size in pieces {
+    decoder.push(text[at..at + size], edit bytes) catch fault { return Outcome { bytes, fault } }
+    at += size
+  }
+
+  decoder.finish(edit bytes) catch fault { return Outcome { bytes, fault } }
+  Outcome { bytes, fault: none }
 }

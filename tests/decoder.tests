@@ -1,0 +1,98 @@
+import printable { Decoder, Format, Padding }
+import ./plain { Settings }
+import ./streams
+
+// Returns the bytes or the fault in words, once the plain version and every cut have agreed on it.
+fn verdict(settings: Settings, text: Str) -> Text {
+  format = streams.format_of(settings)
+  outcome = plain.decode(settings, text)
+  for cut in 0..=text.size {
+    expect streams.decode(format, text, [cut, text.size - cut]) == outcome
+  }
+
+  bytes = format.decode(text) catch fault { return "{fault}" }
+  bytes.utf8_lossy()
+}
+
+fn base64(text: Str) -> Text { verdict(Settings { alphabet: printable.base64 }, text) }
+
+test base64 {
+  ""         => ""
+  "Zg=="     => "f"
+  "Zm8="     => "fo"
+  "Zm9vYmFy" => "foobar"
+  "Zm9v!mFy" => "stray character at position 4"
+  "Zm9v\n"   => "stray character at position 4"
+  "Zm9é"     => "stray character at position 3"
+  "Zg== "    => "stray character at position 4"
+  "="        => "misplaced padding at position 0"
+  "Z==="     => "misplaced padding at position 1"
+  "Zm9v="    => "misplaced padding at position 4"
+  "Zg==="    => "misplaced padding at position 4"
+  "Zg=g"     => "misplaced padding at position 2"
+  "Zg==Zg==" => "misplaced padding at position 2"
+  "Zh=="     => "nonzero leftover bits at position 1"
+  "Zm9="     => "nonzero leftover bits at position 2"
+  "Zh=!"     => "nonzero leftover bits at position 1"
+  "Zh"       => "nonzero leftover bits at position 1"
+  "Z"        => "text cut short at position 1"
+  "Zg"       => "text cut short at position 2"
+  "Zg="      => "text cut short at position 3"
+}
+
+fn other(alphabet: Str, text: Str) -> Text { verdict(Settings { alphabet }, text) }
+
+test other {
+  printable.base32, "MZXW6YTBOI======" => "foobar"
+  printable.base32, "MZXW6YQ="         => "foob"
+  printable.base32, "MZX====="         => "misplaced padding at position 3"
+  printable.base32, "MZXW6Y=="         => "misplaced padding at position 6"
+  printable.base32, "MZXW7==="         => "nonzero leftover bits at position 4"
+  printable.base32, "MY====="          => "text cut short at position 7"
+  printable.base16, "666F6F"           => "foo"
+  printable.base16, "666f"             => "stray character at position 3"
+  printable.base16, "666"              => "text cut short at position 3"
+  printable.base16, "6="               => "misplaced padding at position 1"
+}
+
+fn padded(padding: Padding, text: Str) -> Text {
+  verdict(Settings { alphabet: printable.base64, padding }, text)
+}
+
+test padded {
+  :optional('='), "Zg==" => "f"
+  :optional('='), "Zg"   => "f"
+  :optional('='), "Zg="  => "text cut short at position 3"
+  :optional('='), "Z"    => "text cut short at position 1"
+  :omitted, "Zg"         => "f"
+  :omitted, "Zh"         => "nonzero leftover bits at position 1"
+  :omitted, "Zg=="       => "stray character at position 2"
+  :required('.'), "Zg.." => "f"
+  :required('.'), "Zg==" => "stray character at position 2"
+}
+
+fn lines_of_three(text: Str) -> Text {
+  verdict(Settings { alphabet: printable.base64, line_length: 3, line_break: :crlf }, text)
+}
+
+test lines_of_three {
+  "Zg=\r\n=\r\n" => "f"
+  "Zg=\r\n="     => "f"
+  "Zm9v"         => "line too long at position 3"
+  "Zm\r\n9v"     => "misplaced line break at position 2"
+  "\r\n"         => "misplaced line break at position 0"
+  "Zm9\r\n\r\nv" => "misplaced line break at position 5"
+  "Zm9\nv"       => "stray character at position 3"
+  "Zm9\rv"       => "stray character at position 3"
+  "Zm9\r\nv\r"   => "stray character at position 6"
+  "Zm9\r\n="     => "nonzero leftover bits at position 2"
+  "Zg=\r\n"      => "text cut short at position 3"
+}
+
+test "after a fault, the decoder gives nothing more" {
+  var decoder = Decoder.new(Format.new(printable.base64)), out = List<u8>()
+  expect decoder.push("Zm9vYm!", edit out) fails printable.Fault { position: 6, .. }
+  expect decoder.push("Fy", edit out) fails printable.Fault { position: 6, .. }
+  expect decoder.finish(edit out) fails printable.Fault { position: 6, .. }
+  expect out == "foo"
+}
