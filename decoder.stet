@@ -40,7 +40,7 @@ pub unique type Decoder {
   // The values of the `group_size` characters that have come since the last whole group.
   group: u64 = 0,
   group_size: Size = 0,
-  // The position after the last character of data or padding.
+  // The position after the last character of data or padding, while a group is unfinished.
   content_end: Int = 0,
   padding_start: Int? = none,
   padding_size: Size = 0,
@@ -92,8 +92,42 @@ pub fn Format.decode(self, text: [u8]) -> List<u8> fails Fault {
   out
 }
 
+// Vectors take the whole groups in the middle of a piece. The characters before and after those are
+// read one at a time, and that's where every fault is found.
 fn Decoder.read(edit self, text: [u8], edit out: List<u8>) fails Fault {
-  for character in text { @read_character(character, edit out) }
+  var at: Size = 0
+  while at < text.size and not @is_between_groups() {
+    @read_character(text[at], edit out)
+    at += 1
+  }
+
+  while at < text.size {
+    (used, is_full) = @read_block(text[at..], edit out)
+    at += used
+    if not is_full { break }
+  }
+
+  for character in text[at..] { @read_character(character, edit out) }
+}
+
+// Padding never completes a group here, so `group_size` stays above 0 once there's been any.
+fn Decoder.is_between_groups(self) -> Bool { @group_size == 0 and @pending_break is none }
+
+// Decodes whole groups from the start of `text`. Returns how much of it they took, and whether they
+// filled a block, in which case there may be more.
+fn Decoder.read_block(edit self, text: [u8], edit out: List<u8>) -> (Size, Bool) {
+  if @format.layout is not none { return (0, false) }
+  used = @format.read_groups(text.first_items(block_characters), edit out)
+  @position += used
+  (used, used == block_characters)
+}
+
+fn Format.read_groups(self, characters: [u8], edit out: List<u8>) -> Size {
+  match @bits {
+    4 => @decoding.decode<4>(characters, edit out)
+    5 => @decoding.decode<5>(characters, edit out)
+    else => @decoding.decode<6>(characters, edit out)
+  }
 }
 
 fn Decoder.read_character(edit self, character: u8, edit out: List<u8>) fails Fault {

@@ -4,6 +4,7 @@ pub module
 
 part encoder, decoder
 
+import ./vectors/decoding
 import ./vectors/encoding
 import ./vectors/lines
 import ./vectors/values { Values }
@@ -73,6 +74,7 @@ pub type Format {
   layout: lines.Layout?,
   values: Values,
   encoding: encoding.Plan,
+  decoding: decoding.Plan,
 } where 4 <= bits <= 6
 
 // `alphabet` lists the characters in the order of their values. With no `line_length`, the text has
@@ -103,13 +105,16 @@ pub fn Format.new(
   }
 
   if line_length is some(length) and length < 1 { fail :line_length_not_positive }
+
+  values = Values.new(alphabet)
   Format {
     bits,
     padding,
     line_break,
     layout: line_length.map(length => lines.Layout.new(length, line_break.characters)),
-    values: Values.new(alphabet),
+    values,
     encoding: encoding.Plan.new(alphabet),
+    decoding: decoding.Plan.new(values),
   }
 }
 

@@ -1,6 +1,7 @@
 import printable { Decoder, Format, Padding }
 import ./plain { Settings }
 import ./streams
+import ./trial
 
 // Returns the bytes or the fault in words, once the plain version and every cut have agreed on it.
 fn verdict(settings: Settings, text: Str) -> Text {
@@ -95,4 +96,8 @@ test "after a fault, the decoder gives nothing more" {
   expect decoder.push("Fy", edit out) fails printable.Fault { position: 6, .. }
   expect decoder.finish(edit out) fails printable.Fault { position: 6, .. }
   expect out == "foo"
+}
+
+test "any format, in any pieces, sound or damaged, matches the plain version" (seed: u64) {
+  expect trial.run(seed) == none
 }
