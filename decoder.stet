@@ -48,6 +48,8 @@ pub unique type Decoder {
   column: Size = 0,
   pending_break: PendingBreak? = none,
   fault: Fault? = none,
+  // Scratch space for a block's characters, without their line breaks.
+  unwrapped: List<u8> = [],
 }
 
 pub fn Decoder.new(format: Format) -> Decoder { Decoder { format } }
@@ -116,10 +118,18 @@ fn Decoder.is_between_groups(self) -> Bool { @group_size == 0 and @pending_break
 // Decodes whole groups from the start of `text`. Returns how much of it they took, and whether they
 // filled a block, in which case there may be more.
 fn Decoder.read_block(edit self, text: [u8], edit out: List<u8>) -> (Size, Bool) {
-  if @format.layout is not none { return (0, false) }
-  used = @format.read_groups(text.first_items(block_characters), edit out)
+  var count: Size = 0, used: Size = 0
+  if @format.layout is some(layout) {
+    layout.unwrap(text, @column, block_characters, edit @unwrapped)
+    count = @format.read_groups(@unwrapped, edit out)
+    used = layout.advance(edit @column, count)
+  } else {
+    count = @format.read_groups(text.first_items(block_characters), edit out)
+    used = count
+  }
+
   @position += used
-  (used, used == block_characters)
+  (used, count == block_characters)
 }
 
 fn Format.read_groups(self, characters: [u8], edit out: List<u8>) -> Size {

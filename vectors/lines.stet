@@ -1,5 +1,6 @@
-// Puts line breaks into text. Lines are copied in whole vectors, which is faster than copying them
-// exactly. What a copy writes past the end of a line is overwritten by the next one, or cut off.
+// Puts line breaks into text, and takes them out. Lines are copied in whole vectors, which is
+// faster than copying them exactly. What a copy writes past the end of a line is overwritten by the
+// next one, or cut off.
 
 // How far a copy may read or write past the end of its line.
 const overshoot = 32
@@ -39,6 +40,44 @@ pub simd fn Layout.wrap(self, edit characters: List<u8>, edit column: Size, edit
   column = @length - room + (size - from)
   out.truncate(end)
   characters.clear()
+}
+
+// Sets `characters` to the first `limit` characters of `text`, without the line break after each
+// full line. There are fewer if the text ends, or if one of those breaks is missing. It doesn't
+// look inside the lines.
+pub simd fn Layout.unwrap(self, text: [u8], column: Size, limit: Size, edit characters: List<u8>) {
+  require column <= @length
+
+  characters.grow_to(min(limit, text.size) + overshoot, 0)
+  mask: u16 = if @newline_size == 1 { 0xff } else { 0xffff }
+  var from: Size = 0, to: Size = 0, room: Int = @length - column
+  while room <= limit - to and room <= text.size - from - overshoot {
+    copy_line(text, from, edit characters, to, room)
+    to += room
+    if (text.load_le16(from + room) & mask) != @newline { return characters.truncate(to) }
+    from += room + @newline_size
+    room = @length
+  }
+
+  // What's left is part of a line, or is too near the end of the text to overshoot.
+  loop {
+    size = min(room, min(limit - to, text.size - from))
+    characters[to..to + size].copy_from(text[from..from + size])
+    to += size
+    has_break = size == room and text.le16(from + size) is some(next) and (next & mask) == @newline
+    if not has_break { return characters.truncate(to) }
+    from += size + @newline_size
+    room = @length
+  }
+}
+
+// Moves `column` past `count` characters, and returns how much text they take up with the line
+// breaks before and between them.
+pub fn Layout.advance(self, edit column: Size, count: Size) -> Size {
+  if count == 0 { return 0 }
+  last = column + count - 1
+  column = last % @length + 1
+  count + last / @length * @newline_size
 }
 
 inline fn copy_line(source: [u8], from: Size, edit target: [u8], to: Size, size: Size) {

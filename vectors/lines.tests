@@ -1,0 +1,37 @@
+fn unwrapped(text: Str, column: Size, limit: Size) -> Text {
+  var characters = copy "left from the last block".bytes
+  Layout.new(4, "\r\n").unwrap(text, column, limit, edit characters)
+  characters.utf8_lossy()
+}
+
+test unwrapped {
+  "abcd\r\nefgh\r\nij", 0, 99 => "abcdefghij"
+  "abcd\r\nefgh\r\nij", 0, 6  => "abcdef"
+  "a\r\nbcde", 3, 99          => "abcde"
+  "\r\nabcd", 4, 99           => "abcd"
+  "abcd\r", 0, 99             => "abcd"
+  "abcd\rxefgh", 0, 99        => "abcd"
+}
+
+test "far from the end of the text, it stops at a missing break too" {
+  lines = "abcd\r\n".repeat(20)
+  expect unwrapped(lines, 0, 99) == "abcd".repeat(20)
+  expect unwrapped("abcd\r\nefgh\rx" + lines, 0, 99) == "abcdefgh"
+}
+
+// The decoder would hide an `unwrap` that gave up early, so this checks that it doesn't.
+test "what's wrapped is unwrapped in full, and `advance` finds its end" {
+  length = each(1, 2, 31, 32, 33, 76, 500)
+  newline = each("\n", "\r\n")
+  start: Size = each(0, length - 1)
+  layout = Layout.new(length, newline)
+  original = List.filled_by(301, at => u8(33 + at % 90))
+
+  var characters = copy original, column = start, text = List<u8>()
+  layout.wrap(edit characters, edit column, edit text)
+  layout.unwrap(text, start, 4096, edit characters)
+  expect characters == original
+
+  column = start
+  expect layout.advance(edit column, original.size) == text.trim_end().size
+}
