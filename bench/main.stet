@@ -1,0 +1,88 @@
+// Prints how many megabytes of data are encoded and decoded in a second. The same piece is pushed
+// again and again, so it stays in the cache as a stream's buffer would.
+
+import printable { Decoder, Encoder, Format }
+import random
+import /tests/plain { Settings }
+import /tests/samples
+import /tests/streams
+
+// This is a whole number of groups and of lines in every format below, so the pieces can be joined.
+const piece_size = 76 * 15 * 32
+
+fn main() {
+  var rng = random.new(1)
+  bytes = samples.bytes(edit rng, piece_size)
+  cases = [
+    ("base64", Settings { alphabet: printable.base64 }),
+    (
+      "base64, lines of 76",
+      Settings { alphabet: printable.base64, line_length: 76, line_break: :crlf },
+    ),
+    ("bcrypt", Settings { alphabet: samples.bcrypt }),
+    ("base32", Settings { alphabet: printable.base32 }),
+    ("Crockford's base32", Settings { alphabet: samples.crockford }),
+    ("base16", Settings { alphabet: printable.base16 }),
+  ]
+
+  print_row("MB/s", "encode", "decode")
+  for (name, settings) in cases { time_streams(name, streams.format_of(settings), bytes) }
+
+  base64 = Format.new(printable.base64)
+  time_streams("base64, pieces of 3 bytes", base64, bytes[..3])
+  time_whole("base64, whole, 32 bytes", base64, bytes[..32])
+  time_whole("base64, whole, 100 MB", base64, bytes.repeat(100_000_000 / piece_size))
+
+  settings = Settings { alphabet: printable.base64 }
+  text = plain.encode(settings, bytes)
+  print_row(
+    "base64, plain version",
+    speed(bytes.size, () => plain.encode(settings, bytes).size),
+    speed(bytes.size, () => plain.decode(settings, text).bytes.size),
+  )
+}
+
+fn time_streams(name: Str, format: Format, bytes: [u8]) {
+  text = format.encode(bytes)
+  var encoder = Encoder.new(format), decoder = Decoder.new(format), out = List<u8>()
+  encoding = speed(bytes.size, () => {
+    out.clear()
+    encoder.push(bytes, edit out)
+    out.size
+  })
+
+  decoding = speed(bytes.size, () => {
+    out.clear()
+    decoder.push(text, edit out)
+    out.size
+  })
+
+  print_row(name, encoding, decoding)
+}
+
+fn time_whole(name: Str, format: Format, bytes: [u8]) {
+  text = format.encode(bytes)
+  encoding = speed(bytes.size, () => format.encode(bytes).size)
+  print_row(name, encoding, speed(bytes.size, () => format.decode(text).size))
+}
+
+// Returns the best of several rounds. `work` handles `size` bytes, and returns the size of its
+// output.
+fn speed<E>(size: Size, work: fn() -> Int fails E) -> Text fails E {
+  calls = max(10_000_000 / (size + 100), 1)
+  var best = 0.0
+  for _ in 0..10 {
+    start = Clock.monotonic()
+    for _ in 0..calls {
+      if work() == 0 { panic("there was no output") }
+    }
+
+    best = max(best, F64(calls * size) / 1e6 / (Clock.monotonic() - start).float_seconds())
+  }
+
+  best.to_fixed(0)
+}
+
+fn print_row(name: Str, encoding: Str, decoding: Str) {
+  Console.print(name.pad_end(28) + encoding.pad_start(8) + decoding.pad_start(8))
+}
