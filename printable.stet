@@ -114,8 +114,19 @@ pub fn Format.new(
     layout: line_length.map(length => lines.Layout.new(length, line_break.characters)),
     values,
     encoding: encoding.Plan.new(alphabet),
-    decoding: decoding.Plan.new(values),
+    decoding: decoding.Plan.new(alphabet, values),
   }
+}
+
+// How characters are translated. It's chosen from the alphabet, and affects nothing but speed.
+pub type Method = ranges | tables
+
+pub fn Format.encoding_method(self) -> Method {
+  if @encoding is :ranges(_) { :ranges } else { :tables }
+}
+
+pub fn Format.decoding_method(self) -> Method {
+  if @decoding is :ranges(_) { :ranges } else { :tables }
 }
 
 fn Format.group_bytes(self) -> Int {

@@ -1,4 +1,5 @@
-import printable { Format }
+import printable { Format, Method }
+import ./samples
 
 test "the alphabets of RFC 4648 are accepted" {
   alphabet = each(
@@ -39,4 +40,19 @@ test "padding can't be mistaken for anything else" {
 test "a line has room for a character" {
   expect Format.new(printable.base64, line_length: each(0, -1)) fails :line_length_not_positive
   expect Format.new(printable.base64, line_length: each(1, Int.max_value())) succeeds
+}
+
+fn methods(alphabet: Str) -> (Method, Method) {
+  format = Format.new(alphabet)
+  (format.encoding_method(), format.decoding_method())
+}
+
+test methods {
+  printable.base64     => (:ranges, :ranges)
+  printable.base64_url => (:ranges, :ranges)
+  printable.base32     => (:tables, :ranges)
+  printable.base32_hex => (:tables, :ranges)
+  printable.base16     => (:tables, :ranges)
+  samples.bcrypt       => (:tables, :ranges)
+  samples.crockford    => (:tables, :tables)
 }

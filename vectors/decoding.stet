@@ -1,16 +1,65 @@
 // Turns characters into bytes, a vector at a time. It stops at anything that isn't in the alphabet,
 // and leaves it to the caller to say whether that's padding, a line break or a fault.
 
-import ./lookup { Chain }
+import ./lookup { Chain, Table, lookup }
 import ./values { Values }
 
 // How the characters of one alphabet are turned into values.
 pub type Plan =
+  | ranges(Ranges)
   // The complement of each printable character's value. Control characters find 0, which is the
   // complement of no value.
   | tables(Chain<6>)
 
-pub fn Plan.new(values: Values) -> Plan { :tables(Chain<6>.new(at => ~values.table[' ' + at])) }
+pub fn Plan.new(alphabet: [u8], values: Values) -> Plan {
+  for exception in alphabet {
+    if Ranges.find(alphabet, exception) is some(ranges) { return :ranges(ranges) }
+  }
+
+  :tables(Chain<6>.new(at => ~values.table[' ' + at]))
+}
+
+// An alphabet in which a character's high four bits settle the distance to its value, as they do
+// for A-Z or 0-9. One character may be an exception, like base64's + beside its /.
+pub type Ranges {
+  // The distances, by the high bits. Slot 0 would be for control characters, so the exception has
+  // it.
+  offsets: Table,
+  exception: u8,
+  // Bit h of entry l is set if the character 16 * h + l is in the alphabet.
+  members: Table,
+}
+
+const high_bit_masks: Table = [1, 2, 4, 8, 16, 32, 64, 128, 0, 0, 0, 0, 0, 0, 0, 0]
+
+fn Ranges.find(alphabet: [u8], exception: u8) -> Ranges? {
+  var offsets = [u8(0); 16], is_set = [false; 16], members = [u8(0); 16]
+  for value, character in alphabet {
+    slot = if character == exception { 0 } else { character >> 4 }
+    offset = u8(value) -% character
+    if is_set[slot] and offsets[slot] != offset { return none }
+    offsets[slot] = offset
+    is_set[slot] = true
+    members[character & 15] |= high_bit_masks[character >> 4]
+  }
+
+  Ranges { offsets, exception, members }
+}
+
+inline fn Ranges.translate(self, edit row: [u8; 32]) -> u64 {
+  var high = [u8(0); 32], strays: u32 = 0
+  for k in 0..32 { high[k] = row[k] >> 4 }
+  for k in 0..32 {
+    is_stray = (lookup(@members, row[k]) & lookup(high_bit_masks, high[k])) == 0
+    strays |= if is_stray { u32(1) << k } else { 0 }
+  }
+
+  for k in 0..32 {
+    row[k] = row[k] +% lookup(@offsets, if row[k] == @exception { 0 } else { high[k] })
+  }
+
+  strays
+}
 
 // Appends the bytes of the whole groups of the alphabet's characters that `text` begins with, and
 // returns the number of characters in those groups.
@@ -18,6 +67,7 @@ pub fn Plan.decode<bits>(self, text: [u8], edit out: List<u8>) -> Size {
   start = out.size
   out.grow_by(text.size * bits / 8 + max_lanes, 0)
   run = match self {
+    :ranges(ranges) => decode_by_ranges<bits>(ranges, text, edit out[start..])
     :tables(chain) => decode_by_tables<bits>(chain, text, edit out[start..])
   }
 
@@ -28,6 +78,10 @@ pub fn Plan.decode<bits>(self, text: [u8], edit out: List<u8>) -> Size {
 
 // A row is stored whole, so the output needs this many bytes to spare.
 const max_lanes = 32
+
+simd fn decode_by_ranges<bits>(ranges: Ranges, text: [u8], edit out: [u8]) -> Size {
+  decode_rows<bits, 32>(text, edit out, (edit row) => ranges.translate(edit row))
+}
 
 simd fn decode_by_tables<bits>(chain: Chain<6>, text: [u8], edit out: [u8]) -> Size {
   decode_rows<bits, 32>(text, edit out, (edit row) => {

@@ -15,7 +15,7 @@ fn decode(plan: Plan, alphabet: Str, text: [u8]) -> (Int, List<u8>) {
 
 // The decoder would hide vector code that gave up early, so this checks how far it gets.
 fn expect_stop_at_each_stray(alphabet: Str, edit rng: random.Rng) {
-  plan = Plan.new(Values.new(alphabet))
+  plan = Plan.new(alphabet, Values.new(alphabet))
   (characters, size) = match alphabet.size {
     16 => (2, 1)
     32 => (8, 5)

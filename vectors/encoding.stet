@@ -1,19 +1,64 @@
 // Turns bytes into characters, a vector at a time. It knows nothing of padding or lines.
 
-import ./lookup { Chain }
+import ./lookup { Chain, Table, lookup }
 
 // How values are turned into the characters of one alphabet.
-pub type Plan = tables(Chain<4>)
+pub type Plan = ranges(Ranges) | tables(Chain<4>)
 
 pub fn Plan.new(alphabet: [u8]) -> Plan {
+  // A smaller alphabet needs only one or two tables, which is less work than finding a range.
+  if alphabet.size == 64 and Ranges.find(alphabet) is some(ranges) { return :ranges(ranges) }
   :tables(Chain<4>.new(value => alphabet.get(value) else 0))
+}
+
+// An alphabet that begins with two ranges of consecutive characters, such as A-Z and a-z, and has
+// no more than 14 characters after them. Each range, and each of those, has a slot in `offsets`,
+// which holds the distance from a value to its character.
+pub type Ranges { last_of_first: u8, last_of_second: u8, offsets: Table }
+
+fn Ranges.find(alphabet: [u8]) -> Ranges? {
+  last_of_first = last_of_range(alphabet, 0)
+  last_of_second = last_of_range(alphabet, min(last_of_first + 1, alphabet.size - 1))
+  if alphabet.size - 1 - last_of_second > 14 { return none }
+
+  var ranges = Ranges {
+    last_of_first: u8(last_of_first),
+    last_of_second: u8(last_of_second),
+    offsets: [0; 16],
+  }
+
+  for value, character in alphabet {
+    ranges.offsets[ranges.slot(u8(value))] = character -% u8(value)
+  }
+
+  ranges
+}
+
+fn last_of_range(alphabet: [u8], first: Size) -> Size {
+  var last = first
+  while last + 1 < alphabet.size and Int(alphabet[last + 1]) == Int(alphabet[last]) + 1 {
+    last += 1
+  }
+
+  last
+}
+
+// The comparison is signed because x86 has no unsigned one.
+inline fn Ranges.slot(self, value: u8) -> u8 {
+  is_past_first = i8.wrap(value) > i8.wrap(@last_of_first)
+  value.saturating_sub(@last_of_second) -% if is_past_first { 255 } else { 0 }
 }
 
 // Appends a character for every `bits` bits. Zero bits fill out the last one.
 pub fn Plan.encode<bits>(self, bytes: [u8], edit out: List<u8>) {
   match self {
+    :ranges(ranges) => encode_by_ranges(ranges, bytes, edit out)
     :tables(chain) => encode_by_tables<bits>(chain, bytes, edit out)
   }
+}
+
+simd fn encode_by_ranges(ranges: Ranges, bytes: [u8], edit out: List<u8>) {
+  encode_rows<6, 32>(bytes, edit out, value => value +% lookup(ranges.offsets, ranges.slot(value)))
 }
 
 simd fn encode_by_tables<bits>(chain: Chain<4>, bytes: [u8], edit out: List<u8>) {

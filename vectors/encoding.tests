@@ -25,3 +25,28 @@ test "any alphabet matches the plain version" (seed: u64) {
   alphabet = samples.any_alphabet(edit rng)
   expect_plain_answer(alphabet, samples.bytes(edit rng, 400))
 }
+
+test "two ranges are used wherever they split, if at most 14 characters follow them" {
+  rest = each(0, 1, 14, 15)
+  first = each(1, 26, 48, 64 - rest)
+  characters = List.filled_by(64, value => {
+    u8(
+      if value < first {
+        62 + value
+      } else if value < 64 - rest {
+        63 + value
+      } else {
+        32 + 63 - value
+      }
+    )
+  })
+
+  // One range leaves the second to the first character that follows it.
+  fits = rest <= 14 or first + rest == 64
+  expect (Plan.new(characters) is :ranges(_)) == fits
+
+  // These bytes have every value in each of a group's four places.
+  var bytes = List<u8>()
+  for value in 0..64 { bytes.extend(u32(value * 0x04_1041).be_bytes()[1..]) }
+  expect_plain_answer(characters.utf8_lossy(), bytes)
+}
