@@ -4,6 +4,7 @@ pub module
 
 part encoder, decoder
 
+import chip { VectorWidth }
 import ./vectors/decoding
 import ./vectors/encoding
 import ./vectors/lines
@@ -79,11 +80,15 @@ pub type Format {
 
 // `alphabet` lists the characters in the order of their values. With no `line_length`, the text has
 // no line breaks.
+//
+// Pass `Chip.vector_width()` as `width` to use AVX-512 where the processor has it. Any width gives
+// the same answers on any processor.
 pub fn Format.new(
   alphabet: Str,
   padding: Padding = :required('='),
   line_length: Int? = none,
   line_break: LineBreak = :lf,
+  width: VectorWidth = :bytes32,
 ) -> Format fails FormatError {
   claim succeeds
     == (is_sound(alphabet.bytes)
@@ -113,12 +118,13 @@ pub fn Format.new(
     line_break,
     layout: line_length.map(length => lines.Layout.new(length, line_break.characters)),
     values,
-    encoding: encoding.Plan.new(alphabet),
-    decoding: decoding.Plan.new(alphabet, values),
+    encoding: encoding.Plan.new(alphabet, width),
+    decoding: decoding.Plan.new(alphabet, values, width),
   }
 }
 
-// How characters are translated. It's chosen from the alphabet, and affects nothing but speed.
+// How characters are translated. It's chosen from the alphabet and the width, and affects nothing
+// but speed.
 pub type Method = ranges | tables
 
 pub fn Format.encoding_method(self) -> Method {

@@ -26,7 +26,12 @@ fn main() {
   ]
 
   print_row("MB/s", "encode", "decode")
-  for (name, settings) in cases { time_streams(name, streams.format_of(settings), bytes) }
+  for (name, settings) in cases {
+    time_streams(name, streams.format_of(settings), bytes)
+    if Chip.vector_width() is :bytes64 {
+      time_streams("  with AVX-512", streams.format_of(settings, :bytes64), bytes)
+    }
+  }
 
   base64 = Format.new(printable.base64)
   time_streams("base64, pieces of 3 bytes", base64, bytes[..3])

@@ -1,3 +1,4 @@
+import chip { VectorWidth }
 import printable { Decoder, Format, Padding }
 import ./plain { Settings }
 import ./streams
@@ -98,6 +99,9 @@ test "after a fault, the decoder gives nothing more" {
   expect out == "foo"
 }
 
-test "any format, in any pieces, sound or damaged, matches the plain version" (seed: u64) {
-  expect trial.run(seed) == none
+test "any format, in any pieces, sound or damaged, matches the plain version" (
+  seed: u64,
+  width: VectorWidth,
+) {
+  expect trial.run(seed, width) == none
 }

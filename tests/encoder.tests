@@ -1,3 +1,4 @@
+import chip { VectorWidth }
 import printable { Encoder, Format }
 import random
 import ./plain { Settings }
@@ -57,12 +58,12 @@ test "every way to cut a short input in three gives the same text" {
   }
 }
 
-test "any format, in any pieces, matches the plain version" (seed: u64) {
+test "any format, in any pieces, matches the plain version" (seed: u64, width: VectorWidth) {
   var rng = random.new(seed)
   settings = streams.any_settings(edit rng)
   size = rng.below([20, 300, 7000][rng.below(3)])
   bytes = samples.bytes(edit rng, size)
-  format = streams.format_of(settings)
+  format = streams.format_of(settings, width)
   expected = plain.encode(settings, bytes)
   expect streams.encode(format, bytes, streams.any_pieces(edit rng, size)) == expected
   expect format.encode(bytes).bytes == expected

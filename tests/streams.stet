@@ -1,12 +1,13 @@
 // Drives the package in pieces, with the settings that the plain version takes.
 
+import chip { VectorWidth }
 import printable { Decoder, Encoder, Format, LineBreak, Padding }
 import random
 import ./plain { Outcome, Settings }
 import ./samples
 
-pub fn format_of(settings: Settings) -> Format {
-  Format.new(settings.alphabet, settings.padding, settings.line_length, settings.line_break)
+pub fn format_of(settings: Settings, width: VectorWidth = :bytes32) -> Format {
+  Format.new(settings.alphabet, settings.padding, settings.line_length, settings.line_break, width)
 }
 
 pub fn any_settings(edit rng: random.Rng) -> Settings {

@@ -1,6 +1,7 @@
 // Turns characters into bytes, a vector at a time. It stops at anything that isn't in the alphabet,
 // and leaves it to the caller to say whether that's padding, a line break or a fault.
 
+import chip { VectorWidth }
 import ./lookup { Chain, Table, lookup }
 import ./values { Values }
 
@@ -10,8 +11,12 @@ pub type Plan =
   // The complement of each printable character's value. Control characters find 0, which is the
   // complement of no value.
   | tables(Chain<6>)
+  | wide_table([u8; 128])
 
-pub fn Plan.new(alphabet: [u8], values: Values) -> Plan {
+pub fn Plan.new(alphabet: [u8], values: Values, width: VectorWidth) -> Plan {
+  // AVX-512 reads a table of 128 bytes in one instruction, which no arithmetic can beat.
+  if width is :bytes64 { return :wide_table(values.table) }
+
   for exception in alphabet {
     if Ranges.find(alphabet, exception) is some(ranges) { return :ranges(ranges) }
   }
@@ -69,6 +74,7 @@ pub fn Plan.decode<bits>(self, text: [u8], edit out: List<u8>) -> Size {
   run = match self {
     :ranges(ranges) => decode_by_ranges<bits>(ranges, text, edit out[start..])
     :tables(chain) => decode_by_tables<bits>(chain, text, edit out[start..])
+    :wide_table(table) => decode_by_wide_table<bits>(table, text, edit out[start..])
   }
 
   whole = run - run % (8 / bits.gcd(8))
@@ -77,7 +83,7 @@ pub fn Plan.decode<bits>(self, text: [u8], edit out: List<u8>) -> Size {
 }
 
 // A row is stored whole, so the output needs this many bytes to spare.
-const max_lanes = 32
+const max_lanes = 64
 
 simd fn decode_by_ranges<bits>(ranges: Ranges, text: [u8], edit out: [u8]) -> Size {
   decode_rows<bits, 32>(text, edit out, (edit row) => ranges.translate(edit row))
@@ -87,6 +93,14 @@ simd fn decode_by_tables<bits>(chain: Chain<6>, text: [u8], edit out: [u8]) -> S
   decode_rows<bits, 32>(text, edit out, (edit row) => {
     look_up(edit row, character => ~chain.get(character, first: ' ', used: 6))
   })
+}
+
+simd fn decode_by_wide_table<bits>(table: [u8; 128], text: [u8], edit out: [u8]) -> Size {
+  decode_rows<bits, 64>(
+    text,
+    edit out,
+    (edit row) => look_up(edit row, character => table[character & 127]),
+  )
 }
 
 // `value` has to set the top bit for any ASCII character that isn't in the alphabet.

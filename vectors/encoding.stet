@@ -1,14 +1,21 @@
 // Turns bytes into characters, a vector at a time. It knows nothing of padding or lines.
 
+import chip { VectorWidth }
 import ./lookup { Chain, Table, lookup }
 
 // How values are turned into the characters of one alphabet.
-pub type Plan = ranges(Ranges) | tables(Chain<4>)
+pub type Plan = ranges(Ranges) | tables(Chain<4>) | wide_table([u8; 64])
 
-pub fn Plan.new(alphabet: [u8]) -> Plan {
+pub fn Plan.new(alphabet: [u8], width: VectorWidth) -> Plan {
+  var characters = [u8(0); 64]
+  characters[..alphabet.size].copy_from(alphabet)
+
+  // AVX-512 reads a table of 64 bytes in one instruction, which no arithmetic can beat.
+  if width is :bytes64 { return :wide_table(characters) }
+
   // A smaller alphabet needs only one or two tables, which is less work than finding a range.
   if alphabet.size == 64 and Ranges.find(alphabet) is some(ranges) { return :ranges(ranges) }
-  :tables(Chain<4>.new(value => alphabet.get(value) else 0))
+  :tables(Chain<4>.new(value => characters[value]))
 }
 
 // An alphabet that begins with two ranges of consecutive characters, such as A-Z and a-z, and has
@@ -54,6 +61,7 @@ pub fn Plan.encode<bits>(self, bytes: [u8], edit out: List<u8>) {
   match self {
     :ranges(ranges) => encode_by_ranges(ranges, bytes, edit out)
     :tables(chain) => encode_by_tables<bits>(chain, bytes, edit out)
+    :wide_table(characters) => encode_by_wide_table<bits>(characters, bytes, edit out)
   }
 }
 
@@ -67,6 +75,10 @@ simd fn encode_by_tables<bits>(chain: Chain<4>, bytes: [u8], edit out: List<u8>)
     edit out,
     value => chain.get(value, first: 0, used: (1 << bits) / 16),
   )
+}
+
+simd fn encode_by_wide_table<bits>(characters: [u8; 64], bytes: [u8], edit out: List<u8>) {
+  encode_rows<bits, 64>(bytes, edit out, value => characters[value & 63])
 }
 
 inline fn encode_rows<bits, lanes>(bytes: [u8], edit out: List<u8>, character: fn(u8) -> u8) {
