@@ -74,15 +74,20 @@ fn time_whole(name: Str, format: Format, bytes: [u8]) {
 // Returns the best of several rounds. `work` handles `size` bytes, and returns the size of its
 // output.
 fn speed<E>(size: Size, work: fn() -> Int fails E) -> Text fails E {
-  calls = max(10_000_000 / (size + 100), 1)
+  batch = max(100_000 / size, 1)
   var best = 0.0
-  for _ in 0..10 {
+  for _ in 0..40 {
     start = Clock.monotonic()
-    for _ in 0..calls {
-      if work() == 0 { panic("there was no output") }
+    var done = 0
+    while Clock.monotonic() - start < 2ms {
+      for _ in 0..batch {
+        if work() == 0 { panic("there was no output") }
+      }
+
+      done += batch * size
     }
 
-    best = max(best, F64(calls * size) / 1e6 / (Clock.monotonic() - start).float_seconds())
+    best = max(best, F64(done) / 1e6 / (Clock.monotonic() - start).float_seconds())
   }
 
   best.to_fixed(0)

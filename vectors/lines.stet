@@ -2,8 +2,11 @@
 // faster than copying them exactly. What a copy writes past the end of a line is overwritten by the
 // next one, or cut off.
 
-// How far a copy may read or write past the end of its line.
-const overshoot = 32
+import hint
+
+// A copy moves this many bytes at a time, so it may read and write that far past the end of its
+// line. The usual lines, of 64 and 76 characters, take just one step.
+const overshoot = 80
 
 pub type Length = Int where it >= 1
 
@@ -25,21 +28,35 @@ pub simd fn Layout.wrap(self, edit characters: List<u8>, edit column: Size, edit
   size = characters.size
   characters.grow_by(overshoot, 0)
 
-  var from: Size = 0, to: Size = out.size, room: Int = @length - column
-  end = to + size + (column + size) / @length * @newline_size
+  start = out.size
+  end = start + size + (column + size) / @length * @newline_size
   out.grow_to(end + overshoot, 0)
-  while room <= size - from {
-    copy_line(characters, from, edit out, to, room)
-    out.store_le16(to + room, @newline)
+  (from, to) = @write_full_lines(characters, @length - column, edit out[start..])
+  copy_line(characters, from, edit out, start + to, size - from)
+  column = (column + size) % @length
+  out.truncate(end)
+  characters.clear()
+}
+
+// Returns how much it read and wrote. This loop has a function to itself so that its variables stay
+// in registers, and it tests both sizes so that it needs no guards.
+simd fn Layout.write_full_lines(
+  self,
+  source: [u8],
+  first_room: Length,
+  edit target: [u8],
+) -> (Size, Size) {
+  hint.no_inline()
+  var from: Size = 0, to: Size = 0, room = first_room
+  while room <= source.size - overshoot - from and room <= target.size - overshoot - to {
+    copy_line(source, from, edit target, to, room)
+    target.store_le16(to + room, @newline)
     from += room
     to += room + @newline_size
     room = @length
   }
 
-  copy_line(characters, from, edit out, to, size - from)
-  column = @length - room + (size - from)
-  out.truncate(end)
-  characters.clear()
+  (from, to)
 }
 
 // Sets `characters` to the first `limit` characters of `text`, without the line break after each
@@ -81,11 +98,16 @@ pub fn Layout.advance(self, edit column: Size, count: Size) -> Size {
 }
 
 inline fn copy_line(source: [u8], from: Size, edit target: [u8], to: Size, size: Size) {
-  require from + size + overshoot <= source.size, to + size + overshoot <= target.size
+  // Written as sums, these would be tested in 128 bits.
+  require size <= source.size - overshoot - from, size <= target.size - overshoot - to
 
+  // Each of these loops is one load and one store.
   var done: Size = 0
-  while done < size {
-    for k in 0..overshoot { target[to + done + k] = source[from + done + k] }
+  loop {
+    for k in 0..32 { target[to + done + k] = source[from + done + k] }
+    for k in 32..64 { target[to + done + k] = source[from + done + k] }
+    for k in 64..80 { target[to + done + k] = source[from + done + k] }
+    if size - done <= overshoot { return }
     done += overshoot
   }
 }
