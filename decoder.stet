@@ -104,6 +104,8 @@ fn Decoder.read(edit self, text: [u8], edit out: List<u8>) fails Fault {
   }
 
   while at < text.size {
+    decreases text.size - at
+
     (used, is_full) = @read_block(text[at..], edit out)
     at += used
     if not is_full { break }
@@ -118,6 +120,8 @@ fn Decoder.is_between_groups(self) -> Bool { @group_size == 0 and @pending_break
 // Decodes whole groups from the start of `text`. Returns how much of it they took, and whether they
 // filled a block, in which case there may be more.
 fn Decoder.read_block(edit self, text: [u8], edit out: List<u8>) -> (Size, Bool) {
+  claim if result.1 { result.0 > 0 }
+
   var count: Size = 0, used: Size = 0
   if @format.layout is some(layout) {
     layout.unwrap(text, @column, block_characters, edit @unwrapped)

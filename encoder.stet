@@ -62,7 +62,7 @@ fn Format.write_unwrapped(self, bytes: [u8], edit out: List<u8>) {
   }
 
   if @padding.character() is some(pad) {
-    while not @is_whole_groups(out.size - start) { out.push(pad) }
+    out.grow_to(start + (out.size - start).round_up(@group_characters()), pad)
   }
 }
 

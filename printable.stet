@@ -143,6 +143,8 @@ fn Format.group_bytes(self) -> Int {
   }
 }
 
+fn Format.group_characters(self) -> Int { @group_bytes() * 8 / @bits }
+
 fn Format.is_whole_groups(self, characters: Size) -> Bool { characters * @bits % 8 == 0 }
 
 fn is_printable(character: u8) -> Bool { character is ' '..='~' }

@@ -91,6 +91,8 @@ pub simd fn Layout.unwrap(self, text: [u8], column: Size, limit: Size, edit char
 // Moves `column` past `count` characters, and returns how much text they take up with the line
 // breaks before and between them.
 pub fn Layout.advance(self, edit column: Size, count: Size) -> Size {
+  claim result >= count
+
   if count == 0 { return 0 }
   last = column + count - 1
   column = last % @length + 1

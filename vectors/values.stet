@@ -6,10 +6,29 @@ const absent: u8 = 128
 pub type Values { pub readonly table: [u8; 128] }
 
 pub fn Values.new(alphabet: [u8]) -> Values {
-  require alphabet.size <= 64, alphabet.all(character => character < 128)
+  require alphabet.size <= 64
+
+  // A character has a value exactly if it's in the alphabet, and that value is its position there.
+  claim every character: u8 {
+    match result.get(character) {
+      some(value) => value < alphabet.size and alphabet[value] == character
+      none => not alphabet.has(character)
+    }
+  }
 
   var table = [absent; 128]
-  for value, character in alphabet { table[character] = u8(value) }
+  for value, character in alphabet {
+    invariant every c: u8 {
+      if c < 128 and table[c] < absent {
+        table[c] < value and alphabet[table[c]] == c
+      } else {
+        not alphabet[..value].has(c)
+      }
+    }
+
+    table[character] = u8(value)
+  }
+
   Values { table }
 }
 
