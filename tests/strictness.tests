@@ -1,0 +1,83 @@
+// These try every short text, and judge the decoder by the encoder and by what its faults promise.
+
+import printable { Fault, Format, Padding }
+import ./plain { Settings }
+import ./streams
+
+// Every text of up to `longest` of these characters.
+fn all_texts(characters: Str, longest: Size) -> List<Text> {
+  var texts: List<Text> = [""], next = 0
+  while texts[next].size < longest {
+    for character in characters.chars { texts.push("{texts[next]}{character}") }
+    next += 1
+  }
+
+  texts
+}
+
+fn is_accepted(format: Format, text: Str) -> Bool {
+  _ = format.decode(text) catch _ { return false }
+  true
+}
+
+// A is 0, so it can always be the last of the data, and B is 1, so it never can in a short group.
+test "only what the encoder writes is accepted, and faults match the plain version's" {
+  settings = Settings {
+    alphabet: printable.base64,
+    padding: each(Padding.required('='), :optional('='), :omitted),
+    line_length: each(none, 1, 2, 3, 4),
+    line_break: each(printable.LineBreak.lf, :crlf),
+  }
+
+  format = streams.format_of(settings)
+  unpadded = streams.format_of(Settings { ..settings, padding: :omitted })
+  for text in all_texts(if settings.line_break is :lf { "AB=\n" } else { "A=\r\n" }, 6) {
+    outcome = streams.decode(format, text, [text.size])
+    expect outcome == plain.decode(settings, text)
+    if outcome.fault is not none { continue }
+
+    var spellings: List<Text> = [format.encode(outcome.bytes)]
+    if settings.padding is :optional(_) { spellings.push(unpadded.encode(outcome.bytes)) }
+    expect spellings.any(spelling => text == spelling or text == spelling.trim_end())
+  }
+}
+
+test "a fault names the character that it's about, and nothing before it is wrong" {
+  (alphabet, characters, longest) =
+    each((printable.base64, "AB=!", 5), (printable.base32, "AB=", 8))
+  format = Format.new(alphabet)
+  for text in all_texts(characters, longest) {
+    Fault { kind, position } = streams.decode(format, text, [text.size]).fault else continue
+    match kind {
+      :stray_character => expect text[position] == '!'
+      :misplaced_padding => expect text[position] == '='
+      :nonzero_leftover_bits => expect text[position] == 'B'
+      :cut_short => expect position == text.size
+      :misplaced_line_break | :line_too_long => panic("the format has no lines")
+    }
+
+    // Some ending makes a sound text of what comes before the fault.
+    before = text[..position]
+    missing = before.size.round_up(if alphabet.size == 64 { 4 } else { 8 }) - before.size
+    expect ["A", "="].any(filler => is_accepted(format, before + filler.repeat(missing)))
+  }
+}
+
+test "a fault is found on either side of a block's edge" {
+  settings = Settings {
+    alphabet: printable.base64,
+    line_length: each(none, 64, 76),
+    line_break: :crlf,
+  }
+
+  format = streams.format_of(settings)
+  text = format.encode(List.filled(3300, u8(0xa7))).bytes
+  edge = if settings.line_length is some(length) { 4096 + 4096 / length * 2 } else { 4096 }
+  for at in edge - 5..edge + 5 {
+    var damaged = copy text
+    damaged[at] = '!'
+    position = if text[at] == '\n' { at - 1 } else { at }
+    expect format.decode(damaged) fails fault
+      and fault == Fault { kind: :stray_character, position }
+  }
+}
