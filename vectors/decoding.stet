@@ -14,6 +14,8 @@ pub type Plan =
   | wide_table([u8; 128])
 
 pub fn Plan.new(alphabet: [u8], values: Values, width: VectorWidth) -> Plan {
+  require alphabet.size == 16 or alphabet.size == 32 or alphabet.size == 64
+
   // AVX-512 reads a table of 128 bytes in one instruction, which no arithmetic can beat.
   if width is :bytes64 { return :wide_table(values.table) }
 

@@ -7,6 +7,8 @@ import ./lookup { Chain, Table, lookup }
 pub type Plan = ranges(Ranges) | tables(Chain<4>) | wide_table([u8; 64])
 
 pub fn Plan.new(alphabet: [u8], width: VectorWidth) -> Plan {
+  require alphabet.size == 16 or alphabet.size == 32 or alphabet.size == 64
+
   var characters = [u8(0); 64]
   characters[..alphabet.size].copy_from(alphabet)
 
