@@ -42,6 +42,20 @@ test "a line has room for a character" {
   expect Format.new(printable.base64, line_length: each(1, Int.max_value())) succeeds
 }
 
+fn refusal(alphabet: Str, pad: u8, line_length: Int) -> Text {
+  _ = Format.new(alphabet, :required(pad), line_length) catch error { return "{error}" }
+  "accepted"
+}
+
+test refusal {
+  "ab\t", '=', 1           => "the alphabet isn't printable ASCII at position 2"
+  "aba", '=', 1            => "the alphabet repeats a character at position 2"
+  "abc", '=', 1            => "the alphabet has 3 characters, and needs 16, 32 or 64"
+  printable.base16, 200, 1 => "the padding character isn't printable ASCII"
+  printable.base16, 'F', 1 => "the padding character is also in the alphabet"
+  printable.base16, '=', 0 => "the line length has to be at least 1"
+}
+
 fn methods(alphabet: Str) -> (Method, Method) {
   format = Format.new(alphabet)
   (format.encoding_method(), format.decoding_method())
