@@ -13,3 +13,13 @@
 5. Text that the encoder couldn't have written is refused, unless all that it lacks is optional padding or the last line break.
 6. A fault names the first place where the text is wrong, and I get no bytes from that place or beyond it.
 7. No input crashes my program.
+
+## Other rules
+- No bytes encode to an empty text, with no line break, and a text that's only a line break is refused.
+- Case matters. `base16` is upper case, and refuses `a` to `f`.
+- A format with no lines takes any line break for a stray character, even at the end. So does one with lines, if it's the other kind of break. A CR that no LF follows is the stray one.
+- With `:omitted` padding, `=` is a stray character.
+- An alphabet of 16 never needs padding, but still can't contain the padding character. Use `:omitted` if it has `=`.
+- A text that ends with nonzero leftover bits and lacks its padding is refused for the bits, since they come first.
+- If padding is both misplaced and past the end of a line, it's reported as misplaced.
+- An alphabet's characters are checked before its size, and the first bad one is reported.
