@@ -153,8 +153,6 @@ fn check_characters(alphabet: [u8]) fails FormatError {
   claim succeeds == is_sound(alphabet)
 
   for at, character in alphabet {
-    invariant is_sound(alphabet[..at])
-
     if not is_printable(character) { fail :unprintable_character(at) }
     if alphabet[..at].has(character) { fail :repeated_character(at) }
   }

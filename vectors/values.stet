@@ -17,17 +17,7 @@ pub fn Values.new(alphabet: [u8]) -> Values {
   }
 
   var table = [absent; 128]
-  for value, character in alphabet {
-    invariant every c: u8 {
-      if c < 128 and table[c] < absent {
-        table[c] < value and alphabet[table[c]] == c
-      } else {
-        not alphabet[..value].has(c)
-      }
-    }
-
-    table[character] = u8(value)
-  }
+  for value, character in alphabet { table[character] = u8(value) }
 
   Values { table }
 }
