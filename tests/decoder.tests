@@ -91,6 +91,12 @@ test lines_of_three {
   "Zg=\r\n"      => "text cut short at position 3"
 }
 
+test "whole groups aren't read past a line break that's still in doubt" {
+  settings = Settings { alphabet: printable.base64, line_length: 8, line_break: :crlf }
+  expect verdict(settings, "Zm9v\r\nYmFy") == "misplaced line break at position 4"
+  expect verdict(settings, "Zm9v\rYmFy\n") == "stray character at position 4"
+}
+
 test "after a fault, the decoder gives nothing more" {
   var decoder = Decoder.new(Format.new(printable.base64)), out = List<u8>()
   expect decoder.push("Zm9vYm!", edit out) fails printable.Fault { position: 6, .. }

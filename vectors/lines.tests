@@ -21,7 +21,7 @@ test "far from the end of the text, it stops at a missing break too" {
 
 // The decoder would hide an `unwrap` that gave up early, so this checks that it doesn't.
 test "what's wrapped is unwrapped in full, and `advance` finds its end" {
-  length = each(1, 2, 31, 32, 33, 76, 500)
+  length = each(1, 2, 31, 32, 33, 76, 79, 80, 81, 161, 500)
   newline = each("\n", "\r\n")
   start: Size = each(0, length - 1)
   layout = Layout.new(length, newline)
