@@ -44,7 +44,7 @@ demo/main.stet is a whole program that filters standard input:
 | `padding` | `:required('=')`, the default. `:optional('=')` writes it, and accepts all of it or none. `:omitted` neither writes nor accepts it. The character can be any printable one that's not in the alphabet. |
 | `line_length` | 1 or more characters, counting padding. By default there are no lines. Every line ends with a break, though the decoder lets the last one go without. |
 | `line_break` | `:lf`, the default, or `:crlf`. |
-| `width` | Pass `Chip.vector_width()` to use AVX-512 where there is any. It only affects speed. The package doesn't ask by itself, so it needs no ports. |
+| `use_avx512` | False by default. Pass `Chip.vector_width() is :bytes64` to use AVX-512 where there is any. It only affects speed. The package doesn't ask by itself, so it needs no ports. |
 
 ## Faults
 The decoder stops at the first `Fault`, which has a `kind` and a `position`. That counts bytes from the start of the whole text, from 0. By then `push` has given you the bytes of the whole groups before it, and any later call fails in the same way.
@@ -66,7 +66,7 @@ These are gigabytes of data a second on one core of a 2 GHz Xeon, in pieces of 3
 | Format | Encode, AVX2 | Decode, AVX2 | Encode, AVX-512 | Decode, AVX-512 |
 |-|-:|-:|-:|-:|
 | base64 | 11 | 9 | 19 | 16 |
-| base64 in lines of 76 | 6 | 6 | 9 | 10 |
+| base64 in lines of 76 | 6 | 6 | 8 | 10 |
 | base32 | 10 | 6 | 16 | 11 |
 | base16 | 11 | 6 | 12 | 12 |
 

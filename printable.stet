@@ -4,7 +4,6 @@ pub module
 
 part encoder, decoder
 
-import chip { VectorWidth }
 import ./vectors/decoding
 import ./vectors/encoding
 import ./vectors/lines
@@ -81,14 +80,14 @@ pub type Format {
 // `alphabet` lists the characters in the order of their values. With no `line_length`, the text has
 // no line breaks.
 //
-// Pass `Chip.vector_width()` as `width` to use AVX-512 where the processor has it. Any width gives
-// the same answers on any processor.
+// Set `use_avx512` to `Chip.vector_width() is :bytes64`. It only affects speed, so either value
+// gives the same answers on any processor.
 pub fn Format.new(
   alphabet: Str,
   padding: Padding = :required('='),
   line_length: Int? = none,
   line_break: LineBreak = :lf,
-  width: VectorWidth = :bytes32,
+  use_avx512: Bool = false,
 ) -> Format fails FormatError {
   claim succeeds
     == (is_sound(alphabet.bytes)
@@ -118,13 +117,13 @@ pub fn Format.new(
     line_break,
     layout: line_length.map(length => lines.Layout.new(length, line_break.characters)),
     values,
-    encoding: encoding.Plan.new(alphabet, width),
-    decoding: decoding.Plan.new(alphabet, values, width),
+    encoding: encoding.Plan.new(alphabet, use_avx512),
+    decoding: decoding.Plan.new(alphabet, values, use_avx512),
   }
 }
 
-// How characters are translated. It's chosen from the alphabet and the width, and affects nothing
-// but speed.
+// How characters are translated. It's chosen from the alphabet and `use_avx512`, and affects
+// nothing but speed.
 pub type Method = ranges | tables
 
 pub fn Format.encoding_method(self) -> Method {

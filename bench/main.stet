@@ -29,7 +29,7 @@ fn main() {
   for (name, settings) in cases {
     time_streams(name, streams.format_of(settings), bytes)
     if Chip.vector_width() is :bytes64 {
-      time_streams("  with AVX-512", streams.format_of(settings, :bytes64), bytes)
+      time_streams("  with AVX-512", streams.format_of(settings, use_avx512: true), bytes)
     }
   }
 

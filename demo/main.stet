@@ -30,7 +30,8 @@ fn run(action: Str, name: Str, line_length: Int?) -> u8 {
     else => name
   }
 
-  format = Format.new(alphabet, line_length: line_length, width: Chip.vector_width())
+  format =
+    Format.new(alphabet, line_length: line_length, use_avx512: Chip.vector_width() is :bytes64)
   match action {
     "encode" => encode(format)
     "decode" => decode(format)

@@ -1,4 +1,3 @@
-import chip { VectorWidth }
 import printable { Decoder, Format, Padding }
 import ./plain { Settings }
 import ./streams
@@ -107,7 +106,7 @@ test "after a fault, the decoder gives nothing more" {
 
 test "any format, in any pieces, sound or damaged, matches the plain version" (
   seed: u64,
-  width: VectorWidth,
+  use_avx512: Bool,
 ) {
-  expect trial.run(seed, width) == none
+  expect trial.run(seed, use_avx512) == none
 }

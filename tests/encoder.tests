@@ -1,4 +1,3 @@
-import chip { VectorWidth }
 import printable { Encoder, Format }
 import random
 import ./plain { Settings }
@@ -58,12 +57,12 @@ test "every way to cut a short input in three gives the same text" {
   }
 }
 
-test "any format, in any pieces, matches the plain version" (seed: u64, width: VectorWidth) {
+test "any format, in any pieces, matches the plain version" (seed: u64, use_avx512: Bool) {
   var rng = random.new(seed)
   settings = streams.any_settings(edit rng)
   size = rng.below([20, 300, 7000][rng.below(3)])
   bytes = samples.bytes(edit rng, size)
-  format = streams.format_of(settings, width)
+  format = streams.format_of(settings, use_avx512)
   expected = plain.encode(settings, bytes)
   expect streams.encode(format, bytes, streams.any_pieces(edit rng, size)) == expected
   expect format.encode(bytes).bytes == expected

@@ -1,13 +1,14 @@
 // Drives the package in pieces, with the settings that the plain version takes.
 
-import chip { VectorWidth }
 import printable { Decoder, Encoder, Format, LineBreak, Padding }
 import random
 import ./plain { Outcome, Settings }
 import ./samples
 
-pub fn format_of(settings: Settings, width: VectorWidth = :bytes32) -> Format {
-  Format.new(settings.alphabet, settings.padding, settings.line_length, settings.line_break, width)
+pub fn format_of(settings: Settings, use_avx512: Bool = false) -> Format {
+  Format.new(
+    settings.alphabet, settings.padding, settings.line_length, settings.line_break, use_avx512,
+  )
 }
 
 pub fn any_settings(edit rng: random.Rng) -> Settings {

@@ -1,16 +1,15 @@
 // One random trial of the package against the plain version.
 
-import chip { VectorWidth }
 import random
 import ./plain { Outcome, Settings }
 import ./samples
 import ./streams
 
 // Returns what went wrong in the trial that `seed` stands for, or none.
-pub fn run(seed: u64, width: VectorWidth) -> Text? {
+pub fn run(seed: u64, use_avx512: Bool) -> Text? {
   var rng = random.new(seed)
   settings = streams.any_settings(edit rng)
-  format = streams.format_of(settings, width)
+  format = streams.format_of(settings, use_avx512)
   size = rng.below([20, 300, 7000][rng.below(3)])
   bytes = samples.bytes(edit rng, size)
 

@@ -1,7 +1,6 @@
 // Turns characters into bytes, a vector at a time. It stops at anything that isn't in the alphabet,
 // and leaves it to the caller to say whether that's padding, a line break or a fault.
 
-import chip { VectorWidth }
 import ./lookup { Chain, Table, lookup }
 import ./values { Values }
 
@@ -13,11 +12,11 @@ pub type Plan =
   | tables(Chain<6>)
   | wide_table([u8; 128])
 
-pub fn Plan.new(alphabet: [u8], values: Values, width: VectorWidth) -> Plan {
+pub fn Plan.new(alphabet: [u8], values: Values, use_avx512: Bool) -> Plan {
   require alphabet.size == 16 or alphabet.size == 32 or alphabet.size == 64
 
   // AVX-512 reads a table of 128 bytes in one instruction, which no arithmetic can beat.
-  if width is :bytes64 { return :wide_table(values.table) }
+  if use_avx512 { return :wide_table(values.table) }
 
   for exception in alphabet {
     if Ranges.find(alphabet, exception) is some(ranges) { return :ranges(ranges) }

@@ -14,8 +14,8 @@ fn decode(plan: Plan, alphabet: Str, text: [u8]) -> (Int, List<u8>) {
 }
 
 // The decoder would hide vector code that gave up early, so this checks how far it gets.
-fn expect_stop_at_each_stray(alphabet: Str, width: VectorWidth, edit rng: random.Rng) {
-  plan = Plan.new(alphabet, Values.new(alphabet), width)
+fn expect_stop_at_each_stray(alphabet: Str, use_avx512: Bool, edit rng: random.Rng) {
+  plan = Plan.new(alphabet, Values.new(alphabet), use_avx512)
   (characters, size) = match alphabet.size {
     16 => (2, 1)
     32 => (8, 5)
@@ -44,11 +44,11 @@ fn expect_stop_at_each_stray(alphabet: Str, width: VectorWidth, edit rng: random
 
 test "known alphabets are decoded up to the end, or to any other byte" {
   var rng = random.new(1)
-  expect_stop_at_each_stray(each(samples.alphabets), each(VectorWidth.bytes32, :bytes64), edit rng)
+  expect_stop_at_each_stray(each(samples.alphabets), each(false, true), edit rng)
 }
 
-test "any alphabet is decoded up to the end, or to any other byte" (seed: u64, width: VectorWidth) {
+test "any alphabet is decoded up to the end, or to any other byte" (seed: u64, use_avx512: Bool) {
   var rng = random.new(seed)
   alphabet = samples.any_alphabet(edit rng)
-  expect_stop_at_each_stray(alphabet, width, edit rng)
+  expect_stop_at_each_stray(alphabet, use_avx512, edit rng)
 }

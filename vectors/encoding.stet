@@ -1,19 +1,18 @@
 // Turns bytes into characters, a vector at a time. It knows nothing of padding or lines.
 
-import chip { VectorWidth }
 import ./lookup { Chain, Table, lookup }
 
 // How values are turned into the characters of one alphabet.
 pub type Plan = ranges(Ranges) | tables(Chain<4>) | wide_table([u8; 64])
 
-pub fn Plan.new(alphabet: [u8], width: VectorWidth) -> Plan {
+pub fn Plan.new(alphabet: [u8], use_avx512: Bool) -> Plan {
   require alphabet.size == 16 or alphabet.size == 32 or alphabet.size == 64
 
   var characters = [u8(0); 64]
   characters[..alphabet.size].copy_from(alphabet)
 
   // AVX-512 reads a table of 64 bytes in one instruction, which no arithmetic can beat.
-  if width is :bytes64 { return :wide_table(characters) }
+  if use_avx512 { return :wide_table(characters) }
 
   // A smaller alphabet needs only one or two tables, which is less work than finding a range.
   if alphabet.size == 64 and Ranges.find(alphabet) is some(ranges) { return :ranges(ranges) }

@@ -2,8 +2,8 @@ import random
 import /tests/plain { Settings }
 import /tests/samples
 
-fn expect_plain_answer(alphabet: Str, width: VectorWidth, bytes: [u8]) {
-  plan = Plan.new(alphabet, width)
+fn expect_plain_answer(alphabet: Str, use_avx512: Bool, bytes: [u8]) {
+  plan = Plan.new(alphabet, use_avx512)
   var out = copy "kept".bytes
   match alphabet.size {
     16 => plan.encode<4>(bytes, edit out)
@@ -16,17 +16,17 @@ fn expect_plain_answer(alphabet: Str, width: VectorWidth, bytes: [u8]) {
 
 test "every size around the ends of rows matches the plain version" {
   alphabet = each(samples.alphabets)
-  width = each(VectorWidth.bytes32, :bytes64)
+  use_avx512 = each(false, true)
   var rng = random.new(1)
   for size in 0..150 {
-    expect_plain_answer(alphabet, width, samples.bytes(edit rng, size))
+    expect_plain_answer(alphabet, use_avx512, samples.bytes(edit rng, size))
   }
 }
 
-test "any alphabet matches the plain version" (seed: u64, width: VectorWidth) {
+test "any alphabet matches the plain version" (seed: u64, use_avx512: Bool) {
   var rng = random.new(seed)
   alphabet = samples.any_alphabet(edit rng)
-  expect_plain_answer(alphabet, width, samples.bytes(edit rng, 400))
+  expect_plain_answer(alphabet, use_avx512, samples.bytes(edit rng, 400))
 }
 
 test "two ranges are used wherever they split, if at most 14 characters follow them" {
@@ -46,10 +46,10 @@ test "two ranges are used wherever they split, if at most 14 characters follow t
 
   // One range leaves the second to the first character that follows it.
   fits = rest <= 14 or first + rest == 64
-  expect (Plan.new(characters, :bytes32) is :ranges(_)) == fits
+  expect (Plan.new(characters, use_avx512: false) is :ranges(_)) == fits
 
   // These bytes have every value in each of a group's four places.
   var bytes = List<u8>()
   for value in 0..64 { bytes.extend(u32(value * 0x04_1041).be_bytes()[1..]) }
-  expect_plain_answer(characters.utf8_lossy(), :bytes32, bytes)
+  expect_plain_answer(characters.utf8_lossy(), false, bytes)
 }

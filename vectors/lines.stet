@@ -2,8 +2,6 @@
 // faster than copying them exactly. What a copy writes past the end of a line is overwritten by the
 // next one, or cut off.
 
-import hint
-
 // A copy moves this many bytes at a time, so it may read and write that far past the end of its
 // line. The usual lines, of 64 and 76 characters, take just one step.
 const overshoot = 80
@@ -38,15 +36,13 @@ pub simd fn Layout.wrap(self, edit characters: List<u8>, edit column: Size, edit
   characters.clear()
 }
 
-// Returns how much it read and wrote. This loop has a function to itself so that its variables stay
-// in registers, and it tests both sizes so that it needs no guards.
-simd fn Layout.write_full_lines(
+// Returns how much it read and wrote. The loop tests both sizes so that it needs no guards.
+inline fn Layout.write_full_lines(
   self,
   source: [u8],
   first_room: Length,
   edit target: [u8],
 ) -> (Size, Size) {
-  hint.no_inline()
   var from: Size = 0, to: Size = 0, room = first_room
   while room <= source.size - overshoot - from and room <= target.size - overshoot - to {
     copy_line(source, from, edit target, to, room)
