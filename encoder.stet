@@ -68,6 +68,14 @@ fn Format.write_unwrapped(self, bytes: [u8], edit out: List<u8>) {
 
 // Returns the text for bytes that are all at hand.
 pub fn Format.encode(self, bytes: [u8]) -> Text {
+  if @layout is none and encoding.min_short <= bytes.size <= encoding.max_short {
+    return @encoding.short_text(bytes, @padded_size(@encoding.character_count(bytes.size)), @filler)
+  }
+
+  @encode_long(bytes)
+}
+
+fn Format.encode_long(self, bytes: [u8]) -> Text {
   var encoder = Encoder.new(self), out = List<u8>()
 
   // Room for all of the text saves moving it as it grows. The extra is for padding and overshoot.

@@ -70,6 +70,10 @@ pub type Format {
   // The number of bits that one character stands for.
   bits: Int,
   padding: Padding,
+  // The encoder fills the text out to a multiple of `padded_to` characters with `filler`. These say
+  // what `padding` and `bits` do, in a form that needs no branch.
+  padded_to: u8,
+  filler: Ascii,
   line_break: LineBreak,
   layout: lines.Layout?,
   values: Values,
@@ -114,6 +118,8 @@ pub fn Format.new(
   Format {
     bits,
     padding,
+    padded_to: if padding is :omitted { 1 } else { u8(8 / bits.gcd(8)) },
+    filler: Ascii(padding.character() else 0),
     line_break,
     layout: line_length.map(length => lines.Layout.new(length, line_break.characters)),
     values,
@@ -127,7 +133,7 @@ pub fn Format.new(
 pub type Method = ranges | tables
 
 pub fn Format.encoding_method(self) -> Method {
-  if @encoding is :ranges(_) { :ranges } else { :tables }
+  if @encoding.method is :ranges(_) { :ranges } else { :tables }
 }
 
 pub fn Format.decoding_method(self) -> Method {
@@ -143,6 +149,11 @@ fn Format.group_bytes(self) -> Int {
 }
 
 fn Format.group_characters(self) -> Int { @group_bytes() * 8 / @bits }
+
+// `padded_to` is a power of two.
+fn Format.padded_size(self, characters: Size) -> Int {
+  (characters + @padded_to - 1) & -Int(@padded_to)
+}
 
 fn Format.is_whole_groups(self, characters: Size) -> Bool { characters * @bits % 8 == 0 }
 

@@ -67,3 +67,17 @@ test "any format, in any pieces, matches the plain version" (seed: u64, use_avx5
   expect streams.encode(format, bytes, streams.any_pieces(edit rng, size)) == expected
   expect format.encode(bytes).bytes == expected
 }
+
+test "a whole input of each short size matches the plain version" {
+  settings = Settings {
+    alphabet: each(printable.base16, printable.base32, printable.base64_url),
+    padding: each(printable.Padding.required('='), :omitted),
+  }
+
+  format = streams.format_of(settings, use_avx512: each(false, true))
+  var rng = random.new(1)
+  for size in 0..330 {
+    bytes = samples.bytes(edit rng, size)
+    expect format.encode(bytes).bytes == plain.encode(settings, bytes)
+  }
+}

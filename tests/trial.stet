@@ -18,6 +18,8 @@ pub fn run(seed: u64, use_avx512: Bool) -> Text? {
     return "the text differs, with {settings}"
   }
 
+  if format.encode(bytes).bytes != text { return "the whole text differs, with {settings}" }
+
   if streams.decode(format, text, streams.any_pieces(edit rng, text.size))
       != (Outcome { bytes, fault: none }) {
     return "the bytes didn't come back, with {settings}"

@@ -7,8 +7,7 @@ import ./values { Values }
 // How the characters of one alphabet are turned into values.
 pub type Plan =
   | ranges(Ranges)
-  // The complement of each printable character's value. Control characters find 0, which is the
-  // complement of no value.
+  // One more than each printable character's value, or 0 if it has none. Control characters find 0.
   | tables(Chain<6>)
   | wide_table([u8; 128])
 
@@ -22,7 +21,7 @@ pub fn Plan.new(alphabet: [u8], values: Values, use_avx512: Bool) -> Plan {
     if Ranges.find(alphabet, exception) is some(ranges) { return :ranges(ranges) }
   }
 
-  :tables(Chain<6>.new(at => ~values.table[' ' + at]))
+  :tables(Chain<6>.new(at => if values.get(u8(' ' + at)) is some(value) { value + 1 } else { 0 }))
 }
 
 // An alphabet in which a character's high four bits settle the distance to its value, as they do
@@ -92,7 +91,7 @@ simd fn decode_by_ranges<bits>(ranges: Ranges, text: [u8], edit out: [u8]) -> Si
 
 simd fn decode_by_tables<bits>(chain: Chain<6>, text: [u8], edit out: [u8]) -> Size {
   decode_rows<bits, 32>(text, edit out, (edit row) => {
-    look_up(edit row, character => ~chain.get(character, first: ' ', used: 6))
+    look_up(edit row, character => chain.get(character, first: ' ', used: 6) -% 1)
   })
 }
 

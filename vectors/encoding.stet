@@ -1,22 +1,42 @@
 // Turns bytes into characters, a vector at a time. It knows nothing of padding or lines.
 
-import ./lookup { Chain, Table, lookup }
+part short_encoding
+
+import ./lookup { Chain, Table, load_cells, lookup, shuffle_cells }
 
 // How values are turned into the characters of one alphabet.
-pub type Plan = ranges(Ranges) | tables(Chain<4>) | wide_table([u8; 64])
+pub type Plan {
+  // The number of bits that one character stands for.
+  bits: Int,
+  // A small alphabet is repeated, so that a value's unused bits needn't be cleared.
+  characters: [Ascii; 64],
+  chain: Chain<4>,
+  pub readonly method: Method,
+} where 4 <= bits <= 6
+
+pub type Method = ranges(Ranges) | tables | wide_table
 
 pub fn Plan.new(alphabet: [u8], use_avx512: Bool) -> Plan {
   require alphabet.size == 16 or alphabet.size == 32 or alphabet.size == 64
 
-  var characters = [u8(0); 64]
-  characters[..alphabet.size].copy_from(alphabet)
+  var characters = [Ascii(0); 64]
+  for value in 0..64 { characters[value] = Ascii(alphabet[value % alphabet.size]) }
 
+  Plan {
+    bits: alphabet.size.trailing_zeros(),
+    characters,
+    chain: Chain<4>.new(value => characters[value]),
+    method: choose_method(alphabet, use_avx512),
+  }
+}
+
+fn choose_method(alphabet: [u8], use_avx512: Bool) -> Method {
   // AVX-512 reads a table of 64 bytes in one instruction, which no arithmetic can beat.
-  if use_avx512 { return :wide_table(characters) }
+  if use_avx512 { return :wide_table }
 
   // A smaller alphabet needs only one or two tables, which is less work than finding a range.
   if alphabet.size == 64 and Ranges.find(alphabet) is some(ranges) { return :ranges(ranges) }
-  :tables(Chain<4>.new(value => characters[value]))
+  :tables
 }
 
 // An alphabet that begins with two ranges of consecutive characters, such as A-Z and a-z, and has
@@ -59,10 +79,10 @@ inline fn Ranges.slot(self, value: u8) -> u8 {
 
 // Appends a character for every `bits` bits. Zero bits fill out the last one.
 pub fn Plan.encode<bits>(self, bytes: [u8], edit out: List<u8>) {
-  match self {
+  match @method {
     :ranges(ranges) => encode_by_ranges(ranges, bytes, edit out)
-    :tables(chain) => encode_by_tables<bits>(chain, bytes, edit out)
-    :wide_table(characters) => encode_by_wide_table<bits>(characters, bytes, edit out)
+    :tables => encode_by_tables<bits>(@chain, bytes, edit out)
+    :wide_table => encode_by_wide_table<bits>(@characters, bytes, edit out)
   }
 }
 
@@ -78,7 +98,7 @@ simd fn encode_by_tables<bits>(chain: Chain<4>, bytes: [u8], edit out: List<u8>)
   )
 }
 
-simd fn encode_by_wide_table<bits>(characters: [u8; 64], bytes: [u8], edit out: List<u8>) {
+simd fn encode_by_wide_table<bits>(characters: [Ascii; 64], bytes: [u8], edit out: List<u8>) {
   encode_rows<bits, 64>(bytes, edit out, value => characters[value & 63])
 }
 

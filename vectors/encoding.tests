@@ -46,7 +46,7 @@ test "two ranges are used wherever they split, if at most 14 characters follow t
 
   // One range leaves the second to the first character that follows it.
   fits = rest <= 14 or first + rest == 64
-  expect (Plan.new(characters, use_avx512: false) is :ranges(_)) == fits
+  expect (Plan.new(characters, use_avx512: false).method is :ranges(_)) == fits
 
   // These bytes have every value in each of a group's four places.
   var bytes = List<u8>()

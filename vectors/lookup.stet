@@ -7,15 +7,35 @@ pub inline fn lookup(table: Table, index: u8) -> u8 {
   if index < 128 { table[index & 15] } else { 0 }
 }
 
+// A cell is 16 lanes of a row. This loads each one from its own place.
+pub inline fn load_cells<lanes>(bytes: [u8], starts: [Int; lanes / 16]) -> [u8; lanes] {
+  var row = [u8(0); lanes]
+  for cell in 0..lanes / 16 {
+    for k in 0..16 { row[16 * cell + k] = bytes[starts[cell] + k] }
+  }
+
+  row
+}
+
+// Does a `lookup` for each lane, with that lane's own cell as its table.
+pub inline fn shuffle_cells<lanes>(row: [u8; lanes], indexes: [u8; lanes]) -> [u8; lanes] {
+  var shuffled = [u8(0); lanes]
+  for k in 0..lanes {
+    shuffled[k] = if indexes[k] < 128 { row[(k & (lanes - 16)) + Int(indexes[k] & 15)] } else { 0 }
+  }
+
+  shuffled
+}
+
 // A longer table, cut into `count` small ones. Each holds its entries xor those of the one before.
 // An index that lies before a table goes negative and finds 0 there, so the xor of all the lookups
 // leaves just the entry that was asked for. That's cheaper than choosing among them.
-pub type Chain<count> { tables: [Table; count] }
+pub type Chain<count> { tables: [[Ascii; 16]; count] }
 
-pub fn Chain.new(entry: fn(Int) -> u8) -> Chain<count> {
-  var tables = [[u8(0); 16]; count]
+pub fn Chain.new(entry: fn(Int) -> Ascii) -> Chain<count> {
+  var tables = [[Ascii(0); 16]; count]
   for index in 0..16 * count {
-    before = if index < 16 { 0 } else { entry(index - 16) }
+    before: Ascii = if index < 16 { 0 } else { entry(index - 16) }
     tables[index / 16][index % 16] = entry(index) ^ before
   }
 
@@ -24,11 +44,35 @@ pub fn Chain.new(entry: fn(Int) -> u8) -> Chain<count> {
 
 // Returns the entry at `index - first`, or 0 if `index` is less than `first`. Only the first `used`
 // tables are read, and the result means nothing for an index beyond them.
-pub inline fn Chain.get(self, index: u8, first: u8, used: Int) -> u8 {
-  var entry: u8 = 0
+pub inline fn Chain.get(self, index: u8, first: u8, used: Int) -> Ascii {
+  var entry: Ascii = 0
   for at in 0..used {
-    entry ^= lookup(@tables[at], index -% (first +% u8(16 * at)))
+    inside = index -% (first +% u8(16 * at))
+    entry ^= if inside < 128 { @tables[at][inside & 15] } else { 0 }
   }
 
   entry
+}
+
+// Does what `get` does for each lane.
+pub inline fn Chain.get_row<count, lanes>(
+  self,
+  indexes: [u8; lanes],
+  first: u8,
+  used: Int,
+) -> [Ascii; lanes] {
+  var entries = [Ascii(0); lanes], table = [Ascii(0); lanes], inside = [u8(0); lanes]
+  for at in 0..used {
+    for k in 0..lanes { table[k] = @tables[at][k % 16] }
+    for k in 0..lanes { inside[k] = indexes[k] -% (first +% u8(16 * at)) }
+    for k in 0..lanes {
+      entries[k] ^= if inside[k] < 128 {
+        table[(k & (lanes - 16)) + Int(inside[k] & 15)]
+      } else {
+        0
+      }
+    }
+  }
+
+  entries
 }
