@@ -1,69 +1,19 @@
 // Turns characters into bytes, a vector at a time. It stops at anything that isn't in the alphabet,
 // and leaves it to the caller to say whether that's padding, a line break or a fault.
 
-import ./lookup { Chain, Table, lookup }
+import ./translators { Ranges, Tables, Translator }
 import ./values { Values }
 
 // How the characters of one alphabet are turned into values.
-pub type Plan =
-  | ranges(Ranges)
-  // One more than each printable character's value, or 0 if it has none. Control characters find 0.
-  | tables(Chain<6>)
-  | wide_table([u8; 128])
+pub type Plan = ranges(Ranges) | tables(Tables) | wide_table(Values)
 
 pub fn Plan.new(alphabet: [u8], values: Values, use_avx512: Bool) -> Plan {
   require alphabet.size == 16 or alphabet.size == 32 or alphabet.size == 64
 
   // AVX-512 reads a table of 128 bytes in one instruction, which no arithmetic can beat.
-  if use_avx512 { return :wide_table(values.table) }
-
-  for exception in alphabet {
-    if Ranges.find(alphabet, exception) is some(ranges) { return :ranges(ranges) }
-  }
-
-  :tables(Chain<6>.new(at => if values.get(u8(' ' + at)) is some(value) { value + 1 } else { 0 }))
-}
-
-// An alphabet in which a character's high four bits settle the distance to its value, as they do
-// for A-Z or 0-9. One character may be an exception, like base64's + beside its /.
-pub type Ranges {
-  // The distances, by the high bits. Slot 0 would be for control characters, so the exception has
-  // it.
-  offsets: Table,
-  exception: u8,
-  // Bit h of entry l is set if the character 16 * h + l is in the alphabet.
-  members: Table,
-}
-
-const high_bit_masks: Table = [1, 2, 4, 8, 16, 32, 64, 128, 0, 0, 0, 0, 0, 0, 0, 0]
-
-fn Ranges.find(alphabet: [u8], exception: u8) -> Ranges? {
-  var offsets = [u8(0); 16], is_set = [false; 16], members = [u8(0); 16]
-  for value, character in alphabet {
-    slot = if character == exception { 0 } else { character >> 4 }
-    offset = u8(value) -% character
-    if is_set[slot] and offsets[slot] != offset { return none }
-    offsets[slot] = offset
-    is_set[slot] = true
-    members[character & 15] |= high_bit_masks[character >> 4]
-  }
-
-  Ranges { offsets, exception, members }
-}
-
-inline fn Ranges.translate(self, edit row: [u8; 32]) -> u64 {
-  var high = [u8(0); 32], strays: u32 = 0
-  for k in 0..32 { high[k] = row[k] >> 4 }
-  for k in 0..32 {
-    is_stray = (lookup(@members, row[k]) & lookup(high_bit_masks, high[k])) == 0
-    strays |= if is_stray { u32(1) << k } else { 0 }
-  }
-
-  for k in 0..32 {
-    row[k] = row[k] +% lookup(@offsets, if row[k] == @exception { 0 } else { high[k] })
-  }
-
-  strays
+  if use_avx512 { return :wide_table(values) }
+  if Ranges.find(alphabet) is some(ranges) { return :ranges(ranges) }
+  :tables(Tables.new(values))
 }
 
 // Appends the bytes of the whole groups of the alphabet's characters that `text` begins with, and
@@ -72,9 +22,9 @@ pub fn Plan.decode<bits>(self, text: [u8], edit out: List<u8>) -> Size {
   start = out.size
   out.grow_by(text.size * bits / 8 + max_lanes, 0)
   run = match self {
-    :ranges(ranges) => decode_by_ranges<bits>(ranges, text, edit out[start..])
-    :tables(chain) => decode_by_tables<bits>(chain, text, edit out[start..])
-    :wide_table(table) => decode_by_wide_table<bits>(table, text, edit out[start..])
+    :ranges(ranges) => decode_rows<Ranges, bits, 32>(ranges, text, edit out[start..])
+    :tables(tables) => decode_rows<Tables, bits, 32>(tables, text, edit out[start..])
+    :wide_table(values) => decode_rows<Values, bits, 64>(values, text, edit out[start..])
   }
 
   whole = run - run % (8 / bits.gcd(8))
@@ -85,51 +35,20 @@ pub fn Plan.decode<bits>(self, text: [u8], edit out: List<u8>) -> Size {
 // A row is stored whole, so the output needs this many bytes to spare.
 const max_lanes = 64
 
-simd fn decode_by_ranges<bits>(ranges: Ranges, text: [u8], edit out: [u8]) -> Size {
-  decode_rows<bits, 32>(text, edit out, (edit row) => ranges.translate(edit row))
-}
-
-simd fn decode_by_tables<bits>(chain: Chain<6>, text: [u8], edit out: [u8]) -> Size {
-  decode_rows<bits, 32>(text, edit out, (edit row) => {
-    look_up(edit row, character => chain.get(character, first: ' ', used: 6) -% 1)
-  })
-}
-
-simd fn decode_by_wide_table<bits>(table: [u8; 128], text: [u8], edit out: [u8]) -> Size {
-  decode_rows<bits, 64>(
-    text,
-    edit out,
-    (edit row) => look_up(edit row, character => table[character & 127]),
-  )
-}
-
-// `value` has to set the top bit for any ASCII character that isn't in the alphabet.
-inline fn look_up<lanes>(edit row: [u8; lanes], value: fn(u8) -> u8) -> u64 {
-  characters = copy row
-  for k in 0..lanes { row[k] = value(characters[k]) }
-
-  var strays: u64 = 0
-  for k in 0..lanes {
-    strays |= if (row[k] | characters[k]) >= 128 { u64(1) << k } else { 0 }
-  }
-
-  strays
-}
-
-// Returns how many of the text's first characters are in the alphabet. `translate` replaces a row's
-// characters with their values, and returns a mask of the lanes that have none.
-inline fn decode_rows<bits, lanes>(
+// Returns how many of the text's first characters are in the alphabet.
+simd fn decode_rows<T: Translator<lanes>, bits, lanes>(
+  translator: T,
   text: [u8],
   edit out: [u8],
-  translate: fn(edit [u8; lanes]) -> u64,
 ) -> Size {
   require out.size >= text.size * bits / 8 + lanes
 
-  var at: Size = 0, to: Size = 0
+  var at: Size = 0, to: Size = 0, marks = [u8(0); lanes]
   while at + lanes <= text.size {
     var row = [u8(0); lanes]
     for k in 0..lanes { row[k] = text[at + k] }
-    strays = translate(edit row)
+    translator.translate(edit row, edit marks)
+    strays = translator.strays(marks)
     store_row<bits, lanes>(row, edit out, to)
     if strays != 0 { return at + strays.trailing_zeros() }
     at += lanes
@@ -140,9 +59,9 @@ inline fn decode_rows<bits, lanes>(
   var last = [u8(0); lanes], row = [u8(0); lanes]
   last[..text.size - at].copy_from(text[at..])
   for k in 0..lanes { row[k] = last[k] }
-  strays = translate(edit row)
+  translator.translate(edit row, edit marks)
   store_row<bits, lanes>(row, edit out, to)
-  at + strays.trailing_zeros()
+  at + translator.strays(marks).trailing_zeros()
 }
 
 // Packs a row of values into `lanes * bits / 8` bytes, and writes junk after them. A lane that

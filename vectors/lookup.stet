@@ -27,6 +27,14 @@ pub inline fn shuffle_cells<lanes>(row: [u8; lanes], indexes: [u8; lanes]) -> [u
   shuffled
 }
 
+// Does a `lookup` for each lane. The compiler only sees the one instruction every time if the table
+// is first spread over a row.
+pub inline fn lookup_row<lanes>(table: Table, indexes: [u8; lanes]) -> [u8; lanes] {
+  var row = [u8(0); lanes]
+  for k in 0..lanes { row[k] = table[k % 16] }
+  shuffle_cells(row, indexes)
+}
+
 // A longer table, cut into `count` small ones. Each holds its entries xor those of the one before.
 // An index that lies before a table goes negative and finds 0 there, so the xor of all the lookups
 // leaves just the entry that was asked for. That's cheaper than choosing among them.
@@ -54,7 +62,7 @@ pub inline fn Chain.get(self, index: u8, first: u8, used: Int) -> Ascii {
   entry
 }
 
-// Does what `get` does for each lane.
+// Does what `get` does for each lane. An index of 128 or more finds 0 too.
 pub inline fn Chain.get_row<count, lanes>(
   self,
   indexes: [u8; lanes],
@@ -64,7 +72,15 @@ pub inline fn Chain.get_row<count, lanes>(
   var entries = [Ascii(0); lanes], table = [Ascii(0); lanes], inside = [u8(0); lanes]
   for at in 0..used {
     for k in 0..lanes { table[k] = @tables[at][k % 16] }
-    for k in 0..lanes { inside[k] = indexes[k] -% (first +% u8(16 * at)) }
+    start = i8(first + 16 * at)
+    for k in 0..lanes {
+      inside[k] = if start == 0 {
+        indexes[k]
+      } else {
+        u8.wrap(i8.wrap(indexes[k]).saturating_sub(start))
+      }
+    }
+
     for k in 0..lanes {
       entries[k] ^= if inside[k] < 128 {
         table[(k & (lanes - 16)) + Int(inside[k] & 15)]

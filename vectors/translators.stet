@@ -1,0 +1,157 @@
+// The ways to turn a row of characters into their values.
+
+import masks
+import ./lookup { Chain, Table, lookup_row }
+import ./values { Values }
+
+// Looking for strays in every row would take as long as translating it. So `translate` only leaves
+// a mark in each lane that had one, and `strays` reads the marks of any number of rows. They start
+// as zeros.
+pub trait Translator<lanes> {
+  translate(self, edit row: [u8; lanes], edit marks: [u8; lanes])
+
+  // Returns a mask of the lanes that have had a character that isn't in the alphabet.
+  strays(self, marks: [u8; lanes]) -> u64
+}
+
+// With AVX2, a mark of this or more means a stray.
+const stray_mark: u8 = 124
+
+inline fn narrow_strays(marks: [u8; 32]) -> u64 {
+  masks.bitmask_x32(k => i8.wrap(marks[k]) > i8(stray_mark - 1))
+}
+
+// Picture the characters in a grid, with their high four bits as the line and their low four as the
+// column. A run is the characters of one line that are the same distance from their values, as A-O
+// are. This suits an alphabet whose runs cover no more than five different sets of columns.
+//
+// Each of those sets has one of the bits 2 to 6. It's 0 in the entries of the set's columns, and of
+// the lines that have such a run. So a character's two entries, joined by `|`, have one of those
+// bits clear if it's in the alphabet, and none if it isn't. Bits 0 and 1 are a tag that comes from
+// the line. With bits 2 and 3, that picks the distance from `offsets`.
+pub type Ranges { by_column: Table, by_line: Table, offsets: Table }
+
+const max_column_sets = 5
+
+data Run { line: u8, offset: u8, columns: u16 }
+
+pub fn Ranges.find(alphabet: [u8]) -> Ranges? {
+  var runs = List<Run>(), column_sets = List<u16>()
+  for value, character in alphabet {
+    line = character >> 4
+    offset = u8(value) -% character
+    column = u16(1) << (character & 15)
+    if edit runs.first_where(run => run.line == line and run.offset == offset) is some(run) {
+      run.columns |= column
+    } else {
+      runs.push(Run { line, offset, columns: column })
+    }
+  }
+
+  for run in runs { column_sets.push_unique(run.columns) }
+  if column_sets.size > max_column_sets { return none }
+
+  // What matters is which two sets have the bits that help to pick a distance.
+  column_sets.grow_to(max_column_sets, 0)
+  for first in 0..max_column_sets {
+    for second in first + 1..max_column_sets {
+      var ordered = copy column_sets
+      ordered.swap(0, first)
+      ordered.swap(1, second)
+      if Ranges.arrange(runs, ordered) is some(ranges) { return ranges }
+    }
+  }
+
+  none
+}
+
+// Gives the sets their bits in order, and each line the first tag at which its distances fit.
+fn Ranges.arrange(runs: [Run], column_sets: [u16]) -> Ranges? {
+  var by_column = [stray_mark; 16], by_line = [stray_mark; 16], offsets: [u8?; 16] = [none; 16]
+  for run in runs {
+    for column in 0..16 {
+      if ((run.columns >> column) & 1) == 1 { by_column[column] &= mark_of(run, column_sets) }
+    }
+
+    by_line[run.line] &= mark_of(run, column_sets)
+  }
+
+  for line in 0..8 {
+    by_line[line] |= try place_offsets(
+      runs.filter(run => run.line == line),
+      column_sets,
+      edit offsets,
+    )
+  }
+
+  var ranges = Ranges { by_column, by_line, offsets: [0; 16] }
+  for slot, offset in offsets { ranges.offsets[slot] = offset else 0 }
+  ranges
+}
+
+// Returns what a run's characters find, apart from their line's tag.
+fn mark_of(run: Run, column_sets: [u16]) -> u8 {
+  stray_mark ^ (u8(4) << (column_sets.find(run.columns) else panic("each run's set is listed")))
+}
+
+// Adds the distances of one line's runs, and returns the tag that it chose for them.
+fn place_offsets(runs: [Run], column_sets: [u16], edit offsets: [u8?; 16]) -> u8? {
+  for tag in 0..4 {
+    var tried = copy offsets, fits = true
+    for run in runs {
+      edit slot = tried[(mark_of(run, column_sets) | u8(tag)) & 15]
+      if (slot else run.offset) != run.offset { fits = false }
+      slot = run.offset
+    }
+
+    if fits {
+      offsets = tried
+      return u8(tag)
+    }
+  }
+
+  none
+}
+
+pub Ranges is Translator<32> {
+  inline fn translate(self, edit row: [u8; 32], edit marks: [u8; 32]) {
+    var lines = [u8(0); 32], found = [u8(0); 32]
+    for k in 0..32 { lines[k] = row[k] >> 4 }
+    by_column = lookup_row(@by_column, row)
+    by_line = lookup_row(@by_line, lines)
+    for k in 0..32 { found[k] = by_column[k] | by_line[k] }
+    offsets = lookup_row(@offsets, found)
+    for k in 0..32 { row[k] = row[k] +% offsets[k] }
+    for k in 0..32 { marks[k] = max(marks[k], found[k]) }
+  }
+
+  inline fn strays(self, marks: [u8; 32]) -> u64 { narrow_strays(marks) }
+}
+
+// Holds 127 minus each printable character's value. Any other character finds 0, and so gets 127.
+pub type Tables { chain: Chain<6> }
+
+pub fn Tables.new(values: Values) -> Tables {
+  Tables { chain: Chain<6>.new(at => 127 - (values.get(u8(' ' + at)) else 127)) }
+}
+
+pub Tables is Translator<32> {
+  inline fn translate(self, edit row: [u8; 32], edit marks: [u8; 32]) {
+    entries = @chain.get_row(row, first: ' ', used: 6)
+    for k in 0..32 { row[k] = entries[k] ^ 127 }
+    for k in 0..32 { marks[k] |= row[k] }
+  }
+
+  inline fn strays(self, marks: [u8; 32]) -> u64 { narrow_strays(marks) }
+}
+
+// A stray either has its top bit set, or finds an entry that has.
+pub Values is Translator<64> {
+  inline fn translate(self, edit row: [u8; 64], edit marks: [u8; 64]) {
+    characters = copy row
+    for k in 0..64 { row[k] = @table[characters[k] & 127] }
+    for k in 0..64 { marks[k] |= row[k] | characters[k] }
+  }
+
+  inline fn strays(self, marks: [u8; 64]) -> u64 { masks.bitmask_x64(k => marks[k] >= 128) }
+}

@@ -1,0 +1,30 @@
+import random
+import /tests/samples
+
+fn expect_right_for_each_byte<T: Translator<lanes>, lanes>(translator: T, alphabet: Str) {
+  for first in 0..256 by lanes {
+    var row = [u8(0); lanes], marks = [u8(0); lanes]
+    for k in 0..lanes { row[k] = u8(first + k) }
+    translator.translate(edit row, edit marks)
+    for k in 0..lanes {
+      is_stray = ((translator.strays(marks) >> k) & 1) == 1
+      value: Int? = if is_stray { none } else { Int(row[k]) }
+      expect value == alphabet.bytes.find(u8(first + k))
+    }
+  }
+}
+
+test "each translator gives every byte its value, or marks it as a stray" (seed: u64) {
+  var rng = random.new(seed)
+  for alphabet in [
+    samples.any_alphabet(edit rng),
+    samples.alphabets[rng.below(samples.alphabets.size)],
+  ] {
+    values = Values.new(alphabet)
+    expect_right_for_each_byte<Values, 64>(values, alphabet)
+    expect_right_for_each_byte<Tables, 32>(Tables.new(values), alphabet)
+    if Ranges.find(alphabet) is some(ranges) {
+      expect_right_for_each_byte<Ranges, 32>(ranges, alphabet)
+    }
+  }
+}
