@@ -1,5 +1,7 @@
 import printable { Decoder, Format, Padding }
+import random
 import ./plain { Settings }
+import ./samples
 import ./streams
 import ./trial
 
@@ -109,4 +111,18 @@ test "any format, in any pieces, sound or damaged, matches the plain version" (
   use_avx512: Bool,
 ) {
   expect trial.run(seed, use_avx512) == none
+}
+
+test "a whole text of each short size is decoded" {
+  settings = Settings {
+    alphabet: each(printable.base16, samples.crockford, printable.base64_url),
+    padding: each(Padding.required('='), :omitted),
+  }
+
+  format = streams.format_of(settings, use_avx512: each(false, true))
+  var rng = random.new(1)
+  for size in 0..400 {
+    bytes = samples.bytes(edit rng, size)
+    expect format.decode(plain.encode(settings, bytes)) == bytes
+  }
 }

@@ -68,3 +68,9 @@ pub fn decode(format: Format, text: [u8], pieces: [Size]) -> Outcome {
   decoder.finish(edit bytes) catch fault { return Outcome { bytes, fault } }
   Outcome { bytes, fault: none }
 }
+
+// Says whether `Format.decode` agrees with `expected`. It gives no bytes if there's a fault.
+pub fn is_whole_decoding(format: Format, text: [u8], expected: Outcome) -> Bool {
+  bytes = format.decode(text) catch fault { return expected.fault == fault }
+  expected == Outcome { bytes, fault: none }
+}

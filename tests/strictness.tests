@@ -81,3 +81,20 @@ test "a fault is found on either side of a block's edge" {
       and fault == Fault { kind: :stray_character, position }
   }
 }
+
+// A whole text that's long enough for vectors has its ending judged by other code.
+test "every ending of a whole text is judged as the plain version judges it" {
+  (alphabet, characters, longest) = each(
+    (printable.base64, "AB=\u{0}", 5),
+    (printable.base64, "EQ=", 4),
+    (printable.base32, "AB=", 8),
+    (printable.base32, "CQ", 8),
+    (printable.base16, "0F=", 3),
+  )
+  settings = Settings { alphabet, padding: each(Padding.required('='), :optional('='), :omitted) }
+  format = streams.format_of(settings)
+  for ending in all_texts(characters, longest) {
+    text = alphabet[..16] + ending
+    expect streams.is_whole_decoding(format, text, plain.decode(settings, text))
+  }
+}

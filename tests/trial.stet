@@ -25,10 +25,18 @@ pub fn run(seed: u64, use_avx512: Bool) -> Text? {
     return "the bytes didn't come back, with {settings}"
   }
 
+  if not streams.is_whole_decoding(format, text, Outcome { bytes, fault: none }) {
+    return "the whole text was read differently, with {settings}"
+  }
+
   damaged = damage(edit rng, settings, text)
   outcome = streams.decode(format, damaged, streams.any_pieces(edit rng, damaged.size))
   expected = plain.decode(settings, damaged)
   if outcome != expected { return "damaged text was read differently, with {settings}" }
+  if not streams.is_whole_decoding(format, damaged, expected) {
+    return "the whole damaged text was read differently, with {settings}"
+  }
+
   none
 }
 

@@ -1,8 +1,14 @@
 // Turns characters into bytes, a vector at a time. It stops at anything that isn't in the alphabet,
 // and leaves it to the caller to say whether that's padding, a line break or a fault.
 
+part short_decoding
+
+import ./lookup { cell_of, load_cells, shuffle_cells }
 import ./translators { Ranges, Tables, Translator }
 import ./values { Values }
+
+// The number of bits that one character stands for.
+pub type Bits = Int where 4 <= it <= 6
 
 // How the characters of one alphabet are turned into values.
 pub type Plan = ranges(Ranges) | tables(Tables) | wide_table(Values)

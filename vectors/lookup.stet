@@ -8,13 +8,20 @@ pub inline fn lookup(table: Table, index: u8) -> u8 {
 }
 
 // A cell is 16 lanes of a row. This loads each one from its own place.
-pub inline fn load_cells<lanes>(bytes: [u8], starts: [Int; lanes / 16]) -> [u8; lanes] {
+pub inline fn load_cells<lanes>(bytes: [u8], start_of: fn(Int) -> Int) -> [u8; lanes] {
   var row = [u8(0); lanes]
   for cell in 0..lanes / 16 {
-    for k in 0..16 { row[16 * cell + k] = bytes[starts[cell] + k] }
+    start = start_of(cell)
+    for k in 0..16 { row[16 * cell + k] = bytes[start + k] }
   }
 
   row
+}
+
+pub inline fn cell_of<lanes>(row: [u8; lanes], cell: Int) -> [u8; 16] {
+  var bytes = [u8(0); 16]
+  for k in 0..16 { bytes[k] = row[16 * cell + k] }
+  bytes
 }
 
 // Does a `lookup` for each lane, with that lane's own cell as its table.

@@ -103,8 +103,8 @@ simd fn Plan.narrow_token(self, bytes: [u8], size: Size, filler: Ascii) -> Text 
   var text = List<Ascii>()
   text.reserve_exact(64)
   last = bytes.size - 16
-  front = load_cells<32>(bytes, [0, min(2 * @bits, last)])
-  back = load_cells<32>(bytes, [last, last])
+  front = load_cells<32>(bytes, cell => if cell == 0 { 0 } else { min(2 * @bits, last) })
+  back = load_cells<32>(bytes, _ => last)
   text.extend(@short_row(front, i8(bytes.size), filler))
   text.extend(@short_row(back, i8(bytes.size - 4 * @bits), filler))
   text.truncate(size)
@@ -117,7 +117,14 @@ simd fn Plan.wide_token(self, bytes: [u8], size: Size, filler: Ascii) -> Text {
   var text = List<Ascii>()
   text.reserve_exact(64)
   last = bytes.size - 16
-  loaded = load_cells<64>(bytes, [0, min(2 * @bits, last), last, last])
+  loaded = load_cells<64>(bytes, cell => if cell == 0 {
+    0
+  } else if cell == 1 {
+    min(2 * @bits, last)
+  } else {
+    last
+  })
+
   text.extend(@short_row(loaded, i8(bytes.size), filler))
   text.truncate(size)
   Text.of(text)
@@ -141,13 +148,9 @@ inline fn Plan.short_rows<lanes>(self, bytes: [u8], filler: Ascii, edit out: Lis
   var at: Size = 0
   while at < bytes.size {
     left = i8(min(bytes.size - at, 64))
-    var starts = [0; lanes / 16]
-    for cell in 0..lanes / 16 {
-      starts[cell] = min(at, bytes.size - 16)
-      at += 2 * @bits
-    }
-
-    out.extend(@short_row(load_cells<lanes>(bytes, starts), left, filler))
+    cells = load_cells<lanes>(bytes, cell => min(at + cell * 2 * @bits, bytes.size - 16))
+    out.extend(@short_row(cells, left, filler))
+    at += lanes / 8 * @bits
   }
 }
 

@@ -29,7 +29,9 @@ fn try_every_byte(alphabet: Str, use_avx512: Bool) {
     for byte in 0..256 {
       var text = copy sound
       text[at] = u8(byte)
-      if streams.decode(format, text, [text.size]) != plain.decode(settings, text) {
+      expected = plain.decode(settings, text)
+      if streams.decode(format, text, [text.size]) != expected
+          or not streams.is_whole_decoding(format, text, expected) {
         panic("byte {byte} at {at}, AVX-512 {use_avx512}, in {alphabet}")
       }
     }
