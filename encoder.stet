@@ -29,9 +29,7 @@ pub fn Encoder.push(edit self, bytes: [u8], edit out: List<u8>) {
   @held_size = (bytes.size - at) % group_size
   end = bytes.size - @held_size
   @held[..@held_size].copy_from(bytes[end..])
-  for block in bytes[at..end].chunks(block_characters / 8 * @format.bits) {
-    @write(block, edit out)
-  }
+  @write(bytes[at..end], edit out)
 }
 
 // Appends the end of the text to `out`: the bytes that were held back, any padding, and the line
@@ -48,22 +46,17 @@ fn Encoder.write_held(edit self, edit out: List<u8>) {
 
 fn Encoder.write(edit self, bytes: [u8], edit out: List<u8>) {
   layout = @format.layout else return @format.write_unwrapped(bytes, edit out)
-  @format.write_unwrapped(bytes, edit @unwrapped)
-  layout.wrap(edit @unwrapped, edit @column, edit out)
+  for block in bytes.chunks(block_characters / 8 * @format.bits) {
+    @format.write_unwrapped(block, edit @unwrapped)
+    layout.wrap(edit @unwrapped, edit @column, edit out)
+  }
 }
 
 // Appends the characters for `bytes`, with padding if they end partway through a group.
 fn Format.write_unwrapped(self, bytes: [u8], edit out: List<u8>) {
   start = out.size
-  match @bits {
-    4 => @encoding.encode<4>(bytes, edit out)
-    5 => @encoding.encode<5>(bytes, edit out)
-    else => @encoding.encode<6>(bytes, edit out)
-  }
-
-  if @padding.character() is some(pad) {
-    out.grow_to(start + (out.size - start).round_up(@group_characters()), pad)
-  }
+  @encoding.encode(bytes, edit out)
+  out.grow_to(start + @padded_size(out.size - start), @filler)
 }
 
 // Returns the text for bytes that are all at hand.

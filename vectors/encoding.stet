@@ -2,7 +2,8 @@
 
 part short_encoding
 
-import ./lookup { Chain, Table, load_cells, lookup, shuffle_cells }
+import ./lookup { Chain, Table, load_cells, lookup_row, shuffle_cells }
+import ./passes
 
 // How values are turned into the characters of one alphabet.
 pub type Plan {
@@ -77,71 +78,155 @@ inline fn Ranges.slot(self, value: u8) -> u8 {
   value.saturating_sub(@last_of_second) -% if is_past_first { 255 } else { 0 }
 }
 
+// Turns a row of values into their characters.
+trait Speller<lanes> { spell(self, values: [u8; lanes], bits: Int) -> [u8; lanes] }
+
+Ranges is Speller<32> {
+  inline fn spell(self, values: [u8; 32], _bits: Int) -> [u8; 32] {
+    var slots = [u8(0); 32]
+    for k in 0..32 { slots[k] = @slot(values[k]) }
+    var row = lookup_row(@offsets, slots)
+    for k in 0..32 { row[k] = row[k] +% values[k] }
+    row
+  }
+}
+
+Plan is Speller<32> {
+  inline fn spell(self, values: [u8; 32], bits: Int) -> [u8; 32] {
+    widen(@chain.get_row(values, first: 0, used: (1 << bits) / 16))
+  }
+}
+
+Plan is Speller<64> {
+  inline fn spell(self, values: [u8; 64], _bits: Int) -> [u8; 64] {
+    var row = [u8(0); 64]
+    for k in 0..64 { row[k] = @characters[values[k] & 63] }
+    row
+  }
+}
+
+inline fn widen<lanes>(characters: [Ascii; lanes]) -> [u8; lanes] {
+  var row = [u8(0); lanes]
+  for k in 0..lanes { row[k] = characters[k] }
+  row
+}
+
+// A pass makes this many characters.
+const pass_size = 256
+
 // Appends a character for every `bits` bits. Zero bits fill out the last one.
-pub fn Plan.encode<bits>(self, bytes: [u8], edit out: List<u8>) {
+pub fn Plan.encode(self, bytes: [u8], edit out: List<u8>) {
+  if bytes.size < min_short { return @encode_plainly(bytes, edit out) }
+  if bytes.size < pass_size / 8 * @bits { return @encode_short(bytes, edit out) }
+
+  used = match @bits {
+    4 => @encode_long<4>(bytes, edit out)
+    5 => @encode_long<5>(bytes, edit out)
+    else => @encode_long<6>(bytes, edit out)
+  }
+
+  @encode_plainly(bytes[used..], edit out)
+}
+
+fn Plan.encode_plainly(self, bytes: [u8], edit out: List<u8>) {
+  var held: u64 = 0, held_bits = 0
+  for byte in bytes {
+    held = (held <<% 8) | byte
+    held_bits += 8
+    while held_bits >= @bits {
+      held_bits -= @bits
+      out.push(@characters[(held >> held_bits) & 63])
+    }
+  }
+
+  if held_bits > 0 { out.push(@characters[(held <<% (@bits - held_bits)) & 63]) }
+}
+
+// Encodes the whole groups, and returns the number of bytes in them.
+inline fn Plan.encode_long<bits>(self, bytes: [u8], edit out: List<u8>) -> Size {
   match @method {
-    :ranges(ranges) => encode_by_ranges(ranges, bytes, edit out)
-    :tables => encode_by_tables<bits>(@chain, bytes, edit out)
-    :wide_table => encode_by_wide_table<bits>(@characters, bytes, edit out)
+    :wide_table => encode_groups<Plan, bits, 64>(self, bytes, edit out)
+    :ranges(ranges) if bits == 6 => encode_groups<Ranges, 6, 32>(ranges, bytes, edit out)
+    else => encode_groups<Plan, bits, 32>(self, bytes, edit out)
   }
 }
 
-simd fn encode_by_ranges(ranges: Ranges, bytes: [u8], edit out: List<u8>) {
-  encode_rows<6, 32>(bytes, edit out, value => value +% lookup(ranges.offsets, ranges.slot(value)))
-}
-
-simd fn encode_by_tables<bits>(chain: Chain<4>, bytes: [u8], edit out: List<u8>) {
-  encode_rows<bits, 32>(
+simd fn encode_groups<S: Speller<lanes>, bits, lanes>(
+  speller: S,
+  bytes: [u8],
+  edit out: List<u8>,
+) -> Size {
+  characters = if bits == 4 { 2 } else if bits == 5 { 8 } else { 4 }
+  group_size = characters * bits / 8
+  groups = passes.run(
     bytes,
+    group_size,
+    pass_size / characters,
     edit out,
-    value => chain.get(value, first: 0, used: (1 << bits) / 16),
+    characters,
+    (window, edit text) => {
+      var rows = [[u8(0); lanes]; pass_size / lanes]
+      for row in 0..pass_size / lanes {
+        rows[row] = speller.spell(
+          values_at<bits, lanes>(window, row * lanes / 8 * bits, pass_size / 8 * bits),
+          bits,
+        )
+        text.extend(rows[row])
+      }
+
+      true
+    },
   )
+
+  groups * group_size
 }
 
-simd fn encode_by_wide_table<bits>(characters: [Ascii; 64], bytes: [u8], edit out: List<u8>) {
-  encode_rows<bits, 64>(bytes, edit out, value => characters[value & 63])
-}
-
-inline fn encode_rows<bits, lanes>(bytes: [u8], edit out: List<u8>, character: fn(u8) -> u8) {
-  end = out.size + (bytes.size * 8).ceil_div(bits)
-  step = lanes * bits / 8
-
-  var at: Size = 0
-  while at + lanes <= bytes.size {
-    out.extend(encode_row<bits, lanes>(bytes, at, character))
-    at += step
+// Returns the values of the `lanes * bits / 8` bytes from `at`, in a window of `size` bytes. Both
+// have to be constants once this is inlined.
+inline fn values_at<bits, lanes>(window: [u8], at: Int, size: Int) -> [u8; lanes] {
+  var row = [u8(0); lanes], pairs = [u16(0); lanes / 2]
+  if bits == 4 {
+    for k in 0..lanes / 2 { pairs[k] = (u16(window[at + k]) *% 0x1001) >> 4 }
+    for k in 0..lanes / 2 { row.store_le16(2 * k, pairs[k]) }
+    return row
   }
 
-  // A row is loaded whole, so the last bytes are copied to where zeros follow them.
-  var last = [u8(0); 2 * lanes]
-  left = bytes.size - at
-  last[..left].copy_from(bytes[at..])
-  if left > 0 { out.extend(encode_row<bits, lanes>(last, 0, character)) }
-  if left > step { out.extend(encode_row<bits, lanes>(last, step, character)) }
-  out.truncate(end)
-}
+  var loaded = [u8(0); lanes]
+  if lanes == 64 {
+    start = min(at, size - 64)
+    for k in 0..lanes { loaded[k] = window[start + k] }
+    for k in 0..lanes { row[k] = loaded[at - start + source_of(k, bits)] }
+  } else {
+    // AVX2 shuffles bytes within a cell. One load puts each cell's bytes in it, if they meet in the
+    // middle.
+    middle = at + 2 * bits
+    low = max(middle - 16, 0)
+    high = min(middle, size - 16)
+    if high == low + 16 {
+      for k in 0..lanes { loaded[k] = window[low + k] }
+    } else {
+      loaded = load_cells<lanes>(window, cell => if cell == 0 { low } else { high })
+    }
 
-// Encodes the first `lanes * bits / 8` bytes from `at`.
-inline fn encode_row<bits, lanes>(bytes: [u8], at: Size, character: fn(u8) -> u8) -> [u8; lanes] {
-  require at + lanes <= bytes.size
-
-  var loaded = [u8(0); lanes], row = [u8(0); lanes], pairs = [u16(0); lanes / 2]
-  for k in 0..lanes { loaded[k] = bytes[at + k] }
-
-  // The bits of two neighboring characters never span more than two bytes. Each pair gets those
-  // bytes as a big-endian number, and a multiplication moves its bits to the top.
-  for k in 0..lanes { row[k] = loaded[k / 2 * bits / 4 + 1 - k % 2] }
-  for k in 0..lanes / 2 {
-    pairs[k] = row.load_le16(2 * k) *% (u16(1) << (2 * bits * k % 8))
+    for k in 0..lanes {
+      row[k] = loaded[at + source_of(k, bits) - (if k < 16 { low } else { high - 16 })]
+    }
   }
 
-  // The first value goes to the pair's low byte, and the second to its high byte.
+  split_pairs<bits, lanes>(row)
+}
+
+inline fn split_pairs<bits, lanes>(take row: [u8; lanes]) -> [u8; lanes] {
+  var pairs = [u16(0); lanes / 2], firsts = [u16(0); lanes / 2], seconds = [u16(0); lanes / 2]
+  for k in 0..lanes / 2 { firsts[k] = first_factor(k, bits) }
+  for k in 0..lanes / 2 { seconds[k] = second_factor(k, bits) }
+
+  // AVX-512's table ignores a value's unused bits.
+  mask: u8 = if lanes == 64 { 255 } else { (1 << bits) - 1 }
   for k in 0..lanes / 2 {
-    second = (pairs[k] <<% (2 * bits - 8)) & (((u16(1) << bits) - 1) << 8)
-    pairs[k] = (pairs[k] >> (16 - bits)) | second
+    pairs[k] = split_pair(row.load_le16(2 * k), firsts[k], seconds[k], mask)
   }
 
   for k in 0..lanes / 2 { row.store_le16(2 * k, pairs[k]) }
-  for k in 0..lanes { row[k] = character(row[k]) }
   row
 }

@@ -5,20 +5,15 @@ import /tests/samples
 fn expect_plain_answer(alphabet: Str, use_avx512: Bool, bytes: [u8]) {
   plan = Plan.new(alphabet, use_avx512)
   var out = copy "kept".bytes
-  match alphabet.size {
-    16 => plan.encode<4>(bytes, edit out)
-    32 => plan.encode<5>(bytes, edit out)
-    else => plan.encode<6>(bytes, edit out)
-  }
-
+  plan.encode(bytes, edit out)
   expect out == concat(["kept", plain.encode(Settings { alphabet, padding: :omitted }, bytes)])
 }
 
-test "every size around the ends of rows matches the plain version" {
+test "every size around the ends of rows and passes matches the plain version" {
   alphabet = each(samples.alphabets)
   use_avx512 = each(false, true)
   var rng = random.new(1)
-  for size in 0..150 {
+  for size in 0..400 {
     expect_plain_answer(alphabet, use_avx512, samples.bytes(edit rng, size))
   }
 }

@@ -86,14 +86,17 @@ pub inline fn Plan.short_text(self, bytes: [u8], size: Size, filler: Ascii) -> T
 
   var text = List<Ascii>()
   text.reserve_exact((size + 63) & -64)
-  if @method is :wide_table {
-    @wide_rows(bytes, filler, edit text)
-  } else {
-    @narrow_rows(bytes, filler, edit text)
-  }
-
+  @append_rows(bytes, filler, edit text, character => character)
   text.truncate(size)
   Text.of(text)
+}
+
+fn Plan.encode_short(self, bytes: [u8], edit out: List<u8>) {
+  require min_short <= bytes.size <= max_short
+
+  end = out.size + @character_count(bytes.size)
+  @append_rows<u8>(bytes, 0, edit out, character => character)
+  out.truncate(end)
 }
 
 // A token's last two cells always begin at or after its last 16 bytes.
@@ -130,26 +133,40 @@ simd fn Plan.wide_token(self, bytes: [u8], size: Size, filler: Ascii) -> Text {
   Text.of(text)
 }
 
-simd fn Plan.narrow_rows(self, bytes: [u8], filler: Ascii, edit out: List<Ascii>) {
+inline fn Plan.append_rows<T: Plain>(
+  self,
+  bytes: [u8],
+  filler: Ascii,
+  edit out: List<T>,
+  item: fn(Ascii) -> T,
+) {
   require min_short <= bytes.size
 
-  @short_rows<32>(bytes, filler, edit out)
+  if @method is :wide_table {
+    @short_rows<T, 64>(bytes, filler, edit out, item)
+  } else {
+    @short_rows<T, 32>(bytes, filler, edit out, item)
+  }
 }
 
-simd fn Plan.wide_rows(self, bytes: [u8], filler: Ascii, edit out: List<Ascii>) {
-  require min_short <= bytes.size
-
-  @short_rows<64>(bytes, filler, edit out)
-}
-
-inline fn Plan.short_rows<lanes>(self, bytes: [u8], filler: Ascii, edit out: List<Ascii>) {
+// `item` lets this make either bytes or a Text's characters, which then need no check.
+simd fn Plan.short_rows<T: Plain, lanes>(
+  self,
+  bytes: [u8],
+  filler: Ascii,
+  edit out: List<T>,
+  item: fn(Ascii) -> T,
+) {
   require min_short <= bytes.size
 
   var at: Size = 0
   while at < bytes.size {
     left = i8(min(bytes.size - at, 64))
     cells = load_cells<lanes>(bytes, cell => min(at + cell * 2 * @bits, bytes.size - 16))
-    out.extend(@short_row(cells, left, filler))
+    characters = @short_row(cells, left, filler)
+    var row = [item(filler); lanes]
+    for k in 0..lanes { row[k] = item(characters[k]) }
+    out.extend(row)
     at += lanes / 8 * @bits
   }
 }

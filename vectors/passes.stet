@@ -1,0 +1,43 @@
+// Runs a kernel over a long input, in passes of a fixed size.
+
+// Memory is asked for this many bytes before it's read or written.
+const lookahead = 4096
+
+// Does `count` units, which are groups or lines, `per_pass` at a time. `pass` is given its first
+// unit's bytes, and appends `out_size` bytes for each unit. It returns false to give up, and then
+// what it appended is dropped. Returns the number of units that were done.
+//
+// The last pass backs up so that it ends with the input, which leaves nothing for slower code.
+pub inline fn run(
+  input: [u8],
+  in_size: Int,
+  per_pass: Int,
+  edit out: List<u8>,
+  out_size: Int,
+  pass: fn([u8], edit List<u8>) -> Bool,
+) -> Size {
+  require 1 <= in_size <= 80, 1 <= out_size <= 80, 1 <= per_pass <= 128
+
+  count = input.size / in_size
+  if count < per_pass { return 0 }
+
+  last = (count - per_pass) * in_size
+  var at: Size = 0
+  loop {
+    size = out.size
+    for line in 0..(per_pass * in_size + 63) / 64 { input.prefetch(at + lookahead + 64 * line) }
+    for line in 0..(per_pass * out_size + 63) / 64 { out.prefetch(size + lookahead + 64 * line) }
+    if not pass(input[at..at + per_pass * in_size], edit out) {
+      out.truncate(size)
+      return at / in_size
+    }
+
+    at += per_pass * in_size
+    if at > last {
+      overlap = (at - last) / in_size
+      if overlap == per_pass { return count }
+      out.truncate(out.size - overlap * out_size)
+      at = last
+    }
+  }
+}
