@@ -136,12 +136,10 @@ fn Decoder.read(edit self, text: [u8], edit out: List<u8>) fails Fault {
     at += 1
   }
 
-  while at < text.size {
-    decreases text.size - at
-
-    (used, is_full) = @read_block(text[at..], edit out)
+  if text.size - at >= decoding.min_short {
+    used = @format.read_groups(text[at..], edit @column, edit @unwrapped, edit out)
     at += used
-    if not is_full { break }
+    @position += used
   }
 
   for character in text[at..] { @read_character(character, edit out) }
@@ -150,31 +148,34 @@ fn Decoder.read(edit self, text: [u8], edit out: List<u8>) fails Fault {
 // Padding never completes a group here, so `group_size` stays above 0 once there's been any.
 fn Decoder.is_between_groups(self) -> Bool { @group_size == 0 and @pending_break is none }
 
-// Decodes whole groups from the start of `text`. Returns how much of it they took, and whether they
-// filled a block, in which case there may be more.
-fn Decoder.read_block(edit self, text: [u8], edit out: List<u8>) -> (Size, Bool) {
-  claim if result.1 { result.0 > 0 }
+// Decodes whole groups from the start of `text`, and returns how much of it they took.
+fn Format.read_groups(
+  self,
+  text: [u8],
+  edit column: Size,
+  edit unwrapped: List<u8>,
+  edit out: List<u8>,
+) -> Size {
+  layout = @layout else return @read_unwrapped(text, edit out)
 
-  var count: Size = 0, used: Size = 0
-  if @format.layout is some(layout) {
-    layout.unwrap(text, @column, block_characters, edit @unwrapped)
-    count = @format.read_groups(@unwrapped, edit out)
-    used = layout.advance(edit @column, count)
-  } else {
-    count = @format.read_groups(text.first_items(block_characters), edit out)
-    used = count
+  var at: Size = 0
+  while at < text.size {
+    decreases text.size - at
+
+    layout.unwrap(text[at..], column, block_characters, edit unwrapped)
+    count = @read_unwrapped(unwrapped, edit out)
+    at += layout.advance(edit column, count)
+    if count < block_characters { break }
   }
 
-  @position += used
-  (used, count == block_characters)
+  at
 }
 
-fn Format.read_groups(self, characters: [u8], edit out: List<u8>) -> Size {
-  match @bits {
-    4 => @decoding.decode<4>(characters, edit out)
-    5 => @decoding.decode<5>(characters, edit out)
-    else => @decoding.decode<6>(characters, edit out)
-  }
+fn Format.read_unwrapped(self, characters: [u8], edit out: List<u8>) -> Size {
+  // Padding would send a whole pass back to be read a character at a time.
+  var size = characters.size - characters.size % @group_characters()
+  if size > 0 and @values.get(characters[size - 1]) is none { size -= @group_characters() }
+  @decoding.decode(@bits, characters[..size], edit out)
 }
 
 fn Decoder.read_character(edit self, character: u8, edit out: List<u8>) fails Fault {

@@ -4,6 +4,7 @@
 part short_decoding
 
 import ./lookup { cell_of, load_cells, shuffle_cells }
+import ./passes
 import ./translators { Ranges, Tables, Translator }
 import ./values { Values }
 
@@ -22,59 +23,102 @@ pub fn Plan.new(alphabet: [u8], values: Values, use_avx512: Bool) -> Plan {
   :tables(Tables.new(values))
 }
 
-// Appends the bytes of the whole groups of the alphabet's characters that `text` begins with, and
-// returns the number of characters in those groups.
-pub fn Plan.decode<bits>(self, text: [u8], edit out: List<u8>) -> Size {
-  start = out.size
-  out.grow_by(text.size * bits / 8 + max_lanes, 0)
-  run = match self {
-    :ranges(ranges) => decode_rows<Ranges, bits, 32>(ranges, text, edit out[start..])
-    :tables(tables) => decode_rows<Tables, bits, 32>(tables, text, edit out[start..])
-    :wide_table(values) => decode_rows<Values, bits, 64>(values, text, edit out[start..])
+// A pass reads this many characters.
+const pass_size = 256
+
+// Appends the bytes of `text`, which is whole groups, and returns its size. If it has a character
+// that isn't in the alphabet, this stops at a group that's less than a pass before the first one.
+// It leaves a text that's shorter than a cell alone.
+pub fn Plan.decode(self, bits: Bits, text: [u8], edit out: List<u8>) -> Size {
+  claim result <= text.size
+
+  if text.size < min_short { return 0 }
+  if text.size < pass_size {
+    return if @decode_short(bits, text, edit out) { text.size } else { 0 }
   }
 
-  whole = run - run % (8 / bits.gcd(8))
-  out.truncate(start + whole * bits / 8)
-  whole
+  match bits {
+    4 => @decode_long<4>(text, edit out)
+    5 => @decode_long<5>(text, edit out)
+    else => @decode_long<6>(text, edit out)
+  }
 }
 
-// A row is stored whole, so the output needs this many bytes to spare.
-const max_lanes = 64
+inline fn Plan.decode_long<bits>(self, text: [u8], edit out: List<u8>) -> Size {
+  match self {
+    :ranges(ranges) => decode_groups<Ranges, bits, 32>(ranges, text, edit out)
+    :tables(tables) => decode_groups<Tables, bits, 32>(tables, text, edit out)
+    :wide_table(values) => decode_groups<Values, bits, 64>(values, text, edit out)
+  }
+}
 
-// Returns how many of the text's first characters are in the alphabet.
-simd fn decode_rows<T: Translator<lanes>, bits, lanes>(
+simd fn decode_groups<T: Translator<lanes>, bits, lanes>(
   translator: T,
   text: [u8],
-  edit out: [u8],
+  edit out: List<u8>,
 ) -> Size {
-  require out.size >= text.size * bits / 8 + lanes
+  characters = group_characters(bits)
+  groups = passes.run(
+    text,
+    characters,
+    pass_size / characters,
+    edit out,
+    characters * bits / 8,
+    (window, edit bytes) => {
+      start = bytes.size
+      if lanes == 32 { bytes.extend([u8(0); pass_size / 8 * bits + 16]) }
 
-  var at: Size = 0, to: Size = 0, marks = [u8(0); lanes]
-  while at + lanes <= text.size {
-    var row = [u8(0); lanes]
-    for k in 0..lanes { row[k] = text[at + k] }
-    translator.translate(edit row, edit marks)
-    strays = translator.strays(marks)
-    store_row<bits, lanes>(row, edit out, to)
-    if strays != 0 { return at + strays.trailing_zeros() }
-    at += lanes
-    to += lanes * bits / 8
-  }
+      var rows = [[u8(0); lanes]; pass_size / lanes], marks = [u8(0); lanes]
+      for row in 0..pass_size / lanes {
+        for k in 0..lanes { rows[row][k] = window[row * lanes + k] }
+        translator.translate(edit rows[row], edit marks)
+        packed = pack<bits, lanes>(rows[row])
+        if lanes == 32 {
+          store_cells(packed, edit bytes, cell => start + (2 * row + cell) * 2 * bits)
+        } else {
+          bytes.extend(packed[..8 * bits])
+        }
+      }
 
-  // No alphabet has a zero in it, so the run ends with the text if it doesn't end before.
-  var last = [u8(0); lanes], row = [u8(0); lanes]
-  last[..text.size - at].copy_from(text[at..])
-  for k in 0..lanes { row[k] = last[k] }
-  translator.translate(edit row, edit marks)
-  store_row<bits, lanes>(row, edit out, to)
-  at + translator.strays(marks).trailing_zeros()
+      bytes.truncate(start + pass_size / 8 * bits)
+      translator.strays(marks) == 0
+    },
+  )
+
+  groups * characters
 }
 
-// Packs a row of values into `lanes * bits / 8` bytes, and writes junk after them. A lane that
-// holds no value spoils only its own group.
-inline fn store_row<bits, lanes>(values: [u8; lanes], edit out: [u8], to: Size) {
-  require to + lanes <= out.size
+inline fn group_characters(bits: Int) -> Int {
+  if bits == 4 { 2 } else if bits == 5 { 8 } else { 4 }
+}
 
+inline fn store_cells<lanes>(row: [u8; lanes], edit bytes: [u8], start_of: fn(Int) -> Int) {
+  for cell in 0..lanes / 16 {
+    start = start_of(cell)
+    for k in 0..16 { bytes[start + k] = row[16 * cell + k] }
+  }
+}
+
+// Packs a row of values into `lanes * bits / 8` bytes. With AVX-512 they're all at the start of the
+// result, and otherwise each cell's are at the start of that cell.
+inline fn pack<bits, lanes>(values: [u8; lanes]) -> [u8; lanes] {
+  groups = join_groups<bits, lanes>(values)
+
+  // The bytes of each number are reversed, and the gaps between numbers are closed.
+  characters = group_characters(bits)
+  size = characters * bits / 8
+  span = if lanes == 64 { 64 } else { 16 }
+  var bytes = [u8(0); lanes]
+  for k in 0..lanes {
+    bytes[k] =
+      groups[k / span * span + (k % span / size * characters + size - 1 - k % span % size) % span]
+  }
+
+  bytes
+}
+
+// Makes each group of values into one little-endian number.
+inline fn join_groups<bits, lanes>(values: [u8; lanes]) -> [u8; lanes] {
   // The clamp never changes a sum. With it and a row of weights, this is one instruction on x86.
   var weights = [i8(0); lanes], pairs = [i16(0); lanes / 2]
   for k in 0..lanes {
@@ -87,7 +131,6 @@ inline fn store_row<bits, lanes>(values: [u8; lanes], edit out: [u8], to: Size) 
     pairs[k] = i16((first + second).clamp(-32_768, 32_767))
   }
 
-  // Each group becomes one little-endian number.
   var groups = [u8(0); lanes]
   if bits == 4 {
     for k in 0..lanes / 2 { groups.store_le16(2 * k, u16.wrap(pairs[k])) }
@@ -107,13 +150,5 @@ inline fn store_row<bits, lanes>(values: [u8; lanes], edit out: [u8], to: Size) 
     for k in 0..lanes / 8 { groups.store_le64(8 * k, eights[k]) }
   }
 
-  // The bytes of each number are reversed, and the gaps between numbers are closed.
-  characters = if bits == 4 { 2 } else if bits == 5 { 8 } else { 4 }
-  size = characters * bits / 8
-  var bytes = [u8(0); lanes]
-  for k in 0..lanes {
-    bytes[k] = groups[(k / size * characters + size - 1 - k % size) % lanes]
-  }
-
-  for k in 0..lanes { out[to + k] = bytes[k] }
+  groups
 }
