@@ -29,27 +29,63 @@ pub fn Encoder.push(edit self, bytes: [u8], edit out: List<u8>) {
   @held_size = (bytes.size - at) % group_size
   end = bytes.size - @held_size
   @held[..@held_size].copy_from(bytes[end..])
-  @write(bytes[at..end], edit out)
+  @format.write(bytes[at..end], edit @column, edit @unwrapped, edit out)
 }
 
 // Appends the end of the text to `out`: the bytes that were held back, any padding, and the line
 // break that ends the last line.
 pub fn Encoder.finish(take self, edit out: List<u8>) {
   if @held_size > 0 { @write_held(edit out) }
-  if @column > 0 { out.extend(@format.line_break.characters) }
+  @format.end_line(edit @column, edit out)
 }
 
 fn Encoder.write_held(edit self, edit out: List<u8>) {
-  held = copy @held
-  @write(held[..@held_size], edit out)
+  @format.write(@held[..@held_size], edit @column, edit @unwrapped, edit out)
 }
 
-fn Encoder.write(edit self, bytes: [u8], edit out: List<u8>) {
-  layout = @format.layout else return @format.write_unwrapped(bytes, edit out)
-  for block in bytes.chunks(block_characters / 8 * @format.bits) {
-    @format.write_unwrapped(block, edit @unwrapped)
-    layout.wrap(edit @unwrapped, edit @column, edit out)
+// Appends the text for `bytes`. They're whole groups, unless they're the last.
+fn Format.write(
+  self,
+  bytes: [u8],
+  edit column: Size,
+  edit unwrapped: List<u8>,
+  edit out: List<u8>,
+) {
+  layout = @layout else return @write_unwrapped(bytes, edit out)
+  if @encoding.writes_lines(layout) {
+    return @write_usual_lines(layout, bytes, edit column, edit out)
   }
+
+  for block in bytes.chunks(block_characters / 8 * @bits) {
+    @write_unwrapped(block, edit unwrapped)
+    layout.wrap(edit unwrapped, edit column, edit out)
+  }
+}
+
+// These lines hold whole groups, so each can be encoded where it belongs.
+fn Format.write_usual_lines(
+  self,
+  layout: lines.Layout,
+  bytes: [u8],
+  edit column: Size,
+  edit out: List<u8>,
+) {
+  var at: Size = 0
+  while at < bytes.size {
+    if column == 0 { at += @encoding.encode_lines(layout, bytes[at..], edit out) }
+
+    size = min((layout.length - column) / 4 * 3, bytes.size - at)
+    start = out.size
+    @write_unwrapped(bytes[at..at + size], edit out)
+    at += size
+    column += out.size - start
+    if column == layout.length { @end_line(edit column, edit out) }
+  }
+}
+
+fn Format.end_line(self, edit column: Size, edit out: List<u8>) {
+  if column > 0 { out.extend(@line_break.characters) }
+  column = 0
 }
 
 // Appends the characters for `bytes`, with padding if they end partway through a group.
@@ -69,7 +105,7 @@ pub fn Format.encode(self, bytes: [u8]) -> Text {
 }
 
 fn Format.encode_long(self, bytes: [u8]) -> Text {
-  var encoder = Encoder.new(self), out = List<u8>()
+  var column: Size = 0, unwrapped = List<u8>(), out = List<u8>()
 
   // Room for all of the text saves moving it as it grows. The extra is for padding and overshoot.
   characters = bytes.size * 8 / @bits + 256
@@ -81,7 +117,7 @@ fn Format.encode_long(self, bytes: [u8]) -> Text {
 
   out.reserve(characters + breaks)
 
-  encoder.push(bytes, edit out)
-  encoder.finish(edit out)
+  @write(bytes, edit column, edit unwrapped, edit out)
+  @end_line(edit column, edit out)
   out.into_text() else panic("a format's characters are all ASCII")
 }

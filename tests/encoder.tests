@@ -81,3 +81,21 @@ test "a whole input of each short size matches the plain version" {
     expect format.encode(bytes).bytes == plain.encode(settings, bytes)
   }
 }
+
+test "the usual lines match the plain version, from any column and at any size" {
+  settings = Settings {
+    alphabet: printable.base64,
+    line_length: each(64, 76),
+    line_break: each(printable.LineBreak.lf, :crlf),
+  }
+
+  format = streams.format_of(settings, use_avx512: each(false, true))
+  var rng = random.new(1)
+  for size in 0..600 {
+    bytes = samples.bytes(edit rng, size)
+    expected = plain.encode(settings, bytes)
+    cut = rng.below(min(size, 60) + 1)
+    expect streams.encode(format, bytes, [cut, size - cut]) == expected
+    expect format.encode(bytes).bytes == expected
+  }
+}

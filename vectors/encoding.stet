@@ -1,8 +1,9 @@
-// Turns bytes into characters, a vector at a time. It knows nothing of padding or lines.
+// Turns bytes into characters, a vector at a time. It knows nothing of padding.
 
-part short_encoding
+part line_encoding, short_encoding
 
-import ./lookup { Chain, Table, load_cells, lookup_row, shuffle_cells }
+import ./lines { Layout }
+import ./lookup { Chain, Table, cell_of, load_cells, lookup_row, shuffle_cells }
 import ./passes
 
 // How values are turned into the characters of one alphabet.

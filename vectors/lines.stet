@@ -18,6 +18,16 @@ pub fn Layout.new(length: Length, newline: [u8]) -> Layout {
   Layout { length, newline: u16(newline.load_le64_padded()), newline_size: newline.size }
 }
 
+// PEM's lines and MIME's, for which base64 has code of its own.
+pub fn Layout.is_usual(self) -> Bool {
+  (@length == 64 or @length == 76) and @newline == usual_break(@newline_size)
+}
+
+// Returns LF or CR LF, as `Layout` holds them.
+pub inline fn usual_break(size: Int) -> u16 {
+  if size == 1 { 0x0a } else { 0x0a0d }
+}
+
 // Moves `characters` to the end of `out`, with a line break after each line that they fill.
 // `column` is the number of characters that are already on the current line.
 pub simd fn Layout.wrap(self, edit characters: List<u8>, edit column: Size, edit out: List<u8>) {
