@@ -88,7 +88,7 @@ pub fn Format.decode(self, text: [u8]) -> List<u8> fails Fault {
       and decoding.min_short <= text.size <= decoding.max_short
       and @data_size(text) is some(size)
       and size >= decoding.min_short
-      and @decoding.short_bytes(@bits, text[..size]) is some(bytes) {
+      and @decoding.short_bytes(text[..size]) is some(bytes) {
     return bytes
   }
 
@@ -104,7 +104,7 @@ inline fn Format.data_size(self, text: [u8]) -> Size? {
   differences = text.load_be64(text.size - 8) ^ (u64(@filler) * 0x0101_0101_0101_0101)
   size = text.size - (differences.trailing_zeros() >> 3)
   leftover_bits = (size * @bits) & 7
-  last_value = try @values.get(text[size - 1])
+  last_value = try @decoding.values.get(text[size - 1])
   is_padding_right =
     text.size == @padded_size(size) or (text.size == size and @padding is :optional(_))
   if is_padding_right
@@ -157,6 +157,9 @@ fn Format.read_groups(
   edit out: List<u8>,
 ) -> Size {
   layout = @layout else return @read_unwrapped(text, edit out)
+  if @decoding.reads_lines(layout) {
+    return @read_usual_lines(layout, text, edit column, edit out)
+  }
 
   var at: Size = 0
   while at < text.size {
@@ -171,11 +174,34 @@ fn Format.read_groups(
   at
 }
 
+// These lines hold whole groups, so each can be decoded where it lies.
+fn Format.read_usual_lines(
+  self,
+  layout: lines.Layout,
+  text: [u8],
+  edit column: Size,
+  edit out: List<u8>,
+) -> Size {
+  var at: Size = 0
+  loop {
+    decreases text.size - at
+
+    if column == 0 { at += @decoding.decode_lines(layout, text[at..], edit out) }
+
+    count = @read_unwrapped(text[at..].first_items(layout.length - column), edit out)
+    at += count
+    column += count
+    if column < layout.length or not text[at..].starts_with(@line_break.characters) { return at }
+    at += layout.newline_size
+    column = 0
+  }
+}
+
 fn Format.read_unwrapped(self, characters: [u8], edit out: List<u8>) -> Size {
   // Padding would send a whole pass back to be read a character at a time.
   var size = characters.size - characters.size % @group_characters()
-  if size > 0 and @values.get(characters[size - 1]) is none { size -= @group_characters() }
-  @decoding.decode(@bits, characters[..size], edit out)
+  if size > 0 and @decoding.values.get(characters[size - 1]) is none { size -= @group_characters() }
+  @decoding.decode(characters[..size], edit out)
 }
 
 fn Decoder.read_character(edit self, character: u8, edit out: List<u8>) fails Fault {
@@ -185,7 +211,7 @@ fn Decoder.read_character(edit self, character: u8, edit out: List<u8>) fails Fa
       :half(start) => fail Fault { kind: :stray_character, position: start }
       :early(start) => fail Fault { kind: :misplaced_line_break, position: start }
     }
-  } else if @format.values.get(character) is some(value) {
+  } else if @format.decoding.values.get(character) is some(value) {
     @read_value(value, edit out)
   } else if @format.padding.character() == character {
     @read_padding()

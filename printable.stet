@@ -7,7 +7,6 @@ part encoder, decoder
 import ./vectors/decoding
 import ./vectors/encoding
 import ./vectors/lines
-import ./vectors/values { Values }
 
 // The alphabets of RFC 4648.
 pub const base16 = "0123456789ABCDEF"
@@ -76,7 +75,6 @@ pub type Format {
   filler: Ascii,
   line_break: LineBreak,
   layout: lines.Layout?,
-  values: Values,
   encoding: encoding.Plan,
   decoding: decoding.Plan,
 } where 4 <= bits <= 6
@@ -114,7 +112,6 @@ pub fn Format.new(
 
   if line_length is some(length) and length < 1 { fail :line_length_not_positive }
 
-  values = Values.new(alphabet)
   Format {
     bits,
     padding,
@@ -122,9 +119,8 @@ pub fn Format.new(
     filler: Ascii(padding.character() else 0),
     line_break,
     layout: line_length.map(length => lines.Layout.new(length, line_break.characters)),
-    values,
     encoding: encoding.Plan.new(alphabet, use_avx512),
-    decoding: decoding.Plan.new(alphabet, values, use_avx512),
+    decoding: decoding.Plan.new(alphabet, use_avx512),
   }
 }
 
@@ -137,7 +133,7 @@ pub fn Format.encoding_method(self) -> Method {
 }
 
 pub fn Format.decoding_method(self) -> Method {
-  if @decoding is :ranges(_) { :ranges } else { :tables }
+  if @decoding.method is :ranges(_) { :ranges } else { :tables }
 }
 
 fn Format.group_bytes(self) -> Int {

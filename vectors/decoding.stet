@@ -1,24 +1,36 @@
 // Turns characters into bytes, a vector at a time. It stops at anything that isn't in the alphabet,
 // and leaves it to the caller to say whether that's padding, a line break or a fault.
 
-part short_decoding
+part line_decoding, short_decoding
 
+import ./lines { Layout }
 import ./lookup { cell_of, load_cells, shuffle_cells }
 import ./passes
 import ./translators { Ranges, Tables, Translator }
 import ./values { Values }
 
 // The number of bits that one character stands for.
-pub type Bits = Int where 4 <= it <= 6
+type Bits = Int where 4 <= it <= 6
 
 // How the characters of one alphabet are turned into values.
-pub type Plan = ranges(Ranges) | tables(Tables) | wide_table(Values)
+pub type Plan { bits: Bits, pub readonly values: Values, pub readonly method: Method }
 
-pub fn Plan.new(alphabet: [u8], values: Values, use_avx512: Bool) -> Plan {
+pub type Method = ranges(Ranges) | tables(Tables) | wide_table
+
+pub fn Plan.new(alphabet: [u8], use_avx512: Bool) -> Plan {
   require alphabet.size == 16 or alphabet.size == 32 or alphabet.size == 64
 
+  values = Values.new(alphabet)
+  Plan {
+    bits: alphabet.size.trailing_zeros(),
+    values,
+    method: choose_method(alphabet, values, use_avx512),
+  }
+}
+
+fn choose_method(alphabet: [u8], values: Values, use_avx512: Bool) -> Method {
   // AVX-512 reads a table of 128 bytes in one instruction, which no arithmetic can beat.
-  if use_avx512 { return :wide_table(values) }
+  if use_avx512 { return :wide_table }
   if Ranges.find(alphabet) is some(ranges) { return :ranges(ranges) }
   :tables(Tables.new(values))
 }
@@ -28,16 +40,14 @@ const pass_size = 256
 
 // Appends the bytes of `text`, which is whole groups, and returns its size. If it has a character
 // that isn't in the alphabet, this stops at a group that's less than a pass before the first one.
-// It leaves a text that's shorter than a cell alone.
-pub fn Plan.decode(self, bits: Bits, text: [u8], edit out: List<u8>) -> Size {
+pub fn Plan.decode(self, text: [u8], edit out: List<u8>) -> Size {
   claim result <= text.size
 
-  if text.size < min_short { return 0 }
   if text.size < pass_size {
-    return if @decode_short(bits, text, edit out) { text.size } else { 0 }
+    return if @decode_short(text, edit out) { text.size } else { 0 }
   }
 
-  match bits {
+  match @bits {
     4 => @decode_long<4>(text, edit out)
     5 => @decode_long<5>(text, edit out)
     else => @decode_long<6>(text, edit out)
@@ -45,10 +55,10 @@ pub fn Plan.decode(self, bits: Bits, text: [u8], edit out: List<u8>) -> Size {
 }
 
 inline fn Plan.decode_long<bits>(self, text: [u8], edit out: List<u8>) -> Size {
-  match self {
+  match @method {
     :ranges(ranges) => decode_groups<Ranges, bits, 32>(ranges, text, edit out)
     :tables(tables) => decode_groups<Tables, bits, 32>(tables, text, edit out)
-    :wide_table(values) => decode_groups<Values, bits, 64>(values, text, edit out)
+    :wide_table => decode_groups<Values, bits, 64>(@values, text, edit out)
   }
 }
 

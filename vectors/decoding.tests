@@ -1,21 +1,22 @@
 import random
+import /printable
 import /tests/plain { Settings }
 import /tests/samples
 
 // The decoder would hide vector code that gave up early, so this checks how far it gets.
 fn expect_stop_near_each_stray(alphabet: Str, use_avx512: Bool, edit rng: random.Rng) {
-  plan = Plan.new(alphabet, Values.new(alphabet), use_avx512)
-  (bits, characters, size) = match alphabet.size {
-    16 => (4, 2, 1)
-    32 => (5, 8, 5)
-    else => (6, 4, 3)
+  plan = Plan.new(alphabet, use_avx512)
+  (characters, size) = match alphabet.size {
+    16 => (2, 1)
+    32 => (8, 5)
+    else => (4, 3)
   }
 
   bytes = samples.bytes(edit rng, 560 / characters * size)
   text = plain.encode(Settings { alphabet, padding: :omitted }, bytes)
-  for groups in min_short / characters..=text.size / characters {
+  for groups in 0..=text.size / characters {
     var out = copy "kept".bytes
-    expect plan.decode(bits, text[..groups * characters], edit out) == groups * characters
+    expect plan.decode(text[..groups * characters], edit out) == groups * characters
     expect out == concat(["kept", bytes[..groups * size]])
   }
 
@@ -24,13 +25,13 @@ fn expect_stop_near_each_stray(alphabet: Str, use_avx512: Bool, edit rng: random
     var damaged = copy text[..[160, text.size][rng.below(2)]], out = copy "kept".bytes
     at = rng.below(damaged.size)
     damaged[at] = u8(byte)
-    used = plan.decode(bits, damaged, edit out)
+    used = plan.decode(damaged, edit out)
     expect at - pass_size < used <= at and used % characters == 0
     expect out == concat(["kept", bytes[..used / characters * size]])
   }
 
   var out = List<u8>()
-  expect plan.decode(bits, alphabet, edit out) == alphabet.size
+  expect plan.decode(alphabet, edit out) == alphabet.size
   expect out == plain.decode(Settings { alphabet, padding: :omitted }, alphabet).bytes
 }
 
@@ -46,4 +47,33 @@ test "any alphabet is decoded up to the end, or nearly to any other byte" (
   var rng = random.new(seed)
   alphabet = samples.any_alphabet(edit rng)
   expect_stop_near_each_stray(alphabet, use_avx512, edit rng)
+}
+
+test "the usual lines are decoded up to the last full one, or nearly to any damage" {
+  settings = Settings {
+    alphabet: printable.base64,
+    line_length: each(64, 76),
+    line_break: each(printable.LineBreak.lf, :crlf),
+  }
+
+  layout = Layout.new(settings.line_length else 1, settings.line_break.characters)
+  plan = Plan.new(printable.base64, use_avx512: each(false, true))
+  line_size = layout.length + layout.newline_size
+  line_bytes = layout.length / 4 * 3
+  var rng = random.new(1)
+  bytes = samples.bytes(edit rng, 9 * line_bytes)
+  text = plain.encode(settings, bytes)
+  for end in 4 * line_size..=text.size {
+    var out = copy "kept".bytes
+    expect plan.decode_lines(layout, text[..end], edit out) == end - end % line_size
+    expect out == concat(["kept", bytes[..end / line_size * line_bytes]])
+  }
+
+  for at, character in text {
+    var damaged = copy text, out = List<u8>()
+    damaged[at] = if character.is_space() { 'A' } else { '\n' }
+    used = plan.decode_lines(layout, damaged, edit out)
+    expect at - 4 * line_size < used <= at and used % line_size == 0
+    expect out == bytes[..used / line_size * line_bytes]
+  }
 }

@@ -46,32 +46,51 @@ fn shape_for(bits: Int) -> Shape {
 
 // Returns the whole bytes that `text` stands for, or none if it has a character that isn't in the
 // alphabet.
-pub inline fn Plan.short_bytes(self, bits: Bits, text: [u8]) -> List<u8>? {
+pub inline fn Plan.short_bytes(self, text: [u8]) -> List<u8>? {
   require min_short <= text.size <= max_short
 
   if text.size <= max_token {
-    return match self {
-      :ranges(ranges) => decode_token<Ranges, 32>(ranges, bits, text)
-      :tables(tables) => decode_token<Tables, 32>(tables, bits, text)
-      :wide_table(values) => decode_token<Values, 64>(values, bits, text)
+    return match @method {
+      :ranges(ranges) => decode_token<Ranges, 32>(ranges, @bits, text)
+      :tables(tables) => decode_token<Tables, 32>(tables, @bits, text)
+      :wide_table => decode_token<Values, 64>(@values, @bits, text)
     }
   }
 
   var bytes = List<u8>()
-  bytes.reserve_exact(text.size * bits / 8 + 64)
-  if @decode_short(bits, text, edit bytes) { bytes } else { none }
+  bytes.reserve_exact(text.size * @bits / 8 + 64)
+  if @decode_short(text, edit bytes) { bytes } else { none }
 }
 
 // Appends the whole bytes that `text` stands for. If it has a character that isn't in the alphabet,
 // this appends nothing and returns false.
-pub inline fn Plan.decode_short(self, bits: Bits, text: [u8], edit out: List<u8>) -> Bool {
-  require min_short <= text.size
-
-  match self {
-    :ranges(ranges) => decode_short_rows<Ranges, 32>(ranges, bits, text, edit out)
-    :tables(tables) => decode_short_rows<Tables, 32>(tables, bits, text, edit out)
-    :wide_table(values) => decode_short_rows<Values, 64>(values, bits, text, edit out)
+pub inline fn Plan.decode_short(self, text: [u8], edit out: List<u8>) -> Bool {
+  if text.size < min_short { return @decode_plainly(text, edit out) }
+  match @method {
+    :ranges(ranges) => decode_short_rows<Ranges, 32>(ranges, @bits, text, edit out)
+    :tables(tables) => decode_short_rows<Tables, 32>(tables, @bits, text, edit out)
+    :wide_table => decode_short_rows<Values, 64>(@values, @bits, text, edit out)
   }
+}
+
+fn Plan.decode_plainly(self, text: [u8], edit out: List<u8>) -> Bool {
+  start = out.size
+  var held: u64 = 0, held_bits = 0
+  for character in text {
+    value = @values.get(character) else {
+      out.truncate(start)
+      return false
+    }
+
+    held = (held <<% @bits) | value
+    held_bits += @bits
+    if held_bits >= 8 {
+      held_bits -= 8
+      out.push(u8.wrap(held >> held_bits))
+    }
+  }
+
+  true
 }
 
 simd fn decode_token<T: Translator<lanes>, lanes>(
