@@ -82,51 +82,6 @@ pub fn Decoder.finish(take self, edit out: List<u8>) fails Fault {
   @write_group(edit out)
 }
 
-// Returns the bytes for a text that's all at hand.
-pub fn Format.decode(self, text: [u8]) -> List<u8> fails Fault {
-  if @layout is none
-      and decoding.min_short <= text.size <= decoding.max_short
-      and @data_size(text) is some(size)
-      and size >= decoding.min_short
-      and @decoding.short_bytes(text[..size]) is some(bytes) {
-    return bytes
-  }
-
-  @decode_long(text)
-}
-
-// Returns the number of characters before the padding, if `text` ends as a sound one does. It
-// doesn't check that those are in the alphabet. `text` has to begin a group, and have no line
-// breaks.
-inline fn Format.data_size(self, text: [u8]) -> Size? {
-  require text.size > 8
-
-  differences = text.load_be64(text.size - 8) ^ (u64(@filler) * 0x0101_0101_0101_0101)
-  size = text.size - (differences.trailing_zeros() >> 3)
-  leftover_bits = (size * @bits) & 7
-  last_value = try @decoding.values.get(text[size - 1])
-  is_padding_right =
-    text.size == @padded_size(size) or (text.size == size and @padding is :optional(_))
-  if is_padding_right
-      and leftover_bits < @bits
-      and (Int(last_value) & ((1 << leftover_bits) - 1)) == 0 {
-    size
-  } else {
-    none
-  }
-}
-
-fn Format.decode_long(self, text: [u8]) -> List<u8> fails Fault {
-  var decoder = Decoder.new(self), out = List<u8>()
-
-  // Room for all of the bytes saves moving them as they grow. The extra is for overshoot.
-  out.reserve(text.size * @bits / 8 + 256)
-
-  decoder.push(text, edit out)
-  decoder.finish(edit out)
-  out
-}
-
 // Vectors take the whole groups in the middle of a piece. The characters before and after those are
 // read one at a time, and that's where every fault is found.
 fn Decoder.read(edit self, text: [u8], edit out: List<u8>) fails Fault {

@@ -94,30 +94,3 @@ fn Format.write_unwrapped(self, bytes: [u8], edit out: List<u8>) {
   @encoding.encode(bytes, edit out)
   out.grow_to(start + @padded_size(out.size - start), @filler)
 }
-
-// Returns the text for bytes that are all at hand.
-pub fn Format.encode(self, bytes: [u8]) -> Text {
-  if @layout is none and encoding.min_short <= bytes.size <= encoding.max_short {
-    return @encoding.short_text(bytes, @padded_size(@encoding.character_count(bytes.size)), @filler)
-  }
-
-  @encode_long(bytes)
-}
-
-fn Format.encode_long(self, bytes: [u8]) -> Text {
-  var column: Size = 0, unwrapped = List<u8>(), out = List<u8>()
-
-  // Room for all of the text saves moving it as it grows. The extra is for padding and overshoot.
-  characters = bytes.size * 8 / @bits + 256
-  breaks = if @layout is some(layout) {
-    characters / layout.length * layout.newline_size
-  } else {
-    0
-  }
-
-  out.reserve(characters + breaks)
-
-  @write(bytes, edit column, edit unwrapped, edit out)
-  @end_line(edit column, edit out)
-  out.into_text() else panic("a format's characters are all ASCII")
-}

@@ -2,7 +2,7 @@
 
 pub module
 
-part encoder, decoder
+part encoder, decoder, whole
 
 import ./vectors/decoding
 import ./vectors/encoding

@@ -82,7 +82,7 @@ test "a fault is found on either side of a block's edge" {
   }
 }
 
-// A whole text that's long enough for vectors has its ending judged by other code.
+// A whole text has its ending judged by other code.
 test "every ending of a whole text is judged as the plain version judges it" {
   (alphabet, characters, longest) = each(
     (printable.base64, "AB=\u{0}", 5),
@@ -94,7 +94,26 @@ test "every ending of a whole text is judged as the plain version judges it" {
   settings = Settings { alphabet, padding: each(Padding.required('='), :optional('='), :omitted) }
   format = streams.format_of(settings)
   for ending in all_texts(characters, longest) {
-    text = alphabet[..16] + ending
+    for text in [ending, alphabet[..16] + ending] {
+      expect streams.is_whole_decoding(format, text, plain.decode(settings, text))
+    }
+  }
+}
+
+test "so is every ending of a whole text in the usual lines" {
+  settings = Settings {
+    alphabet: printable.base64,
+    padding: each(Padding.required('='), :omitted),
+    line_length: 64,
+    line_break: each(printable.LineBreak.lf, :crlf),
+  }
+
+  format = streams.format_of(settings)
+  full_lines = format.encode(List.filled(48 * each(0, 4), u8(0xa7)))
+  before = full_lines + printable.base64[..each(0, 60)]
+  for ending in all_texts("AB=\r\n", 4)
+      + ["AA==\n", "AA==\r\n", "AAAAA", "AAAA\r\n", "AAAA\n\n", "AAAAAA==\n"] {
+    text = before + ending
     expect streams.is_whole_decoding(format, text, plain.decode(settings, text))
   }
 }
