@@ -7,6 +7,7 @@ part encoder, decoder, whole
 import ./vectors/decoding
 import ./vectors/encoding
 import ./vectors/lines
+import ./vectors/values { Values }
 
 // The alphabets of RFC 4648.
 pub const base16 = "0123456789ABCDEF"
@@ -73,6 +74,7 @@ pub type Format {
   // what `padding` and `bits` do, in a form that needs no branch.
   padded_to: u8,
   filler: Ascii,
+  endings: Endings,
   line_break: LineBreak,
   layout: lines.Layout?,
   encoding: encoding.Plan,
@@ -117,6 +119,7 @@ pub fn Format.new(
     padding,
     padded_to: if padding is :omitted { 1 } else { u8(8 / bits.gcd(8)) },
     filler: Ascii(padding.character() else 0),
+    endings: Endings.new(bits, padding),
     line_break,
     layout: line_length.map(length => lines.Layout.new(length, line_break.characters)),
     encoding: encoding.Plan.new(alphabet, use_avx512),

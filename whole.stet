@@ -29,7 +29,7 @@ fn Format.encode_any(self, bytes: [u8]) -> Text {
 pub fn Format.decode(self, text: [u8]) -> List<u8> fails Fault {
   if @layout is none
       and decoding.min_short <= text.size <= decoding.max_short
-      and @data_size(text) is some(size)
+      and @endings.data_size(text, @decoding.values) is some(size)
       and size >= decoding.min_short
       and @decoding.short_bytes(text[..size]) is some(bytes) {
     return bytes
@@ -68,12 +68,43 @@ fn Format.decode_any(self, text: [u8]) -> List<u8> fails Fault {
 
 // Appends the bytes of a text's last characters, or returns false if they aren't sound.
 fn Format.read_ending(self, ending: [u8], edit out: List<u8>) -> Bool {
-  @data_size(ending) is some(size) and @decoding.decode_short(ending[..size], edit out)
+  @endings.data_size(ending, @decoding.values) is some(size)
+    and @decoding.decode_short(ending[..size], edit out)
+}
+
+// The ways in which a sound text can end, as a table. Branches would often be guessed wrong.
+type Endings {
+  // Eight of the padding character, or of one that no sound text has.
+  padding: u64,
+  // These bits have to be 0 in the value of the last of the data. The index is 8 times the text's
+  // size, modulo 64, plus the size of its padding.
+  spare_bits: [u8; 64],
+}
+
+// `data_size` sets this bit in every value, so an entry that has it refuses them all.
+const no_ending: u8 = 64
+
+fn Endings.new(bits: Int, padding: Padding) -> Endings {
+  var spare_bits = [no_ending; 64]
+  for data_size in 0..8 {
+    leftover_bits = data_size * bits % 8
+    if leftover_bits >= bits { continue }
+
+    mask = (u8(1) << leftover_bits) - 1
+    padded_size = data_size.round_up(8 / bits.gcd(8))
+    if padding is not :omitted {
+      spare_bits[padded_size % 8 * 8 + padded_size - data_size] = mask
+    }
+
+    if padding is not :required(_) { spare_bits[data_size * 8] = mask }
+  }
+
+  Endings { padding: u64(padding.character() else 0) * 0x0101_0101_0101_0101, spare_bits }
 }
 
 // Returns the number of characters before the padding, if `text` ends as a sound one does. It
-// doesn't check that they're all in the alphabet. `text` has to begin a group, and have no breaks.
-inline fn Format.data_size(self, text: [u8]) -> Size? {
+// doesn't check that they're in the alphabet. `text` has to begin a group, and have no breaks.
+inline fn Endings.data_size(self, text: [u8], values: Values) -> Size? {
   if text.is_empty() { return none }
 
   // This has the last character in its low byte, and zeros before the first.
@@ -83,12 +114,11 @@ inline fn Format.data_size(self, text: [u8]) -> Size? {
     text.load_le64_padded().swap_bytes() >> (64 - 8 * text.size)
   }
 
-  differences = last_eight ^ (u64(@filler) * 0x0101_0101_0101_0101)
-  size = text.size - (differences.trailing_zeros() >> 3)
-  last_value = try @decoding.values.get(try text.get(size - 1))
-  leftover_bits = (size * @bits) & 7
-  is_padding_right =
-    text.size == @padded_size(size) or (text.size == size and @padding is :optional(_))
-  is_last_right = leftover_bits < @bits and (Int(last_value) & ((1 << leftover_bits) - 1)) == 0
-  if is_padding_right and is_last_right { size } else { none }
+  // No sound text has 7 characters of padding, so there's no need to count further.
+  padding_size = ((last_eight ^ @padding) | (1 << 56)).trailing_zeros() >> 3
+  size = text.size - padding_size
+  if size <= 0 { return none }
+
+  last_value = values.table[text[size - 1] & 127] | no_ending
+  if (last_value & @spare_bits[(text.size & 7) * 8 + padding_size]) == 0 { size } else { none }
 }
