@@ -30,8 +30,7 @@ pub fn Format.decode(self, text: [u8]) -> List<u8> fails Fault {
   if @layout is none
       and decoding.min_short <= text.size <= decoding.max_short
       and @endings.data_size(text, @decoding.values) is some(size)
-      and size >= decoding.min_short
-      and @decoding.short_bytes(text[..size]) is some(bytes) {
+      and @decoding.short_bytes(text, size) is some(bytes) {
     return bytes
   }
 

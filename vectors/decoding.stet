@@ -6,7 +6,7 @@ part line_decoding, short_decoding
 import ./lines { Layout }
 import ./lookup { cell_of, load_cells, shuffle_cells }
 import ./passes
-import ./translators { Ranges, Tables, Translator }
+import ./translators { Ranges, Tables, Translator, strays }
 import ./values { Values }
 
 // The number of bits that one character stands for.
@@ -91,7 +91,7 @@ simd fn decode_groups<T: Translator<lanes>, bits, lanes>(
       }
 
       bytes.truncate(start + pass_size / 8 * bits)
-      translator.strays(marks) == 0
+      strays<T, lanes>(translator, marks) == 0
     },
   )
 

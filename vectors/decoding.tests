@@ -77,3 +77,19 @@ test "the usual lines are decoded up to the last full one, or nearly to any dama
     expect out == bytes[..used / line_size * line_bytes]
   }
 }
+
+// A caller would hide a `short_bytes` that refused sound text, by falling back on a Decoder.
+test "a short text is decoded with its padding, unless its data has a stray" {
+  settings = Settings { alphabet: each(printable.base16, samples.crockford, printable.base64) }
+  plan = Plan.new(settings.alphabet, use_avx512: each(false, true))
+  var rng = random.new(1)
+  for size in 12..140 {
+    bytes = samples.bytes(edit rng, size)
+    var text = plain.encode(settings, bytes)
+    data_size = text.find_or_end('=')
+    expect plan.short_bytes(text, data_size) == bytes
+
+    text[rng.below(data_size)] = [u8('='), 0, 200][size % 3]
+    expect plan.short_bytes(text, data_size) is none
+  }
+}

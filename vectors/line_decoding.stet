@@ -87,7 +87,7 @@ simd fn decode_lines<T: Translator<lanes>, length, break_size, lanes>(
     }
 
     bytes.truncate(start + 4 * line_bytes)
-    wrong_breaks == 0 and translator.strays(marks) == 0
+    wrong_breaks == 0 and strays<T, lanes>(translator, marks) == 0
   })
 
   count * line_size

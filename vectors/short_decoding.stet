@@ -44,15 +44,17 @@ fn shape_for(bits: Int) -> Shape {
   shape
 }
 
-// Returns the whole bytes that `text` stands for, or none if it has a character that isn't in the
-// alphabet.
-pub inline fn Plan.short_bytes(self, text: [u8]) -> List<u8>? {
-  require min_short <= text.size
+// Returns the whole bytes that the first `data_size` characters of `text` stand for, or none if one
+// of them isn't in the alphabet. The rest are padding in the last group.
+//
+// The text is passed with its padding so that loading it needn't wait for that to be counted.
+pub inline fn Plan.short_bytes(self, text: [u8], data_size: Size) -> List<u8>? {
+  require min_short <= text.size, data_size <= text.size
 
   match @method {
-    :ranges(ranges) => short_bytes<Ranges, 32>(ranges, @bits, text)
-    :tables(tables) => short_bytes<Tables, 32>(tables, @bits, text)
-    :wide_table => short_bytes<Values, 64>(@values, @bits, text)
+    :ranges(ranges) => short_bytes<Ranges, 32>(ranges, @bits, text, data_size)
+    :tables(tables) => short_bytes<Tables, 32>(tables, @bits, text, data_size)
+    :wide_table => short_bytes<Values, 64>(@values, @bits, text, data_size)
   }
 }
 
@@ -60,13 +62,14 @@ inline fn short_bytes<T: Translator<lanes>, lanes>(
   translator: T,
   bits: Bits,
   text: [u8],
+  data_size: Size,
 ) -> List<u8>? {
-  require min_short <= text.size
+  require min_short <= text.size, data_size <= text.size
 
   if text.size <= max_token {
-    token_bytes<T, lanes>(translator, bits, text)
+    token_bytes<T, lanes>(translator, bits, text, data_size)
   } else {
-    bytes_by_steps<T, lanes>(translator, bits, text)
+    bytes_by_steps<T, lanes>(translator, bits, text, data_size)
   }
 }
 
@@ -105,26 +108,27 @@ simd fn token_bytes<T: Translator<lanes>, lanes>(
   translator: T,
   bits: Bits,
   text: [u8],
+  data_size: Size,
 ) -> List<u8>? {
-  require min_short <= text.size <= max_token
+  require min_short <= text.size <= max_token, data_size <= text.size
 
   // The first cell never reaches past the end, and the last can only end with the text.
   last = text.size - 16
-  var marks = [u8(0); lanes]
-  rows = last_step<T, lanes>(
-    translator,
-    bits,
-    text,
-    u8(text.size),
-    edit marks,
-    cell => if cell == 0 { 0 } else if cell == 3 { last } else { min(16 * cell, last) },
-  )
-  if translator.strays(marks) != 0 { return none }
+  var rows = [[u8(0); lanes]; 64 / lanes]
+  run = last_step<T, lanes>(translator, bits, text, u8(text.size), edit rows, cell => if cell == 0 {
+    0
+  } else if cell == 3 {
+    last
+  } else {
+    min(16 * cell, last)
+  })
+
+  if run != data_size { return none }
 
   var bytes = List<u8>()
   bytes.reserve_exact(64)
   put_step<lanes>(rows, bits, edit bytes)
-  bytes.truncate(text.size * bits / 8)
+  bytes.truncate(data_size * bits / 8)
   bytes
 }
 
@@ -132,12 +136,13 @@ simd fn bytes_by_steps<T: Translator<lanes>, lanes>(
   translator: T,
   bits: Bits,
   text: [u8],
+  data_size: Size,
 ) -> List<u8>? {
-  require min_short <= text.size
+  require min_short <= text.size, data_size <= text.size
 
   var bytes = List<u8>()
   bytes.reserve_exact(text.size * bits / 8 + 64)
-  if run_steps<T, lanes>(translator, bits, text, edit bytes) { bytes } else { none }
+  if run_steps<T, lanes>(translator, bits, text, data_size, edit bytes) { bytes } else { none }
 }
 
 simd fn append_steps<T: Translator<lanes>, lanes>(
@@ -148,16 +153,17 @@ simd fn append_steps<T: Translator<lanes>, lanes>(
 ) -> Bool {
   require min_short <= text.size
 
-  run_steps<T, lanes>(translator, bits, text, edit out)
+  run_steps<T, lanes>(translator, bits, text, text.size, edit out)
 }
 
 inline fn run_steps<T: Translator<lanes>, lanes>(
   translator: T,
   bits: Bits,
   text: [u8],
+  data_size: Size,
   edit out: List<u8>,
 ) -> Bool {
-  require min_short <= text.size
+  require min_short <= text.size, data_size <= text.size
 
   start = out.size
   var at: Size = 0, marks = [u8(0); lanes], rows = [[u8(0); lanes]; 64 / lanes]
@@ -174,46 +180,53 @@ inline fn run_steps<T: Translator<lanes>, lanes>(
     at += 64
   }
 
-  last = last_step<T, lanes>(
+  run = last_step<T, lanes>(
     translator,
     bits,
     text,
     u8(text.size - at),
-    edit marks,
+    edit rows,
     cell => min(at + 16 * cell, text.size - 16),
   )
-  put_step<lanes>(last, bits, edit out)
-  is_sound = translator.strays(marks) == 0
-  out.truncate(if is_sound { start + text.size * bits / 8 } else { start })
+  put_step<lanes>(rows, bits, edit out)
+  is_sound = strays<T, lanes>(translator, marks) == 0 and at + run == data_size
+  out.truncate(if is_sound { start + data_size * bits / 8 } else { start })
   is_sound
 }
 
-// Packs the values of the last `left` characters. `start_of` says where a cell's characters are,
-// but a cell that would reach past the end has to load the last 16 instead.
+// Packs the values of the last `left` characters, up to the first that isn't in the alphabet, and
+// returns how many that is. `start_of` says where a cell's characters are, but a cell that would
+// reach past the end has to load the last 16 instead.
 inline fn last_step<T: Translator<lanes>, lanes>(
   translator: T,
   bits: Bits,
   text: [u8],
   left: u8,
-  edit marks: [u8; lanes],
+  edit rows: [[u8; lanes]; 64 / lanes],
   start_of: fn(Int) -> Int,
-) -> [[u8; lanes]; 64 / lanes] {
+) -> Int {
   shape = shapes[bits - 4]
-  var rows = [[u8(0); lanes]; 64 / lanes], indexes = [u8(0); lanes]
+  var indexes = [u8(0); lanes], mask: u64 = 0
   for row in 0..64 / lanes {
-    var cells = load_cells<lanes>(text, cell => start_of(row * lanes / 16 + cell))
-    translator.translate(edit cells, edit marks)
-
     // Such a cell's indexes are larger by as much as it moved. Those past the end reach 0x80, and
-    // find 0.
+    // find 0, which isn't in any alphabet.
     for k in 0..lanes {
       indexes[k] = max(shape.in_cell[k], shape.in_step[row * lanes + k] -% left)
     }
 
-    rows[row] = pack_by_shape(shuffle_cells(cells, indexes), bits)
+    cells = load_cells<lanes>(text, cell => start_of(row * lanes / 16 + cell))
+
+    var values = shuffle_cells(cells, indexes), marks = [u8(0); lanes]
+    translator.translate(edit values, edit marks)
+    mask |= strays<T, lanes>(translator, marks) << (row * lanes)
+    for k in 0..lanes {
+      values[k] = if translator.is_stray(marks[k]) { 0 } else { values[k] }
+    }
+
+    rows[row] = pack_by_shape(values, bits)
   }
 
-  rows
+  mask.trailing_zeros()
 }
 
 // Appends 64 bytes, of which the first `8 * bits` are the step's.

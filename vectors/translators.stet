@@ -10,16 +10,24 @@ import ./values { Values }
 pub trait Translator<lanes> {
   translate(self, edit row: [u8; lanes], edit marks: [u8; lanes])
 
-  // Returns a mask of the lanes that have had a character that isn't in the alphabet.
-  strays(self, marks: [u8; lanes]) -> u64
+  // Says whether a lane has had a character that isn't in the alphabet.
+  is_stray(self, mark: u8) -> Bool
+}
+
+// Returns a mask of the lanes that have had a stray.
+pub inline fn strays<T: Translator<lanes>, lanes>(translator: T, marks: [u8; lanes]) -> u64 {
+  if lanes == 32 {
+    masks.bitmask_x32(k => translator.is_stray(marks[k % lanes]))
+  } else {
+    masks.bitmask_x64(k => translator.is_stray(marks[k % lanes]))
+  }
 }
 
 // With AVX2, a mark of this or more means a stray.
 const stray_mark: u8 = 124
 
-inline fn narrow_strays(marks: [u8; 32]) -> u64 {
-  masks.bitmask_x32(k => i8.wrap(marks[k]) > i8(stray_mark - 1))
-}
+// The comparison is signed because x86 has no unsigned one.
+inline fn is_narrow_stray(mark: u8) -> Bool { i8.wrap(mark) > i8(stray_mark - 1) }
 
 // Picture the characters in a grid, with their high four bits as the line and their low four as the
 // column. A run is the characters of one line that are the same distance from their values, as A-O
@@ -125,7 +133,7 @@ pub Ranges is Translator<32> {
     for k in 0..32 { marks[k] = max(marks[k], found[k]) }
   }
 
-  inline fn strays(self, marks: [u8; 32]) -> u64 { narrow_strays(marks) }
+  inline fn is_stray(self, mark: u8) -> Bool { is_narrow_stray(mark) }
 }
 
 // Holds 127 minus each printable character's value. Any other character finds 0, and so gets 127.
@@ -142,7 +150,7 @@ pub Tables is Translator<32> {
     for k in 0..32 { marks[k] |= row[k] }
   }
 
-  inline fn strays(self, marks: [u8; 32]) -> u64 { narrow_strays(marks) }
+  inline fn is_stray(self, mark: u8) -> Bool { is_narrow_stray(mark) }
 }
 
 // A stray either has its top bit set, or finds an entry that has.
@@ -153,5 +161,5 @@ pub Values is Translator<64> {
     for k in 0..64 { marks[k] |= row[k] | characters[k] }
   }
 
-  inline fn strays(self, marks: [u8; 64]) -> u64 { masks.bitmask_x64(k => marks[k] >= 128) }
+  inline fn is_stray(self, mark: u8) -> Bool { mark >= 128 }
 }

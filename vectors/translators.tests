@@ -7,7 +7,7 @@ fn expect_right_for_each_byte<T: Translator<lanes>, lanes>(translator: T, alphab
     for k in 0..lanes { row[k] = u8(first + k) }
     translator.translate(edit row, edit marks)
     for k in 0..lanes {
-      is_stray = ((translator.strays(marks) >> k) & 1) == 1
+      is_stray = ((strays<T, lanes>(translator, marks) >> k) & 1) == 1
       value: Int? = if is_stray { none } else { Int(row[k]) }
       expect value == alphabet.bytes.find(u8(first + k))
     }
