@@ -6,7 +6,7 @@ part line_decoding, short_decoding
 import ./lines { Layout }
 import ./lookup { cell_of, load_cells, shuffle_cells }
 import ./passes
-import ./translators { Ranges, Tables, Translator, strays }
+import ./translators { FewTables, Ranges, Tables, Translator, strays }
 import ./values { Values }
 
 // The number of bits that one character stands for.
@@ -15,7 +15,7 @@ type Bits = Int where 4 <= it <= 6
 // How the characters of one alphabet are turned into values.
 pub type Plan { bits: Bits, pub readonly values: Values, pub readonly method: Method }
 
-pub type Method = ranges(Ranges) | tables(Tables) | wide_table
+pub type Method = ranges(Ranges) | few_tables(FewTables) | tables(Tables) | wide_table
 
 pub fn Plan.new(alphabet: [u8], use_avx512: Bool) -> Plan {
   require alphabet.size == 16 or alphabet.size == 32 or alphabet.size == 64
@@ -32,6 +32,7 @@ fn choose_method(alphabet: [u8], values: Values, use_avx512: Bool) -> Method {
   // AVX-512 reads a table of 128 bytes in one instruction, which no arithmetic can beat.
   if use_avx512 { return :wide_table }
   if Ranges.find(alphabet) is some(ranges) { return :ranges(ranges) }
+  if FewTables.find(alphabet, values) is some(tables) { return :few_tables(tables) }
   :tables(Tables.new(values))
 }
 
@@ -57,6 +58,7 @@ pub fn Plan.decode(self, text: [u8], edit out: List<u8>) -> Size {
 inline fn Plan.decode_long<bits>(self, text: [u8], edit out: List<u8>) -> Size {
   match @method {
     :ranges(ranges) => decode_groups<Ranges, bits, 32>(ranges, text, edit out)
+    :few_tables(tables) => decode_groups<FewTables, bits, 32>(tables, text, edit out)
     :tables(tables) => decode_groups<Tables, bits, 32>(tables, text, edit out)
     :wide_table => decode_groups<Values, bits, 64>(@values, text, edit out)
   }

@@ -3,7 +3,7 @@ part of decoding
 // The usual lines of base64 are decoded where they lie, and their breaks are checked on the way.
 
 pub fn Plan.reads_lines(self, layout: Layout) -> Bool {
-  @bits == 6 and layout.is_usual() and @method is not :tables(..)
+  @bits == 6 and layout.is_usual() and @method is :ranges(_) | :wide_table
 }
 
 // Appends the bytes of the full lines that `text` begins with, and returns the size of those lines
@@ -24,7 +24,7 @@ inline fn Plan.decode_lines_of<length, break_size>(self, text: [u8], edit out: L
   match @method {
     :wide_table => decode_lines<Values, length, break_size, 64>(@values, text, edit out)
     :ranges(ranges) => decode_lines<Ranges, length, break_size, 32>(ranges, text, edit out)
-    :tables(_) => 0
+    :few_tables(_) | :tables(_) => 0
   }
 }
 

@@ -53,6 +53,7 @@ pub inline fn Plan.short_bytes(self, text: [u8], data_size: Size) -> List<u8>? {
 
   match @method {
     :ranges(ranges) => short_bytes<Ranges, 32>(ranges, @bits, text, data_size)
+    :few_tables(tables) => short_bytes<FewTables, 32>(tables, @bits, text, data_size)
     :tables(tables) => short_bytes<Tables, 32>(tables, @bits, text, data_size)
     :wide_table => short_bytes<Values, 64>(@values, @bits, text, data_size)
   }
@@ -79,6 +80,7 @@ pub inline fn Plan.decode_short(self, text: [u8], edit out: List<u8>) -> Bool {
   if text.size < min_short { return @decode_plainly(text, edit out) }
   match @method {
     :ranges(ranges) => append_steps<Ranges, 32>(ranges, @bits, text, edit out)
+    :few_tables(tables) => append_steps<FewTables, 32>(tables, @bits, text, edit out)
     :tables(tables) => append_steps<Tables, 32>(tables, @bits, text, edit out)
     :wide_table => append_steps<Values, 64>(@values, @bits, text, edit out)
   }

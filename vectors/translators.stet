@@ -140,17 +140,46 @@ pub Ranges is Translator<32> {
 pub type Tables { chain: Chain<6> }
 
 pub fn Tables.new(values: Values) -> Tables {
-  Tables { chain: Chain<6>.new(at => 127 - (values.get(u8(' ' + at)) else 127)) }
+  Tables { chain: Chain<6>.new(at => entry_for(u8(' ' + at), values)) }
 }
 
 pub Tables is Translator<32> {
   inline fn translate(self, edit row: [u8; 32], edit marks: [u8; 32]) {
-    entries = @chain.get_row(row, first: ' ', used: 6)
-    for k in 0..32 { row[k] = entries[k] ^ 127 }
-    for k in 0..32 { marks[k] |= row[k] }
+    read_entries(@chain.get_row(row, first: ' ', used: 6), edit row, edit marks)
   }
 
   inline fn is_stray(self, mark: u8) -> Bool { is_narrow_stray(mark) }
+}
+
+// The same with half as many tables, for an alphabet whose characters lie close together. The last
+// entry is for everything after them.
+pub type FewTables { first: i8, chain: Chain<3> }
+
+const last_entry = 47
+
+pub fn FewTables.find(alphabet: [u8], values: Values) -> FewTables? {
+  first = try alphabet.min()
+  if alphabet.any(character => character - first >= last_entry) { return none }
+  FewTables { first: i8(first), chain: Chain<3>.new(at => entry_for(u8(first + at), values)) }
+}
+
+pub FewTables is Translator<32> {
+  inline fn translate(self, edit row: [u8; 32], edit marks: [u8; 32]) {
+    for k in 0..32 {
+      row[k] = u8.wrap(min(i8.wrap(row[k]).saturating_sub(@first), last_entry))
+    }
+
+    read_entries(@chain.get_row(row, first: 0, used: 3), edit row, edit marks)
+  }
+
+  inline fn is_stray(self, mark: u8) -> Bool { is_narrow_stray(mark) }
+}
+
+fn entry_for(character: u8, values: Values) -> Ascii { 127 - (values.get(character) else 127) }
+
+inline fn read_entries(entries: [Ascii; 32], edit row: [u8; 32], edit marks: [u8; 32]) {
+  for k in 0..32 { row[k] = entries[k] ^ 127 }
+  for k in 0..32 { marks[k] |= row[k] }
 }
 
 // A stray either has its top bit set, or finds an entry that has.

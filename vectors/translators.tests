@@ -23,8 +23,20 @@ test "each translator gives every byte its value, or marks it as a stray" (seed:
     values = Values.new(alphabet)
     expect_right_for_each_byte<Values, 64>(values, alphabet)
     expect_right_for_each_byte<Tables, 32>(Tables.new(values), alphabet)
+    if FewTables.find(alphabet, values) is some(tables) {
+      expect_right_for_each_byte<FewTables, 32>(tables, alphabet)
+    }
+
     if Ranges.find(alphabet) is some(ranges) {
       expect_right_for_each_byte<Ranges, 32>(ranges, alphabet)
     }
   }
+}
+
+test "few tables take an alphabet that spans up to 47 characters, wherever it lies" {
+  (first, last) = each((32, 78), (32, 79), (80, 126), (79, 126), (111, 126))
+  alphabet = (List.filled_by(15, at => u8(first + at)) + [u8(last)]).utf8_lossy()
+  found = FewTables.find(alphabet, Values.new(alphabet))
+  expect (found is not none) == (last - first < 47)
+  if found is some(tables) { expect_right_for_each_byte<FewTables, 32>(tables, alphabet) }
 }
