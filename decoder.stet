@@ -91,7 +91,7 @@ fn Decoder.read(edit self, text: [u8], edit out: List<u8>) fails Fault {
     at += 1
   }
 
-  if text.size - at >= decoding.min_short {
+  if text.size - at >= 8 {
     used = @format.read_groups(text[at..], edit @column, edit @unwrapped, edit out)
     at += used
     @position += used
@@ -111,7 +111,7 @@ fn Format.read_groups(
   edit unwrapped: List<u8>,
   edit out: List<u8>,
 ) -> Size {
-  layout = @layout else return @read_unwrapped(text, edit out)
+  layout = @layout else return @decoding.decode(text, edit out)
   if @decoding.reads_lines(layout) {
     return @read_usual_lines(layout, text, edit column, edit out)
   }
@@ -121,7 +121,7 @@ fn Format.read_groups(
     decreases text.size - at
 
     layout.unwrap(text[at..], column, block_characters, edit unwrapped)
-    count = @read_unwrapped(unwrapped, edit out)
+    count = @decoding.decode(unwrapped, edit out)
     at += layout.advance(edit column, count)
     if count < block_characters { break }
   }
@@ -143,20 +143,13 @@ fn Format.read_usual_lines(
 
     if column == 0 { at += @decoding.decode_lines(layout, text[at..], edit out) }
 
-    count = @read_unwrapped(text[at..].first_items(layout.length - column), edit out)
+    count = @decoding.decode(text[at..].first_items(layout.length - column), edit out)
     at += count
     column += count
     if column < layout.length or not text[at..].starts_with(@line_break.characters) { return at }
     at += layout.newline_size
     column = 0
   }
-}
-
-fn Format.read_unwrapped(self, characters: [u8], edit out: List<u8>) -> Size {
-  // Padding would send a whole pass back to be read a character at a time.
-  var size = characters.size - characters.size % @group_characters()
-  if size > 0 and @decoding.values.get(characters[size - 1]) is none { size -= @group_characters() }
-  @decoding.decode(characters[..size], edit out)
 }
 
 fn Decoder.read_character(edit self, character: u8, edit out: List<u8>) fails Fault {

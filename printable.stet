@@ -147,8 +147,6 @@ fn Format.group_bytes(self) -> Int {
   }
 }
 
-fn Format.group_characters(self) -> Int { @group_bytes() * 8 / @bits }
-
 // `padded_to` is a power of two.
 fn Format.padded_size(self, characters: Size) -> Int {
   (characters + @padded_to - 1) & -Int(@padded_to)

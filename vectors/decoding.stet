@@ -13,16 +13,24 @@ import ./values { Values }
 type Bits = Int where 4 <= it <= 6
 
 // How the characters of one alphabet are turned into values.
-pub type Plan { bits: Bits, pub readonly values: Values, pub readonly method: Method }
+pub type Plan {
+  bits: Bits,
+  // Rounds a number of characters down to whole groups.
+  group_mask: Int,
+  pub readonly values: Values,
+  pub readonly method: Method,
+}
 
 pub type Method = ranges(Ranges) | few_tables(FewTables) | tables(Tables) | wide_table
 
 pub fn Plan.new(alphabet: [u8], use_avx512: Bool) -> Plan {
   require alphabet.size == 16 or alphabet.size == 32 or alphabet.size == 64
 
+  bits = alphabet.size.trailing_zeros()
   values = Values.new(alphabet)
   Plan {
-    bits: alphabet.size.trailing_zeros(),
+    bits,
+    group_mask: -group_characters(bits),
     values,
     method: choose_method(alphabet, values, use_avx512),
   }
@@ -39,20 +47,52 @@ fn choose_method(alphabet: [u8], values: Values, use_avx512: Bool) -> Method {
 // A pass reads this many characters.
 const pass_size = 256
 
-// Appends the bytes of `text`, which is whole groups, and returns its size. If it has a character
-// that isn't in the alphabet, this stops at a group that's less than a pass before the first one.
+// Appends the bytes of the whole groups of the alphabet's characters that `text` begins with, and
+// returns the number of characters in those groups.
 pub fn Plan.decode(self, text: [u8], edit out: List<u8>) -> Size {
   claim result <= text.size
 
-  if text.size < pass_size {
-    return if @decode_short(text, edit out) { text.size } else { 0 }
+  // Padding is common, and would make the vector code give up on a whole pass.
+  var size = text.size & @group_mask
+  if size > 0 and @values.get(text[size - 1]) is none { size = (size - 1) & @group_mask }
+
+  var used: Size = 0
+  if size >= pass_size {
+    used = match @bits {
+      4 => @decode_long<4>(text[..size], edit out)
+      5 => @decode_long<5>(text[..size], edit out)
+      else => @decode_long<6>(text[..size], edit out)
+    }
+  } else if size >= min_short and @decode_short(text[..size], edit out) {
+    used = size
   }
 
-  match @bits {
-    4 => @decode_long<4>(text, edit out)
-    5 => @decode_long<5>(text, edit out)
-    else => @decode_long<6>(text, edit out)
+  if used == size { return size }
+
+  // There's too little for vectors, or there's a stray in the next pass.
+  start = out.size
+  whole = @decode_plainly(text[used..size], edit out) & @group_mask
+  out.truncate(start + whole * @bits / 8)
+  used + whole
+}
+
+// Appends the whole bytes for the run of the alphabet's characters that `text` begins with, and
+// returns its size.
+fn Plan.decode_plainly(self, text: [u8], edit out: List<u8>) -> Size {
+  claim result <= text.size
+
+  var held: u64 = 0, held_bits = 0
+  for at, character in text {
+    value = @values.get(character) else return at
+    held = (held <<% @bits) | value
+    held_bits += @bits
+    if held_bits >= 8 {
+      held_bits -= 8
+      out.push(u8.wrap(held >> held_bits))
+    }
   }
+
+  text.size
 }
 
 inline fn Plan.decode_long<bits>(self, text: [u8], edit out: List<u8>) -> Size {

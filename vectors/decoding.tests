@@ -4,7 +4,7 @@ import /tests/plain { Settings }
 import /tests/samples
 
 // The decoder would hide vector code that gave up early, so this checks how far it gets.
-fn expect_stop_near_each_stray(alphabet: Str, use_avx512: Bool, edit rng: random.Rng) {
+fn expect_stop_at_each_stray(alphabet: Str, use_avx512: Bool, edit rng: random.Rng) {
   plan = Plan.new(alphabet, use_avx512)
   (characters, size) = match alphabet.size {
     16 => (2, 1)
@@ -14,9 +14,10 @@ fn expect_stop_near_each_stray(alphabet: Str, use_avx512: Bool, edit rng: random
 
   bytes = samples.bytes(edit rng, 560 / characters * size)
   text = plain.encode(Settings { alphabet, padding: :omitted }, bytes)
-  for groups in 0..=text.size / characters {
+  for end in 0..=text.size {
     var out = copy "kept".bytes
-    expect plan.decode(text[..groups * characters], edit out) == groups * characters
+    groups = end / characters
+    expect plan.decode(text[..end], edit out) == groups * characters
     expect out == concat(["kept", bytes[..groups * size]])
   }
 
@@ -26,27 +27,34 @@ fn expect_stop_near_each_stray(alphabet: Str, use_avx512: Bool, edit rng: random
     at = rng.below(damaged.size)
     damaged[at] = u8(byte)
     used = plan.decode(damaged, edit out)
-    expect at - pass_size < used <= at and used % characters == 0
+    expect used == at - at % characters
     expect out == concat(["kept", bytes[..used / characters * size]])
   }
+
+  // `decode` would hide a pass that gave up on sound text.
+  var long = List<u8>()
+  used = match alphabet.size {
+    16 => plan.decode_long<4>(text, edit long)
+    32 => plan.decode_long<5>(text, edit long)
+    else => plan.decode_long<6>(text, edit long)
+  }
+
+  expect (used, long) == (text.size, bytes)
 
   var out = List<u8>()
   expect plan.decode(alphabet, edit out) == alphabet.size
   expect out == plain.decode(Settings { alphabet, padding: :omitted }, alphabet).bytes
 }
 
-test "known alphabets are decoded up to the end, or nearly to any other byte" {
+test "known alphabets are decoded up to the end, or to any other byte" {
   var rng = random.new(1)
-  expect_stop_near_each_stray(each(samples.alphabets), each(false, true), edit rng)
+  expect_stop_at_each_stray(each(samples.alphabets), each(false, true), edit rng)
 }
 
-test "any alphabet is decoded up to the end, or nearly to any other byte" (
-  seed: u64,
-  use_avx512: Bool,
-) {
+test "any alphabet is decoded up to the end, or to any other byte" (seed: u64, use_avx512: Bool) {
   var rng = random.new(seed)
   alphabet = samples.any_alphabet(edit rng)
-  expect_stop_near_each_stray(alphabet, use_avx512, edit rng)
+  expect_stop_at_each_stray(alphabet, use_avx512, edit rng)
 }
 
 test "the usual lines are decoded up to the last full one, or nearly to any damage" {

@@ -12,6 +12,7 @@ pub fn Plan.reads_lines(self, layout: Layout) -> Bool {
 pub fn Plan.decode_lines(self, layout: Layout, text: [u8], edit out: List<u8>) -> Size {
   require @reads_lines(layout)
 
+  if text.size < 4 * (layout.length + layout.newline_size) { return 0 }
   match (layout.length, layout.newline_size) {
     (64, 1) => @decode_lines_of<64, 1>(text, edit out)
     (64, _) => @decode_lines_of<64, 2>(text, edit out)

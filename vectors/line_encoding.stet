@@ -11,6 +11,7 @@ pub fn Plan.writes_lines(self, layout: Layout) -> Bool {
 pub fn Plan.encode_lines(self, layout: Layout, bytes: [u8], edit out: List<u8>) -> Size {
   require @writes_lines(layout)
 
+  if bytes.size < 3 * layout.length { return 0 }
   match (layout.length, layout.newline_size) {
     (64, 1) => @encode_lines_of<64, 1>(bytes, edit out)
     (64, _) => @encode_lines_of<64, 2>(bytes, edit out)

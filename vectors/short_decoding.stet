@@ -77,33 +77,19 @@ inline fn short_bytes<T: Translator<lanes>, lanes>(
 // Appends the whole bytes that `text` stands for. If it has a character that isn't in the alphabet,
 // this appends nothing and returns false.
 pub inline fn Plan.decode_short(self, text: [u8], edit out: List<u8>) -> Bool {
-  if text.size < min_short { return @decode_plainly(text, edit out) }
+  if text.size < min_short {
+    start = out.size
+    if @decode_plainly(text, edit out) == text.size { return true }
+    out.truncate(start)
+    return false
+  }
+
   match @method {
     :ranges(ranges) => append_steps<Ranges, 32>(ranges, @bits, text, edit out)
     :few_tables(tables) => append_steps<FewTables, 32>(tables, @bits, text, edit out)
     :tables(tables) => append_steps<Tables, 32>(tables, @bits, text, edit out)
     :wide_table => append_steps<Values, 64>(@values, @bits, text, edit out)
   }
-}
-
-fn Plan.decode_plainly(self, text: [u8], edit out: List<u8>) -> Bool {
-  start = out.size
-  var held: u64 = 0, held_bits = 0
-  for character in text {
-    value = @values.get(character) else {
-      out.truncate(start)
-      return false
-    }
-
-    held = (held <<% @bits) | value
-    held_bits += @bits
-    if held_bits >= 8 {
-      held_bits -= 8
-      out.push(u8.wrap(held >> held_bits))
-    }
-  }
-
-  true
 }
 
 simd fn token_bytes<T: Translator<lanes>, lanes>(

@@ -52,6 +52,8 @@ pub fn Ranges.find(alphabet: [u8]) -> Ranges? {
     if edit runs.first_where(run => run.line == line and run.offset == offset) is some(run) {
       run.columns |= column
     } else {
+      // The runs of one line all have different columns.
+      if runs.count(run => run.line == line) == max_column_sets { return none }
       runs.push(Run { line, offset, columns: column })
     }
   }
