@@ -3,8 +3,11 @@
 // Memory is asked for this many bytes before it's read or written.
 const lookahead = 4096
 
-// Does `count` units, which are groups or lines, `per_pass` at a time. `pass` is given its first
-// unit's bytes, and appends `out_size` bytes for each unit. It returns false to give up, and then
+// A pass may append this much junk after its output, before it cuts that off.
+const max_overshoot = 16
+
+// Does `count` units, which are groups or lines, `per_pass` at a time. `pass` is given the bytes
+// of its units, and appends `out_size` bytes for each unit. It returns false to give up, and then
 // what it appended is dropped. Returns the number of units that were done.
 //
 // The last pass backs up so that it ends with the input, which leaves nothing for slower code.
@@ -20,6 +23,9 @@ pub inline fn run(
 
   count = input.size / in_size
   if count < per_pass { return 0 }
+
+  // A list that starts small then moves once, and doesn't end up twice as large as it needs to be.
+  out.reserve(count * out_size + max_overshoot)
 
   last = (count - per_pass) * in_size
   var at: Size = 0
