@@ -71,16 +71,29 @@ fn Format.write_usual_lines(
   edit out: List<u8>,
 ) {
   var at: Size = 0
-  while at < bytes.size {
-    if column == 0 { at += @encoding.encode_lines(layout, bytes[at..], edit out) }
-
-    size = min((layout.length - column) / 4 * 3, bytes.size - at)
-    start = out.size
-    @write_unwrapped(bytes[at..at + size], edit out)
-    at += size
-    column += out.size - start
-    if column == layout.length { @end_line(edit column, edit out) }
+  if column > 0 {
+    at = min((layout.length - column) / 4 * 3, bytes.size)
+    @write_on_line(layout, bytes[..at], edit column, edit out)
   }
+
+  at += @encoding.encode_lines(layout, bytes[at..], edit out)
+  for line in bytes[at..].chunks(layout.length / 4 * 3) {
+    @write_on_line(layout, line, edit column, edit out)
+  }
+}
+
+// The characters for `bytes` have to fit on the current line.
+fn Format.write_on_line(
+  self,
+  layout: lines.Layout,
+  bytes: [u8],
+  edit column: Size,
+  edit out: List<u8>,
+) {
+  start = out.size
+  @write_unwrapped(bytes, edit out)
+  column += out.size - start
+  if column == layout.length { @end_line(edit column, edit out) }
 }
 
 fn Format.end_line(self, edit column: Size, edit out: List<u8>) {

@@ -61,7 +61,7 @@ FormatError is Shown {
 // byte in an alphabet of 16, 8 for 5 in one of 32, and 4 for 3 in one of 64.
 const max_group_bytes = 5
 
-// A large piece is handled in blocks, so that what one pass writes is in the cache for the next.
+// Unusual lines are put in or taken out in blocks of this size, which stay in the cache.
 const block_characters = 4096
 
 // An alphabet, a padding policy and a line length that have been checked. Make one, and use it for

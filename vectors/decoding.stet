@@ -4,7 +4,7 @@
 part line_decoding, short_decoding
 
 import ./lines { Layout }
-import ./lookup { cell_of, load_cells, shuffle_cells }
+import ./lookup { cell_of, load_cells, shuffle_cells, store_cells }
 import ./passes
 import ./translators { FewTables, Ranges, Tables, Translator, strays }
 import ./values { Values }
@@ -118,6 +118,9 @@ simd fn decode_groups<T: Translator<lanes>, bits, lanes>(
     characters * bits / 8,
     (window, edit bytes) => {
       start = bytes.size
+
+      // AVX2 is fastest if it stores each cell over the last one's junk, which needs room made
+      // first.
       if lanes == 32 { bytes.extend([u8(0); pass_size / 8 * bits + 16]) }
 
       var rows = [[u8(0); lanes]; pass_size / lanes], marks = [u8(0); lanes]
@@ -142,13 +145,6 @@ simd fn decode_groups<T: Translator<lanes>, bits, lanes>(
 
 inline fn group_characters(bits: Int) -> Int {
   if bits == 4 { 2 } else if bits == 5 { 8 } else { 4 }
-}
-
-inline fn store_cells<lanes>(row: [u8; lanes], edit bytes: [u8], start_of: fn(Int) -> Int) {
-  for cell in 0..lanes / 16 {
-    start = start_of(cell)
-    for k in 0..16 { bytes[start + k] = row[16 * cell + k] }
-  }
 }
 
 // Packs a row of values into `lanes * bits / 8` bytes. With AVX-512 they're all at the start of the

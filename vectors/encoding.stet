@@ -187,6 +187,7 @@ simd fn encode_groups<S: Speller<lanes>, bits, lanes>(
 inline fn values_at<bits, lanes>(window: [u8], at: Int, size: Int) -> [u8; lanes] {
   var row = [u8(0); lanes], pairs = [u16(0); lanes / 2]
   if bits == 4 {
+    // The product has a byte at the bottom and its low half at the top.
     for k in 0..lanes / 2 { pairs[k] = (u16(window[at + k]) *% 0x1001) >> 4 }
     for k in 0..lanes / 2 { row.store_le16(2 * k, pairs[k]) }
     return row
@@ -215,6 +216,23 @@ inline fn values_at<bits, lanes>(window: [u8], at: Int, size: Int) -> [u8; lanes
   }
 
   split_pairs<bits, lanes>(row)
+}
+
+// The bits of two neighboring characters never span more than two bytes. Each pair of lanes gets
+// those bytes as a big-endian number.
+inline fn source_of(lane: Int, bits: Int) -> Int { lane / 2 * bits / 4 + 1 - lane % 2 }
+
+// One multiplication moves a pair's first value to its low byte, and another moves the second to
+// its high byte.
+inline fn first_factor(pair: Int, bits: Int) -> u16 { u16(1) << (bits + 2 * bits * pair % 8) }
+
+inline fn second_factor(pair: Int, bits: Int) -> u16 {
+  u16(1) << (2 * bits - 8 + 2 * bits * pair % 8)
+}
+
+// Each byte of the result keeps the bits that `mask` has.
+inline fn split_pair(pair: u16, first: u16, second: u16, mask: u8) -> u16 {
+  (u16.wrap((u32(pair) * u32(first)) >> 16) & u16(mask)) | ((pair *% second) & (u16(mask) << 8))
 }
 
 inline fn split_pairs<bits, lanes>(take row: [u8; lanes]) -> [u8; lanes] {

@@ -1,11 +1,6 @@
-// Table lookups that each take one vector instruction.
+// Loads, shuffles and table lookups that each take about one vector instruction.
 
 pub type Table = [u8; 16]
-
-// This is exactly what x86's byte shuffle does to a lane, so it needs no other instruction.
-pub inline fn lookup(table: Table, index: u8) -> u8 {
-  if index < 128 { table[index & 15] } else { 0 }
-}
 
 // A cell is 16 lanes of a row. This loads each one from its own place.
 pub inline fn load_cells<lanes>(bytes: [u8], start_of: fn(Int) -> Int) -> [u8; lanes] {
@@ -18,13 +13,21 @@ pub inline fn load_cells<lanes>(bytes: [u8], start_of: fn(Int) -> Int) -> [u8; l
   row
 }
 
+pub inline fn store_cells<lanes>(row: [u8; lanes], edit bytes: [u8], start_of: fn(Int) -> Int) {
+  for cell in 0..lanes / 16 {
+    start = start_of(cell)
+    for k in 0..16 { bytes[start + k] = row[16 * cell + k] }
+  }
+}
+
 pub inline fn cell_of<lanes>(row: [u8; lanes], cell: Int) -> [u8; 16] {
   var bytes = [u8(0); 16]
   for k in 0..16 { bytes[k] = row[16 * cell + k] }
   bytes
 }
 
-// Does a `lookup` for each lane, with that lane's own cell as its table.
+// This is exactly what x86's byte shuffle does. Each lane looks in its own cell, by the low four
+// bits of its index, and finds 0 if that's 128 or more.
 pub inline fn shuffle_cells<lanes>(row: [u8; lanes], indexes: [u8; lanes]) -> [u8; lanes] {
   var shuffled = [u8(0); lanes]
   for k in 0..lanes {
@@ -34,8 +37,8 @@ pub inline fn shuffle_cells<lanes>(row: [u8; lanes], indexes: [u8; lanes]) -> [u
   shuffled
 }
 
-// Does a `lookup` for each lane. The compiler only sees the one instruction every time if the table
-// is first spread over a row.
+// The same, with one table for every lane. If that's indexed directly, the compiler sometimes needs
+// several instructions.
 pub inline fn lookup_row<lanes>(table: Table, indexes: [u8; lanes]) -> [u8; lanes] {
   var row = [u8(0); lanes]
   for k in 0..lanes { row[k] = table[k % 16] }
@@ -57,19 +60,8 @@ pub fn Chain.new(entry: fn(Int) -> Ascii) -> Chain<count> {
   Chain { tables }
 }
 
-// Returns the entry at `index - first`, or 0 if `index` is less than `first`. Only the first `used`
-// tables are read, and the result means nothing for an index beyond them.
-pub inline fn Chain.get(self, index: u8, first: u8, used: Int) -> Ascii {
-  var entry: Ascii = 0
-  for at in 0..used {
-    inside = index -% (first +% u8(16 * at))
-    entry ^= if inside < 128 { @tables[at][inside & 15] } else { 0 }
-  }
-
-  entry
-}
-
-// Does what `get` does for each lane. An index of 128 or more finds 0 too.
+// Returns each lane's entry at `index - first`, or 0 if its index is less than `first` or over 127.
+// Only the first `used` tables are read, and the result means nothing for an index beyond them.
 pub inline fn Chain.get_row<count, lanes>(
   self,
   indexes: [u8; lanes],

@@ -52,23 +52,6 @@ fn shape_for(bits: Int) -> Shape {
   shape
 }
 
-// The bits of two neighboring characters never span more than two bytes. Each pair of lanes gets
-// those bytes as a big-endian number.
-inline fn source_of(lane: Int, bits: Int) -> Int { lane / 2 * bits / 4 + 1 - lane % 2 }
-
-// One multiplication moves a pair's first value to its low byte, and another moves the second to
-// its high byte.
-inline fn first_factor(pair: Int, bits: Int) -> u16 { u16(1) << (bits + 2 * bits * pair % 8) }
-
-inline fn second_factor(pair: Int, bits: Int) -> u16 {
-  u16(1) << (2 * bits - 8 + 2 * bits * pair % 8)
-}
-
-// Each byte of the result keeps the bits that `mask` has.
-inline fn split_pair(pair: u16, first: u16, second: u16, mask: u8) -> u16 {
-  (u16.wrap((u32(pair) * u32(first)) >> 16) & u16(mask)) | ((pair *% second) & (u16(mask) << 8))
-}
-
 // 2^16 / bits, rounded up. Multiplying by one of these divides any short size exactly.
 const reciprocals: [u16; 7] = [0, 0, 0, 0, 16_384, 13_108, 10_923]
 
