@@ -1,6 +1,7 @@
 // Compares an optimized build with the plain version. Ordinary tests run vector code a lane at a
 // time, so this is what tries the real instructions.
 
+import printable
 import random
 import /tests/plain { Settings }
 import /tests/samples
@@ -15,11 +16,23 @@ fn main() {
       }
     }
 
-    for alphabet in samples.alphabets { try_every_byte(alphabet, use_avx512) }
+    for alphabet in samples.alphabets {
+      try_every_byte(alphabet, use_avx512)
+      try_every_place(Settings { alphabet }, use_avx512)
+    }
+
+    for line_length in [64, 76] {
+      for line_break in printable.LineBreak.all {
+        try_every_place(
+          Settings { alphabet: printable.base64, line_length, line_break },
+          use_avx512,
+        )
+      }
+    }
   }
 }
 
-// Puts every byte in every lane of a whole row, and of a last row that's short.
+// Puts every byte in every lane of a whole step, and of a last step that's short.
 fn try_every_byte(alphabet: Str, use_avx512: Bool) {
   settings = Settings { alphabet }
   format = streams.format_of(settings, use_avx512)
@@ -29,11 +42,41 @@ fn try_every_byte(alphabet: Str, use_avx512: Bool) {
     for byte in 0..256 {
       var text = copy sound
       text[at] = u8(byte)
-      expected = plain.decode(settings, text)
-      if streams.decode(format, text, [text.size]) != expected
-          or not streams.is_whole_decoding(format, text, expected) {
+      if not is_read_plainly(settings, format, text) {
         panic("byte {byte} at {at}, AVX-512 {use_avx512}, in {alphabet}")
       }
     }
   }
+}
+
+// Ends the input at every place in a few passes, and damages every place in the longest text.
+fn try_every_place(settings: Settings, use_avx512: Bool) {
+  format = streams.format_of(settings, use_avx512)
+  var rng = random.new(1)
+  bytes = samples.bytes(edit rng, 520)
+  for size in 0..=bytes.size {
+    text = plain.encode(settings, bytes[..size])
+    if format.encode(bytes[..size]).bytes != text
+        or streams.encode(format, bytes[..size], [size]) != text
+        or not is_read_plainly(settings, format, text) {
+      panic("size {size}, AVX-512 {use_avx512}, with {settings}")
+    }
+  }
+
+  sound = plain.encode(settings, bytes)
+  for at in 0..sound.size {
+    for byte in ['=', '\n', settings.alphabet[1], u8(rng.below(256))] {
+      var text = copy sound
+      text[at] = byte
+      if not is_read_plainly(settings, format, text) {
+        panic("byte {byte} at {at}, AVX-512 {use_avx512}, with {settings}")
+      }
+    }
+  }
+}
+
+fn is_read_plainly(settings: Settings, format: printable.Format, text: [u8]) -> Bool {
+  expected = plain.decode(settings, text)
+  streams.decode(format, text, [text.size]) == expected
+    and streams.is_whole_decoding(format, text, expected)
 }
