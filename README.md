@@ -61,16 +61,20 @@ The decoder stops at the first `Fault`, which has a `kind` and a `position`. Tha
 ## Speed
 `Format.new` studies the alphabet, so make a format once and keep it. If the alphabet is mostly ranges such as A-Z, and that saves instructions, characters are translated by adding a distance for each range. Otherwise they're looked up in tables of 16 bytes. With AVX-512, one wide table beats both. `encoding_method()` and `decoding_method()` say which was chosen.
 
-These are gigabytes of data a second on one core of a 2 GHz Xeon, in pieces of 36 KB. To measure your own, run `stet build bench/main.stet -o tmp/bench && tmp/bench`.
+Base64 in lines of 64 or 76 is read and written in one pass, unless it's translated by tables of 16 bytes. Other lines go through a block of 4 KB, at about half the speed.
+
+These are gigabytes of data a second on one core of a 2.7 GHz Xeon, in pieces of 36 KB. To measure your own, run `stet build bench/main.stet -o tmp/bench && tmp/bench`.
 
 | Format | Encode, AVX2 | Decode, AVX2 | Encode, AVX-512 | Decode, AVX-512 |
 |-|-:|-:|-:|-:|
-| base64 | 11 | 9 | 19 | 16 |
-| base64 in lines of 76 | 6 | 6 | 8 | 10 |
-| base32 | 10 | 6 | 16 | 11 |
-| base16 | 11 | 6 | 12 | 12 |
+| base64 | 20 | 20 | 34 | 35 |
+| base64 in lines of 76 | 18 | 18 | 30 | 26 |
+| base32 | 19 | 13 | 30 | 22 |
+| base16 | 24 | 16 | 25 | 29 |
 
-Pieces of 3 bytes go at about 0.1, and 100 MB in one call at 2 to 3.
+Pieces of 3 bytes go at 0.2 to 0.3, and 100 MB in one call at 3 to 5. One call for 32 bytes takes about 10 ns. bench/load.stet times a mail and web service's mix of attachments, certificates and tokens.
+
+A stream allocates nothing but its output, and that block if it needs one. `encode` and `decode` allocate their result once, with up to 96 bytes to spare, plus a little for each line break that was decoded.
 
 ## What's proved, and what's tested
 **Proved:**
@@ -78,8 +82,8 @@ Pieces of 3 bytes go at about 0.1, and 100 MB in one call at 2 to 3.
 - The function that builds the table of values puts each of an alphabet's characters at its value, and no other character. How the decoder uses that table, and the forms of it that vector code uses, are only tested.
 
 **Only tested:** all of encoding and decoding.
-- The text, the bytes and the fault match a plain version's (tests/plain.stet), for random alphabets, formats, pieces and damage. test/vectors.sh repeats that on the real instructions, with and without AVX-512. Nothing has been run on arm64 or Wasm.
+- The text, the bytes and the fault match a plain version's (tests/plain.stet), for random alphabets, formats, pieces and damage, and for whole inputs of each size up to a few hundred bytes. test/vectors.sh repeats that on the real instructions, with and without AVX-512. Nothing has been run on arm64 or Wasm.
 - Among all short texts of a few characters, only what the encoder writes is accepted, apart from optional padding and the last line break, and nothing before a fault is wrong.
 - The results match RFC 4648's examples and Python's base64 module, and a fault is placed correctly after 4.6 GB.
 
-**Checked at run time:** that `encode` returns valid text, and any index or sum that the compiler couldn't prove safe. No input is known to fail such a check, but that isn't proved.
+**Checked at run time:** that `encode` returns valid text, where its types don't show that, and any index or sum that the compiler couldn't prove safe. No input is known to fail such a check, but that isn't proved.
