@@ -25,6 +25,7 @@ pub type Method = ranges(Ranges) | few_tables(FewTables) | tables(Tables) | wide
 
 pub fn Plan.new(alphabet: [u8], use_avx512: Bool) -> Plan {
   require alphabet.size == 16 or alphabet.size == 32 or alphabet.size == 64
+  require alphabet.is_ascii()
 
   bits = alphabet.size.trailing_zeros()
   values = Values.new(alphabet)

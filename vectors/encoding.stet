@@ -20,6 +20,7 @@ pub type Method = ranges(Ranges) | tables | wide_table
 
 pub fn Plan.new(alphabet: [u8], use_avx512: Bool) -> Plan {
   require alphabet.size == 16 or alphabet.size == 32 or alphabet.size == 64
+  require alphabet.is_ascii()
 
   var characters = [Ascii(0); 64]
   for value in 0..64 { characters[value] = Ascii(alphabet[value % alphabet.size]) }

@@ -44,6 +44,8 @@ const max_column_sets = 5
 data Run { line: u8, offset: u8, columns: u16 }
 
 pub fn Ranges.find(alphabet: [u8]) -> Ranges? {
+  require alphabet.size <= 64, alphabet.is_ascii()
+
   var runs = List<Run>(), column_sets = List<u16>()
   for value, character in alphabet {
     line = character >> 4
@@ -160,6 +162,8 @@ pub type FewTables { first: i8, chain: Chain<3> }
 const last_entry = 47
 
 pub fn FewTables.find(alphabet: [u8], values: Values) -> FewTables? {
+  require alphabet.size <= 64, alphabet.is_ascii()
+
   first = try alphabet.min()
   if alphabet.any(character => character - first >= last_entry) { return none }
   FewTables { first: i8(first), chain: Chain<3>.new(at => entry_for(u8(first + at), values)) }

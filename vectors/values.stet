@@ -6,7 +6,7 @@ const absent: u8 = 128
 pub type Values { pub readonly table: [u8; 128] }
 
 pub fn Values.new(alphabet: [u8]) -> Values {
-  require alphabet.size <= 64
+  require alphabet.size <= 64, alphabet.is_ascii()
 
   // A character has a value exactly if it's in the alphabet, and that value is its position there.
   claim every character: u8 {
