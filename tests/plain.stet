@@ -14,7 +14,7 @@ fn Settings.bits(self) -> Int {
   if @alphabet.size == 16 { 4 } else if @alphabet.size == 32 { 5 } else { 6 }
 }
 
-fn Settings.pad(self) -> u8? {
+pub fn Settings.pad(self) -> u8? {
   match @padding {
     :required(pad) | :optional(pad) => pad
     :omitted => none

@@ -25,11 +25,15 @@ pub fn bytes(edit rng: random.Rng, size: Size) -> List<u8> {
   List.filled_by(size, _ => u8(rng.below(256)))
 }
 
-// Returns an alphabet without '='. It's made of ranges in a random order, and there may be anything
-// from one of them to one for each character.
+// Returns the printable characters that aren't in `alphabet`, and so could be its padding.
+pub fn outside(alphabet: Str) -> List<u8> {
+  List.filled_by(95, at => u8(32 + at)).filter(character => not alphabet.has(character))
+}
+
+// Returns an alphabet that's made of ranges in a random order. There may be anything from one of
+// them to one for each character.
 pub fn any_alphabet(edit rng: random.Rng) -> Text {
-  var unused = List.filled_by(95, at => u8(32 + at)).filter(character => character != '=')
-  var alphabet = List<u8>()
+  var unused = outside(""), alphabet = List<u8>()
   size = 16 << rng.below(3)
   longest = [1, 4, 32, 64][rng.below(4)]
   while alphabet.size < size {

@@ -13,6 +13,9 @@ pub fn format_of(settings: Settings, use_avx512: Bool = false) -> Format {
 
 pub fn any_settings(edit rng: random.Rng) -> Settings {
   known = samples.alphabets[rng.below(samples.alphabets.size)]
+  alphabet = if rng.below(2) == 0 { known } else { samples.any_alphabet(edit rng) }
+  spare = samples.outside(alphabet)
+  pad = if spare.has('=') and rng.below(4) == 0 { '=' } else { spare[rng.below(spare.size)] }
   lengths: List<Int?> = [
     none,
     none,
@@ -23,8 +26,8 @@ pub fn any_settings(edit rng: random.Rng) -> Settings {
     1 + rng.below(9000),
   ]
   Settings {
-    alphabet: if rng.below(2) == 0 { known } else { samples.any_alphabet(edit rng) },
-    padding: [Padding.required('='), :optional('='), :omitted][rng.below(3)],
+    alphabet,
+    padding: [Padding.required(pad), :optional(pad), :omitted][rng.below(3)],
     line_length: lengths[rng.below(lengths.size)],
     line_break: LineBreak.all[rng.below(2)],
   }

@@ -48,7 +48,8 @@ fn damage(edit rng: random.Rng, settings: Settings, text: [u8]) -> List<u8> {
     reach = if rng.below(2) == 0 { damaged.size } else { min(damaged.size, 10) }
     at = damaged.size - rng.below(reach + 1)
     member = settings.alphabet[rng.below(settings.alphabet.size)]
-    character = ['=', '\n', '\r', member, member, u8(rng.below(256))][rng.below(6)]
+    pad = settings.pad() else '='
+    character = [pad, pad, '=', '\n', '\r', member, member, u8(rng.below(256))][rng.below(8)]
     match rng.below(4) {
       0 if at < damaged.size => damaged[at] = character
       1 if at < damaged.size => damaged.remove(at)
