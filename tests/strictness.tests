@@ -117,3 +117,35 @@ test "so is every ending of a whole text in the usual lines" {
     expect streams.is_whole_decoding(format, text, plain.decode(settings, text))
   }
 }
+
+// Such a line can be whole groups, so that nothing but its length is wrong. A pass takes four
+// lines.
+test "a line of any other length is refused, unless it's short and the last" {
+  length = each(20, 64, 76)
+  settings = Settings {
+    alphabet: printable.base64,
+    line_length: length,
+    line_break: each(printable.LineBreak.lf, :crlf),
+  }
+
+  format = streams.format_of(settings, use_avx512: each(false, true))
+  newline = settings.line_break.characters
+  full_line = "A".repeat(length) + newline
+  before = full_line.repeat(each(0, 1, 3, 4, 5))
+  for after in ["", newline, newline + full_line.repeat(4)] {
+    for size in 4..=2 * length + 8 by 4 {
+      text = before + "A".repeat(size) + after
+      fault: Fault? = if size > length {
+        Fault { kind: :line_too_long, position: before.size + length }
+      } else if size < length and after.size > newline.size {
+        Fault { kind: :misplaced_line_break, position: before.size + size }
+      } else {
+        none
+      }
+
+      outcome = streams.decode(format, text, [text.size])
+      expect outcome.fault == fault
+      expect streams.is_whole_decoding(format, text, outcome)
+    }
+  }
+}

@@ -40,8 +40,8 @@ pub fn run(seed: u64, use_avx512: Bool) -> Text? {
   none
 }
 
-// Changes, adds or removes a character, or cuts the text, up to three times. The end is favored,
-// since most of the rules are about it.
+// Changes, adds or removes a character, adds whole groups or a line break, or cuts the text, up to
+// three times. The end is favored, since most of the rules are about it.
 fn damage(edit rng: random.Rng, settings: Settings, text: [u8]) -> List<u8> {
   var damaged = copy text
   for _ in 0..=rng.below(3) {
@@ -50,10 +50,12 @@ fn damage(edit rng: random.Rng, settings: Settings, text: [u8]) -> List<u8> {
     member = settings.alphabet[rng.below(settings.alphabet.size)]
     pad = settings.pad() else '='
     character = [pad, pad, '=', '\n', '\r', member, member, u8(rng.below(256))][rng.below(8)]
-    match rng.below(4) {
+    match rng.below(6) {
       0 if at < damaged.size => damaged[at] = character
       1 if at < damaged.size => damaged.remove(at)
       2 => damaged.truncate(at)
+      3 => damaged = concat([damaged[..at], List.filled(4 << rng.below(4), member), damaged[at..]])
+      4 => damaged = concat([damaged[..at], settings.line_break.characters, damaged[at..]])
       else => damaged.insert(at, character)
     }
   }
