@@ -10,37 +10,75 @@ pub unique type Encoder {
   column: Size = 0,
   // Characters on their way to being cut into lines. It's empty between calls.
   unwrapped: List<u8> = [],
+  // All the bytes that have been pushed, and all the text that's been appended for them.
+  pub readonly input: ProofOnly<List<u8>> = proof_only([]),
+  pub readonly output: ProofOnly<List<u8>> = proof_only([]),
 }
+  claim @held_size == @input.size % @format.group_bytes()
+    and @held_size <= @input.size
+    and @held_size < max_group_bytes
+  claim @held[..@held_size] == @input[@input.size - @held_size..]
+  claim @format.rules().writes(@input[..@input.size - @held_size], 0, @output, @column)
+  claim @unwrapped.is_empty()
+  claim if @format.bits == 6 and @format.layout is some(layout) and layout.is_usual() {
+    @column % 4 == 0
+  }
 
-pub fn Encoder.new(format: Format) -> Encoder { Encoder { format } }
+internal spec fn Encoder.rules(self) -> Rules { @format.rules() }
+
+pub fn Encoder.new(format: Format) -> Encoder {
+  claim result.rules() == format.rules() and result.input.is_empty() and result.output.is_empty()
+
+  proof writes_nothing(format.rules(), [], 0)
+  Encoder { format }
+}
 
 // Appends the text for `bytes` to `out`. Up to four bytes are held back until their group is whole.
 pub fn Encoder.push(edit self, bytes: [u8], edit out: List<u8>) {
+  claim @rules() == (old self).rules() and @input == old @input + bytes
+  claim (old out).is_prefix_of(out) and @output == old @output + out[(old out).size..]
+
+  spec start = @input.size - @held_size
+  @input = proof_only(@input + bytes)
+  prove @input[..start] == (old @input)[..start]
   group_size = @format.group_bytes()
   var at: Size = 0
   if @held_size > 0 {
     at = min(group_size - @held_size, bytes.size)
     @held[@held_size..@held_size + at].copy_from(bytes[..at])
     @held_size += at
+    prove @held[..@held_size] == @input[start..start + @held_size]
     if @held_size < group_size { return }
-    @write_held(edit out)
+    @format.write(@held[..@held_size], edit @column, edit @unwrapped, edit out)
+    proof writes_grow(@format.rules(), @input, start, start + group_size, 0)
   }
 
+  spec middle = (old @input).size + at
+  prove middle % group_size == 0 by { cases @format.bits }
+  prove @format.rules().writes(@input[..middle], 0, @output + out[(old out).size..], @column)
   @held_size = (bytes.size - at) % group_size
   end = bytes.size - @held_size
   @held[..@held_size].copy_from(bytes[end..])
   @format.write(bytes[at..end], edit @column, edit @unwrapped, edit out)
+  prove bytes[at..end] == @input[middle..@input.size - @held_size]
+  proof writes_grow(@format.rules(), @input, middle, @input.size - @held_size, 0)
+  @output = proof_only(@output + out[(old out).size..])
+  prove @held_size == @input.size % group_size by { cases @format.bits }
 }
 
 // Appends the end of the text to `out`: the bytes that were held back, any padding, and the line
 // break that ends the last line.
 pub fn Encoder.finish(take self, edit out: List<u8>) {
-  if @held_size > 0 { @write_held(edit out) }
-  @format.end_line(edit @column, edit out)
-}
+  claim (old out).is_prefix_of(out) and @output + out[(old out).size..] == @rules().text(@input)
 
-fn Encoder.write_held(edit self, edit out: List<u8>) {
-  @format.write(@held[..@held_size], edit @column, edit @unwrapped, edit out)
+  proof writes_grow(@format.rules(), @input, @input.size - @held_size, @input.size, 0)
+  prove @input[..@input.size] == @input
+  var column = @column
+  if @held_size > 0 {
+    @format.write(@held[..@held_size], edit column, edit @unwrapped, edit out)
+  }
+
+  @format.end_line(edit column, edit out)
 }
 
 // Appends the text for `bytes`. They're whole groups, unless they're the last.
@@ -51,15 +89,39 @@ fn Format.write(
   edit unwrapped: List<u8>,
   edit out: List<u8>,
 ) {
+  proved require @rules().is_column(column) and unwrapped.is_empty()
+  proved require if @bits == 6 and @layout is some(layout) and layout.is_usual() { column % 4 == 0 }
+  claim (old out).is_prefix_of(out)
+    and @rules().writes(bytes, old column, out[(old out).size..], column)
+  claim unwrapped.is_empty()
+  claim if @bits == 6 and @layout is some(layout) and layout.is_usual() {
+    column % 4 == 0 or bytes.size % 3 != 0
+  }
+
   layout = @layout else return @write_unwrapped(bytes, edit out)
   if @encoding.writes_lines(layout) {
     return @write_usual_lines(layout, bytes, edit column, edit out)
   }
 
-  for block in bytes.chunks(block_characters / 8 * @bits) {
-    @write_unwrapped(block, edit unwrapped)
+  proof writes_nothing(@rules(), bytes[..0], column)
+  var at: Size = 0
+  while at < bytes.size {
+    invariant at <= bytes.size
+      and (at == bytes.size or 8 * at % @bits == 0)
+      and unwrapped.is_empty()
+    invariant (old out).is_prefix_of(out)
+      and @rules().writes(bytes[..at], old column, out[(old out).size..], column)
+
+    end = min(at + block_characters / 8 * @bits, bytes.size)
+    @write_unwrapped(bytes[at..end], edit unwrapped)
+    prove unwrapped == @rules().content(bytes[at..end])
     layout.wrap(edit unwrapped, edit column, edit out)
+    proof writes_grow(@rules(), bytes, at, end, old column)
+    prove end == bytes.size or 8 * end % @bits == 0 by { cases @bits }
+    at = end
   }
+
+  prove bytes[..at] == bytes
 }
 
 // These lines hold whole groups, so each can be encoded where it belongs.
@@ -70,16 +132,49 @@ fn Format.write_usual_lines(
   edit column: Size,
   edit out: List<u8>,
 ) {
+  proved require @layout == layout and @encoding.writes_lines(layout)
+  proved require column < layout.length and column % 4 == 0
+  claim (old out).is_prefix_of(out)
+    and @rules().writes(bytes, old column, out[(old out).size..], column)
+
+  proof writes_nothing(@rules(), bytes[..0], column)
   var at: Size = 0
   if column > 0 {
     at = min((layout.length - column) / 4 * 3, bytes.size)
     @write_on_line(layout, bytes[..at], edit column, edit out)
   }
 
-  at += @encoding.encode_lines(layout, bytes[at..], edit out)
-  for line in bytes[at..].chunks(layout.length / 4 * 3) {
-    @write_on_line(layout, line, edit column, edit out)
+  prove at == bytes.size or column == 0 and at % 3 == 0
+  prove (old out).is_prefix_of(out)
+    and @rules().writes(bytes[..at], old column, out[(old out).size..], column)
+  spec before = out
+  used = @encoding.encode_lines(layout, bytes[at..], edit out)
+  prove bytes[at..][..used] == bytes[at..at + used]
+  prove used % 3 == 0 and @rules().data(bytes[at..at + used]).size % layout.length == 0 by {
+    cases layout.length == 64
   }
+
+  prove @rules().content(bytes[at..at + used]) == @rules().data(bytes[at..at + used])
+  proof if used == 0 {
+    writes_nothing(@rules(), bytes[at..at + used], 0)
+    writes_nothing(@rules(), bytes[at..at + used], column)
+  }
+
+  prove @rules().writes(bytes[at..at + used], column, out[before.size..], column)
+  proof writes_grow(@rules(), bytes, at, at + used, old column)
+  at += used
+  while at < bytes.size {
+    invariant at == bytes.size or at < bytes.size and column == 0 and at % 3 == 0
+    invariant (old out).is_prefix_of(out)
+      and @rules().writes(bytes[..at], old column, out[(old out).size..], column)
+
+    end = min(at + layout.length / 4 * 3, bytes.size)
+    @write_on_line(layout, bytes[at..end], edit column, edit out)
+    proof writes_grow(@rules(), bytes, at, end, old column)
+    at = end
+  }
+
+  prove bytes[..at] == bytes
 }
 
 // The characters for `bytes` have to fit on the current line.
@@ -90,6 +185,15 @@ fn Format.write_on_line(
   edit column: Size,
   edit out: List<u8>,
 ) {
+  proved require @layout == layout and @bits == 6 and layout.is_usual()
+  proved require column < layout.length
+    and column % 4 == 0
+    and bytes.size <= (layout.length - column) / 4 * 3
+  claim (old out).is_prefix_of(out)
+    and @rules().writes(bytes, old column, out[(old out).size..], column)
+  claim if bytes.size == (layout.length - old column) / 4 * 3 { column == 0 }
+
+  proof wrapped_line(@rules().content(bytes), column, layout.length, layout.line_break())
   start = out.size
   @write_unwrapped(bytes, edit out)
   column += out.size - start
@@ -97,12 +201,16 @@ fn Format.write_on_line(
 }
 
 fn Format.end_line(self, edit column: Size, edit out: List<u8>) {
+  claim column == 0 and out == old out + if old column > 0 { @rules().newline } else { [] }
+
   if column > 0 { out.extend(@line_break.characters) }
   column = 0
 }
 
 // Appends the characters for `bytes`, with padding if they end partway through a group.
 fn Format.write_unwrapped(self, bytes: [u8], edit out: List<u8>) {
+  claim out == old out + @rules().content(bytes)
+
   start = out.size
   @encoding.encode(bytes, edit out)
   out.grow_to(start + @padded_size(out.size - start), @filler)

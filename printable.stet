@@ -4,6 +4,9 @@ pub module
 
 part encoder, decoder, whole
 
+import ./model/groups { Bits }
+import ./model/wrapping { wrapped_line }
+import ./model/writing { Rules, writes_grow, writes_join, writes_nothing }
 import ./vectors/decoding
 import ./vectors/encoding
 import ./vectors/lines
@@ -68,7 +71,7 @@ const block_characters = 4096
 // any number of texts.
 pub type Format {
   // The number of bits that one character stands for.
-  bits: Int,
+  bits: Bits,
   padding: Padding,
   // The encoder fills the text out to a multiple of `padded_to` characters with `filler`. These say
   // what `padding` and `bits` do, in a form that needs no branch.
@@ -79,7 +82,25 @@ pub type Format {
   layout: lines.Layout?,
   encoding: encoding.Plan,
   decoding: decoding.Plan,
-} where 4 <= bits <= 6
+}
+  claim @encoding.bits == @bits and is_sound(@encoding.alphabet)
+  claim is_sound_padding(@padding, @encoding.alphabet)
+  claim @padded_to
+    == if @padding is :omitted { 1 } else if @bits == 4 { 2 } else if @bits == 5 { 8 } else { 4 }
+  claim @filler == (@padding.character() else 0)
+  claim if @layout is some(layout) { layout.line_break() == @line_break.characters.bytes }
+
+// What the claims about a format's encoders and decoders go by.
+internal spec fn Format.rules(self) -> Rules {
+  Rules {
+    alphabet: @encoding.alphabet,
+    bits: @bits,
+    pad: @padding.character(),
+    is_pad_required: @padding is :required(_),
+    line_length: if @layout is some(layout) { layout.length } else { none },
+    newline: @line_break.characters.bytes,
+  }
+}
 
 // `alphabet` lists the characters in the order of their values. With no `line_length`, the text has
 // no line breaks.
@@ -98,6 +119,19 @@ pub fn Format.new(
       and (alphabet.size == 16 or alphabet.size == 32 or alphabet.size == 64)
       and is_sound_padding(padding, alphabet.bytes)
       and (line_length else 1) >= 1)
+  claim if succeeds {
+    result.rules() == Rules {
+      alphabet: alphabet.bytes,
+      bits: if alphabet.size == 16 { 4 } else if alphabet.size == 32 { 5 } else { 6 },
+      pad: match padding {
+        :required(pad) | :optional(pad) => pad
+        :omitted => none
+      },
+      is_pad_required: padding is :required(_),
+      line_length,
+      newline: if line_break is :lf { ['\n'] } else { ['\r', '\n'] },
+    }
+  }
 
   check_characters(alphabet.bytes)
   bits = match alphabet.size {
@@ -149,6 +183,8 @@ fn Format.group_bytes(self) -> Int {
 
 // `padded_to` is a power of two.
 fn Format.padded_size(self, characters: Size) -> Int {
+  claim result == @rules().padded_size(characters) by { cases @bits, @padding is :omitted }
+
   (characters + @padded_to - 1) & -Int(@padded_to)
 }
 

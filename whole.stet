@@ -7,6 +7,8 @@ const spare_room = 80
 
 // Returns the text for bytes that are all at hand.
 pub fn Format.encode(self, bytes: [u8]) -> Text {
+  claim result.bytes == @rules().text(bytes)
+
   if @layout is none and encoding.min_short <= bytes.size <= encoding.max_short {
     return @encoding.short_text(bytes, @padded_size(@encoding.character_count(bytes.size)), @filler)
   }
@@ -15,6 +17,8 @@ pub fn Format.encode(self, bytes: [u8]) -> Text {
 }
 
 fn Format.encode_any(self, bytes: [u8]) -> Text {
+  claim result.bytes == @rules().text(bytes)
+
   var size = @padded_size((bytes.size * 8).ceil_div(@bits))
   if @layout is some(layout) { size += size.ceil_div(layout.length) * layout.newline_size }
 

@@ -117,7 +117,7 @@ simd fn decode_groups<T: Translator<lanes>, bits, lanes>(
     pass_size / characters,
     edit out,
     characters * bits / 8,
-    (window, edit bytes) => {
+    (_at, window, edit bytes) => {
       start = bytes.size
 
       // AVX2 is fastest if it stores each cell over the last one's junk, which needs room made

@@ -38,7 +38,7 @@ simd fn decode_lines<T: Translator<lanes>, length, break_size, lanes>(
 ) -> Size {
   line_bytes = length / 4 * 3
   line_size = length + break_size
-  count = passes.run(text, line_size, 4, edit out, line_bytes, (window, edit bytes) => {
+  count = passes.run(text, line_size, 4, edit out, line_bytes, (_at, window, edit bytes) => {
     start = bytes.size
     if lanes == 32 { bytes.extend([u8(0); length * 3 + 16]) }
 

@@ -2,6 +2,8 @@
 // faster than copying them exactly. What a copy writes past the end of a line is overwritten by the
 // next one, or cut off.
 
+import /model/wrapping { one_more_line, wrapped, wrapped_joins, wrapped_line, wrapped_size }
+
 // A copy moves this many bytes at a time, so it may read and write that far past the end of its
 // line. The usual lines, of 64 and 76 characters, take just one step.
 const overshoot = 80
@@ -14,8 +16,19 @@ pub type Layout { pub readonly length: Length, newline: u16, pub readonly newlin
 
 pub fn Layout.new(length: Length, newline: [u8]) -> Layout {
   require 1 <= newline.size <= 2
+  claim result.length == length and result.line_break() == newline
 
   Layout { length, newline: u16(newline.load_le64_padded()), newline_size: newline.size }
+}
+
+pub spec fn Layout.line_break(self) -> [u8] {
+  if @newline_size == 1 { [u8.wrap(@newline)] } else { [u8.wrap(@newline), u8.wrap(@newline >> 8)] }
+}
+
+pub spec fn Layout.lines(self, characters: [u8], column: Int) -> [u8] {
+  require 0 <= column <= @length
+
+  wrapped(characters, column, @length, @line_break())
 }
 
 // PEM's lines and MIME's, for which base64 has code of its own.
@@ -28,10 +41,16 @@ pub inline fn usual_break(size: Int) -> u16 {
   if size == 1 { 0x0a } else { 0x0a0d }
 }
 
+pub spec fn usual_characters(size: Int) -> [u8] {
+  if size == 1 { ['\n'] } else { ['\r', '\n'] }
+}
+
 // Moves `characters` to the end of `out`, with a line break after each line that they fill.
 // `column` is the number of characters that are already on the current line.
 pub simd fn Layout.wrap(self, edit characters: List<u8>, edit column: Size, edit out: List<u8>) {
   require column < @length
+  claim out == old out + @lines(old characters, old column)
+  claim column == (old column + (old characters).size) % @length and characters.is_empty()
 
   size = characters.size
   characters.grow_by(overshoot, 0)
@@ -39,6 +58,8 @@ pub simd fn Layout.wrap(self, edit characters: List<u8>, edit column: Size, edit
   start = out.size
   end = start + size + (column + size) / @length * @newline_size
   out.grow_to(end + overshoot, 0)
+  proof wrapped_size(old characters, column, @length, @line_break())
+  prove characters[..size] == old characters
   (from, to) = @write_full_lines(characters, @length - column, edit out[start..])
   copy_line(characters, from, edit out, start + to, size - from)
   column = (column + size) % @length
@@ -53,8 +74,24 @@ inline fn Layout.write_full_lines(
   first_room: Length,
   edit target: [u8],
 ) -> (Size, Size) {
+  spec whole = @lines(source[..source.size - overshoot], @length - first_room)
+
+  proved require first_room <= @length, source.size >= overshoot
+  proved require target.size == whole.size + overshoot
+  claim result.0 <= source.size - overshoot and result.1 <= target.size
+  claim whole == target[..result.1] + source[result.0..source.size - overshoot]
+
   var from: Size = 0, to: Size = 0, room = first_room
   while room <= source.size - overshoot - from and room <= target.size - overshoot - to {
+    invariant from <= source.size - overshoot and to <= target.size and room <= @length
+    invariant whole == target[..to] + @lines(source[from..source.size - overshoot], @length - room)
+
+    proof unfold wrapped(
+      source[from..source.size - overshoot],
+      @length - room,
+      @length,
+      @line_break(),
+    )
     copy_line(source, from, edit target, to, room)
     target.store_le16(to + room, @newline)
     from += room
@@ -62,6 +99,12 @@ inline fn Layout.write_full_lines(
     room = @length
   }
 
+  proof unfold wrapped(
+    source[from..source.size - overshoot],
+    @length - room,
+    @length,
+    @line_break(),
+  )
   (from, to)
 }
 
@@ -108,10 +151,14 @@ pub fn Layout.advance(self, edit column: Size, count: Size) -> Size {
 inline fn copy_line(source: [u8], from: Size, edit target: [u8], to: Size, size: Size) {
   // Written as sums, these would be tested in 128 bits.
   require size <= source.size - overshoot - from, size <= target.size - overshoot - to
+  claim target[..to + size] == (old target)[..to] + source[from..from + size]
 
   // Each of these loops is one load and one store.
   var done: Size = 0
   loop {
+    invariant done <= size and target[..to] == (old target)[..to]
+    invariant every k in to..to + done { target[k] == source[from + k - to] }
+
     for k in 0..32 { target[to + done + k] = source[from + done + k] }
     for k in 32..64 { target[to + done + k] = source[from + done + k] }
     for k in 64..80 { target[to + done + k] = source[from + done + k] }

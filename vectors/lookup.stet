@@ -29,6 +29,10 @@ pub inline fn cell_of<lanes>(row: [u8; lanes], cell: Int) -> [u8; 16] {
 // This is exactly what x86's byte shuffle does. Each lane looks in its own cell, by the low four
 // bits of its index, and finds 0 if that's 128 or more.
 pub inline fn shuffle_cells<lanes>(row: [u8; lanes], indexes: [u8; lanes]) -> [u8; lanes] {
+  claim every k in 0..lanes {
+    result[k] == if indexes[k] < 128 { row[k / 16 * 16 + indexes[k] % 16] } else { 0 }
+  }
+
   var shuffled = [u8(0); lanes]
   for k in 0..lanes {
     shuffled[k] = if indexes[k] < 128 { row[(k & (lanes - 16)) + Int(indexes[k] & 15)] } else { 0 }
@@ -40,9 +44,15 @@ pub inline fn shuffle_cells<lanes>(row: [u8; lanes], indexes: [u8; lanes]) -> [u
 // The same, with one table for every lane. If that's indexed directly, the compiler sometimes needs
 // several instructions.
 pub inline fn lookup_row<lanes>(table: Table, indexes: [u8; lanes]) -> [u8; lanes] {
+  claim every k in 0..lanes { result[k] == looked_up(table, indexes[k]) }
+
   var row = [u8(0); lanes]
   for k in 0..lanes { row[k] = table[k % 16] }
   shuffle_cells(row, indexes)
+}
+
+pub spec fn looked_up(table: Table, index: u8) -> u8 {
+  if index < 128 { table[index % 16] } else { 0 }
 }
 
 // A longer table, cut into `count` small ones. Each holds its entries xor those of the one before.
@@ -50,7 +60,24 @@ pub inline fn lookup_row<lanes>(table: Table, indexes: [u8; lanes]) -> [u8; lane
 // leaves just the entry that was asked for. That's cheaper than choosing among them.
 pub type Chain<count> { tables: [[Ascii; 16]; count] }
 
+// The xor of the first `used` tables' entries in one column.
+spec fn Chain.column(self, column: Int, used: Int) -> u8 {
+  require 0 <= column < 16, used <= count
+  decreases used
+  claim result < 128
+
+  if used <= 0 { 0 } else { @column(column, used - 1) ^ @tables[used - 1][column] }
+}
+
+pub spec fn Chain.entry(self, index: Int) -> u8 {
+  require 0 <= index < 16 * count
+
+  @column(index % 16, index / 16 + 1)
+}
+
 pub fn Chain.new(entry: fn(Int) -> Ascii) -> Chain<count> {
+  claim every index in 0..16 * count { result.entry(index) == entry(index) }
+
   var tables = [[Ascii(0); 16]; count]
   for index in 0..16 * count {
     before: Ascii = if index < 16 { 0 } else { entry(index - 16) }
@@ -68,8 +95,26 @@ pub inline fn Chain.get_row<count, lanes>(
   first: u8,
   used: Int,
 ) -> [Ascii; lanes] {
+  proved require 0 < used <= count, first + 16 * used <= 128
+  claim every k in 0..lanes {
+    if first <= indexes[k] < first + 16 * used { result[k] == @entry(indexes[k] - first) }
+  }
+
+  claim every k in 0..lanes {
+    if indexes[k] < first or indexes[k] >= 128 { result[k] == 0 }
+  }
+
   var entries = [Ascii(0); lanes], table = [Ascii(0); lanes], inside = [u8(0); lanes]
   for at in 0..used {
+    invariant every k in 0..lanes {
+      entries[k]
+        == if first <= indexes[k] < 128 {
+          @column((indexes[k] - first) % 16, min(at, (indexes[k] - first) / 16 + 1))
+        } else {
+          0
+        }
+    }
+
     for k in 0..lanes { table[k] = @tables[at][k % 16] }
     start = i8(first + 16 * at)
     for k in 0..lanes {

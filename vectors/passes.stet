@@ -6,9 +6,10 @@ const lookahead = 4096
 // A pass may append this much junk after its output, before it cuts that off.
 const max_overshoot = 16
 
-// Does `count` units, which are groups or lines, `per_pass` at a time. `pass` is given the bytes
-// of its units, and appends `out_size` bytes for each unit. It returns false to give up, and then
-// what it appended is dropped. Returns the number of units that were done.
+// Does `count` units, which are groups or lines, `per_pass` at a time. `pass` is given where
+// its units start, for its proof, and their bytes. It appends `out_size` bytes for each unit. It
+// returns false to give up, and then what it appended is dropped. Returns the number of units that
+// were done.
 //
 // The last pass backs up so that it ends with the input, which leaves nothing for slower code.
 pub inline fn run(
@@ -17,7 +18,7 @@ pub inline fn run(
   per_pass: Int,
   edit out: List<u8>,
   out_size: Int,
-  pass: fn([u8], edit List<u8>) -> Bool,
+  pass: fn(Int, [u8], edit List<u8>) -> Bool,
 ) -> Size {
   require 1 <= in_size <= 80, 1 <= out_size <= 80, 1 <= per_pass <= 128
 
@@ -33,7 +34,7 @@ pub inline fn run(
     size = out.size
     for line in 0..(per_pass * in_size + 63) / 64 { input.prefetch(at + lookahead + 64 * line) }
     for line in 0..(per_pass * out_size + 63) / 64 { out.prefetch(size + lookahead + 64 * line) }
-    if not pass(input[at..at + per_pass * in_size], edit out) {
+    if not pass(at, input[at..at + per_pass * in_size], edit out) {
       out.truncate(size)
       return at / in_size
     }

@@ -27,7 +27,7 @@ data Shape {
 
 const shapes = [shape_for(4), shape_for(5), shape_for(6)]
 
-fn shape_for(bits: Int) -> Shape {
+fn shape_for(bits: Bits) -> Shape {
   var shape = Shape {
     in_cell: [0; 64],
     in_step: [0; 64],
@@ -52,12 +52,22 @@ fn shape_for(bits: Int) -> Shape {
   shape
 }
 
+// Character `at` of the text for `bytes`, which goes on with `filler`.
+pub spec fn Plan.character_at(self, bytes: [u8], filler: u8, at: Int) -> u8 {
+  if 0 <= at and at * @bits < 8 * bytes.size {
+    item(@alphabet, value_at(bytes, @bits, at))
+  } else {
+    filler
+  }
+}
+
 // 2^16 / bits, rounded up. Multiplying by one of these divides any short size exactly.
 const reciprocals: [u16; 7] = [0, 0, 0, 0, 16_384, 13_108, 10_923]
 
 // Returns the number of characters that `size` bytes need.
 pub inline fn Plan.character_count(self, size: Size) -> Size {
   require size <= max_short
+  claim result == (8 * size + @bits - 1) / @bits by { cases @bits }
 
   ((size * 8 + @bits - 1) * reciprocals[@bits]) >> 16
 }
@@ -65,6 +75,9 @@ pub inline fn Plan.character_count(self, size: Size) -> Size {
 // Returns the characters for `bytes`, filled out to `size` with `filler`.
 pub inline fn Plan.short_text(self, bytes: [u8], size: Size, filler: Ascii) -> Text {
   require min_short <= bytes.size <= max_short
+  proved require size <= ((8 * bytes.size + @bits - 1) / @bits + 7) / 8 * 8
+  claim result.size == size
+  claim every at in 0..size { result[at] == @character_at(bytes, filler, at) }
 
   if @method is :wide_table {
     if bytes.size <= max_token {
@@ -83,6 +96,7 @@ pub inline fn Plan.short_text(self, bytes: [u8], size: Size, filler: Ascii) -> T
 
 fn Plan.encode_short(self, bytes: [u8], edit out: List<u8>) {
   require min_short <= bytes.size <= max_short
+  claim out == old out + @characters_for(bytes)
 
   if @method is :wide_table {
     @append_steps<64>(bytes, edit out)
@@ -93,6 +107,9 @@ fn Plan.encode_short(self, bytes: [u8], edit out: List<u8>) {
 
 simd fn Plan.token_text<lanes>(self, bytes: [u8], size: Size, filler: Ascii) -> Text {
   require min_short <= bytes.size <= max_token
+  proved require size <= ((8 * bytes.size + @bits - 1) / @bits + 7) / 8 * 8
+  claim result.size == size
+  claim every at in 0..size { result[at] == @character_at(bytes, filler, at) }
 
   // Only the second cell may or may not reach past the end.
   last = bytes.size - 16
@@ -115,30 +132,53 @@ simd fn Plan.token_text<lanes>(self, bytes: [u8], size: Size, filler: Ascii) -> 
 // A list of Ascii becomes a Text with no check.
 simd fn Plan.text_by_steps<lanes>(self, bytes: [u8], size: Size, filler: Ascii) -> Text {
   require min_short <= bytes.size
+  proved require size <= ((8 * bytes.size + @bits - 1) / @bits + 7) / 8 * 8
+  claim result.size == size
+  claim every at in 0..size { result[at] == @character_at(bytes, filler, at) }
 
   var text = List<Ascii>()
   text.reserve_exact((size + 63) & -64)
-  @each_row<lanes>(bytes, filler, row => text.extend(row))
+  @each_row<lanes>(bytes, filler, (_count, row) => {
+    invariant text.size == _count
+    invariant every at in 0..text.size { text[at] == @character_at(bytes, filler, at) }
+
+    text.extend(row)
+  })
+
   text.truncate(size)
   Text.of(text)
 }
 
 simd fn Plan.append_steps<lanes>(self, bytes: [u8], edit out: List<u8>) {
   require min_short <= bytes.size <= max_short
+  claim out == old out + @characters_for(bytes)
 
   end = out.size + @character_count(bytes.size)
-  @each_row<lanes>(bytes, 0, row => out.extend(widen(row)))
+  spec before = out
+  @each_row<lanes>(bytes, 0, (_count, row) => {
+    invariant out.size == before.size + _count and before.is_prefix_of(out)
+    invariant every at in before.size..out.size {
+      out[at] == @character_at(bytes, 0, at - before.size)
+    }
+
+    out.extend(widen(row))
+  })
+
   out.truncate(end)
 }
 
-inline fn Plan.each_row<lanes>(self, bytes: [u8], filler: Ascii, put: fn([Ascii; lanes])) {
+inline fn Plan.each_row<lanes>(self, bytes: [u8], filler: Ascii, put: fn(Int, [Ascii; lanes])) {
   require min_short <= bytes.size
 
-  var at: Size = 0
+  var at: Size = 0, count = 0
   while bytes.size - at > 8 * @bits {
+    invariant at < bytes.size and count >= 0 and count % 64 == 0 and count * @bits == 8 * at
+
     full = @full_step<lanes>(bytes[at..at + 8 * @bits])
-    for row in 0..64 / lanes { put(full[row]) }
+    proof characters_move(self, bytes, filler, at, at + 8 * @bits, count)
+    for row in 0..64 / lanes { put(count + row * lanes, full[row]) }
     at += 8 * @bits
+    count += 64
   }
 
   last = @last_step<lanes>(
@@ -147,23 +187,40 @@ inline fn Plan.each_row<lanes>(self, bytes: [u8], filler: Ascii, put: fn([Ascii;
     filler,
     cell => min(at + cell * 2 * @bits, bytes.size - 16),
   )
-  for row in 0..64 / lanes { put(last[row]) }
+  proof characters_move(self, bytes, filler, at, bytes.size, count)
+  for row in 0..64 / lanes { put(count + row * lanes, last[row]) }
 }
 
 // The last cell is loaded so that it ends with the step.
 inline fn Plan.full_step<lanes>(self, bytes: [u8]) -> [[Ascii; lanes]; 64 / lanes] {
   require bytes.size == 8 * @bits
+  claim every row in 0..64 / lanes {
+    every k in 0..lanes { result[row][k] == @character_at(bytes, 0, row * lanes + k) }
+  }
 
   shape = shapes[@bits - 4]
   var rows = [[Ascii(0); lanes]; 64 / lanes], indexes = [u8(0); lanes]
   for row in 0..64 / lanes {
+    invariant every done in 0..row {
+      every k in 0..lanes { rows[done][k] == @character_at(bytes, 0, done * lanes + k) }
+    }
+
     cells = load_cells<lanes>(bytes, in_row => {
       cell = row * lanes / 16 + in_row
       if cell == 3 { bytes.size - 16 } else { cell * 2 * @bits }
     })
 
     for k in 0..lanes { indexes[k] = shape.in_full_step[row * lanes + k] }
-    rows[row] = @spell_pairs(shuffle_cells(cells, indexes))
+    pairs = shuffle_cells(cells, indexes)
+    proof shape_holds(@bits)
+    prove every k in 0..lanes {
+      @bits == 4 and k % 2 == 0 or pairs[k] == item(bytes, source_of(row * lanes + k, @bits))
+    } by {
+      cases @bits
+    }
+
+    proof pairs_have_values(pairs, bytes, @bits, row * lanes)
+    rows[row] = @spell_pairs(pairs)
   }
 
   rows
@@ -179,28 +236,95 @@ inline fn Plan.last_step<lanes>(
   filler: Ascii,
   start_of: fn(Int) -> Int,
 ) -> [[Ascii; lanes]; 64 / lanes] {
-  shape = shapes[@bits - 4]
-  lefts = [left; lanes]
-  var rows = [[Ascii(0); lanes]; 64 / lanes], indexes = [u8(0); lanes]
+  proved require 16 <= bytes.size, 0 <= left <= bytes.size, left <= 8 * @bits
+  proved require every cell in 0..4 {
+    start_of(cell) == min(bytes.size - left + cell * 2 * @bits, bytes.size - 16)
+  }
+
+  claim every row in 0..64 / lanes {
+    every k in 0..lanes {
+      result[row][k] == @character_at(bytes[bytes.size - left..], filler, row * lanes + k)
+    }
+  }
+
+  spec tail = bytes[bytes.size - left..]
+  var rows = [[Ascii(0); lanes]; 64 / lanes]
   for row in 0..64 / lanes {
+    invariant every done in 0..row {
+      every k in 0..lanes {
+        rows[done][k] == @character_at(tail, filler, done * lanes + k)
+      }
+    }
+
     cells = load_cells<lanes>(bytes, cell => start_of(row * lanes / 16 + cell))
-
-    // Such a cell's indexes are larger by as much as it moved. Those past the end reach 0x80, and
-    // find 0.
-    for k in 0..lanes {
-      indexes[k] = max(shape.in_cell[k], shape.in_step[row * lanes + k] -% u8.wrap(lefts[k]))
+    prove every k in 0..lanes {
+      cells[k]
+        == bytes[
+          min(bytes.size - left + (row * lanes + k) / 16 * 2 * @bits, bytes.size - 16) + k % 16
+        ]
     }
 
-    characters = @spell_pairs(shuffle_cells(cells, indexes))
-    for k in 0..lanes {
-      rows[row][k] = if shape.starts[row * lanes + k] < lefts[k] { characters[k] } else { filler }
-    }
+    rows[row] = @last_row(cells, row, left, filler, proof_only(bytes))
   }
 
   rows
 }
 
+inline fn Plan.last_row<lanes>(
+  self,
+  cells: [u8; lanes],
+  row: Int,
+  left: i8,
+  filler: Ascii,
+  _bytes: ProofOnly<List<u8>>,
+) -> [Ascii; lanes] {
+  spec tail = _bytes[_bytes.size - left..]
+
+  proved require 16 <= _bytes.size,
+    0 <= left <= _bytes.size,
+    left <= 8 * @bits,
+    0 <= row < 64 / lanes
+  proved require every k in 0..lanes {
+    cells[k]
+      == _bytes[
+        min(_bytes.size - left + (row * lanes + k) / 16 * 2 * @bits, _bytes.size - 16) + k % 16
+      ]
+  }
+
+  claim every k in 0..lanes { result[k] == @character_at(tail, filler, row * lanes + k) }
+
+  // Such a cell's indexes are larger by as much as it moved. Those past the end reach 0x80, and
+  // find 0.
+  shape = shapes[@bits - 4]
+  lefts = [left; lanes]
+  var indexes = [u8(0); lanes], filled = [Ascii(0); lanes]
+  for k in 0..lanes {
+    indexes[k] = max(shape.in_cell[k], shape.in_step[row * lanes + k] -% u8.wrap(lefts[k]))
+  }
+
+  pairs = shuffle_cells(cells, indexes)
+  prove every k in 0..lanes { pairs[k] == item(tail, source_of(row * lanes + k, @bits)) } by {
+    index_finds_byte(@bits, k, row * lanes + k, u8.wrap(left), indexes[k], _bytes.size)
+  }
+
+  proof pairs_have_values(pairs, tail, @bits, row * lanes)
+  characters = @spell_pairs(pairs)
+  for k in 0..lanes {
+    filled[k] = if shape.starts[row * lanes + k] < lefts[k] { characters[k] } else { filler }
+  }
+
+  prove every k in 0..lanes { filled[k] == @character_at(tail, filler, row * lanes + k) } by {
+    shape_holds(@bits)
+    prove (shape.starts[row * lanes + k] < left) == ((row * lanes + k) * @bits < 8 * left)
+  }
+
+  filled
+}
+
 inline fn Plan.spell_pairs<lanes>(self, take values: [u8; lanes]) -> [Ascii; lanes] {
+  claim every k in 0..lanes { result[k] == @alphabet[paired_value(values, @bits, k)] }
+
+  spec given = values
   shape = shapes[@bits - 4]
   mask: u8 = if lanes == 64 { 255 } else { 63 }
   var pairs = [u16(0); lanes / 2], row = [Ascii(0); lanes]
@@ -210,6 +334,13 @@ inline fn Plan.spell_pairs<lanes>(self, take values: [u8; lanes]) -> [Ascii; lan
   }
 
   for k in 0..lanes / 2 { values.store_le16(2 * k, pairs[k]) }
+  proof shape_holds(@bits)
+  prove every k in 0..lanes {
+    (lanes == 64 or values[k] < 64) and values[k] % (1 << @bits) == paired_value(given, @bits, k)
+  } by {
+    cases @bits
+  }
+
   if lanes == 32 { return @chain.get_row(values, first: 0, used: 4) }
   for k in 0..lanes { row[k] = @characters[values[k] & 63] }
   row

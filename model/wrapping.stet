@@ -1,0 +1,61 @@
+// What it means to cut characters into lines, for claims. Nothing here is ever compiled.
+
+// `characters`, with `newline` after each line that they fill. The first line already has `column`.
+pub spec fn wrapped(characters: [u8], column: Int, length: Int, newline: [u8]) -> [u8] {
+  opaque
+
+  require 0 <= column <= length, length >= 1
+  decreases 2 * characters.size + if column == length { 1 } else { 0 }
+
+  room = length - column
+  if characters.size < room { return characters }
+  characters[..room] + newline + wrapped(characters[room..], 0, length, newline)
+}
+
+pub proof fn wrapped_size(characters: [u8], column: Int, length: Int, newline: [u8]) {
+  require 0 <= column <= length, length >= 1
+  decreases 2 * characters.size + if column == length { 1 } else { 0 }
+  claim wrapped(characters, column, length, newline).size
+    == characters.size + (column + characters.size) / length * newline.size
+
+  room = length - column
+  if characters.size >= room {
+    wrapped_size(characters[room..], 0, length, newline)
+    one_more_line(characters.size - room, length)
+  }
+}
+
+pub proof fn one_more_line(size: Int, length: Int) {
+  require size >= 0, length >= 1
+  claim (length + size) / length == size / length + 1, (length + size) % length == size % length
+}
+
+pub proof fn wrapped_joins(front: [u8], back: [u8], column: Int, length: Int, newline: [u8]) {
+  require 0 <= column <= length, length >= 1
+  decreases 2 * front.size + if column == length { 1 } else { 0 }
+  claim wrapped(front + back, column, length, newline)
+    == wrapped(front, column, length, newline)
+      + wrapped(back, (column + front.size) % length, length, newline)
+
+  room = length - column
+  unfold wrapped(front + back, column, length, newline)
+  unfold wrapped(front, column, length, newline)
+  if front.size >= room {
+    wrapped_joins(front[room..], back, 0, length, newline)
+    one_more_line(front.size - room, length)
+    prove (front + back)[room..] == front[room..] + back
+  } else {
+    prove (column + front.size) % length == column + front.size
+    unfold wrapped(back, column + front.size, length, newline)
+    if front.size + back.size >= room { prove (front + back)[room..] == back[room - front.size..] }
+  }
+}
+
+// Characters that fit on the current line.
+pub proof fn wrapped_line(characters: [u8], column: Int, length: Int, newline: [u8]) {
+  require 0 <= column, column + characters.size <= length, length >= 1
+  claim wrapped(characters, column, length, newline)
+    == if column + characters.size == length { characters + newline } else { characters }
+
+  unfold wrapped(characters, column, length, newline) 2
+}

@@ -1,0 +1,130 @@
+// The text that a format writes, for claims. Nothing here is ever compiled.
+
+import ./groups { Bits, encoded, encoded_joins }
+import ./wrapping { wrapped, wrapped_joins, wrapped_line }
+
+// What a format was made from, with none of what it works out for speed.
+pub spec data Rules {
+  alphabet: [u8],
+  bits: Bits,
+  pad: u8?,
+  is_pad_required: Bool,
+  line_length: Int?,
+  newline: [u8],
+} where (line_length else 1) >= 1
+
+// A group is the fewest characters that stand for a whole number of bytes.
+pub spec fn Rules.group_size(self) -> Int {
+  if @bits == 4 { 2 } else if @bits == 5 { 8 } else { 4 }
+}
+
+// Rounds a number of characters up to whole groups, if there's padding.
+pub spec fn Rules.padded_size(self, size: Int) -> Int {
+  if @pad is none { return size }
+  if @bits == 4 {
+    (size + 1) / 2 * 2
+  } else if @bits == 5 {
+    (size + 7) / 8 * 8
+  } else {
+    (size + 3) / 4 * 4
+  }
+}
+
+pub spec fn Rules.data(self, bytes: [u8]) -> [u8] { encoded(@alphabet, @bits, bytes) }
+
+// The characters for `bytes`, and their padding.
+pub spec fn Rules.content(self, bytes: [u8]) -> [u8] {
+  size = @data(bytes).size
+  @data(bytes) + repeated_byte(@pad else 0, @padded_size(size) - size)
+}
+
+// A line's length so far, or 0 if there are no lines.
+pub spec fn Rules.is_column(self, column: Int) -> Bool { 0 <= column < (@line_length else 1) }
+
+pub spec fn Rules.column_after(self, column: Int, count: Int) -> Int {
+  require @is_column(column), count >= 0
+  claim @is_column(result)
+
+  if @line_length is some(length) { (column + count) % length } else { 0 }
+}
+
+// Puts a break after each line that `characters` fill.
+pub spec fn Rules.lines(self, characters: [u8], column: Int) -> [u8] {
+  require @is_column(column)
+
+  if @line_length is some(length) {
+    wrapped(characters, column, length, @newline)
+  } else {
+    characters
+  }
+}
+
+// The whole text for `bytes`. A last line that's short has a break too.
+pub spec fn Rules.text(self, bytes: [u8]) -> [u8] {
+  @lines(@content(bytes), 0)
+    + if @column_after(0, @content(bytes).size) > 0 { @newline } else { [] }
+}
+
+// Says whether `written` is what `bytes` add to a text, and `to` is where that leaves the line.
+pub spec fn Rules.writes(self, bytes: [u8], from: Int, written: [u8], to: Int) -> Bool {
+  @is_column(from)
+    and written == @lines(@content(bytes), from)
+    and to == @column_after(from, @content(bytes).size)
+}
+
+pub proof fn writes_nothing(rules: Rules, bytes: [u8], column: Int) {
+  require rules.is_column(column), bytes.size == 0
+  claim rules.writes(bytes, column, [], column)
+
+  prove rules.content(bytes).size == 0 by { cases rules.bits }
+
+  if rules.line_length is some(length) {
+    wrapped_line(rules.content(bytes), column, length, rules.newline)
+  }
+}
+
+// Whole groups can be written apart from what follows them.
+pub proof fn writes_join(rules: Rules, front: [u8], back: [u8], column: Int) {
+  spec middle = rules.column_after(column, rules.content(front).size)
+
+  require rules.is_column(column), 8 * front.size % rules.bits == 0
+
+  claim rules.writes(
+    front + back,
+    column,
+    rules.lines(rules.content(front), column) + rules.lines(rules.content(back), middle),
+    rules.column_after(middle, rules.content(back).size),
+  )
+
+  encoded_joins(rules.alphabet, rules.bits, front, back)
+  prove rules.content(front + back) == rules.content(front) + rules.content(back) by {
+    cases rules.bits
+  }
+
+  if rules.line_length is some(length) {
+    wrapped_joins(rules.content(front), rules.content(back), column, length, rules.newline)
+  }
+}
+
+// The same, for a loop that has done `bytes[..from]`.
+pub proof fn writes_grow(rules: Rules, bytes: [u8], from: Int, to: Int, column: Int) {
+  spec middle = rules.column_after(column, rules.content(bytes[..from]).size)
+
+  require rules.is_column(column), 0 <= from <= to <= bytes.size
+  require 8 * from % rules.bits == 0 or from == to
+
+  claim rules.writes(
+    bytes[..to],
+    column,
+    rules.lines(rules.content(bytes[..from]), column)
+      + rules.lines(rules.content(bytes[from..to]), middle),
+    rules.column_after(middle, rules.content(bytes[from..to]).size),
+  )
+
+  if from == to {
+    writes_nothing(rules, bytes[from..to], middle)
+  } else {
+    writes_join(rules, bytes[..from], bytes[from..to], column)
+    prove bytes[..from] + bytes[from..to] == bytes[..to]
+  }
+}
