@@ -57,3 +57,23 @@ pub proof fn encoded_grows(alphabet: [u8], bits: Bits, bytes: [u8], from: Int, t
   encoded_joins(alphabet, bits, bytes[..from], bytes[from..to])
   prove bytes[..from] + bytes[from..to] == bytes[..to]
 }
+
+pub spec fn is_distinct(alphabet: [u8]) -> Bool {
+  every i in 0..alphabet.size {
+    every j in 0..i { alphabet[j] != alphabet[i] }
+  }
+}
+
+// A character's position in the alphabet, or 128 if it isn't there.
+pub spec fn value_of(alphabet: [u8], character: u8) -> u8 {
+  opaque
+
+  claim result == 128 or result < min(alphabet.size, 64) and alphabet[result] == character
+  claim if alphabet.size <= 64 { (result == 128) == not alphabet.has(character) }
+
+  if alphabet.find_where(member => member == character) is some(at) and at < 64 {
+    u8(at)
+  } else {
+    128
+  }
+}

@@ -3,29 +3,40 @@
 
 part line_decoding, short_decoding
 
+import /model/groups { Bits, is_distinct }
 import ./lines { Layout }
 import ./lookup { cell_of, load_cells, shuffle_cells, store_cells }
 import ./passes
 import ./translators { FewTables, Ranges, Tables, Translator, strays }
 import ./values { Values }
 
-// The number of bits that one character stands for.
-type Bits = Int where 4 <= it <= 6
-
 // How the characters of one alphabet are turned into values.
 pub type Plan {
-  bits: Bits,
+  pub readonly bits: Bits,
   // Rounds a number of characters down to whole groups.
   group_mask: Int,
   pub readonly values: Values,
   pub readonly method: Method,
 }
+  claim @values.alphabet.size == 1 << @bits and @group_mask == -group_characters(@bits)
+  claim is_method_for(@method, @values.alphabet)
 
 pub type Method = ranges(Ranges) | few_tables(FewTables) | tables(Tables) | wide_table
+
+spec fn is_method_for(method: Method, alphabet: [u8]) -> Bool {
+  match method {
+    :ranges(ranges) => ranges.letters() == alphabet
+    :few_tables(tables) => tables.letters() == alphabet
+    :tables(tables) => tables.letters() == alphabet
+    :wide_table => true
+  }
+}
 
 pub fn Plan.new(alphabet: [u8], use_avx512: Bool) -> Plan {
   require alphabet.size == 16 or alphabet.size == 32 or alphabet.size == 64
   require alphabet.is_ascii()
+  proved require is_distinct(alphabet)
+  claim result.values.alphabet == alphabet
 
   bits = alphabet.size.trailing_zeros()
   values = Values.new(alphabet)
@@ -38,9 +49,13 @@ pub fn Plan.new(alphabet: [u8], use_avx512: Bool) -> Plan {
 }
 
 fn choose_method(alphabet: [u8], values: Values, use_avx512: Bool) -> Method {
+  require alphabet.size <= 64, alphabet.is_ascii()
+  proved require values.alphabet == alphabet
+  claim is_method_for(result, alphabet)
+
   // AVX-512 reads a table of 128 bytes in one instruction, which no arithmetic can beat.
   if use_avx512 { return :wide_table }
-  if Ranges.find(alphabet) is some(ranges) { return :ranges(ranges) }
+  if Ranges.find(alphabet, values) is some(ranges) { return :ranges(ranges) }
   if FewTables.find(alphabet, values) is some(tables) { return :few_tables(tables) }
   :tables(Tables.new(values))
 }

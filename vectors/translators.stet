@@ -1,21 +1,55 @@
 // The ways to turn a row of characters into their values.
 
+import arrays
 import masks
-import ./lookup { Chain, Table, lookup_row }
+import /model/groups { value_of }
+import ./lookup { Chain, Table, looked_up, lookup_row }
 import ./values { Values }
 
 // Looking for strays in every row would take as long as translating it. So `translate` only leaves
 // a mark in each lane that had one, and `strays` reads the marks of any number of rows. They start
 // as zeros.
 pub trait Translator<lanes> {
+  // The characters that it reads, in the order of their values.
+  spec letters(self) -> [u8]
+
   translate(self, edit row: [u8; lanes], edit marks: [u8; lanes])
+    proved require are_marks(marks)
+    claim are_marks(marks)
+    claim every k in 0..lanes {
+      if not means_stray(marks[k], lanes) {
+        not means_stray((old marks)[k], lanes)
+          and row[k] < 64
+          and row[k] == value_of(@letters(), (old row)[k])
+      }
+    }
 
   // Says whether a lane has had a character that isn't in the alphabet.
   is_stray(self, mark: u8) -> Bool
+    claim if lanes == 64 or mark < 128 { result == means_stray(mark, lanes) }
+}
+
+pub spec fn means_stray(mark: u8, lanes: Int) -> Bool {
+  mark >= if lanes == 64 { 128 } else { stray_mark }
+}
+
+pub spec fn are_marks(marks: [u8]) -> Bool {
+  marks.size == 64 or every mark in marks { mark < 128 }
+}
+
+pub spec fn is_clear(marks: [u8]) -> Bool {
+  every mark in marks { not means_stray(mark, marks.size) }
 }
 
 // Returns a mask of the lanes that have had a stray.
 pub inline fn strays<T: Translator<lanes>, lanes>(translator: T, marks: [u8; lanes]) -> u64 {
+  proved require are_marks(marks)
+  claim every k in 0..64 {
+    has_bit(result, k) == (k < lanes and means_stray(marks[k], lanes))
+  }
+
+  claim if result == 0 { is_clear(marks) }
+
   if lanes == 32 {
     masks.bitmask_x32(k => translator.is_stray(marks[k % lanes]))
   } else {
@@ -37,14 +71,31 @@ inline fn is_narrow_stray(mark: u8) -> Bool { i8.wrap(mark) > i8(stray_mark - 1)
 // the lines that have such a run. So a character's two entries, joined by `|`, have one of those
 // bits clear if it's in the alphabet, and none if it isn't. Bits 0 and 1 are a tag that comes from
 // the line. With bits 2 and 3, that picks the distance from `offsets`.
-pub type Ranges { by_column: Table, by_line: Table, offsets: Table }
+pub type Ranges { by_column: Table, by_line: Table, offsets: Table, alphabet: ProofOnly<List<u8>> }
+  claim every character: u8 {
+    is_right(@by_column, @by_line, @offsets, @alphabet, character)
+  }
+
+// If a character isn't marked as a stray, its distance leads to its value.
+spec fn is_right(
+  by_column: Table,
+  by_line: Table,
+  offsets: Table,
+  alphabet: [u8],
+  character: u8,
+) -> Bool {
+  found = looked_up(by_column, character) | by_line[character >> 4]
+  value = character +% offsets[found % 16]
+  found < 128 and (found >= stray_mark or value < 64 and value == value_of(alphabet, character))
+}
 
 const max_column_sets = 5
 
 data Run { line: u8, offset: u8, columns: u16 }
 
-pub fn Ranges.find(alphabet: [u8]) -> Ranges? {
+pub fn Ranges.find(alphabet: [u8], values: Values) -> Ranges? {
   require alphabet.size <= 64, alphabet.is_ascii()
+  claim if result is some(ranges) { ranges.letters() == values.alphabet }
 
   var runs = List<Run>(), column_sets = List<u16>()
   for value, character in alphabet {
@@ -70,7 +121,7 @@ pub fn Ranges.find(alphabet: [u8]) -> Ranges? {
       var ordered = copy column_sets
       ordered.swap(0, first)
       ordered.swap(1, second)
-      if Ranges.arrange(runs, ordered) is some(ranges) { return ranges }
+      if Ranges.arrange(runs, ordered, values) is some(ranges) { return ranges }
     }
   }
 
@@ -78,7 +129,9 @@ pub fn Ranges.find(alphabet: [u8]) -> Ranges? {
 }
 
 // Gives the sets their bits in order, and each line the first tag at which its distances fit.
-fn Ranges.arrange(runs: [Run], column_sets: [u16]) -> Ranges? {
+fn Ranges.arrange(runs: [Run], column_sets: [u16], values: Values) -> Ranges? {
+  claim if result is some(ranges) { ranges.alphabet == values.alphabet }
+
   var by_column = [stray_mark; 16], by_line = [stray_mark; 16], offsets: [u8?; 16] = [none; 16]
   for run in runs {
     for column in 0..16 {
@@ -96,9 +149,38 @@ fn Ranges.arrange(runs: [Run], column_sets: [u16]) -> Ranges? {
     )
   }
 
-  var ranges = Ranges { by_column, by_line, offsets: [0; 16] }
-  for slot, offset in offsets { ranges.offsets[slot] = offset else 0 }
-  ranges
+  Ranges.checked(by_column, by_line, arrays.map(offsets, offset => offset else 0), values)
+}
+
+// The search isn't proved, so its tables are tried on every byte before they're used.
+simd fn Ranges.checked(
+  by_column: Table,
+  by_line: Table,
+  offsets: Table,
+  values: Values,
+) -> Ranges? {
+  claim if result is some(ranges) { ranges.alphabet == values.alphabet }
+
+  var wrong = [u8(0); 16]
+  for line in 0..8 {
+    invariant if wrong == [0; 16] {
+      every character in 0..16 * line {
+        is_right(by_column, by_line, offsets, values.alphabet, u8(character))
+      }
+    }
+
+    var found = [u8(0); 16]
+    for k in 0..16 { found[k] = by_column[k] | by_line[line] }
+    distances = lookup_row(offsets, found)
+    for k in 0..16 {
+      value = u8(16 * line + k) +% distances[k]
+      is_wrong = found[k] < stray_mark and (value >= 64 or value != values.table[16 * line + k])
+      wrong[k] |= if is_wrong { 1 } else { found[k] & 128 }
+    }
+  }
+
+  if wrong != [0; 16] or by_line[8..].any(entry => entry != stray_mark) { return none }
+  Ranges { by_column, by_line, offsets, alphabet: proof_only(values.alphabet) }
 }
 
 // Returns what a run's characters find, apart from their line's tag.
@@ -126,6 +208,8 @@ fn place_offsets(runs: [Run], column_sets: [u16], edit offsets: [u8?; 16]) -> u8
 }
 
 pub Ranges is Translator<32> {
+  spec fn letters(self) -> [u8] { @alphabet }
+
   inline fn translate(self, edit row: [u8; 32], edit marks: [u8; 32]) {
     var lines = [u8(0); 32], found = [u8(0); 32]
     for k in 0..32 { lines[k] = row[k] >> 4 }
@@ -141,13 +225,21 @@ pub Ranges is Translator<32> {
 }
 
 // Holds 127 minus each printable character's value. Any other character finds 0, and so gets 127.
-pub type Tables { chain: Chain<6> }
+pub type Tables { chain: Chain<6>, alphabet: ProofOnly<List<u8>> }
+  claim every at in 0..96 { is_entry(@chain.entry(at), @alphabet, u8(' ' + at)) }
 
 pub fn Tables.new(values: Values) -> Tables {
-  Tables { chain: Chain<6>.new(at => entry_for(u8(' ' + at), values)) }
+  claim result.letters() == values.alphabet
+
+  Tables {
+    chain: Chain<6>.new(at => entry_for(u8(' ' + at), values)),
+    alphabet: proof_only(values.alphabet),
+  }
 }
 
 pub Tables is Translator<32> {
+  spec fn letters(self) -> [u8] { @alphabet }
+
   inline fn translate(self, edit row: [u8; 32], edit marks: [u8; 32]) {
     read_entries(@chain.get_row(row, first: ' ', used: 6), edit row, edit marks)
   }
@@ -157,19 +249,29 @@ pub Tables is Translator<32> {
 
 // The same with half as many tables, for an alphabet whose characters lie close together. The last
 // entry is for everything after them.
-pub type FewTables { first: i8, chain: Chain<3> }
+pub type FewTables { first: i8, chain: Chain<3>, alphabet: ProofOnly<List<u8>> }
+  claim @first >= 0 and @chain.entry(last_entry) == 0
+  claim every at in 0..last_entry { is_entry(@chain.entry(at), @alphabet, u8(@first + at)) }
 
 const last_entry = 47
 
 pub fn FewTables.find(alphabet: [u8], values: Values) -> FewTables? {
   require alphabet.size <= 64, alphabet.is_ascii()
+  proved require values.alphabet == alphabet
+  claim if result is some(tables) { tables.letters() == alphabet }
 
   first = try alphabet.min()
   if alphabet.any(character => character - first >= last_entry) { return none }
-  FewTables { first: i8(first), chain: Chain<3>.new(at => entry_for(u8(first + at), values)) }
+  FewTables {
+    first: i8(first),
+    chain: Chain<3>.new(at => entry_for(u8(first + at), values)),
+    alphabet: proof_only(alphabet),
+  }
 }
 
 pub FewTables is Translator<32> {
+  spec fn letters(self) -> [u8] { @alphabet }
+
   inline fn translate(self, edit row: [u8; 32], edit marks: [u8; 32]) {
     for k in 0..32 {
       row[k] = u8.wrap(min(i8.wrap(row[k]).saturating_sub(@first), last_entry))
@@ -181,6 +283,10 @@ pub FewTables is Translator<32> {
   inline fn is_stray(self, mark: u8) -> Bool { is_narrow_stray(mark) }
 }
 
+spec fn is_entry(entry: u8, alphabet: [u8], character: u8) -> Bool {
+  entry == 127 - min(value_of(alphabet, character), 127)
+}
+
 fn entry_for(character: u8, values: Values) -> Ascii { 127 - (values.get(character) else 127) }
 
 inline fn read_entries(entries: [Ascii; 32], edit row: [u8; 32], edit marks: [u8; 32]) {
@@ -190,6 +296,8 @@ inline fn read_entries(entries: [Ascii; 32], edit row: [u8; 32], edit marks: [u8
 
 // A stray either has its top bit set, or finds an entry that has.
 pub Values is Translator<64> {
+  spec fn letters(self) -> [u8] { @alphabet }
+
   inline fn translate(self, edit row: [u8; 64], edit marks: [u8; 64]) {
     characters = copy row
     for k in 0..64 { row[k] = @table[characters[k] & 127] }

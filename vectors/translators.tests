@@ -27,7 +27,7 @@ test "each translator gives every byte its value, or marks it as a stray" (seed:
       expect_right_for_each_byte<FewTables, 32>(tables, alphabet)
     }
 
-    if Ranges.find(alphabet) is some(ranges) {
+    if Ranges.find(alphabet, values) is some(ranges) {
       expect_right_for_each_byte<Ranges, 32>(ranges, alphabet)
     }
   }
@@ -39,4 +39,20 @@ test "few tables take an alphabet that spans up to 47 characters, wherever it li
   found = FewTables.find(alphabet, Values.new(alphabet))
   expect (found is not none) == (last - first < 47)
   if found is some(tables) { expect_right_for_each_byte<FewTables, 32>(tables, alphabet) }
+}
+
+test "range tables are refused if they would misread a byte" {
+  alphabet = "0123456789ABCDEF"
+  values = Values.new(alphabet)
+  found = Ranges.find(alphabet, values) else panic("it's two ranges")
+  expect Ranges.checked(found.by_column, found.by_line, found.offsets, values) is not none
+
+  // These take `:` for a digit, read `0` as 1, and take bytes from 128 for something.
+  var by_column = copy found.by_column, by_line = copy found.by_line
+  by_column[10] = by_column[9]
+  by_line[8] = by_line[3]
+  offsets = arrays.map(found.offsets, offset => offset +% 1)
+  expect Ranges.checked(by_column, found.by_line, found.offsets, values) is none
+  expect Ranges.checked(found.by_column, found.by_line, offsets, values) is none
+  expect Ranges.checked(found.by_column, by_line, found.offsets, values) is none
 }
