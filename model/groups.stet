@@ -77,3 +77,134 @@ pub spec fn value_of(alphabet: [u8], character: u8) -> u8 {
     128
   }
 }
+
+// Every character is in the alphabet.
+pub spec fn is_data(alphabet: [u8], text: [u8]) -> Bool {
+  every at in 0..text.size { value_of(alphabet, text[at]) < 64 }
+}
+
+pub spec fn are_values(values: [u8], bits: Bits) -> Bool {
+  every at in 0..values.size { values[at] < 1 << bits }
+}
+
+// The 8 bits of three values that come after the first `skipped`.
+pub spec fn byte_of_values(first: u8, second: u8, third: u8, skipped: Int, bits: Bits) -> u8 {
+  opaque
+
+  require 0 <= skipped <= 4
+
+  joined = (Int(first) << (2 * bits)) + (Int(second) << bits) + third % (1 << bits)
+  u8((joined >> (3 * bits - 8 - skipped)) % 256)
+}
+
+pub spec fn byte_at(values: [u8], bits: Bits, at: Int) -> u8 {
+  require at >= 0
+
+  first = 8 * at / bits
+  byte_of_values(
+    item(values, first),
+    item(values, first + 1),
+    item(values, first + 2),
+    8 * at % bits,
+    bits,
+  )
+}
+
+// The whole bytes that some values make.
+pub spec fn packed(values: [u8], bits: Bits) -> [u8] {
+  opaque
+
+  claim result.size == values.size * bits / 8
+  claim every at in 0..result.size { result[at] == byte_at(values, bits, at) }
+
+  range_list(0, values.size * bits / 8).map(at => byte_at(values, bits, at))
+}
+
+pub spec fn values_of(alphabet: [u8], text: [u8]) -> [u8] {
+  opaque
+
+  claim result.size == text.size
+  claim every at in 0..result.size { result[at] == value_of(alphabet, text[at]) }
+
+  text.map(character => value_of(alphabet, character))
+}
+
+// The whole bytes that some characters stand for.
+pub spec fn decoded(alphabet: [u8], bits: Bits, text: [u8]) -> [u8] {
+  packed(values_of(alphabet, text), bits)
+}
+
+// A byte that two values complete doesn't depend on a third.
+proof fn third_is_unused(first: u8, second: u8, third: u8, skipped: Int, bits: Bits) {
+  require 0 <= skipped <= 2 * bits - 8
+  claim byte_of_values(first, second, third, skipped, bits)
+      == byte_of_values(first, second, 0, skipped, bits) by {
+    cases bits, skipped
+  }
+}
+
+pub proof fn packed_prefix(values: [u8], bits: Bits, size: Int) {
+  require 0 <= size <= values.size
+  claim packed(values[..size], bits) == packed(values, bits)[..size * bits / 8]
+
+  prove every at in 0..size * bits / 8 {
+    byte_at(values[..size], bits, at) == byte_at(values, bits, at)
+  } by {
+    first = 8 * at / bits
+    prove first + 1 < size and (first + 2 < size or 8 * at % bits <= 2 * bits - 8) by { cases bits }
+    if first + 2 >= size {
+      third_is_unused(
+        values[first],
+        values[first + 1],
+        item(values, first + 2),
+        8 * at % bits,
+        bits,
+      )
+    }
+  }
+}
+
+pub proof fn packed_joins(front: [u8], back: [u8], bits: Bits) {
+  require front.size * bits % 8 == 0
+  claim packed(front + back, bits) == packed(front, bits) + packed(back, bits) by { cases bits }
+
+  packed_prefix(front + back, bits, front.size)
+  prove (front + back)[..front.size] == front
+}
+
+// Whole groups can be decoded apart from what follows them.
+pub proof fn decoded_joins(alphabet: [u8], bits: Bits, front: [u8], back: [u8]) {
+  require front.size * bits % 8 == 0
+  claim decoded(alphabet, bits, front + back)
+    == decoded(alphabet, bits, front) + decoded(alphabet, bits, back)
+
+  prove values_of(alphabet, front + back) == values_of(alphabet, front) + values_of(alphabet, back)
+
+  packed_joins(values_of(alphabet, front), values_of(alphabet, back), bits)
+}
+
+// The same, for a loop that has done `text[..from]`.
+pub proof fn decoded_grows(alphabet: [u8], bits: Bits, text: [u8], from: Int, to: Int) {
+  require 0 <= from <= to <= text.size, from * bits % 8 == 0
+  claim decoded(alphabet, bits, text[..to])
+    == decoded(alphabet, bits, text[..from]) + decoded(alphabet, bits, text[from..to])
+  claim is_data(alphabet, text[..to])
+    == (is_data(alphabet, text[..from]) and is_data(alphabet, text[from..to]))
+
+  decoded_joins(alphabet, bits, text[..from], text[from..to])
+  prove text[..from] + text[from..to] == text[..to]
+}
+
+pub proof fn decoded_prefix(alphabet: [u8], bits: Bits, text: [u8], size: Int) {
+  require 0 <= size <= text.size
+  claim decoded(alphabet, bits, text[..size]) == decoded(alphabet, bits, text)[..size * bits / 8]
+
+  prove values_of(alphabet, text[..size]) == values_of(alphabet, text)[..size]
+
+  packed_prefix(values_of(alphabet, text), bits, size)
+}
+
+// Says whether `text` is all in the alphabet, and `after` is `before` with its bytes appended.
+pub spec fn decodes(alphabet: [u8], bits: Bits, text: [u8], before: [u8], after: [u8]) -> Bool {
+  is_data(alphabet, text) and after == before + decoded(alphabet, bits, text)
+}

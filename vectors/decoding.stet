@@ -1,13 +1,18 @@
 // Turns characters into bytes, a vector at a time. It stops at anything that isn't in the alphabet,
 // and leaves it to the caller to say whether that's padding, a line break or a fault.
 
-part line_decoding, short_decoding
+part line_decoding, short_decoding, proofs/decoding
 
-import /model/groups { Bits, is_distinct }
+import /model/groups {
+  Bits, are_values, byte_at, byte_of_values, decoded, decoded_grows, decoded_prefix, decodes,
+  is_data, is_distinct, item, packed, packed_joins, packed_prefix, value_of, values_of,
+}
 import ./lines { Layout }
 import ./lookup { cell_of, load_cells, shuffle_cells, store_cells }
 import ./passes
-import ./translators { FewTables, Ranges, Tables, Translator, strays }
+import ./translators {
+  FewTables, Ranges, Tables, Translator, are_marks, is_clear, means_stray, strays,
+}
 import ./values { Values }
 
 // How the characters of one alphabet are turned into values.
@@ -60,17 +65,23 @@ fn choose_method(alphabet: [u8], values: Values, use_avx512: Bool) -> Method {
   :tables(Tables.new(values))
 }
 
+pub spec fn Plan.reads(self, text: [u8], before: [u8], after: [u8]) -> Bool {
+  decodes(@values.alphabet, @bits, text, before, after)
+}
+
 // A pass reads this many characters.
 const pass_size = 256
 
 // Appends the bytes of the whole groups of the alphabet's characters that `text` begins with, and
 // returns the number of characters in those groups.
 pub fn Plan.decode(self, text: [u8], edit out: List<u8>) -> Size {
-  claim result <= text.size
+  claim result <= text.size and result * @bits % 8 == 0
+  claim @reads(text[..result], old out, out)
 
   // Padding is common, and would make the vector code give up on a whole pass.
   var size = text.size & @group_mask
   if size > 0 and @values.get(text[size - 1]) is none { size = (size - 1) & @group_mask }
+  prove size <= text.size and size * @bits % 8 == 0 by { cases @bits }
 
   var used: Size = 0
   if size >= pass_size {
@@ -83,23 +94,37 @@ pub fn Plan.decode(self, text: [u8], edit out: List<u8>) -> Size {
     used = size
   }
 
+  prove text[..size][..used] == text[..used]
+  prove used <= size and used * @bits % 8 == 0 and @reads(text[..used], old out, out)
   if used == size { return size }
 
   // There's too little for vectors, or there's a stray in the next pass.
   start = out.size
-  whole = @decode_plainly(text[used..size], edit out) & @group_mask
+  run = @decode_plainly(text[used..size], edit out)
+  whole = run & @group_mask
+  prove 0 <= whole <= run and whole * @bits % 8 == 0 by { cases @bits }
   out.truncate(start + whole * @bits / 8)
+  proof decoded_prefix(@values.alphabet, @bits, text[used..size][..run], whole)
+  prove text[used..size][..run][..whole] == text[used..used + whole]
+  proof decoded_grows(@values.alphabet, @bits, text, used, used + whole)
   used + whole
 }
 
 // Appends the whole bytes for the run of the alphabet's characters that `text` begins with, and
 // returns its size.
 fn Plan.decode_plainly(self, text: [u8], edit out: List<u8>) -> Size {
-  claim result <= text.size
+  claim result <= text.size and @reads(text[..result], old out, out)
 
+  spec values = values_of(@values.alphabet, text)
   var held: u64 = 0, held_bits = 0
   for at, character in text {
+    invariant held_bits == at * @bits % 8 and is_data(@values.alphabet, text[..at])
+    invariant ends_with_values(held, @bits, item(values, at - 2), item(values, at - 1))
+    invariant out == old out + packed(values, @bits)[..at * @bits / 8]
+
+    proof decoded_prefix(@values.alphabet, @bits, text, at)
     value = @values.get(character) else return at
+    proof held_byte(held, values, @bits, at)
     held = (held <<% @bits) | value
     held_bits += @bits
     if held_bits >= 8 {
@@ -108,10 +133,14 @@ fn Plan.decode_plainly(self, text: [u8], edit out: List<u8>) -> Size {
     }
   }
 
+  prove text[..text.size] == text
   text.size
 }
 
 inline fn Plan.decode_long<bits>(self, text: [u8], edit out: List<u8>) -> Size {
+  proved require @bits == bits
+  claim result <= text.size and result * bits % 8 == 0 and @reads(text[..result], old out, out)
+
   match @method {
     :ranges(ranges) => decode_groups<Ranges, bits, 32>(ranges, text, edit out)
     :few_tables(tables) => decode_groups<FewTables, bits, 32>(tables, text, edit out)
@@ -125,6 +154,11 @@ simd fn decode_groups<T: Translator<lanes>, bits, lanes>(
   text: [u8],
   edit out: List<u8>,
 ) -> Size {
+  proved require translator.letters().size == 1 << bits
+  claim result <= text.size and result * bits % 8 == 0
+  claim decodes(translator.letters(), bits, text[..result], old out, out)
+
+  spec before = out
   characters = group_characters(bits)
   groups = passes.run(
     text,
@@ -133,30 +167,103 @@ simd fn decode_groups<T: Translator<lanes>, bits, lanes>(
     edit out,
     characters * bits / 8,
     (_at, window, edit bytes) => {
-      start = bytes.size
+      invariant 0 <= _at <= text.size and _at % characters == 0
+      invariant decodes(translator.letters(), bits, text[.._at], before, out)
 
-      // AVX2 is fastest if it stores each cell over the last one's junk, which needs room made
-      // first.
-      if lanes == 32 { bytes.extend([u8(0); pass_size / 8 * bits + 16]) }
-
-      var rows = [[u8(0); lanes]; pass_size / lanes], marks = [u8(0); lanes]
-      for row in 0..pass_size / lanes {
-        for k in 0..lanes { rows[row][k] = window[row * lanes + k] }
-        translator.translate(edit rows[row], edit marks)
-        packed = pack<bits, lanes>(rows[row])
-        if lanes == 32 {
-          store_cells(packed, edit bytes, cell => start + (2 * row + cell) * 2 * bits)
-        } else {
-          bytes.extend(packed[..8 * bits])
-        }
-      }
-
-      bytes.truncate(start + pass_size / 8 * bits)
-      strays<T, lanes>(translator, marks) == 0
+      // The last pass may start before this one's end.
+      spec end = _at + pass_size
+      spec next = min(end, text.size / characters * characters - pass_size)
+      proof decoded_grows(translator.letters(), bits, text, _at, end)
+      proof decoded_grows(translator.letters(), bits, text, next, end)
+      decode_pass<T, bits, lanes>(translator, window, edit bytes)
     },
   )
 
   groups * characters
+}
+
+inline fn decode_pass<T: Translator<lanes>, bits, lanes>(
+  translator: T,
+  window: [u8],
+  edit bytes: List<u8>,
+) -> Bool {
+  proved require translator.letters().size == 1 << bits, window.size == pass_size
+  claim (old bytes).is_prefix_of(bytes)
+  claim if result {
+    decodes(translator.letters(), bits, window, old bytes, bytes)
+  }
+
+  start = bytes.size
+
+  // AVX2 is fastest if it stores each cell over the last one's junk, which needs room made first.
+  if lanes == 32 { bytes.extend([u8(0); pass_size / 8 * bits + 16]) }
+
+  var rows = [[u8(0); lanes]; pass_size / lanes], marks = [u8(0); lanes]
+  for row in 0..pass_size / lanes {
+    invariant bytes.size
+      == start + if lanes == 32 { pass_size / 8 * bits + 16 } else { row * 8 * bits }
+    invariant are_marks(marks) and (old bytes).is_prefix_of(bytes)
+    invariant if is_clear(marks) {
+      decodes(
+        translator.letters(),
+        bits,
+        window[..row * lanes],
+        old bytes,
+        bytes[..start + row * lanes / 8 * bits],
+      )
+    }
+
+    rows[row] = values_at<T, lanes>(translator, window, row * lanes, edit marks)
+    packed_row = pack<bits, lanes>(rows[row])
+    if lanes == 32 {
+      store_row(packed_row, bits, edit bytes, start + row * 4 * bits)
+    } else {
+      bytes.extend(packed_row[..8 * bits])
+    }
+
+    proof decoded_grows(translator.letters(), bits, window, row * lanes, (row + 1) * lanes)
+  }
+
+  bytes.truncate(start + pass_size / 8 * bits)
+  prove window[..pass_size] == window
+  strays<T, lanes>(translator, marks) == 0
+}
+
+// Returns the values of a row of characters, and marks any strays.
+inline fn values_at<T: Translator<lanes>, lanes>(
+  translator: T,
+  text: [u8],
+  at: Int,
+  edit marks: [u8; lanes],
+) -> [u8; lanes] {
+  proved require 0 <= at <= text.size - lanes, are_marks(marks)
+  claim are_marks(marks)
+  claim if is_clear(marks) {
+    is_clear(old marks)
+      and is_data(translator.letters(), text[at..at + lanes])
+      and result == values_of(translator.letters(), text[at..at + lanes])
+      and every k in 0..lanes { result[k] < translator.letters().size }
+  }
+
+  var row = [u8(0); lanes]
+  for k in 0..lanes { row[k] = text[at + k] }
+  translator.translate(edit row, edit marks)
+  row
+}
+
+// The bytes that a packed row holds.
+spec fn bytes_in(row: [u8], bits: Bits) -> [u8] {
+  require row.size == 32 or row.size == 64
+
+  if row.size == 64 { row[..8 * bits] } else { row[..2 * bits] + row[16..16 + 2 * bits] }
+}
+
+// Stores a packed row of two cells at `start`, and some junk after it.
+inline fn store_row<lanes>(row: [u8; lanes], bits: Bits, edit bytes: [u8], start: Int) {
+  proved require lanes == 32, 0 <= start <= bytes.size - 2 * bits - 16
+  claim bytes[..start + 4 * bits] == (old bytes)[..start] + bytes_in(row, bits)
+
+  store_cells(row, edit bytes, cell => start + cell * 2 * bits)
 }
 
 inline fn group_characters(bits: Int) -> Int {
@@ -166,6 +273,8 @@ inline fn group_characters(bits: Int) -> Int {
 // Packs a row of values into `lanes * bits / 8` bytes. With AVX-512 they're all at the start of the
 // result, and otherwise each cell's are at the start of that cell.
 inline fn pack<bits, lanes>(values: [u8; lanes]) -> [u8; lanes] {
+  claim if are_values(values, bits) { bytes_in(result, bits) == packed(values, bits) }
+
   groups = join_groups<bits, lanes>(values)
 
   // The bytes of each number are reversed, and the gaps between numbers are closed.
@@ -181,8 +290,25 @@ inline fn pack<bits, lanes>(values: [u8; lanes]) -> [u8; lanes] {
   bytes
 }
 
+// Where `join_groups` leaves byte number `at`.
+spec fn place_in_groups(at: Int, bits: Bits) -> Int {
+  if bits == 4 {
+    2 * at
+  } else if bits == 5 {
+    at / 5 * 8 + 4 - at % 5
+  } else {
+    at / 3 * 4 + 2 - at % 3
+  }
+}
+
 // Makes each group of values into one little-endian number.
 inline fn join_groups<bits, lanes>(values: [u8; lanes]) -> [u8; lanes] {
+  claim if are_values(values, bits) {
+    every at in 0..lanes / 8 * bits {
+      result[place_in_groups(at, bits)] == byte_at(values, bits, at)
+    }
+  }
+
   // The clamp never changes a sum. With it and a row of weights, this is one instruction on x86.
   var weights = [i8(0); lanes], pairs = [i16(0); lanes / 2]
   for k in 0..lanes {

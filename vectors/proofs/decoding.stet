@@ -1,0 +1,129 @@
+part of decoding
+
+// The lemmas that the claims of the vector decoder rest on.
+
+spec fn ends_with_values(held: u64, bits: Bits, first: u8, second: u8) -> Bool {
+  held % (1 << (2 * bits)) == (Int(first) << bits) + second
+    and first < 1 << bits
+    and second < 1 << bits
+}
+
+// What shifting in value number `at` does.
+proof fn held_byte(held: u64, values: [u8], bits: Bits, at: Int) {
+  spec next = (held <<% bits) | values[at]
+  spec count = at * bits % 8 + bits
+
+  require 0 <= at < values.size, values[at] < 1 << bits
+  require ends_with_values(held, bits, item(values, at - 2), item(values, at - 1))
+
+  claim ends_with_values(next, bits, item(values, at - 1), values[at]) by { cases bits }
+  claim if count >= 8 {
+    u8.wrap(next >> (count - 8)) == byte_at(values, bits, at * bits / 8)
+  } by {
+    cases bits, at % 8
+  }
+
+  claim (at + 1) * bits / 8 == at * bits / 8 + count / 8, (at + 1) * bits % 8 == count % 8
+}
+
+proof fn shape_holds(bits: Bits) {
+  spec shape = shapes[bits - 4]
+
+  claim every k in 0..64 {
+    shape.in_cell[k] == 0x70 + k % 16 and shape.in_step[k] == 0x80 + k
+  } by {
+    cases bits
+  }
+
+  claim every k in 0..64 {
+    shape.pair_weights[k] == if k % 2 == 0 { 1 << bits } else { 1 }
+  } by {
+    cases bits
+  }
+
+  claim every k in 0..32 {
+    shape.four_weights[k] == if k % 2 == 0 { 1 << (2 * bits) } else { 1 }
+  } by {
+    cases bits
+  }
+
+  claim every k in 0..8 * bits { shape.order[k] == k / bits * 8 + bits - 1 - k % bits } by {
+    cases bits
+  }
+}
+
+proof fn masks_join(mask: u64, more: u64, shift: Int) {
+  require shift == 0 or shift == 32
+  claim every k in 0..64 {
+    has_bit(mask | (more <<% shift), k)
+      == (has_bit(mask, k) or k >= shift and has_bit(more, k - shift))
+  }
+}
+
+proof fn low_bits_are_clear(mask: u64) {
+  claim every k in 0..64 { k >= mask.trailing_zeros() or not has_bit(mask, k) }
+}
+
+spec fn four_at(values: [u8], bits: Bits, at: Int) -> Int {
+  (Int(item(values, at)) << (3 * bits))
+    + (Int(item(values, at + 1)) << (2 * bits))
+    + (Int(item(values, at + 2)) << bits)
+    + item(values, at + 3)
+}
+
+spec fn two_fours(first: i32, second: i32) -> u64 {
+  u64(u32.wrap(first)) | (u64(u32.wrap(second)) << 32)
+}
+
+spec fn eight_of(first: i32, second: i32, bits: Bits) -> u64 {
+  (two_fours(first, second) <<% (4 * bits)) | (two_fours(first, second) >> 32)
+}
+
+proof fn eights_have_bytes(values: [u8], bits: Bits, fours: [i32], eights: [u64], numbers: [u8]) {
+  require are_values(values, bits), values.size == numbers.size == 4 * fours.size == 8 * eights.size
+  require every k in 0..fours.size { fours[k] == four_at(values, bits, 4 * k) }
+  require every k in 0..eights.size { eights[k] == eight_of(fours[2 * k], fours[2 * k + 1], bits) }
+  require every k in 0..numbers.size { numbers[k] == byte_of(eights[k / 8], k % 8) }
+  claim every at in 0..eights.size * bits {
+    item(numbers, at / bits * 8 + bits - 1 - at % bits) == byte_at(values, bits, at)
+  } by {
+    eight = at / bits
+    prove 0 <= eight < eights.size and 0 <= at % bits < bits and at == eight * bits + at % bits by {
+      cases bits
+    }
+
+    eight_has_byte(values, bits, eight, at % bits, fours[2 * eight], fours[2 * eight + 1])
+    prove numbers[eight * 8 + bits - 1 - at % bits] == byte_of(eights[eight], bits - 1 - at % bits)
+  }
+}
+
+proof fn eight_has_byte(values: [u8], bits: Bits, eight: Int, at: Int, first: i32, second: i32) {
+  require are_values(values, bits), 0 <= eight, 8 * eight + 8 <= values.size, 0 <= at < bits
+  require first == four_at(values, bits, 8 * eight), second == four_at(values, bits, 8 * eight + 4)
+  claim byte_of(eight_of(first, second, bits), bits - 1 - at)
+    == byte_at(values, bits, eight * bits + at)
+
+  prove 0 <= first < 1 << (4 * bits) and 0 <= second < 1 << (4 * bits) by { cases bits }
+
+  eight_is_number(first, second, bits, bits - 1 - at)
+  number_has_byte(values, bits, eight, at)
+}
+
+proof fn eight_is_number(first: i32, second: i32, bits: Bits, place: Int) {
+  require 0 <= first < 1 << (4 * bits), 0 <= second < 1 << (4 * bits), 0 <= place < bits
+  claim byte_of(eight_of(first, second, bits), place)
+      == (((Int(first) << (4 * bits)) + second) >> (8 * place)) % 256 by {
+    cases bits, place
+  }
+}
+
+proof fn number_has_byte(values: [u8], bits: Bits, eight: Int, at: Int) {
+  spec number =
+    (four_at(values, bits, 8 * eight) << (4 * bits)) + four_at(values, bits, 8 * eight + 4)
+
+  require are_values(values, bits), 0 <= eight, 8 * eight + 8 <= values.size, 0 <= at < bits
+
+  claim (number >> (8 * (bits - 1 - at))) % 256 == byte_at(values, bits, eight * bits + at) by {
+    cases bits, at
+  }
+}
