@@ -208,3 +208,61 @@ pub proof fn decoded_prefix(alphabet: [u8], bits: Bits, text: [u8], size: Int) {
 pub spec fn decodes(alphabet: [u8], bits: Bits, text: [u8], before: [u8], after: [u8]) -> Bool {
   is_data(alphabet, text) and after == before + decoded(alphabet, bits, text)
 }
+
+// The last character of a short group has bits to spare, which the encoder leaves 0.
+pub spec fn has_no_leftover(alphabet: [u8], bits: Bits, text: [u8]) -> Bool {
+  text.size == 0 or value_of(alphabet, text[text.size - 1]) % (1 << (text.size * bits % 8)) == 0
+}
+
+pub spec fn can_end(bits: Bits, size: Int) -> Bool { size * bits % 8 < bits }
+
+// No two texts stand for the same bytes.
+pub proof fn encoded_undoes_decoded(alphabet: [u8], bits: Bits, text: [u8]) {
+  require alphabet.size == 1 << bits, is_data(alphabet, text)
+  require can_end(bits, text.size), has_no_leftover(alphabet, bits, text)
+  claim encoded(alphabet, bits, decoded(alphabet, bits, text)) == text
+
+  values = values_of(alphabet, text)
+  prove encoded(alphabet, bits, packed(values, bits)).size == text.size by { cases bits }
+  prove every at in 0..text.size { value_at(packed(values, bits), bits, at) == values[at] } by {
+    value_comes_back(values, bits, at)
+  }
+}
+
+proof fn value_comes_back(values: [u8], bits: Bits, at: Int) {
+  require are_values(values, bits), 0 <= at < values.size, can_end(bits, values.size)
+  require values[values.size - 1] % (1 << (values.size * bits % 8)) == 0
+  claim value_at(packed(values, bits), bits, at) == values[at]
+
+  first = at * bits / 8
+  prove value_at(packed(values, bits), bits, at) == bits_of(
+    byte_at(values, bits, first),
+    byte_at(values, bits, first + 1),
+    at * bits % 8,
+    bits,
+  ) by {
+    byte_past_end(values, bits, first + 1)
+    prove first < values.size * bits / 8 by { cases bits }
+  }
+
+  value_of_two_bytes(values, bits, at)
+}
+
+proof fn byte_past_end(values: [u8], bits: Bits, at: Int) {
+  require are_values(values, bits), values.size > 0, can_end(bits, values.size), at >= 0
+  require values[values.size - 1] % (1 << (values.size * bits % 8)) == 0
+  claim item(packed(values, bits), at) == byte_at(values, bits, at) by {
+    cases bits, values.size % 8, at < values.size * bits / 8
+  }
+}
+
+proof fn value_of_two_bytes(values: [u8], bits: Bits, at: Int) {
+  spec first = at * bits / 8
+
+  require are_values(values, bits), 0 <= at < values.size
+
+  claim bits_of(byte_at(values, bits, first), byte_at(values, bits, first + 1), at * bits % 8, bits)
+      == values[at] by {
+    cases bits, at % 8
+  }
+}

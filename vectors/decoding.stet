@@ -5,9 +5,11 @@ part line_decoding, short_decoding, proofs/decoding
 
 import /model/groups {
   Bits, are_values, byte_at, byte_of_values, decoded, decoded_grows, decoded_prefix, decodes,
-  is_data, is_distinct, item, packed, packed_joins, packed_prefix, value_of, values_of,
+  encoded, encoded_undoes_decoded, is_data, is_distinct, item, packed, packed_joins, packed_prefix,
+  value_of, values_of,
 }
-import ./lines { Layout }
+import /model/wrapping { wrapped_line }
+import ./lines { Layout, no_usual_lines, usual_lines, usual_lines_grow, usual_lines_size }
 import ./lookup { cell_of, load_cells, shuffle_cells, store_cells }
 import ./passes
 import ./translators {

@@ -4,7 +4,7 @@ part line_encoding, short_encoding, proofs/encoding
 
 import /model/groups { Bits, bits_of, encoded, encoded_grows, encoded_joins, item, value_at }
 import /model/wrapping { wrapped, wrapped_joins, wrapped_line }
-import ./lines { Layout }
+import ./lines { Layout, no_usual_lines, usual_lines, usual_lines_grow, usual_lines_size }
 import ./lookup { Chain, Table, cell_of, load_cells, looked_up, lookup_row, shuffle_cells }
 import ./passes
 

@@ -230,9 +230,3 @@ inline fn with_breaks<lanes>(take row: [u8; lanes], newline: u16) -> [u8; lanes]
   for k in 0..lanes / 4 { row.store_le32(4 * k, words[k]) }
   row
 }
-
-spec fn usual_lines(alphabet: [u8], bytes: [u8], length: Int, break_size: Int) -> [u8] {
-  require length >= 1
-
-  wrapped(encoded(alphabet, 6, bytes), 0, length, lines.usual_characters(break_size))
-}

@@ -2,6 +2,9 @@
 // faster than copying them exactly. What a copy writes past the end of a line is overwritten by the
 // next one, or cut off.
 
+part proofs/lines
+
+import /model/groups { encoded, encoded_grows }
 import /model/wrapping { one_more_line, wrapped, wrapped_joins, wrapped_line, wrapped_size }
 
 // A copy moves this many bytes at a time, so it may read and write that far past the end of its
@@ -113,11 +116,18 @@ inline fn Layout.write_full_lines(
 // look inside the lines.
 pub simd fn Layout.unwrap(self, text: [u8], column: Size, limit: Size, edit characters: List<u8>) {
   require column <= @length
+  claim characters.size <= limit and characters.size <= text.size
+  claim characters.is_prefix_of(@unwrapped(text, column))
 
+  spec whole = @unwrapped(text, column)
   characters.grow_to(min(limit, text.size) + overshoot, 0)
   mask: u16 = if @newline_size == 1 { 0xff } else { 0xffff }
   var from: Size = 0, to: Size = 0, room: Int = @length - column
   while room <= limit - to and room <= text.size - from - overshoot {
+    invariant 0 <= room <= @length and to <= from <= text.size and to <= limit
+    invariant whole == characters[..to] + @unwrapped(text[from..], @length - room)
+
+    proof unfold @unwrapped(text[from..], @length - room)
     copy_line(text, from, edit characters, to, room)
     to += room
     if (text.load_le16(from + room) & mask) != @newline { return characters.truncate(to) }
@@ -127,6 +137,11 @@ pub simd fn Layout.unwrap(self, text: [u8], column: Size, limit: Size, edit char
 
   // What's left is part of a line, or is too near the end of the text to overshoot.
   loop {
+    decreases text.size - from
+    invariant 0 <= room <= @length and to <= from <= text.size and to <= limit
+    invariant whole == characters[..to] + @unwrapped(text[from..], @length - room)
+
+    proof unfold @unwrapped(text[from..], @length - room)
     size = min(room, min(limit - to, text.size - from))
     characters[to..to + size].copy_from(text[from..from + size])
     to += size
@@ -137,10 +152,29 @@ pub simd fn Layout.unwrap(self, text: [u8], column: Size, limit: Size, edit char
   }
 }
 
+// All that `unwrap` could find.
+pub spec fn Layout.unwrapped(self, text: [u8], column: Int) -> [u8] {
+  opaque
+
+  require 0 <= column <= @length
+  decreases text.size
+
+  room = @length - column
+  if not appears_at(text, @line_break(), room) { return text[..min(room, text.size)] }
+  text[..room] + @unwrapped(text[room + @newline_size..], 0)
+}
+
 // Moves `column` past `count` characters, and returns how much text they take up with the line
 // breaks before and between them.
 pub fn Layout.advance(self, edit column: Size, count: Size) -> Size {
+  spec final = old column + count - 1
+
   claim result >= count
+  claim if count == 0 {
+    result == 0 and column == old column
+  } else {
+    result == count + final / @length * @newline_size and column == final % @length + 1
+  }
 
   if count == 0 { return 0 }
   last = column + count - 1
@@ -165,4 +199,10 @@ inline fn copy_line(source: [u8], from: Size, edit target: [u8], to: Size, size:
     if size - done <= overshoot { return }
     done += overshoot
   }
+}
+
+pub spec fn usual_lines(alphabet: [u8], bytes: [u8], length: Int, break_size: Int) -> [u8] {
+  require length >= 1
+
+  wrapped(encoded(alphabet, 6, bytes), 0, length, usual_characters(break_size))
 }

@@ -127,3 +127,131 @@ proof fn number_has_byte(values: [u8], bits: Bits, eight: Int, at: Int) {
     cases bits, at
   }
 }
+
+proof fn decoded_part(alphabet: [u8], text: [u8], from: Int, to: Int) {
+  require 0 <= from <= to <= text.size, from % 4 == 0, to % 4 == 0
+  claim decoded(alphabet, 6, text[from..to]) == decoded(alphabet, 6, text)[from / 4 * 3..to / 4 * 3]
+
+  decoded_grows(alphabet, 6, text, from, to)
+  decoded_prefix(alphabet, 6, text, to)
+}
+
+proof fn reads_one_line(
+  alphabet: [u8],
+  text: [u8],
+  at: Int,
+  length: Int,
+  break_size: Int,
+  before: [u8],
+  after: [u8],
+) {
+  require alphabet.size == 64, length == 64 or length == 76, 1 <= break_size <= 2
+  require 0 <= at <= text.size - length - break_size
+  require decodes(alphabet, 6, text[at..at + length], before, after)
+  require text[at + length..at + length + break_size] == lines.usual_characters(break_size)
+  claim reads_usual(alphabet, text[at..at + length + break_size], length, break_size, before, after)
+
+  line = text[at..at + length]
+  prove after[before.size..] == decoded(alphabet, 6, line)
+  encoded_undoes_decoded(alphabet, 6, line)
+  wrapped_line(line, 0, length, lines.usual_characters(break_size))
+}
+
+proof fn reads_usual_grows(
+  alphabet: [u8],
+  text: [u8],
+  from: Int,
+  to: Int,
+  length: Int,
+  break_size: Int,
+  before: [u8],
+  middle: [u8],
+  after: [u8],
+) {
+  require length == 64 or length == 76, 0 <= from <= to <= text.size
+  require reads_usual(alphabet, text[..from], length, break_size, before, middle)
+  require reads_usual(alphabet, text[from..to], length, break_size, middle, after)
+  claim reads_usual(alphabet, text[..to], length, break_size, before, after) by {
+    cases length == 64
+  }
+
+  bytes = after[before.size..]
+  done = middle.size - before.size
+  usual_lines_grow(alphabet, bytes, done, bytes.size, length, break_size)
+  prove bytes[..done] == middle[before.size..] and bytes[done..bytes.size] == after[middle.size..]
+  prove bytes[..bytes.size] == bytes and text[..to] == text[..from] + text[from..to]
+}
+
+proof fn reads_usual_shrinks(
+  alphabet: [u8],
+  text: [u8],
+  to: Int,
+  from: Int,
+  length: Int,
+  break_size: Int,
+  before: [u8],
+  after: [u8],
+) {
+  spec kept = to / (length + break_size) * (length / 4 * 3)
+
+  require length == 64 or length == 76, 1 <= break_size <= 2
+  require 0 <= to <= from <= text.size, to % (length + break_size) == 0
+  require reads_usual(alphabet, text[..from], length, break_size, before, after)
+
+  claim after.size == before.size + from / (length + break_size) * (length / 4 * 3) by {
+    cases length == 64, break_size
+  }
+
+  claim 0 <= kept <= after.size - before.size
+      and reads_usual(
+        alphabet,
+        text[..to],
+        length,
+        break_size,
+        before,
+        after[..before.size + kept],
+      ) by {
+    cases length == 64, break_size
+  }
+
+  bytes = after[before.size..]
+  usual_lines_size(alphabet, bytes, length, break_size)
+  prove 0 <= kept <= bytes.size and kept % (length / 4 * 3) == 0 by {
+    cases length == 64, break_size
+  }
+
+  usual_lines_grow(alphabet, bytes, kept, bytes.size, length, break_size)
+  usual_lines_size(alphabet, bytes[..kept], length, break_size)
+  prove bytes[..bytes.size] == bytes and after[..before.size + kept][before.size..] == bytes[..kept]
+}
+
+proof fn cell_is_line_end(
+  ends: [u8],
+  cell: Int,
+  alphabet: [u8],
+  cells: [u8],
+  window: [u8],
+  at: Int,
+) {
+  require ends.size == cells.size, 0 <= cell < cells.size / 16, 0 <= at <= window.size - 76
+  require is_data(alphabet, cells), cells[16 * cell..16 * cell + 16] == window[at + 60..at + 76]
+  require if ends.size == 32 {
+    bytes_in(ends, 6) == decoded(alphabet, 6, cells)
+  } else {
+    ends.size == 64 and every k in 0..48 {
+      ends[place_in_groups(k, 6)] == byte_at(values_of(alphabet, cells), 6, k)
+    }
+  }
+
+  claim is_line_end(ends, cell, alphabet, window, at)
+
+  decoded_part(alphabet, cells, 16 * cell, 16 * cell + 16)
+  prove every k in 0..12 {
+    place_in_groups(12 * cell + k, 6) == 16 * cell + place_in_groups(k, 6)
+  }
+
+  prove every k in 0..12 {
+    decoded(alphabet, 6, window[at + 60..at + 76])[k]
+      == byte_at(values_of(alphabet, cells), 6, 12 * cell + k)
+  }
+}

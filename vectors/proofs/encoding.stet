@@ -109,47 +109,3 @@ proof fn index_finds_byte(bits: Bits, lane: Int, at: Int, left: u8, index: u8, s
   prove 0 <= lane % 16 / 2 * bits / 4 + 1 - lane % 2 <= 11 by { cases bits }
   prove 0 <= at / 16 * 2 * bits <= 36 by { cases bits }
 }
-
-proof fn no_usual_lines(alphabet: [u8], bytes: [u8], length: Int, break_size: Int) {
-  require length >= 1, bytes.size == 0
-  claim usual_lines(alphabet, bytes, length, break_size).size == 0
-
-  wrapped_line(encoded(alphabet, 6, bytes), 0, length, lines.usual_characters(break_size))
-}
-
-proof fn usual_lines_size(alphabet: [u8], bytes: [u8], length: Int, break_size: Int) {
-  require length == 64 or length == 76, 1 <= break_size <= 2, bytes.size % (length / 4 * 3) == 0
-  claim usual_lines(alphabet, bytes, length, break_size).size
-      == bytes.size / (length / 4 * 3) * (length + break_size) by {
-    cases length == 64, break_size
-  }
-
-  wrapping.wrapped_size(encoded(alphabet, 6, bytes), 0, length, lines.usual_characters(break_size))
-}
-
-proof fn usual_lines_grow(
-  alphabet: [u8],
-  bytes: [u8],
-  from: Int,
-  to: Int,
-  length: Int,
-  break_size: Int,
-) {
-  require length == 64 or length == 76, 0 <= from <= to <= bytes.size, from % (length / 4 * 3) == 0
-  claim usual_lines(alphabet, bytes[..to], length, break_size)
-    == usual_lines(alphabet, bytes[..from], length, break_size)
-      + usual_lines(alphabet, bytes[from..to], length, break_size)
-
-  prove 8 * from % 6 == 0 and encoded(alphabet, 6, bytes[..from]).size % length == 0 by {
-    cases length == 64
-  }
-
-  encoded_grows(alphabet, 6, bytes, from, to)
-  wrapped_joins(
-    encoded(alphabet, 6, bytes[..from]),
-    encoded(alphabet, 6, bytes[from..to]),
-    0,
-    length,
-    lines.usual_characters(break_size),
-  )
-}
