@@ -92,6 +92,8 @@ pub type Format {
 
 // What the claims about a format's encoders and decoders go by.
 internal spec fn Format.rules(self) -> Rules {
+  claim result.is_sound()
+
   Rules {
     alphabet: @encoding.alphabet,
     bits: @bits,

@@ -266,3 +266,55 @@ proof fn value_of_two_bytes(values: [u8], bits: Bits, at: Int) {
     cases bits, at % 8
   }
 }
+
+pub proof fn decoded_undoes_encoded(alphabet: [u8], bits: Bits, bytes: [u8]) {
+  spec text = encoded(alphabet, bits, bytes)
+
+  require alphabet.size == 1 << bits, is_distinct(alphabet)
+
+  claim is_data(alphabet, text), can_end(bits, text.size), has_no_leftover(alphabet, bits, text)
+  claim decoded(alphabet, bits, text) == bytes
+
+  values = values_of(alphabet, text)
+  prove every at in 0..text.size { values[at] == value_at(bytes, bits, at) }
+  prove text.size * bits / 8 == bytes.size and can_end(bits, text.size) by { cases bits }
+  if text.size > 0 { last_value_has_no_leftover(bytes, bits, text.size) }
+  prove every at in 0..bytes.size { byte_at(values, bits, at) == bytes[at] } by {
+    first = 8 * at / bits
+    byte_comes_back(bytes, bits, at)
+    prove first + 1 < text.size and (first + 2 < text.size or 8 * at % bits <= 2 * bits - 8) by {
+      cases bits
+    }
+
+    if first + 2 >= text.size {
+      third_is_unused(
+        values[first],
+        values[first + 1],
+        value_at(bytes, bits, first + 2),
+        8 * at % bits,
+        bits,
+      )
+    }
+  }
+}
+
+proof fn byte_comes_back(bytes: [u8], bits: Bits, at: Int) {
+  spec first = 8 * at / bits
+
+  require 0 <= at < bytes.size
+
+  claim byte_of_values(
+    value_at(bytes, bits, first),
+    value_at(bytes, bits, first + 1),
+    value_at(bytes, bits, first + 2),
+    8 * at % bits,
+    bits,
+  ) == bytes[at] by {
+    cases bits, 8 * at % bits
+  }
+}
+
+proof fn last_value_has_no_leftover(bytes: [u8], bits: Bits, size: Int) {
+  require size > 0, size == (8 * bytes.size + bits - 1) / bits
+  claim value_at(bytes, bits, size - 1) % (1 << (size * bits % 8)) == 0 by { cases bits, size % 8 }
+}

@@ -1,6 +1,6 @@
 // The text that a format writes, for claims. Nothing here is ever compiled.
 
-import ./groups { Bits, encoded, encoded_joins }
+import ./groups { Bits, is_distinct, encoded, encoded_joins }
 import ./wrapping { wrapped, wrapped_joins, wrapped_line }
 
 // What a format was made from, with none of what it works out for speed.
@@ -12,6 +12,19 @@ pub spec data Rules {
   line_length: Int?,
   newline: [u8],
 } where (line_length else 1) >= 1
+
+// What `Format.new` makes sure of.
+pub spec fn Rules.is_sound(self) -> Bool {
+  @alphabet.size == 1 << @bits
+    and is_distinct(@alphabet)
+    and (every character in @alphabet { 32 <= character <= 126 })
+    and (if @pad is some(pad) {
+      32 <= pad <= 126 and not @alphabet.has(pad)
+    } else {
+      not @is_pad_required
+    })
+    and (@newline == ['\n'] or @newline == ['\r', '\n'])
+}
 
 // A group is the fewest characters that stand for a whole number of bytes.
 pub spec fn Rules.group_size(self) -> Int {
@@ -42,7 +55,7 @@ pub spec fn Rules.content(self, bytes: [u8]) -> [u8] {
 pub spec fn Rules.is_column(self, column: Int) -> Bool { 0 <= column < (@line_length else 1) }
 
 pub spec fn Rules.column_after(self, column: Int, count: Int) -> Int {
-  require @is_column(column), count >= 0
+  require 0 <= column <= (@line_length else 0), count >= 0
   claim @is_column(result)
 
   if @line_length is some(length) { (column + count) % length } else { 0 }
@@ -50,7 +63,7 @@ pub spec fn Rules.column_after(self, column: Int, count: Int) -> Int {
 
 // Puts a break after each line that `characters` fill.
 pub spec fn Rules.lines(self, characters: [u8], column: Int) -> [u8] {
-  require @is_column(column)
+  require 0 <= column <= (@line_length else 0)
 
   if @line_length is some(length) {
     wrapped(characters, column, length, @newline)
@@ -59,10 +72,22 @@ pub spec fn Rules.lines(self, characters: [u8], column: Int) -> [u8] {
   }
 }
 
-// The whole text for `bytes`. A last line that's short has a break too.
-pub spec fn Rules.text(self, bytes: [u8]) -> [u8] {
-  @lines(@content(bytes), 0)
-    + if @column_after(0, @content(bytes).size) > 0 { @newline } else { [] }
+// A last line that's short has a break too.
+pub spec fn Rules.all_lines(self, content: [u8]) -> [u8] {
+  @lines(content, 0) + if @column_after(0, content.size) > 0 { @newline } else { [] }
+}
+
+// The whole text for `bytes`.
+pub spec fn Rules.text(self, bytes: [u8]) -> [u8] { @all_lines(@content(bytes)) }
+
+// Says whether `text` is the text for `bytes`, or lacks only optional padding or the last break.
+pub spec fn Rules.spells(self, text: [u8], bytes: [u8]) -> Bool {
+  @is_nearly(text, @text(bytes))
+    or not @is_pad_required and @is_nearly(text, @all_lines(@data(bytes)))
+}
+
+pub spec fn Rules.is_nearly(self, text: [u8], written: [u8]) -> Bool {
+  text == written or @line_length is not none and text + @newline == written
 }
 
 // Says whether `written` is what `bytes` add to a text, and `to` is where that leaves the line.

@@ -1,0 +1,70 @@
+// Which texts the model accepts, in terms of those that it writes. Nothing here is ever compiled.
+
+import ./groups { can_end, decoded_undoes_encoded, has_no_leftover, is_data }
+import ./reading {
+  Reading, bytes_of, flaw_in, read, read_joins, reading_is_consistent, reading_of, step,
+  takes_lines, takes_newline, is_padded,
+}
+import ./wrapping { wrapped_joins }
+import ./writing { Rules }
+
+pub proof fn spelling_is_accepted(rules: Rules, text: [u8], bytes: [u8]) {
+  require rules.is_sound(), rules.spells(text, bytes)
+  claim flaw_in(rules, text) is none and bytes_of(rules, text) == bytes
+
+  characters = rules.data(bytes)
+  decoded_undoes_encoded(rules.alphabet, rules.bits, bytes)
+  is_padded_text = rules.is_nearly(text, rules.text(bytes))
+  pads = if is_padded_text { rules.padded_size(characters.size) - characters.size } else { 0 }
+  content = characters + repeated_byte(rules.pad else 0, pads)
+  prove content == if is_padded_text { rules.content(bytes) } else { characters }
+  content_is_accepted(rules, characters, pads)
+  if text != rules.all_lines(content) { last_break_is_optional(rules, text) }
+}
+
+proof fn content_is_accepted(rules: Rules, characters: [u8], pads: Int) {
+  spec padding = repeated_byte(rules.pad else 0, pads)
+  spec text = rules.all_lines(characters + padding)
+
+  require rules.is_sound(), is_data(rules.alphabet, characters), pads >= 0
+  require can_end(rules.bits, characters.size)
+  require has_no_leftover(rules.alphabet, rules.bits, characters)
+  require pads == rules.padded_size(characters.size) - characters.size
+    or pads == 0 and not rules.is_pad_required
+
+  claim flaw_in(rules, text) is none and reading_of(rules, text).data == characters
+
+  front = rules.lines(characters, 0)
+  back = rules.lines(padding, rules.column_after(0, characters.size))
+  takes_lines(rules, Reading {}, characters, false)
+  takes_lines(rules, reading_of(rules, front), padding, true)
+  read_joins(rules, Reading {}, front, back)
+  if rules.line_length is some(length) {
+    wrapped_joins(characters, padding, 0, length, rules.newline)
+  }
+
+  prove rules.lines(characters + padding, 0) == front + back
+  state = reading_of(rules, front + back)
+  prove state.column == rules.column_after(0, characters.size + pads)
+  prove state.data == characters and state.pads == pads
+  prove is_padded(rules, state) or pads == 0 and not rules.is_pad_required by { cases rules.bits }
+  if state.column > 0 {
+    takes_newline(rules, state)
+    read_joins(rules, Reading {}, front + back, rules.newline)
+  } else {
+    prove text == front + back
+  }
+}
+
+proof fn last_break_is_optional(rules: Rules, text: [u8]) {
+  require rules.is_sound(), flaw_in(rules, text + rules.newline) is none
+  claim flaw_in(rules, text) is none
+  claim reading_of(rules, text).data == reading_of(rules, text + rules.newline).data
+
+  state = reading_of(rules, text)
+  reading_is_consistent(rules, text)
+  read_joins(rules, Reading {}, text, rules.newline)
+  unfold read(rules, state, rules.newline) 3
+  unfold step(rules, state, rules.newline[0])
+  unfold step(rules, step(rules, state, '\r'), '\n')
+}

@@ -1,0 +1,308 @@
+part of reading
+
+// What reading more than one character does.
+
+pub proof fn read_joins(rules: Rules, state: Reading, front: [u8], back: [u8]) {
+  decreases back.size
+  claim read(rules, state, front + back) == read(rules, read(rules, state, front), back)
+
+  unfold read(rules, read(rules, state, front), back)
+  if back.is_empty() {
+    prove front + back == front
+  } else {
+    unfold read(rules, state, front + back)
+    read_joins(rules, state, front, back[..back.size - 1])
+    prove (front + back)[..front.size + back.size - 1] == front + back[..back.size - 1]
+  }
+}
+
+pub proof fn read_nothing(rules: Rules, state: Reading, text: [u8]) {
+  require text.is_empty()
+  claim read(rules, state, text) == state
+
+  unfold read(rules, state, text)
+}
+
+pub proof fn read_one_more(rules: Rules, state: Reading, text: [u8], at: Int) {
+  require 0 <= at < text.size
+  claim read(rules, state, text[..at + 1]) == step(rules, read(rules, state, text[..at]), text[at])
+
+  unfold read(rules, state, text[..at + 1])
+  prove text[..at + 1][..at] == text[..at]
+}
+
+pub proof fn flaw_stays(rules: Rules, state: Reading, text: [u8], at: Int) {
+  require 0 <= at <= text.size
+  decreases text.size - at
+  claim if read(rules, state, text[..at]).flaw is not none {
+    read(rules, state, text) == read(rules, state, text[..at])
+  }
+
+  if at < text.size {
+    read_one_more(rules, state, text, at)
+    unfold step(rules, read(rules, state, text[..at]), text[at])
+    flaw_stays(rules, state, text, at + 1)
+  } else {
+    prove text[..at] == text
+  }
+}
+
+// There's no flaw, and no line break is in doubt.
+pub spec fn is_open(rules: Rules, state: Reading) -> Bool {
+  state.flaw is none
+    and not state.is_after_cr
+    and not state.is_after_last_line
+    and state.pads >= 0
+    and 0 <= state.column <= (rules.line_length else 0)
+}
+
+pub spec fn is_between_groups(rules: Rules, state: Reading) -> Bool {
+  is_open(rules, state) and state.pads == 0 and state.data.size % rules.group_size() == 0
+}
+
+// Says whether `run`, which is all data or all padding, may come next, apart from line breaks.
+pub spec fn may_take(rules: Rules, state: Reading, run: [u8], is_padding: Bool) -> Bool {
+  if not is_padding { return state.pads == 0 and is_data(rules.alphabet, run) }
+  run.is_empty()
+    or (every character in run { rules.pad == character })
+      and can_end(rules.bits, state.data.size)
+      and has_no_leftover(rules.alphabet, rules.bits, state.data)
+      and state.data.size + state.pads + run.size <= rules.padded_size(state.data.size)
+}
+
+pub spec fn has_taken(
+  rules: Rules,
+  before: Reading,
+  run: [u8],
+  is_padding: Bool,
+  after: Reading,
+) -> Bool {
+  is_open(rules, after)
+    and after.data == (if is_padding { before.data } else { before.data + run })
+    and after.pads == before.pads + if is_padding { run.size } else { 0 }
+}
+
+pub proof fn takes_one(rules: Rules, state: Reading, character: u8, is_padding: Bool) {
+  spec after = step(rules, state, character)
+
+  require rules.is_sound(), is_open(rules, state), may_take(rules, state, [character], is_padding)
+  require rules.line_length != state.column
+
+  claim has_taken(rules, state, [character], is_padding, after)
+  claim after.position == state.position + 1
+  claim after.column == if rules.line_length is none { 0 } else { state.column + 1 }
+
+  unfold step(rules, state, character)
+  prove [character][0] == character
+  if is_padding {
+    prove not is_padded(rules, state) by { cases rules.bits }
+  }
+}
+
+pub proof fn takes_on_line(rules: Rules, state: Reading, run: [u8], is_padding: Bool) {
+  spec after = read(rules, state, run)
+
+  require rules.is_sound(), is_open(rules, state), may_take(rules, state, run, is_padding)
+  require if rules.line_length is some(length) { state.column + run.size <= length }
+  decreases run.size
+
+  claim has_taken(rules, state, run, is_padding, after)
+  claim after.position == state.position + run.size
+  claim after.column == if rules.line_length is none { 0 } else { state.column + run.size }
+
+  unfold read(rules, state, run)
+  if run.size > 0 {
+    front = run[..run.size - 1]
+    takes_on_line(rules, state, front, is_padding)
+    takes_one(rules, read(rules, state, front), run[run.size - 1], is_padding)
+    prove front + [run[run.size - 1]] == run
+  }
+}
+
+pub proof fn takes_newline(rules: Rules, state: Reading) {
+  require rules.is_sound(), is_open(rules, state), state.column > 0
+  claim read(rules, state, rules.newline) == Reading {
+    ..state,
+    position: state.position + rules.newline.size,
+    column: 0,
+    is_after_last_line: rules.line_length != state.column,
+  }
+
+  unfold read(rules, state, rules.newline) 3
+  unfold step(rules, state, rules.newline[0])
+  unfold step(rules, step(rules, state, '\r'), '\n')
+}
+
+pub proof fn takes_lines(rules: Rules, state: Reading, run: [u8], is_padding: Bool) {
+  spec text = rules.lines(run, state.column)
+  spec after = read(rules, state, text)
+
+  require rules.is_sound(), is_open(rules, state), may_take(rules, state, run, is_padding)
+  decreases 2 * run.size + if rules.line_length == state.column { 1 } else { 0 }
+
+  claim has_taken(rules, state, run, is_padding, after)
+  claim after.position == state.position + text.size
+  claim after.column == rules.column_after(state.column, run.size)
+
+  if rules.line_length is some(length) {
+    room = length - state.column
+    unfold wrapped(run, state.column, length, rules.newline)
+    if run.size < room {
+      takes_on_line(rules, state, run, is_padding)
+    } else {
+      takes_on_line(rules, state, run[..room], is_padding)
+      takes_newline(rules, read(rules, state, run[..room]))
+      read_joins(rules, state, run[..room], rules.newline)
+      takes_lines(rules, read(rules, state, run[..room] + rules.newline), run[room..], is_padding)
+      read_joins(rules, state, run[..room] + rules.newline, rules.lines(run[room..], 0))
+      one_more_line(run.size - room, length)
+      prove run[..room] + run[room..] == run
+    }
+  } else {
+    takes_on_line(rules, state, run, is_padding)
+  }
+}
+
+// Says whether `text` is whole groups that stand for `bytes`, and leaves the line at `column`.
+pub spec fn passes_over(
+  rules: Rules,
+  state: Reading,
+  text: [u8],
+  bytes: [u8],
+  column: Int,
+) -> Bool {
+  after = read(rules, state, text)
+  is_between_groups(rules, after)
+    and after.position == state.position + text.size
+    and after.column == column
+    and given(rules, after) == given(rules, state) + bytes
+}
+
+pub proof fn passes_grow(rules: Rules, state: Reading, text: [u8], from: Int, to: Int) {
+  require 0 <= from <= to <= text.size
+  claim read(rules, state, text[..to])
+    == read(rules, read(rules, state, text[..from]), text[from..to])
+
+  read_joins(rules, state, text[..from], text[from..to])
+  prove text[..from] + text[from..to] == text[..to]
+}
+
+pub proof fn given_grows(rules: Rules, before: Reading, run: [u8], after: Reading) {
+  require before.data.size % rules.group_size() == 0,
+    run.size * rules.bits % 8 == 0,
+    after.data == before.data + run
+  claim after.data.size % rules.group_size() == 0 by { cases rules.bits }
+  claim given(rules, after) == given(rules, before) + decoded(rules.alphabet, rules.bits, run)
+
+  prove before.data.size * rules.bits % 8 == 0 and after.data.size % rules.group_size() == 0 by {
+    cases rules.bits
+  }
+
+  decoded_joins(rules.alphabet, rules.bits, before.data, run)
+  prove before.data[..before.data.size] == before.data
+    and after.data[..after.data.size] == after.data
+}
+
+pub proof fn passes_over_run(rules: Rules, state: Reading, run: [u8]) {
+  require rules.is_sound(),
+    is_between_groups(rules, state),
+    is_data(rules.alphabet, run),
+    run.size * rules.bits % 8 == 0
+  require if rules.line_length is some(length) { state.column + run.size <= length }
+  claim passes_over(
+    rules,
+    state,
+    run,
+    decoded(rules.alphabet, rules.bits, run),
+    if rules.line_length is none { 0 } else { state.column + run.size },
+  )
+
+  takes_on_line(rules, state, run, false)
+  given_grows(rules, state, run, read(rules, state, run))
+}
+
+// The break after the last character is left unread.
+pub proof fn passes_over_lines(rules: Rules, state: Reading, run: [u8], length: Int) {
+  spec last = run.size - 1
+
+  require rules.is_sound(),
+    is_between_groups(rules, state),
+    is_data(rules.alphabet, run),
+    run.size * rules.bits % 8 == 0
+  require rules.line_length == length, run.size > 0
+
+  claim passes_over(
+    rules,
+    state,
+    rules.lines(run[..last], state.column) + [run[last]],
+    decoded(rules.alphabet, rules.bits, run),
+    (state.column + last) % length + 1,
+  )
+
+  front = rules.lines(run[..last], state.column)
+  takes_lines(rules, state, run[..last], false)
+  takes_on_line(rules, read(rules, state, front), [run[last]], false)
+  read_joins(rules, state, front, [run[last]])
+  prove run[..last] + [run[last]] == run
+  given_grows(rules, state, run, read(rules, state, front + [run[last]]))
+}
+
+pub proof fn passes_over_full_lines(rules: Rules, state: Reading, bytes: [u8]) {
+  require rules.is_sound(), is_between_groups(rules, state), 8 * bytes.size % rules.bits == 0
+  claim passes_over(
+    rules,
+    state,
+    rules.lines(rules.data(bytes), state.column),
+    bytes,
+    rules.column_after(state.column, rules.data(bytes).size),
+  )
+
+  groups.decoded_undoes_encoded(rules.alphabet, rules.bits, bytes)
+  takes_lines(rules, state, rules.data(bytes), false)
+  prove rules.data(bytes).size * rules.bits % 8 == 0 by { cases rules.bits }
+  given_grows(
+    rules,
+    state,
+    rules.data(bytes),
+    read(rules, state, rules.lines(rules.data(bytes), state.column)),
+  )
+}
+
+// What's true of every state that a text leads to, until there's a flaw.
+pub spec fn is_consistent(rules: Rules, state: Reading) -> Bool {
+  0 <= state.column <= (rules.line_length else 0)
+    and is_data(rules.alphabet, state.data)
+    and (state.pads == 0
+      or state.pads > 0
+        and rules.pad is not none
+        and can_end(rules.bits, state.data.size)
+        and has_no_leftover(rules.alphabet, rules.bits, state.data)
+        and state.data.size + state.pads <= rules.padded_size(state.data.size))
+    and (if state.is_after_cr {
+      rules.line_length is not none and rules.newline.size == 2 and not state.is_after_last_line
+    })
+    and (if state.is_after_last_line { rules.line_length is not none and state.column == 0 })
+}
+
+pub proof fn step_is_consistent(rules: Rules, state: Reading, character: u8) {
+  require rules.is_sound(), is_consistent(rules, state)
+  claim is_consistent(rules, step(rules, state, character))
+
+  unfold step(rules, state, character)
+  if not is_padded(rules, state) and rules.pad is not none {
+    prove state.data.size + state.pads < rules.padded_size(state.data.size) by { cases rules.bits }
+  }
+}
+
+pub proof fn reading_is_consistent(rules: Rules, text: [u8]) {
+  require rules.is_sound()
+  decreases text.size
+  claim is_consistent(rules, reading_of(rules, text))
+
+  unfold read(rules, Reading {}, text)
+  if text.size > 0 {
+    front = text[..text.size - 1]
+    reading_is_consistent(rules, front)
+    step_is_consistent(rules, reading_of(rules, front), text[text.size - 1])
+  }
+}
