@@ -2,9 +2,17 @@
 
 pub module
 
-part encoder, decoder, whole
+part encoder, decoder, whole, proofs/decoder
 
-import ./model/groups { Bits }
+import ./model/groups { Bits, decoded, is_data, item, value_of }
+import ./model/numbers { byte_of_number, group_grows, last_group, number_of }
+import ./model/reading {
+  Reading, adds_bytes, bytes_of, content_end, flaw_at_end, flaw_in, flaw_stays, given,
+  is_between_groups, is_consistent, is_same_fault, passes_grow, passes_join, passes_over,
+  passes_over_full_lines, passes_over_lines, passes_over_newline, passes_over_nothing,
+  passes_over_run, read, read_is_consistent, read_joins, read_nothing, read_one_more, reading_of,
+  step, step_is_consistent,
+}
 import ./model/wrapping { wrapped_line }
 import ./model/writing { Rules, writes_grow, writes_join, writes_nothing }
 import ./vectors/decoding
@@ -84,6 +92,7 @@ pub type Format {
   decoding: decoding.Plan,
 }
   claim @encoding.bits == @bits and is_sound(@encoding.alphabet)
+  claim @decoding.bits == @bits and @decoding.values.alphabet == @encoding.alphabet
   claim is_sound_padding(@padding, @encoding.alphabet)
   claim @padded_to
     == if @padding is :omitted { 1 } else if @bits == 4 { 2 } else if @bits == 5 { 8 } else { 4 }

@@ -63,8 +63,9 @@ fn Format.decode_any(self, text: [u8]) -> List<u8> fails Fault {
   }
 
   // Anything else is left to a Decoder, which is what finds every fault.
-  var decoder = Decoder { format: self, position: used }
-  decoder.push(text[used..], edit out)
+  var decoder = Decoder.new(self)
+  out.clear()
+  decoder.push(text, edit out)
   decoder.finish(edit out)
   out
 }

@@ -2,8 +2,8 @@
 
 import ./groups { can_end, decoded_undoes_encoded, has_no_leftover, is_data }
 import ./reading {
-  Reading, bytes_of, flaw_in, read, read_joins, reading_is_consistent, reading_of, step,
-  takes_lines, takes_newline, is_padded,
+  Reading, bytes_of, flaw_in, read, read_joins, read_is_consistent, reading_of, step, takes_lines,
+  takes_newline, is_padded,
 }
 import ./wrapping { wrapped_joins }
 import ./writing { Rules }
@@ -62,7 +62,7 @@ proof fn last_break_is_optional(rules: Rules, text: [u8]) {
   claim reading_of(rules, text).data == reading_of(rules, text + rules.newline).data
 
   state = reading_of(rules, text)
-  reading_is_consistent(rules, text)
+  read_is_consistent(rules, Reading {}, text)
   read_joins(rules, Reading {}, text, rules.newline)
   unfold read(rules, state, rules.newline) 3
   unfold step(rules, state, rules.newline[0])

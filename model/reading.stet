@@ -155,6 +155,17 @@ pub spec fn given(rules: Rules, state: Reading) -> [u8] {
   )
 }
 
+// Says whether `after` is `before` with the bytes that were given between two states.
+pub spec fn adds_bytes(
+  rules: Rules,
+  from: Reading,
+  to: Reading,
+  before: [u8],
+  after: [u8],
+) -> Bool {
+  before.is_prefix_of(after) and given(rules, to) == given(rules, from) + after[before.size..]
+}
+
 pub spec fn reading_of(rules: Rules, text: [u8]) -> Reading { read(rules, Reading {}, text) }
 
 // The first fault of a whole text, or none if it's accepted.

@@ -187,6 +187,51 @@ pub proof fn passes_grow(rules: Rules, state: Reading, text: [u8], from: Int, to
   prove text[..from] + text[from..to] == text[..to]
 }
 
+pub proof fn passes_over_nothing(rules: Rules, state: Reading, text: [u8], bytes: [u8]) {
+  require is_between_groups(rules, state), text.is_empty(), bytes.is_empty()
+  claim passes_over(rules, state, text, bytes, state.column)
+
+  read_nothing(rules, state, text)
+}
+
+// A loop that has passed over `text[..at]` goes on over `size` more.
+pub proof fn passes_join(
+  rules: Rules,
+  state: Reading,
+  text: [u8],
+  at: Int,
+  size: Int,
+  front: [u8],
+  back: [u8],
+  from: Int,
+  to: Int,
+) {
+  require 0 <= at, 0 <= size <= text.size - at, passes_over(rules, state, text[..at], front, from)
+  require passes_over(rules, read(rules, state, text[..at]), text[at..][..size], back, to)
+  claim passes_over(rules, state, text[..at + size], front + back, to)
+
+  passes_grow(rules, state, text, at, at + size)
+  prove text[at..][..size] == text[at..at + size]
+}
+
+pub proof fn passes_over_newline(
+  rules: Rules,
+  state: Reading,
+  text: [u8],
+  at: Int,
+  bytes: [u8],
+  column: Int,
+) {
+  require rules.is_sound(), rules.line_length == column, 0 <= at <= text.size
+  require passes_over(rules, state, text[..at], bytes, column),
+    rules.newline.is_prefix_of(text[at..])
+  claim passes_over(rules, state, text[..at + rules.newline.size], bytes, 0)
+
+  passes_grow(rules, state, text, at, at + rules.newline.size)
+  prove text[at..at + rules.newline.size] == rules.newline
+  takes_newline(rules, read(rules, state, text[..at]))
+}
+
 pub proof fn given_grows(rules: Rules, before: Reading, run: [u8], after: Reading) {
   require before.data.size % rules.group_size() == 0,
     run.size * rules.bits % 8 == 0,
@@ -294,15 +339,15 @@ pub proof fn step_is_consistent(rules: Rules, state: Reading, character: u8) {
   }
 }
 
-pub proof fn reading_is_consistent(rules: Rules, text: [u8]) {
-  require rules.is_sound()
+pub proof fn read_is_consistent(rules: Rules, state: Reading, text: [u8]) {
+  require rules.is_sound(), is_consistent(rules, state)
   decreases text.size
-  claim is_consistent(rules, reading_of(rules, text))
+  claim is_consistent(rules, read(rules, state, text))
 
-  unfold read(rules, Reading {}, text)
+  unfold read(rules, state, text)
   if text.size > 0 {
     front = text[..text.size - 1]
-    reading_is_consistent(rules, front)
-    step_is_consistent(rules, reading_of(rules, front), text[text.size - 1])
+    read_is_consistent(rules, state, front)
+    step_is_consistent(rules, read(rules, state, front), text[text.size - 1])
   }
 }
