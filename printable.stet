@@ -4,7 +4,8 @@ pub module
 
 part encoder, decoder, whole, proofs/decoder
 
-import ./model/groups { Bits, decoded, is_data, item, value_of }
+import ./model/accepting { ending_is_accepted, ends_soundly, is_last_line }
+import ./model/groups { Bits, can_end, decoded, is_data, item, value_of }
 import ./model/numbers { byte_of_number, group_grows, last_group, number_of }
 import ./model/reading {
   Reading, adds_bytes, bytes_of, content_end, flaw_at_end, flaw_in, flaw_stays, given,
@@ -15,7 +16,7 @@ import ./model/reading {
 }
 import ./model/wrapping { wrapped_line }
 import ./model/writing { Rules, writes_grow, writes_join, writes_nothing }
-import ./vectors/decoding
+import ./vectors/decoding { group_characters }
 import ./vectors/encoding
 import ./vectors/lines
 import ./vectors/values { Values }
@@ -96,6 +97,7 @@ pub type Format {
   claim is_sound_padding(@padding, @encoding.alphabet)
   claim @padded_to
     == if @padding is :omitted { 1 } else if @bits == 4 { 2 } else if @bits == 5 { 8 } else { 4 }
+  claim @endings.suit(@bits, @padding)
   claim @filler == (@padding.character() else 0)
   claim if @layout is some(layout) { layout.line_break() == @line_break.characters.bytes }
 
@@ -162,7 +164,7 @@ pub fn Format.new(
   Format {
     bits,
     padding,
-    padded_to: if padding is :omitted { 1 } else { u8(8 / bits.gcd(8)) },
+    padded_to: if padding is :omitted { 1 } else { u8(group_characters(bits)) },
     filler: Ascii(padding.character() else 0),
     endings: Endings.new(bits, padding),
     line_break,

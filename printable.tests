@@ -5,9 +5,7 @@ test "the table of endings finds the data in every text that's written" {
   for size in 1..20 {
     text = format.encode(List.filled(size, u8(0xff))).bytes
     data_size = text.find_or_end('=')
-    expect format.endings.data_size(text, format.decoding.values) == data_size
-    if format.padding is :optional(_) {
-      expect format.endings.data_size(text[..data_size], format.decoding.values) == data_size
-    }
+    expect format.data_size(text) == data_size
+    if format.padding is :optional(_) { expect format.data_size(text[..data_size]) == data_size }
   }
 }

@@ -1,9 +1,11 @@
 // Which texts the model accepts, in terms of those that it writes. Nothing here is ever compiled.
 
-import ./groups { can_end, decoded_undoes_encoded, has_no_leftover, is_data }
+import ./groups {
+  can_end, decoded_joins, decodes, decoded_undoes_encoded, has_no_leftover, is_data,
+}
 import ./reading {
-  Reading, bytes_of, flaw_in, read, read_joins, read_is_consistent, reading_of, step, takes_lines,
-  takes_newline, is_padded,
+  Reading, given, passes_grow, passes_over, takes_on_line, bytes_of, flaw_in, read, read_joins,
+  read_is_consistent, reading_of, step, takes_lines, takes_newline, is_padded,
 }
 import ./wrapping { wrapped_joins }
 import ./writing { Rules }
@@ -67,4 +69,74 @@ proof fn last_break_is_optional(rules: Rules, text: [u8]) {
   unfold read(rules, state, rules.newline) 3
   unfold step(rules, state, rules.newline[0])
   unfold step(rules, step(rules, state, '\r'), '\n')
+}
+
+// Says whether `ending` is `size` characters and sound padding, if those are in the alphabet.
+pub spec fn ends_soundly(rules: Rules, ending: [u8], size: Int) -> Bool {
+  require 0 <= size <= ending.size
+
+  can_end(rules.bits, size)
+    and (ending.size == rules.padded_size(size)
+      or ending.size == size and not rules.is_pad_required)
+    and (every at in size..ending.size { rules.pad == ending[at] })
+    and if is_data(rules.alphabet, ending[..size]) {
+      has_no_leftover(rules.alphabet, rules.bits, ending[..size])
+    }
+}
+
+// Says whether `text[from..to]` fits on a line, and has nothing after it but a break.
+pub spec fn is_last_line(rules: Rules, text: [u8], from: Int, to: Int) -> Bool {
+  require 0 <= from <= to <= text.size
+
+  match rules.line_length {
+    some(length) => to - from <= length and (to == text.size or text[to..] == rules.newline)
+    none => to == text.size
+  }
+}
+
+// Whole groups in whole lines, and then a sound ending.
+pub proof fn ending_is_accepted(
+  rules: Rules,
+  text: [u8],
+  from: Int,
+  to: Int,
+  size: Int,
+  before: [u8],
+  after: [u8],
+) {
+  require rules.is_sound(), 0 <= from <= to <= text.size, 0 < size <= to - from
+  require passes_over(rules, Reading {}, text[..from], before, 0),
+    is_last_line(rules, text, from, to)
+  require ends_soundly(rules, text[from..to], size)
+  require decodes(rules.alphabet, rules.bits, text[from..to][..size], before, after)
+  claim flaw_in(rules, text) is none and bytes_of(rules, text) == after
+
+  (run, padding) = (text[from..from + size], text[from + size..to])
+  prove text[from..to][..size] == run
+  start = reading_of(rules, text[..from])
+  total = start.data.size + size
+  prove start.data.size * rules.bits % 8 == 0
+      and total * rules.bits % 8 == size * rules.bits % 8
+      and rules.padded_size(total) == start.data.size + rules.padded_size(size) by {
+    cases rules.bits
+  }
+
+  takes_on_line(rules, start, run, false)
+  passes_grow(rules, Reading {}, text, from, from + size)
+  prove has_no_leftover(rules.alphabet, rules.bits, start.data + run)
+  prove every at in 0..padding.size { rules.pad == padding[at] } by {
+    prove padding[at] == text[from..to][size + at]
+  }
+
+  takes_on_line(rules, reading_of(rules, text[..from + size]), padding, true)
+  passes_grow(rules, Reading {}, text, from + size, to)
+  end = reading_of(rules, text[..to])
+  prove end.data == start.data + run and end.pads == padding.size
+  prove is_padded(rules, end) or end.pads == 0 and not rules.is_pad_required by { cases rules.bits }
+  passes_grow(rules, Reading {}, text, to, text.size)
+  prove text[..text.size] == text and text[to..text.size] == text[to..]
+  if to < text.size { takes_newline(rules, end) }
+  prove flaw_in(rules, text) is none and reading_of(rules, text).data == start.data + run
+  decoded_joins(rules.alphabet, rules.bits, start.data, run)
+  prove start.data[..start.data.size] == start.data and given(rules, Reading {}).is_empty()
 }

@@ -38,3 +38,49 @@ proof fn passes_over_block(
     prove text[..used] == rules.lines(run[..run.size - 1], seen.column) + [run[run.size - 1]]
   }
 }
+
+proof fn low_bytes_match(word: u64, byte: u8, count: Int) {
+  require count == ((word ^ (u64(byte) * 0x0101_0101_0101_0101)) | (1 << 56)).trailing_zeros() >> 3
+  claim 0 <= count <= 7 by bits
+  claim every back in 0..7 {
+    if back < count { u8.wrap(word >> (8 * back)) == byte }
+  } by {
+    cases count
+  }
+}
+
+proof fn entry_is_sound(format: Format, text: [u8], size: Int, entry: u8) {
+  spec pads = text.size - size
+
+  require 0 < size <= text.size, pads <= 7
+  require every back in 0..7 {
+    if back < pads { text[text.size - 1 - back] == format.filler }
+  }
+
+  require entry == format.endings.spare_bits[text.size % 8 * 8 + pads]
+  require ((format.decoding.values.table[text[size - 1] & 127] | no_ending) & entry) == 0
+
+  claim ends_soundly(format.rules(), text, size)
+
+  rules = format.rules()
+  at = text.size % 8 * 8 + pads
+  prove (at / 8 + 8 - at % 8) % 8 == size % 8 and at % 8 == pads
+  prove is_entry(entry, format.bits, format.padding, size % 8, pads)
+  prove entry != no_ending
+  prove size % 8 * format.bits % 8 == size * format.bits % 8 by { cases format.bits }
+  prove text.size == rules.padded_size(size) or pads == 0 and not rules.is_pad_required by {
+    cases format.bits, size % 8
+  }
+
+  prove every place in size..text.size { rules.pad == text[place] } by {
+    prove text[text.size - 1 - (text.size - 1 - place)] == format.filler
+  }
+
+  last = text[size - 1]
+  if value_of(rules.alphabet, last) < 64 {
+    prove last < 128 and format.decoding.values.table[last & 127] == value_of(rules.alphabet, last)
+    prove value_of(rules.alphabet, last) % (1 << (size * format.bits % 8)) == 0 by {
+      cases size * format.bits % 8
+    }
+  }
+}

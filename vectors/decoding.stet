@@ -268,7 +268,7 @@ inline fn store_row<lanes>(row: [u8; lanes], bits: Bits, edit bytes: [u8], start
   store_cells(row, edit bytes, cell => start + cell * 2 * bits)
 }
 
-inline fn group_characters(bits: Int) -> Int {
+pub inline fn group_characters(bits: Int) -> Int {
   if bits == 4 { 2 } else if bits == 5 { 8 } else { 4 }
 }
 
