@@ -1,13 +1,14 @@
 // Which texts the model accepts, in terms of those that it writes. Nothing here is ever compiled.
 
 import ./groups {
-  can_end, decoded_joins, decodes, decoded_undoes_encoded, has_no_leftover, is_data,
+  can_end, decoded_joins, decodes, encoded_undoes_decoded, decoded_undoes_encoded, has_no_leftover,
+  is_data,
 }
 import ./reading {
-  Reading, given, passes_grow, passes_over, takes_on_line, bytes_of, flaw_in, read, read_joins,
-  read_is_consistent, reading_of, step, takes_lines, takes_newline, is_padded,
+  Reading, is_consistent, given, passes_grow, passes_over, takes_on_line, bytes_of, flaw_in, read,
+  read_joins, read_is_consistent, reading_of, step, takes_lines, takes_newline, is_padded,
 }
-import ./wrapping { wrapped_joins }
+import ./wrapping { columns_add, wrapped_joins, wrapped_line }
 import ./writing { Rules }
 
 pub proof fn spelling_is_accepted(rules: Rules, text: [u8], bytes: [u8]) {
@@ -43,6 +44,7 @@ proof fn content_is_accepted(rules: Rules, characters: [u8], pads: Int) {
   read_joins(rules, Reading {}, front, back)
   if rules.line_length is some(length) {
     wrapped_joins(characters, padding, 0, length, rules.newline)
+    columns_add(characters.size, pads, length)
   }
 
   prove rules.lines(characters + padding, 0) == front + back
@@ -139,4 +141,92 @@ pub proof fn ending_is_accepted(
   prove flaw_in(rules, text) is none and reading_of(rules, text).data == start.data + run
   decoded_joins(rules.alphabet, rules.bits, start.data, run)
   prove start.data[..start.data.size] == start.data and given(rules, Reading {}).is_empty()
+}
+
+pub proof fn accepted_is_spelling(rules: Rules, text: [u8]) {
+  require rules.is_sound(), flaw_in(rules, text) is none
+  claim rules.spells(text, bytes_of(rules, text))
+
+  state = reading_of(rules, text)
+  bytes = bytes_of(rules, text)
+  read_is_consistent(rules, Reading {}, text)
+  reading_is_written(rules, text)
+  prove rules.is_nearly(text, rules.all_lines(content_of(rules, state)))
+  prove can_end(rules.bits, state.data.size)
+      and has_no_leftover(rules.alphabet, rules.bits, state.data) by {
+    cases rules.bits
+  }
+
+  encoded_undoes_decoded(rules.alphabet, rules.bits, state.data)
+  prove rules.data(bytes) == state.data
+  if is_padded(rules, state) {
+    prove state.data.size + state.pads == rules.padded_size(state.data.size) by { cases rules.bits }
+    prove content_of(rules, state) == rules.content(bytes)
+  } else {
+    prove content_of(rules, state) == rules.data(bytes)
+  }
+}
+
+spec fn content_of(rules: Rules, state: Reading) -> [u8] {
+  state.data + repeated_byte(rules.pad else 0, max(state.pads, 0))
+}
+
+// Says whether `text` is the state's content in lines, as far as the text has got.
+spec fn is_written(rules: Rules, state: Reading, text: [u8]) -> Bool {
+  filled = rules.lines(content_of(rules, state), 0)
+  column = rules.column_after(0, content_of(rules, state).size)
+  if state.is_after_last_line { return column > 0 and text == filled + rules.newline }
+  if rules.line_length == state.column {
+    return column == 0 and filled == text + if state.is_after_cr { ['\n'] } else { rules.newline }
+  }
+
+  column == state.column and text == filled + if state.is_after_cr { ['\r'] } else { [] }
+}
+
+proof fn reading_is_written(rules: Rules, text: [u8]) {
+  require rules.is_sound(), reading_of(rules, text).flaw is none
+  decreases text.size
+  claim is_written(rules, reading_of(rules, text), text)
+
+  unfold read(rules, Reading {}, text)
+  if text.is_empty() {
+    prove content_of(rules, Reading {}).is_empty()
+    if rules.line_length is some(length) {
+      wrapped_line(content_of(rules, Reading {}), 0, length, rules.newline)
+    }
+  } else {
+    (front, last) = (text[..text.size - 1], text[text.size - 1])
+    prove reading_of(rules, front).flaw is none by {
+      unfold step(rules, reading_of(rules, front), last)
+    }
+
+    reading_is_written(rules, front)
+    read_is_consistent(rules, Reading {}, front)
+    step_is_written(rules, reading_of(rules, front), front, last)
+    prove front + [last] == text
+  }
+}
+
+proof fn step_is_written(rules: Rules, state: Reading, text: [u8], character: u8) {
+  spec after = step(rules, state, character)
+
+  require rules.is_sound(),
+    is_consistent(rules, state),
+    is_written(rules, state, text),
+    after.flaw is none
+
+  claim is_written(rules, after, text + [character])
+
+  unfold step(rules, state, character)
+  content = content_of(rules, state)
+  if after.data.size + after.pads == state.data.size + state.pads {
+    prove content_of(rules, after) == content
+  } else {
+    prove content_of(rules, after) == content + [character]
+    if rules.line_length is some(length) {
+      wrapped_joins(content, [character], 0, length, rules.newline)
+      wrapped_line([character], state.column, length, rules.newline)
+      columns_add(content.size, 1, length)
+    }
+  }
 }

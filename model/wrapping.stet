@@ -30,6 +30,11 @@ pub proof fn one_more_line(size: Int, length: Int) {
   claim (length + size) / length == size / length + 1, (length + size) % length == size % length
 }
 
+pub proof fn columns_add(first: Int, second: Int, length: Int) {
+  require first >= 0, second >= 0, length >= 1
+  claim (first % length + second) % length == (first + second) % length
+}
+
 pub proof fn wrapped_joins(front: [u8], back: [u8], column: Int, length: Int, newline: [u8]) {
   require 0 <= column <= length, length >= 1
   decreases 2 * front.size + if column == length { 1 } else { 0 }
