@@ -2,7 +2,10 @@
 // program. A claim is about the calls that return.
 
 import ./model/accepting { accepted_is_spelling, spelling_is_accepted }
-import ./model/reading { flaw_in }
+import ./model/faults { completion, fault_is_first, is_there }
+import ./model/reading {
+  Flaw, Reading, bytes_of, flaw_in, flaw_stays, given, is_same_fault, reading_of,
+}
 import ./printable { Decoder, Encoder, Fault, Format }
 
 // What I encode, I get back when I decode it.
@@ -28,6 +31,23 @@ pub fn only_what_is_written(format: Format, text: [u8]) -> List<u8> fails Fault 
   format.decode(text)
 }
 
+// A fault names a character of the kind that it says. Nothing before it is wrong, since some ending
+// makes that part a sound text, and I get only the bytes that pushing that part alone would give.
+pub fn fault_comes_first(format: Format, text: [u8], edit bytes: List<u8>) fails Fault {
+  spec rules = format.rules()
+
+  claim if fails fault {
+    is_there(rules, text, Flaw { kind: fault.kind, position: fault.position })
+      and flaw_in(rules, text[..fault.position] + completion(rules, text[..fault.position])) is none
+      and bytes == old bytes + given(rules, reading_of(rules, text[..fault.position]))
+  }
+
+  proof if flaw_in(rules, text) is some(flaw) { fault_is_first(rules, text, flaw) }
+  var decoder = Decoder.new(format)
+  decoder.push(text, edit bytes)
+  decoder.finish(edit bytes)
+}
+
 // The text is the same however I divide the bytes.
 pub fn encode_in_pieces(format: Format, pieces: [List<u8>]) -> List<u8> {
   claim result == format.rules().text(joined(pieces))
@@ -47,10 +67,10 @@ pub fn encode_in_pieces(format: Format, pieces: [List<u8>]) -> List<u8> {
 
 // So are the bytes and the fault, however I divide the text.
 pub fn decode_in_pieces(format: Format, pieces: [List<u8>], edit bytes: List<u8>) fails Fault {
-  claim bytes == old bytes + reading.bytes_of(format.rules(), joined(pieces))
+  claim bytes == old bytes + bytes_of(format.rules(), joined(pieces))
   claim if succeeds { flaw_in(format.rules(), joined(pieces)) is none }
   claim if fails fault {
-    reading.is_same_fault(flaw_in(format.rules(), joined(pieces)), fault)
+    is_same_fault(flaw_in(format.rules(), joined(pieces)), fault)
   }
 
   var decoder = Decoder.new(format)
@@ -60,12 +80,7 @@ pub fn decode_in_pieces(format: Format, pieces: [List<u8>], edit bytes: List<u8>
 
     prove joined(pieces) == joined(pieces[..at + 1]) + joined(pieces[at + 1..])
     prove joined(pieces)[..joined(pieces[..at + 1]).size] == decoder.input + piece
-    proof reading.flaw_stays(
-      format.rules(),
-      reading.Reading {},
-      joined(pieces),
-      joined(pieces[..at + 1]).size,
-    )
+    proof flaw_stays(format.rules(), Reading {}, joined(pieces), joined(pieces[..at + 1]).size)
     decoder.push(piece, edit bytes)
   }
 
