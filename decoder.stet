@@ -24,6 +24,8 @@ Fault is Shown {
   fn text(self) -> Text { "{@kind.description} at position {@position}" }
 }
 
+type Position = Int where it >= 0
+
 // A line break can't always be judged when it begins. Each case holds the position of its start.
 type PendingBreak =
   // A CR has come, and the LF hasn't.
@@ -50,6 +52,8 @@ pub unique type Decoder {
 internal spec fn Decoder.rules(self) -> Rules { @reader.rules() }
 
 pub fn Decoder.new(format: Format) -> Decoder {
+  claim never panics
+  claim terminates
   claim result.rules() == format.rules() and result.input.is_empty() and result.output.is_empty()
 
   proof read_nothing(format.rules(), Reading {}, [])
@@ -61,6 +65,8 @@ pub fn Decoder.new(format: Format) -> Decoder {
 pub fn Decoder.push(edit self, text: [u8], edit out: List<u8>) fails Fault {
   spec state = reading_of((old self).rules(), old @input + text)
 
+  claim never panics except [text_is_too_long]
+  claim terminates
   claim @rules() == (old self).rules() and @input == old @input + text
   claim (old out).is_prefix_of(out) and @output == old @output + out[(old out).size..]
   claim @output == given(@rules(), state)
@@ -73,6 +79,7 @@ pub fn Decoder.push(edit self, text: [u8], edit out: List<u8>) fails Fault {
   prove (@input + text)[..@input.size] == @input
   @input = proof_only(@input + text)
   if @fault is some(fault) { fail fault }
+  if @reader.position.checked_add(text.size) is none { text_is_too_long() }
   @reader.read(text, edit out) catch fault {
     @fault = fault
     @output = proof_only(@output + out[(old out).size..])
@@ -82,8 +89,12 @@ pub fn Decoder.push(edit self, text: [u8], edit out: List<u8>) fails Fault {
   @output = proof_only(@output + out[(old out).size..])
 }
 
+fn text_is_too_long() -> never { panic("a text can't have 2^63 characters") }
+
 // Checks that the text may end here, and appends the bytes of its last group if that's short.
 pub fn Decoder.finish(take self, edit out: List<u8>) fails Fault {
+  claim never panics
+  claim terminates
   claim (old out).is_prefix_of(out)
     and @output + out[(old out).size..] == bytes_of(@rules(), @input)
   claim if succeeds { flaw_in(@rules(), @input) is none }
@@ -97,16 +108,16 @@ pub fn Decoder.finish(take self, edit out: List<u8>) fails Fault {
 type Reader {
   format: Format,
   // The position of the next character.
-  position: Int = 0,
+  position: Position = 0,
   // The values of the `group_size` characters that have come since the last whole group.
   group: u64 = 0,
   group_size: Size = 0,
   // The position after the last character of data or padding, while a group is unfinished.
-  content_end: Int = 0,
+  content_end: Position = 0,
   padding_start: Int? = none,
   padding_size: Size = 0,
   // The number of characters on the current line, if the format has lines.
-  column: Size = 0,
+  column: Column = 0,
   pending_break: PendingBreak? = none,
   // Scratch space for a block's characters, without their line breaks.
   unwrapped: List<u8> = [],
@@ -174,7 +185,7 @@ fn Reader.read(edit self, text: [u8], edit out: List<u8>) fails Fault {
   spec rules = old @rules()
   spec after = read(rules, old @seen, text)
 
-  proved require @is_valid()
+  proved require @is_valid() and @position + text.size <= Int.max_value()
   claim @format == old @format and adds_bytes(rules, old @seen, after, old out, out)
   claim if succeeds { @is_valid() and @seen == after }
   claim if fails fault { is_same_fault(after.flaw, fault) }
@@ -186,7 +197,7 @@ fn Reader.read(edit self, text: [u8], edit out: List<u8>) fails Fault {
       and @format == old @format
       and @is_valid()
       and @seen == read(rules, old @seen, text[..at])
-    invariant adds_bytes(rules, old @seen, @seen, old out, out)
+    invariant @position == old @position + at and adds_bytes(rules, old @seen, @seen, old out, out)
 
     proof read_one_more(rules, old @seen, text, at)
     proof flaw_stays(rules, old @seen, text, at + 1)
@@ -205,7 +216,8 @@ fn Reader.read(edit self, text: [u8], edit out: List<u8>) fails Fault {
     invariant @format == old @format
       and @is_valid()
       and @seen == read(rules, old @seen, text[..next])
-    invariant adds_bytes(rules, old @seen, @seen, old out, out)
+    invariant @position == old @position + next
+      and adds_bytes(rules, old @seen, @seen, old out, out)
 
     proof read_one_more(rules, old @seen, text, next)
     proof flaw_stays(rules, old @seen, text, next + 1)
@@ -220,8 +232,11 @@ fn Reader.is_between_groups(self) -> Bool { @group_size == 0 and @pending_break 
 
 // Decodes whole groups from the start of `text`, and returns how much of it they took.
 inline fn Reader.read_groups(edit self, text: [u8], edit out: List<u8>) -> Size {
-  proved require @is_valid() and @is_between_groups()
-  claim result <= text.size and @format == old @format and @is_valid()
+  proved require @is_valid() and @is_between_groups() and @position + text.size <= Int.max_value()
+  claim result <= text.size
+    and @position == old @position + result
+    and @format == old @format
+    and @is_valid()
   claim @seen == read(@rules(), old @seen, text[..result])
   claim adds_bytes(@rules(), old @seen, @seen, old out, out)
 
@@ -237,7 +252,7 @@ fn Format.read_groups(
   self,
   text: [u8],
   seen: ProofOnly<Reading>,
-  edit column: Size,
+  edit column: Column,
   edit unwrapped: List<u8>,
   edit out: List<u8>,
 ) -> Size {
@@ -306,7 +321,7 @@ fn Format.read_usual_lines(
   layout: lines.Layout,
   text: [u8],
   _seen: ProofOnly<Reading>,
-  edit column: Size,
+  edit column: Column,
   edit out: List<u8>,
 ) -> Size {
   proved require @layout == layout and @decoding.reads_lines(layout)
@@ -397,9 +412,12 @@ inline fn Format.read_full_lines(
 fn Reader.read_character(edit self, character: u8, edit out: List<u8>) fails Fault {
   spec after = step(old @rules(), old @seen, character)
 
-  proved require @is_valid()
+  proved require @is_valid() and @position < Int.max_value()
   claim @format == old @format and adds_bytes(@rules(), old @seen, after, old out, out)
-  claim if succeeds { @is_valid() and @seen == after }
+  claim if succeeds {
+    @position == old @position + 1 and @is_valid() and @seen == after
+  }
+
   claim if fails fault { is_same_fault(after.flaw, fault) }
 
   proof step_is_consistent(@rules(), @seen, character)
@@ -428,7 +446,7 @@ fn Reader.read_value(edit self, value: u8, edit out: List<u8>) fails Fault {
   spec character = item(old @rules().alphabet, value)
   spec after = step(old @rules(), old @seen, character)
 
-  proved require @is_valid() and @pending_break is none
+  proved require @is_valid() and @pending_break is none and @position < Int.max_value()
   proved require value < 64 and value == value_of(@rules().alphabet, character)
   claim @format == old @format and @position == old @position
   claim adds_bytes(@rules(), old @seen, after, old out, out)
@@ -455,7 +473,10 @@ fn Reader.read_padding(edit self) fails Fault {
   spec character = old @rules().pad else 0
   spec after = step(old @rules(), old @seen, character)
 
-  proved require @is_valid() and @pending_break is none and @rules().pad is not none
+  proved require @is_valid()
+    and @pending_break is none
+    and @position < Int.max_value()
+    and @rules().pad is not none
   claim @format == old @format and @position == old @position and after.data == (old @seen).data
   claim if succeeds { @agrees_with(after) }
   claim if fails fault { is_same_fault(after.flaw, fault) }

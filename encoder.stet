@@ -7,7 +7,7 @@ pub unique type Encoder {
   held: [u8; max_group_bytes] = [0; max_group_bytes],
   held_size: Size = 0,
   // The number of characters on the current line, if the format has lines.
-  column: Size = 0,
+  column: Column = 0,
   // Characters on their way to being cut into lines. It's empty between calls.
   unwrapped: List<u8> = [],
   // All the bytes that have been pushed, and all the text that's been appended for them.
@@ -27,6 +27,8 @@ pub unique type Encoder {
 internal spec fn Encoder.rules(self) -> Rules { @format.rules() }
 
 pub fn Encoder.new(format: Format) -> Encoder {
+  claim never panics
+  claim terminates
   claim result.rules() == format.rules() and result.input.is_empty() and result.output.is_empty()
 
   proof writes_nothing(format.rules(), [], 0)
@@ -35,6 +37,8 @@ pub fn Encoder.new(format: Format) -> Encoder {
 
 // Appends the text for `bytes` to `out`. Up to four bytes are held back until their group is whole.
 pub fn Encoder.push(edit self, bytes: [u8], edit out: List<u8>) {
+  claim never panics
+  claim terminates
   claim @rules() == (old self).rules() and @input == old @input + bytes
   claim (old out).is_prefix_of(out) and @output == old @output + out[(old out).size..]
 
@@ -69,11 +73,13 @@ pub fn Encoder.push(edit self, bytes: [u8], edit out: List<u8>) {
 // Appends the end of the text to `out`: the bytes that were held back, any padding, and the line
 // break that ends the last line.
 pub fn Encoder.finish(take self, edit out: List<u8>) {
+  claim never panics
+  claim terminates
   claim (old out).is_prefix_of(out) and @output + out[(old out).size..] == @rules().text(@input)
 
   proof writes_grow(@format.rules(), @input, @input.size - @held_size, @input.size, 0)
   prove @input[..@input.size] == @input
-  var column = @column
+  var column: Column = @column
   if @held_size > 0 {
     @format.write(@held[..@held_size], edit column, edit @unwrapped, edit out)
   }
@@ -85,7 +91,7 @@ pub fn Encoder.finish(take self, edit out: List<u8>) {
 fn Format.write(
   self,
   bytes: [u8],
-  edit column: Size,
+  edit column: Column,
   edit unwrapped: List<u8>,
   edit out: List<u8>,
 ) {
@@ -129,7 +135,7 @@ fn Format.write_usual_lines(
   self,
   layout: lines.Layout,
   bytes: [u8],
-  edit column: Size,
+  edit column: Column,
   edit out: List<u8>,
 ) {
   proved require @layout == layout and @encoding.writes_lines(layout)
@@ -182,7 +188,7 @@ fn Format.write_on_line(
   self,
   layout: lines.Layout,
   bytes: [u8],
-  edit column: Size,
+  edit column: Column,
   edit out: List<u8>,
 ) {
   proved require @layout == layout and @bits == 6 and layout.is_usual()
@@ -200,7 +206,7 @@ fn Format.write_on_line(
   if column == layout.length { @end_line(edit column, edit out) }
 }
 
-fn Format.end_line(self, edit column: Size, edit out: List<u8>) {
+fn Format.end_line(self, edit column: Column, edit out: List<u8>) {
   claim column == 0 and out == old out + if old column > 0 { @rules().newline } else { [] }
 
   if column > 0 { out.extend(@line_break.characters) }

@@ -15,10 +15,10 @@ import ./model/reading {
   step, step_is_consistent,
 }
 import ./model/wrapping { wrapped_line }
-import ./model/writing { Rules, writes_grow, writes_join, writes_nothing }
+import ./model/writing { Rules, text_is_ascii, writes_grow, writes_join, writes_nothing }
 import ./vectors/decoding { group_characters }
 import ./vectors/encoding
-import ./vectors/lines
+import ./vectors/lines { Column }
 import ./vectors/values { Values }
 
 // The alphabets of RFC 4648.
@@ -127,6 +127,8 @@ pub fn Format.new(
   line_break: LineBreak = :lf,
   use_avx512: Bool = false,
 ) -> Format fails FormatError {
+  claim never panics
+  claim terminates
   claim succeeds
     == (is_sound(alphabet.bytes)
       and (alphabet.size == 16 or alphabet.size == 32 or alphabet.size == 64)

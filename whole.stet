@@ -7,6 +7,8 @@ const spare_room = 80
 
 // Returns the text for bytes that are all at hand.
 pub fn Format.encode(self, bytes: [u8]) -> Text {
+  claim never panics
+  claim terminates
   claim result.bytes == @rules().text(bytes)
 
   if @layout is none and encoding.min_short <= bytes.size <= encoding.max_short {
@@ -22,15 +24,19 @@ fn Format.encode_any(self, bytes: [u8]) -> Text {
   var size = @padded_size((bytes.size * 8).ceil_div(@bits))
   if @layout is some(layout) { size += size.ceil_div(layout.length) * layout.newline_size }
 
-  var column: Size = 0, unwrapped = List<u8>(), out = List<u8>()
+  var column: Column = 0, unwrapped = List<u8>(), out = List<u8>()
   out.reserve_exact(size + spare_room)
   @write(bytes, edit column, edit unwrapped, edit out)
   @end_line(edit column, edit out)
+  proof text_is_ascii(@rules(), bytes)
+  proof utf8_ascii(out)
   out.into_text() else panic("a format's characters are all ASCII")
 }
 
 // Returns the bytes for a text that's all at hand.
 pub fn Format.decode(self, text: [u8]) -> List<u8> fails Fault {
+  claim never panics
+  claim terminates
   claim if succeeds {
     flaw_in(@rules(), text) is none and result == bytes_of(@rules(), text)
   }

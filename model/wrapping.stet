@@ -64,3 +64,16 @@ pub proof fn wrapped_line(characters: [u8], column: Int, length: Int, newline: [
 
   unfold wrapped(characters, column, length, newline) 2
 }
+
+pub proof fn wrapped_is_ascii(characters: [u8], column: Int, length: Int, newline: [u8]) {
+  require 0 <= column < length
+  require every character in characters { character < 128 }
+  require every character in newline { character < 128 }
+  decreases characters.size
+  claim every character in wrapped(characters, column, length, newline) { character < 128 }
+
+  unfold wrapped(characters, column, length, newline)
+  if characters.size >= length - column {
+    wrapped_is_ascii(characters[length - column..], 0, length, newline)
+  }
+}

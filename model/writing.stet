@@ -1,7 +1,7 @@
 // The text that a format writes, for claims. Nothing here is ever compiled.
 
 import ./groups { Bits, is_distinct, encoded, encoded_joins }
-import ./wrapping { wrapped, wrapped_joins, wrapped_line }
+import ./wrapping { wrapped, wrapped_is_ascii, wrapped_joins, wrapped_line }
 
 // What a format was made from, with none of what it works out for speed.
 pub spec data Rules {
@@ -151,5 +151,16 @@ pub proof fn writes_grow(rules: Rules, bytes: [u8], from: Int, to: Int, column: 
   } else {
     writes_join(rules, bytes[..from], bytes[from..to], column)
     prove bytes[..from] + bytes[from..to] == bytes[..to]
+  }
+}
+
+pub proof fn text_is_ascii(rules: Rules, bytes: [u8]) {
+  require rules.is_sound()
+  claim every character in rules.text(bytes) { character < 128 }
+
+  prove every character in rules.content(bytes) { character < 128 }
+
+  if rules.line_length is some(length) {
+    wrapped_is_ascii(rules.content(bytes), 0, length, rules.newline)
   }
 }

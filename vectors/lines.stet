@@ -13,6 +13,9 @@ const overshoot = 80
 
 pub type Length = Int where it >= 1
 
+// The number of characters on a line so far. A stream's line can be longer than any list.
+pub type Column = Int where it >= 0
+
 // `newline` holds the one or two characters of a line break, the first in its low byte.
 pub type Layout { pub readonly length: Length, newline: u16, pub readonly newline_size: Int }
   where 1 <= newline_size <= 2
@@ -50,7 +53,7 @@ pub spec fn usual_characters(size: Int) -> [u8] {
 
 // Moves `characters` to the end of `out`, with a line break after each line that they fill.
 // `column` is the number of characters that are already on the current line.
-pub simd fn Layout.wrap(self, edit characters: List<u8>, edit column: Size, edit out: List<u8>) {
+pub simd fn Layout.wrap(self, edit characters: List<u8>, edit column: Column, edit out: List<u8>) {
   require column < @length
   claim out == old out + @lines(old characters, old column)
   claim column == (old column + (old characters).size) % @length and characters.is_empty()
@@ -59,13 +62,14 @@ pub simd fn Layout.wrap(self, edit characters: List<u8>, edit column: Size, edit
   characters.grow_by(overshoot, 0)
 
   start = out.size
-  end = start + size + (column + size) / @length * @newline_size
+  (breaks, last_column) = @divide(column, size)
+  end = start + size + breaks * @newline_size
   out.grow_to(end + overshoot, 0)
   proof wrapped_size(old characters, column, @length, @line_break())
   prove characters[..size] == old characters
   (from, to) = @write_full_lines(characters, @length - column, edit out[start..])
   copy_line(characters, from, edit out, start + to, size - from)
-  column = (column + size) % @length
+  column = last_column
   out.truncate(end)
   characters.clear()
 }
@@ -114,7 +118,13 @@ inline fn Layout.write_full_lines(
 // Sets `characters` to the first `limit` characters of `text`, without the line break after each
 // full line. There are fewer if the text ends, or if one of those breaks is missing. It doesn't
 // look inside the lines.
-pub simd fn Layout.unwrap(self, text: [u8], column: Size, limit: Size, edit characters: List<u8>) {
+pub simd fn Layout.unwrap(
+  self,
+  text: [u8],
+  column: Column,
+  limit: Size,
+  edit characters: List<u8>,
+) {
   require column <= @length
   claim characters.size <= limit and characters.size <= text.size
   claim characters.is_prefix_of(@unwrapped(text, column))
@@ -166,9 +176,10 @@ pub spec fn Layout.unwrapped(self, text: [u8], column: Int) -> [u8] {
 
 // Moves `column` past `count` characters, and returns how much text they take up with the line
 // breaks before and between them.
-pub fn Layout.advance(self, edit column: Size, count: Size) -> Size {
+pub fn Layout.advance(self, edit column: Column, count: Size) -> Size {
   spec final = old column + count - 1
 
+  proved require column <= @length, count <= 1 << 48
   claim result >= count
   claim if count == 0 {
     result == 0 and column == old column
@@ -177,9 +188,21 @@ pub fn Layout.advance(self, edit column: Size, count: Size) -> Size {
   }
 
   if count == 0 { return 0 }
-  last = column + count - 1
-  column = last % @length + 1
-  count + last / @length * @newline_size
+  (breaks, last_column) = @divide(column, count - 1)
+  column = last_column + 1
+  count + breaks * @newline_size
+}
+
+// Returns how many lines `count` more characters fill, and the column that they end at.
+inline fn Layout.divide(self, column: Column, count: Size) -> (Column, Column) {
+  proved require column <= @length
+  claim result.0 == (column + count) / @length and result.0 <= count + 1
+  claim result.1 == (column + count) % @length and result.1 < @length
+
+  // With a long enough line, this wouldn't fit an Int.
+  total = u64(column) + u64(count)
+  prove total / @length <= count + 1
+  (Int(total / u64(@length)), Int(total % u64(@length)))
 }
 
 inline fn copy_line(source: [u8], from: Size, edit target: [u8], to: Size, size: Size) {

@@ -1,4 +1,4 @@
-fn unwrapped(text: Str, column: Size, limit: Size) -> Text {
+fn unwrapped(text: Str, column: Column, limit: Size) -> Text {
   var characters = copy "left from the last block".bytes
   Layout.new(4, "\r\n").unwrap(text, column, limit, edit characters)
   characters.utf8_lossy()
@@ -27,11 +27,23 @@ test "what's wrapped is unwrapped in full, and `advance` finds its end" {
   layout = Layout.new(length, newline)
   original = List.filled_by(301, at => u8(33 + at % 90))
 
-  var characters = copy original, column = start, text = List<u8>()
+  var characters = copy original, column: Column = start, text = List<u8>()
   layout.wrap(edit characters, edit column, edit text)
   layout.unwrap(text, start, 4096, edit characters)
   expect characters == original
 
   column = start
   expect layout.advance(edit column, original.size) == text.trim_end().size
+}
+
+// No test could push enough to reach these columns.
+test "the longest line ends where it should" {
+  longest = Int.max_value()
+  layout = Layout.new(longest, "\n")
+  var characters = copy "abcde".bytes, column: Column = longest - 2, text = List<u8>()
+  layout.wrap(edit characters, edit column, edit text)
+  expect text == "ab\ncde".bytes and column == 3
+
+  column = longest - 2
+  expect layout.advance(edit column, 5) == 6 and column == 3
 }

@@ -31,6 +31,9 @@ pub inline fn run(
   last = (count - per_pass) * in_size
   var at: Size = 0
   loop {
+    // A pass that backs up still starts after the one before it.
+    decreases last - at
+
     size = out.size
     for line in 0..(per_pass * in_size + 63) / 64 { input.prefetch(at + lookahead + 64 * line) }
     for line in 0..(per_pass * out_size + 63) / 64 { out.prefetch(size + lookahead + 64 * line) }

@@ -1,6 +1,5 @@
 // The ways to turn a row of characters into their values.
 
-import arrays
 import masks
 import /model/groups { value_of }
 import ./lookup { Chain, Table, looked_up, lookup_row }
@@ -91,7 +90,9 @@ spec fn is_right(
 
 const max_column_sets = 5
 
-data Run { line: u8, offset: u8, columns: u16 }
+type Line = u8 where it < 8
+
+data Run { line: Line, offset: u8, columns: u16 }
 
 pub fn Ranges.find(alphabet: [u8], values: Values) -> Ranges? {
   require alphabet.size <= 64, alphabet.is_ascii()
@@ -111,7 +112,12 @@ pub fn Ranges.find(alphabet: [u8], values: Values) -> Ranges? {
     }
   }
 
-  for run in runs { column_sets.push_unique(run.columns) }
+  for at, run in runs {
+    invariant are_listed(runs[..at], column_sets)
+
+    column_sets.push_unique(run.columns)
+  }
+
   if column_sets.size > max_column_sets { return none }
 
   // What matters is which two sets have the bits that help to pick a distance.
@@ -121,6 +127,7 @@ pub fn Ranges.find(alphabet: [u8], values: Values) -> Ranges? {
       var ordered = copy column_sets
       ordered.swap(0, first)
       ordered.swap(1, second)
+      prove is_permutation(ordered, column_sets)
       if Ranges.arrange(runs, ordered, values) is some(ranges) { return ranges }
     }
   }
@@ -128,8 +135,13 @@ pub fn Ranges.find(alphabet: [u8], values: Values) -> Ranges? {
   none
 }
 
+spec fn are_listed(runs: [Run], column_sets: [u16]) -> Bool {
+  every run in runs { column_sets.has(run.columns) }
+}
+
 // Gives the sets their bits in order, and each line the first tag at which its distances fit.
 fn Ranges.arrange(runs: [Run], column_sets: [u16], values: Values) -> Ranges? {
+  proved require column_sets.size == max_column_sets and are_listed(runs, column_sets)
   claim if result is some(ranges) { ranges.alphabet == values.alphabet }
 
   var by_column = [stray_mark; 16], by_line = [stray_mark; 16], offsets: [u8?; 16] = [none; 16]
@@ -149,7 +161,9 @@ fn Ranges.arrange(runs: [Run], column_sets: [u16], values: Values) -> Ranges? {
     )
   }
 
-  Ranges.checked(by_column, by_line, arrays.map(offsets, offset => offset else 0), values)
+  var distances = [u8(0); 16]
+  for k in 0..16 { distances[k] = offsets[k] else 0 }
+  Ranges.checked(by_column, by_line, distances, values)
 }
 
 // The search isn't proved, so its tables are tried on every byte before they're used.
@@ -185,11 +199,15 @@ simd fn Ranges.checked(
 
 // Returns what a run's characters find, apart from their line's tag.
 fn mark_of(run: Run, column_sets: [u16]) -> u8 {
+  proved require column_sets.size == max_column_sets and column_sets.has(run.columns)
+
   stray_mark ^ (u8(4) << (column_sets.find(run.columns) else panic("each run's set is listed")))
 }
 
 // Adds the distances of one line's runs, and returns the tag that it chose for them.
 fn place_offsets(runs: [Run], column_sets: [u16], edit offsets: [u8?; 16]) -> u8? {
+  proved require column_sets.size == max_column_sets and are_listed(runs, column_sets)
+
   for tag in 0..4 {
     var tried = copy offsets, fits = true
     for run in runs {

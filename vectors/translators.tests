@@ -51,7 +51,8 @@ test "range tables are refused if they would misread a byte" {
   var by_column = copy found.by_column, by_line = copy found.by_line
   by_column[10] = by_column[9]
   by_line[8] = by_line[3]
-  offsets = arrays.map(found.offsets, offset => offset +% 1)
+  var offsets = copy found.offsets
+  for edit offset in offsets { offset = offset +% 1 }
   expect Ranges.checked(by_column, found.by_line, found.offsets, values) is none
   expect Ranges.checked(found.by_column, found.by_line, offsets, values) is none
   expect Ranges.checked(found.by_column, by_line, found.offsets, values) is none
