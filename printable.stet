@@ -2,17 +2,16 @@
 
 pub module
 
-part encoder, decoder, whole, proofs/decoder
+part encoder, decoder, reader, stretches, whole, proofs/decoder
 
 import ./model/accepting { ending_is_accepted, ends_soundly, is_last_line }
 import ./model/groups { Bits, can_end, decoded, is_data, item, value_of }
 import ./model/numbers { byte_of_number, group_grows, last_group, number_of }
 import ./model/reading {
   Reading, adds_bytes, bytes_of, content_end, flaw_at_end, flaw_in, flaw_stays, given,
-  is_between_groups, is_consistent, is_same_fault, passes_grow, passes_join, passes_over,
-  passes_over_full_lines, passes_over_lines, passes_over_newline, passes_over_nothing,
-  passes_over_run, read, read_is_consistent, read_joins, read_nothing, read_one_more, reading_of,
-  step, step_is_consistent,
+  is_between_groups, is_consistent, is_same_fault, passes_over, passes_over_full_lines,
+  passes_over_lines, passes_over_newline, passes_over_nothing, passes_over_run, read, read_grows,
+  read_is_consistent, read_joins, read_nothing, read_one_more, reading_of, step, step_is_consistent,
 }
 import ./model/wrapping { wrapped_line }
 import ./model/writing { Rules, text_is_ascii, writes_grow, writes_join, writes_nothing }

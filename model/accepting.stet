@@ -1,12 +1,12 @@
 // Which texts the model accepts, in terms of those that it writes. Nothing here is ever compiled.
 
 import ./groups {
-  can_end, decoded_joins, decodes, encoded_undoes_decoded, decoded_undoes_encoded, has_no_leftover,
+  can_end, decoded_joins, decoded_undoes_encoded, decodes, encoded_undoes_decoded, has_no_leftover,
   is_data,
 }
 import ./reading {
-  Reading, is_consistent, given, passes_grow, passes_over, takes_on_line, bytes_of, flaw_in, read,
-  read_joins, read_is_consistent, reading_of, step, takes_lines, takes_newline, is_padded,
+  Reading, bytes_of, flaw_in, given, is_consistent, is_padded, passes_over, read, read_grows,
+  read_is_consistent, read_joins, reading_of, step, takes_lines, takes_newline, takes_on_line,
 }
 import ./wrapping { columns_add, wrapped_joins, wrapped_line }
 import ./writing { Rules }
@@ -124,18 +124,18 @@ pub proof fn ending_is_accepted(
   }
 
   takes_on_line(rules, start, run, false)
-  passes_grow(rules, Reading {}, text, from, from + size)
+  read_grows(rules, Reading {}, text, from, size)
   prove has_no_leftover(rules.alphabet, rules.bits, start.data + run)
   prove every at in 0..padding.size { rules.pad == padding[at] } by {
     prove padding[at] == text[from..to][size + at]
   }
 
   takes_on_line(rules, reading_of(rules, text[..from + size]), padding, true)
-  passes_grow(rules, Reading {}, text, from + size, to)
+  read_grows(rules, Reading {}, text, from + size, padding.size)
   end = reading_of(rules, text[..to])
   prove end.data == start.data + run and end.pads == padding.size
   prove is_padded(rules, end) or end.pads == 0 and not rules.is_pad_required by { cases rules.bits }
-  passes_grow(rules, Reading {}, text, to, text.size)
+  read_grows(rules, Reading {}, text, to, text.size - to)
   prove text[..text.size] == text and text[to..text.size] == text[to..]
   if to < text.size { takes_newline(rules, end) }
   prove flaw_in(rules, text) is none and reading_of(rules, text).data == start.data + run

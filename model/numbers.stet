@@ -2,7 +2,7 @@
 // compiled.
 
 import ./groups {
-  Bits, item, byte_of_values, can_end, decoded, decoded_grows, has_no_leftover, is_data, value_of,
+  Bits, byte_of_values, can_end, decoded, decoded_grows, has_no_leftover, is_data, item, value_of,
   values_of,
 }
 import ./reading { Reading, given, is_consistent, is_padded }

@@ -1,6 +1,6 @@
 // The text that a format writes, for claims. Nothing here is ever compiled.
 
-import ./groups { Bits, is_distinct, encoded, encoded_joins }
+import ./groups { Bits, encoded, encoded_joins, is_distinct }
 import ./wrapping { wrapped, wrapped_is_ascii, wrapped_joins, wrapped_line }
 
 // What a format was made from, with none of what it works out for speed.

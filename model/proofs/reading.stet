@@ -16,6 +16,19 @@ pub proof fn read_joins(rules: Rules, state: Reading, front: [u8], back: [u8]) {
   }
 }
 
+// The same, for a loop that has read `text[..at]` and goes on over `size` more.
+pub proof fn read_grows(rules: Rules, state: Reading, text: [u8], at: Int, size: Int) {
+  spec middle = read(rules, state, text[..at])
+
+  require 0 <= at, 0 <= size <= text.size - at
+
+  claim read(rules, state, text[..at + size]) == read(rules, middle, text[at..at + size])
+  claim text[at..][..size] == text[at..at + size]
+
+  read_joins(rules, state, text[..at], text[at..at + size])
+  prove text[..at] + text[at..at + size] == text[..at + size]
+}
+
 pub proof fn read_nothing(rules: Rules, state: Reading, text: [u8]) {
   require text.is_empty()
   claim read(rules, state, text) == state
@@ -178,40 +191,11 @@ pub spec fn passes_over(
     and given(rules, after) == given(rules, state) + bytes
 }
 
-pub proof fn passes_grow(rules: Rules, state: Reading, text: [u8], from: Int, to: Int) {
-  require 0 <= from <= to <= text.size
-  claim read(rules, state, text[..to])
-    == read(rules, read(rules, state, text[..from]), text[from..to])
-
-  read_joins(rules, state, text[..from], text[from..to])
-  prove text[..from] + text[from..to] == text[..to]
-}
-
 pub proof fn passes_over_nothing(rules: Rules, state: Reading, text: [u8], bytes: [u8]) {
   require is_between_groups(rules, state), text.is_empty(), bytes.is_empty()
   claim passes_over(rules, state, text, bytes, state.column)
 
   read_nothing(rules, state, text)
-}
-
-// A loop that has passed over `text[..at]` goes on over `size` more.
-pub proof fn passes_join(
-  rules: Rules,
-  state: Reading,
-  text: [u8],
-  at: Int,
-  size: Int,
-  front: [u8],
-  back: [u8],
-  from: Int,
-  to: Int,
-) {
-  require 0 <= at, 0 <= size <= text.size - at, passes_over(rules, state, text[..at], front, from)
-  require passes_over(rules, read(rules, state, text[..at]), text[at..][..size], back, to)
-  claim passes_over(rules, state, text[..at + size], front + back, to)
-
-  passes_grow(rules, state, text, at, at + size)
-  prove text[at..][..size] == text[at..at + size]
 }
 
 pub proof fn passes_over_newline(
@@ -227,7 +211,7 @@ pub proof fn passes_over_newline(
     rules.newline.is_prefix_of(text[at..])
   claim passes_over(rules, state, text[..at + rules.newline.size], bytes, 0)
 
-  passes_grow(rules, state, text, at, at + rules.newline.size)
+  read_grows(rules, state, text, at, rules.newline.size)
   prove text[at..at + rules.newline.size] == rules.newline
   takes_newline(rules, read(rules, state, text[..at]))
 }

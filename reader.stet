@@ -1,0 +1,304 @@
+part of printable
+
+type Position = Int where it >= 0
+
+// A line break can't always be judged when it begins. Each case holds the position of its start.
+type PendingBreak =
+  // A CR has come, and the LF hasn't.
+  | half(Int)
+  // It ended a short line, which is only right if nothing follows.
+  | early(Int)
+
+// A place in a text, which a Decoder and `Format.decode` both read from. It has no claim of its
+// own, so that its methods can each do part of a change.
+type Reader {
+  format: Format,
+  // The position of the next character.
+  position: Position = 0,
+  // The values of the `group_size` characters that have come since the last whole group.
+  group: u64 = 0,
+  group_size: Size = 0,
+  // The position after the last character of data or padding, while a group is unfinished.
+  content_end: Position = 0,
+  padding_start: Int? = none,
+  padding_size: Size = 0,
+  // The number of characters on the current line, if the format has lines.
+  column: Column = 0,
+  pending_break: PendingBreak? = none,
+  // Scratch space for a block's characters, without their line breaks.
+  unwrapped: List<u8> = [],
+  // What the model has made of the same text.
+  seen: ProofOnly<Reading> = proof_only(Reading {}),
+}
+
+spec fn Reader.rules(self) -> Rules { @format.rules() }
+
+spec fn Reader.is_valid(self) -> Bool { @position == @seen.position and @agrees_with(@seen) }
+
+// The other fields say what `state` does.
+spec fn Reader.agrees_with(self, state: Reading) -> Bool {
+  is_consistent(@rules(), state)
+    and state.flaw is none
+    and @column == state.column
+    and @group_size == state.data.size % @rules().group_size()
+    and @group == number_of(@rules().alphabet, @format.bits, state.data, @group_size)
+    and (@group_size == 0 or @content_end == content_end(@rules(), state))
+    and @padding_size == state.pads
+    and match @padding_start {
+      some(start) => state.pads > 0 and start == state.padding_start
+      none => state.pads == 0
+    }
+    and match @pending_break {
+      some(:half(start)) => state.is_after_cr and start == state.position - 1
+      some(:early(start)) =>
+        state.is_after_last_line and start == state.position - @rules().newline.size
+      none => not state.is_after_cr and not state.is_after_last_line
+    }
+}
+
+// Appends the bytes of the last group, if the text may end here.
+fn Reader.finish(self, edit out: List<u8>) fails Fault {
+  proved require @is_valid()
+  claim if succeeds {
+    flaw_at_end(@rules(), @seen) is none
+      and (old out).is_prefix_of(out)
+      and given(@rules(), @seen) + out[(old out).size..]
+        == decoded(@rules().alphabet, @format.bits, @seen.data)
+  }
+
+  claim if fails fault {
+    is_same_fault(flaw_at_end(@rules(), @seen), fault) and out == old out
+  }
+
+  proof last_group(@rules(), @seen)
+  if @pending_break is some(:half(start)) { fail Fault { kind: :stray_character, position: start } }
+  if @group_size == 0 { return }
+
+  cut_short = Fault { kind: :cut_short, position: @content_end }
+  if @padding_size == 0 {
+    if not @can_end_group() { fail cut_short }
+    @check_leftover_bits()
+    if @format.padding is :required(_) { fail cut_short }
+  } else if not @is_fully_padded() {
+    fail cut_short
+  }
+
+  @format.write_group(@group, @group_size, proof_only(@seen.data), edit out)
+}
+
+// Vectors take the whole groups in the middle of a piece. The characters before and after those are
+// read one at a time, and that's where every fault is found.
+fn Reader.read(edit self, text: [u8], edit out: List<u8>) fails Fault {
+  spec rules = old @rules()
+  spec after = read(rules, old @seen, text)
+
+  proved require @is_valid() and @position + text.size <= Int.max_value()
+  claim @format == old @format and adds_bytes(rules, old @seen, after, old out, out)
+  claim if succeeds { @is_valid() and @seen == after }
+  claim if fails fault { is_same_fault(after.flaw, fault) }
+
+  proof read_nothing(rules, @seen, text[..0])
+  var at: Size = 0
+  while at < text.size and not @is_between_groups() {
+    invariant at <= text.size
+      and @format == old @format
+      and @is_valid()
+      and @seen == read(rules, old @seen, text[..at])
+    invariant @position == old @position + at and adds_bytes(rules, old @seen, @seen, old out, out)
+
+    proof read_one_more(rules, old @seen, text, at)
+    proof flaw_stays(rules, old @seen, text, at + 1)
+    @read_character(text[at], edit out)
+    at += 1
+  }
+
+  if text.size - at >= 8 {
+    used = @read_groups(text[at..], edit out)
+    proof read_grows(rules, old @seen, text, at, used)
+    at += used
+  }
+
+  for next in at..text.size {
+    invariant @format == old @format
+      and @is_valid()
+      and @seen == read(rules, old @seen, text[..next])
+    invariant @position == old @position + next
+      and adds_bytes(rules, old @seen, @seen, old out, out)
+
+    proof read_one_more(rules, old @seen, text, next)
+    proof flaw_stays(rules, old @seen, text, next + 1)
+    @read_character(text[next], edit out)
+  }
+
+  prove text[..text.size] == text
+}
+
+// Padding never completes a group here, so `group_size` stays above 0 once there's been any.
+fn Reader.is_between_groups(self) -> Bool { @group_size == 0 and @pending_break is none }
+
+// Decodes whole groups from the start of `text`, and returns how much of it they took.
+inline fn Reader.read_groups(edit self, text: [u8], edit out: List<u8>) -> Size {
+  proved require @is_valid() and @is_between_groups() and @position + text.size <= Int.max_value()
+  claim result <= text.size
+    and @position == old @position + result
+    and @format == old @format
+    and @is_valid()
+  claim @seen == read(@rules(), old @seen, text[..result])
+  claim adds_bytes(@rules(), old @seen, @seen, old out, out)
+
+  proof last_group(@rules(), @seen)
+  used = @format.read_groups(text, @seen, edit @column, edit @unwrapped, edit out)
+  proof read_is_consistent(@rules(), @seen, text[..used])
+  @position += used
+  @seen = proof_only(read(@rules(), @seen, text[..used]))
+  used
+}
+
+fn Reader.read_character(edit self, character: u8, edit out: List<u8>) fails Fault {
+  spec after = step(old @rules(), old @seen, character)
+
+  proved require @is_valid() and @position < Int.max_value()
+  claim @format == old @format and adds_bytes(@rules(), old @seen, after, old out, out)
+  claim if succeeds {
+    @position == old @position + 1 and @is_valid() and @seen == after
+  }
+
+  claim if fails fault { is_same_fault(after.flaw, fault) }
+
+  proof step_is_consistent(@rules(), @seen, character)
+  proof unfold step(@rules(), @seen, character)
+  if @pending_break is some(pending) {
+    match pending {
+      :half(start) if character == '\n' => @end_line(start)
+      :half(start) => fail Fault { kind: :stray_character, position: start }
+      :early(start) => fail Fault { kind: :misplaced_line_break, position: start }
+    }
+  } else if @format.decoding.values.get(character) is some(value) {
+    @read_value(value, edit out)
+  } else if @format.padding.character() == character {
+    @read_padding()
+  } else if @format.layout is not none and character == @format.line_break.characters[0] {
+    if character == '\n' { @end_line(@position) } else { @pending_break = :half(@position) }
+  } else {
+    fail Fault { kind: :stray_character, position: @position }
+  }
+
+  @position += 1
+  @seen = proof_only(after)
+}
+
+fn Reader.read_value(edit self, value: u8, edit out: List<u8>) fails Fault {
+  spec character = item(old @rules().alphabet, value)
+  spec after = step(old @rules(), old @seen, character)
+
+  proved require @is_valid() and @pending_break is none and @position < Int.max_value()
+  proved require value < 64 and value == value_of(@rules().alphabet, character)
+  claim @format == old @format and @position == old @position
+  claim adds_bytes(@rules(), old @seen, after, old out, out)
+  claim if succeeds { @agrees_with(after) }
+  claim if fails fault { is_same_fault(after.flaw, fault) }
+
+  proof step_is_consistent(@rules(), @seen, character)
+  proof unfold step(@rules(), @seen, character)
+  proof last_group(@rules(), @seen)
+  if @padding_start is some(start) { fail Fault { kind: :misplaced_padding, position: start } }
+  @add_to_line()
+  proof group_grows(@rules(), @seen, character, after)
+  @group = (@group << @format.bits) | value
+  prove @group == (old @group << @format.bits) + value by { cases @format.bits }
+  @group_size += 1
+  if @format.is_whole_groups(@group_size) {
+    @format.write_group(@group, @group_size, proof_only(after.data), edit out)
+    @group = 0
+    @group_size = 0
+  }
+}
+
+fn Reader.read_padding(edit self) fails Fault {
+  spec character = old @rules().pad else 0
+  spec after = step(old @rules(), old @seen, character)
+
+  proved require @is_valid()
+    and @pending_break is none
+    and @position < Int.max_value()
+    and @rules().pad is not none
+  claim @format == old @format and @position == old @position and after.data == (old @seen).data
+  claim if succeeds { @agrees_with(after) }
+  claim if fails fault { is_same_fault(after.flaw, fault) }
+
+  proof step_is_consistent(@rules(), @seen, character)
+  proof unfold step(@rules(), @seen, character)
+  proof last_group(@rules(), @seen)
+  if not @can_end_group() or @is_fully_padded() {
+    fail Fault { kind: :misplaced_padding, position: @position }
+  }
+
+  if @padding_start is none {
+    @check_leftover_bits()
+    @padding_start = @position
+  }
+
+  @add_to_line()
+  @padding_size += 1
+}
+
+fn Reader.add_to_line(edit self) fails Fault {
+  if @format.layout is some(layout) {
+    if @column == layout.length { fail Fault { kind: :line_too_long, position: @position } }
+    @column += 1
+  }
+
+  @content_end = @position + 1
+}
+
+fn Reader.end_line(edit self, break_start: Int) fails Fault {
+  if @column == 0 {
+    fail Fault { kind: :misplaced_line_break, position: break_start }
+  }
+
+  @pending_break = if @format.layout?.length == @column { none } else { :early(break_start) }
+  @column = 0
+}
+
+fn Reader.leftover_bits(self) -> Int { @group_size * @format.bits % 8 }
+
+// The encoder never writes a character that has no bit of any byte in it.
+fn Reader.can_end_group(self) -> Bool { @leftover_bits() < @format.bits }
+
+fn Reader.is_fully_padded(self) -> Bool { @format.is_whole_groups(@group_size + @padding_size) }
+
+// This is only called before any padding is read, so the content ends with the last of the data.
+fn Reader.check_leftover_bits(self) fails Fault {
+  claim succeeds == (@group % (1 << @leftover_bits()) == 0) by { cases @leftover_bits() }
+  claim if fails fault {
+    fault.kind is :nonzero_leftover_bits and fault.position == @content_end - 1
+  }
+
+  if @group.trailing_zeros() < @leftover_bits() {
+    fail Fault { kind: :nonzero_leftover_bits, position: @content_end - 1 }
+  }
+}
+
+// Appends the whole bytes of `group`, which holds the values of the last `size` of `_data`.
+fn Format.write_group(
+  self,
+  group: u64,
+  size: Size,
+  _data: ProofOnly<List<u8>>,
+  edit out: List<u8>,
+) {
+  spec last = _data[_data.size - size..]
+
+  proved require size <= min(8, _data.size) and is_data(@rules().alphabet, _data)
+  proved require group == number_of(@rules().alphabet, @bits, _data, size)
+  claim out == old out + decoded(@rules().alphabet, @bits, last)
+
+  bytes = group >> (size * @bits % 8)
+  count = size * @bits / 8
+  for place in reverse 0..count {
+    invariant out == old out + decoded(@rules().alphabet, @bits, last)[..count - place]
+
+    proof byte_of_number(@rules().alphabet, @bits, _data, size, count - 1 - place)
+    out.push(u8.wrap(bytes >> (8 * place)))
+  }
+}
