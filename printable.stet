@@ -147,6 +147,8 @@ pub fn Format.new(
     }
   }
 
+  claim if fails error { is_reason(error, alphabet.bytes, padding, line_length) }
+
   check_characters(alphabet.bytes)
   bits = match alphabet.size {
     16 => 4
@@ -208,10 +210,34 @@ fn is_printable(character: u8) -> Bool { character is ' '..='~' }
 
 fn check_characters(alphabet: [u8]) fails FormatError {
   claim succeeds == is_sound(alphabet)
+  claim if fails error { is_first_bad_character(error, alphabet) }
 
   for at, character in alphabet {
     if not is_printable(character) { fail :unprintable_character(at) }
     if alphabet[..at].has(character) { fail :repeated_character(at) }
+  }
+}
+
+// Says whether `error` is true of the arguments. Only a sound alphabet is refused for anything but
+// its characters.
+spec fn is_reason(error: FormatError, alphabet: [u8], padding: Padding, line_length: Int?) -> Bool {
+  if not is_sound(alphabet) { return is_first_bad_character(error, alphabet) }
+  match error {
+    :unprintable_character(_) | :repeated_character(_) => false
+    :wrong_alphabet_size(size) => size == alphabet.size and size != 16 and size != 32 and size != 64
+    :unprintable_padding => padding is :required(pad) | :optional(pad) and not 32 <= pad <= 126
+    :padding_in_alphabet => padding is :required(pad) | :optional(pad) and alphabet.has(pad)
+    :line_length_not_positive => line_length is some(length) and length < 1
+  }
+}
+
+spec fn is_first_bad_character(error: FormatError, alphabet: [u8]) -> Bool {
+  match error {
+    :unprintable_character(at) =>
+      0 <= at < alphabet.size and is_sound(alphabet[..at]) and not 32 <= alphabet[at] <= 126
+    :repeated_character(at) =>
+      0 <= at < alphabet.size and is_sound(alphabet[..at]) and alphabet[..at].has(alphabet[at])
+    else => false
   }
 }
 
