@@ -77,13 +77,20 @@ Pieces of 3 bytes go at 0.2 to 0.3, and 100 MB in one call at 3 to 5. One call f
 A stream allocates nothing but its output, and that block if it needs one. `encode` and `decode` allocate their result once, with up to 96 bytes to spare, plus a little for each line break that was decoded.
 
 ## What's proved, and what's tested
-**Proved:**
-- `Format.new` refuses a format exactly when its alphabet has a repeated or unprintable character or the wrong size, its padding is unprintable or in the alphabet, or its line length is less than 1. Which error it gives is only tested.
-- The function that builds the table of values puts each of an alphabet's characters at its value, and no other character. How the decoder uses that table, and the forms of it that vector code uses, are only tested.
+model/ is a plain version for proofs. It says what text is written for some bytes, and how a text is read a character at a time. The main rules are stated in proved.stet, on the functions that you call.
 
-**Only tested:** all of encoding and decoding.
-- The text, the bytes and the fault match a plain version's (tests/plain.stet), for random alphabets, formats, pieces and damage, and for whole inputs of each size up to a few hundred bytes. test/vectors.sh repeats that on the real instructions, with and without AVX-512. Nothing has been run on arm64 or Wasm.
-- Among all short texts of a few characters, only what the encoder writes is accepted, apart from optional padding and the last line break, and nothing before a fault is wrong.
-- The results match RFC 4648's examples and Python's base64 module, and a fault is placed correctly after 4.6 GB.
+**Proved,** for every format, input, method and vector width:
+- `encode` and an `Encoder` write the model's text. `decode` and a `Decoder` give the model's bytes, or its fault with the same kind and position. So the answers are the same whole or in any pieces.
+- What you encode, you get back when you decode it.
+- A text is accepted exactly if the encoder could have written it, apart from optional padding and the last line break.
+- Nothing before a fault is wrong: some ending makes that part a sound text. A `Decoder` gives you the bytes of that part's whole groups, and no others. What's at the fault's position fits its kind, such as padding for `misplaced_padding`.
+- `Format.new` refuses a format exactly when its alphabet has a repeated or unprintable character or the wrong size, its padding is unprintable or in the alphabet, or its line length is less than 1. Its error is true of the format, and names the alphabet's first bad character if there is one. A format that it accepts follows the settings that you gave.
+- `Format.new`, `encode`, `decode`, and `new`, `push` and `finish` of both streams always end, and never panic. The one exception is a check in `Decoder.push`, for a text that reaches 2^63 characters. Running out of memory isn't covered.
 
-**Checked at run time:** that `encode` returns valid text, where its types don't show that, and any index or sum that the compiler couldn't prove safe. No input is known to fail such a check, but that isn't proved.
+**Only tested:**
+- That the model says what it should. The package matches RFC 4648's examples, Python's base64 module and a second plain version (tests/plain.stet), which shares no code with the model. That comparison uses random alphabets, padding characters, line lengths, pieces and damage, and every short text of a few characters. It's also what shows that a fault is the one that the table above describes, where several would fit what's proved.
+- That the machine code does what the source says. test/vectors.sh repeats the comparison on the real instructions, with and without AVX-512, and a fault is placed correctly after 4.6 GB. Nothing has been run on arm64 or Wasm.
+- Which method is chosen, that the vector code doesn't give up on sound text, and what's allocated. A slip there would cost time or memory, but couldn't change an answer.
+- The wording of errors and faults.
+
+**Checked at run time:** the search for an alphabet's range tables isn't proved to find right ones. `Format.new` tries its answer with a proved check, and uses another method if that fails. The compiler also leaves a few dozen guards in the code, which the proofs show can't fail.

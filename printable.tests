@@ -1,4 +1,4 @@
-// `decode` would hide a table that refused sound endings, by falling back on a Decoder.
+// `decode` would hide a table that refused sound endings, by falling back on a Reader.
 test "the table of endings finds the data in every text that's written" {
   format =
     Format.new(each(base16, base32, base64), each(Padding.required('='), :optional('='), :omitted))

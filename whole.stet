@@ -1,6 +1,6 @@
 part of printable
 
-// Input that's all at hand is usually small, so it does without an Encoder or a Decoder if it can.
+// Input that's all at hand is usually small, so it does without an Encoder or a Reader if it can.
 
 // Vector code writes whole rows, so a list needs this much room to spare if it's never to move.
 const spare_room = 80
