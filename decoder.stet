@@ -47,7 +47,6 @@ pub fn Decoder.new(format: Format) -> Decoder {
   claim terminates
   claim result.rules() == format.rules() and result.input.is_empty() and result.output.is_empty()
 
-  proof read_nothing(format.rules(), Reading {}, [])
   Decoder { reader: Reader { format } }
 }
 
@@ -67,7 +66,6 @@ pub fn Decoder.push(edit self, text: [u8], edit out: List<u8>) fails Fault {
   spec rules = @reader.rules()
   proof read_joins(rules, Reading {}, @input, text)
   proof flaw_stays(rules, Reading {}, @input + text, @input.size)
-  prove (@input + text)[..@input.size] == @input
   @input = proof_only(@input + text)
   if @fault is some(fault) { fail fault }
   if @reader.position.checked_add(text.size) is none { text_is_too_long() }

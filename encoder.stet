@@ -31,7 +31,6 @@ pub fn Encoder.new(format: Format) -> Encoder {
   claim terminates
   claim result.rules() == format.rules() and result.input.is_empty() and result.output.is_empty()
 
-  proof writes_nothing(format.rules(), [], 0)
   Encoder { format }
 }
 
@@ -44,30 +43,24 @@ pub fn Encoder.push(edit self, bytes: [u8], edit out: List<u8>) {
 
   spec start = @input.size - @held_size
   @input = proof_only(@input + bytes)
-  prove @input[..start] == (old @input)[..start]
   group_size = @format.group_bytes()
   var at: Size = 0
   if @held_size > 0 {
     at = min(group_size - @held_size, bytes.size)
     @held[@held_size..@held_size + at].copy_from(bytes[..at])
     @held_size += at
-    prove @held[..@held_size] == @input[start..start + @held_size]
     if @held_size < group_size { return }
     @format.write(@held[..@held_size], edit @column, edit @unwrapped, edit out)
     proof writes_grow(@format.rules(), @input, start, start + group_size, 0)
   }
 
   spec middle = (old @input).size + at
-  prove middle % group_size == 0 by { cases @format.bits }
-  prove @format.rules().writes(@input[..middle], 0, @output + out[(old out).size..], @column)
   @held_size = (bytes.size - at) % group_size
   end = bytes.size - @held_size
   @held[..@held_size].copy_from(bytes[end..])
   @format.write(bytes[at..end], edit @column, edit @unwrapped, edit out)
-  prove bytes[at..end] == @input[middle..@input.size - @held_size]
   proof writes_grow(@format.rules(), @input, middle, @input.size - @held_size, 0)
   @output = proof_only(@output + out[(old out).size..])
-  prove @held_size == @input.size % group_size by { cases @format.bits }
 }
 
 // Appends the end of the text to `out`: the bytes that were held back, any padding, and the line
@@ -78,7 +71,6 @@ pub fn Encoder.finish(take self, edit out: List<u8>) {
   claim (old out).is_prefix_of(out) and @output + out[(old out).size..] == @rules().text(@input)
 
   proof writes_grow(@format.rules(), @input, @input.size - @held_size, @input.size, 0)
-  prove @input[..@input.size] == @input
   var column: Column = @column
   if @held_size > 0 {
     @format.write(@held[..@held_size], edit column, edit @unwrapped, edit out)
@@ -109,7 +101,6 @@ fn Format.write(
     return @write_usual_lines(layout, bytes, edit column, edit out)
   }
 
-  proof writes_nothing(@rules(), bytes[..0], column)
   var at: Size = 0
   while at < bytes.size {
     invariant at <= bytes.size
@@ -123,11 +114,9 @@ fn Format.write(
     prove unwrapped == @rules().content(bytes[at..end])
     layout.wrap(edit unwrapped, edit column, edit out)
     proof writes_grow(@rules(), bytes, at, end, old column)
-    prove end == bytes.size or 8 * end % @bits == 0 by { cases @bits }
+    prove end == bytes.size or 8 * end % @bits == 0
     at = end
   }
-
-  prove bytes[..at] == bytes
 }
 
 // These lines hold whole groups, so each can be encoded where it belongs.
@@ -143,28 +132,18 @@ fn Format.write_usual_lines(
   claim (old out).is_prefix_of(out)
     and @rules().writes(bytes, old column, out[(old out).size..], column)
 
-  proof writes_nothing(@rules(), bytes[..0], column)
   var at: Size = 0
   if column > 0 {
     at = min((layout.length - column) / 4 * 3, bytes.size)
     @write_on_line(layout, bytes[..at], edit column, edit out)
   }
 
-  prove at == bytes.size or column == 0 and at % 3 == 0
-  prove (old out).is_prefix_of(out)
-    and @rules().writes(bytes[..at], old column, out[(old out).size..], column)
   spec before = out
   used = @encoding.encode_lines(layout, bytes[at..], edit out)
-  prove bytes[at..][..used] == bytes[at..at + used]
-  prove used % 3 == 0 and @rules().data(bytes[at..at + used]).size % layout.length == 0 by {
-    cases layout.length == 64
-  }
+  prove used % 3 == 0 and @rules().data(bytes[at..at + used]).size % layout.length == 0
 
   prove @rules().content(bytes[at..at + used]) == @rules().data(bytes[at..at + used])
-  proof if used == 0 {
-    writes_nothing(@rules(), bytes[at..at + used], 0)
-    writes_nothing(@rules(), bytes[at..at + used], column)
-  }
+  proof if used == 0 { writes_nothing(@rules(), bytes[at..at + used], column) }
 
   prove @rules().writes(bytes[at..at + used], column, out[before.size..], column)
   proof writes_grow(@rules(), bytes, at, at + used, old column)
@@ -179,8 +158,6 @@ fn Format.write_usual_lines(
     proof writes_grow(@rules(), bytes, at, end, old column)
     at = end
   }
-
-  prove bytes[..at] == bytes
 }
 
 // The characters for `bytes` have to fit on the current line.

@@ -11,14 +11,13 @@ import ./model/reading {
   Reading, adds_bytes, bytes_of, content_end, flaw_at_end, flaw_in, flaw_stays, given,
   is_between_groups, is_consistent, is_same_fault, passes_over, passes_over_full_lines,
   passes_over_lines, passes_over_newline, passes_over_nothing, passes_over_run, read, read_grows,
-  read_is_consistent, read_joins, read_nothing, read_one_more, reading_of, step, step_is_consistent,
+  read_is_consistent, read_joins, read_one_more, reading_of, step, step_is_consistent,
 }
 import ./model/wrapping { wrapped_line }
-import ./model/writing { Rules, text_is_ascii, writes_grow, writes_join, writes_nothing }
+import ./model/writing { Rules, text_is_ascii, writes_grow, writes_nothing }
 import ./vectors/decoding { group_characters }
 import ./vectors/encoding
 import ./vectors/lines { Column }
-import ./vectors/values { Values }
 
 // The alphabets of RFC 4648.
 pub const base16 = "0123456789ABCDEF"
@@ -199,7 +198,7 @@ fn Format.group_bytes(self) -> Int {
 
 // `padded_to` is a power of two.
 fn Format.padded_size(self, characters: Size) -> Int {
-  claim result == @rules().padded_size(characters) by { cases @bits, @padding is :omitted }
+  claim result == @rules().padded_size(characters)
 
   (characters + @padded_to - 1) & -Int(@padded_to)
 }

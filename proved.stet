@@ -79,7 +79,6 @@ pub fn decode_in_pieces(format: Format, pieces: [List<u8>], edit bytes: List<u8>
     invariant bytes == old bytes + decoder.output
 
     prove joined(pieces) == joined(pieces[..at + 1]) + joined(pieces[at + 1..])
-    prove joined(pieces)[..joined(pieces[..at + 1]).size] == decoder.input + piece
     proof flaw_stays(format.rules(), Reading {}, joined(pieces), joined(pieces[..at + 1]).size)
     decoder.push(piece, edit bytes)
   }

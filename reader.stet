@@ -97,16 +97,8 @@ fn Reader.read(edit self, text: [u8], edit out: List<u8>) fails Fault {
   claim if succeeds { @is_valid() and @seen == after }
   claim if fails fault { is_same_fault(after.flaw, fault) }
 
-  proof read_nothing(rules, @seen, text[..0])
   var at: Size = 0
   while at < text.size and not @is_between_groups() {
-    invariant at <= text.size
-      and @format == old @format
-      and @is_valid()
-      and @seen == read(rules, old @seen, text[..at])
-    invariant @position == old @position + at and adds_bytes(rules, old @seen, @seen, old out, out)
-
-    proof read_one_more(rules, old @seen, text, at)
     proof flaw_stays(rules, old @seen, text, at + 1)
     @read_character(text[at], edit out)
     at += 1
@@ -129,8 +121,6 @@ fn Reader.read(edit self, text: [u8], edit out: List<u8>) fails Fault {
     proof flaw_stays(rules, old @seen, text, next + 1)
     @read_character(text[next], edit out)
   }
-
-  prove text[..text.size] == text
 }
 
 // Padding never completes a group here, so `group_size` stays above 0 once there's been any.
@@ -199,7 +189,6 @@ fn Reader.read_value(edit self, value: u8, edit out: List<u8>) fails Fault {
   claim if fails fault { is_same_fault(after.flaw, fault) }
 
   proof step_is_consistent(@rules(), @seen, character)
-  proof unfold step(@rules(), @seen, character)
   proof last_group(@rules(), @seen)
   if @padding_start is some(start) { fail Fault { kind: :misplaced_padding, position: start } }
   @add_to_line()

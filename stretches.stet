@@ -21,11 +21,9 @@ fn Format.read_groups(
     return @read_usual_lines(layout, text, seen, edit column, edit out)
   }
 
-  proof passes_over_nothing(@rules(), seen, text[..0], out[out.size..])
   var at: Size = 0
   while at < text.size {
     decreases text.size - at
-    invariant at <= text.size and (old out).is_prefix_of(out)
     invariant passes_over(@rules(), seen, text[..at], out[(old out).size..], column)
 
     spec now = read(@rules(), seen, text[..at])
@@ -122,10 +120,7 @@ inline fn Format.read_full_lines(
 
   used = @decoding.decode_lines(layout, text, edit out)
   spec bytes = out[(old out).size..]
-  prove layout.line_break() == lines.usual_characters(layout.newline_size)
-  prove 8 * bytes.size % 6 == 0 and @rules().data(bytes).size % layout.length == 0 by {
-    cases layout.length == 64
-  }
+  prove 8 * bytes.size % 6 == 0 and @rules().data(bytes).size % layout.length == 0
 
   proof passes_over_full_lines(@rules(), _seen, bytes)
   used

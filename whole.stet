@@ -29,7 +29,6 @@ fn Format.encode_any(self, bytes: [u8]) -> Text {
   @write(bytes, edit column, edit unwrapped, edit out)
   @end_line(edit column, edit out)
   proof text_is_ascii(@rules(), bytes)
-  proof utf8_ascii(out)
   out.into_text() else panic("a format's characters are all ASCII")
 }
 
@@ -81,7 +80,6 @@ fn Format.decode_any(self, text: [u8]) -> List<u8> fails Fault {
     // The ending keeps enough characters to fill a cell.
     front = text[..max(text.size - decoding.min_short - 8, 0) & -8]
     used = @read_run(front, proof_only(Reading {}), edit out)
-    prove front[..used] == text[..used] and out[0..] == out
     if text.size - used <= decoding.max_short
         and @read_ending(text[used..], proof_only(text), proof_only(used), edit out) {
       return out
@@ -174,8 +172,6 @@ fn Endings.new(bits: Bits, padding: Padding) -> Endings {
   for data_size in 0..8 {
     invariant every at in 0..64 {
       is_entry(spare_bits[at], bits, padding, (at / 8 + 8 - at % 8) % 8, at % 8)
-    } by {
-      cases bits, data_size
     }
 
     leftover_bits = data_size * bits % 8
@@ -230,8 +226,6 @@ inline fn count_padding(text: [u8], padding: u64, _pad: ProofOnly<u8>) -> Int {
     if back < text.size {
       text[text.size - 1 - back] == u8.wrap(last_eight >> (8 * back))
     }
-  } by {
-    cases back, min(text.size, 8)
   }
 
   // No sound text has 7 characters of padding, so there's no need to count further.

@@ -114,29 +114,21 @@ pub proof fn ending_is_accepted(
   claim flaw_in(rules, text) is none and bytes_of(rules, text) == after
 
   (run, padding) = (text[from..from + size], text[from + size..to])
-  prove text[from..to][..size] == run
   start = reading_of(rules, text[..from])
   total = start.data.size + size
   prove start.data.size * rules.bits % 8 == 0
-      and total * rules.bits % 8 == size * rules.bits % 8
-      and rules.padded_size(total) == start.data.size + rules.padded_size(size) by {
-    cases rules.bits
-  }
+    and total * rules.bits % 8 == size * rules.bits % 8
+    and rules.padded_size(total) == start.data.size + rules.padded_size(size)
 
   takes_on_line(rules, start, run, false)
   read_grows(rules, Reading {}, text, from, size)
   prove has_no_leftover(rules.alphabet, rules.bits, start.data + run)
-  prove every at in 0..padding.size { rules.pad == padding[at] } by {
-    prove padding[at] == text[from..to][size + at]
-  }
 
   takes_on_line(rules, reading_of(rules, text[..from + size]), padding, true)
   read_grows(rules, Reading {}, text, from + size, padding.size)
   end = reading_of(rules, text[..to])
-  prove end.data == start.data + run and end.pads == padding.size
-  prove is_padded(rules, end) or end.pads == 0 and not rules.is_pad_required by { cases rules.bits }
+  prove is_padded(rules, end) or end.pads == 0 and not rules.is_pad_required
   read_grows(rules, Reading {}, text, to, text.size - to)
-  prove text[..text.size] == text and text[to..text.size] == text[to..]
   if to < text.size { takes_newline(rules, end) }
   prove flaw_in(rules, text) is none and reading_of(rules, text).data == start.data + run
   decoded_joins(rules.alphabet, rules.bits, start.data, run)
@@ -159,11 +151,11 @@ pub proof fn accepted_is_spelling(rules: Rules, text: [u8]) {
 
   encoded_undoes_decoded(rules.alphabet, rules.bits, state.data)
   prove rules.data(bytes) == state.data
-  if is_padded(rules, state) {
-    prove state.data.size + state.pads == rules.padded_size(state.data.size) by { cases rules.bits }
-    prove content_of(rules, state) == rules.content(bytes)
-  } else {
-    prove content_of(rules, state) == rules.data(bytes)
+
+  // The two ways to spell the bytes are with all of the padding, and with none.
+  prove content_of(rules, state)
+      == if is_padded(rules, state) { rules.content(bytes) } else { rules.data(bytes) } by {
+    cases rules.bits
   }
 }
 
@@ -188,22 +180,12 @@ proof fn reading_is_written(rules: Rules, text: [u8]) {
   decreases text.size
   claim is_written(rules, reading_of(rules, text), text)
 
-  unfold read(rules, Reading {}, text)
-  if text.is_empty() {
-    prove content_of(rules, Reading {}).is_empty()
-    if rules.line_length is some(length) {
-      wrapped_line(content_of(rules, Reading {}), 0, length, rules.newline)
-    }
-  } else {
+  if text.size > 0 {
     (front, last) = (text[..text.size - 1], text[text.size - 1])
-    prove reading_of(rules, front).flaw is none by {
-      unfold step(rules, reading_of(rules, front), last)
-    }
 
     reading_is_written(rules, front)
     read_is_consistent(rules, Reading {}, front)
     step_is_written(rules, reading_of(rules, front), front, last)
-    prove front + [last] == text
   }
 }
 

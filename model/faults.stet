@@ -1,9 +1,9 @@
 // What the place of the model's fault means for the text. Nothing here is ever compiled.
 
-import ./groups { has_no_leftover, value_of }
+import ./groups { has_no_leftover }
 import ./reading {
-  Flaw, Reading, bytes_of, content_end, flaw_in, given, is_consistent, is_open, is_padded,
-  read_is_consistent, read_joins, read_nothing, read_one_more, reading_of, step, takes_lines,
+  Flaw, Reading, bytes_of, content_end, flaw_in, given, is_consistent, is_open, read_is_consistent,
+  read_joins, reading_of, step, takes_lines,
 }
 import ./writing { Rules }
 
@@ -47,7 +47,6 @@ pub proof fn fault_is_first(rules: Rules, text: [u8], flaw: Flaw) {
   claim bytes_of(rules, text) == given(rules, reading_of(rules, text[..flaw.position]))
 
   reading_is_explained(rules, text, text.size)
-  prove text[..text.size] == text
   read_is_consistent(rules, Reading {}, text)
   end_is_explained(rules, text, reading_of(rules, text), flaw)
   can_be_completed(rules, text[..flaw.position])
@@ -60,13 +59,6 @@ proof fn can_be_completed(rules: Rules, text: [u8]) {
   state = reading_of(rules, text)
   run = filling(rules, state)
   read_is_consistent(rules, Reading {}, text)
-  prove value_of(rules.alphabet, rules.alphabet[0]) < 64
-  prove (state.data.size + state.pads + run.size) % rules.group_size() == 0 by { cases rules.bits }
-  prove if state.pads > 0 {
-    state.data.size + state.pads + run.size <= rules.padded_size(state.data.size)
-  } by {
-    cases rules.bits
-  }
 
   takes_lines(rules, state, run, state.pads > 0)
   read_joins(rules, Reading {}, text, completion(rules, text))
@@ -128,20 +120,16 @@ proof fn reading_is_explained(rules: Rules, text: [u8], at: Int) {
   decreases at
   claim is_accounted_for(rules, text, at, reading_of(rules, text[..at]))
 
-  if at == 0 {
-    read_nothing(rules, Reading {}, text[..0])
-  } else {
+  if at > 0 {
     state = reading_of(rules, text[..at - 1])
     reading_is_explained(rules, text, at - 1)
     read_is_consistent(rules, Reading {}, text[..at - 1])
-    read_is_consistent(rules, Reading {}, text[..at])
-    read_one_more(rules, Reading {}, text, at - 1)
-    if state.flaw is not none {
-      unfold step(rules, state, text[at - 1])
-    } else if step(rules, state, text[at - 1]).flaw is some(flaw) {
-      step_is_explained(rules, text, state, flaw)
-    } else {
-      step_remembers(rules, text, state, reading_of(rules, text[..at]))
+    if state.flaw is none {
+      if step(rules, state, text[at - 1]).flaw is some(flaw) {
+        step_is_explained(rules, text, state, flaw)
+      } else {
+        step_remembers(rules, text, state, reading_of(rules, text[..at]))
+      }
     }
   }
 }
@@ -179,9 +167,6 @@ proof fn end_is_explained(rules: Rules, text: [u8], state: Reading, flaw: Flaw) 
     is_accounted_for(rules, text, text.size, state)
   require reading.flaw_at_end(rules, state) == flaw
   claim is_explained(rules, text, state, flaw)
-
-  last_data_gives_nothing(rules, state)
-  prove is_padded(rules, state) or state.data.size > 0 by { cases rules.bits }
 }
 
 // A character that has leftover bits doesn't end a whole group.
@@ -192,7 +177,5 @@ proof fn last_data_gives_nothing(rules: Rules, state: Reading) {
     size > 0
       and state.data[..size - 1][..size - 1 - (size - 1) % rules.group_size()]
         == state.data[..size - size % rules.group_size()]
-  } by {
-    cases rules.bits
   }
 }

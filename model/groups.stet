@@ -43,9 +43,7 @@ pub spec fn encoded(alphabet: [u8], bits: Bits, bytes: [u8]) -> [u8] {
 pub proof fn encoded_joins(alphabet: [u8], bits: Bits, front: [u8], back: [u8]) {
   require 8 * front.size % bits == 0
   claim encoded(alphabet, bits, front + back)
-      == encoded(alphabet, bits, front) + encoded(alphabet, bits, back) by {
-    cases bits
-  }
+    == encoded(alphabet, bits, front) + encoded(alphabet, bits, back)
 }
 
 // The same, for a loop that has done `bytes[..from]`.
@@ -53,9 +51,6 @@ pub proof fn encoded_grows(alphabet: [u8], bits: Bits, bytes: [u8], from: Int, t
   require 0 <= from <= to <= bytes.size, 8 * from % bits == 0
   claim encoded(alphabet, bits, bytes[..to])
     == encoded(alphabet, bits, bytes[..from]) + encoded(alphabet, bits, bytes[from..to])
-
-  encoded_joins(alphabet, bits, bytes[..from], bytes[from..to])
-  prove bytes[..from] + bytes[from..to] == bytes[..to]
 }
 
 pub spec fn is_distinct(alphabet: [u8]) -> Bool {
@@ -134,42 +129,18 @@ pub spec fn decoded(alphabet: [u8], bits: Bits, text: [u8]) -> [u8] {
   packed(values_of(alphabet, text), bits)
 }
 
-// A byte that two values complete doesn't depend on a third.
-proof fn third_is_unused(first: u8, second: u8, third: u8, skipped: Int, bits: Bits) {
-  require 0 <= skipped <= 2 * bits - 8
-  claim byte_of_values(first, second, third, skipped, bits)
-      == byte_of_values(first, second, 0, skipped, bits) by {
-    cases bits, skipped
-  }
-}
-
 pub proof fn packed_prefix(values: [u8], bits: Bits, size: Int) {
   require 0 <= size <= values.size
   claim packed(values[..size], bits) == packed(values, bits)[..size * bits / 8]
 
   prove every at in 0..size * bits / 8 {
     byte_at(values[..size], bits, at) == byte_at(values, bits, at)
-  } by {
-    first = 8 * at / bits
-    prove first + 1 < size and (first + 2 < size or 8 * at % bits <= 2 * bits - 8) by { cases bits }
-    if first + 2 >= size {
-      third_is_unused(
-        values[first],
-        values[first + 1],
-        item(values, first + 2),
-        8 * at % bits,
-        bits,
-      )
-    }
   }
 }
 
 pub proof fn packed_joins(front: [u8], back: [u8], bits: Bits) {
   require front.size * bits % 8 == 0
   claim packed(front + back, bits) == packed(front, bits) + packed(back, bits) by { cases bits }
-
-  packed_prefix(front + back, bits, front.size)
-  prove (front + back)[..front.size] == front
 }
 
 // Whole groups can be decoded apart from what follows them.
@@ -177,8 +148,6 @@ pub proof fn decoded_joins(alphabet: [u8], bits: Bits, front: [u8], back: [u8]) 
   require front.size * bits % 8 == 0
   claim decoded(alphabet, bits, front + back)
     == decoded(alphabet, bits, front) + decoded(alphabet, bits, back)
-
-  prove values_of(alphabet, front + back) == values_of(alphabet, front) + values_of(alphabet, back)
 
   packed_joins(values_of(alphabet, front), values_of(alphabet, back), bits)
 }
@@ -192,14 +161,11 @@ pub proof fn decoded_grows(alphabet: [u8], bits: Bits, text: [u8], from: Int, to
     == (is_data(alphabet, text[..from]) and is_data(alphabet, text[from..to]))
 
   decoded_joins(alphabet, bits, text[..from], text[from..to])
-  prove text[..from] + text[from..to] == text[..to]
 }
 
 pub proof fn decoded_prefix(alphabet: [u8], bits: Bits, text: [u8], size: Int) {
   require 0 <= size <= text.size
   claim decoded(alphabet, bits, text[..size]) == decoded(alphabet, bits, text)[..size * bits / 8]
-
-  prove values_of(alphabet, text[..size]) == values_of(alphabet, text)[..size]
 
   packed_prefix(values_of(alphabet, text), bits, size)
 }
@@ -223,7 +189,6 @@ pub proof fn encoded_undoes_decoded(alphabet: [u8], bits: Bits, text: [u8]) {
   claim encoded(alphabet, bits, decoded(alphabet, bits, text)) == text
 
   values = values_of(alphabet, text)
-  prove encoded(alphabet, bits, packed(values, bits)).size == text.size by { cases bits }
   prove every at in 0..text.size { value_at(packed(values, bits), bits, at) == values[at] } by {
     value_comes_back(values, bits, at)
   }
@@ -242,7 +207,6 @@ proof fn value_comes_back(values: [u8], bits: Bits, at: Int) {
     bits,
   ) by {
     byte_past_end(values, bits, first + 1)
-    prove first < values.size * bits / 8 by { cases bits }
   }
 
   value_of_two_bytes(values, bits, at)
@@ -262,9 +226,7 @@ proof fn value_of_two_bytes(values: [u8], bits: Bits, at: Int) {
   require are_values(values, bits), 0 <= at < values.size
 
   claim bits_of(byte_at(values, bits, first), byte_at(values, bits, first + 1), at * bits % 8, bits)
-      == values[at] by {
-    cases bits, at % 8
-  }
+    == values[at]
 }
 
 pub proof fn decoded_undoes_encoded(alphabet: [u8], bits: Bits, bytes: [u8]) {
@@ -277,24 +239,10 @@ pub proof fn decoded_undoes_encoded(alphabet: [u8], bits: Bits, bytes: [u8]) {
 
   values = values_of(alphabet, text)
   prove every at in 0..text.size { values[at] == value_at(bytes, bits, at) }
-  prove text.size * bits / 8 == bytes.size and can_end(bits, text.size) by { cases bits }
+  prove text.size * bits / 8 == bytes.size and can_end(bits, text.size)
   if text.size > 0 { last_value_has_no_leftover(bytes, bits, text.size) }
   prove every at in 0..bytes.size { byte_at(values, bits, at) == bytes[at] } by {
-    first = 8 * at / bits
     byte_comes_back(bytes, bits, at)
-    prove first + 1 < text.size and (first + 2 < text.size or 8 * at % bits <= 2 * bits - 8) by {
-      cases bits
-    }
-
-    if first + 2 >= text.size {
-      third_is_unused(
-        values[first],
-        values[first + 1],
-        value_at(bytes, bits, first + 2),
-        8 * at % bits,
-        bits,
-      )
-    }
   }
 }
 
@@ -309,12 +257,10 @@ proof fn byte_comes_back(bytes: [u8], bits: Bits, at: Int) {
     value_at(bytes, bits, first + 2),
     8 * at % bits,
     bits,
-  ) == bytes[at] by {
-    cases bits, 8 * at % bits
-  }
+  ) == bytes[at]
 }
 
 proof fn last_value_has_no_leftover(bytes: [u8], bits: Bits, size: Int) {
   require size > 0, size == (8 * bytes.size + bits - 1) / bits
-  claim value_at(bytes, bits, size - 1) % (1 << (size * bits % 8)) == 0 by { cases bits, size % 8 }
+  claim value_at(bytes, bits, size - 1) % (1 << (size * bits % 8)) == 0
 }

@@ -25,9 +25,8 @@ pub spec fn number_of(alphabet: [u8], bits: Bits, characters: [u8], count: Int) 
 proof fn number_fits(alphabet: [u8], bits: Bits, characters: [u8], count: Int) {
   require 0 <= count <= 8
   decreases count
-  claim number_of(alphabet, bits, characters, count) < 1 << (bits * count) by { cases bits, count }
+  claim number_of(alphabet, bits, characters, count) < 1 << (bits * count)
 
-  unfold number_of(alphabet, bits, characters, count)
   if count > 0 and characters.size > 0 {
     number_fits(alphabet, bits, characters[..characters.size - 1], count - 1)
   }
@@ -40,18 +39,14 @@ pub proof fn last_group(rules: Rules, state: Reading) {
 
   require rules.is_sound(), is_consistent(rules, state)
 
-  claim state.data.size * rules.bits % 8 == size * rules.bits % 8 by { cases rules.bits }
-  claim is_padded(rules, state) == ((size + state.pads) * rules.bits % 8 == 0) by {
-    cases rules.bits
-  }
+  claim state.data.size * rules.bits % 8 == size * rules.bits % 8
+  claim is_padded(rules, state) == ((size + state.pads) * rules.bits % 8 == 0)
 
-  claim size + state.pads <= 8 and (size > 0 or state.pads == 0) by { cases rules.bits }
+  claim size + state.pads <= 8 and (size > 0 or state.pads == 0)
   claim 0 <= number < 1 << 40 by { cases rules.bits, size }
   claim if can_end(rules.bits, size) {
     has_no_leftover(rules.alphabet, rules.bits, state.data)
       == (number % (1 << (size * rules.bits % 8)) == 0)
-  } by {
-    cases rules.bits, size
   }
 
   claim decoded(rules.alphabet, rules.bits, state.data)
@@ -59,10 +54,7 @@ pub proof fn last_group(rules: Rules, state: Reading) {
       + decoded(rules.alphabet, rules.bits, state.data[state.data.size - size..])
 
   number_fits(rules.alphabet, rules.bits, state.data, size)
-  unfold number_of(rules.alphabet, rules.bits, state.data, size)
-  prove (state.data.size - size) * rules.bits % 8 == 0 by { cases rules.bits }
   decoded_grows(rules.alphabet, rules.bits, state.data, state.data.size - size, state.data.size)
-  prove state.data[..state.data.size] == state.data
 }
 
 // What one more character does to the last group.
@@ -74,10 +66,8 @@ pub proof fn group_grows(rules: Rules, state: Reading, character: u8, after: Rea
     after.data == state.data + [character]
 
   claim number_of(rules.alphabet, rules.bits, after.data, size + 1)
-      == (number_of(rules.alphabet, rules.bits, state.data, size) << rules.bits)
-        + value_of(rules.alphabet, character) by {
-    cases rules.bits
-  }
+    == (number_of(rules.alphabet, rules.bits, state.data, size) << rules.bits)
+      + value_of(rules.alphabet, character)
 
   claim if (size + 1) * rules.bits % 8 == 0 {
     after.data.size % rules.group_size() == 0
@@ -88,17 +78,10 @@ pub proof fn group_grows(rules: Rules, state: Reading, character: u8, after: Rea
     after.data.size % rules.group_size() == size + 1 and given(rules, after) == given(rules, state)
   }
 
-  unfold number_of(rules.alphabet, rules.bits, after.data, size + 1)
   prove after.data[..after.data.size - 1] == state.data
   start = state.data.size - size
-  prove start * rules.bits % 8 == 0
-      and after.data.size % rules.group_size()
-        == if (size + 1) * rules.bits % 8 == 0 { 0 } else { size + 1 } by {
-    cases rules.bits
-  }
 
   decoded_grows(rules.alphabet, rules.bits, after.data, start, after.data.size)
-  prove after.data[..start] == state.data[..start]
 }
 
 // The value of each character can be read from the number.
@@ -108,11 +91,8 @@ proof fn value_of_number(alphabet: [u8], bits: Bits, characters: [u8], count: In
     0 <= back < count <= min(8, characters.size)
   decreases count
   claim (number_of(alphabet, bits, characters, count) >> (bits * back)) % (1 << bits)
-      == value_of(alphabet, characters[characters.size - 1 - back]) by {
-    cases bits, back
-  }
+    == value_of(alphabet, characters[characters.size - 1 - back])
 
-  unfold number_of(alphabet, bits, characters, count)
   if back > 0 {
     value_of_number(alphabet, bits, characters[..characters.size - 1], count - 1, back - 1)
   }
@@ -130,8 +110,6 @@ pub proof fn byte_of_number(alphabet: [u8], bits: Bits, characters: [u8], count:
     == (number >> (count * bits - 8 - 8 * at)) % 256
 
   values = values_of(alphabet, characters[characters.size - count..])
-  number_fits(alphabet, bits, characters, count)
-  prove number < 1 << 48 by { cases bits, count }
   prove every k in 0..count {
     values[k] == (number >> (bits * (count - 1 - k))) % (1 << bits)
   } by {
@@ -139,7 +117,7 @@ pub proof fn byte_of_number(alphabet: [u8], bits: Bits, characters: [u8], count:
   }
 
   first = 8 * at / bits
-  prove first + 1 < count by { cases bits }
+  prove first + 1 < count
   byte_of_digits(
     u64(number),
     bits,
@@ -168,9 +146,5 @@ proof fn byte_of_digits(
   require third == if later >= 2 { (number >> (bits * (later - 2))) % (1 << bits) } else { 0 }
 
   claim byte_of_values(first, second, third, 8 * at % bits, bits)
-      == (number >> (count * bits - 8 - 8 * at)) % 256 by {
-    cases bits, count, at
-  }
-
-  unfold byte_of_values(first, second, third, 8 * at % bits, bits)
+    == (number >> (count * bits - 8 - 8 * at)) % 256
 }

@@ -3,10 +3,8 @@
 part proofs/reading
 
 import /printable { Fault, FaultKind }
-import ./groups {
-  can_end, decoded, decoded_grows, decoded_joins, has_no_leftover, is_data, value_of,
-}
-import ./wrapping { one_more_line, wrapped }
+import ./groups { can_end, decoded, decoded_joins, has_no_leftover, is_data, value_of }
+import ./wrapping { one_more_line }
 import ./writing { Rules }
 
 // A Fault whose position has no limit.

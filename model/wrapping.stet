@@ -19,10 +19,7 @@ pub proof fn wrapped_size(characters: [u8], column: Int, length: Int, newline: [
     == characters.size + (column + characters.size) / length * newline.size
 
   room = length - column
-  if characters.size >= room {
-    wrapped_size(characters[room..], 0, length, newline)
-    one_more_line(characters.size - room, length)
-  }
+  if characters.size >= room { wrapped_size(characters[room..], 0, length, newline) }
 }
 
 pub proof fn one_more_line(size: Int, length: Int) {
@@ -43,17 +40,7 @@ pub proof fn wrapped_joins(front: [u8], back: [u8], column: Int, length: Int, ne
       + wrapped(back, (column + front.size) % length, length, newline)
 
   room = length - column
-  unfold wrapped(front + back, column, length, newline)
-  unfold wrapped(front, column, length, newline)
-  if front.size >= room {
-    wrapped_joins(front[room..], back, 0, length, newline)
-    one_more_line(front.size - room, length)
-    prove (front + back)[room..] == front[room..] + back
-  } else {
-    prove (column + front.size) % length == column + front.size
-    unfold wrapped(back, column + front.size, length, newline)
-    if front.size + back.size >= room { prove (front + back)[room..] == back[room - front.size..] }
-  }
+  if front.size >= room { wrapped_joins(front[room..], back, 0, length, newline) }
 }
 
 // Characters that fit on the current line.
@@ -61,8 +48,6 @@ pub proof fn wrapped_line(characters: [u8], column: Int, length: Int, newline: [
   require 0 <= column, column + characters.size <= length, length >= 1
   claim wrapped(characters, column, length, newline)
     == if column + characters.size == length { characters + newline } else { characters }
-
-  unfold wrapped(characters, column, length, newline) 2
 }
 
 pub proof fn wrapped_is_ascii(characters: [u8], column: Int, length: Int, newline: [u8]) {
@@ -72,7 +57,6 @@ pub proof fn wrapped_is_ascii(characters: [u8], column: Int, length: Int, newlin
   decreases characters.size
   claim every character in wrapped(characters, column, length, newline) { character < 128 }
 
-  unfold wrapped(characters, column, length, newline)
   if characters.size >= length - column {
     wrapped_is_ascii(characters[length - column..], 0, length, newline)
   }

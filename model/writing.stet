@@ -1,7 +1,7 @@
 // The text that a format writes, for claims. Nothing here is ever compiled.
 
 import ./groups { Bits, encoded, encoded_joins, is_distinct }
-import ./wrapping { wrapped, wrapped_is_ascii, wrapped_joins, wrapped_line }
+import ./wrapping { wrapped, wrapped_is_ascii, wrapped_joins }
 
 // What a format was made from, with none of what it works out for speed.
 pub spec data Rules {
@@ -100,12 +100,6 @@ pub spec fn Rules.writes(self, bytes: [u8], from: Int, written: [u8], to: Int) -
 pub proof fn writes_nothing(rules: Rules, bytes: [u8], column: Int) {
   require rules.is_column(column), bytes.size == 0
   claim rules.writes(bytes, column, [], column)
-
-  prove rules.content(bytes).size == 0 by { cases rules.bits }
-
-  if rules.line_length is some(length) {
-    wrapped_line(rules.content(bytes), column, length, rules.newline)
-  }
 }
 
 // Whole groups can be written apart from what follows them.
@@ -122,9 +116,7 @@ pub proof fn writes_join(rules: Rules, front: [u8], back: [u8], column: Int) {
   )
 
   encoded_joins(rules.alphabet, rules.bits, front, back)
-  prove rules.content(front + back) == rules.content(front) + rules.content(back) by {
-    cases rules.bits
-  }
+  prove rules.content(front + back) == rules.content(front) + rules.content(back)
 
   if rules.line_length is some(length) {
     wrapped_joins(rules.content(front), rules.content(back), column, length, rules.newline)
@@ -146,19 +138,12 @@ pub proof fn writes_grow(rules: Rules, bytes: [u8], from: Int, to: Int, column: 
     rules.column_after(middle, rules.content(bytes[from..to]).size),
   )
 
-  if from == to {
-    writes_nothing(rules, bytes[from..to], middle)
-  } else {
-    writes_join(rules, bytes[..from], bytes[from..to], column)
-    prove bytes[..from] + bytes[from..to] == bytes[..to]
-  }
+  if from < to { writes_join(rules, bytes[..from], bytes[from..to], column) }
 }
 
 pub proof fn text_is_ascii(rules: Rules, bytes: [u8]) {
   require rules.is_sound()
   claim every character in rules.text(bytes) { character < 128 }
-
-  prove every character in rules.content(bytes) { character < 128 }
 
   if rules.line_length is some(length) {
     wrapped_is_ascii(rules.content(bytes), 0, length, rules.newline)

@@ -28,9 +28,7 @@ proof fn passes_over_block(
   claim 0 <= used <= text.size
     and passes_over(rules, seen, text[..used], decoded(rules.alphabet, rules.bits, run), column)
 
-  if run.is_empty() {
-    passes_over_nothing(rules, seen, text[..used], decoded(rules.alphabet, rules.bits, run))
-  } else {
+  if run.size > 0 {
     lines.unwrapped_wraps(layout, text, seen.column, run.size)
     prove layout.unwrapped(text, seen.column)[..run.size - 1] == run[..run.size - 1]
     wrapping.wrapped_size(run[..run.size - 1], seen.column, layout.length, rules.newline)
@@ -44,8 +42,6 @@ proof fn low_bytes_match(word: u64, byte: u8, count: Int) {
   claim 0 <= count <= 7 by bits
   claim every back in 0..7 {
     if back < count { u8.wrap(word >> (8 * back)) == byte }
-  } by {
-    cases count
   }
 }
 
@@ -67,14 +63,8 @@ proof fn entry_is_sound(format: Format, text: [u8], size: Int, entry: u8) {
   prove (at / 8 + 8 - at % 8) % 8 == size % 8 and at % 8 == pads
   prove is_entry(entry, format.bits, format.padding, size % 8, pads)
   prove entry != no_ending
-  prove size % 8 * format.bits % 8 == size * format.bits % 8 by { cases format.bits }
-  prove text.size == rules.padded_size(size) or pads == 0 and not rules.is_pad_required by {
-    cases format.bits, size % 8
-  }
-
-  prove every place in size..text.size { rules.pad == text[place] } by {
-    prove text[text.size - 1 - (text.size - 1 - place)] == format.filler
-  }
+  prove size % 8 * format.bits % 8 == size * format.bits % 8
+  prove text.size == rules.padded_size(size) or pads == 0 and not rules.is_pad_required
 
   last = text[size - 1]
   if value_of(rules.alphabet, last) < 64 {

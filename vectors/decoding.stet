@@ -4,17 +4,14 @@
 part line_decoding, short_decoding, proofs/decoding
 
 import /model/groups {
-  Bits, are_values, byte_at, byte_of_values, decoded, decoded_grows, decoded_prefix, decodes,
-  encoded, encoded_undoes_decoded, is_data, is_distinct, item, packed, packed_joins, packed_prefix,
-  value_of, values_of,
+  Bits, are_values, byte_at, decoded, decoded_grows, decoded_prefix, decodes,
+  encoded_undoes_decoded, is_data, is_distinct, item, packed, packed_joins, packed_prefix, value_of,
+  values_of,
 }
-import /model/wrapping { wrapped_line }
-import ./lines { Layout, no_usual_lines, usual_lines, usual_lines_grow, usual_lines_size }
+import ./lines { Layout, usual_lines, usual_lines_grow, usual_lines_size }
 import ./lookup { cell_of, load_cells, shuffle_cells, store_cells }
 import ./passes
-import ./translators {
-  FewTables, Ranges, Tables, Translator, are_marks, is_clear, means_stray, strays,
-}
+import ./translators { FewTables, Ranges, Tables, Translator, are_marks, is_clear, strays }
 import ./values { Values }
 
 // How the characters of one alphabet are turned into values.
@@ -83,7 +80,6 @@ pub fn Plan.decode(self, text: [u8], edit out: List<u8>) -> Size {
   // Padding is common, and would make the vector code give up on a whole pass.
   var size = text.size & @group_mask
   if size > 0 and @values.get(text[size - 1]) is none { size = (size - 1) & @group_mask }
-  prove size <= text.size and size * @bits % 8 == 0 by { cases @bits }
 
   var used: Size = 0
   if size >= pass_size {
@@ -96,7 +92,6 @@ pub fn Plan.decode(self, text: [u8], edit out: List<u8>) -> Size {
     used = size
   }
 
-  prove text[..size][..used] == text[..used]
   prove used <= size and used * @bits % 8 == 0 and @reads(text[..used], old out, out)
   if used == size { return size }
 
@@ -135,7 +130,6 @@ fn Plan.decode_plainly(self, text: [u8], edit out: List<u8>) -> Size {
     }
   }
 
-  prove text[..text.size] == text
   text.size
 }
 
@@ -169,7 +163,6 @@ simd fn decode_groups<T: Translator<lanes>, bits, lanes>(
     edit out,
     characters * bits / 8,
     (_at, window, edit bytes) => {
-      invariant 0 <= _at <= text.size and _at % characters == 0
       invariant decodes(translator.letters(), bits, text[.._at], before, out)
 
       // The last pass may start before this one's end.
@@ -202,9 +195,6 @@ inline fn decode_pass<T: Translator<lanes>, bits, lanes>(
 
   var rows = [[u8(0); lanes]; pass_size / lanes], marks = [u8(0); lanes]
   for row in 0..pass_size / lanes {
-    invariant bytes.size
-      == start + if lanes == 32 { pass_size / 8 * bits + 16 } else { row * 8 * bits }
-    invariant are_marks(marks) and (old bytes).is_prefix_of(bytes)
     invariant if is_clear(marks) {
       decodes(
         translator.letters(),
@@ -227,7 +217,6 @@ inline fn decode_pass<T: Translator<lanes>, bits, lanes>(
   }
 
   bytes.truncate(start + pass_size / 8 * bits)
-  prove window[..pass_size] == window
   strays<T, lanes>(translator, marks) == 0
 }
 

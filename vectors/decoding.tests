@@ -86,7 +86,7 @@ test "the usual lines are decoded up to the last full one, or nearly to any dama
   }
 }
 
-// A caller would hide a `short_bytes` that refused sound text, by falling back on a Decoder.
+// A caller would hide a `short_bytes` that refused sound text, by falling back on a Reader.
 test "a short text is decoded with its padding, unless its data has a stray" {
   settings = Settings { alphabet: each(printable.base16, samples.crockford, printable.base64) }
   plan = Plan.new(settings.alphabet, use_avx512: each(false, true))

@@ -2,8 +2,8 @@
 
 part line_encoding, short_encoding, proofs/encoding
 
-import /model/groups { Bits, bits_of, encoded, encoded_grows, encoded_joins, item, value_at }
-import /model/wrapping { wrapped, wrapped_joins, wrapped_line }
+import /model/groups { Bits, bits_of, encoded, encoded_grows, item, value_at }
+import /model/wrapping { wrapped_line }
 import ./lines { Layout, no_usual_lines, usual_lines, usual_lines_grow, usual_lines_size }
 import ./lookup { Chain, Table, cell_of, load_cells, looked_up, lookup_row, shuffle_cells }
 import ./passes
@@ -73,7 +73,6 @@ fn Ranges.find(alphabet: [u8]) -> Ranges? {
   }
 
   for value, character in alphabet {
-    invariant ranges.last_of_first == last_of_first and ranges.last_of_second == last_of_second
     invariant every done in 0..value { ranges.letter(u8(done)) == alphabet[done] }
 
     ranges.offsets[ranges.slot(u8(value))] = character -% u8(value)
@@ -191,9 +190,6 @@ fn Plan.encode_plainly(self, bytes: [u8], edit out: List<u8>) {
     held = (held <<% 8) | byte
     held_bits += 8
     while held_bits >= @bits {
-      invariant 0 <= held_bits < @bits + 8
-        and count >= 0
-        and count * @bits + held_bits == 8 * at + 8
       invariant out == old out + @characters_for(bytes)[..count]
 
       held_bits -= @bits
@@ -324,11 +320,6 @@ inline fn values_at<bits, lanes>(window: [u8], at: Int, size: Int) -> [u8; lanes
   }
 
   prove every k in 0..lanes { row[k] == window[at + source_of(k, bits)] }
-  prove every k in 0..lanes {
-    paired_value(row, bits, k) == value_at(window[at..at + lanes / 8 * bits], bits, k)
-  } by {
-    pair_has_value(row, k, window[at..at + lanes / 8 * bits], bits, k)
-  }
 
   split_pairs<bits, lanes>(row)
 }

@@ -36,7 +36,6 @@ pub fn Plan.decode_lines(self, layout: Layout, text: [u8], edit out: List<u8>) -
     out,
   )
 
-  proof no_usual_lines(@values.alphabet, out[out.size..], layout.length, layout.newline_size)
   if text.size < 4 * (layout.length + layout.newline_size) { return 0 }
   match (layout.length, layout.newline_size) {
     (64, 1) => @decode_lines_of<64, 1>(text, edit out)
@@ -68,9 +67,9 @@ simd fn decode_lines<T: Translator<lanes>, length, break_size, lanes>(
     and reads_usual(translator.letters(), text[..result], length, break_size, old out, out)
 
   spec before = out
-  proof no_usual_lines(translator.letters(), out[out.size..], length, break_size)
   line_size = length + break_size
   count = passes.run(text, line_size, 4, edit out, length / 4 * 3, (_at, window, edit bytes) => {
+    // The text so far is what the encoder writes for the bytes so far.
     invariant 0 <= _at <= text.size and _at % line_size == 0
     invariant reads_usual(translator.letters(), text[.._at], length, break_size, before, out)
 
@@ -122,7 +121,6 @@ inline fn decode_four_lines<T: Translator<lanes>, length, break_size, lanes>(
   var ends = [[u8(0); lanes]; 64 / lanes], marks = [u8(0); lanes]
   if length == 76 {
     for row in 0..64 / lanes {
-      invariant are_marks(marks)
       invariant if is_clear(marks) {
         every line in 0..row * lanes / 16 {
           is_line_end(
@@ -140,10 +138,8 @@ inline fn decode_four_lines<T: Translator<lanes>, length, break_size, lanes>(
   }
 
   spec is_clear_at_ends = is_clear(marks)
-  proof no_usual_lines(translator.letters(), bytes[..start][start..], length, break_size)
   var wrong_breaks: u16 = 0
   for line in 0..4 {
-    invariant bytes.size == start + if lanes == 32 { length * 3 + 16 } else { line * line_bytes }
     invariant are_marks(marks)
       and (old bytes).is_prefix_of(bytes)
       and (is_clear_at_ends or not is_clear(marks))
@@ -173,7 +169,6 @@ inline fn decode_four_lines<T: Translator<lanes>, length, break_size, lanes>(
     found = if break_size == 1 { u16(window[at]) } else { window.load_le16(at) }
     wrong_breaks |= found ^ lines.usual_break(break_size)
     proof if is_clear(marks) and wrong_breaks == 0 {
-      prove window[at..at + break_size] == lines.usual_characters(break_size)
       after = bytes[..start + line * line_bytes + line_bytes]
       reads_one_line(
         translator.letters(),
@@ -199,7 +194,6 @@ inline fn decode_four_lines<T: Translator<lanes>, length, break_size, lanes>(
   }
 
   bytes.truncate(start + 4 * line_bytes)
-  prove window[..4 * line_size] == window
   wrong_breaks == 0 and strays<T, lanes>(translator, marks) == 0
 }
 
@@ -274,8 +268,6 @@ inline fn decode_line<T: Translator<lanes>, length, lanes>(
   spec line = window[at..at + length]
   proof decoded_grows(translator.letters(), 6, line, 32, 64)
   proof decoded_prefix(translator.letters(), 6, line, 64)
-  prove line[..32] == window[at..at + 32] and line[32..64] == window[at + 32..at + 64]
-  prove line[..64] == window[at..at + 64] and line[..length] == line
   if lanes == 32 {
     store_row(
       pack<6, lanes>(values_at<T, lanes>(translator, window, at, edit marks)),
@@ -289,9 +281,6 @@ inline fn decode_line<T: Translator<lanes>, length, lanes>(
       edit bytes,
       start + 24,
     )
-    prove if is_clear(marks) {
-      decodes(translator.letters(), 6, line[..64], (old bytes)[..start], bytes[..start + 48])
-    }
 
     if length == 76 {
       store_cells(cell_of(ends, cell), edit bytes, _ => start + 45)
@@ -308,14 +297,6 @@ inline fn decode_line<T: Translator<lanes>, length, lanes>(
       and is_clear(marks)
       and is_line_end(ends, cell, translator.letters(), window, at) {
     decoded_part(translator.letters(), line, 60, 76)
-    prove line[60..76] == window[at + 60..at + 76]
-    prove every k in 0..45 {
-      bytes[start + k] == decoded(translator.letters(), 6, line)[k]
-    }
-
-    prove every k in 45..57 {
-      bytes[start + k] == decoded(translator.letters(), 6, line)[k]
-    }
   }
 }
 

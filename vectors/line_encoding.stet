@@ -13,8 +13,6 @@ pub fn Plan.encode_lines(self, layout: Layout, bytes: [u8], edit out: List<u8>) 
   claim result <= bytes.size and result % (layout.length / 4 * 3) == 0
   claim out == old out + layout.lines(@characters_for(bytes[..result]), 0)
 
-  proof wrapped_line(@characters_for(bytes[..0]), 0, layout.length, layout.line_break())
-  prove layout.line_break() == lines.usual_characters(layout.newline_size)
   if bytes.size < 3 * layout.length { return 0 }
   match (layout.length, layout.newline_size) {
     (64, 1) => @encode_lines_of<64, 1>(bytes, edit out)
@@ -46,7 +44,6 @@ simd fn encode_lines<S: Speller<lanes>, length, break_size, lanes>(
   claim out == old out + usual_lines(speller.letters(), bytes[..result], length, break_size)
 
   spec before = out
-  proof no_usual_lines(speller.letters(), bytes[..0], length, break_size)
   line_bytes = length / 4 * 3
   count = passes.run(
     bytes,
@@ -55,7 +52,6 @@ simd fn encode_lines<S: Speller<lanes>, length, break_size, lanes>(
     edit out,
     length + break_size,
     (_at, window, edit text) => {
-      invariant 0 <= _at <= bytes.size and _at % line_bytes == 0
       invariant out == before + usual_lines(speller.letters(), bytes[.._at], length, break_size)
 
       encode_four_lines<S, length, break_size, lanes>(speller, window, edit text)

@@ -5,7 +5,7 @@
 part proofs/lines
 
 import /model/groups { encoded, encoded_grows }
-import /model/wrapping { one_more_line, wrapped, wrapped_joins, wrapped_line, wrapped_size }
+import /model/wrapping { wrapped, wrapped_joins, wrapped_size }
 
 // A copy moves this many bytes at a time, so it may read and write that far past the end of its
 // line. The usual lines, of 64 and 76 characters, take just one step.
@@ -66,7 +66,6 @@ pub simd fn Layout.wrap(self, edit characters: List<u8>, edit column: Column, ed
   end = start + size + breaks * @newline_size
   out.grow_to(end + overshoot, 0)
   proof wrapped_size(old characters, column, @length, @line_break())
-  prove characters[..size] == old characters
   (from, to) = @write_full_lines(characters, @length - column, edit out[start..])
   copy_line(characters, from, edit out, start + to, size - from)
   column = last_column
@@ -93,12 +92,6 @@ inline fn Layout.write_full_lines(
     invariant from <= source.size - overshoot and to <= target.size and room <= @length
     invariant whole == target[..to] + @lines(source[from..source.size - overshoot], @length - room)
 
-    proof unfold wrapped(
-      source[from..source.size - overshoot],
-      @length - room,
-      @length,
-      @line_break(),
-    )
     copy_line(source, from, edit target, to, room)
     target.store_le16(to + room, @newline)
     from += room
@@ -106,12 +99,6 @@ inline fn Layout.write_full_lines(
     room = @length
   }
 
-  proof unfold wrapped(
-    source[from..source.size - overshoot],
-    @length - room,
-    @length,
-    @line_break(),
-  )
   (from, to)
 }
 
@@ -201,7 +188,6 @@ inline fn Layout.divide(self, column: Column, count: Size) -> (Column, Column) {
 
   // With a long enough line, this wouldn't fit an Int.
   total = u64(column) + u64(count)
-  prove total / @length <= count + 1
   (Int(total / u64(@length)), Int(total % u64(@length)))
 }
 

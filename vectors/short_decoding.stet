@@ -84,7 +84,6 @@ inline fn short_bytes<T: Translator<lanes>, lanes>(
 pub inline fn Plan.decode_short(self, text: [u8], edit out: List<u8>) -> Bool {
   claim if result { @reads(text, old out, out) } else { out == old out }
 
-  prove text[..text.size] == text
   if text.size < min_short {
     start = out.size
     if @decode_plainly(text, edit out) == text.size { return true }
@@ -163,7 +162,6 @@ simd fn append_steps<T: Translator<lanes>, lanes>(
     out == old out
   }
 
-  prove text[..text.size] == text
   run_steps<T, lanes>(translator, bits, text, text.size, edit out)
 }
 
@@ -210,10 +208,7 @@ inline fn run_steps<T: Translator<lanes>, lanes>(
   is_sound = strays<T, lanes>(translator, marks) == 0 and at + run == data_size
   proof if is_sound {
     decoded_grows(translator.letters(), bits, text, at, data_size)
-    prove text[at..][..run] == text[at..data_size]
-    prove data_size * bits / 8 == at * bits / 8 + run * bits / 8 and run * bits / 8 <= 8 * bits by {
-      cases bits
-    }
+    prove data_size * bits / 8 == at * bits / 8 + run * bits / 8 and run * bits / 8 <= 8 * bits
   }
 
   out.truncate(if is_sound { start + data_size * bits / 8 } else { start })
@@ -245,7 +240,6 @@ inline fn full_step<T: Translator<lanes>, lanes>(
 
   spec step = text[at..at + 64]
   for row in 0..64 / lanes {
-    invariant are_marks(marks)
     invariant if is_clear(marks) {
       is_clear(old marks)
         and decodes(
@@ -260,10 +254,7 @@ inline fn full_step<T: Translator<lanes>, lanes>(
     rows[row] =
       pack_by_shape(values_at<T, lanes>(translator, text, at + row * lanes, edit marks), bits)
     proof decoded_grows(translator.letters(), bits, step, row * lanes, (row + 1) * lanes)
-    prove step[row * lanes..(row + 1) * lanes] == text[at + row * lanes..at + row * lanes + lanes]
   }
-
-  prove step[..64] == step
 }
 
 // The bytes that the first `count` packed rows of a step hold.
@@ -319,7 +310,6 @@ inline fn last_step<T: Translator<lanes>, lanes>(
 
     var values = last_row(cells, bits, row, left, proof_only(text))
     found = translate_or_zero<T, lanes>(translator, edit values)
-    proof masks_join(mask, found, row * lanes)
     mask |= found <<% (row * lanes)
     rows[row] = pack_by_shape(values, bits)
     proof packed_joins(done, values, bits)
@@ -400,12 +390,7 @@ inline fn put_step<lanes>(rows: [[u8; lanes]; 64 / lanes], bits: Bits, edit out:
 
   start = out.size
   out.extend([u8(0); 64])
-  for row in 0..64 / lanes {
-    invariant out.size == start + 64
-      and out[..start + row * 4 * bits] == old out + step_bytes(rows, bits, row)
-
-    store_row(rows[row], bits, edit out, start + row * 4 * bits)
-  }
+  for row in 0..64 / lanes { store_row(rows[row], bits, edit out, start + row * 4 * bits) }
 }
 
 // Does what `pack` does, for a size of alphabet that isn't a constant.

@@ -67,7 +67,7 @@ const reciprocals: [u16; 7] = [0, 0, 0, 0, 16_384, 13_108, 10_923]
 // Returns the number of characters that `size` bytes need.
 pub inline fn Plan.character_count(self, size: Size) -> Size {
   require size <= max_short
-  claim result == (8 * size + @bits - 1) / @bits by { cases @bits }
+  claim result == (8 * size + @bits - 1) / @bits
 
   ((size * 8 + @bits - 1) * reciprocals[@bits]) >> 16
 }
@@ -247,15 +247,8 @@ inline fn Plan.last_step<lanes>(
     }
   }
 
-  spec tail = bytes[bytes.size - left..]
   var rows = [[Ascii(0); lanes]; 64 / lanes]
   for row in 0..64 / lanes {
-    invariant every done in 0..row {
-      every k in 0..lanes {
-        rows[done][k] == @character_at(tail, filler, done * lanes + k)
-      }
-    }
-
     cells = load_cells<lanes>(bytes, cell => start_of(row * lanes / 16 + cell))
     prove every k in 0..lanes {
       cells[k]

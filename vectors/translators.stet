@@ -127,7 +127,6 @@ pub fn Ranges.find(alphabet: [u8], values: Values) -> Ranges? {
       var ordered = copy column_sets
       ordered.swap(0, first)
       ordered.swap(1, second)
-      prove is_permutation(ordered, column_sets)
       if Ranges.arrange(runs, ordered, values) is some(ranges) { return ranges }
     }
   }

@@ -6,14 +6,7 @@ pub proof fn read_joins(rules: Rules, state: Reading, front: [u8], back: [u8]) {
   decreases back.size
   claim read(rules, state, front + back) == read(rules, read(rules, state, front), back)
 
-  unfold read(rules, read(rules, state, front), back)
-  if back.is_empty() {
-    prove front + back == front
-  } else {
-    unfold read(rules, state, front + back)
-    read_joins(rules, state, front, back[..back.size - 1])
-    prove (front + back)[..front.size + back.size - 1] == front + back[..back.size - 1]
-  }
+  if back.size > 0 { read_joins(rules, state, front, back[..back.size - 1]) }
 }
 
 // The same, for a loop that has read `text[..at]` and goes on over `size` more.
@@ -24,24 +17,11 @@ pub proof fn read_grows(rules: Rules, state: Reading, text: [u8], at: Int, size:
 
   claim read(rules, state, text[..at + size]) == read(rules, middle, text[at..at + size])
   claim text[at..][..size] == text[at..at + size]
-
-  read_joins(rules, state, text[..at], text[at..at + size])
-  prove text[..at] + text[at..at + size] == text[..at + size]
-}
-
-pub proof fn read_nothing(rules: Rules, state: Reading, text: [u8]) {
-  require text.is_empty()
-  claim read(rules, state, text) == state
-
-  unfold read(rules, state, text)
 }
 
 pub proof fn read_one_more(rules: Rules, state: Reading, text: [u8], at: Int) {
   require 0 <= at < text.size
   claim read(rules, state, text[..at + 1]) == step(rules, read(rules, state, text[..at]), text[at])
-
-  unfold read(rules, state, text[..at + 1])
-  prove text[..at + 1][..at] == text[..at]
 }
 
 pub proof fn flaw_stays(rules: Rules, state: Reading, text: [u8], at: Int) {
@@ -51,13 +31,7 @@ pub proof fn flaw_stays(rules: Rules, state: Reading, text: [u8], at: Int) {
     read(rules, state, text) == read(rules, state, text[..at])
   }
 
-  if at < text.size {
-    read_one_more(rules, state, text, at)
-    unfold step(rules, read(rules, state, text[..at]), text[at])
-    flaw_stays(rules, state, text, at + 1)
-  } else {
-    prove text[..at] == text
-  }
+  if at < text.size { flaw_stays(rules, state, text, at + 1) }
 }
 
 // There's no flaw, and no line break is in doubt.
@@ -104,12 +78,6 @@ pub proof fn takes_one(rules: Rules, state: Reading, character: u8, is_padding: 
   claim has_taken(rules, state, [character], is_padding, after)
   claim after.position == state.position + 1
   claim after.column == if rules.line_length is none { 0 } else { state.column + 1 }
-
-  unfold step(rules, state, character)
-  prove [character][0] == character
-  if is_padding {
-    prove not is_padded(rules, state) by { cases rules.bits }
-  }
 }
 
 pub proof fn takes_on_line(rules: Rules, state: Reading, run: [u8], is_padding: Bool) {
@@ -123,12 +91,10 @@ pub proof fn takes_on_line(rules: Rules, state: Reading, run: [u8], is_padding: 
   claim after.position == state.position + run.size
   claim after.column == if rules.line_length is none { 0 } else { state.column + run.size }
 
-  unfold read(rules, state, run)
   if run.size > 0 {
     front = run[..run.size - 1]
     takes_on_line(rules, state, front, is_padding)
     takes_one(rules, read(rules, state, front), run[run.size - 1], is_padding)
-    prove front + [run[run.size - 1]] == run
   }
 }
 
@@ -159,7 +125,6 @@ pub proof fn takes_lines(rules: Rules, state: Reading, run: [u8], is_padding: Bo
 
   if rules.line_length is some(length) {
     room = length - state.column
-    unfold wrapped(run, state.column, length, rules.newline)
     if run.size < room {
       takes_on_line(rules, state, run, is_padding)
     } else {
@@ -169,7 +134,6 @@ pub proof fn takes_lines(rules: Rules, state: Reading, run: [u8], is_padding: Bo
       takes_lines(rules, read(rules, state, run[..room] + rules.newline), run[room..], is_padding)
       read_joins(rules, state, run[..room] + rules.newline, rules.lines(run[room..], 0))
       one_more_line(run.size - room, length)
-      prove run[..room] + run[room..] == run
     }
   } else {
     takes_on_line(rules, state, run, is_padding)
@@ -194,8 +158,6 @@ pub spec fn passes_over(
 pub proof fn passes_over_nothing(rules: Rules, state: Reading, text: [u8], bytes: [u8]) {
   require is_between_groups(rules, state), text.is_empty(), bytes.is_empty()
   claim passes_over(rules, state, text, bytes, state.column)
-
-  read_nothing(rules, state, text)
 }
 
 pub proof fn passes_over_newline(
@@ -211,8 +173,6 @@ pub proof fn passes_over_newline(
     rules.newline.is_prefix_of(text[at..])
   claim passes_over(rules, state, text[..at + rules.newline.size], bytes, 0)
 
-  read_grows(rules, state, text, at, rules.newline.size)
-  prove text[at..at + rules.newline.size] == rules.newline
   takes_newline(rules, read(rules, state, text[..at]))
 }
 
@@ -220,16 +180,10 @@ pub proof fn given_grows(rules: Rules, before: Reading, run: [u8], after: Readin
   require before.data.size % rules.group_size() == 0,
     run.size * rules.bits % 8 == 0,
     after.data == before.data + run
-  claim after.data.size % rules.group_size() == 0 by { cases rules.bits }
+  claim after.data.size % rules.group_size() == 0
   claim given(rules, after) == given(rules, before) + decoded(rules.alphabet, rules.bits, run)
 
-  prove before.data.size * rules.bits % 8 == 0 and after.data.size % rules.group_size() == 0 by {
-    cases rules.bits
-  }
-
   decoded_joins(rules.alphabet, rules.bits, before.data, run)
-  prove before.data[..before.data.size] == before.data
-    and after.data[..after.data.size] == after.data
 }
 
 pub proof fn passes_over_run(rules: Rules, state: Reading, run: [u8]) {
@@ -271,8 +225,6 @@ pub proof fn passes_over_lines(rules: Rules, state: Reading, run: [u8], length: 
   front = rules.lines(run[..last], state.column)
   takes_lines(rules, state, run[..last], false)
   takes_on_line(rules, read(rules, state, front), [run[last]], false)
-  read_joins(rules, state, front, [run[last]])
-  prove run[..last] + [run[last]] == run
   given_grows(rules, state, run, read(rules, state, front + [run[last]]))
 }
 
@@ -288,7 +240,6 @@ pub proof fn passes_over_full_lines(rules: Rules, state: Reading, bytes: [u8]) {
 
   groups.decoded_undoes_encoded(rules.alphabet, rules.bits, bytes)
   takes_lines(rules, state, rules.data(bytes), false)
-  prove rules.data(bytes).size * rules.bits % 8 == 0 by { cases rules.bits }
   given_grows(
     rules,
     state,
@@ -319,7 +270,7 @@ pub proof fn step_is_consistent(rules: Rules, state: Reading, character: u8) {
 
   unfold step(rules, state, character)
   if not is_padded(rules, state) and rules.pad is not none {
-    prove state.data.size + state.pads < rules.padded_size(state.data.size) by { cases rules.bits }
+    prove state.data.size + state.pads < rules.padded_size(state.data.size)
   }
 }
 
@@ -328,7 +279,6 @@ pub proof fn read_is_consistent(rules: Rules, state: Reading, text: [u8]) {
   decreases text.size
   claim is_consistent(rules, read(rules, state, text))
 
-  unfold read(rules, state, text)
   if text.size > 0 {
     front = text[..text.size - 1]
     read_is_consistent(rules, state, front)

@@ -19,8 +19,6 @@ proof fn held_byte(held: u64, values: [u8], bits: Bits, at: Int) {
   claim ends_with_values(next, bits, item(values, at - 1), values[at]) by { cases bits }
   claim if count >= 8 {
     u8.wrap(next >> (count - 8)) == byte_at(values, bits, at * bits / 8)
-  } by {
-    cases bits, at % 8
   }
 
   claim (at + 1) * bits / 8 == at * bits / 8 + count / 8, (at + 1) * bits % 8 == count % 8
@@ -31,33 +29,17 @@ proof fn shape_holds(bits: Bits) {
 
   claim every k in 0..64 {
     shape.in_cell[k] == 0x70 + k % 16 and shape.in_step[k] == 0x80 + k
-  } by {
-    cases bits
   }
 
   claim every k in 0..64 {
     shape.pair_weights[k] == if k % 2 == 0 { 1 << bits } else { 1 }
-  } by {
-    cases bits
   }
 
   claim every k in 0..32 {
     shape.four_weights[k] == if k % 2 == 0 { 1 << (2 * bits) } else { 1 }
-  } by {
-    cases bits
   }
 
-  claim every k in 0..8 * bits { shape.order[k] == k / bits * 8 + bits - 1 - k % bits } by {
-    cases bits
-  }
-}
-
-proof fn masks_join(mask: u64, more: u64, shift: Int) {
-  require shift == 0 or shift == 32
-  claim every k in 0..64 {
-    has_bit(mask | (more <<% shift), k)
-      == (has_bit(mask, k) or k >= shift and has_bit(more, k - shift))
-  }
+  claim every k in 0..8 * bits { shape.order[k] == k / bits * 8 + bits - 1 - k % bits }
 }
 
 proof fn low_bits_are_clear(mask: u64) {
@@ -88,12 +70,8 @@ proof fn eights_have_bytes(values: [u8], bits: Bits, fours: [i32], eights: [u64]
     item(numbers, at / bits * 8 + bits - 1 - at % bits) == byte_at(values, bits, at)
   } by {
     eight = at / bits
-    prove 0 <= eight < eights.size and 0 <= at % bits < bits and at == eight * bits + at % bits by {
-      cases bits
-    }
 
     eight_has_byte(values, bits, eight, at % bits, fours[2 * eight], fours[2 * eight + 1])
-    prove numbers[eight * 8 + bits - 1 - at % bits] == byte_of(eights[eight], bits - 1 - at % bits)
   }
 }
 
@@ -102,8 +80,6 @@ proof fn eight_has_byte(values: [u8], bits: Bits, eight: Int, at: Int, first: i3
   require first == four_at(values, bits, 8 * eight), second == four_at(values, bits, 8 * eight + 4)
   claim byte_of(eight_of(first, second, bits), bits - 1 - at)
     == byte_at(values, bits, eight * bits + at)
-
-  prove 0 <= first < 1 << (4 * bits) and 0 <= second < 1 << (4 * bits) by { cases bits }
 
   eight_is_number(first, second, bits, bits - 1 - at)
   number_has_byte(values, bits, eight, at)
@@ -123,17 +99,12 @@ proof fn number_has_byte(values: [u8], bits: Bits, eight: Int, at: Int) {
 
   require are_values(values, bits), 0 <= eight, 8 * eight + 8 <= values.size, 0 <= at < bits
 
-  claim (number >> (8 * (bits - 1 - at))) % 256 == byte_at(values, bits, eight * bits + at) by {
-    cases bits, at
-  }
+  claim (number >> (8 * (bits - 1 - at))) % 256 == byte_at(values, bits, eight * bits + at)
 }
 
 proof fn decoded_part(alphabet: [u8], text: [u8], from: Int, to: Int) {
   require 0 <= from <= to <= text.size, from % 4 == 0, to % 4 == 0
   claim decoded(alphabet, 6, text[from..to]) == decoded(alphabet, 6, text)[from / 4 * 3..to / 4 * 3]
-
-  decoded_grows(alphabet, 6, text, from, to)
-  decoded_prefix(alphabet, 6, text, to)
 }
 
 proof fn reads_one_line(
@@ -152,9 +123,7 @@ proof fn reads_one_line(
   claim reads_usual(alphabet, text[at..at + length + break_size], length, break_size, before, after)
 
   line = text[at..at + length]
-  prove after[before.size..] == decoded(alphabet, 6, line)
   encoded_undoes_decoded(alphabet, 6, line)
-  wrapped_line(line, 0, length, lines.usual_characters(break_size))
 }
 
 proof fn reads_usual_grows(
@@ -171,15 +140,11 @@ proof fn reads_usual_grows(
   require length == 64 or length == 76, 0 <= from <= to <= text.size
   require reads_usual(alphabet, text[..from], length, break_size, before, middle)
   require reads_usual(alphabet, text[from..to], length, break_size, middle, after)
-  claim reads_usual(alphabet, text[..to], length, break_size, before, after) by {
-    cases length == 64
-  }
+  claim reads_usual(alphabet, text[..to], length, break_size, before, after)
 
   bytes = after[before.size..]
   done = middle.size - before.size
   usual_lines_grow(alphabet, bytes, done, bytes.size, length, break_size)
-  prove bytes[..done] == middle[before.size..] and bytes[done..bytes.size] == after[middle.size..]
-  prove bytes[..bytes.size] == bytes and text[..to] == text[..from] + text[from..to]
 }
 
 proof fn reads_usual_shrinks(
@@ -198,31 +163,16 @@ proof fn reads_usual_shrinks(
   require 0 <= to <= from <= text.size, to % (length + break_size) == 0
   require reads_usual(alphabet, text[..from], length, break_size, before, after)
 
-  claim after.size == before.size + from / (length + break_size) * (length / 4 * 3) by {
-    cases length == 64, break_size
-  }
+  claim after.size == before.size + from / (length + break_size) * (length / 4 * 3)
 
   claim 0 <= kept <= after.size - before.size
-      and reads_usual(
-        alphabet,
-        text[..to],
-        length,
-        break_size,
-        before,
-        after[..before.size + kept],
-      ) by {
-    cases length == 64, break_size
-  }
+    and reads_usual(alphabet, text[..to], length, break_size, before, after[..before.size + kept])
 
   bytes = after[before.size..]
   usual_lines_size(alphabet, bytes, length, break_size)
-  prove 0 <= kept <= bytes.size and kept % (length / 4 * 3) == 0 by {
-    cases length == 64, break_size
-  }
+  prove 0 <= kept <= bytes.size and kept % (length / 4 * 3) == 0
 
   usual_lines_grow(alphabet, bytes, kept, bytes.size, length, break_size)
-  usual_lines_size(alphabet, bytes[..kept], length, break_size)
-  prove bytes[..bytes.size] == bytes and after[..before.size + kept][before.size..] == bytes[..kept]
 }
 
 proof fn cell_is_line_end(
@@ -248,10 +198,5 @@ proof fn cell_is_line_end(
   decoded_part(alphabet, cells, 16 * cell, 16 * cell + 16)
   prove every k in 0..12 {
     place_in_groups(12 * cell + k, 6) == 16 * cell + place_in_groups(k, 6)
-  }
-
-  prove every k in 0..12 {
-    decoded(alphabet, 6, window[at + 60..at + 76])[k]
-      == byte_at(values_of(alphabet, cells), 6, 12 * cell + k)
   }
 }

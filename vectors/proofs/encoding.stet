@@ -5,15 +5,13 @@ part of encoding
 proof fn held_value(held: u64, left: Int, bits: Bits, bytes: [u8], at: Int, count: Int) {
   require 0 <= left < 8, 0 <= at < bytes.size, count >= 0, (count + 1) * bits + left == 8 * at + 8
   require u8.wrap(held) == bytes[at], u8.wrap(held >> 8) == item(bytes, at - 1)
-  claim ((held >> left) & 63) % (1 << bits) == value_at(bytes, bits, count) by { cases bits, left }
+  claim ((held >> left) & 63) % (1 << bits) == value_at(bytes, bits, count)
 }
 
 proof fn last_held_value(held: u64, left: Int, bits: Bits, bytes: [u8], count: Int) {
   require 0 < left < bits, count >= 0, count * bits + left == 8 * bytes.size
   require u8.wrap(held) == item(bytes, bytes.size - 1)
-  claim ((held <<% (bits - left)) & 63) % (1 << bits) == value_at(bytes, bits, count) by {
-    cases bits, left
-  }
+  claim ((held <<% (bits - left)) & 63) % (1 << bits) == value_at(bytes, bits, count)
 }
 
 // The value that a lane finds in its pair of lanes.
@@ -30,7 +28,7 @@ proof fn pair_has_value(row: [u8], lane: Int, bytes: [u8], bits: Bits, at: Int) 
   require lane >= 0, at >= 0, lane % 8 == at % 8
   require item(row, lane / 2 * 2 + 1) == item(bytes, at / 2 * bits / 4)
   require bits == 4 or item(row, lane / 2 * 2) == item(bytes, at / 2 * bits / 4 + 1)
-  claim paired_value(row, bits, lane) == value_at(bytes, bits, at) by { cases bits, at % 8 }
+  claim paired_value(row, bits, lane) == value_at(bytes, bits, at)
 }
 
 proof fn pairs_have_values(row: [u8], bytes: [u8], bits: Bits, first: Int) {
@@ -49,30 +47,20 @@ proof fn pairs_have_values(row: [u8], bytes: [u8], bits: Bits, first: Int) {
 proof fn shape_holds(bits: Bits) {
   spec shape = shapes[bits - 4]
 
-  claim every k in 0..64 { shape.in_cell[k] == 0x70 + k % 16 / 2 * bits / 4 + 1 - k % 2 } by {
-    cases bits
-  }
+  claim every k in 0..64 { shape.in_cell[k] == 0x70 + k % 16 / 2 * bits / 4 + 1 - k % 2 }
 
-  claim every k in 0..64 { shape.in_step[k] == 0x80 + k / 2 * bits / 4 + 1 - k % 2 } by {
-    cases bits
-  }
+  claim every k in 0..64 { shape.in_step[k] == 0x80 + k / 2 * bits / 4 + 1 - k % 2 }
 
   claim every k in 0..64 {
     shape.in_full_step[k]
       == k % 16 / 2 * bits / 4 + 1 - k % 2 + if k < 48 { 0 } else { 16 - 2 * bits }
-  } by {
-    cases bits
   }
 
-  claim every k in 0..64 { shape.starts[k] == k * bits / 8 } by { cases bits }
-  claim every k in 0..32 { shape.first_factors[k] == 1 << (bits + 2 * bits * k % 8) } by {
-    cases bits
-  }
+  claim every k in 0..64 { shape.starts[k] == k * bits / 8 }
+  claim every k in 0..32 { shape.first_factors[k] == 1 << (bits + 2 * bits * k % 8) }
 
   claim every k in 0..32 {
     shape.second_factors[k] == 1 << (2 * bits - 8 + 2 * bits * k % 8)
-  } by {
-    cases bits
   }
 }
 
@@ -102,10 +90,4 @@ proof fn index_finds_byte(bits: Bits, lane: Int, at: Int, left: u8, index: u8, s
   }
 
   shape_holds(bits)
-  prove source_of(at, bits) == at / 16 * 2 * bits + lane % 16 / 2 * bits / 4 + 1 - lane % 2 by {
-    cases bits
-  }
-
-  prove 0 <= lane % 16 / 2 * bits / 4 + 1 - lane % 2 <= 11 by { cases bits }
-  prove 0 <= at / 16 * 2 * bits <= 36 by { cases bits }
 }

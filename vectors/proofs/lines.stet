@@ -5,16 +5,12 @@ part of lines
 pub proof fn no_usual_lines(alphabet: [u8], bytes: [u8], length: Int, break_size: Int) {
   require length >= 1, bytes.size == 0
   claim usual_lines(alphabet, bytes, length, break_size).size == 0
-
-  wrapped_line(encoded(alphabet, 6, bytes), 0, length, usual_characters(break_size))
 }
 
 pub proof fn usual_lines_size(alphabet: [u8], bytes: [u8], length: Int, break_size: Int) {
   require length == 64 or length == 76, 1 <= break_size <= 2, bytes.size % (length / 4 * 3) == 0
   claim usual_lines(alphabet, bytes, length, break_size).size
-      == bytes.size / (length / 4 * 3) * (length + break_size) by {
-    cases length == 64, break_size
-  }
+    == bytes.size / (length / 4 * 3) * (length + break_size)
 
   wrapped_size(encoded(alphabet, 6, bytes), 0, length, usual_characters(break_size))
 }
@@ -32,9 +28,7 @@ pub proof fn usual_lines_grow(
     == usual_lines(alphabet, bytes[..from], length, break_size)
       + usual_lines(alphabet, bytes[from..to], length, break_size)
 
-  prove 8 * from % 6 == 0 and encoded(alphabet, 6, bytes[..from]).size % length == 0 by {
-    cases length == 64
-  }
+  prove 8 * from % 6 == 0 and encoded(alphabet, 6, bytes[..from]).size % length == 0
 
   encoded_grows(alphabet, 6, bytes, from, to)
   wrapped_joins(
@@ -56,12 +50,8 @@ pub proof fn unwrapped_wraps(layout: Layout, text: [u8], column: Int, count: Int
   claim (layout.lines(found[..count - 1], column) + [found[count - 1]]).is_prefix_of(text)
 
   room = layout.length - column
-  unfold layout.unwrapped(text, column)
-  unfold wrapped(found[..count - 1], column, layout.length, layout.line_break())
   if count > room {
     rest = text[room + layout.newline_size..]
     unwrapped_wraps(layout, rest, 0, count - room)
-    prove found[..count - 1][room..] == layout.unwrapped(rest, 0)[..count - room - 1]
-    prove text == text[..room] + layout.line_break() + rest
   }
 }
