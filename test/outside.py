@@ -1,0 +1,77 @@
+#!/usr/bin/env python3
+"""Adds the package to new programs outside the project, as README.md says, and uses it there."""
+
+import contextlib
+import pathlib
+import re
+import subprocess
+import tempfile
+
+PROJECT = pathlib.Path.cwd()
+
+CASES = """\
+import local/printable { Format }
+
+fn main() {
+  Console.print(Format.new(printable.base32).encode("foobar"))
+  Console.print(Format.new(printable.base16).encode("foobar"))
+
+  mail = Format.new(printable.base64, line_length: 76, line_break: :crlf)
+  zeros = List.filled(570, u8(0))
+  text = mail.encode(zeros)
+  Stdout.write(text)
+  Console.print("{text.size} {mail.decode(text) == zeros}")
+
+  base64 = Format.new(printable.base64)
+  _ = base64.decode("Zh==") catch fault { Console.print("{fault.kind.name} {fault.position}") }
+  _ = Format.new("0123456789ABCDEA") catch error { Console.print("{error}") }
+}
+"""
+
+
+def run(folder, *command):
+    done = subprocess.run(command, cwd=folder, capture_output=True)
+    output, errors = done.stdout.decode(), done.stderr.decode()
+    assert done.returncode == 0, f"{command} exited with {done.returncode}:\n{output}{errors}"
+    return output
+
+
+@contextlib.contextmanager
+def program_with(name):
+    """Gives the folder of an empty program that has added the package as `name`, with no grants."""
+    with tempfile.TemporaryDirectory() as folder:
+        app = pathlib.Path(folder, "app").resolve()
+        assert PROJECT not in app.parents, "TMPDIR has to be outside the project"
+        run(folder, "stet", "new", "app", "tool", "empty")
+        run(app, "stet", "add", PROJECT, name)
+        yield app
+
+
+def output_of(app, source):
+    (app / "src/main.stet").write_text(source)
+    run(app, "stet", "build")
+    return run(app, app / "tmp/main")
+
+
+readme = (PROJECT / "README.md").read_text()
+example = re.search(r"```stet\n(.*?)```", readme, re.DOTALL)[1]
+shown = "".join(re.findall(r"Console\.print\(.*\)  // (.*\n)", example))
+assert shown == "Zm9vYmFy\nfooba\nstray character at position 4\n", shown
+
+with program_with("local/printable") as app:
+    output = output_of(app, example)
+    assert output == shown, output
+
+    output = output_of(app, CASES)
+    assert output == (
+        "MZXW6YTBOI======\n"
+        + "666F6F626172\n"
+        + ("A" * 76 + "\r\n") * 10
+        + "780 true\n"
+        + "nonzero_leftover_bits 1\n"
+        + "the alphabet repeats a character at position 15\n"
+    ), output
+
+with program_with("vendor/printable") as app:
+    output = output_of(app, example.replace("local/printable", "vendor/printable"))
+    assert output == shown, output
