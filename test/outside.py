@@ -2,6 +2,7 @@
 """Adds the package to new programs outside the project, as README.md says, and uses it there."""
 
 import contextlib
+import json
 import pathlib
 import re
 import subprocess
@@ -53,6 +54,11 @@ def output_of(app, source):
     return run(app, app / "tmp/main")
 
 
+def as_caller(path):
+    """Returns the source of one of the project's callers, with the import that a user writes."""
+    return re.sub(r"(?m)^import printable\b", "import local/printable", path.read_text())
+
+
 readme = (PROJECT / "README.md").read_text()
 example = re.search(r"```stet\n(.*?)```", readme, re.DOTALL)[1]
 shown = "".join(re.findall(r"Console\.print\(.*\)  // (.*\n)", example))
@@ -75,3 +81,17 @@ with program_with("local/printable") as app:
 with program_with("vendor/printable") as app:
     output = output_of(app, example.replace("local/printable", "vendor/printable"))
     assert output == shown, output
+
+# The demo and the tests in tests/ use all that README.md offers, so they have to work outside too.
+with program_with("local/printable") as app:
+    (app / "src/main.stet").write_text(as_caller(PROJECT / "demo/main.stet"))
+    run(app, "stet", "build")
+
+    (app / "tests").mkdir()
+    for path in [*PROJECT.glob("tests/*.stet"), *PROJECT.glob("tests/*.tests")]:
+        (app / "tests" / path.name).write_text(as_caller(path))
+    report = json.loads(run(app, "stet", "test", "--json"))
+    assert not report["no_test_ran"], report
+
+    # No caller imports proved.stet or the lemmas that only it uses, but they ship with the package.
+    run(app, "stet", "check", "deps/local.printable/proved.stet")
