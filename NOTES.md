@@ -13,6 +13,8 @@
 5. Text that the encoder couldn't have written is refused, unless all that it lacks is optional padding or the last line break.
 6. A fault names the first place where the text is wrong, and I get no bytes from that place or beyond it.
 7. No input crashes my program.
+8. If I add the package to my own program as README.md says, I can use all that README.md describes, without editing the package or granting it any permission.
+9. README.md's example runs as shown in such a program.
 
 ## Other rules
 - No bytes encode to an empty text, with no line break, and a text that's only a line break is refused.

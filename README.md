@@ -92,5 +92,6 @@ model/ is a plain version for proofs. It says what text is written for some byte
 - That the machine code does what the source says. test/vectors.sh repeats the comparison on the real instructions, with and without AVX-512, and a fault is placed correctly after 4.6 GB. Nothing has been run on arm64 or Wasm.
 - Which method is chosen, that the vector code doesn't give up on sound text, and what's allocated. A slip there would cost time or memory, but couldn't change an answer.
 - The wording of errors and faults.
+- That your program can add the package and use it, with no permissions. test/outside.py adds it to new programs outside this folder, and runs the first example above and the tests in tests/ there.
 
 **Checked at run time:** the search for an alphabet's range tables isn't proved to find right ones. `Format.new` tries its answer with a proved check, and uses another method if that fails. The compiler also leaves a few dozen guards in the code, which the proofs show can't fail.

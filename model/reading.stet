@@ -2,7 +2,7 @@
 
 part proofs/reading
 
-import /printable { Fault, FaultKind }
+import ../printable { Fault, FaultKind }
 import ./groups { can_end, decoded, decoded_joins, has_no_leftover, is_data, value_of }
 import ./wrapping { one_more_line }
 import ./writing { Rules }

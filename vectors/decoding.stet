@@ -3,7 +3,7 @@
 
 part line_decoding, short_decoding, proofs/decoding
 
-import /model/groups {
+import ../model/groups {
   Bits, are_values, byte_at, decoded, decoded_grows, decoded_prefix, decodes,
   encoded_undoes_decoded, is_data, is_distinct, item, packed, packed_joins, packed_prefix, value_of,
   values_of,

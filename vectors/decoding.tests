@@ -1,7 +1,7 @@
 import random
-import /printable
-import /tests/plain { Settings }
-import /tests/samples
+import ../printable
+import ../tests/plain { Settings }
+import ../tests/samples
 
 // The decoder would hide vector code that gave up early, so this checks how far it gets.
 fn expect_stop_at_each_stray(alphabet: Str, use_avx512: Bool, edit rng: random.Rng) {

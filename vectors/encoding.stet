@@ -2,8 +2,8 @@
 
 part line_encoding, short_encoding, proofs/encoding
 
-import /model/groups { Bits, bits_of, encoded, encoded_grows, item, value_at }
-import /model/wrapping { wrapped_line }
+import ../model/groups { Bits, bits_of, encoded, encoded_grows, item, value_at }
+import ../model/wrapping { wrapped_line }
 import ./lines { Layout, no_usual_lines, usual_lines, usual_lines_grow, usual_lines_size }
 import ./lookup { Chain, Table, cell_of, load_cells, looked_up, lookup_row, shuffle_cells }
 import ./passes

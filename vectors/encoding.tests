@@ -1,6 +1,6 @@
 import random
-import /tests/plain { Settings }
-import /tests/samples
+import ../tests/plain { Settings }
+import ../tests/samples
 
 fn expect_plain_answer(alphabet: Str, use_avx512: Bool, bytes: [u8]) {
   plan = Plan.new(alphabet, use_avx512)

@@ -4,8 +4,8 @@
 
 part proofs/lines
 
-import /model/groups { encoded, encoded_grows }
-import /model/wrapping { wrapped, wrapped_joins, wrapped_size }
+import ../model/groups { encoded, encoded_grows }
+import ../model/wrapping { wrapped, wrapped_joins, wrapped_size }
 
 // A copy moves this many bytes at a time, so it may read and write that far past the end of its
 // line. The usual lines, of 64 and 76 characters, take just one step.

@@ -1,7 +1,7 @@
 // The ways to turn a row of characters into their values.
 
 import masks
-import /model/groups { value_of }
+import ../model/groups { value_of }
 import ./lookup { Chain, Table, looked_up, lookup_row }
 import ./values { Values }
 

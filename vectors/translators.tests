@@ -1,5 +1,5 @@
 import random
-import /tests/samples
+import ../tests/samples
 
 fn expect_right_for_each_byte<T: Translator<lanes>, lanes>(translator: T, alphabet: Str) {
   for first in 0..256 by lanes {

@@ -1,6 +1,6 @@
 // The value of each character of an alphabet.
 
-import /model/groups { is_distinct, value_of }
+import ../model/groups { is_distinct, value_of }
 
 // Any entry with this bit set stands for a character that isn't in the alphabet.
 const absent: u8 = 128
