@@ -1,9 +1,7 @@
 # Notes
 
 ## Open questions
-- **Does the last line end with a line break?** SPEC.md doesn't say. The encoder writes one, as PEM and the base64 command do. The decoder accepts the text with it or without it.
-- **Does strict decoding hold the text to the line length?** We take it that it does, so text that's wrapped at 64 is refused by a format that wraps at 76.
-- **Where does a fault "first occur" if it only shows later?** We name the character that's at fault, and not the one that gave it away. So `QQ==QQ==` has misplaced padding at 2, and `QR==` has leftover bits at 1.
+None.
 
 ## Rules that must always hold
 1. What I encode, I get back when I decode it.
@@ -17,6 +15,9 @@
 9. README.md's example runs as shown in such a program.
 
 ## Other rules
+- In a format with lines, the encoder ends the last line with a break, and the decoder accepts the text with it or without it.
+- Strict decoding holds the text to the format's line length, so text that's wrapped at 64 is refused by a format that wraps at 76.
+- A fault names the character that's at fault, and not a later one that gave it away. So `QQ==QQ==` has misplaced padding at 2, and `QR==` has leftover bits at 1.
 - No bytes encode to an empty text, with no line break, and a text that's only a line break is refused.
 - Case matters. `base16` is upper case, and refuses `a` to `f`.
 - A format with no lines takes any line break for a stray character, even at the end. So does one with lines, if it's the other kind of break. A CR that no LF follows is the stray one.
