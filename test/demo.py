@@ -26,8 +26,9 @@ for name, encode in [("base16", base64.b16encode), ("base32", base64.b32encode),
             assert run(["encode", name, *length], data) == (0, text, ""), (name, size, length)
             assert run(["decode", name, *length], text) == (0, data, ""), (name, size, length)
 
-code, _, message = run(["decode", "base64"], b"Zm9v!mFy")
+code, output, message = run(["decode", "base64"], b"Zm9v!mFy")
 assert code == 1 and "stray character at position 4" in message, message
+assert output == b"foo", output
 code, _, message = run(["encode", "0123456789abcdea"], b"")
 assert code == 1 and "repeats a character at position 15" in message, message
 assert run(["encode"], b"")[0] == 2
