@@ -42,7 +42,7 @@ pub fn run(seed: u64, use_avx512: Bool) -> Text? {
 
 // Changes, adds or removes a character, adds whole groups or a line break, or cuts the text, up to
 // three times. The end is favored, since most of the rules are about it.
-fn damage(edit rng: random.Rng, settings: Settings, text: [u8]) -> List<u8> {
+pub fn damage(edit rng: random.Rng, settings: Settings, text: [u8]) -> List<u8> {
   var damaged = copy text
   for _ in 0..=rng.below(3) {
     reach = if rng.below(2) == 0 { damaged.size } else { min(damaged.size, 10) }
