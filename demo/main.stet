@@ -57,7 +57,12 @@ fn encode(format: Format) {
 fn decode(format: Format) {
   var decoder = Decoder.new(format), bytes = List<u8>()
   while io.read_stdin_chunk() is some(piece) {
-    decoder.push(piece, edit bytes)
+    decoder.push(piece, edit bytes) catch fault {
+      // Without these last bytes, the output would depend on where this piece began.
+      Stdout.write(bytes)
+      fail fault
+    }
+
     Stdout.write(bytes)
     bytes.clear()
   }
