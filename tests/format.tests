@@ -9,6 +9,20 @@ test "the alphabets of RFC 4648 are accepted" {
   expect Format.new(alphabet) succeeds
 }
 
+fn span(first: u8, last: u8) -> Text {
+  List.filled_by(last - first + 1, at => u8(first + at)).utf8_lossy()
+}
+
+// The model and the plain version are given these same constants, so they'd share a slip in one.
+test "the alphabets have RFC 4648's characters, in its order" {
+  (upper, lower, digits) = (span('A', 'Z'), span('a', 'z'), span('0', '9'))
+  expect printable.base16 == digits + span('A', 'F')
+  expect printable.base32 == upper + span('2', '7')
+  expect printable.base32_hex == digits + span('A', 'V')
+  expect printable.base64 == upper + lower + digits + "+/"
+  expect printable.base64_url == upper + lower + digits + "-_"
+}
+
 test "a repeated character is refused where it comes again" {
   again = each(1..64)
   var alphabet = copy printable.base64.bytes
