@@ -9,3 +9,23 @@ test "the table of endings finds the data in every text that's written" {
     if format.padding is :optional(_) { expect format.data_size(text[..data_size]) == data_size }
   }
 }
+
+// A Reader would hide a `read_groups` that gave up early, by reading on a character at a time.
+test "vector code takes all the whole groups of a sound text, from any column" {
+  format = Format.new(
+    each(base16, base32, base64),
+    line_length: each(none, 1, 7, 64, 76, 5000),
+    line_break: each(LineBreak.all),
+    use_avx512: each(false, true),
+  )
+
+  // These are whole groups in any alphabet, and fill more than two blocks.
+  bytes = List.filled_by(6300, at => u8(at % 251))
+  text = format.encode(bytes).bytes
+  start = format.encode(bytes[..each(0, 15, 240, 285)]).trim_end().size
+
+  var reader = Reader { format }, out = List<u8>()
+  reader.read(text[..start], edit out)
+  _ = reader.read_groups(text[start..], edit out)
+  expect out == bytes
+}
