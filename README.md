@@ -61,7 +61,7 @@ The decoder stops at the first `Fault`, which has a `kind` and a `position`. Tha
 ## Speed
 `Format.new` studies the alphabet, so make a format once and keep it. If the alphabet is mostly ranges such as A-Z, and that saves instructions, characters are translated by adding a distance for each range. Otherwise they're looked up in tables of 16 bytes. With AVX-512, one wide table beats both. `encoding_method()` and `decoding_method()` say which was chosen.
 
-Base64 in lines of 64 or 76 is read and written in one pass, unless it's translated by tables of 16 bytes. Other lines go through a block of 4 KB, at about half the speed.
+Base64 in lines of 64 or 76 is read and written in one pass, unless it's translated by tables of 16 bytes. Other lines go through a block of 4,096 characters, at about half the speed.
 
 These are gigabytes of data a second on one core of a 2.7 GHz Xeon, in pieces of 36 KB. To measure your own, run `stet build bench/main.stet -o tmp/bench && tmp/bench`.
 
@@ -74,7 +74,7 @@ These are gigabytes of data a second on one core of a 2.7 GHz Xeon, in pieces of
 
 Pieces of 3 bytes go at 0.2 to 0.3, and 100 MB in one call at 3 to 5. One call for 32 bytes takes about 10 ns. bench/load.stet times a mail and web service's mix of attachments, certificates and tokens.
 
-A stream allocates nothing but its output, and that block if it needs one. `encode` and `decode` allocate their result once, with up to 96 bytes to spare, plus a little for each line break that was decoded.
+A stream allocates its output. `encode` and `decode` allocate their result once, with up to 96 bytes to spare, plus a little for each line break that was decoded. Nothing else is allocated but that block, where it's needed, which takes up to 8.4 KB.
 
 ## What's proved, and what's tested
 model/ is a plain version for proofs. It says what text is written for some bytes, and how a text is read a character at a time. The main rules are stated in proved.stet, on the functions that you call.

@@ -34,3 +34,30 @@ test "a stream in the usual lines, or in none, needs no memory but its output" {
 
   expect (allocated, back) == (0, bytes)
 }
+
+// A block is 4,096 characters and 80 to spare, in a list that may have just doubled.
+const max_block = 2 * (4096 + 80)
+
+test "other lines need no more than a block as well, however long the input is" {
+  alphabet = each(printable.base16, printable.base32, printable.base64)
+  format = Format.new(alphabet, line_length: each(7, 5000), use_avx512: each(false, true))
+  bytes = List.filled(each(0, 300, 20_000), u8(0xa7))
+  text = format.encode(bytes)
+  breaks = text.count("\n")
+  expect sim.bytes_allocated(() => { _ = format.encode(bytes) }) <= text.size + 96 + max_block
+  expect sim.bytes_allocated(() => { _ = format.decode(text) })
+    <= bytes.size + 96 + breaks + max_block
+
+  var encoder = Encoder.new(format), decoder = Decoder.new(format), out = List<u8>()
+  out.reserve(100_000)
+  piece_size = each(1001, 9001)
+  to_encode = sim.bytes_allocated(() => {
+    for piece in bytes.chunks(piece_size) { encoder.push(piece, edit out) }
+  })
+
+  to_decode = sim.bytes_allocated(() => {
+    for piece in text.bytes.chunks(piece_size) { decoder.push(piece, edit out) }
+  })
+
+  expect to_encode <= max_block and to_decode <= max_block
+}
