@@ -6,6 +6,7 @@ import ./model/faults { completion, fault_is_first, is_there }
 import ./model/reading {
   Flaw, Reading, bytes_of, flaw_in, flaw_stays, given, is_same_fault, reading_of,
 }
+import ./model/reasons { fault_has_reason, has_reason }
 import ./printable { Decoder, Encoder, Fault, Format }
 
 // What I encode, I get back when I decode it.
@@ -31,18 +32,25 @@ pub fn only_what_is_written(format: Format, text: [u8]) -> List<u8> fails Fault 
   format.decode(text)
 }
 
-// A fault names a character of the kind that it says. Nothing before it is wrong, since some ending
-// makes that part a sound text, and I get only the bytes that pushing that part alone would give.
+// A fault names a character of the kind that it says, which breaks the rule that it says. Some
+// ending makes the part before it a sound text, and I get only the bytes that pushing that part
+// alone would give.
 pub fn fault_comes_first(format: Format, text: [u8], edit bytes: List<u8>) fails Fault {
   spec rules = format.rules()
 
+  claim succeeds == (flaw_in(rules, text) is none)
   claim if fails fault {
     is_there(rules, text, Flaw { kind: fault.kind, position: fault.position })
+      and has_reason(rules, text, Flaw { kind: fault.kind, position: fault.position })
       and flaw_in(rules, text[..fault.position] + completion(rules, text[..fault.position])) is none
       and bytes == old bytes + given(rules, reading_of(rules, text[..fault.position]))
   }
 
-  proof if flaw_in(rules, text) is some(flaw) { fault_is_first(rules, text, flaw) }
+  proof if flaw_in(rules, text) is some(flaw) {
+    fault_is_first(rules, text, flaw)
+    fault_has_reason(rules, text, flaw)
+  }
+
   var decoder = Decoder.new(format)
   decoder.push(text, edit bytes)
   decoder.finish(edit bytes)
