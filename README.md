@@ -86,7 +86,7 @@ model/ is a plain version for proofs. It says what text is written for some byte
 - A fault is true of the text. What's at its position fits its kind, and breaks that rule. For example, `line_too_long` names data or padding that comes just after a full line, and `nonzero_leftover_bits` names the last of the data, with a spare bit set.
 - Some ending makes the part before a fault a sound text. A `Decoder` gives you the bytes of that part's whole groups, and no others.
 - `Format.new` refuses a format exactly when its alphabet has a repeated or unprintable character or the wrong size, its padding is unprintable or in the alphabet, or its line length is less than 1. Its error is true of the format, and names the alphabet's first bad character if there is one. A format that it accepts follows the settings that you gave.
-- `Format.new`, `encode`, `decode`, and `new`, `push` and `finish` of both streams always end, and never panic. The one exception is a check in `Decoder.push`, for a text that reaches 2^63 characters. Running out of memory isn't covered.
+- All the public functions, including those that word an error or a fault, always end and never panic. The one exception is a check in `Decoder.push`, for a text that reaches 2^63 characters. Running out of memory isn't covered.
 
 **Only tested:**
 - That the model says what it should. The package matches RFC 4648's examples, Python's base64 module and a second plain version (tests/plain.stet), which shares no code with the model. That comparison uses random alphabets, padding characters, line lengths, pieces and damage, and every short text of a few characters. It's also what shows which fault is named, where a text has two that fit what's proved.

@@ -21,7 +21,12 @@ pub table FaultKind     | description: Str {
 pub data Fault { kind: FaultKind, position: Int }
 
 Fault is Shown {
-  fn text(self) -> Text { "{@kind.description} at position {@position}" }
+  fn text(self) -> Text {
+    claim never panics
+    claim terminates
+
+    "{@kind.description} at position {@position}"
+  }
 }
 
 // Decodes text that arrives in pieces. Call `push` for each piece, and then `finish`. Only when

@@ -56,6 +56,9 @@ pub type FormatError =
 
 FormatError is Shown {
   fn text(self) -> Text {
+    claim never panics
+    claim terminates
+
     match self {
       :unprintable_character(at) => "the alphabet isn't printable ASCII at position {at}"
       :repeated_character(at) => "the alphabet repeats a character at position {at}"
@@ -181,10 +184,16 @@ pub fn Format.new(
 pub type Method = ranges | tables
 
 pub fn Format.encoding_method(self) -> Method {
+  claim never panics
+  claim terminates
+
   if @encoding.method is :ranges(_) { :ranges } else { :tables }
 }
 
 pub fn Format.decoding_method(self) -> Method {
+  claim never panics
+  claim terminates
+
   if @decoding.method is :ranges(_) { :ranges } else { :tables }
 }
 
