@@ -1,7 +1,7 @@
 # Notes
 
 ## Open questions
-None.
+- **If two padded texts are joined at a short line, is the fault the padding or the line break?** In lines of 76, `Zg==\nZg==\n` has a misplaced line break at 4, because what lies beyond a fault isn't held against anything before it. It could be misplaced padding at 2 instead, as it is in lines of 4. Either way the text is refused, with the same bytes given.
 
 ## Rules that must always hold
 1. What I encode, I get back when I decode it.
@@ -24,5 +24,6 @@ None.
 - With `:omitted` padding, `=` is a stray character.
 - An alphabet of 16 never needs padding, but still can't contain the padding character. Use `:omitted` if it has `=`.
 - A text that ends with nonzero leftover bits and lacks its padding is refused for the bits, since they come first.
-- If padding is both misplaced and past the end of a line, it's reported as misplaced.
+- What lies beyond a fault isn't held against anything before it. So `Zg==!Zg==` has a stray character at 4, and not misplaced padding at 2.
+- Padding that's past the end of a line is reported as misplaced if the text before it leaves no place for padding, and otherwise as a line that's too long.
 - An alphabet's characters are checked before its size, and the first bad one is reported.

@@ -92,6 +92,22 @@ test lines_of_three {
   "Zg=\r\n"      => "text cut short at position 3"
 }
 
+fn in_lines(line_length: Int, text: Str) -> Text {
+  verdict(Settings { alphabet: printable.base64, line_length }, text)
+}
+
+// What lies beyond a fault isn't held against anything before it.
+test in_lines {
+  4, "Zg==\nZg==\n"  => "misplaced padding at position 2"
+  76, "Zg==\nZg==\n" => "misplaced line break at position 4"
+  76, "Zg==!Zg=="    => "stray character at position 4"
+  76, "Zg===Zg"      => "misplaced padding at position 4"
+  76, "Zh\n"         => "nonzero leftover bits at position 1"
+  76, "Zh\n\n"       => "misplaced line break at position 2"
+  2, "Zg=g"          => "line too long at position 2"
+  4, "Zg==="         => "misplaced padding at position 4"
+}
+
 test "whole groups aren't read past a line break that's still in doubt" {
   settings = Settings { alphabet: printable.base64, line_length: 8, line_break: :crlf }
   expect verdict(settings, "Zm9v\r\nYmFy") == "misplaced line break at position 4"
