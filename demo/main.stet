@@ -5,7 +5,7 @@ import printable { Decoder, Encoder, Format }
 
 const usage = """
   usage: demo encode|decode ALPHABET [LINE_LENGTH]
-  ALPHABET is base16, base32, base64, or your own 16, 32 or 64 characters.
+  ALPHABET is base16, base32, base64, or your own 16, 32 or 64 characters other than =.
   """
 
 fn main() -> u8 {
