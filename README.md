@@ -90,7 +90,7 @@ model/ is a plain version for proofs. It says what text is written for some byte
 
 **Only tested:**
 - That the model says what it should. The package matches RFC 4648's examples, Python's base64 module and a second plain version (tests/plain.stet), which shares no code with the model. That comparison uses random alphabets, padding characters, line lengths, pieces and damage, and every short text of a few characters. It's also what shows which fault is named, where a text has two that fit what's proved.
-- That the machine code does what the source says. test/vectors.sh repeats the comparison on the real instructions, with and without AVX-512, and a fault is placed correctly after 4.6 GB. Nothing has been run on arm64 or Wasm.
+- That the machine code does what the source says. test/vectors.sh repeats the comparison on the real instructions, with and without AVX-512, and a fault is placed correctly after 4.6 GB. The tests also pass as Wasm, apart from those of memory and the demo, which can't run there. That takes `stet test --wasm`, which the gate doesn't run. Nothing has been run on arm64.
 - Which method is chosen, that the vector code doesn't give up on sound text, and what's allocated. A slip there would cost time or memory, but couldn't change an answer.
 - The wording of errors and faults.
 - That your program can add the package and use it, with no permissions. test/outside.py adds it to new programs outside this folder, and runs the first example above and the tests in tests/ there.
