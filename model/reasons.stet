@@ -71,9 +71,6 @@ pub proof fn fault_has_reason(rules: Rules, text: [u8], flaw: Flaw) {
 
   reading_is_justified(rules, text, text.size)
   read_is_consistent(rules, Reading {}, text)
-  if reading_of(rules, text).flaw is none {
-    end_has_reason(rules, text, reading_of(rules, text), flaw)
-  }
 }
 
 // Says whether `state`, which has no flaw, describes the text before its position.
@@ -151,13 +148,6 @@ proof fn step_has_reason(rules: Rules, text: [u8], state: Reading, flaw: Flaw) {
 
   unfold step(rules, state, text[state.position])
   counts_grow(rules, text, state.position)
-}
-
-proof fn end_has_reason(rules: Rules, text: [u8], state: Reading, flaw: Flaw) {
-  require rules.is_sound(), is_consistent(rules, state), state.position == text.size
-  require state.flaw is none, describes(rules, text, state)
-  require flaw_at_end(rules, state) == flaw
-  claim has_reason(rules, text, flaw)
 }
 
 proof fn counts_grow(rules: Rules, text: [u8], at: Int) {
