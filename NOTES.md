@@ -1,29 +1,36 @@
 # Notes
 
 ## Open questions
-- **If two padded texts are joined at a short line, is the fault the padding or the line break?** In lines of 76, `Zg==\nZg==\n` has a misplaced line break at 4, because what lies beyond a fault isn't held against anything before it. It could be misplaced padding at 2 instead, as it is in lines of 4. Either way the text is refused, with the same bytes given.
+None.
 
 ## Rules that must always hold
 1. What I encode, I get back when I decode it.
 2. The text, the bytes and the fault are the same however I divide the input.
 3. They're the same as a plain version's, whichever method and vector width the package uses.
 4. An alphabet with a repeated character is refused, and a sound one never is.
-5. Text that the encoder couldn't have written is refused, unless all that it lacks is optional padding or the last line break.
+5. Text that the encoder couldn't have written is refused, unless all that it lacks is optional padding or the last line break. In a lenient format, which is one with skipped characters, stand-ins or either case, that goes for the cleaned text.
 6. A fault names the first place where the text is wrong, and I get no bytes from that place or beyond it.
 7. No input crashes my program.
 8. If I add the package to my own program as README.md says, I can use all that README.md describes, without editing the package or granting it any permission.
-9. README.md's example runs as shown in such a program.
+9. README.md's examples run as shown in such a program.
+10. A lenient format gives exactly what I'd get by cleaning the text and decoding it strictly, except that a fault's position points into the text that I gave. If it skips its line break, the cleaned text is read as having no lines.
+11. No format gives a character two meanings. A meaning is one value, padding, or being skipped.
+12. Leniency never changes what's written, or what a format without it answers.
+13. A stream's memory doesn't grow with its text, however much of that is skipped.
 
 ## Other rules
 - In a format with lines, the encoder ends the last line with a break, and the decoder accepts the text with it or without it.
 - Strict decoding holds the text to the format's line length, so text that's wrapped at 64 is refused by a format that wraps at 76.
 - A fault names the character that's at fault, and not a later one that gave it away. So `QQ==QQ==` has misplaced padding at 2, and `QR==` has leftover bits at 1.
 - No bytes encode to an empty text, with no line break, and a text that's only a line break is refused.
-- Case matters. `base16` is upper case, and refuses `a` to `f`.
-- A format with no lines takes any line break for a stray character, even at the end. So does one with lines, if it's the other kind of break. A CR that no LF follows is the stray one.
-- With `:omitted` padding, `=` is a stray character.
+- Case matters, unless a format reads either case. `base16` is upper case, and refuses `a` to `f`.
+- A format with no lines takes any line break that it doesn't skip for a stray character, even at the end. So does one with lines, if it's the other kind of break. A CR that no LF follows is the stray one.
+- With `:omitted` padding, `=` is a stray character, unless the format gives it a meaning.
 - An alphabet of 16 never needs padding, but still can't contain the padding character. Use `:omitted` if it has `=`.
 - A text that ends with nonzero leftover bits and lacks its padding is refused for the bits, since they come first.
-- What lies beyond a fault isn't held against anything before it. So `Zg==!Zg==` has a stray character at 4, and not misplaced padding at 2.
+- What lies beyond a fault isn't held against anything before it. So `Zg==!Zg==` has a stray character at 4, and not misplaced padding at 2. Likewise, in lines of 76, `Zg==\nZg==\n` has a misplaced line break at 4.
 - Padding that's past the end of a line is reported as misplaced if the text before it leaves no place for padding, and otherwise as a line that's too long.
 - An alphabet's characters are checked before its size, and the first bad one is reported.
+- A format with no line length may skip just one of CR and LF, even if its `line_break` is `:crlf`, since it has no lines.
+- A format with CRLF lines that skips just one of the two is refused with the one that it skips.
+- A stand-in for a character outside the alphabet is refused with that character, and not with the stand-in. So a stand-in can't be for another stand-in, or for padding.
