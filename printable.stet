@@ -2,8 +2,9 @@
 
 pub module
 
-part encoder, decoder, reader, stretches, whole, proofs/decoder
+part encoder, decoder, leniency, reader, stretches, whole, proofs/decoder
 
+import ./meanings
 import ./model/accepting { ending_is_accepted, ends_soundly, is_last_line }
 import ./model/groups { Bits, can_end, decoded, is_data, item, value_of }
 import ./model/numbers { byte_of_number, group_grows, last_group, number_of }
@@ -15,6 +16,7 @@ import ./model/reading {
 }
 import ./model/wrapping { wrapped_line }
 import ./model/writing { Rules, text_is_ascii, writes_grow, writes_nothing }
+import ./vectors/cleaning { Cleaner }
 import ./vectors/decoding { group_characters }
 import ./vectors/encoding
 import ./vectors/lines { Column }
@@ -92,6 +94,8 @@ pub type Format {
   layout: lines.Layout?,
   encoding: encoding.Plan,
   decoding: decoding.Plan,
+  // Only a lenient format has one.
+  cleaner: Cleaner? = none,
 }
   claim @encoding.bits == @bits and is_sound(@encoding.alphabet)
   claim @decoding.bits == @bits and @decoding.values.alphabet == @encoding.alphabet
