@@ -1,4 +1,7 @@
 import printable { Decoder, Format, LineBreak, Padding }
+import random
+import ./lenient_trial
+import ./plain_leniency
 import ./samples
 import ./streams
 
@@ -156,4 +159,24 @@ test "CRLF lines can't skip half of their break" {
 
   unbroken = Format.new(printable.base64, line_break: :crlf)
   expect unbroken.with_leniency(skipped: each("\r", "\n")) succeeds
+}
+
+test "any settings are refused for a true reason, or else have none" (seed: u64) {
+  var rng = random.new(seed)
+  settings = streams.any_settings(edit rng)
+  leniency = lenient_trial.any_leniency(edit rng, settings)
+  reasons = plain_leniency.refusals(settings, leniency)
+  _ = lenient_trial.format_of(settings, leniency) catch printable.LeniencyError(error) {
+    expect reasons.has(error)
+    return
+  }
+
+  expect reasons.is_empty()
+}
+
+test "any lenient format, in any pieces, sound or damaged, matches the plain version" (
+  seed: u64,
+  use_avx512: Bool,
+) {
+  expect lenient_trial.run(seed, use_avx512) == none
 }

@@ -21,7 +21,7 @@ pub fn Settings.pad(self) -> u8? {
   }
 }
 
-fn Settings.newline(self) -> Str {
+pub fn Settings.newline(self) -> Str {
   if @line_break is :lf { "\n" } else { "\r\n" }
 }
 

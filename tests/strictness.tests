@@ -1,7 +1,9 @@
 // These try every short text, and judge the decoder by the encoder and by what its faults promise.
 
 import printable { Fault, Format, Padding }
+import ./lenient_trial
 import ./plain { Settings }
+import ./plain_leniency { Leniency }
 import ./streams
 
 // Every text of up to `longest` of these characters.
@@ -39,6 +41,18 @@ test "only what the encoder writes is accepted, and faults match the plain versi
     var spellings: List<Text> = [format.encode(outcome.bytes)]
     if settings.padding is :optional(_) { spellings.push(unpadded.encode(outcome.bytes)) }
     expect spellings.any(spelling => text == spelling or text == spelling.trim_end())
+  }
+}
+
+test "skipped characters move a fault as they do in the plain version, wherever the text is cut" {
+  settings = Settings { alphabet: printable.base64, line_length: each(1, 2, 3), line_break: :crlf }
+  leniency = Leniency { skipped: " ", stand_ins: [('-', each('A', 'B'))] }
+  format = lenient_trial.format_of(settings, leniency)
+  for text in all_texts("-= \r\n", 6) {
+    expected = plain_leniency.decode(settings, leniency, text)
+    for cut in 0..text.size {
+      expect streams.decode(format, text, [cut, text.size - cut]) == expected
+    }
   }
 }
 

@@ -3,6 +3,7 @@
 
 import printable
 import random
+import /tests/lenient_trial
 import /tests/plain { Settings }
 import /tests/samples
 import /tests/streams
@@ -11,7 +12,8 @@ import /tests/trial
 fn main() {
   for use_avx512 in [false, true] {
     for seed in 0..15_000 {
-      if trial.run(u64(seed), use_avx512) is some(problem) {
+      if (trial.run(u64(seed), use_avx512) else lenient_trial.run(u64(seed), use_avx512))
+          is some(problem) {
         panic("seed {seed}, AVX-512 {use_avx512}: {problem}")
       }
     }
