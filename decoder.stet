@@ -34,8 +34,8 @@ Fault is Shown {
 pub unique type Decoder {
   reader: Reader,
   fault: Fault? = none,
-  // Scratch space for a block of a lenient format's text.
-  cleaned: List<u8> = [],
+  // Scratch space for the characters of a block that aren't skipped.
+  kept: List<u8> = [],
   // All the text that has been pushed, and all the bytes that have been appended for it.
   pub readonly input: ProofOnly<List<u8>> = proof_only([]),
   pub readonly output: ProofOnly<List<u8>> = proof_only([]),
@@ -55,7 +55,7 @@ pub fn Decoder.new(format: Format) -> Decoder {
   claim result.rules() == format.rules() and result.input.is_empty() and result.output.is_empty()
 
   // Without its line breaks, a text has no lines.
-  layout = if format.cleaner is some(cleaner) and cleaner.skips('\n') {
+  layout = if format.skipper is some(skipper) and skipper.skips('\n') {
     none
   } else {
     format.layout
@@ -83,7 +83,7 @@ pub fn Decoder.push(edit self, text: [u8], edit out: List<u8>) fails Fault {
   @input = proof_only(@input + text)
   if @fault is some(fault) { fail fault }
   if @reader.position.checked_add(text.size) is none { text_is_too_long() }
-  @reader.read_piece(text, edit @cleaned, edit out) catch fault {
+  @reader.read_piece(text, edit @kept, edit out) catch fault {
     @fault = fault
     @output = proof_only(@output + out[(old out).size..])
     fail fault

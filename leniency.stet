@@ -1,6 +1,7 @@
 part of printable
 
-// A lenient format's text is cleaned a block at a time, and each block is then read strictly.
+// Stand-ins and other cases are just more entries in the tables that translate characters. Skipped
+// characters are taken out a block at a time, and what's kept is read like any other text.
 
 pub type LeniencyError = meanings.LeniencyError
 
@@ -21,93 +22,86 @@ pub fn Format.with_leniency(
   claim never panics
   claim terminates
 
-  assigned = meanings.assign(
-    @decoding.values,
-    @padding.character(),
-    skipped.char_list(),
-    stand_ins,
-    either_case,
-  )
+  alphabet = @encoding.members()
+  assigned =
+    meanings.assign(alphabet, @padding.character(), skipped.char_list(), stand_ins, either_case)
 
   (skips_cr, skips_lf) = (assigned['\r'] == :skipped, assigned['\n'] == :skipped)
   if @layout is not none and @line_break is :crlf and skips_cr != skips_lf {
     fail :half_of_line_break(if skips_cr { '\r' } else { '\n' })
   }
 
-  Format { ..self, cleaner: Cleaner.find(cleaning_table(assigned)) }
-}
-
-fn cleaning_table(assigned: meanings.Meanings) -> [u8; 128] {
-  var table = [u8(0); 128]
+  var read_as = [Ascii(0); 128], is_skipped = [false; 128]
   for character, meaning in assigned {
-    table[character] = match meaning {
-      some(:member(member)) => member
-      some(:skipped) => cleaning.dropped
-      some(:padding) | none => u8(character)
-    }
+    read_as[character] = if meaning is some(:member(member)) { member } else { Ascii(character) }
+    is_skipped[character] = meaning == :skipped
   }
 
-  table
+  Format {
+    ..self,
+    decoding: @decoding.with_stand_ins(alphabet, read_as),
+    skipper: Skipper.find(is_skipped),
+  }
 }
 
-// Reads a piece of text as it was given. `cleaned` is scratch space.
-inline fn Reader.read_piece(edit self, text: [u8], edit cleaned: List<u8>, edit out: List<u8>)
+// Reads a piece of text as it was given. `kept` is scratch space.
+inline fn Reader.read_piece(edit self, text: [u8], edit kept: List<u8>, edit out: List<u8>)
     fails Fault {
-  match @format.cleaner {
-    some(cleaner) => @read_leniently(cleaner, text, edit cleaned, edit out)
+  match @format.skipper {
+    some(skipper) => @read_blocks(skipper, text, edit kept, edit out)
     none => @read(text, edit out)
   }
 }
 
-fn Reader.read_leniently(
+fn Reader.read_blocks(
   edit self,
-  cleaner: Cleaner,
+  skipper: Skipper,
   text: [u8],
-  edit cleaned: List<u8>,
+  edit kept: List<u8>,
   edit out: List<u8>,
 ) fails Fault {
   var at: Size = 0
   while at < text.size {
     block = text[at..].first_items(block_characters)
-    @read_block(cleaner, block, edit cleaned, edit out)
+    @read_block(skipper, block, edit kept, edit out)
     at += block.size
   }
 }
 
-// While a block is read, the positions from its start on count cleaned characters. Those that
+// While a block is read, the positions from its start on count only the kept characters. Those that
 // outlast it are then moved to where the block has them, so nothing of it needs to be kept.
 fn Reader.read_block(
   edit self,
-  cleaner: Cleaner,
+  skipper: Skipper,
   text: [u8],
-  edit cleaned: List<u8>,
+  edit kept: List<u8>,
   edit out: List<u8>,
 ) fails Fault {
-  cleaner.clean(text, edit cleaned)
-  block = Block { start: @position, text, cleaned_size: cleaned.size }
-  @read(cleaned, edit out) catch fault {
-    fail Fault { ..fault, position: block.locate(cleaner, fault.position) }
+  skipper.sift(text, edit kept)
+  block = Block { start: @position, text, kept_size: kept.size }
+  @read(kept, edit out) catch fault {
+    fail Fault { ..fault, position: block.locate(skipper, fault.position) }
   }
 
-  @restore_positions(cleaner, block)
+  @restore_positions(skipper, block)
 }
 
-fn Reader.restore_positions(edit self, cleaner: Cleaner, block: Block) {
+fn Reader.restore_positions(edit self, skipper: Skipper, block: Block) {
   @position = block.start + block.text.size
-  if @group_size > 0 { @content_end = block.locate(cleaner, @content_end - 1) + 1 }
-  if @padding_start is some(start) { @padding_start = block.locate(cleaner, start) }
+  if @group_size > 0 { @content_end = block.locate(skipper, @content_end - 1) + 1 }
+  if @padding_start is some(start) { @padding_start = block.locate(skipper, start) }
   match @pending_break {
-    some(:half(start)) => @pending_break = :half(block.locate(cleaner, start))
-    some(:early(start)) => @pending_break = :early(block.locate(cleaner, start))
+    some(:half(start)) => @pending_break = :half(block.locate(skipper, start))
+    some(:early(start)) => @pending_break = :early(block.locate(skipper, start))
     none => {}
   }
 }
 
 // Part of a text as it was given, which begins at the position `start`.
-type Block { start: Position, text: [u8], cleaned_size: Size }
+type Block { start: Position, text: [u8], kept_size: Size }
 
 // A position before the block already points into the text as it was given.
-fn Block.locate(self, cleaner: Cleaner, position: Int) -> Int {
+fn Block.locate(self, skipper: Skipper, position: Int) -> Int {
   if position < @start { return position }
-  @start + cleaner.locate(@text, @cleaned_size, position - @start)
+  @start + skipper.locate(@text, @kept_size, position - @start)
 }

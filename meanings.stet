@@ -1,8 +1,6 @@
 // Works out what each character means in a lenient format, and refuses one that would mean two
 // things.
 
-import ./vectors/values { Values }
-
 // Why `Format.with_leniency` refused its settings. Each case holds the character that it's about.
 pub type LeniencyError =
   | skipped_not_ascii(Char)
@@ -45,24 +43,21 @@ pub type Meaning = member(Ascii) | padding | skipped
 pub type Meanings = [Meaning?; 128]
 
 pub fn assign(
-  values: Values,
+  alphabet: [u8],
   pad: u8?,
   skipped: [Char],
   stand_ins: [(Char, Char)],
   either_case: Bool,
 ) -> Meanings fails LeniencyError {
-  require (pad else 0) < 128
+  require alphabet.is_ascii(), (pad else 0) < 128
 
   var meanings: Meanings = [none; 128]
   if pad is some(character) { meanings[character] = :padding }
-  for code in 0..128 {
-    member = Ascii(code)
-    if values.get(member) is not none { give(edit meanings, member, :member(member), either_case) }
-  }
+  for member in alphabet { give(edit meanings, member, :member(member), either_case) }
 
   for (stand_in, target) in stand_ins {
     if stand_in is not ' '..='~' { fail :unprintable_stand_in(stand_in) }
-    if Int(target) >= 128 or values.get(u8(Int(target))) is none { fail :not_in_alphabet(target) }
+    if Int(target) >= 128 or not alphabet.has(u8(Int(target))) { fail :not_in_alphabet(target) }
     give(edit meanings, Ascii(Int(stand_in)), :member(Ascii(Int(target))), either_case)
   }
 

@@ -1,4 +1,4 @@
-const hex = Values.new("0123456789ABCDEF")
+const hex = "0123456789ABCDEF"
 
 fn meaning_of(character: Ascii) -> Meaning? {
   assign(hex, 'x', ['-', 'y'], [('O', '0'), ('@', 'A')], true)[character]

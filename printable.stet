@@ -16,10 +16,10 @@ import ./model/reading {
 }
 import ./model/wrapping { wrapped_line }
 import ./model/writing { Rules, text_is_ascii, writes_grow, writes_nothing }
-import ./vectors/cleaning { Cleaner }
 import ./vectors/decoding { group_characters }
 import ./vectors/encoding
 import ./vectors/lines { Column }
+import ./vectors/skipping { Skipper }
 
 // The alphabets of RFC 4648.
 pub const base16 = "0123456789ABCDEF"
@@ -94,8 +94,8 @@ pub type Format {
   layout: lines.Layout?,
   encoding: encoding.Plan,
   decoding: decoding.Plan,
-  // Only a lenient format has one.
-  cleaner: Cleaner? = none,
+  // Only a format that skips some characters has one.
+  skipper: Skipper? = none,
 }
   claim @encoding.bits == @bits and is_sound(@encoding.alphabet)
   claim @decoding.bits == @bits and @decoding.values.alphabet == @encoding.alphabet

@@ -29,3 +29,21 @@ test "vector code takes all the whole groups of a sound text, from any column" {
   _ = reader.read_groups(text[start..], edit out)
   expect out == bytes
 }
+
+test "vector code takes stand-ins and either case" {
+  (alphabet, stand_in) =
+    each((base16, 'O'), (base32, '0'), ("cbdefghijklnrtuv", 'x'), (" !\"#$%&'()*+,-.~", '0'))
+  either_case = each(false, true)
+  format = Format.new(alphabet, use_avx512: each(false, true))
+    .with_leniency(stand_ins: [(stand_in, Char(alphabet[0]))], either_case: either_case)
+
+  bytes = List.filled_by(1000, at => u8(at % 251))
+  var text = format.encode(bytes).into_bytes(), out = List<u8>()
+  for at in 0..text.size by 3 {
+    if text[at] == alphabet[0] { text[at] = u8(Int(stand_in)) }
+    if either_case and text[at].is_letter() { text[at] ^= 32 }
+  }
+
+  expect format.decoding.decode_short(text, edit out)
+  expect out == bytes
+}

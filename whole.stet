@@ -42,7 +42,7 @@ pub fn Format.decode(self, text: [u8]) -> List<u8> fails Fault {
 
   claim if fails fault { is_same_fault(flaw_in(@rules(), text), fault) }
 
-  if @cleaner is not none { return @decode_leniently(text) }
+  if @skipper is not none { return @decode_with_skips(text) }
   if @layout is none
       and decoding.min_short <= text.size <= decoding.max_short
       and @data_size(text) is some(size)
@@ -55,7 +55,7 @@ pub fn Format.decode(self, text: [u8]) -> List<u8> fails Fault {
   @decode_any(text)
 }
 
-fn Format.decode_leniently(self, text: [u8]) -> List<u8> fails Fault {
+fn Format.decode_with_skips(self, text: [u8]) -> List<u8> fails Fault {
   var decoder = Decoder.new(self), out = List<u8>()
   out.reserve_exact(text.size * @bits / 8 + spare_room)
   decoder.push(text, edit out)

@@ -45,6 +45,76 @@ fn main() {
     speed(bytes.size, () => plain.encode(settings, bytes).size),
     speed(bytes.size, () => plain.decode(settings, text).bytes.size),
   )
+
+  Console.print("")
+  print_row("MB/s, to decode", "lenient", "by hand")
+  time_untidy_texts(bytes, false)
+  if Chip.vector_width() is :bytes64 {
+    Console.print("With AVX-512:")
+    time_untidy_texts(bytes, true)
+  }
+}
+
+fn time_untidy_texts(bytes: [u8], use_avx512: Bool) {
+  var rng = random.new(1)
+  base64 = Format.new(printable.base64, use_avx512: use_avx512)
+  mail = Format.new(printable.base64, line_length: 76, line_break: :crlf).encode(bytes)
+  time_untidy(
+    "mail, lines of 76",
+    base64,
+    base64.with_leniency(skipped: "\r\n"),
+    mail,
+    character => {
+      if character is '\r' | '\n' { none } else { character }
+    },
+  )
+
+  base16 = Format.new(printable.base16, use_avx512: use_avx512)
+  any_case = base16.with_leniency(either_case: true)
+  hex = mix_case(edit rng, base16.encode(bytes))
+  time_untidy("hex, mixed case", base16, any_case, hex, character => character.upper_ascii())
+  time_untidy("  32 bytes", base16, any_case, hex[..64], character => character.upper_ascii())
+
+  crockford = Format.new(samples.crockford, :omitted, use_avx512: use_avx512)
+  typed = crockford.with_leniency("-", [('O', '0'), ('I', '1'), ('L', '1')], either_case: true)
+  key = mix_case(edit rng, crockford.encode(bytes)).chunks(4).map(part => copy part).join("-")
+  time_untidy("Crockford's, in fours", crockford, typed, key, tidy_key)
+  time_untidy("  20 bytes", crockford, typed, key[..39], tidy_key)
+}
+
+fn mix_case(edit rng: random.Rng, text: [u8]) -> List<u8> {
+  text.map(character => if rng.below(2) == 0 { character } else { character.lower_ascii() })
+}
+
+fn tidy_key(character: u8) -> u8? {
+  match character.upper_ascii() {
+    '-' => none
+    'O' => '0'
+    'I' | 'L' => '1'
+    other => other
+  }
+}
+
+// Times a lenient format against cleaning the text a character at a time for a strict one.
+fn time_untidy(name: Str, strict: Format, lenient: Format, text: [u8], clean: fn(u8) -> u8?) {
+  size = lenient.decode(text).size
+  var cleaned = List.filled(text.size, u8(0))
+  by_hand = speed(size, () => {
+    count = clean_by_hand(text, edit cleaned, clean)
+    strict.decode(cleaned[..count]).size
+  })
+
+  print_row(name, speed(size, () => lenient.decode(text).size), by_hand)
+}
+
+fn clean_by_hand(text: [u8], edit cleaned: [u8], clean: fn(u8) -> u8?) -> Size {
+  var count: Size = 0
+  for character in text {
+    cleaned[count] = clean(character) else continue
+    count += 1
+  }
+
+  count
 }
 
 fn time_streams(name: Str, format: Format, bytes: [u8]) {

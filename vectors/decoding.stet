@@ -52,15 +52,27 @@ pub fn Plan.new(alphabet: [u8], use_avx512: Bool) -> Plan {
   }
 }
 
-fn choose_method(alphabet: [u8], values: Values, use_avx512: Bool) -> Method {
-  require alphabet.size <= 64, alphabet.is_ascii()
-  proved require values.alphabet == alphabet
-  claim is_method_for(result, alphabet)
+// Returns a plan for the same `alphabet` and processor, which reads each character as its entry in
+// `read_as`.
+pub fn Plan.with_stand_ins(self, alphabet: [u8], read_as: [Ascii; 128]) -> Plan {
+  values = Values.new(alphabet).with_stand_ins(read_as)
+  var characters = copy alphabet
+  for character, member in read_as {
+    if member != character { characters.push(u8(character)) }
+  }
+
+  Plan { ..self, values, method: choose_method(characters, values, @method is :wide_table) }
+}
+
+// `characters` are all those that have a value.
+fn choose_method(characters: [u8], values: Values, use_avx512: Bool) -> Method {
+  require characters.is_ascii()
+  claim is_method_for(result, values.alphabet)
 
   // AVX-512 reads a table of 128 bytes in one instruction, which no arithmetic can beat.
   if use_avx512 { return :wide_table }
-  if Ranges.find(alphabet, values) is some(ranges) { return :ranges(ranges) }
-  if FewTables.find(alphabet, values) is some(tables) { return :few_tables(tables) }
+  if Ranges.find(characters, values) is some(ranges) { return :ranges(ranges) }
+  if FewTables.find(characters, values) is some(tables) { return :few_tables(tables) }
   :tables(Tables.new(values))
 }
 

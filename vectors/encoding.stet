@@ -25,6 +25,11 @@ pub type Plan {
 
 pub type Method = ranges(Ranges) | tables | wide_table
 
+// Returns the alphabet's characters, in the order of their values.
+pub fn Plan.members(self) -> List<u8> {
+  List.filled_by(1 << @bits, value => u8(@characters[value]))
+}
+
 pub fn Plan.new(alphabet: [u8], use_avx512: Bool) -> Plan {
   require alphabet.size == 16 or alphabet.size == 32 or alphabet.size == 64
   require alphabet.is_ascii()

@@ -94,14 +94,15 @@ type Line = u8 where it < 8
 
 data Run { line: Line, offset: u8, columns: u16 }
 
-pub fn Ranges.find(alphabet: [u8], values: Values) -> Ranges? {
-  require alphabet.size <= 64, alphabet.is_ascii()
+// `characters` are all those that have a value: the alphabet's, and any that stand in for them.
+pub fn Ranges.find(characters: [u8], values: Values) -> Ranges? {
+  require characters.is_ascii()
   claim if result is some(ranges) { ranges.letters() == values.alphabet }
 
   var runs = List<Run>(), column_sets = List<u16>()
-  for value, character in alphabet {
+  for character in characters {
     line = character >> 4
-    offset = u8(value) -% character
+    offset = values.table[character] -% character
     column = u16(1) << (character & 15)
     if edit runs.first_where(run => run.line == line and run.offset == offset) is some(run) {
       run.columns |= column
@@ -272,17 +273,16 @@ pub type FewTables { first: i8, chain: Chain<3>, alphabet: ProofOnly<List<u8>> }
 
 const last_entry = 47
 
-pub fn FewTables.find(alphabet: [u8], values: Values) -> FewTables? {
-  require alphabet.size <= 64, alphabet.is_ascii()
-  proved require values.alphabet == alphabet
-  claim if result is some(tables) { tables.letters() == alphabet }
+pub fn FewTables.find(characters: [u8], values: Values) -> FewTables? {
+  require characters.is_ascii()
+  claim if result is some(tables) { tables.letters() == values.alphabet }
 
-  first = try alphabet.min()
-  if alphabet.any(character => character - first >= last_entry) { return none }
+  first = try characters.min()
+  if characters.any(character => character - first >= last_entry) { return none }
   FewTables {
     first: i8(first),
     chain: Chain<3>.new(at => entry_for(u8(first + at), values)),
-    alphabet: proof_only(alphabet),
+    alphabet: proof_only(values.alphabet),
   }
 }
 

@@ -29,6 +29,14 @@ pub fn Values.new(alphabet: [u8]) -> Values {
   Values { table, alphabet: proof_only(alphabet) }
 }
 
+// Gives each character the value of the one that it's read as.
+pub fn Values.with_stand_ins(self, read_as: [Ascii; 128]) -> Values {
+  var table = [absent; 128]
+  for character, member in read_as { table[character] = @table[member] }
+
+  Values { ..self, table }
+}
+
 pub fn Values.get(self, character: u8) -> u8? {
   value = try @table.get(character)
   if value < absent { value } else { none }
