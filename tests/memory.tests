@@ -61,3 +61,19 @@ test "other lines need no more than a block as well, however long the input is" 
 
   expect to_encode <= max_block and to_decode <= max_block
 }
+
+test "skipping takes one more block, however much is skipped" {
+  format = any_format().with_leniency(skipped: " \r\n")
+  spaces = " ".repeat(each(1001, 100_000))
+  var decoder = Decoder.new(format), out = List<u8>()
+  out.reserve(100)
+  allocated = sim.bytes_allocated(() => {
+    for character in "Zm9vYg==".bytes {
+      decoder.push([character], edit out)
+      decoder.push(spaces, edit out)
+    }
+  })
+
+  decoder.finish(edit out)
+  expect allocated <= max_block and out == "foob"
+}

@@ -32,6 +32,25 @@ fn main() {
       }
     }
   }
+
+  try_long_skips()
+}
+
+// The fault's position doesn't fit in 32 bits, and a gigabyte is skipped before it comes to light.
+fn try_long_skips() {
+  format = printable.Format.new(printable.base64).with_leniency(skipped: " ")
+  megabyte = " ".repeat(1_000_000)
+  var decoder = printable.Decoder.new(format), out = List<u8>()
+  for _ in 0..4300 { decoder.push(megabyte, edit out) }
+  decoder.push("Zh", edit out)
+  for _ in 0..1000 { decoder.push(megabyte, edit out) }
+  decoder.push("==", edit out) catch fault {
+    if fault == (printable.Fault { kind: :nonzero_leftover_bits, position: 4_300_000_001 }) {
+      return
+    }
+  }
+
+  panic("the fault wasn't placed among the skipped characters")
 }
 
 // Puts every byte in every lane of a whole step, and of a last step that's short.
