@@ -49,24 +49,22 @@ pub unique type Decoder {
 
 internal spec fn Decoder.rules(self) -> Rules { @reader.rules() }
 
-pub fn Decoder.new(format: Format) -> Decoder {
+pub inline fn Decoder.new(format: Format) -> Decoder {
   claim never panics
   claim terminates
   claim result.rules() == format.rules() and result.input.is_empty() and result.output.is_empty()
 
   // Without its line breaks, a text has no lines.
-  layout = if format.skipper is some(skipper) and skipper.skips('\n') {
-    none
-  } else {
-    format.layout
+  if format.skipper is some(skipper) and skipper.skips('\n') {
+    return Decoder { reader: Reader { format: Format { ..format, layout: none } } }
   }
 
-  Decoder { reader: Reader { format: Format { ..format, layout } } }
+  Decoder { reader: Reader { format } }
 }
 
 // Appends the bytes of each group that `text` completes to `out`. If it fails, `out` still gets
 // those of the whole groups before the fault, and every later call fails with the same fault.
-pub fn Decoder.push(edit self, text: [u8], edit out: List<u8>) fails Fault {
+pub inline fn Decoder.push(edit self, text: [u8], edit out: List<u8>) fails Fault {
   spec state = reading_of((old self).rules(), old @input + text)
 
   claim never panics except [text_is_too_long]

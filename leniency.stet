@@ -60,6 +60,9 @@ fn Reader.read_blocks(
   edit kept: List<u8>,
   edit out: List<u8>,
 ) fails Fault {
+  // Otherwise this would weigh on every call of `Decoder.push`, even if nothing is skipped.
+  hint.no_inline()
+
   var at: Size = 0
   while at < text.size {
     block = text[at..].first_items(block_characters)

@@ -4,6 +4,7 @@ pub module
 
 part encoder, decoder, leniency, reader, stretches, whole, proofs/decoder
 
+import hint
 import ./meanings
 import ./model/accepting { ending_is_accepted, ends_soundly, is_last_line }
 import ./model/groups { Bits, can_end, decoded, is_data, item, value_of }

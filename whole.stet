@@ -42,7 +42,6 @@ pub fn Format.decode(self, text: [u8]) -> List<u8> fails Fault {
 
   claim if fails fault { is_same_fault(flaw_in(@rules(), text), fault) }
 
-  if @skipper is not none { return @decode_with_skips(text) }
   if @layout is none
       and decoding.min_short <= text.size <= decoding.max_short
       and @data_size(text) is some(size)
@@ -69,6 +68,8 @@ fn Format.decode_any(self, text: [u8]) -> List<u8> fails Fault {
   }
 
   claim if fails fault { is_same_fault(flaw_in(@rules(), text), fault) }
+
+  if @skipper is not none { return @decode_with_skips(text) }
 
   var out = List<u8>()
   out.reserve_exact(text.size * @bits / 8 + spare_room)
