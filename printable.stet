@@ -7,6 +7,7 @@ part encoder, decoder, leniency, reader, stretches, whole, proofs/decoder
 import hint
 import ./meanings
 import ./model/accepting { ending_is_accepted, ends_soundly, is_last_line }
+import ./model/alphabets { Alphabet, reads_as_respelled, respelled, respelled_part }
 import ./model/groups { Bits, can_end, decoded, is_data, item, value_of }
 import ./model/numbers { byte_of_number, group_grows, last_group, number_of }
 import ./model/reading {
@@ -99,7 +100,8 @@ pub type Format {
   skipper: Skipper? = none,
 }
   claim @encoding.bits == @bits and is_sound(@encoding.alphabet)
-  claim @decoding.bits == @bits and @decoding.values.alphabet == @encoding.alphabet
+  claim @decoding.bits == @bits and @decoding.values.alphabet.members == @encoding.alphabet
+  claim @decoding.values.alphabet.suits(@padding.character())
   claim is_sound_padding(@padding, @encoding.alphabet)
   claim @padded_to
     == if @padding is :omitted { 1 } else if @bits == 4 { 2 } else if @bits == 5 { 8 } else { 4 }
@@ -120,6 +122,9 @@ internal spec fn Format.rules(self) -> Rules {
     newline: @line_break.characters.bytes,
   }
 }
+
+// The alphabet with its stand-ins, which include the letters' other cases.
+spec fn Format.letters(self) -> Alphabet { @decoding.values.alphabet }
 
 // `alphabet` lists the characters in the order of their values. With no `line_length`, the text has
 // no line breaks.

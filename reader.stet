@@ -90,7 +90,8 @@ fn Reader.finish(self, edit out: List<u8>) fails Fault {
 // read one at a time, and that's where every fault is found.
 fn Reader.read(edit self, text: [u8], edit out: List<u8>) fails Fault {
   spec rules = old @rules()
-  spec after = read(rules, old @seen, text)
+  spec own = respelled(old @format.letters(), text)
+  spec after = read(rules, old @seen, own)
 
   proved require @is_valid() and @position + text.size <= Int.max_value()
   claim @format == old @format and adds_bytes(rules, old @seen, after, old out, out)
@@ -99,26 +100,27 @@ fn Reader.read(edit self, text: [u8], edit out: List<u8>) fails Fault {
 
   var at: Size = 0
   while at < text.size and not @is_between_groups() {
-    proof flaw_stays(rules, old @seen, text, at + 1)
+    proof flaw_stays(rules, old @seen, own, at + 1)
     @read_character(text[at], edit out)
     at += 1
   }
 
   if text.size - at >= 8 {
     used = @read_groups(text[at..], edit out)
-    proof read_grows(rules, old @seen, text, at, used)
+    proof respelled_part(@format.letters(), text, at, text.size)
+    proof read_grows(rules, old @seen, own, at, used)
     at += used
   }
 
   for next in at..text.size {
     invariant @format == old @format
       and @is_valid()
-      and @seen == read(rules, old @seen, text[..next])
+      and @seen == read(rules, old @seen, own[..next])
     invariant @position == old @position + next
       and adds_bytes(rules, old @seen, @seen, old out, out)
 
-    proof read_one_more(rules, old @seen, text, next)
-    proof flaw_stays(rules, old @seen, text, next + 1)
+    proof read_one_more(rules, old @seen, own, next)
+    proof flaw_stays(rules, old @seen, own, next + 1)
     @read_character(text[next], edit out)
   }
 }
@@ -128,24 +130,27 @@ fn Reader.is_between_groups(self) -> Bool { @group_size == 0 and @pending_break 
 
 // Decodes whole groups from the start of `text`, and returns how much of it they took.
 inline fn Reader.read_groups(edit self, text: [u8], edit out: List<u8>) -> Size {
+  spec own = respelled(old @format.letters(), text)
+
   proved require @is_valid() and @is_between_groups() and @position + text.size <= Int.max_value()
   claim result <= text.size
     and @position == old @position + result
     and @format == old @format
     and @is_valid()
-  claim @seen == read(@rules(), old @seen, text[..result])
+  claim @seen == read(@rules(), old @seen, own[..result])
   claim adds_bytes(@rules(), old @seen, @seen, old out, out)
 
   proof last_group(@rules(), @seen)
   used = @format.read_groups(text, @seen, edit @column, edit @unwrapped, edit out)
-  proof read_is_consistent(@rules(), @seen, text[..used])
+  proof read_is_consistent(@rules(), @seen, own[..used])
   @position += used
-  @seen = proof_only(read(@rules(), @seen, text[..used]))
+  @seen = proof_only(read(@rules(), @seen, own[..used]))
   used
 }
 
 fn Reader.read_character(edit self, character: u8, edit out: List<u8>) fails Fault {
-  spec after = step(old @rules(), old @seen, character)
+  spec own = (old @format).letters().own(character)
+  spec after = step(old @rules(), old @seen, own)
 
   proved require @is_valid() and @position < Int.max_value()
   claim @format == old @format and adds_bytes(@rules(), old @seen, after, old out, out)
@@ -155,8 +160,10 @@ fn Reader.read_character(edit self, character: u8, edit out: List<u8>) fails Fau
 
   claim if fails fault { is_same_fault(after.flaw, fault) }
 
-  proof step_is_consistent(@rules(), @seen, character)
-  proof unfold step(@rules(), @seen, character)
+  proof step_is_consistent(@rules(), @seen, own)
+  proof unfold step(@rules(), @seen, own)
+  prove alphabets.value_of(@format.letters(), character) == value_of(@rules().alphabet, own)
+  prove own == character or value_of(@rules().alphabet, own) < 64 and own >= 32 and character >= 32
   if @pending_break is some(pending) {
     match pending {
       :half(start) if character == '\n' => @end_line(start)

@@ -1,7 +1,8 @@
 part of printable
 
 // Passes over stretches of whole groups with vector code. It stops at any doubt, and finds no
-// faults. For the proofs, `seen` is what the model made of the text before.
+// faults. For the proofs, `seen` is what the model made of the text before, and `own` is the
+// text with its stand-ins replaced.
 
 // Decodes whole groups from the start of `text`, and returns how much of it they took.
 fn Format.read_groups(
@@ -12,9 +13,11 @@ fn Format.read_groups(
   edit unwrapped: List<u8>,
   edit out: List<u8>,
 ) -> Size {
+  spec own = respelled(@letters(), text)
+
   proved require is_between_groups(@rules(), seen) and column == seen.column
   claim result <= text.size and (old out).is_prefix_of(out)
-  claim passes_over(@rules(), seen, text[..result], out[(old out).size..], column)
+  claim passes_over(@rules(), seen, own[..result], out[(old out).size..], column)
 
   layout = @layout else return @read_run(text, seen, edit out)
   if @decoding.reads_lines(layout) {
@@ -24,14 +27,28 @@ fn Format.read_groups(
   var at: Size = 0
   while at < text.size {
     decreases text.size - at
-    invariant passes_over(@rules(), seen, text[..at], out[(old out).size..], column)
+    invariant passes_over(@rules(), seen, own[..at], out[(old out).size..], column)
 
-    spec now = read(@rules(), seen, text[..at])
+    spec now = read(@rules(), seen, own[..at])
     layout.unwrap(text[at..], column, block_characters, edit unwrapped)
     count = @decoding.decode(unwrapped, edit out)
     used = layout.advance(edit column, count)
-    proof passes_over_block(self, layout, now, text[at..], unwrapped[..count], used, column)
-    proof read_grows(@rules(), seen, text, at, used)
+    proof {
+      respelled_part(@letters(), text, at, text.size)
+      unwraps_respelled(self, layout, text[at..], now.column)
+      reads_as_respelled(@letters(), unwrapped[..count])
+      passes_over_block(
+        self,
+        layout,
+        now,
+        own[at..],
+        respelled(@letters(), unwrapped[..count]),
+        used,
+        column,
+      )
+    }
+
+    proof read_grows(@rules(), seen, own, at, used)
     at += used
     if count < block_characters { break }
   }
@@ -41,19 +58,23 @@ fn Format.read_groups(
 
 // Decodes whole groups that have no line break among them.
 inline fn Format.read_run(self, text: [u8], _seen: ProofOnly<Reading>, edit out: List<u8>) -> Size {
+  spec own = respelled(@letters(), text)
+
   proved require is_between_groups(@rules(), _seen)
   proved require if @layout is some(layout) { _seen.column + text.size <= layout.length }
   claim result <= text.size and (old out).is_prefix_of(out)
   claim passes_over(
     @rules(),
     _seen,
-    text[..result],
+    own[..result],
     out[(old out).size..],
     if @layout is none { 0 } else { _seen.column + result },
   )
 
   count = @decoding.decode(text, edit out)
-  proof passes_over_run(@rules(), _seen, text[..count])
+  proof reads_as_respelled(@letters(), text[..count])
+  proof respelled_part(@letters(), text, 0, count)
+  proof passes_over_run(@rules(), _seen, own[..count])
   count
 }
 
@@ -66,41 +87,40 @@ fn Format.read_usual_lines(
   edit column: Column,
   edit out: List<u8>,
 ) -> Size {
+  spec own = respelled(@letters(), text)
+
   proved require @layout == layout and @decoding.reads_lines(layout)
   proved require is_between_groups(@rules(), _seen) and column == _seen.column
   claim result <= text.size and (old out).is_prefix_of(out)
-  claim passes_over(@rules(), _seen, text[..result], out[(old out).size..], column)
+  claim passes_over(@rules(), _seen, own[..result], out[(old out).size..], column)
 
-  proof passes_over_nothing(@rules(), _seen, text[..0], out[out.size..])
+  proof passes_over_nothing(@rules(), _seen, own[..0], out[out.size..])
   var at: Size = 0
   loop {
     decreases text.size - at
     invariant at <= text.size and (old out).is_prefix_of(out)
-    invariant passes_over(@rules(), _seen, text[..at], out[(old out).size..], column)
+    invariant passes_over(@rules(), _seen, own[..at], out[(old out).size..], column)
 
     if column == 0 {
-      used = @read_full_lines(
-        layout,
-        text[at..],
-        proof_only(read(@rules(), _seen, text[..at])),
-        edit out,
-      )
-      proof read_grows(@rules(), _seen, text, at, used)
+      used =
+        @read_full_lines(layout, text[at..], proof_only(read(@rules(), _seen, own[..at])), edit out)
+      proof respelled_part(@letters(), text, at, text.size)
+      proof read_grows(@rules(), _seen, own, at, used)
       at += used
     }
 
     prove at <= text.size
       and (old out).is_prefix_of(out)
-      and passes_over(@rules(), _seen, text[..at], out[(old out).size..], column)
+      and passes_over(@rules(), _seen, own[..at], out[(old out).size..], column)
     line = text[at..].first_items(layout.length - column)
-    count = @read_run(line, proof_only(read(@rules(), _seen, text[..at])), edit out)
-    prove line[..count] == text[at..][..count]
-    proof read_grows(@rules(), _seen, text, at, count)
+    count = @read_run(line, proof_only(read(@rules(), _seen, own[..at])), edit out)
+    prove respelled(@letters(), line)[..count] == own[at..][..count]
+    proof read_grows(@rules(), _seen, own, at, count)
     at += count
     column += count
-    prove passes_over(@rules(), _seen, text[..at], out[(old out).size..], column)
+    prove passes_over(@rules(), _seen, own[..at], out[(old out).size..], column)
     if column < layout.length or not text[at..].starts_with(@line_break.characters) { return at }
-    proof passes_over_newline(@rules(), _seen, text, at, out[(old out).size..], column)
+    proof passes_over_newline(@rules(), _seen, own, at, out[(old out).size..], column)
     at += layout.newline_size
     column = 0
   }
@@ -113,10 +133,12 @@ inline fn Format.read_full_lines(
   _seen: ProofOnly<Reading>,
   edit out: List<u8>,
 ) -> Size {
+  spec own = respelled(@letters(), text)
+
   proved require @layout == layout and @decoding.reads_lines(layout)
   proved require is_between_groups(@rules(), _seen) and _seen.column == 0
   claim result <= text.size and (old out).is_prefix_of(out)
-  claim passes_over(@rules(), _seen, text[..result], out[(old out).size..], 0)
+  claim passes_over(@rules(), _seen, own[..result], out[(old out).size..], 0)
 
   used = @decoding.decode_lines(layout, text, edit out)
   spec bytes = out[(old out).size..]

@@ -121,7 +121,8 @@ fn Format.read_ending(
   _used: ProofOnly<Size>,
   edit out: List<u8>,
 ) -> Bool {
-  proved require _used + ending.size <= _text.size and ending == _text[_used.._used + ending.size]
+  proved require _used + ending.size <= _text.size
+    and respelled(@letters(), ending) == _text[_used.._used + ending.size]
   proved require passes_over(@rules(), Reading {}, _text[.._used], out, 0)
   proved require is_last_line(@rules(), _text, _used, _used + ending.size)
   claim if result {
@@ -133,6 +134,8 @@ fn Format.read_ending(
   size = @data_size(ending) else return false
   is_sound = @decoding.decode_short(ending[..size], edit out)
   proof if is_sound {
+    reads_as_respelled(@letters(), ending[..size])
+    respelled_part(@letters(), ending, 0, size)
     ending_is_accepted(@rules(), _text, _used, _used + ending.size, size, old out, out)
   }
 
@@ -202,7 +205,9 @@ fn Endings.new(bits: Bits, padding: Padding) -> Endings {
 // Returns the number of characters before the padding, if `text` ends as a sound one does. It
 // doesn't check that they're in the alphabet. `text` has to begin a group, and have no breaks.
 inline fn Format.data_size(self, text: [u8]) -> Size? {
-  claim if result is some(size) { 0 < size <= text.size and ends_soundly(@rules(), text, size) }
+  claim if result is some(size) {
+    0 < size <= text.size and ends_soundly(@rules(), respelled(@letters(), text), size)
+  }
 
   if text.is_empty() { return none }
 

@@ -163,13 +163,6 @@ pub proof fn decoded_grows(alphabet: [u8], bits: Bits, text: [u8], from: Int, to
   decoded_joins(alphabet, bits, text[..from], text[from..to])
 }
 
-pub proof fn decoded_prefix(alphabet: [u8], bits: Bits, text: [u8], size: Int) {
-  require 0 <= size <= text.size
-  claim decoded(alphabet, bits, text[..size]) == decoded(alphabet, bits, text)[..size * bits / 8]
-
-  packed_prefix(values_of(alphabet, text), bits, size)
-}
-
 // Says whether `text` is all in the alphabet, and `after` is `before` with its bytes appended.
 pub spec fn decodes(alphabet: [u8], bits: Bits, text: [u8], before: [u8], after: [u8]) -> Bool {
   is_data(alphabet, text) and after == before + decoded(alphabet, bits, text)

@@ -37,6 +37,26 @@ proof fn passes_over_block(
   }
 }
 
+// No stand-in is a line break, or is read as one.
+proof fn unwraps_respelled(format: Format, layout: lines.Layout, text: [u8], column: Int) {
+  spec own = respelled(format.letters(), text)
+
+  require format.layout == layout, 0 <= column <= layout.length
+  decreases text.size
+
+  claim layout.unwrapped(own, column) == respelled(format.letters(), layout.unwrapped(text, column))
+
+  room = layout.length - column
+  unfold layout.unwrapped(text, column)
+  unfold layout.unwrapped(own, column)
+  prove every at in 0..text.size { own[at] == text[at] or own[at] >= 32 and text[at] >= 32 }
+  prove appears_at(own, layout.line_break(), room) == appears_at(text, layout.line_break(), room)
+  if appears_at(text, layout.line_break(), room) {
+    respelled_part(format.letters(), text, room + layout.newline_size, text.size)
+    unwraps_respelled(format, layout, text[room + layout.newline_size..], 0)
+  }
+}
+
 proof fn low_bytes_match(word: u64, byte: u8, count: Int) {
   require count == ((word ^ (u64(byte) * 0x0101_0101_0101_0101)) | (1 << 56)).trailing_zeros() >> 3
   claim 0 <= count <= 7 by bits
@@ -56,7 +76,7 @@ proof fn entry_is_sound(format: Format, text: [u8], size: Int, entry: u8) {
   require entry == format.endings.spare_bits[text.size % 8 * 8 + pads]
   require ((format.decoding.values.table[text[size - 1] & 127] | no_ending) & entry) == 0
 
-  claim ends_soundly(format.rules(), text, size)
+  claim ends_soundly(format.rules(), respelled(format.letters(), text), size)
 
   rules = format.rules()
   at = text.size % 8 * 8 + pads
@@ -66,9 +86,12 @@ proof fn entry_is_sound(format: Format, text: [u8], size: Int, entry: u8) {
   prove size % 8 * format.bits % 8 == size * format.bits % 8
   prove text.size == rules.padded_size(size) or pads == 0 and not rules.is_pad_required
 
-  last = text[size - 1]
+  given_last = text[size - 1]
+  last = format.letters().own(given_last)
+  prove alphabets.value_of(format.letters(), given_last) == value_of(rules.alphabet, last)
   if value_of(rules.alphabet, last) < 64 {
-    prove last < 128 and format.decoding.values.table[last & 127] == value_of(rules.alphabet, last)
+    prove given_last < 128
+      and format.decoding.values.table[given_last & 127] == value_of(rules.alphabet, last)
     prove value_of(rules.alphabet, last) % (1 << (size * format.bits % 8)) == 0 by {
       cases size * format.bits % 8
     }

@@ -3,10 +3,13 @@
 
 part line_decoding, short_decoding, proofs/decoding
 
+import ../model/alphabets {
+  Alphabet, decoded, decoded_grows, decoded_prefix, decodes, is_data, reads_as_respelled, respelled,
+  respelled_part, value_of, values_of,
+}
 import ../model/groups {
-  Bits, are_values, byte_at, decoded, decoded_grows, decoded_prefix, decodes,
-  encoded_undoes_decoded, is_data, is_distinct, item, packed, packed_joins, packed_prefix, value_of,
-  values_of,
+  Bits, are_values, byte_at, encoded_undoes_decoded, is_distinct, item, packed, packed_joins,
+  packed_prefix,
 }
 import ./lines { Layout, usual_lines, usual_lines_grow, usual_lines_size }
 import ./lookup { cell_of, load_cells, shuffle_cells, store_cells }
@@ -22,12 +25,12 @@ pub type Plan {
   pub readonly values: Values,
   pub readonly method: Method,
 }
-  claim @values.alphabet.size == 1 << @bits and @group_mask == -group_characters(@bits)
+  claim @values.alphabet.members.size == 1 << @bits and @group_mask == -group_characters(@bits)
   claim is_method_for(@method, @values.alphabet)
 
 pub type Method = ranges(Ranges) | few_tables(FewTables) | tables(Tables) | wide_table
 
-spec fn is_method_for(method: Method, alphabet: [u8]) -> Bool {
+spec fn is_method_for(method: Method, alphabet: Alphabet) -> Bool {
   match method {
     :ranges(ranges) => ranges.letters() == alphabet
     :few_tables(tables) => tables.letters() == alphabet
@@ -40,7 +43,7 @@ pub fn Plan.new(alphabet: [u8], use_avx512: Bool) -> Plan {
   require alphabet.size == 16 or alphabet.size == 32 or alphabet.size == 64
   require alphabet.is_ascii()
   proved require is_distinct(alphabet)
-  claim result.values.alphabet == alphabet
+  claim result.values.alphabet == Alphabet { members: alphabet }
 
   bits = alphabet.size.trailing_zeros()
   values = Values.new(alphabet)
@@ -55,18 +58,29 @@ pub fn Plan.new(alphabet: [u8], use_avx512: Bool) -> Plan {
 // Returns a plan for the same `alphabet` and processor, which reads each character as its entry in
 // `read_as`.
 pub fn Plan.with_stand_ins(self, alphabet: [u8], read_as: [Ascii; 128]) -> Plan {
+  proved require alphabet == @values.alphabet.members
+    and alphabet.is_ascii()
+    and is_distinct(alphabet)
+  proved require every character in 0..32 { read_as[character] == character }
+  claim result.bits == @bits and result.values.alphabet == Alphabet { members: alphabet, read_as }
+
   values = Values.new(alphabet).with_stand_ins(read_as)
   var characters = copy alphabet
   for character, member in read_as {
+    invariant characters.is_ascii() and alphabet.is_prefix_of(characters)
+    invariant every earlier in 0..character {
+      read_as[earlier] == earlier or characters.has(u8(earlier))
+    }
+
     if member != character { characters.push(u8(character)) }
   }
 
   Plan { ..self, values, method: choose_method(characters, values, @method is :wide_table) }
 }
 
-// `characters` are all those that have a value.
 fn choose_method(characters: [u8], values: Values, use_avx512: Bool) -> Method {
   require characters.is_ascii()
+  proved require values.are_all_in(characters)
   claim is_method_for(result, values.alphabet)
 
   // AVX-512 reads a table of 128 bytes in one instruction, which no arithmetic can beat.
@@ -162,7 +176,7 @@ simd fn decode_groups<T: Translator<lanes>, bits, lanes>(
   text: [u8],
   edit out: List<u8>,
 ) -> Size {
-  proved require translator.letters().size == 1 << bits
+  proved require translator.letters().members.size == 1 << bits
   claim result <= text.size and result * bits % 8 == 0
   claim decodes(translator.letters(), bits, text[..result], old out, out)
 
@@ -194,7 +208,7 @@ inline fn decode_pass<T: Translator<lanes>, bits, lanes>(
   window: [u8],
   edit bytes: List<u8>,
 ) -> Bool {
-  proved require translator.letters().size == 1 << bits, window.size == pass_size
+  proved require translator.letters().members.size == 1 << bits, window.size == pass_size
   claim (old bytes).is_prefix_of(bytes)
   claim if result {
     decodes(translator.letters(), bits, window, old bytes, bytes)
@@ -245,7 +259,7 @@ inline fn values_at<T: Translator<lanes>, lanes>(
     is_clear(old marks)
       and is_data(translator.letters(), text[at..at + lanes])
       and result == values_of(translator.letters(), text[at..at + lanes])
-      and every k in 0..lanes { result[k] < translator.letters().size }
+      and every k in 0..lanes { result[k] < translator.letters().members.size }
   }
 
   var row = [u8(0); lanes]

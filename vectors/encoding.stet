@@ -27,6 +27,8 @@ pub type Method = ranges(Ranges) | tables | wide_table
 
 // Returns the alphabet's characters, in the order of their values.
 pub fn Plan.members(self) -> List<u8> {
+  claim result == @alphabet
+
   List.filled_by(1 << @bits, value => u8(@characters[value]))
 }
 

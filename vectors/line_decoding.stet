@@ -6,9 +6,10 @@ pub fn Plan.reads_lines(self, layout: Layout) -> Bool {
   @bits == 6 and layout.is_usual() and @method is :ranges(_) | :wide_table
 }
 
-// Says whether `text` is the full lines that are written for what `after` adds to `before`.
+// Says whether `text` is the full lines that are written for what `after` adds to `before`,
+// apart from stand-ins.
 pub spec fn reads_usual(
-  alphabet: [u8],
+  alphabet: Alphabet,
   text: [u8],
   length: Int,
   break_size: Int,
@@ -18,7 +19,8 @@ pub spec fn reads_usual(
   length >= 4
     and before.is_prefix_of(after)
     and (after.size - before.size) % (length / 4 * 3) == 0
-    and text == usual_lines(alphabet, after[before.size..], length, break_size)
+    and respelled(alphabet, text)
+      == usual_lines(alphabet.members, after[before.size..], length, break_size)
 }
 
 // Appends the bytes of the full lines that `text` begins with, and returns the size of those lines
@@ -62,7 +64,7 @@ simd fn decode_lines<T: Translator<lanes>, length, break_size, lanes>(
   text: [u8],
   edit out: List<u8>,
 ) -> Size {
-  proved require translator.letters().size == 64
+  proved require translator.letters().members.size == 64
   claim result <= text.size
     and reads_usual(translator.letters(), text[..result], length, break_size, old out, out)
 
@@ -107,7 +109,7 @@ inline fn decode_four_lines<T: Translator<lanes>, length, break_size, lanes>(
   window: [u8],
   edit bytes: List<u8>,
 ) -> Bool {
-  proved require translator.letters().size == 64, window.size == 4 * (length + break_size)
+  proved require translator.letters().members.size == 64, window.size == 4 * (length + break_size)
   claim (old bytes).is_prefix_of(bytes)
   claim if result {
     reads_usual(translator.letters(), window, length, break_size, old bytes, bytes)
@@ -205,7 +207,7 @@ inline fn line_ends<T: Translator<lanes>, lanes>(
   row: Int,
   edit marks: [u8; lanes],
 ) -> [u8; lanes] {
-  proved require translator.letters().size == 64, are_marks(marks), 0 <= row < 64 / lanes
+  proved require translator.letters().members.size == 64, are_marks(marks), 0 <= row < 64 / lanes
   proved require 77 <= line_size <= 78, window.size == 4 * line_size
   claim are_marks(marks) and (is_clear(old marks) or not is_clear(marks))
   claim if is_clear(marks) {
@@ -232,7 +234,7 @@ inline fn line_ends<T: Translator<lanes>, lanes>(
 }
 
 // Says whether a cell has the last 12 bytes of the line at `at`.
-spec fn is_line_end(ends: [u8], cell: Int, alphabet: [u8], window: [u8], at: Int) -> Bool {
+spec fn is_line_end(ends: [u8], cell: Int, alphabet: Alphabet, window: [u8], at: Int) -> Bool {
   require 0 <= cell, 16 * cell + 16 <= ends.size, 0 <= at, at + 76 <= window.size
 
   is_data(alphabet, window[at + 60..at + 76]) and every k in 0..12 {
@@ -254,7 +256,7 @@ inline fn decode_line<T: Translator<lanes>, length, lanes>(
 ) {
   spec end = start + length / 4 * 3
 
-  proved require translator.letters().size == 64, are_marks(marks), 0 <= cell < lanes / 16
+  proved require translator.letters().members.size == 64, are_marks(marks), 0 <= cell < lanes / 16
   proved require 0 <= at <= window.size - length, 0 <= start
   proved require if lanes == 32 { bytes.size >= end + 16 } else { bytes.size == start }
   claim are_marks(marks) and (is_clear(old marks) or not is_clear(marks))

@@ -67,7 +67,7 @@ inline fn short_bytes<T: Translator<lanes>, lanes>(
   data_size: Size,
 ) -> List<u8>? {
   require min_short <= text.size, data_size <= text.size
-  proved require translator.letters().size == 1 << bits
+  proved require translator.letters().members.size == 1 << bits
   claim if result is some(bytes) {
     decodes(translator.letters(), bits, text[..data_size], [], bytes)
   }
@@ -106,7 +106,7 @@ simd fn token_bytes<T: Translator<lanes>, lanes>(
   data_size: Size,
 ) -> List<u8>? {
   require min_short <= text.size <= max_token, data_size <= text.size
-  proved require translator.letters().size == 1 << bits
+  proved require translator.letters().members.size == 1 << bits
   claim if result is some(bytes) {
     decodes(translator.letters(), bits, text[..data_size], [], bytes)
   }
@@ -138,7 +138,7 @@ simd fn bytes_by_steps<T: Translator<lanes>, lanes>(
   data_size: Size,
 ) -> List<u8>? {
   require min_short <= text.size, data_size <= text.size
-  proved require translator.letters().size == 1 << bits
+  proved require translator.letters().members.size == 1 << bits
   claim if result is some(bytes) {
     decodes(translator.letters(), bits, text[..data_size], [], bytes)
   }
@@ -155,7 +155,7 @@ simd fn append_steps<T: Translator<lanes>, lanes>(
   edit out: List<u8>,
 ) -> Bool {
   require min_short <= text.size
-  proved require translator.letters().size == 1 << bits
+  proved require translator.letters().members.size == 1 << bits
   claim if result {
     decodes(translator.letters(), bits, text, old out, out)
   } else {
@@ -173,7 +173,7 @@ inline fn run_steps<T: Translator<lanes>, lanes>(
   edit out: List<u8>,
 ) -> Bool {
   require min_short <= text.size, data_size <= text.size
-  proved require translator.letters().size == 1 << bits
+  proved require translator.letters().members.size == 1 << bits
   claim if result {
     decodes(translator.letters(), bits, text[..data_size], old out, out)
   } else {
@@ -224,7 +224,7 @@ inline fn full_step<T: Translator<lanes>, lanes>(
   edit rows: [[u8; lanes]; 64 / lanes],
   edit marks: [u8; lanes],
 ) {
-  proved require translator.letters().size == 1 << bits
+  proved require translator.letters().members.size == 1 << bits
   proved require at <= text.size - 64, are_marks(marks)
   claim are_marks(marks)
   claim if is_clear(marks) {
@@ -278,7 +278,7 @@ inline fn last_step<T: Translator<lanes>, lanes>(
 ) -> Int {
   spec tail = text[text.size - left..]
 
-  proved require translator.letters().size == 1 << bits
+  proved require translator.letters().members.size == 1 << bits
   proved require 16 <= text.size, left <= text.size, left <= 64
   proved require every cell in 0..4 {
     start_of(cell) == min(text.size - left + 16 * cell, text.size - 16)
@@ -365,8 +365,8 @@ inline fn translate_or_zero<T: Translator<lanes>, lanes>(
   translator: T,
   edit row: [u8; lanes],
 ) -> u64 {
-  proved require translator.letters().size > 0
-  claim every k in 0..lanes { row[k] < translator.letters().size }
+  proved require translator.letters().members.size > 0
+  claim every k in 0..lanes { row[k] < translator.letters().members.size }
   claim every k in 0..lanes {
     has_bit(result, k) or row[k] < 64 and row[k] == value_of(translator.letters(), (old row)[k])
   }

@@ -1,7 +1,7 @@
 // The ways to turn a row of characters into their values.
 
 import masks
-import ../model/groups { value_of }
+import ../model/alphabets { Alphabet, value_of }
 import ./lookup { Chain, Table, looked_up, lookup_row }
 import ./values { Values }
 
@@ -9,8 +9,8 @@ import ./values { Values }
 // a mark in each lane that had one, and `strays` reads the marks of any number of rows. They start
 // as zeros.
 pub trait Translator<lanes> {
-  // The characters that it reads, in the order of their values.
-  spec letters(self) -> [u8]
+  // The characters that it reads.
+  spec letters(self) -> Alphabet
 
   translate(self, edit row: [u8; lanes], edit marks: [u8; lanes])
     proved require are_marks(marks)
@@ -70,7 +70,7 @@ inline fn is_narrow_stray(mark: u8) -> Bool { i8.wrap(mark) > i8(stray_mark - 1)
 // the lines that have such a run. So a character's two entries, joined by `|`, have one of those
 // bits clear if it's in the alphabet, and none if it isn't. Bits 0 and 1 are a tag that comes from
 // the line. With bits 2 and 3, that picks the distance from `offsets`.
-pub type Ranges { by_column: Table, by_line: Table, offsets: Table, alphabet: ProofOnly<List<u8>> }
+pub type Ranges { by_column: Table, by_line: Table, offsets: Table, alphabet: ProofOnly<Alphabet> }
   claim every character: u8 {
     is_right(@by_column, @by_line, @offsets, @alphabet, character)
   }
@@ -80,7 +80,7 @@ spec fn is_right(
   by_column: Table,
   by_line: Table,
   offsets: Table,
-  alphabet: [u8],
+  alphabet: Alphabet,
   character: u8,
 ) -> Bool {
   found = looked_up(by_column, character) | by_line[character >> 4]
@@ -226,7 +226,7 @@ fn place_offsets(runs: [Run], column_sets: [u16], edit offsets: [u8?; 16]) -> u8
 }
 
 pub Ranges is Translator<32> {
-  spec fn letters(self) -> [u8] { @alphabet }
+  spec fn letters(self) -> Alphabet { @alphabet }
 
   inline fn translate(self, edit row: [u8; 32], edit marks: [u8; 32]) {
     var lines = [u8(0); 32], found = [u8(0); 32]
@@ -243,7 +243,7 @@ pub Ranges is Translator<32> {
 }
 
 // Holds 127 minus each printable character's value. Any other character finds 0, and so gets 127.
-pub type Tables { chain: Chain<6>, alphabet: ProofOnly<List<u8>> }
+pub type Tables { chain: Chain<6>, alphabet: ProofOnly<Alphabet> }
   claim every at in 0..96 { is_entry(@chain.entry(at), @alphabet, u8(' ' + at)) }
 
 pub fn Tables.new(values: Values) -> Tables {
@@ -256,7 +256,7 @@ pub fn Tables.new(values: Values) -> Tables {
 }
 
 pub Tables is Translator<32> {
-  spec fn letters(self) -> [u8] { @alphabet }
+  spec fn letters(self) -> Alphabet { @alphabet }
 
   inline fn translate(self, edit row: [u8; 32], edit marks: [u8; 32]) {
     read_entries(@chain.get_row(row, first: ' ', used: 6), edit row, edit marks)
@@ -267,7 +267,7 @@ pub Tables is Translator<32> {
 
 // The same with half as many tables, for an alphabet whose characters lie close together. The last
 // entry is for everything after them.
-pub type FewTables { first: i8, chain: Chain<3>, alphabet: ProofOnly<List<u8>> }
+pub type FewTables { first: i8, chain: Chain<3>, alphabet: ProofOnly<Alphabet> }
   claim @first >= 0 and @chain.entry(last_entry) == 0
   claim every at in 0..last_entry { is_entry(@chain.entry(at), @alphabet, u8(@first + at)) }
 
@@ -275,6 +275,7 @@ const last_entry = 47
 
 pub fn FewTables.find(characters: [u8], values: Values) -> FewTables? {
   require characters.is_ascii()
+  proved require values.are_all_in(characters)
   claim if result is some(tables) { tables.letters() == values.alphabet }
 
   first = try characters.min()
@@ -287,20 +288,32 @@ pub fn FewTables.find(characters: [u8], values: Values) -> FewTables? {
 }
 
 pub FewTables is Translator<32> {
-  spec fn letters(self) -> [u8] { @alphabet }
+  spec fn letters(self) -> Alphabet { @alphabet }
 
   inline fn translate(self, edit row: [u8; 32], edit marks: [u8; 32]) {
     for k in 0..32 {
       row[k] = u8.wrap(min(i8.wrap(row[k]).saturating_sub(@first), last_entry))
     }
 
-    read_entries(@chain.get_row(row, first: 0, used: 3), edit row, edit marks)
+    entries = @chain.get_row(row, first: 0, used: 3)
+    prove every k in 0..32 {
+      entries[k] == 0 or is_entry(entries[k], @alphabet, (old row)[k])
+    } by {
+      if row[k] < last_entry { prove (old row)[k] == @first + row[k] }
+    }
+
+    prove every k in 0..32 {
+      (entries[k] ^ 127) == 127
+        or (entries[k] ^ 127) < 64 and (entries[k] ^ 127) == value_of(@alphabet, (old row)[k])
+    }
+
+    read_entries(entries, edit row, edit marks)
   }
 
   inline fn is_stray(self, mark: u8) -> Bool { is_narrow_stray(mark) }
 }
 
-spec fn is_entry(entry: u8, alphabet: [u8], character: u8) -> Bool {
+spec fn is_entry(entry: u8, alphabet: Alphabet, character: u8) -> Bool {
   entry == 127 - min(value_of(alphabet, character), 127)
 }
 
@@ -313,7 +326,7 @@ inline fn read_entries(entries: [Ascii; 32], edit row: [u8; 32], edit marks: [u8
 
 // A stray either has its top bit set, or finds an entry that has.
 pub Values is Translator<64> {
-  spec fn letters(self) -> [u8] { @alphabet }
+  spec fn letters(self) -> Alphabet { @alphabet }
 
   inline fn translate(self, edit row: [u8; 64], edit marks: [u8; 64]) {
     characters = copy row

@@ -1,11 +1,12 @@
 // The value of each character of an alphabet.
 
-import ../model/groups { is_distinct, value_of }
+import ../model/alphabets { Alphabet, value_of }
+import ../model/groups { is_distinct }
 
 // Any entry with this bit set stands for a character that isn't in the alphabet.
 const absent: u8 = 128
 
-pub type Values { pub readonly table: [u8; 128], pub readonly alphabet: ProofOnly<List<u8>> }
+pub type Values { pub readonly table: [u8; 128], pub readonly alphabet: ProofOnly<Alphabet> }
   claim every character: u8 {
     value_of(@alphabet, character) == if character < 128 { @table[character] } else { absent }
   }
@@ -13,7 +14,7 @@ pub type Values { pub readonly table: [u8; 128], pub readonly alphabet: ProofOnl
 pub fn Values.new(alphabet: [u8]) -> Values {
   require alphabet.size <= 64, alphabet.is_ascii()
   proved require is_distinct(alphabet)
-  claim result.alphabet == alphabet
+  claim result.alphabet == Alphabet { members: alphabet }
 
   // A character has a value exactly if it's in the alphabet, and that value is its position there.
   claim every character: u8 {
@@ -26,15 +27,24 @@ pub fn Values.new(alphabet: [u8]) -> Values {
   var table = [absent; 128]
   for value, character in alphabet { table[character] = u8(value) }
 
-  Values { table, alphabet: proof_only(alphabet) }
+  Values { table, alphabet: proof_only(Alphabet { members: alphabet }) }
 }
 
 // Gives each character the value of the one that it's read as.
 pub fn Values.with_stand_ins(self, read_as: [Ascii; 128]) -> Values {
+  proved require @alphabet.read_as.is_empty()
+  proved require every character in 0..32 { read_as[character] == character }
+  claim result.alphabet == Alphabet { members: @alphabet.members, read_as }
+
   var table = [absent; 128]
   for character, member in read_as { table[character] = @table[member] }
 
-  Values { ..self, table }
+  Values { table, alphabet: proof_only(Alphabet { members: @alphabet.members, read_as }) }
+}
+
+// Says whether `characters` has every one that has a value.
+pub spec fn Values.are_all_in(self, characters: [u8]) -> Bool {
+  every character in 0..128 { @table[character] >= absent or characters.has(u8(character)) }
 }
 
 pub fn Values.get(self, character: u8) -> u8? {

@@ -102,13 +102,13 @@ proof fn number_has_byte(values: [u8], bits: Bits, eight: Int, at: Int) {
   claim (number >> (8 * (bits - 1 - at))) % 256 == byte_at(values, bits, eight * bits + at)
 }
 
-proof fn decoded_part(alphabet: [u8], text: [u8], from: Int, to: Int) {
+proof fn decoded_part(alphabet: Alphabet, text: [u8], from: Int, to: Int) {
   require 0 <= from <= to <= text.size, from % 4 == 0, to % 4 == 0
   claim decoded(alphabet, 6, text[from..to]) == decoded(alphabet, 6, text)[from / 4 * 3..to / 4 * 3]
 }
 
 proof fn reads_one_line(
-  alphabet: [u8],
+  alphabet: Alphabet,
   text: [u8],
   at: Int,
   length: Int,
@@ -116,18 +116,21 @@ proof fn reads_one_line(
   before: [u8],
   after: [u8],
 ) {
-  require alphabet.size == 64, length == 64 or length == 76, 1 <= break_size <= 2
+  require alphabet.members.size == 64, length == 64 or length == 76, 1 <= break_size <= 2
   require 0 <= at <= text.size - length - break_size
   require decodes(alphabet, 6, text[at..at + length], before, after)
   require text[at + length..at + length + break_size] == lines.usual_characters(break_size)
   claim reads_usual(alphabet, text[at..at + length + break_size], length, break_size, before, after)
 
   line = text[at..at + length]
-  encoded_undoes_decoded(alphabet, 6, line)
+  reads_as_respelled(alphabet, line)
+  encoded_undoes_decoded(alphabet.members, 6, respelled(alphabet, line))
+  prove respelled(alphabet, text[at..at + length + break_size])
+    == respelled(alphabet, line) + lines.usual_characters(break_size)
 }
 
 proof fn reads_usual_grows(
-  alphabet: [u8],
+  alphabet: Alphabet,
   text: [u8],
   from: Int,
   to: Int,
@@ -143,12 +146,14 @@ proof fn reads_usual_grows(
   claim reads_usual(alphabet, text[..to], length, break_size, before, after)
 
   bytes = after[before.size..]
+  prove respelled(alphabet, text[..to])
+    == respelled(alphabet, text[..from]) + respelled(alphabet, text[from..to])
   done = middle.size - before.size
-  usual_lines_grow(alphabet, bytes, done, bytes.size, length, break_size)
+  usual_lines_grow(alphabet.members, bytes, done, bytes.size, length, break_size)
 }
 
 proof fn reads_usual_shrinks(
-  alphabet: [u8],
+  alphabet: Alphabet,
   text: [u8],
   to: Int,
   from: Int,
@@ -169,16 +174,17 @@ proof fn reads_usual_shrinks(
     and reads_usual(alphabet, text[..to], length, break_size, before, after[..before.size + kept])
 
   bytes = after[before.size..]
-  usual_lines_size(alphabet, bytes, length, break_size)
+  prove respelled(alphabet, text[..to]) == respelled(alphabet, text[..from])[..to]
+  usual_lines_size(alphabet.members, bytes, length, break_size)
   prove 0 <= kept <= bytes.size and kept % (length / 4 * 3) == 0
 
-  usual_lines_grow(alphabet, bytes, kept, bytes.size, length, break_size)
+  usual_lines_grow(alphabet.members, bytes, kept, bytes.size, length, break_size)
 }
 
 proof fn cell_is_line_end(
   ends: [u8],
   cell: Int,
-  alphabet: [u8],
+  alphabet: Alphabet,
   cells: [u8],
   window: [u8],
   at: Int,
