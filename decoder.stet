@@ -40,19 +40,24 @@ pub unique type Decoder {
   pub readonly input: ProofOnly<List<u8>> = proof_only([]),
   pub readonly output: ProofOnly<List<u8>> = proof_only([]),
 }
-  claim @output == given(@reader.rules(), reading_of(@reader.rules(), @input))
+  claim @output == given(@reader.rules(), @reader.reading_of(@input))
   claim if @fault is some(fault) {
-    is_same_fault(reading_of(@reader.rules(), @input).flaw, fault)
+    @reader.would_find(@input, fault)
   } else {
-    @reader.is_valid() and @reader.seen == reading_of(@reader.rules(), @input)
+    @reader.has_read(@input)
   }
 
+// The rules that it holds the cleaned text to.
 internal spec fn Decoder.rules(self) -> Rules { @reader.rules() }
+
+internal spec fn Decoder.cleaning(self) -> Cleaning { @reader.format.cleaning() }
 
 pub inline fn Decoder.new(format: Format) -> Decoder {
   claim never panics
   claim terminates
-  claim result.rules() == format.rules() and result.input.is_empty() and result.output.is_empty()
+  claim result.rules() == format.cleaning().relaxed(format.rules())
+    and result.cleaning() == format.cleaning()
+  claim result.input.is_empty() and result.output.is_empty()
 
   // Without its line breaks, a text has no lines.
   if format.skipper is some(skipper) and skipper.skips('\n') {
@@ -65,23 +70,23 @@ pub inline fn Decoder.new(format: Format) -> Decoder {
 // Appends the bytes of each group that `text` completes to `out`. If it fails, `out` still gets
 // those of the whole groups before the fault, and every later call fails with the same fault.
 pub inline fn Decoder.push(edit self, text: [u8], edit out: List<u8>) fails Fault {
-  spec state = reading_of((old self).rules(), old @input + text)
+  spec state = reading_of((old self).rules(), (old self).cleaning().cleaned(old @input + text))
 
   claim never panics except [text_is_too_long]
   claim terminates
-  claim @rules() == (old self).rules() and @input == old @input + text
+  claim @rules() == (old self).rules()
+    and @cleaning() == (old self).cleaning()
+    and @input == old @input + text
   claim (old out).is_prefix_of(out) and @output == old @output + out[(old out).size..]
   claim @output == given(@rules(), state)
   claim if succeeds { state.flaw is none }
-  claim if fails fault { is_same_fault(state.flaw, fault) }
+  claim if fails fault { is_same_fault(@cleaning().placed(@input, state.flaw), fault) }
 
-  spec rules = @reader.rules()
-  proof read_joins(rules, Reading {}, @input, text)
-  proof flaw_stays(rules, Reading {}, @input + text, @input.size)
+  proof cleaned_joins(@reader.rules(), @reader.format.cleaning(), @input, text)
   @input = proof_only(@input + text)
   if @fault is some(fault) { fail fault }
   if @reader.position.checked_add(text.size) is none { text_is_too_long() }
-  @reader.read_piece(text, edit @kept, edit out) catch fault {
+  @reader.read_piece(proof_only(old @input), text, edit @kept, edit out) catch fault {
     @fault = fault
     @output = proof_only(@output + out[(old out).size..])
     fail fault
@@ -94,12 +99,16 @@ fn text_is_too_long() -> never { panic("a text can't have 2^63 characters") }
 
 // Checks that the text may end here, and appends the bytes of its last group if that's short.
 pub fn Decoder.finish(take self, edit out: List<u8>) fails Fault {
+  spec cleaned = (old self).cleaning().cleaned(old @input)
+
   claim never panics
   claim terminates
   claim (old out).is_prefix_of(out)
-    and @output + out[(old out).size..] == bytes_of(@rules(), @input)
-  claim if succeeds { flaw_in(@rules(), @input) is none }
-  claim if fails fault { is_same_fault(flaw_in(@rules(), @input), fault) }
+    and @output + out[(old out).size..] == bytes_of(@rules(), cleaned)
+  claim if succeeds { flaw_in(@rules(), cleaned) is none }
+  claim if fails fault {
+    is_same_fault(@cleaning().placed(@input, flaw_in(@rules(), cleaned)), fault)
+  }
 
   if @fault is some(fault) { fail fault }
   @reader.finish(edit out)

@@ -44,9 +44,39 @@ pub fn Format.with_leniency(
   }
 }
 
-// Reads a piece of text as it was given. `kept` is scratch space.
-inline fn Reader.read_piece(edit self, text: [u8], edit kept: List<u8>, edit out: List<u8>)
-    fails Fault {
+// What the model makes of `text`, once it's cleaned.
+spec fn Reader.reading_of(self, text: [u8]) -> Reading {
+  reading_of(@rules(), @format.cleaning().cleaned(text))
+}
+
+spec fn Reader.has_read(self, text: [u8]) -> Bool {
+  @is_valid()
+    and @seen == @reading_of(text)
+    and @position == text.size
+    and @sifted == if @format.skipper is none { [] } else { text }
+}
+
+spec fn Reader.would_find(self, text: [u8], fault: Fault) -> Bool {
+  is_same_fault(@format.cleaning().placed(text, @reading_of(text).flaw), fault)
+}
+
+// Reads the piece that follows `_before`, as it was given. `kept` is scratch space.
+inline fn Reader.read_piece(
+  edit self,
+  _before: ProofOnly<List<u8>>,
+  text: [u8],
+  edit kept: List<u8>,
+  edit out: List<u8>,
+) fails Fault {
+  spec all = _before + text
+
+  proved require @has_read(_before) and @position + text.size <= Int.max_value()
+  claim @format == old @format and adds_bytes(@rules(), old @seen, @reading_of(all), old out, out)
+  claim if succeeds { @has_read(all) }
+  claim if fails fault { @would_find(all, fault) }
+
+  proof cleaned_joins(@rules(), @format.cleaning(), _before, text)
+  proof positions_are_inside(@rules(), @format.cleaning().cleaned(all))
   match @format.skipper {
     some(skipper) => @read_blocks(skipper, text, edit kept, edit out)
     none => @read(text, edit out)
@@ -60,12 +90,28 @@ fn Reader.read_blocks(
   edit kept: List<u8>,
   edit out: List<u8>,
 ) fails Fault {
+  spec all = old @sifted + text
+
+  proved require @format.skipper == skipper
+    and @has_read(@sifted)
+    and @position + text.size <= Int.max_value()
+  claim @format == old @format and adds_bytes(@rules(), old @seen, @reading_of(all), old out, out)
+  claim if succeeds { @has_read(all) }
+  claim if fails fault { @would_find(all, fault) }
+
   // Otherwise this would weigh on every call of `Decoder.push`, even if nothing is skipped.
   hint.no_inline()
 
   var at: Size = 0
   while at < text.size {
+    decreases text.size - at
+    invariant at <= text.size and @format == old @format and @has_read(old @sifted + text[..at])
+    invariant adds_bytes(@rules(), old @seen, @seen, old out, out)
+
     block = text[at..].first_items(block_characters)
+    prove @sifted + block == old @sifted + text[..at + block.size]
+    prove @sifted + block + text[at + block.size..] == all
+    proof cleaned_joins(@rules(), @format.cleaning(), @sifted + block, text[at + block.size..])
     @read_block(skipper, block, edit kept, edit out)
     at += block.size
   }
@@ -80,9 +126,25 @@ fn Reader.read_block(
   edit kept: List<u8>,
   edit out: List<u8>,
 ) fails Fault {
+  spec all = old @sifted + text
+
+  proved require @format.skipper == skipper
+    and @has_read(@sifted)
+    and @position + text.size <= Int.max_value()
+  claim @format == old @format and adds_bytes(@rules(), old @seen, @reading_of(all), old out, out)
+  claim if succeeds { @has_read(all) }
+  claim if fails fault { @would_find(all, fault) }
+
+  proof cleaned_joins(@rules(), @format.cleaning(), @sifted, text)
+  proof kept_joins(skipper.set, @sifted, text)
+  proof positions_are_inside(@rules(), @format.cleaning().cleaned(all))
   skipper.sift(text, edit kept)
   block = Block { start: @position, text, kept_size: kept.size }
   @read(kept, edit out) catch fault {
+    proof if @reading_of(all).flaw is some(flaw) {
+      place_joins(skipper.set, old @sifted, text, flaw.position)
+    }
+
     fail Fault { ..fault, position: block.locate(skipper, fault.position) }
   }
 
@@ -90,6 +152,22 @@ fn Reader.read_block(
 }
 
 fn Reader.restore_positions(edit self, skipper: Skipper, block: Block) {
+  spec all = old @sifted + block.text
+
+  proved require @format.skipper == skipper and @is_valid() and @seen == @reading_of(all)
+  proved require block.start == @sifted.size and block.is_sifted_by(skipper)
+  claim @format == old @format and @has_read(all)
+
+  proof {
+    kept_joins(skipper.set, @sifted, block.text)
+    positions_are_inside(@rules(), @format.cleaning().cleaned(all))
+    place_joins(skipper.set, @sifted, block.text, content_end(@rules(), @seen) - 1)
+    place_joins(skipper.set, @sifted, block.text, @seen.padding_start)
+    place_joins(skipper.set, @sifted, block.text, @seen.position - 1)
+    place_joins(skipper.set, @sifted, block.text, @seen.position - @rules().newline.size)
+  }
+
+  @sifted = proof_only(all)
   @position = block.start + block.text.size
   if @group_size > 0 { @content_end = block.locate(skipper, @content_end - 1) + 1 }
   if @padding_start is some(start) { @padding_start = block.locate(skipper, start) }
@@ -103,8 +181,20 @@ fn Reader.restore_positions(edit self, skipper: Skipper, block: Block) {
 // Part of a text as it was given, which begins at the position `start`.
 type Block { start: Position, text: [u8], kept_size: Size }
 
+spec fn Block.is_sifted_by(self, skipper: Skipper) -> Bool {
+  @kept_size == skipper.set.kept(@text).size and @start + @text.size <= Int.max_value()
+}
+
 // A position before the block already points into the text as it was given.
 fn Block.locate(self, skipper: Skipper, position: Int) -> Int {
+  proved require @is_sifted_by(skipper) and position < @start + @kept_size
+  claim result
+    == if position < @start {
+      position
+    } else {
+      @start + skipper.set.place(@text, position - @start)
+    }
+
   if position < @start { return position }
   @start + skipper.locate(@text, @kept_size, position - @start)
 }

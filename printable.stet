@@ -8,6 +8,7 @@ import hint
 import ./meanings
 import ./model/accepting { ending_is_accepted, ends_soundly, is_last_line }
 import ./model/alphabets { Alphabet, reads_as_respelled, respelled, respelled_part }
+import ./model/cleaning { Cleaning, cleaned_joins, positions_are_inside }
 import ./model/groups { Bits, can_end, decoded, is_data, item, value_of }
 import ./model/numbers { byte_of_number, group_grows, last_group, number_of }
 import ./model/reading {
@@ -16,6 +17,7 @@ import ./model/reading {
   passes_over_lines, passes_over_newline, passes_over_nothing, passes_over_run, read, read_grows,
   read_is_consistent, read_joins, read_one_more, reading_of, step, step_is_consistent,
 }
+import ./model/skips { Skips, all_are_kept, kept_joins, place_joins }
 import ./model/wrapping { wrapped_line }
 import ./model/writing { Rules, text_is_ascii, writes_grow, writes_nothing }
 import ./vectors/decoding { group_characters }
@@ -108,6 +110,17 @@ pub type Format {
   claim @endings.suit(@bits, @padding)
   claim @filler == (@padding.character() else 0)
   claim if @layout is some(layout) { layout.line_break() == @line_break.characters.bytes }
+  claim if @skipper is some(skipper) {
+    every character: u8 {
+      if skipper.set.has(character) {
+        @padding.character() != character
+          and not @encoding.alphabet.has(@decoding.values.alphabet.own(character))
+      }
+    }
+  }
+  claim if @skipper is some(skipper) and @layout is not none and @line_break is :crlf {
+    skipper.set.has('\r') == skipper.set.has('\n')
+  }
 
 // What the claims about a format's encoders and decoders go by.
 internal spec fn Format.rules(self) -> Rules {
@@ -125,6 +138,23 @@ internal spec fn Format.rules(self) -> Rules {
 
 // The alphabet with its stand-ins, which include the letters' other cases.
 spec fn Format.letters(self) -> Alphabet { @decoding.values.alphabet }
+
+internal spec fn Format.cleaning(self) -> Cleaning {
+  Cleaning {
+    alphabet: @letters(),
+    skips: if @skipper is some(skipper) { skipper.set } else { Skips {} },
+  }
+}
+
+// The first fault of a whole text, at its position there, or none if it's accepted.
+internal spec fn Format.flaw_in(self, text: [u8]) -> reading.Flaw? {
+  @cleaning().placed(text, flaw_in(@cleaning().relaxed(@rules()), @cleaning().cleaned(text)))
+}
+
+// The bytes of a whole text, or those of its whole groups before the fault.
+internal spec fn Format.bytes_of(self, text: [u8]) -> [u8] {
+  bytes_of(@cleaning().relaxed(@rules()), @cleaning().cleaned(text))
+}
 
 // `alphabet` lists the characters in the order of their values. With no `line_length`, the text has
 // no line breaks.

@@ -27,13 +27,24 @@ type Reader {
   pending_break: PendingBreak? = none,
   // Scratch space for a block's characters, without their line breaks.
   unwrapped: List<u8> = [],
-  // What the model has made of the same text.
+  // What the model has made of the same text, once it's cleaned.
   seen: ProofOnly<Reading> = proof_only(Reading {}),
+  // The blocks that have been read without their skipped characters, as they were given.
+  sifted: ProofOnly<List<u8>> = proof_only([]),
 }
 
 spec fn Reader.rules(self) -> Rules { @format.rules() }
 
-spec fn Reader.is_valid(self) -> Bool { @position == @seen.position and @agrees_with(@seen) }
+// Where the text that was given has the cleaned text's character number `at`.
+spec fn Reader.place(self, at: Int) -> Int { @format.cleaning().skips.place(@sifted, at) }
+
+spec fn Reader.placed(self, flaw: reading.Flaw?) -> reading.Flaw? {
+  @format.cleaning().placed(@sifted, flaw)
+}
+
+spec fn Reader.is_valid(self) -> Bool {
+  @position == @place(@seen.position) and @position >= @sifted.size and @agrees_with(@seen)
+}
 
 // The other fields say what `state` does.
 spec fn Reader.agrees_with(self, state: Reading) -> Bool {
@@ -42,16 +53,16 @@ spec fn Reader.agrees_with(self, state: Reading) -> Bool {
     and @column == state.column
     and @group_size == state.data.size % @rules().group_size()
     and @group == number_of(@rules().alphabet, @format.bits, state.data, @group_size)
-    and (@group_size == 0 or @content_end == content_end(@rules(), state))
+    and (@group_size == 0 or @content_end == @place(content_end(@rules(), state) - 1) + 1)
     and @padding_size == state.pads
     and match @padding_start {
-      some(start) => state.pads > 0 and start == state.padding_start
+      some(start) => state.pads > 0 and start == @place(state.padding_start)
       none => state.pads == 0
     }
     and match @pending_break {
-      some(:half(start)) => state.is_after_cr and start == state.position - 1
+      some(:half(start)) => state.is_after_cr and start == @place(state.position - 1)
       some(:early(start)) =>
-        state.is_after_last_line and start == state.position - @rules().newline.size
+        state.is_after_last_line and start == @place(state.position - @rules().newline.size)
       none => not state.is_after_cr and not state.is_after_last_line
     }
 }
@@ -67,7 +78,7 @@ fn Reader.finish(self, edit out: List<u8>) fails Fault {
   }
 
   claim if fails fault {
-    is_same_fault(flaw_at_end(@rules(), @seen), fault) and out == old out
+    is_same_fault(@placed(flaw_at_end(@rules(), @seen)), fault) and out == old out
   }
 
   proof last_group(@rules(), @seen)
@@ -96,7 +107,7 @@ fn Reader.read(edit self, text: [u8], edit out: List<u8>) fails Fault {
   proved require @is_valid() and @position + text.size <= Int.max_value()
   claim @format == old @format and adds_bytes(rules, old @seen, after, old out, out)
   claim if succeeds { @is_valid() and @seen == after }
-  claim if fails fault { is_same_fault(after.flaw, fault) }
+  claim if fails fault { is_same_fault((old self).placed(after.flaw), fault) }
 
   var at: Size = 0
   while at < text.size and not @is_between_groups() {
@@ -158,7 +169,7 @@ fn Reader.read_character(edit self, character: u8, edit out: List<u8>) fails Fau
     @position == old @position + 1 and @is_valid() and @seen == after
   }
 
-  claim if fails fault { is_same_fault(after.flaw, fault) }
+  claim if fails fault { is_same_fault((old self).placed(after.flaw), fault) }
 
   proof step_is_consistent(@rules(), @seen, own)
   proof unfold step(@rules(), @seen, own)
@@ -193,7 +204,7 @@ fn Reader.read_value(edit self, value: u8, edit out: List<u8>) fails Fault {
   claim @format == old @format and @position == old @position
   claim adds_bytes(@rules(), old @seen, after, old out, out)
   claim if succeeds { @agrees_with(after) }
-  claim if fails fault { is_same_fault(after.flaw, fault) }
+  claim if fails fault { is_same_fault((old self).placed(after.flaw), fault) }
 
   proof step_is_consistent(@rules(), @seen, character)
   proof last_group(@rules(), @seen)
@@ -220,7 +231,7 @@ fn Reader.read_padding(edit self) fails Fault {
     and @rules().pad is not none
   claim @format == old @format and @position == old @position and after.data == (old @seen).data
   claim if succeeds { @agrees_with(after) }
-  claim if fails fault { is_same_fault(after.flaw, fault) }
+  claim if fails fault { is_same_fault((old self).placed(after.flaw), fault) }
 
   proof step_is_consistent(@rules(), @seen, character)
   proof unfold step(@rules(), @seen, character)

@@ -36,18 +36,15 @@ fn Format.encode_any(self, bytes: [u8]) -> Text {
 pub fn Format.decode(self, text: [u8]) -> List<u8> fails Fault {
   claim never panics
   claim terminates
-  claim if succeeds {
-    flaw_in(@rules(), text) is none and result == bytes_of(@rules(), text)
-  }
+  claim if succeeds { @flaw_in(text) is none and result == @bytes_of(text) }
 
-  claim if fails fault { is_same_fault(flaw_in(@rules(), text), fault) }
+  claim if fails fault { is_same_fault(@flaw_in(text), fault) }
 
   if @layout is none
       and decoding.min_short <= text.size <= decoding.max_short
       and @data_size(text) is some(size)
       and @decoding.short_bytes(text, size) is some(bytes) {
-    proof passes_over_nothing(@rules(), Reading {}, text[..0], [])
-    proof ending_is_accepted(@rules(), text, 0, text.size, size, [], bytes)
+    proof short_text_is_accepted(self, text, size, bytes)
     return bytes
   }
 
@@ -55,6 +52,9 @@ pub fn Format.decode(self, text: [u8]) -> List<u8> fails Fault {
 }
 
 fn Format.decode_with_skips(self, text: [u8]) -> List<u8> fails Fault {
+  claim if succeeds { @flaw_in(text) is none and result == @bytes_of(text) }
+  claim if fails fault { is_same_fault(@flaw_in(text), fault) }
+
   var decoder = Decoder.new(self), out = List<u8>()
   out.reserve_exact(text.size * @bits / 8 + spare_room)
   decoder.push(text, edit out)
@@ -63,26 +63,28 @@ fn Format.decode_with_skips(self, text: [u8]) -> List<u8> fails Fault {
 }
 
 fn Format.decode_any(self, text: [u8]) -> List<u8> fails Fault {
-  claim if succeeds {
-    flaw_in(@rules(), text) is none and result == bytes_of(@rules(), text)
-  }
+  claim if succeeds { @flaw_in(text) is none and result == @bytes_of(text) }
 
-  claim if fails fault { is_same_fault(flaw_in(@rules(), text), fault) }
+  claim if fails fault { is_same_fault(@flaw_in(text), fault) }
 
   if @skipper is not none { return @decode_with_skips(text) }
 
   var out = List<u8>()
   out.reserve_exact(text.size * @bits / 8 + spare_room)
 
-  proof passes_over_nothing(@rules(), Reading {}, text[..0], out)
+  spec own = respelled(@letters(), text)
+  prove @flaw_in(text) == flaw_in(@rules(), own) and @bytes_of(text) == bytes_of(@rules(), own)
+  proof passes_over_nothing(@rules(), Reading {}, own[..0], out)
   var used: Size = 0
   if @layout is some(layout) {
     if @decoding.reads_lines(layout) {
       content = text.strip_suffix(@line_break.characters) else text
       used = @read_full_lines(layout, content, proof_only(Reading {}), edit out)
-      prove content[..used] == text[..used] and out[0..] == out
+      proof respelled_part(@letters(), text, used, content.size)
+      prove content.size == text.size or own[content.size..] == @rules().newline
+      prove respelled(@letters(), content)[..used] == own[..used] and out[0..] == out
       if 0 < content.size - used <= layout.length
-          and @read_ending(content[used..], proof_only(text), proof_only(used), edit out) {
+          and @read_ending(content[used..], proof_only(own), proof_only(used), edit out) {
         return out
       }
     }
@@ -90,21 +92,23 @@ fn Format.decode_any(self, text: [u8]) -> List<u8> fails Fault {
     // The ending keeps enough characters to fill a cell.
     front = text[..max(text.size - decoding.min_short - 8, 0) & -8]
     used = @read_run(front, proof_only(Reading {}), edit out)
+    prove respelled(@letters(), front)[..used] == own[..used]
+    proof respelled_part(@letters(), text, used, text.size)
     if text.size - used <= decoding.max_short
-        and @read_ending(text[used..], proof_only(text), proof_only(used), edit out) {
+        and @read_ending(text[used..], proof_only(own), proof_only(used), edit out) {
       return out
     }
   }
 
   // Anything else is left to a Reader, which is what finds every fault.
-  prove used <= text.size and passes_over(@rules(), Reading {}, text[..used], out, 0)
-  proof read_is_consistent(@rules(), Reading {}, text[..used])
-  proof read_joins(@rules(), Reading {}, text[..used], text[used..])
-  prove text[..used] + text[used..] == text
+  prove used <= text.size and passes_over(@rules(), Reading {}, own[..used], out, 0)
+  proof read_is_consistent(@rules(), Reading {}, own[..used])
+  proof read_joins(@rules(), Reading {}, own[..used], own[used..])
+  prove own[..used] + own[used..] == own
   var reader = Reader {
     format: self,
     position: used,
-    seen: proof_only(reading_of(@rules(), text[..used])),
+    seen: proof_only(reading_of(@rules(), own[..used])),
   }
 
   reader.read(text[used..], edit out)
@@ -113,7 +117,7 @@ fn Format.decode_any(self, text: [u8]) -> List<u8> fails Fault {
 }
 
 // Appends the bytes of a text's last characters, or returns false if they aren't sound. They come
-// after `_used` characters of `_text`, and before any last break.
+// after `_used` characters of `_text`, which has no stand-ins, and before any last break.
 fn Format.read_ending(
   self,
   ending: [u8],

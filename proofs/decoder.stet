@@ -97,3 +97,24 @@ proof fn entry_is_sound(format: Format, text: [u8], size: Int, entry: u8) {
     }
   }
 }
+
+// A text that's all data and padding has nothing to skip.
+proof fn short_text_is_accepted(format: Format, text: [u8], size: Int, bytes: [u8]) {
+  spec own = respelled(format.letters(), text)
+
+  require format.layout is none, 0 < size <= text.size, ends_soundly(format.rules(), own, size)
+  require format.decoding.reads(text[..size], [], bytes)
+
+  claim format.flaw_in(text) is none and format.bytes_of(text) == bytes
+
+  reads_as_respelled(format.letters(), text[..size])
+  respelled_part(format.letters(), text, 0, size)
+  passes_over_nothing(format.rules(), Reading {}, own[..0], [])
+  ending_is_accepted(format.rules(), own, 0, text.size, size, [], bytes)
+  prove every at in 0..text.size { not format.cleaning().skips.has(text[at]) } by {
+    prove format.rules().pad == own[at] or value_of(format.rules().alphabet, own[..size][at]) < 64
+  }
+
+  all_are_kept(format.cleaning().skips, text)
+  prove format.cleaning().relaxed(format.rules()) == format.rules()
+}
