@@ -19,8 +19,25 @@ pub fn Format.with_leniency(
   stand_ins: [(Char, Char)] = [],
   either_case: Bool = false,
 ) -> Format fails LeniencyError {
+  spec leniency = Leniency { skipped: skipped.char_list(), stand_ins, either_case }
+  spec rules = @rules()
+  spec has_crlf_lines = rules.line_length is not none and rules.newline.size == 2
+
   claim never panics
   claim terminates
+  claim if fails error {
+    leniency.is_reason(rules.alphabet, rules.pad, has_crlf_lines, error)
+  }
+
+  claim if succeeds {
+    every error: LeniencyError {
+      not leniency.is_reason(rules.alphabet, rules.pad, has_crlf_lines, error)
+    }
+  }
+
+  claim if succeeds {
+    result.rules() == rules and leniency.comes_to(rules.alphabet, rules.pad, result.cleaning())
+  }
 
   alphabet = @encoding.members()
   assigned =
@@ -31,6 +48,7 @@ pub fn Format.with_leniency(
     fail :half_of_line_break(if skips_cr { '\r' } else { '\n' })
   }
 
+  proof meanings.own_meanings_stay(assigned, alphabet, rules.pad, leniency)
   var read_as = [Ascii(0); 128], is_skipped = [false; 128]
   for character, meaning in assigned {
     read_as[character] = if meaning is some(:member(member)) { member } else { Ascii(character) }

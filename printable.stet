@@ -10,6 +10,7 @@ import ./model/accepting { ending_is_accepted, ends_soundly, is_last_line }
 import ./model/alphabets { Alphabet, reads_as_respelled, respelled, respelled_part }
 import ./model/cleaning { Cleaning, cleaned_joins, positions_are_inside }
 import ./model/groups { Bits, can_end, decoded, is_data, item, value_of }
+import ./model/leniency { Leniency }
 import ./model/numbers { byte_of_number, group_grows, last_group, number_of }
 import ./model/reading {
   Reading, adds_bytes, bytes_of, content_end, flaw_at_end, flaw_in, flaw_stays, given,
@@ -189,6 +190,7 @@ pub fn Format.new(
     }
   }
 
+  claim if succeeds { result.cleaning().does_nothing() }
   claim if fails error { is_reason(error, alphabet.bytes, padding, line_length) }
 
   check_characters(alphabet.bytes)

@@ -10,6 +10,12 @@ pub spec data Cleaning { alphabet: Alphabet, skips: Skips }
 
 pub spec fn Cleaning.cleaned(self, text: [u8]) -> [u8] { respelled(@alphabet, @skips.kept(text)) }
 
+pub spec fn Cleaning.does_nothing(self) -> Bool {
+  every character: u8 {
+    not @skips.has(character) and @alphabet.own(character) == character
+  }
+}
+
 // The rules that the cleaned text is held to.
 pub spec fn Cleaning.relaxed(self, rules: Rules) -> Rules {
   if every character in rules.newline { @skips.has(character) } {
