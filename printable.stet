@@ -141,6 +141,8 @@ internal spec fn Format.rules(self) -> Rules {
 spec fn Format.letters(self) -> Alphabet { @decoding.values.alphabet }
 
 internal spec fn Format.cleaning(self) -> Cleaning {
+  claim result.suits(@rules())
+
   Cleaning {
     alphabet: @letters(),
     skips: if @skipper is some(skipper) { skipper.set } else { Skips {} },

@@ -2,10 +2,12 @@
 // program. A claim is about the calls that return.
 
 import ./model/accepting { accepted_is_spelling, spelling_is_accepted }
-import ./model/faults { completion, fault_is_first, is_there }
-import ./model/reading {
-  Flaw, Reading, bytes_of, flaw_in, flaw_stays, given, is_same_fault, reading_of,
+import ./model/cleaned_texts {
+  character_is_placed, is_same_character, nothing_moves, written_text_is_clean,
 }
+import ./model/cleaning { cleaned_joins }
+import ./model/faults { completion, fault_is_first, is_there }
+import ./model/reading { bytes_of, flaw_in, given, is_same_fault, reading_of }
 import ./model/reasons { fault_has_reason, has_reason }
 import ./printable { Decoder, Encoder, Fault, Format }
 
@@ -14,41 +16,102 @@ pub fn round_trip(format: Format, bytes: [u8]) -> List<u8> fails Fault {
   claim succeeds and result == bytes
 
   text = format.encode(bytes)
-  proof spelling_is_accepted(format.rules(), text.bytes, bytes)
+  proof written_text_is_clean(format.cleaning(), format.rules(), bytes)
+  proof spelling_is_accepted(
+    format.cleaning().relaxed(format.rules()),
+    format.cleaning().cleaned(text.bytes),
+    bytes,
+  )
   format.decode(text)
 }
 
-// A text is accepted exactly if the encoder could have written it, apart from optional padding and
-// the last line break. It gives the bytes that it was written for.
-pub fn only_what_is_written(format: Format, text: [u8]) -> List<u8> fails Fault {
-  claim if succeeds { format.rules().spells(text, result) }
-  claim every bytes: List<u8> {
-    if format.rules().spells(text, bytes) { succeeds and result == bytes }
-  } by {
-    if format.rules().spells(text, bytes) { spelling_is_accepted(format.rules(), text, bytes) }
+// `Format.new` claims that its cleaning does nothing. So for a strict format, what the rules below
+// say of the cleaned text is true of the text itself.
+pub proof fn strict_text_is_clean(format: Format, text: [u8]) {
+  require format.cleaning().does_nothing()
+  claim format.cleaning().cleaned(text) == text
+  claim format.cleaning().relaxed(format.rules()) == format.rules()
+  claim format.flaw_in(text) == flaw_in(format.rules(), text)
+  claim format.bytes_of(text) == bytes_of(format.rules(), text)
+
+  prove not format.cleaning().skips.has(format.rules().newline[0])
+
+  position = flaw_in(format.rules(), text)?.position else 0
+  nothing_moves(format.cleaning(), text, position)
+  nothing_moves(format.cleaning(), text, position - 1)
+}
+
+// I get the bytes and the fault that a strict format gives for the cleaned text. The fault names
+// the same character, or is just after the same one, in the text that I gave.
+pub fn as_if_cleaned(format: Format, text: [u8]) -> List<u8> fails Fault {
+  spec rules = format.cleaning().relaxed(format.rules())
+  spec cleaned = format.cleaning().cleaned(text)
+
+  claim if succeeds {
+    flaw_in(rules, cleaned) is none and result == bytes_of(rules, cleaned)
   }
 
-  proof if flaw_in(format.rules(), text) is none { accepted_is_spelling(format.rules(), text) }
-  format.decode(text)
-}
-
-// A fault names a character of the kind that it says, which breaks the rule that it says. Some
-// ending makes the part before it a sound text, and I get only the bytes that pushing that part
-// alone would give.
-pub fn fault_comes_first(format: Format, text: [u8], edit bytes: List<u8>) fails Fault {
-  spec rules = format.rules()
-
-  claim succeeds == (flaw_in(rules, text) is none)
   claim if fails fault {
-    is_there(rules, text, Flaw { kind: fault.kind, position: fault.position })
-      and has_reason(rules, text, Flaw { kind: fault.kind, position: fault.position })
-      and flaw_in(rules, text[..fault.position] + completion(rules, text[..fault.position])) is none
-      and bytes == old bytes + given(rules, reading_of(rules, text[..fault.position]))
+    flaw_in(rules, cleaned) is some(flaw)
+      and fault.kind == flaw.kind
+      and if fault.kind is :cut_short {
+        is_same_character(format.cleaning(), text, fault.position - 1, flaw.position - 1)
+      } else {
+        is_same_character(format.cleaning(), text, fault.position, flaw.position)
+      }
   }
 
-  proof if flaw_in(rules, text) is some(flaw) {
-    fault_is_first(rules, text, flaw)
-    fault_has_reason(rules, text, flaw)
+  proof if flaw_in(rules, cleaned) is some(flaw) {
+    fault_is_first(rules, cleaned, flaw)
+    fault_has_reason(rules, cleaned, flaw)
+    character_is_placed(
+      format.cleaning(),
+      text,
+      flaw.position - if flaw.kind is :cut_short { 1 } else { 0 },
+    )
+  }
+
+  format.decode(text)
+}
+
+// A text is accepted exactly if the encoder could have written it once it's cleaned, apart from
+// optional padding and the last line break. It gives the bytes that it was written for.
+pub fn only_what_is_written(format: Format, text: [u8]) -> List<u8> fails Fault {
+  spec rules = format.cleaning().relaxed(format.rules())
+  spec cleaned = format.cleaning().cleaned(text)
+
+  claim if succeeds { rules.spells(cleaned, result) }
+  claim every bytes: List<u8> {
+    if rules.spells(cleaned, bytes) { succeeds and result == bytes }
+  } by {
+    if rules.spells(cleaned, bytes) { spelling_is_accepted(rules, cleaned, bytes) }
+  }
+
+  proof if flaw_in(rules, cleaned) is none { accepted_is_spelling(rules, cleaned) }
+  format.decode(text)
+}
+
+// In the cleaned text, a fault names a character of the kind that it says, which breaks the rule
+// that it says. Some ending makes the part before it a sound text, and I get only the bytes that
+// pushing that part alone would give.
+pub fn fault_comes_first(format: Format, text: [u8], edit bytes: List<u8>) fails Fault {
+  spec rules = format.cleaning().relaxed(format.rules())
+  spec cleaned = format.cleaning().cleaned(text)
+
+  claim succeeds == (flaw_in(rules, cleaned) is none)
+  claim if fails fault {
+    is_same_fault(format.flaw_in(text), fault)
+      and flaw_in(rules, cleaned) is some(flaw)
+      and is_there(rules, cleaned, flaw)
+      and has_reason(rules, cleaned, flaw)
+      and flaw_in(rules, cleaned[..flaw.position] + completion(rules, cleaned[..flaw.position]))
+        is none
+      and bytes == old bytes + given(rules, reading_of(rules, cleaned[..flaw.position]))
+  }
+
+  proof if flaw_in(rules, cleaned) is some(flaw) {
+    fault_is_first(rules, cleaned, flaw)
+    fault_has_reason(rules, cleaned, flaw)
   }
 
   var decoder = Decoder.new(format)
@@ -75,19 +138,23 @@ pub fn encode_in_pieces(format: Format, pieces: [List<u8>]) -> List<u8> {
 
 // So are the bytes and the fault, however I divide the text.
 pub fn decode_in_pieces(format: Format, pieces: [List<u8>], edit bytes: List<u8>) fails Fault {
-  claim bytes == old bytes + bytes_of(format.rules(), joined(pieces))
-  claim if succeeds { flaw_in(format.rules(), joined(pieces)) is none }
-  claim if fails fault {
-    is_same_fault(flaw_in(format.rules(), joined(pieces)), fault)
-  }
+  claim bytes == old bytes + format.bytes_of(joined(pieces))
+  claim if succeeds { format.flaw_in(joined(pieces)) is none }
+  claim if fails fault { is_same_fault(format.flaw_in(joined(pieces)), fault) }
 
   var decoder = Decoder.new(format)
   for at, piece in pieces {
-    invariant decoder.rules() == format.rules() and decoder.input == joined(pieces[..at])
+    invariant decoder.rules() == format.cleaning().relaxed(format.rules())
+    invariant decoder.cleaning() == format.cleaning() and decoder.input == joined(pieces[..at])
     invariant bytes == old bytes + decoder.output
 
     prove joined(pieces) == joined(pieces[..at + 1]) + joined(pieces[at + 1..])
-    proof flaw_stays(format.rules(), Reading {}, joined(pieces), joined(pieces[..at + 1]).size)
+    proof cleaned_joins(
+      decoder.rules(),
+      format.cleaning(),
+      joined(pieces[..at + 1]),
+      joined(pieces[at + 1..]),
+    )
     decoder.push(piece, edit bytes)
   }
 

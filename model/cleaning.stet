@@ -10,6 +10,20 @@ pub spec data Cleaning { alphabet: Alphabet, skips: Skips }
 
 pub spec fn Cleaning.cleaned(self, text: [u8]) -> [u8] { respelled(@alphabet, @skips.kept(text)) }
 
+// What `Format.with_leniency` makes sure of.
+pub spec fn Cleaning.suits(self, rules: Rules) -> Bool {
+  @alphabet.members == rules.alphabet
+    and @alphabet.suits(rules.pad)
+    and (if rules.line_length is not none and rules.newline.size == 2 {
+      @skips.has('\r') == @skips.has('\n')
+    })
+    and every character: u8 {
+      if @skips.has(character) {
+        rules.pad != character and not rules.alphabet.has(@alphabet.own(character))
+      }
+    }
+}
+
 pub spec fn Cleaning.does_nothing(self) -> Bool {
   every character: u8 {
     not @skips.has(character) and @alphabet.own(character) == character
