@@ -1,5 +1,5 @@
 # printable
-A Stet package that writes bytes in an alphabet of 16, 32 or 64 characters, and reads them back strictly. It takes its input whole or in pieces of any size, and does the work with SIMD.
+A Stet package that writes bytes in an alphabet of 16, 32 or 64 characters, and reads them back, strictly unless you say otherwise. It takes its input whole or in pieces of any size, and does the work with SIMD.
 
 Add it to a program with `stet add PATH/TO/THIS/FOLDER local/printable`, and then:
 
@@ -58,6 +58,53 @@ The decoder stops at the first `Fault`, which has a `kind` and a `position`. Tha
 | `line_too_long` | `Zm9vYmFy` in lines of 4 | 4, the first character that doesn't fit |
 | `misplaced_line_break` | `Zm\n9v` in lines of 4 | 2, the break |
 
+## Reading text as it really arrives
+`with_leniency` returns a format that writes the same text, but reads more. It works whole or in pieces.
+
+```stet
+import local/printable { Format }
+
+fn main() {
+  // Mail of any width, with either kind of line break.
+  mail = Format.new(printable.base64, line_length: 76, line_break: :crlf)
+    .with_leniency(skipped: "\r\n")
+  Console.print(mail.decode("Zm9v\r\nYm\n\nFy\n").utf8_lossy())  // foobar
+
+  // A key in Crockford's base32, as someone typed it.
+  key = Format.new("0123456789ABCDEFGHJKMNPQRSTVWXYZ", padding: :omitted)
+    .with_leniency(skipped: "-", stand_ins: [('O', '0'), ('I', '1'), ('L', '1')], either_case: true)
+  Console.print(key.encode(key.decode("oO0-iIl-L1")))  // 00011111
+
+  _ = key.decode("cs-u") catch fault {
+    Console.print("{fault}")  // stray character at position 3
+  }
+}
+```
+
+**With these settings, many texts stand for the same bytes.** So don't compare keys, look them up or check them against a list of revoked ones by their text. Use the bytes, or encode those again.
+
+| Setting | What it can be |
+|-|-|
+| `skipped` | Any ASCII characters. They may come anywhere and in any number, even within padding. |
+| `stand_ins` | Pairs of a printable ASCII character and the character of the alphabet that it's read as. |
+| `either_case` | If true, the letters of the alphabet and the stand-ins are read in their other case too. Padding and skipped characters aren't. |
+
+Each is off by default. Give them all in one call, since another call replaces them.
+
+You get the bytes and the kind of fault that the strict format gives for the *cleaned* text, which has no skipped characters, and the alphabet's own in place of stand-ins and other cases. A fault's position points into the text that you gave.
+
+If the whole line break is skipped, lines are still written, but any widths and blank lines are read. If none of it is, the cleaned text is held to the line length. So a format with LF lines that skips CR reads both kinds of break.
+
+It fails with a `LeniencyError`, which holds the character that it's about.
+
+| Error | When |
+|-|-|
+| `skipped_not_ascii` | A skipped character isn't ASCII. |
+| `unprintable_stand_in` | A stand-in isn't printable ASCII. |
+| `not_in_alphabet` | A stand-in is for a character that isn't in the alphabet as it's written. |
+| `two_meanings` | A character would have two different meanings, counting those from `either_case`. A meaning is one value, padding, or being skipped. |
+| `half_of_line_break` | The format has CRLF lines, and skips only one of CR and LF. |
+
 ## Speed
 `Format.new` studies the alphabet, so make a format once and keep it. If the alphabet is mostly ranges such as A-Z, and that saves instructions, characters are translated by adding a distance for each range. Otherwise they're looked up in tables of 16 bytes. With AVX-512, one wide table beats both. `encoding_method()` and `decoding_method()` say which was chosen.
 
@@ -74,25 +121,37 @@ These are gigabytes of data a second on one core of a 2.7 GHz Xeon, in pieces of
 
 Pieces of 3 bytes go at 0.2 to 0.3, and 100 MB in one call at 3 to 5. One call for 32 bytes takes about 10 ns. bench/load.stet times a mail and web service's mix of attachments, certificates and tokens.
 
-A stream allocates its output. `encode` and `decode` allocate their result once, with up to 96 bytes to spare, plus a little for each line break that was decoded. Nothing else is allocated but that block, where it's needed, which takes up to 8.4 KB.
+Stand-ins and other cases are just more entries in the tables, so they cost nothing unless they change the method. Skipped characters are taken out with vectors, 4,096 characters at a time. The same benchmark compares `decode` with cleaning by hand, in a loop over the characters, and then decoding strictly. These figures are from a slower run than those above, in which strict base64 in lines of 76 decoded at 11 and 18, and strict base16 at 9.5 and 19.
+
+| Text | Lenient, AVX2 | By hand, AVX2 | Lenient, AVX-512 | By hand, AVX-512 |
+|-|-:|-:|-:|-:|
+| Mail in lines of 76, skipping CR and LF | 4.4 | 0.8 | 5.0 | 0.8 |
+| Hex in mixed case | 9.8 | 5.8 | 18 | 7.8 |
+| Crockford's in mixed case, with `-` after every four | 1.3 | 0.4 | 1.5 | 0.4 |
+
+The compiler vectorizes the loop that cleans hex by hand. One typed key of 20 bytes takes about 120 ns, where cleaning it by hand takes 70.
+
+A stream allocates its output. `encode` and `decode` allocate their result once, with up to 96 bytes to spare, plus a little for each line break or skipped character that was decoded. Nothing else is allocated but a block for unusual lines and one for skipping, where they're needed, which take up to 8.4 KB each.
 
 ## What's proved, and what's tested
-model/ is a plain version for proofs. It says what text is written for some bytes, and how a text is read a character at a time. The main rules are stated in proved.stet, on the functions that you call.
+model/ is a plain version for proofs. It says what text is written for some bytes, how a text is cleaned, and how it's then read a character at a time. The main rules are stated in proved.stet, on the functions that you call.
 
-**Proved,** for every format, input, method and vector width:
+**Proved,** for every format, input, method and vector width. For a lenient format, the three rules on what's accepted and what a fault means are about the cleaned text, with no lines if the break is skipped.
 - `encode` and an `Encoder` write the model's text. `decode` and a `Decoder` give the model's bytes, or its fault with the same kind and position. So the answers are the same whole or in any pieces.
 - What you encode, you get back when you decode it.
 - A text is accepted exactly if the encoder could have written it, apart from optional padding and the last line break.
 - A fault is true of the text. What's at its position fits its kind, and breaks that rule. For example, `line_too_long` names data or padding that comes just after a full line, and `nonzero_leftover_bits` names the last of the data, with a spare bit set.
 - Some ending makes the part before a fault a sound text. A `Decoder` gives you the bytes of that part's whole groups, and no others.
 - `Format.new` refuses a format exactly when its alphabet has a repeated or unprintable character or the wrong size, its padding is unprintable or in the alphabet, or its line length is less than 1. Its error is true of the format, and names the alphabet's first bad character if there is one. A format that it accepts follows the settings that you gave.
+- A format from `Format.new` cleans nothing. A lenient one writes the same text as the strict one, and gives its bytes and kind of fault for the cleaned text. The fault names the same character in the text that you gave, or for `cut_short`, the place just after the same one.
+- `with_leniency` refuses settings exactly when one of its five errors is true of them, and gives one that is. So no character has two meanings. A format that it accepts skips and replaces just what you said.
 - All the public functions, including those that word an error or a fault, always end and never panic. The one exception is a check in `Decoder.push`, for a text that reaches 2^63 characters. Running out of memory isn't covered.
 
 **Only tested:**
-- That the model says what it should. The package matches RFC 4648's examples, Python's base64 module and a second plain version (tests/plain.stet), which shares no code with the model. That comparison uses random alphabets, padding characters, line lengths, pieces and damage, and every short text of a few characters. It's also what shows which fault is named, where a text has two that fit what's proved.
+- That the model says what it should. The package matches RFC 4648's examples, Python's base64 module and a second plain version (tests/plain.stet and tests/plain_leniency.stet), which shares no code with the model. That comparison uses random alphabets, padding characters, line lengths, lenient settings, pieces and damage, and every short text of a few characters. It's also what shows which fault is named, where a text has two that fit what's proved.
 - That the machine code does what the source says. test/vectors.sh repeats the comparison on the real instructions, with and without AVX-512, and a fault is placed correctly after 4.6 GB. The tests also pass as Wasm, apart from those of memory and the demo, which can't run there. That takes `stet test --wasm`, which the gate doesn't run. Nothing has been run on arm64.
 - Which method is chosen, that the vector code doesn't give up on sound text, and what's allocated. A slip there would cost time or memory, but couldn't change an answer.
 - The wording of errors and faults.
-- That your program can add the package and use it, with no permissions. test/outside.py adds it to new programs outside this folder, and runs the first example above and the tests in tests/ there.
+- That your program can add the package and use it, with no permissions. test/outside.py adds it to new programs outside this folder, and runs the two examples above and the tests in tests/ there.
 
 **Checked at run time:** the search for an alphabet's range tables isn't proved to find right ones. `Format.new` tries its answer with a proved check, and uses another method if that fails. The compiler also leaves a few dozen guards in the code, which the proofs show can't fail.

@@ -136,7 +136,7 @@ fn Reader.read_blocks(
 }
 
 // While a block is read, the positions from its start on count only the kept characters. Those that
-// outlast it are then moved to where the block has them, so nothing of it needs to be kept.
+// outlast it are then moved to where the block has them, so the block needn't be stored.
 fn Reader.read_block(
   edit self,
   skipper: Skipper,

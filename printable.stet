@@ -1,4 +1,5 @@
-// Writes bytes in an alphabet of 16, 32 or 64 characters, and reads them back strictly.
+// Writes bytes in an alphabet of 16, 32 or 64 characters, and reads them back. That's strict,
+// unless the format comes from `Format.with_leniency`.
 
 pub module
 

@@ -59,14 +59,22 @@ def as_caller(path):
     return re.sub(r"(?m)^import printable\b", "import local/printable", path.read_text())
 
 
+def shown_in(source):
+    """Returns what an example's comments say that it prints."""
+    return "".join(re.findall(r"Console\.print\(.*\)  // (.*\n)", source))
+
+
 readme = (PROJECT / "README.md").read_text()
-example = re.search(r"```stet\n(.*?)```", readme, re.DOTALL)[1]
-shown = "".join(re.findall(r"Console\.print\(.*\)  // (.*\n)", example))
+example, lenient_example = re.findall(r"```stet\n(.*?)```", readme, re.DOTALL)
+shown = shown_in(example)
 assert shown == "Zm9vYmFy\nfooba\nstray character at position 4\n", shown
 
 with program_with("local/printable") as app:
     output = output_of(app, example)
     assert output == shown, output
+
+    output = output_of(app, lenient_example)
+    assert output == shown_in(lenient_example) == "foobar\n00011111\nstray character at position 3\n", output
 
     output = output_of(app, CASES)
     assert output == (

@@ -77,3 +77,10 @@ test "skipping takes one more block, however much is skipped" {
   decoder.finish(edit out)
   expect allocated <= max_block and out == "foob"
 }
+
+test "a whole text with skipped characters takes that block, and a little for each of them" {
+  format = any_format().with_leniency(skipped: " \r\n")
+  text = " " + format.encode(List.filled(each(0, 32, 20_000), u8(0xa7)))
+  expect sim.bytes_allocated(() => { _ = format.decode(text) })
+    <= text.size * 3 / 4 + 96 + max_block
+}

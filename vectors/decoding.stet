@@ -1,5 +1,6 @@
 // Turns characters into bytes, a vector at a time. It stops at anything that isn't in the alphabet,
-// and leaves it to the caller to say whether that's padding, a line break or a fault.
+// and leaves it to the caller to say whether that's padding, a line break or a fault. Here the
+// alphabet includes its stand-ins.
 
 part line_decoding, short_decoding, proofs/decoding
 
