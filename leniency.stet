@@ -123,11 +123,12 @@ fn Reader.read_blocks(
   var at: Size = 0
   while at < text.size {
     decreases text.size - at
+
+    // Between blocks, every position points into the text as it was given.
     invariant at <= text.size and @format == old @format and @has_read(old @sifted + text[..at])
     invariant adds_bytes(@rules(), old @seen, @seen, old out, out)
 
     block = text[at..].first_items(block_characters)
-    prove @sifted + block == old @sifted + text[..at + block.size]
     prove @sifted + block + text[at + block.size..] == all
     proof cleaned_joins(@rules(), @format.cleaning(), @sifted + block, text[at + block.size..])
     @read_block(skipper, block, edit kept, edit out)
@@ -154,7 +155,6 @@ fn Reader.read_block(
   claim if fails fault { @would_find(all, fault) }
 
   proof cleaned_joins(@rules(), @format.cleaning(), @sifted, text)
-  proof kept_joins(skipper.set, @sifted, text)
   proof positions_are_inside(@rules(), @format.cleaning().cleaned(all))
   skipper.sift(text, edit kept)
   block = Block { start: @position, text, kept_size: kept.size }

@@ -1,7 +1,7 @@
 // Works out what each character means in a lenient format, and refuses one that would mean two
 // things.
 
-import ./model/leniency { Leniency, is_spelling, one_more_stand_in }
+import ./model/leniency { Leniency, is_spelling }
 
 // Why `Format.with_leniency` refused its settings. Each case holds the character that it's about.
 pub type LeniencyError =
@@ -92,31 +92,19 @@ pub fn assign(
     if stand_in is not ' '..='~' { fail :unprintable_stand_in(stand_in) }
     if Int(target) >= 128 or not alphabet.has(u8(Int(target))) { fail :not_in_alphabet(target) }
     meaning = Meaning.member(Ascii(Int(target)))
+
+    // An entry that this clashes with came from the settings too.
     prove every character: Ascii {
       if is_spelling(character, Int(stand_in), either_case)
           and (meanings[character] else meaning) != meaning {
         leniency.is_ambiguous(alphabet, pad, character)
       }
-    } by {
-      prove if is_spelling(character, Int(stand_ins[at].0), either_case) {
-        leniency.means(alphabet, pad, character, meaning)
-      }
-
-      if meanings[character] is some(other) {
-        prove Leniency { stand_ins: stand_ins[..at], either_case }.means(
-          alphabet, pad, character, other,
-        )
-        prove leniency.means(alphabet, pad, character, other)
-      }
     }
 
-    proof one_more_stand_in(alphabet, pad, stand_ins, at, either_case)
     give(edit meanings, Ascii(Int(stand_in)), meaning, either_case)
   }
 
-  for at, character in skipped {
-    invariant are_assigned(meanings, alphabet, pad, Leniency { ..leniency, skipped: skipped[..at] })
-
+  for character in skipped {
     if Int(character) >= 128 { fail :skipped_not_ascii(character) }
     give_one(edit meanings, Ascii(Int(character)), :skipped)
   }

@@ -34,11 +34,8 @@ pub proof fn strict_text_is_clean(format: Format, text: [u8]) {
   claim format.flaw_in(text) == flaw_in(format.rules(), text)
   claim format.bytes_of(text) == bytes_of(format.rules(), text)
 
-  prove not format.cleaning().skips.has(format.rules().newline[0])
-
   position = flaw_in(format.rules(), text)?.position else 0
   nothing_moves(format.cleaning(), text, position)
-  nothing_moves(format.cleaning(), text, position - 1)
 }
 
 // I get the bytes and the fault that a strict format gives for the cleaned text. The fault names

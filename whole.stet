@@ -80,7 +80,11 @@ fn Format.decode_any(self, text: [u8]) -> List<u8> fails Fault {
     if @decoding.reads_lines(layout) {
       content = text.strip_suffix(@line_break.characters) else text
       used = @read_full_lines(layout, content, proof_only(Reading {}), edit out)
+
+      // The ending is respelled where it lies.
       proof respelled_part(@letters(), text, used, content.size)
+
+      // A last break has no stand-ins.
       prove content.size == text.size or own[content.size..] == @rules().newline
       prove respelled(@letters(), content)[..used] == own[..used] and out[0..] == out
       if 0 < content.size - used <= layout.length
@@ -93,6 +97,8 @@ fn Format.decode_any(self, text: [u8]) -> List<u8> fails Fault {
     front = text[..max(text.size - decoding.min_short - 8, 0) & -8]
     used = @read_run(front, proof_only(Reading {}), edit out)
     prove respelled(@letters(), front)[..used] == own[..used]
+
+    // The ending is respelled where it lies.
     proof respelled_part(@letters(), text, used, text.size)
     if text.size - used <= decoding.max_short
         and @read_ending(text[used..], proof_only(own), proof_only(used), edit out) {

@@ -76,10 +76,6 @@ pub spec fn decodes(alphabet: Alphabet, bits: Bits, text: [u8], before: [u8], af
 pub proof fn reads_as_respelled(alphabet: Alphabet, text: [u8]) {
   claim values_of(alphabet, text) == groups.values_of(alphabet.members, respelled(alphabet, text))
   claim is_data(alphabet, text) == groups.is_data(alphabet.members, respelled(alphabet, text))
-
-  prove every at in 0..text.size {
-    value_of(alphabet, text[at]) == groups.value_of(alphabet.members, respelled(alphabet, text)[at])
-  }
 }
 
 // Whole groups can be decoded apart from what follows them, in a loop that has done `text[..from]`.

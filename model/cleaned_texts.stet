@@ -1,9 +1,6 @@
 // What cleaning does to a text and to its fault. Nothing here is ever compiled.
 
-import ./alphabets { respelled, respelled_part }
 import ./cleaning { Cleaning }
-import ./reading { Flaw }
-import ./skips { all_are_kept, kept_joins, place_is_right }
 import ./wrapping { wrapped }
 import ./writing { Rules }
 
@@ -19,9 +16,6 @@ pub spec fn is_same_character(cleaning: Cleaning, text: [u8], place: Int, at: In
 pub proof fn character_is_placed(cleaning: Cleaning, text: [u8], at: Int) {
   require 0 <= at < cleaning.cleaned(text).size
   claim is_same_character(cleaning, text, cleaning.skips.place(text, at), at)
-
-  place_is_right(cleaning.skips, text, at)
-  respelled_part(cleaning.alphabet, cleaning.skips.kept(text), 0, at)
 }
 
 pub proof fn nothing_moves(cleaning: Cleaning, text: [u8], at: Int) {
@@ -29,7 +23,6 @@ pub proof fn nothing_moves(cleaning: Cleaning, text: [u8], at: Int) {
   decreases text.size
   claim cleaning.cleaned(text) == text and cleaning.skips.place(text, at) == at
 
-  all_are_kept(cleaning.skips, text)
   if text.size > 0 { nothing_moves(cleaning, text[..text.size - 1], at) }
 }
 
@@ -64,14 +57,10 @@ spec fn is_clean(cleaning: Cleaning, text: [u8]) -> Bool {
 proof fn stays_as_it_is(cleaning: Cleaning, text: [u8]) {
   require is_clean(cleaning, text)
   claim cleaning.cleaned(text) == text
-
-  all_are_kept(cleaning.skips, text)
 }
 
 proof fn parts_are_cleaned(cleaning: Cleaning, front: [u8], back: [u8]) {
   claim cleaning.cleaned(front + back) == cleaning.cleaned(front) + cleaning.cleaned(back)
-
-  kept_joins(cleaning.skips, front, back)
 }
 
 proof fn lines_are_cleaned(cleaning: Cleaning, content: [u8], length: Int, newline: [u8]) {
@@ -83,16 +72,9 @@ proof fn lines_are_cleaned(cleaning: Cleaning, content: [u8], length: Int, newli
   claim cleaned == wrapped(content, 0, length, cleaning.cleaned(newline))
   claim if cleaning.cleaned(newline).is_empty() { cleaned == content }
 
-  if content.size < length {
-    stays_as_it_is(cleaning, content)
-  } else {
+  if content.size >= length {
     stays_as_it_is(cleaning, content[..length])
     lines_are_cleaned(cleaning, content[length..], length, newline)
     parts_are_cleaned(cleaning, content[..length], newline)
-    parts_are_cleaned(
-      cleaning,
-      content[..length] + newline,
-      wrapped(content[length..], 0, length, newline),
-    )
   }
 }

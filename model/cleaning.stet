@@ -1,8 +1,8 @@
 // How a lenient format reads a text, in terms of a strict one. Nothing here is ever compiled.
 
 import ./alphabets { Alphabet, respelled }
-import ./reading { Flaw, Reading, flaw_stays, read_joins, reading_of, step }
-import ./skips { Skips, kept_joins, place_joins }
+import ./reading { Flaw, Reading, flaw_stays, read, read_joins, reading_of }
+import ./skips { Skips, place_joins }
 import ./writing { Rules }
 
 // What a format's lenient settings come to.
@@ -56,13 +56,12 @@ pub proof fn cleaned_joins(rules: Rules, cleaning: Cleaning, front: [u8], back: 
 
   require rules.is_sound()
 
-  claim after == reading.read(rules, middle, cleaning.cleaned(back))
+  claim after == read(rules, middle, cleaning.cleaned(back))
   claim if middle.flaw is not none {
     after == middle
       and cleaning.placed(front + back, middle.flaw) == cleaning.placed(front, middle.flaw)
   }
 
-  kept_joins(cleaning.skips, front, back)
   prove cleaning.cleaned(front + back) == cleaning.cleaned(front) + cleaning.cleaned(back)
   read_joins(rules, Reading {}, cleaning.cleaned(front), cleaning.cleaned(back))
   if middle.flaw is some(flaw) {
@@ -87,6 +86,5 @@ pub proof fn positions_are_inside(rules: Rules, text: [u8]) {
   if text.size > 0 {
     front = text[..text.size - 1]
     positions_are_inside(rules, front)
-    unfold step(rules, reading_of(rules, front), text[text.size - 1])
   }
 }

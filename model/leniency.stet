@@ -74,24 +74,3 @@ pub spec fn Leniency.comes_to(self, alphabet: [u8], pad: u8?, cleaning: Cleaning
       }
   }
 }
-
-pub proof fn one_more_stand_in(
-  alphabet: [u8],
-  pad: u8?,
-  stand_ins: [(Char, Char)],
-  at: Int,
-  either_case: Bool,
-) {
-  spec before = Leniency { stand_ins: stand_ins[..at], either_case }
-  spec after = Leniency { stand_ins: stand_ins[..at + 1], either_case }
-
-  require 0 <= at < stand_ins.size
-
-  claim every character: u8, meaning: Meaning {
-    after.means(alphabet, pad, character, meaning)
-      == (before.means(alphabet, pad, character, meaning)
-        or meaning is :member(member)
-          and Int(stand_ins[at].1) == member
-          and is_spelling(character, Int(stand_ins[at].0), either_case))
-  }
-}

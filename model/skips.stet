@@ -48,8 +48,6 @@ pub proof fn kept_joins(skips: Skips, front: [u8], back: [u8]) {
 pub proof fn kept_grows(skips: Skips, text: [u8], from: Int, to: Int) {
   require 0 <= from <= to <= text.size
   claim skips.kept(text[..to]) == skips.kept(text[..from]) + skips.kept(text[from..to])
-
-  kept_joins(skips, text[..from], text[from..to])
 }
 
 pub proof fn kept_one_more(skips: Skips, text: [u8], at: Int) {
@@ -71,29 +69,5 @@ pub proof fn place_joins(skips: Skips, front: [u8], back: [u8], at: Int) {
   claim skips.place(front + back, at)
     == if at < count { skips.place(front, at) } else { front.size + skips.place(back, at - count) }
 
-  kept_joins(skips, front, back)
-  if back.size > 0 {
-    place_joins(skips, front, back[..back.size - 1], at)
-    unfold skips.place(front + back, at)
-    unfold skips.place(back, at - count)
-    prove (front + back)[..front.size + back.size - 1] == front + back[..back.size - 1]
-  }
-}
-
-// `place` finds a character that's kept, and has `at` kept ones before it.
-pub proof fn place_is_right(skips: Skips, text: [u8], at: Int) {
-  spec place = skips.place(text, at)
-
-  require 0 <= at < skips.kept(text).size
-  decreases text.size
-
-  claim 0 <= place < text.size
-    and not skips.has(text[place])
-    and text[place] == skips.kept(text)[at]
-    and skips.kept(text[..place]) == skips.kept(text)[..at]
-
-  front = text[..text.size - 1]
-  unfold skips.place(text, at)
-  unfold skips.kept(text)
-  if at < skips.kept(front).size { place_is_right(skips, front, at) }
+  if back.size > 0 { place_joins(skips, front, back[..back.size - 1], at) }
 }

@@ -47,12 +47,8 @@ proof fn unwraps_respelled(format: Format, layout: lines.Layout, text: [u8], col
   claim layout.unwrapped(own, column) == respelled(format.letters(), layout.unwrapped(text, column))
 
   room = layout.length - column
-  unfold layout.unwrapped(text, column)
-  unfold layout.unwrapped(own, column)
-  prove every at in 0..text.size { own[at] == text[at] or own[at] >= 32 and text[at] >= 32 }
   prove appears_at(own, layout.line_break(), room) == appears_at(text, layout.line_break(), room)
   if appears_at(text, layout.line_break(), room) {
-    respelled_part(format.letters(), text, room + layout.newline_size, text.size)
     unwraps_respelled(format, layout, text[room + layout.newline_size..], 0)
   }
 }
@@ -109,12 +105,7 @@ proof fn short_text_is_accepted(format: Format, text: [u8], size: Int, bytes: [u
 
   reads_as_respelled(format.letters(), text[..size])
   respelled_part(format.letters(), text, 0, size)
-  passes_over_nothing(format.rules(), Reading {}, own[..0], [])
   ending_is_accepted(format.rules(), own, 0, text.size, size, [], bytes)
-  prove every at in 0..text.size { not format.cleaning().skips.has(text[at]) } by {
-    prove format.rules().pad == own[at] or value_of(format.rules().alphabet, own[..size][at]) < 64
-  }
 
   all_are_kept(format.cleaning().skips, text)
-  prove format.cleaning().relaxed(format.rules()) == format.rules()
 }

@@ -6,7 +6,7 @@ part line_decoding, short_decoding, proofs/decoding
 
 import ../model/alphabets {
   Alphabet, decoded, decoded_grows, decoded_prefix, decodes, is_data, reads_as_respelled, respelled,
-  respelled_part, value_of, values_of,
+  value_of, values_of,
 }
 import ../model/groups {
   Bits, are_values, byte_at, encoded_undoes_decoded, is_distinct, item, packed, packed_joins,

@@ -15,9 +15,7 @@ pub type Skipper { by_column: Table, pub readonly set: ProofOnly<Skips> }
 const line_bits: Table = [1, 2, 4, 8, 16, 32, 64, 128, 0, 0, 0, 0, 0, 0, 0, 0]
 
 fn is_marked(by_column: Table, character: u8) -> Bool {
-  claim result == (character < 128 and has_bit(by_column[character % 16], character / 16)) by {
-    cases character / 16
-  }
+  claim result == (character < 128 and has_bit(by_column[character % 16], character / 16))
 
   (by_column[character % 16] & line_bits[character / 16]) != 0
 }
@@ -58,8 +56,6 @@ pub simd fn Skipper.sift(self, text: [u8], edit kept: List<u8>) {
   while from <= text.size - 2 * window {
     invariant to <= from <= text.size and kept[..to] == @set.kept(text[..from])
 
-    proof kept_grows(@set, text, from, from + window)
-    prove text[from..from + 2 * window][..window] == text[from..from + window]
     to += @sift_window(text[from..from + 2 * window], edit kept[to..to + 2 * window])
     from += window
   }
@@ -67,7 +63,6 @@ pub simd fn Skipper.sift(self, text: [u8], edit kept: List<u8>) {
   for at in from..text.size {
     invariant to <= at and kept[..to] == @set.kept(text[..at])
 
-    proof kept_one_more(@set, text, at)
     kept[to] = text[at]
     to += if @skips(text[at]) { 0 } else { 1 }
   }
@@ -139,9 +134,7 @@ pub fn Skipper.locate(self, text: [u8], count: Size, at: Size) -> Size {
     invariant place <= text.size and at <= left and left == @set.kept(text[..place]).size
     invariant @set.place(text[..place], at) == @set.place(text, at)
 
-    proof unfold @set.place(text[..place], at)
     place -= 1
-    proof kept_one_more(@set, text, place)
     if not @skips(text[place]) { left -= 1 }
   }
 

@@ -125,8 +125,6 @@ proof fn reads_one_line(
   line = text[at..at + length]
   reads_as_respelled(alphabet, line)
   encoded_undoes_decoded(alphabet.members, 6, respelled(alphabet, line))
-  prove respelled(alphabet, text[at..at + length + break_size])
-    == respelled(alphabet, line) + lines.usual_characters(break_size)
 }
 
 proof fn reads_usual_grows(
@@ -146,8 +144,6 @@ proof fn reads_usual_grows(
   claim reads_usual(alphabet, text[..to], length, break_size, before, after)
 
   bytes = after[before.size..]
-  prove respelled(alphabet, text[..to])
-    == respelled(alphabet, text[..from]) + respelled(alphabet, text[from..to])
   done = middle.size - before.size
   usual_lines_grow(alphabet.members, bytes, done, bytes.size, length, break_size)
 }
