@@ -52,6 +52,7 @@ internal spec fn Decoder.rules(self) -> Rules { @reader.rules() }
 
 internal spec fn Decoder.cleaning(self) -> Cleaning { @reader.format.cleaning() }
 
+// This and `push` are inline so that their code for skipping costs a strict format nothing.
 pub inline fn Decoder.new(format: Format) -> Decoder {
   claim never panics
   claim terminates

@@ -117,9 +117,6 @@ fn Reader.read_blocks(
   claim if succeeds { @has_read(all) }
   claim if fails fault { @would_find(all, fault) }
 
-  // Otherwise this would weigh on every call of `Decoder.push`, even if nothing is skipped.
-  hint.no_inline()
-
   var at: Size = 0
   while at < text.size {
     decreases text.size - at

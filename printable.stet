@@ -5,7 +5,6 @@ pub module
 
 part encoder, decoder, leniency, reader, stretches, whole, proofs/decoder
 
-import hint
 import ./meanings
 import ./model/accepting { ending_is_accepted, ends_soundly, is_last_line }
 import ./model/alphabets { Alphabet, reads_as_respelled, respelled, respelled_part }
