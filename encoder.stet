@@ -6,7 +6,8 @@ pub unique type Encoder {
   // The first `held_size` bytes begin a group that the next piece may complete.
   held: [u8; max_group_bytes] = [0; max_group_bytes],
   held_size: Size = 0,
-  // The number of characters on the current line, if the format has lines.
+  // The number of characters on the current line, if the format has lines. With a separator, a full
+  // line stays the current one until more text follows.
   column: Column = 0,
   // Characters on their way to being cut into lines. It's empty between calls.
   unwrapped: List<u8> = [],
@@ -34,7 +35,8 @@ pub fn Encoder.new(format: Format) -> Encoder {
   Encoder { format }
 }
 
-// Appends the text for `bytes` to `out`. Up to four bytes are held back until their group is whole.
+// Appends the text for `bytes` to `out`. Up to four bytes are held back until their group is whole,
+// and a separator until there's text to follow it.
 pub fn Encoder.push(edit self, bytes: [u8], edit out: List<u8>) {
   claim never panics
   claim terminates
@@ -64,7 +66,7 @@ pub fn Encoder.push(edit self, bytes: [u8], edit out: List<u8>) {
 }
 
 // Appends the end of the text to `out`: the bytes that were held back, any padding, and the line
-// break that ends the last line.
+// break that ends the last line, unless the format has a separator.
 pub fn Encoder.finish(take self, edit out: List<u8>) {
   claim never panics
   claim terminates
@@ -100,6 +102,26 @@ fn Format.write(
   if @encoding.writes_lines(layout) {
     return @write_usual_lines(layout, bytes, edit column, edit out)
   }
+
+  match @newline {
+    :line_break(_) => @write_blocks(layout, bytes, edit column, edit unwrapped, edit out)
+    :separator(_) => @write_separated(layout, bytes, edit column, edit unwrapped, edit out)
+  }
+}
+
+// Ends every line that's filled, even the last.
+fn Format.write_blocks(
+  self,
+  layout: lines.Layout,
+  bytes: [u8],
+  edit column: Column,
+  edit unwrapped: List<u8>,
+  edit out: List<u8>,
+) {
+  proved require @layout == layout and column < layout.length and unwrapped.is_empty()
+  claim (old out).is_prefix_of(out)
+    and @rules().writes(bytes, old column, out[(old out).size..], column)
+  claim unwrapped.is_empty()
 
   var at: Size = 0
   while at < bytes.size {
@@ -186,7 +208,7 @@ fn Format.write_on_line(
 fn Format.end_line(self, edit column: Column, edit out: List<u8>) {
   claim column == 0 and out == old out + if old column > 0 { @rules().newline } else { [] }
 
-  if column > 0 { out.extend(@line_break.characters) }
+  if column > 0 and @newline is :line_break(line_break) { out.extend(line_break.characters) }
   column = 0
 }
 

@@ -44,7 +44,7 @@ pub fn Format.with_leniency(
     meanings.assign(alphabet, @padding.character(), skipped.char_list(), stand_ins, either_case)
 
   (skips_cr, skips_lf) = (assigned['\r'] == :skipped, assigned['\n'] == :skipped)
-  if @layout is not none and @line_break is :crlf and skips_cr != skips_lf {
+  if @layout is not none and @newline is :line_break(:crlf) and skips_cr != skips_lf {
     fail :half_of_line_break(if skips_cr { '\r' } else { '\n' })
   }
 

@@ -3,7 +3,7 @@
 
 pub module
 
-part encoder, decoder, leniency, reader, stretches, whole, proofs/decoder
+part encoder, decoder, leniency, reader, separator, stretches, whole, proofs/decoder
 
 import ./meanings
 import ./model/accepting { ending_is_accepted, ends_soundly, is_last_line }
@@ -52,6 +52,16 @@ pub table LineBreak | characters: Str {
   crlf              | "\r\n"
 }
 
+// What ends a format's lines.
+type Newline = line_break(LineBreak) | separator([u8; 1])
+
+fn Newline.characters(self) -> [u8] {
+  match self {
+    :line_break(line_break) => line_break.characters
+    :separator(characters) => characters
+  }
+}
+
 // Why a format was refused. A position counts bytes of the alphabet, from 0.
 pub type FormatError =
   | unprintable_character(Int)
@@ -95,7 +105,7 @@ pub type Format {
   padded_to: u8,
   filler: Ascii,
   endings: Endings,
-  line_break: LineBreak,
+  newline: Newline,
   layout: lines.Layout?,
   encoding: encoding.Plan,
   decoding: decoding.Plan,
@@ -110,7 +120,7 @@ pub type Format {
     == if @padding is :omitted { 1 } else if @bits == 4 { 2 } else if @bits == 5 { 8 } else { 4 }
   claim @endings.suit(@bits, @padding)
   claim @filler == (@padding.character() else 0)
-  claim if @layout is some(layout) { layout.line_break() == @line_break.characters.bytes }
+  claim if @layout is some(layout) { layout.line_break() == @newline.characters() }
   claim if @skipper is some(skipper) {
     every character: u8 {
       if skipper.set.has(character) {
@@ -119,7 +129,7 @@ pub type Format {
       }
     }
   }
-  claim if @skipper is some(skipper) and @layout is not none and @line_break is :crlf {
+  claim if @skipper is some(skipper) and @layout is not none and @newline is :line_break(:crlf) {
     skipper.set.has('\r') == skipper.set.has('\n')
   }
 
@@ -133,7 +143,7 @@ internal spec fn Format.rules(self) -> Rules {
     pad: @padding.character(),
     is_pad_required: @padding is :required(_),
     line_length: if @layout is some(layout) { layout.length } else { none },
-    newline: @line_break.characters.bytes,
+    newline: @newline.characters(),
   }
 }
 
@@ -216,7 +226,7 @@ pub fn Format.new(
     padded_to: if padding is :omitted { 1 } else { u8(group_characters(bits)) },
     filler: Ascii(padding.character() else 0),
     endings: Endings.new(bits, padding),
-    line_break,
+    newline: :line_break(line_break),
     layout: line_length.map(length => lines.Layout.new(length, line_break.characters)),
     encoding: encoding.Plan.new(alphabet, use_avx512),
     decoding: decoding.Plan.new(alphabet, use_avx512),

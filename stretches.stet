@@ -119,7 +119,7 @@ fn Format.read_usual_lines(
     at += count
     column += count
     prove passes_over(@rules(), _seen, own[..at], out[(old out).size..], column)
-    if column < layout.length or not text[at..].starts_with(@line_break.characters) { return at }
+    if column < layout.length or not text[at..].starts_with(@newline.characters()) { return at }
     proof passes_over_newline(@rules(), _seen, own, at, out[(old out).size..], column)
     at += layout.newline_size
     column = 0

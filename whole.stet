@@ -78,7 +78,7 @@ fn Format.decode_any(self, text: [u8]) -> List<u8> fails Fault {
   var used: Size = 0
   if @layout is some(layout) {
     if @decoding.reads_lines(layout) {
-      content = text.strip_suffix(@line_break.characters) else text
+      content = text.strip_suffix(@newline.characters()) else text
       used = @read_full_lines(layout, content, proof_only(Reading {}), edit out)
 
       // The ending is respelled where it lies.

@@ -1,0 +1,68 @@
+part of printable
+
+// A separator takes the place of the line break, so it's read and written by the code for lines.
+// The one difference is that the encoder holds it back until more text follows.
+
+// Why `Format.with_separator` refused a character.
+pub type SeparatorError =
+  | unprintable_separator
+  | no_line_length
+  // It's in the alphabet, or is a stand-in or the other case of a letter that's read.
+  | separator_has_value
+  | separator_is_padding
+
+SeparatorError is Shown {
+  fn text(self) -> Text {
+    claim never panics
+    claim terminates
+
+    match self {
+      :unprintable_separator => "the separator isn't printable ASCII"
+      :no_line_length => "a separator needs a format with a line length"
+      :separator_has_value => "the separator is already read as a character of the alphabet"
+      :separator_is_padding => "the separator is also the padding character"
+    }
+  }
+}
+
+// Returns a format that has `separator` in place of this one's line break. It's written between
+// lines and not after the last, and is read as LF is in a format with LF lines. Any lenient
+// settings are kept.
+pub fn Format.with_separator(self, separator: Char) -> Format fails SeparatorError {
+  claim never panics
+  claim terminates
+
+  if separator is not ' '..='~' { fail :unprintable_separator }
+  layout = @layout else fail :no_line_length
+  character = u8(Int(separator))
+  if @decoding.values.get(character) is not none { fail :separator_has_value }
+  if @padding.character() == character { fail :separator_is_padding }
+
+  Format {
+    ..self,
+    newline: :separator([character]),
+    layout: lines.Layout.new(layout.length, [character]),
+  }
+}
+
+// A `column` of the whole line length means that the line's separator is being held back.
+fn Format.write_separated(
+  self,
+  layout: lines.Layout,
+  bytes: [u8],
+  edit column: Column,
+  edit unwrapped: List<u8>,
+  edit out: List<u8>,
+) {
+  if bytes.is_empty() { return }
+  if column == layout.length {
+    out.extend(@newline.characters())
+    column = 0
+  }
+
+  @write_blocks(layout, bytes, edit column, edit unwrapped, edit out)
+  if column == 0 {
+    out.truncate(out.size - 1)
+    column = layout.length
+  }
+}

@@ -1,0 +1,92 @@
+import printable { Encoder, Format, LineBreak, Padding }
+import ./streams
+
+fn key_format() -> Format {
+  Format.new(printable.base32, :omitted, line_length: 4).with_separator('-')
+}
+
+fn fingerprint_format() -> Format {
+  Format.new(printable.base16, line_length: 2).with_separator(':')
+}
+
+fn padded_format() -> Format {
+  Format.new(printable.base32, line_length: 4).with_separator(' ')
+}
+
+// Returns the text, once the whole input and any three pieces of it have agreed on that.
+fn written(format: Format, bytes: [u8]) -> Text {
+  text = format.encode(bytes)
+  expect streams.encode(format, bytes, List.filled(bytes.size, Size(1))) == text.bytes
+  for first in 0..=bytes.size {
+    for second in first..=bytes.size {
+      pieces: List<Size> = [first, second - first, bytes.size - second]
+      expect streams.encode(format, bytes, pieces) == text.bytes
+    }
+  }
+
+  text
+}
+
+test "a separator goes between lines, and not after the last" {
+  expect written(key_format(), [0x48, 0x65, 0x6c, 0x6c, 0x6f, 0x21, 0xde, 0xad, 0xbe, 0xef])
+    == "JBSW-Y3DP-EHPK-3PXP"
+  expect written(key_format(), "foobar") == "MZXW-6YTB-OI"
+  expect written(key_format(), "") == ""
+  expect written(fingerprint_format(), [0xde, 0xad, 0xbe, 0xef]) == "DE:AD:BE:EF"
+  expect written(fingerprint_format(), [0xde]) == "DE"
+}
+
+test "padding counts toward the line length" { expect written(padded_format(), "f") == "MY== ====" }
+
+test "a line may have any length" {
+  expect written(Format.new(printable.base64, line_length: 1).with_separator('.'), "f") == "Z.g.=.="
+  longest = Format.new(printable.base64, line_length: Int.max_value()).with_separator('.')
+  expect written(longest, "foob") == "Zm9vYg=="
+}
+
+test "a separator replaces either line break, or another separator" {
+  format = Format.new(printable.base16, line_length: 2, line_break: each(LineBreak.all))
+  expect written(format.with_separator(':'), "fo") == "66:6F"
+  expect written(format.with_separator(':').with_separator('-'), "fo") == "66-6F"
+}
+
+test "a separator waits for the text after it, and the caller may empty the output" {
+  var encoder = Encoder.new(fingerprint_format()), out = List<u8>()
+  encoder.push([0xde], edit out)
+  expect out == "DE"
+  out.clear()
+  encoder.push([], edit out)
+  expect out.is_empty()
+  encoder.push([0xad], edit out)
+  expect out == ":AD"
+  out.clear()
+  encoder.finish(edit out)
+  expect out.is_empty()
+}
+
+fn refusal(line_length: Int?, separator: Char) -> Text {
+  format = Format.new(printable.base16, line_length: line_length)
+  _ = format.with_separator(separator) catch error { return "{error}" }
+  "accepted"
+}
+
+test refusal {
+  2, '\t'     => "the separator isn't printable ASCII"
+  2, '\n'     => "the separator isn't printable ASCII"
+  2, '\u{7f}' => "the separator isn't printable ASCII"
+  2, 'é'      => "the separator isn't printable ASCII"
+  2, 'ĺ'      => "the separator isn't printable ASCII"
+  none, ':'   => "a separator needs a format with a line length"
+  2, 'A'      => "the separator is already read as a character of the alphabet"
+  2, '='      => "the separator is also the padding character"
+  2, ' '      => "accepted"
+  2, '~'      => "accepted"
+  2, 'a'      => "accepted"
+}
+
+test "only the format's own padding is ruled out" {
+  padded = Format.new(printable.base32, each(Padding.required('.'), :optional('.')), 4)
+  expect padded.with_separator('.') fails :separator_is_padding
+  expect padded.with_separator('=') succeeds
+  expect Format.new(printable.base32, :omitted, 4).with_separator('=') succeeds
+}
