@@ -1,6 +1,7 @@
 part of printable
 
-// What's wrong with a text. Each comment says which character the fault's position names.
+// What's wrong with a text. Each comment says which character the fault's position names. A
+// separator counts as a line break.
 pub table FaultKind     | description: Str {
   // One that isn't in the alphabet, and isn't the format's padding or line break.
   stray_character       | "stray character"

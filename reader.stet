@@ -186,7 +186,7 @@ fn Reader.read_character(edit self, character: u8, edit out: List<u8>) fails Fau
   } else if @format.padding.character() == character {
     @read_padding()
   } else if @format.layout is not none and character == @format.newline.characters()[0] {
-    if character == '\n' { @end_line(@position) } else { @pending_break = :half(@position) }
+    if character == '\r' { @pending_break = :half(@position) } else { @end_line(@position) }
   } else {
     fail Fault { kind: :stray_character, position: @position }
   }

@@ -1,5 +1,6 @@
 import printable { Encoder, Format, LineBreak, Padding }
 import ./streams
+import ./verdicts { verdict }
 
 fn key_format() -> Format {
   Format.new(printable.base32, :omitted, line_length: 4).with_separator('-')
@@ -62,6 +63,36 @@ test "a separator waits for the text after it, and the caller may empty the outp
   out.clear()
   encoder.finish(edit out)
   expect out.is_empty()
+}
+
+test "one separator may follow the last line" {
+  expect verdict(key_format(), each("MZXW-6YTB-OI", "MZXW-6YTB-OI-")) == "foobar"
+  text = each("DE:AD", "DE:AD:")
+  _ = verdict(fingerprint_format(), text)
+  expect fingerprint_format().decode(text) == [0xde, 0xad]
+}
+
+fn fingerprint(text: Str) -> Text { verdict(fingerprint_format(), text) }
+
+test fingerprint {
+  ""        => ""
+  "DEAD"    => "line too long at position 2"
+  "D:EAD"   => "misplaced line break at position 1"
+  "DE::AD"  => "misplaced line break at position 3"
+  "DE:AD::" => "misplaced line break at position 6"
+  ":"       => "misplaced line break at position 0"
+  "DE\nAD"  => "stray character at position 2"
+  "DE\r"    => "stray character at position 2"
+  "DE:A"    => "text cut short at position 4"
+  "DE:A:"   => "text cut short at position 4"
+}
+
+fn padded(text: Str) -> Text { verdict(padded_format(), text) }
+
+test padded {
+  "MY== ====" => "f"
+  "MZ== ====" => "nonzero leftover bits at position 1"
+  "MY======"  => "line too long at position 4"
 }
 
 fn refusal(line_length: Int?, separator: Char) -> Text {
