@@ -62,7 +62,7 @@ pub inline fn Decoder.new(format: Format) -> Decoder {
   claim result.input.is_empty() and result.output.is_empty()
 
   // Without its line breaks, a text has no lines.
-  if format.skipper is some(skipper) and skipper.skips('\n') {
+  if format.skipper is some(skipper) and skipper.skips(format.newline.characters()[0]) {
     return Decoder { reader: Reader { format: Format { ..format, layout: none } } }
   }
 

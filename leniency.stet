@@ -9,7 +9,7 @@ pub type LeniencyError = meanings.LeniencyError
 // this one has. With them, many texts stand for the same bytes.
 //
 // - `skipped`: ASCII characters that may come anywhere, and mean nothing. If they include the line
-//   break, lines of any length are read.
+//   break or the separator, lines of any length are read.
 // - `stand_ins`: pairs of a printable ASCII character and the one of the alphabet that it's read
 //   as.
 // - `either_case`: the letters of the alphabet and the stand-ins are read in their other case too.
@@ -46,6 +46,10 @@ pub fn Format.with_leniency(
   (skips_cr, skips_lf) = (assigned['\r'] == :skipped, assigned['\n'] == :skipped)
   if @layout is not none and @newline is :line_break(:crlf) and skips_cr != skips_lf {
     fail :half_of_line_break(if skips_cr { '\r' } else { '\n' })
+  }
+
+  if @newline is :separator([separator]) and assigned[separator] is some(:member(_)) {
+    fail :two_meanings(Char(separator))
   }
 
   proof meanings.own_meanings_stay(assigned, alphabet, rules.pad, leniency)

@@ -1,4 +1,5 @@
 import printable { Encoder, Format, LineBreak, Padding }
+import ./samples
 import ./streams
 import ./verdicts { verdict }
 
@@ -120,4 +121,49 @@ test "only the format's own padding is ruled out" {
   expect padded.with_separator('.') fails :separator_is_padding
   expect padded.with_separator('=') succeeds
   expect Format.new(printable.base32, :omitted, 4).with_separator('=') succeeds
+}
+
+// Gives the separator and the lenient settings in either order.
+fn lenient(format: Format, separator: Char, skipped: Str, either_case: Bool = false) -> Format {
+  if each(false, true) {
+    format.with_separator(separator).with_leniency(skipped, either_case: either_case)
+  } else {
+    format.with_leniency(skipped, either_case: either_case).with_separator(separator)
+  }
+}
+
+test "a format that skips its separator still writes it, but reads no lines" {
+  format = lenient(Format.new(samples.crockford, :omitted, 4), '-', "- ", either_case: true)
+  expect written(format, "foobar") == "CSQP-YRK1-E8"
+  expect verdict(format, "-cs-qpyr k1e8") == "foobar"
+  expect verdict(format, "cs-u") == "stray character at position 3"
+}
+
+test "a format that skips LF still needs its separators" {
+  format = lenient(Format.new(printable.base16, line_length: 2), ':', " \n")
+  _ = verdict(format, " DE : AD\n")
+  expect format.decode(" DE : AD\n") == [0xde, 0xad]
+  expect verdict(format, "DE AD") == "line too long at position 3"
+}
+
+test "a separator leaves no CRLF to skip half of" {
+  format = Format.new(printable.base16, line_length: 2, line_break: :crlf).with_separator(':')
+  expect verdict(format.with_leniency(skipped: "\r"), "66:\r6F") == "fo"
+  expect verdict(format.with_leniency(skipped: "\n"), "66:\r6F") == "stray character at position 3"
+}
+
+test "a separator can't be a stand-in or another case, whichever comes first" {
+  hex = Format.new(printable.base16, line_length: 2)
+  stand_ins: List<(Char, Char)> = [('O', '0')]
+  separator = each('a', 'O', 'o')
+  expect hex.with_leniency("", stand_ins, true).with_separator(separator) fails :separator_has_value
+  expect hex.with_separator(separator).with_leniency("", stand_ins, true) fails :two_meanings(
+    character
+  ) and character == separator
+}
+
+test "a separator has no other case" {
+  format = lenient(Format.new(printable.base16, line_length: 2), 'x', "", either_case: true)
+  expect verdict(format, "66x6f") == "fo"
+  expect verdict(format, "66X6f") == "stray character at position 2"
 }
