@@ -30,6 +30,15 @@ test "vector code takes all the whole groups of a sound text, from any column" {
   expect out == bytes
 }
 
+test "vector code takes all the whole groups between separators" {
+  format =
+    Format.new(each(base16, base32, base64), line_length: each(2, 4, 64, 76)).with_separator(':')
+  bytes = List.filled_by(6300, at => u8(at % 251))
+  var reader = Reader { format }, out = List<u8>()
+  _ = reader.read_groups(format.encode(bytes), edit out)
+  expect out == bytes
+}
+
 test "vector code takes stand-ins and either case" {
   (alphabet, stand_in) =
     each((base16, 'O'), (base32, '0'), ("cbdefghijklnrtuv", 'x'), (" !\"#$%&'()*+,-.~", '0'))

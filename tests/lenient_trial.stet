@@ -14,9 +14,14 @@ pub fn format_of(settings: Settings, leniency: Leniency, use_avx512: Bool = fals
 }
 
 // Returns what went wrong in the trial that `seed` stands for, or none.
-pub fn run(seed: u64, use_avx512: Bool) -> Text? {
+pub fn run(seed: u64, use_avx512: Bool, is_separated: Bool = false) -> Text? {
   var rng = random.new(seed)
-  settings = streams.any_settings(edit rng)
+  settings = if is_separated {
+    streams.any_separated_settings(edit rng)
+  } else {
+    streams.any_settings(edit rng)
+  }
+
   var leniency = any_leniency(edit rng, settings)
   while not plain_leniency.refusals(settings, leniency).is_empty() {
     leniency = any_leniency(edit rng, settings)
@@ -65,6 +70,10 @@ pub fn any_leniency(edit rng: random.Rng, settings: Settings) -> Leniency {
     member = Char(settings.alphabet[rng.below(settings.alphabet.size)])
     target = if rng.below(10) == 0 { any_character(edit rng, settings) } else { member }
     leniency.stand_ins.push((any_character(edit rng, settings), target))
+  }
+
+  if settings.separator is some(separator) and rng.below(3) == 0 {
+    leniency.skipped.push_char(separator)
   }
 
   leniency

@@ -62,6 +62,15 @@ test "other lines need no more than a block as well, however long the input is" 
   expect to_encode <= max_block and to_decode <= max_block
 }
 
+test "so do lines with a separator" {
+  format = Format.new(printable.base16, line_length: each(2, 64)).with_separator(':')
+  bytes = List.filled(each(0, 300, 20_000), u8(0xa7))
+  text = format.encode(bytes)
+  expect sim.bytes_allocated(() => { _ = format.encode(bytes) }) <= text.size + 96 + max_block
+  expect sim.bytes_allocated(() => { _ = format.decode(text) })
+    <= bytes.size + 96 + text.count(":") + max_block
+}
+
 test "skipping takes one more block, however much is skipped" {
   format = any_format().with_leniency(skipped: " \r\n")
   spaces = " ".repeat(each(1001, 100_000))

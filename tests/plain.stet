@@ -8,6 +8,7 @@ pub data Settings {
   padding: Padding = :required('='),
   line_length: Int? = none,
   line_break: LineBreak = :lf,
+  separator: Char? = none,
 }
 
 fn Settings.bits(self) -> Int {
@@ -21,7 +22,8 @@ pub fn Settings.pad(self) -> u8? {
   }
 }
 
-pub fn Settings.newline(self) -> Str {
+pub fn Settings.newline(self) -> Text {
+  if @separator is some(separator) { return "{separator}" }
   if @line_break is :lf { "\n" } else { "\r\n" }
 }
 
@@ -40,8 +42,9 @@ pub fn encode(settings: Settings, bytes: [u8]) -> List<u8> {
   length = settings.line_length else return characters
   var text = List<u8>()
   for line in characters.chunks(length) {
+    if settings.separator is not none and not text.is_empty() { text.extend(settings.newline()) }
     text.extend(line)
-    text.extend(settings.newline())
+    if settings.separator is none { text.extend(settings.newline()) }
   }
 
   text

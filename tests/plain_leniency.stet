@@ -55,8 +55,12 @@ pub fn refusals(settings: Settings, leniency: Leniency) -> List<LeniencyError> {
     }
   }
 
+  for (given, _) in readings(settings, leniency) {
+    if settings.separator == given { errors.push(:two_meanings(given)) }
+  }
+
   halves = settings.newline().char_list().filter(half => leniency.skipped.char_list().has(half))
-  if settings.line_length is not none and settings.line_break is :crlf and halves is [half] {
+  if settings.line_length is not none and settings.newline() == "\r\n" and halves is [half] {
     errors.push(:half_of_line_break(half))
   }
 

@@ -1,6 +1,11 @@
 import printable { Encoder, Format, LineBreak, Padding }
+import random
+import ./lenient_trial
+import ./plain { Settings }
+import ./plain_leniency
 import ./samples
 import ./streams
+import ./trial
 import ./verdicts { verdict }
 
 fn key_format() -> Format {
@@ -166,4 +171,46 @@ test "a separator has no other case" {
   format = lenient(Format.new(printable.base16, line_length: 2), 'x', "", either_case: true)
   expect verdict(format, "66x6f") == "fo"
   expect verdict(format, "66X6f") == "stray character at position 2"
+}
+
+test "any separated format, in any pieces, sound or damaged, matches the plain version" (
+  seed: u64,
+  use_avx512: Bool,
+) {
+  expect trial.run(seed, use_avx512, is_separated: true) == none
+}
+
+test "so does any that's lenient too" (seed: u64, use_avx512: Bool) {
+  expect lenient_trial.run(seed, use_avx512, is_separated: true) == none
+}
+
+test "any lenient settings are refused with a separator for a true reason, or else have none" (
+  seed: u64,
+) {
+  var rng = random.new(seed)
+  settings = streams.any_separated_settings(edit rng)
+  leniency = lenient_trial.any_leniency(edit rng, settings)
+  reasons = plain_leniency.refusals(settings, leniency)
+  _ = lenient_trial.format_of(settings, leniency) catch printable.LeniencyError(error) {
+    expect reasons.has(error)
+    return
+  }
+
+  expect reasons.is_empty()
+}
+
+// A block is 4,096 characters, so these lines end with it, or a character to either side.
+test "a separator is written and read at a block's edge" {
+  settings = Settings {
+    alphabet: printable.base16,
+    line_length: each(2, 4095, 4096, 4097),
+    separator: ':',
+  }
+
+  format = streams.format_of(settings)
+  bytes = List.filled(each(2047, 2048, 2049, 4096), u8(0xa7))
+  text = plain.encode(settings, bytes)
+  expect format.encode(bytes).bytes == text
+  expect streams.encode(format, bytes, [2047, bytes.size - 2047]) == text
+  expect format.decode(text) == bytes
 }

@@ -6,9 +6,10 @@ import ./plain { Outcome, Settings }
 import ./samples
 
 pub fn format_of(settings: Settings, use_avx512: Bool = false) -> Format {
-  Format.new(
+  format = Format.new(
     settings.alphabet, settings.padding, settings.line_length, settings.line_break, use_avx512,
   )
+  if settings.separator is some(separator) { format.with_separator(separator) } else { format }
 }
 
 pub fn any_settings(edit rng: random.Rng) -> Settings {
@@ -30,6 +31,16 @@ pub fn any_settings(edit rng: random.Rng) -> Settings {
     padding: [Padding.required(pad), :optional(pad), :omitted][rng.below(3)],
     line_length: lengths[rng.below(lengths.size)],
     line_break: LineBreak.all[rng.below(2)],
+  }
+}
+
+pub fn any_separated_settings(edit rng: random.Rng) -> Settings {
+  settings = any_settings(edit rng)
+  spare = samples.outside(settings.alphabet).filter(character => settings.pad() != character)
+  Settings {
+    ..settings,
+    line_length: settings.line_length else (1 + rng.below(8)),
+    separator: Char(spare[rng.below(spare.size)]),
   }
 }
 

@@ -44,6 +44,17 @@ test "only what the encoder writes is accepted, and faults match the plain versi
   }
 }
 
+test "a separator is read just as LF is, and LF as any stray character" {
+  lined = Format.new(printable.base64, each(Padding.required('='), :omitted), each(1, 2, 3, 4))
+  separated = lined.with_separator(':')
+  for text in all_texts("AB=:\n", 5) {
+    in_lines = text.replace("\n", "!").replace(":", "\n")
+    expected = streams.decode(lined, in_lines, [text.size])
+    expect streams.decode(separated, text, [text.size]) == expected
+    expect streams.is_whole_decoding(separated, text, expected)
+  }
+}
+
 test "skipped characters move a fault as they do in the plain version, wherever the text is cut" {
   settings = Settings { alphabet: printable.base64, line_length: each(1, 2, 3), line_break: :crlf }
   leniency = Leniency { skipped: " ", stand_ins: [('-', each('A', 'B'))] }

@@ -6,9 +6,14 @@ import ./samples
 import ./streams
 
 // Returns what went wrong in the trial that `seed` stands for, or none.
-pub fn run(seed: u64, use_avx512: Bool) -> Text? {
+pub fn run(seed: u64, use_avx512: Bool, is_separated: Bool = false) -> Text? {
   var rng = random.new(seed)
-  settings = streams.any_settings(edit rng)
+  settings = if is_separated {
+    streams.any_separated_settings(edit rng)
+  } else {
+    streams.any_settings(edit rng)
+  }
+
   format = streams.format_of(settings, use_avx512)
   size = rng.below([20, 300, 7000][rng.below(3)])
   bytes = samples.bytes(edit rng, size)
@@ -55,7 +60,7 @@ pub fn damage(edit rng: random.Rng, settings: Settings, text: [u8]) -> List<u8> 
       1 if at < damaged.size => damaged.remove(at)
       2 => damaged.truncate(at)
       3 => damaged = concat([damaged[..at], List.filled(4 << rng.below(4), member), damaged[at..]])
-      4 => damaged = concat([damaged[..at], settings.line_break.characters, damaged[at..]])
+      4 => damaged = concat([damaged[..at], settings.newline(), damaged[at..]])
       else => damaged.insert(at, character)
     }
   }

@@ -18,6 +18,14 @@ fn main() {
       }
     }
 
+    for seed in 0..5000 {
+      problem = trial.run(u64(seed), use_avx512, is_separated: true)
+        else lenient_trial.run(u64(seed), use_avx512, is_separated: true)
+      if problem is some(text) {
+        panic("separated, seed {seed}, AVX-512 {use_avx512}: {text}")
+      }
+    }
+
     for alphabet in samples.alphabets {
       try_every_byte(alphabet, use_avx512)
       try_every_place(Settings { alphabet }, use_avx512)
