@@ -23,13 +23,26 @@ fn main() {
     ("base32", Settings { alphabet: printable.base32 }),
     ("Crockford's base32", Settings { alphabet: samples.crockford }),
     ("base16", Settings { alphabet: printable.base16 }),
+    (
+      "base32, separated fours",
+      Settings { alphabet: printable.base32, line_length: 4, separator: '-' },
+    ),
+    (
+      "base16, separated twos",
+      Settings { alphabet: printable.base16, line_length: 2, separator: ':' },
+    ),
   ]
 
   print_row("MB/s", "encode", "decode")
   for (name, settings) in cases {
-    time_streams(name, streams.format_of(settings), bytes)
+    time_streams(name, streams.format_of(settings), bytes, settings.separator)
     if Chip.vector_width() is :bytes64 {
-      time_streams("  with AVX-512", streams.format_of(settings, use_avx512: true), bytes)
+      time_streams(
+        "  with AVX-512",
+        streams.format_of(settings, use_avx512: true),
+        bytes,
+        settings.separator,
+      )
     }
   }
 
@@ -117,8 +130,11 @@ fn clean_by_hand(text: [u8], edit cleaned: [u8], clean: fn(u8) -> u8?) -> Size {
   count
 }
 
-fn time_streams(name: Str, format: Format, bytes: [u8]) {
-  text = format.encode(bytes)
+fn time_streams(name: Str, format: Format, bytes: [u8], separator: Char? = none) {
+  var text = format.encode(bytes)
+
+  // Pieces can only be joined if each ends its last line.
+  if separator is some(character) { text.push_char(character) }
   var encoder = Encoder.new(format), decoder = Decoder.new(format), out = List<u8>()
   encoding = speed(bytes.size, () => {
     out.clear()
