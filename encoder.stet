@@ -19,7 +19,7 @@ pub unique type Encoder {
     and @held_size <= @input.size
     and @held_size < max_group_bytes
   claim @held[..@held_size] == @input[@input.size - @held_size..]
-  claim @format.rules().writes(@input[..@input.size - @held_size], 0, @output, @column)
+  claim @format.rules().emits(@input[..@input.size - @held_size], 0, @output, @column)
   claim @unwrapped.is_empty()
   claim if @format.bits == 6 and @format.layout is some(layout) and layout.is_usual() {
     @column % 4 == 0
@@ -52,14 +52,19 @@ pub fn Encoder.push(edit self, bytes: [u8], edit out: List<u8>) {
     @held[@held_size..@held_size + at].copy_from(bytes[..at])
     @held_size += at
     if @held_size < group_size { return }
+    prove @held[..@held_size] == @input[start..start + group_size]
+    prove @input[..start] == (old @input)[..start] and 8 * start % @format.bits == 0
     @format.write(@held[..@held_size], edit @column, edit @unwrapped, edit out)
     proof writes_grow(@format.rules(), @input, start, start + group_size, 0)
   }
 
   spec middle = (old @input).size + at
+  prove 8 * middle % @format.bits == 0
+  prove @format.rules().emits(@input[..middle], 0, @output + out[(old out).size..], @column)
   @held_size = (bytes.size - at) % group_size
   end = bytes.size - @held_size
   @held[..@held_size].copy_from(bytes[end..])
+  prove bytes[at..end] == @input[middle..@input.size - @held_size]
   @format.write(bytes[at..end], edit @column, edit @unwrapped, edit out)
   proof writes_grow(@format.rules(), @input, middle, @input.size - @held_size, 0)
   @output = proof_only(@output + out[(old out).size..])
@@ -72,12 +77,13 @@ pub fn Encoder.finish(take self, edit out: List<u8>) {
   claim terminates
   claim (old out).is_prefix_of(out) and @output + out[(old out).size..] == @rules().text(@input)
 
-  proof writes_grow(@format.rules(), @input, @input.size - @held_size, @input.size, 0)
   var column: Column = @column
   if @held_size > 0 {
     @format.write(@held[..@held_size], edit column, edit @unwrapped, edit out)
+    proof writes_grow(@format.rules(), @input, @input.size - @held_size, @input.size, 0)
   }
 
+  proof emits_text(@format.rules(), @input, @output + out[(old out).size..], column)
   @format.end_line(edit column, edit out)
 }
 
@@ -89,10 +95,12 @@ fn Format.write(
   edit unwrapped: List<u8>,
   edit out: List<u8>,
 ) {
-  proved require @rules().is_column(column) and unwrapped.is_empty()
+  proved require @rules().is_column(column)
+    or @rules().has_separator() and @rules().line_length == column
+  proved require unwrapped.is_empty()
   proved require if @bits == 6 and @layout is some(layout) and layout.is_usual() { column % 4 == 0 }
   claim (old out).is_prefix_of(out)
-    and @rules().writes(bytes, old column, out[(old out).size..], column)
+    and @rules().emits(bytes, old column, out[(old out).size..], column)
   claim unwrapped.is_empty()
   claim if @bits == 6 and @layout is some(layout) and layout.is_usual() {
     column % 4 == 0 or bytes.size % 3 != 0
@@ -206,7 +214,8 @@ fn Format.write_on_line(
 }
 
 fn Format.end_line(self, edit column: Column, edit out: List<u8>) {
-  claim column == 0 and out == old out + if old column > 0 { @rules().newline } else { [] }
+  proved require column == 0 or @layout is not none
+  claim column == 0 and out == old out + @rules().ending(old column)
 
   if column > 0 and @newline is :line_break(line_break) { out.extend(line_break.characters) }
   column = 0

@@ -26,12 +26,12 @@ pub fn Format.with_leniency(
   claim never panics
   claim terminates
   claim if fails error {
-    leniency.is_reason(rules.alphabet, rules.pad, has_crlf_lines, error)
+    leniency.is_reason(rules.alphabet, rules.pad, rules.separator(), has_crlf_lines, error)
   }
 
   claim if succeeds {
     every error: LeniencyError {
-      not leniency.is_reason(rules.alphabet, rules.pad, has_crlf_lines, error)
+      not leniency.is_reason(rules.alphabet, rules.pad, rules.separator(), has_crlf_lines, error)
     }
   }
 

@@ -73,7 +73,7 @@ pub fn assign(
     }
   }
 
-  claim if fails error { leniency.is_reason(alphabet, pad, false, error) }
+  claim if fails error { leniency.is_reason(alphabet, pad, none, false, error) }
 
   var meanings: Meanings = [none; 128]
   if pad is some(character) { meanings[character] = :padding }

@@ -19,8 +19,8 @@ import ./model/reading {
   read_is_consistent, read_joins, read_one_more, reading_of, step, step_is_consistent,
 }
 import ./model/skips { Skips, all_are_kept, kept_joins, place_joins }
-import ./model/wrapping { wrapped_line }
-import ./model/writing { Rules, text_is_ascii, writes_grow, writes_nothing }
+import ./model/wrapping { wrapped_ends, wrapped_line }
+import ./model/writing { Rules, emits_text, text_is_ascii, writes_grow, writes_nothing }
 import ./vectors/decoding { group_characters }
 import ./vectors/encoding
 import ./vectors/lines { Column }
@@ -121,6 +121,11 @@ pub type Format {
   claim @endings.suit(@bits, @padding)
   claim @filler == (@padding.character() else 0)
   claim if @layout is some(layout) { layout.line_break() == @newline.characters() }
+  claim if @newline is :separator(separator) {
+    32 <= separator[0] <= 126
+      and @padding.character() != separator[0]
+      and not @encoding.alphabet.has(@decoding.values.alphabet.own(separator[0]))
+  }
   claim if @skipper is some(skipper) {
     every character: u8 {
       if skipper.set.has(character) {

@@ -9,6 +9,7 @@ import ./model/cleaning { cleaned_joins }
 import ./model/faults { completion, fault_is_first, is_there }
 import ./model/reading { bytes_of, flaw_in, given, is_same_fault, reading_of }
 import ./model/reasons { fault_has_reason, has_reason }
+import ./model/writing { text_lacks_separator }
 import ./printable { Decoder, Encoder, Fault, Format }
 
 // What I encode, I get back when I decode it.
@@ -17,11 +18,9 @@ pub fn round_trip(format: Format, bytes: [u8]) -> List<u8> fails Fault {
 
   text = format.encode(bytes)
   proof written_text_is_clean(format.cleaning(), format.rules(), bytes)
-  proof spelling_is_accepted(
-    format.cleaning().relaxed(format.rules()),
-    format.cleaning().cleaned(text.bytes),
-    bytes,
-  )
+  spec rules = format.cleaning().relaxed(format.rules())
+  proof if rules.has_separator() { text_lacks_separator(rules, bytes) }
+  proof spelling_is_accepted(rules, format.cleaning().cleaned(text.bytes), bytes)
   format.decode(text)
 }
 
@@ -72,7 +71,7 @@ pub fn as_if_cleaned(format: Format, text: [u8]) -> List<u8> fails Fault {
 }
 
 // A text is accepted exactly if the encoder could have written it once it's cleaned, apart from
-// optional padding and the last line break. It gives the bytes that it was written for.
+// optional padding and a last line break or separator. It gives the bytes that it was written for.
 pub fn only_what_is_written(format: Format, text: [u8]) -> List<u8> fails Fault {
   spec rules = format.cleaning().relaxed(format.rules())
   spec cleaned = format.cleaning().cleaned(text)

@@ -31,6 +31,15 @@ SeparatorError is Shown {
 pub fn Format.with_separator(self, separator: Char) -> Format fails SeparatorError {
   claim never panics
   claim terminates
+  claim if fails error { @refuses_separator(separator, error) }
+  claim if succeeds {
+    every error: SeparatorError { not @refuses_separator(separator, error) }
+  }
+
+  claim if succeeds {
+    result.rules() == Rules { ..@rules(), newline: [u8(Int(separator))] }
+      and result.cleaning() == @cleaning()
+  }
 
   if separator is not ' '..='~' { fail :unprintable_separator }
   layout = @layout else fail :no_line_length
@@ -45,6 +54,17 @@ pub fn Format.with_separator(self, separator: Char) -> Format fails SeparatorErr
   }
 }
 
+// Says whether `error` is true of this format and `separator`.
+spec fn Format.refuses_separator(self, separator: Char, error: SeparatorError) -> Bool {
+  code = Int(separator)
+  match error {
+    :unprintable_separator => not 32 <= code <= 126
+    :no_line_length => @rules().line_length is none
+    :separator_has_value => code <= 255 and @rules().alphabet.has(@letters().own(u8(code)))
+    :separator_is_padding => code <= 255 and @rules().pad == u8(code)
+  }
+}
+
 // A `column` of the whole line length means that the line's separator is being held back.
 fn Format.write_separated(
   self,
@@ -54,12 +74,19 @@ fn Format.write_separated(
   edit unwrapped: List<u8>,
   edit out: List<u8>,
 ) {
+  proved require @layout == layout and @rules().has_separator()
+  proved require column <= layout.length and unwrapped.is_empty()
+  claim (old out).is_prefix_of(out)
+    and @rules().emits(bytes, old column, out[(old out).size..], column)
+  claim unwrapped.is_empty()
+
   if bytes.is_empty() { return }
   if column == layout.length {
     out.extend(@newline.characters())
     column = 0
   }
 
+  proof wrapped_ends(@rules().content(bytes), column, layout.length, layout.line_break())
   @write_blocks(layout, bytes, edit column, edit unwrapped, edit out)
   if column == 0 {
     out.truncate(out.size - 1)

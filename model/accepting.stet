@@ -17,7 +17,7 @@ pub proof fn spelling_is_accepted(rules: Rules, text: [u8], bytes: [u8]) {
 
   characters = rules.data(bytes)
   decoded_undoes_encoded(rules.alphabet, rules.bits, bytes)
-  is_padded_text = rules.is_nearly(text, rules.text(bytes))
+  is_padded_text = rules.is_nearly(text, rules.all_lines(rules.content(bytes)))
   pads = if is_padded_text { rules.padded_size(characters.size) - characters.size } else { 0 }
   content = characters + repeated_byte(rules.pad else 0, pads)
   prove content == if is_padded_text { rules.content(bytes) } else { characters }

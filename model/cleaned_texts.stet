@@ -2,7 +2,7 @@
 
 import ./cleaning { Cleaning }
 import ./wrapping { wrapped }
-import ./writing { Rules }
+import ./writing { Rules, text_lacks_separator }
 
 // Says whether `text` has at `place` the character that the cleaned text has at `at`.
 pub spec fn is_same_character(cleaning: Cleaning, text: [u8], place: Int, at: Int) -> Bool {
@@ -26,7 +26,7 @@ pub proof fn nothing_moves(cleaning: Cleaning, text: [u8], at: Int) {
   if text.size > 0 { nothing_moves(cleaning, text[..text.size - 1], at) }
 }
 
-// All that cleaning can do to what's written is to take out all its line breaks.
+// All that cleaning can do to what's written is to take out all its line breaks or separators.
 pub proof fn written_text_is_clean(cleaning: Cleaning, rules: Rules, bytes: [u8]) {
   require rules.is_sound(), cleaning.suits(rules)
   claim cleaning.cleaned(rules.text(bytes)) == cleaning.relaxed(rules).text(bytes)
@@ -36,7 +36,7 @@ pub proof fn written_text_is_clean(cleaning: Cleaning, rules: Rules, bytes: [u8]
   stays_as_it_is(cleaning, content)
   if rules.line_length is some(length) {
     newline = cleaning.cleaned(rules.newline)
-    if cleaning.skips.has('\n') {
+    if cleaning.skips.has(rules.newline[0]) {
       unfold cleaning.skips.kept(rules.newline) 3
       prove newline == []
     } else {
@@ -45,6 +45,11 @@ pub proof fn written_text_is_clean(cleaning: Cleaning, rules: Rules, bytes: [u8]
 
     lines_are_cleaned(cleaning, content, length, rules.newline)
     parts_are_cleaned(cleaning, rules.lines(content, 0), rules.newline)
+    prove cleaning.cleaned(rules.all_lines(content)) == cleaning.relaxed(rules).all_lines(content)
+    if rules.has_separator() {
+      text_lacks_separator(rules, bytes)
+      parts_are_cleaned(cleaning, rules.text(bytes), rules.newline)
+    }
   }
 }
 

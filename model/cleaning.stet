@@ -10,10 +10,11 @@ pub spec data Cleaning { alphabet: Alphabet, skips: Skips }
 
 pub spec fn Cleaning.cleaned(self, text: [u8]) -> [u8] { respelled(@alphabet, @skips.kept(text)) }
 
-// What `Format.with_leniency` makes sure of.
+// What `Format.with_leniency` and `Format.with_separator` make sure of.
 pub spec fn Cleaning.suits(self, rules: Rules) -> Bool {
   @alphabet.members == rules.alphabet
     and @alphabet.suits(rules.pad)
+    and (every character in rules.newline { @alphabet.own(character) == character })
     and (if rules.line_length is not none and rules.newline.size == 2 {
       @skips.has('\r') == @skips.has('\n')
     })

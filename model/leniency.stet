@@ -36,6 +36,7 @@ pub spec fn Leniency.is_reason(
   self,
   alphabet: [u8],
   pad: u8?,
+  separator: u8?,
   has_crlf_lines: Bool,
   error: LeniencyError,
 ) -> Bool {
@@ -45,8 +46,9 @@ pub spec fn Leniency.is_reason(
       and any pair in @stand_ins { pair.0 == character }
     :not_in_alphabet(character) => (Int(character) > 255 or not alphabet.has(u8(Int(character))))
       and any pair in @stand_ins { pair.1 == character }
-    :two_meanings(character) =>
-      Int(character) <= 255 and @is_ambiguous(alphabet, pad, u8(Int(character)))
+    :two_meanings(character) => Int(character) <= 255
+      and (@is_ambiguous(alphabet, pad, u8(Int(character)))
+        or separator == u8(Int(character)) and @has_value(alphabet, pad, u8(Int(character))))
     :half_of_line_break(character) => has_crlf_lines
       and character is '\r' | '\n'
       and @skipped.has(character)
@@ -60,6 +62,10 @@ pub spec fn Leniency.is_ambiguous(self, alphabet: [u8], pad: u8?, character: u8)
       and @means(alphabet, pad, character, first)
       and @means(alphabet, pad, character, second)
   }
+}
+
+pub spec fn Leniency.has_value(self, alphabet: [u8], pad: u8?, character: u8) -> Bool {
+  any member: Ascii { @means(alphabet, pad, character, :member(member)) }
 }
 
 // Says whether `cleaning` skips and replaces just what these settings say.

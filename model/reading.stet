@@ -76,7 +76,7 @@ pub spec fn step(rules: Rules, state: Reading, character: u8) -> Reading {
     return state.refuse(:stray_character, here)
   }
 
-  if character == '\n' {
+  if rules.newline.size == 1 {
     end_line(rules, state)
   } else {
     Reading { ..state, position: here + 1, is_after_cr: true }

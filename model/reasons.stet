@@ -15,7 +15,7 @@ pub spec fn has_reason(rules: Rules, text: [u8], flaw: Flaw) -> Bool {
 
   data = data_before(rules, text, at)
   pads = pads_before(rules, text, at)
-  column = column_at(text, at)
+  column = column_at(rules, text, at)
   is_whole_groups = (data + pads) % rules.group_size() == 0
   match flaw.kind {
     // It's wrong wherever it is.
@@ -48,13 +48,17 @@ spec fn pads_before(rules: Rules, text: [u8], at: Int) -> Int {
   text[..at].count(character => rules.pad == character)
 }
 
-// The number of characters since the last LF, or since the start.
-spec fn column_at(text: [u8], at: Int) -> Int {
+// The number of characters since the last line break or separator, or since the start.
+spec fn column_at(rules: Rules, text: [u8], at: Int) -> Int {
   require 0 <= at <= text.size
   decreases at
   claim result >= 0
 
-  if at == 0 or text[at - 1] == '\n' { 0 } else { column_at(text, at - 1) + 1 }
+  if at == 0 or rules.newline.last() == text[at - 1] {
+    0
+  } else {
+    column_at(rules, text, at - 1) + 1
+  }
 }
 
 // Says whether padding or the text's end comes at `at`, or after a line break there.
@@ -82,10 +86,10 @@ spec fn describes(rules: Rules, text: [u8], state: Reading) -> Bool {
     and here <= text.size
     and state.data.size == data_before(rules, text, here)
     and state.pads == pads_before(rules, text, here)
-    and (if rules.line_length is not none { state.column == column_at(text, line_end) })
+    and (if rules.line_length is not none { state.column == column_at(rules, text, line_end) })
     and (if state.is_after_cr { text[line_end] == '\r' })
     and (if state.is_after_last_line {
-      0 <= end and column_at(text, end) < (rules.line_length else 0)
+      0 <= end and column_at(rules, text, end) < (rules.line_length else 0)
     })
     and (if state.pads > 0 {
       0 <= state.padding_start < here
@@ -94,7 +98,7 @@ spec fn describes(rules: Rules, text: [u8], state: Reading) -> Bool {
     })
     and (if state.data.size > 0 {
       end > 0
-        and column_at(text, end) > 0
+        and column_at(rules, text, end) > 0
         and data_before(rules, text, end) == state.data.size
         and pads_before(rules, text, end) == state.pads
         and (if end < line_end { appears_at(text, rules.newline, end) })

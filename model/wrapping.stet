@@ -50,6 +50,24 @@ pub proof fn wrapped_line(characters: [u8], column: Int, length: Int, newline: [
     == if column + characters.size == length { characters + newline } else { characters }
 }
 
+// Characters that end with a full line.
+pub proof fn wrapped_ends(characters: [u8], column: Int, length: Int, newline: [u8]) {
+  spec text = wrapped(characters, column, length, newline)
+
+  require 0 <= column < length
+  decreases characters.size
+
+  claim if characters.size > 0 and (column + characters.size) % length == 0 {
+    text.size >= newline.size and text[text.size - newline.size..] == newline
+  }
+
+  room = length - column
+  if characters.size >= room {
+    wrapped_ends(characters[room..], 0, length, newline)
+    one_more_line(characters.size - room, length)
+  }
+}
+
 pub proof fn wrapped_is_ascii(characters: [u8], column: Int, length: Int, newline: [u8]) {
   require 0 <= column < length
   require every character in characters { character < 128 }

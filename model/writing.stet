@@ -1,7 +1,7 @@
 // The text that a format writes, for claims. Nothing here is ever compiled.
 
 import ./groups { Bits, encoded, encoded_joins, is_distinct }
-import ./wrapping { wrapped, wrapped_is_ascii, wrapped_joins }
+import ./wrapping { wrapped, wrapped_ends, wrapped_is_ascii, wrapped_joins }
 
 // What a format was made from, with none of what it works out for speed.
 pub spec data Rules {
@@ -10,10 +10,11 @@ pub spec data Rules {
   pad: u8?,
   is_pad_required: Bool,
   line_length: Int?,
+  // LF, CR LF or a separator.
   newline: [u8],
 } where (line_length else 1) >= 1
 
-// What `Format.new` makes sure of.
+// What `Format.new` and `Format.with_separator` make sure of.
 pub spec fn Rules.is_sound(self) -> Bool {
   @alphabet.size == 1 << @bits
     and is_distinct(@alphabet)
@@ -23,7 +24,22 @@ pub spec fn Rules.is_sound(self) -> Bool {
     } else {
       not @is_pad_required
     })
-    and (@newline == ['\n'] or @newline == ['\r', '\n'])
+    and (@newline == ['\n']
+      or @newline == ['\r', '\n']
+      or @newline.size == 1 and @can_separate(@newline[0]))
+}
+
+pub spec fn Rules.can_separate(self, character: u8) -> Bool {
+  32 <= character <= 126 and not @alphabet.has(character) and @pad != character
+}
+
+pub spec fn Rules.separator(self) -> u8? {
+  if @newline.size == 1 and @newline[0] != '\n' { @newline[0] } else { none }
+}
+
+// The rules for a text whose separator is skipped still name it, but have no lines.
+pub spec fn Rules.has_separator(self) -> Bool {
+  @line_length is not none and @separator() is not none
 }
 
 // A group is the fewest characters that stand for a whole number of bytes.
@@ -77,12 +93,16 @@ pub spec fn Rules.all_lines(self, content: [u8]) -> [u8] {
   @lines(content, 0) + if @column_after(0, content.size) > 0 { @newline } else { [] }
 }
 
-// The whole text for `bytes`.
-pub spec fn Rules.text(self, bytes: [u8]) -> [u8] { @all_lines(@content(bytes)) }
+// The whole text for `bytes`. No separator follows the last line.
+pub spec fn Rules.text(self, bytes: [u8]) -> [u8] {
+  all = @all_lines(@content(bytes))
+  if @has_separator() and all.size > 0 { all[..all.size - 1] } else { all }
+}
 
-// Says whether `text` is the text for `bytes`, or lacks only optional padding or the last break.
+// Says whether `text` is the lines for `bytes`, or lacks only optional padding or the break or
+// separator after the last of them.
 pub spec fn Rules.spells(self, text: [u8], bytes: [u8]) -> Bool {
-  @is_nearly(text, @text(bytes))
+  @is_nearly(text, @all_lines(@content(bytes)))
     or not @is_pad_required and @is_nearly(text, @all_lines(@data(bytes)))
 }
 
@@ -95,6 +115,32 @@ pub spec fn Rules.writes(self, bytes: [u8], from: Int, written: [u8], to: Int) -
   @is_column(from)
     and written == @lines(@content(bytes), from)
     and to == @column_after(from, @content(bytes).size)
+}
+
+// What an encoder has held back, if it's at the end of a full line.
+pub spec fn Rules.held_back(self, column: Int) -> [u8] {
+  if @line_length == column { @newline } else { [] }
+}
+
+// The column once that has been written.
+pub spec fn Rules.next_column(self, column: Int) -> Int {
+  if @line_length == column { 0 } else { column }
+}
+
+// This is `writes`, except that a separator is held back until more text follows.
+pub spec fn Rules.emits(self, bytes: [u8], from: Int, written: [u8], to: Int) -> Bool {
+  if not @has_separator() { return @writes(bytes, from, written, to) }
+
+  start = @next_column(from)
+  @is_column(start)
+    and written + @held_back(to) == @held_back(from) + @lines(@content(bytes), start)
+    and @next_column(to) == @column_after(start, @content(bytes).size)
+    and (to > 0 or from == 0 and written.is_empty())
+}
+
+// What's still to be written when the bytes end at `column`.
+pub spec fn Rules.ending(self, column: Int) -> [u8] {
+  if column > 0 and not @has_separator() { @newline } else { [] }
 }
 
 pub proof fn writes_nothing(rules: Rules, bytes: [u8], column: Int) {
@@ -139,6 +185,23 @@ pub proof fn writes_grow(rules: Rules, bytes: [u8], from: Int, to: Int, column: 
   )
 
   if from < to { writes_join(rules, bytes[..from], bytes[from..to], column) }
+}
+
+pub proof fn emits_text(rules: Rules, bytes: [u8], written: [u8], column: Int) {
+  require rules.emits(bytes, 0, written, column)
+  claim written + rules.ending(column) == rules.text(bytes)
+}
+
+pub proof fn text_lacks_separator(rules: Rules, bytes: [u8]) {
+  spec all = rules.all_lines(rules.content(bytes))
+
+  require rules.has_separator()
+
+  claim if bytes.is_empty() { all.is_empty() } else { rules.text(bytes) + rules.newline == all }
+
+  if rules.line_length is some(length) {
+    wrapped_ends(rules.content(bytes), 0, length, rules.newline)
+  }
 }
 
 pub proof fn text_is_ascii(rules: Rules, bytes: [u8]) {

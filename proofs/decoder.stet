@@ -37,7 +37,7 @@ proof fn passes_over_block(
   }
 }
 
-// No stand-in is a line break, or is read as one.
+// No stand-in is a line break or a separator, or is read as one.
 proof fn unwraps_respelled(format: Format, layout: lines.Layout, text: [u8], column: Int) {
   spec own = respelled(format.letters(), text)
 
