@@ -9,8 +9,9 @@ import ./model/cleaning { cleaned_joins }
 import ./model/faults { completion, fault_is_first, is_there }
 import ./model/reading { bytes_of, flaw_in, given, is_same_fault, reading_of }
 import ./model/reasons { fault_has_reason, has_reason }
+import ./model/separators { is_read_as_lf, is_written_as_lf, swapped, with_lf }
 import ./model/writing { text_lacks_separator }
-import ./printable { Decoder, Encoder, Fault, Format }
+import ./printable { Decoder, Encoder, Fault, Format, SeparatorError }
 
 // What I encode, I get back when I decode it.
 pub fn round_trip(format: Format, bytes: [u8]) -> List<u8> fails Fault {
@@ -113,6 +114,38 @@ pub fn fault_comes_first(format: Format, text: [u8], edit bytes: List<u8>) fails
   var decoder = Decoder.new(format)
   decoder.push(text, edit bytes)
   decoder.finish(edit bytes)
+}
+
+// With a separator I get the text that LF lines would give, without its last break, and with my
+// separator for each of the others.
+pub fn separated_text(format: Format, separator: Char, bytes: [u8]) -> Text fails SeparatorError {
+  spec lined = with_lf(format.rules()).text(bytes)
+
+  claim if succeeds {
+    result.bytes == lined[..max(lined.size - 1, 0)].map(character => if character == '\n' {
+      u8(Int(separator))
+    } else {
+      character
+    })
+  }
+
+  separated = format.with_separator(separator)
+  proof is_written_as_lf(separated.rules(), u8(Int(separator)), bytes)
+  separated.encode(bytes)
+}
+
+// In the cleaned text, a separator is read just as LF is in LF lines, and LF as the separator would
+// be there. `as_if_cleaned` says that this is what I get.
+pub proof fn separator_is_read_as_lf(format: Format, separator: u8, text: [u8]) {
+  spec rules = format.cleaning().relaxed(format.rules())
+  spec cleaned = format.cleaning().cleaned(text)
+
+  require format.rules().separator() == separator
+
+  claim flaw_in(rules, cleaned) == flaw_in(with_lf(rules), swapped(cleaned, separator))
+  claim bytes_of(rules, cleaned) == bytes_of(with_lf(rules), swapped(cleaned, separator))
+
+  is_read_as_lf(rules, separator, cleaned)
 }
 
 // The text is the same however I divide the bytes.
