@@ -42,7 +42,7 @@ demo/main.stet is a whole program that filters standard input:
 |-|-|
 | `alphabet` | 16, 32 or 64 different printable ASCII characters, from space to `~`, in the order of their values. `base16`, `base32`, `base32_hex`, `base64` and `base64_url` are RFC 4648's. |
 | `padding` | `:required('=')`, the default. `:optional('=')` writes it, and accepts all of it or none. `:omitted` neither writes nor accepts it. The character can be any printable one that's not in the alphabet. |
-| `line_length` | 1 or more characters, counting padding. By default there are no lines. Every line ends with a break, though the decoder lets the last one go without. |
+| `line_length` | 1 or more characters, counting padding. By default there are no lines. Every line ends with a break, though the decoder lets the last one go without. See below for a separator in its place. |
 | `line_break` | `:lf`, the default, or `:crlf`. |
 | `use_avx512` | False by default. Pass `Chip.vector_width() is :bytes64` to use AVX-512 where there is any. It only affects speed. The package doesn't ask by itself, so it needs no ports. |
 
@@ -57,6 +57,42 @@ The decoder stops at the first `Fault`, which has a `kind` and a `position`. Tha
 | `cut_short` | `Zg=` | 3, just after the last data or padding |
 | `line_too_long` | `Zm9vYmFy` in lines of 4 | 4, the first character that doesn't fit |
 | `misplaced_line_break` | `Zm\n9v` in lines of 4 | 2, the break |
+
+## Writing keys and fingerprints
+`with_separator` returns a format that has a character of your choice in place of the line break. It works whole or in pieces.
+
+```stet
+import local/printable { Format }
+
+fn main() {
+  key = Format.new(printable.base32, padding: :omitted, line_length: 4).with_separator('-')
+  Console.print(key.encode("foobar"))  // MZXW-6YTB-OI
+
+  fingerprint = Format.new(printable.base16, line_length: 2).with_separator(':')
+  Console.print(fingerprint.encode([0xde, 0xad, 0xbe, 0xef]))  // DE:AD:BE:EF
+
+  _ = fingerprint.decode("D:EAD") catch fault {
+    Console.print("{fault}")  // misplaced line break at position 1
+  }
+
+  // This writes the dashes, but doesn't mind where someone types them.
+  typed = key.with_leniency(skipped: "- ", either_case: true)
+  Console.print(typed.encode(typed.decode("mz-xw6y tboi")))  // MZXW-6YTB-OI
+}
+```
+
+The separator goes between lines, and none follows the last, so an `Encoder` holds it back until there's more text. Padding counts toward the line length.
+
+It's read just as LF is in a format with LF lines, with the same faults. So one separator after the last line is accepted, and `DE:AD` and `DE:AD:` give the same bytes. CR and LF are stray characters, unless they're skipped.
+
+You can call it before `with_leniency` or after. It fails with a `SeparatorError`.
+
+| Error | When |
+|-|-|
+| `unprintable_separator` | It isn't printable ASCII. |
+| `no_line_length` | The format has no line length. |
+| `separator_has_value` | It's in the alphabet, or is read as a stand-in or as a letter's other case. |
+| `separator_is_padding` | It's the padding character. |
 
 ## Reading text as it really arrives
 `with_leniency` returns a format that writes the same text, but reads more. It works whole or in pieces.
@@ -93,7 +129,7 @@ Each is off by default. Give them all in one call, since another call replaces t
 
 You get the bytes and the kind of fault that the strict format gives for the *cleaned* text, which has no skipped characters, and the alphabet's own in place of stand-ins and other cases. A fault's position points into the text that you gave.
 
-If the whole line break is skipped, lines are still written, but any widths and blank lines are read. If none of it is, the cleaned text is held to the line length. So a format with LF lines that skips CR reads both kinds of break.
+If the whole line break or the separator is skipped, lines are still written, but any widths and blank lines are read. If none of it is, the cleaned text is held to the line length. So a format with LF lines that skips CR reads both kinds of break.
 
 It fails with a `LeniencyError`, which holds the character that it's about.
 
@@ -102,13 +138,13 @@ It fails with a `LeniencyError`, which holds the character that it's about.
 | `skipped_not_ascii` | A skipped character isn't ASCII. |
 | `unprintable_stand_in` | A stand-in isn't printable ASCII. |
 | `not_in_alphabet` | A stand-in is for a character that isn't in the alphabet as it's written. |
-| `two_meanings` | A character would have two different meanings, counting those from `either_case`. A meaning is one value, padding, or being skipped. |
+| `two_meanings` | A character would have two different meanings, counting those from `either_case`. A meaning is one value, padding, or being skipped. The separator may be skipped, but can't have a value. |
 | `half_of_line_break` | The format has CRLF lines, and skips only one of CR and LF. |
 
 ## Speed
 `Format.new` studies the alphabet, so make a format once and keep it. If the alphabet is mostly ranges such as A-Z, and that saves instructions, characters are translated by adding a distance for each range. Otherwise they're looked up in tables of 16 bytes. With AVX-512, one wide table beats both. `encoding_method()` and `decoding_method()` say which was chosen.
 
-Base64 in lines of 64 or 76 is read and written in one pass, unless it's translated by tables of 16 bytes. Other lines go through a block of 4,096 characters, at about half the speed.
+Base64 in lines of 64 or 76 is read and written in one pass, unless it's translated by tables of 16 bytes. Other lines, and any with a separator, go through a block of 4,096 characters, at about half the speed. Very short lines are slower still: a key in fours is written and read at about 1.2 gigabytes a second, and a fingerprint in twos at 0.5.
 
 These are gigabytes of data a second on one core of a 2.7 GHz Xeon, in pieces of 36 KB. To measure your own, run `stet build bench/main.stet -o tmp/bench && tmp/bench`.
 
@@ -131,27 +167,29 @@ Stand-ins and other cases are just more entries in the tables, so they cost noth
 
 The compiler vectorizes the loop that cleans hex by hand. One typed key of 20 bytes takes about 120 ns, where cleaning it by hand takes 70.
 
-A stream allocates its output. `encode` and `decode` allocate their result once, with up to 96 bytes to spare, plus a little for each line break or skipped character that was decoded. Nothing else is allocated but a block for unusual lines and one for skipping, where they're needed, which take up to 8.4 KB each.
+A stream allocates its output. `encode` and `decode` allocate their result once, with up to 96 bytes to spare, plus a little for each line break, separator or skipped character that was decoded. Nothing else is allocated but a block for unusual or separated lines and one for skipping, where they're needed, which take up to 8.4 KB each.
 
 ## What's proved, and what's tested
 model/ is a plain version for proofs. It says what text is written for some bytes, how a text is cleaned, and how it's then read a character at a time. The main rules are stated in proved.stet, on the functions that you call.
 
-**Proved,** for every format, input, method and vector width. For a lenient format, the three rules on what's accepted and what a fault means are about the cleaned text, with no lines if the break is skipped.
+**Proved,** for every format, input, method and vector width. For a lenient format, the three rules on what's accepted and what a fault means are about the cleaned text, with no lines if the break is skipped. A separator counts as a line break.
 - `encode` and an `Encoder` write the model's text. `decode` and a `Decoder` give the model's bytes, or its fault with the same kind and position. So the answers are the same whole or in any pieces.
 - What you encode, you get back when you decode it.
-- A text is accepted exactly if the encoder could have written it, apart from optional padding and the last line break.
+- A text is accepted exactly if the encoder could have written it, apart from optional padding and a last line break or separator.
 - A fault is true of the text. What's at its position fits its kind, and breaks that rule. For example, `line_too_long` names data or padding that comes just after a full line, and `nonzero_leftover_bits` names the last of the data, with a spare bit set.
 - Some ending makes the part before a fault a sound text. A `Decoder` gives you the bytes of that part's whole groups, and no others.
 - `Format.new` refuses a format exactly when its alphabet has a repeated or unprintable character or the wrong size, its padding is unprintable or in the alphabet, or its line length is less than 1. Its error is true of the format, and names the alphabet's first bad character if there is one. A format that it accepts follows the settings that you gave.
 - A format from `Format.new` cleans nothing. A lenient one writes the same text as the strict one, and gives its bytes and kind of fault for the cleaned text. The fault names the same character in the text that you gave, or for `cut_short`, the place just after the same one.
 - `with_leniency` refuses settings exactly when one of its five errors is true of them, and gives one that is. So no character has two meanings. A format that it accepts skips and replaces just what you said.
+- With a separator you get the text that LF lines would give, without its last break, and with the separator for each of the others. The cleaned text gives the bytes and the fault that it would in LF lines, with LF and the separator swapped.
+- `with_separator` refuses a character exactly when one of its four errors is true of it, and gives one that is. A format that it accepts differs only in what ends its lines.
 - All the public functions, including those that word an error or a fault, always end and never panic. The one exception is a check in `Decoder.push`, for a text that reaches 2^63 characters. Running out of memory isn't covered.
 
 **Only tested:**
-- That the model says what it should. The package matches RFC 4648's examples, Python's base64 module and a second plain version (tests/plain.stet and tests/plain_leniency.stet), which shares no code with the model. That comparison uses random alphabets, padding characters, line lengths, lenient settings, pieces and damage, and every short text of a few characters. It's also what shows which fault is named, where a text has two that fit what's proved.
+- That the model says what it should. The package matches RFC 4648's examples, Python's base64 module and a second plain version (tests/plain.stet and tests/plain_leniency.stet), which shares no code with the model. That comparison uses random alphabets, padding characters, line lengths, separators, lenient settings, pieces and damage, and every short text of a few characters. It's also what shows which fault is named, where a text has two that fit what's proved.
 - That the machine code does what the source says. test/vectors.sh repeats the comparison on the real instructions, with and without AVX-512, and a fault is placed correctly after 4.6 GB. The tests also pass as Wasm, apart from those of memory and the demo, which can't run there. That takes `stet test --wasm`, which the gate doesn't run. Nothing has been run on arm64.
 - Which method is chosen, that the vector code doesn't give up on sound text, and what's allocated. A slip there would cost time or memory, but couldn't change an answer.
 - The wording of errors and faults.
-- That your program can add the package and use it, with no permissions. test/outside.py adds it to new programs outside this folder, and runs the two examples above and the tests in tests/ there.
+- That your program can add the package and use it, with no permissions. test/outside.py adds it to new programs outside this folder, and runs the three examples above and the tests in tests/ there.
 
 **Checked at run time:** the search for an alphabet's range tables isn't proved to find right ones. `Format.new` tries its answer with a proved check, and uses another method if that fails. The compiler also leaves a few dozen guards in the code, which the proofs show can't fail.

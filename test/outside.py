@@ -65,13 +65,18 @@ def shown_in(source):
 
 
 readme = (PROJECT / "README.md").read_text()
-example, lenient_example = re.findall(r"```stet\n(.*?)```", readme, re.DOTALL)
+example, separator_example, lenient_example = re.findall(r"```stet\n(.*?)```", readme, re.DOTALL)
 shown = shown_in(example)
 assert shown == "Zm9vYmFy\nfooba\nstray character at position 4\n", shown
 
 with program_with("local/printable") as app:
     output = output_of(app, example)
     assert output == shown, output
+
+    output = output_of(app, separator_example)
+    assert output == shown_in(separator_example) == (
+        "MZXW-6YTB-OI\nDE:AD:BE:EF\nmisplaced line break at position 1\nMZXW-6YTB-OI\n"
+    ), output
 
     output = output_of(app, lenient_example)
     assert output == shown_in(lenient_example) == "foobar\n00011111\nstray character at position 3\n", output
