@@ -27,7 +27,6 @@ fn Format.encode_any(self, bytes: [u8]) -> Text {
   var column: Column = 0, unwrapped = List<u8>(), out = List<u8>()
   out.reserve_exact(size + spare_room)
   @write(bytes, edit column, edit unwrapped, edit out)
-  proof emits_text(@rules(), bytes, out, column)
   @end_line(edit column, edit out)
   proof text_is_ascii(@rules(), bytes)
   out.into_text() else panic("a format's characters are all ASCII")

@@ -24,10 +24,8 @@ pub proof fn is_written_as_lf(rules: Rules, separator: u8, bytes: [u8]) {
   claim not lined.has(separator)
 
   content = rules.content(bytes)
-  prove with_lf(rules).content(bytes) == content
   prove every character in content { character != '\n' and character != separator }
   if rules.line_length is some(length) { lines_are_swapped(content, length, separator) }
-  prove rules.all_lines(content) == swapped(lined, separator)
 }
 
 proof fn lines_are_swapped(content: [u8], length: Int, separator: u8) {
@@ -60,7 +58,6 @@ proof fn readings_match(rules: Rules, separator: u8, text: [u8]) {
     front = text[..text.size - 1]
     readings_match(rules, separator, front)
     read_is_consistent(rules, Reading {}, front)
-    prove swapped(text, separator)[..text.size - 1] == swapped(front, separator)
     steps_match(rules, separator, reading_of(rules, front), text[text.size - 1])
   }
 }
@@ -70,6 +67,5 @@ proof fn steps_match(rules: Rules, separator: u8, state: Reading, character: u8)
   require not state.is_after_cr
   claim step(rules, state, character) == step(with_lf(rules), state, swap_one(character, separator))
 
-  unfold step(rules, state, character)
   unfold step(with_lf(rules), state, swap_one(character, separator))
 }

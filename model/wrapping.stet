@@ -62,10 +62,7 @@ pub proof fn wrapped_ends(characters: [u8], column: Int, length: Int, newline: [
   }
 
   room = length - column
-  if characters.size >= room {
-    wrapped_ends(characters[room..], 0, length, newline)
-    one_more_line(characters.size - room, length)
-  }
+  if characters.size >= room { wrapped_ends(characters[room..], 0, length, newline) }
 }
 
 pub proof fn wrapped_is_ascii(characters: [u8], column: Int, length: Int, newline: [u8]) {
