@@ -47,7 +47,9 @@ demo/main.stet is a whole program that filters standard input:
 | `use_avx512` | False by default. Pass `Chip.vector_width() is :bytes64` to use AVX-512 where there is any. It only affects speed. The package doesn't ask by itself, so it needs no ports. |
 
 ## Faults
-The decoder stops at the first `Fault`, which has a `kind` and a `position`. That counts bytes from the start of the whole text, from 0. By then `push` has given you the bytes of the whole groups before it, and any later call fails in the same way.
+The decoder stops at the first `Fault`, which has a `kind` and a `position`. That counts bytes from the start of the whole text, from 0. Any later call fails in the same way.
+
+By then `push` has given you the bytes of the whole groups before the fault. A whole group is 4 characters of data in base64, 8 in base32 or 2 in base16. A shorter last group, even a padded one, only comes from a `finish` that succeeds. So `Zm9vYg==!` gives `foo`, and not `foob`.
 
 | Kind | Example | Position |
 |-|-|-|
@@ -170,26 +172,38 @@ The compiler vectorizes the loop that cleans hex by hand. One typed key of 20 by
 A stream allocates its output. `encode` and `decode` allocate their result once, with up to 96 bytes to spare, plus a little for each line break, separator or skipped character that was decoded. Nothing else is allocated but a block for unusual or separated lines and one for skipping, where they're needed, which take up to 8.4 KB each.
 
 ## What's proved, and what's tested
-model/ is a plain version for proofs. It says what text is written for some bytes, how a text is cleaned, and how it's then read a character at a time. The main rules are stated in proved.stet, on the functions that you call.
+The code is proved to match model/, a plain version that says what text is written for some bytes, and how a text is read a character at a time. The main rules are stated in proved.stet, on the functions that you call.
 
-**Proved,** for every format, input, method and vector width. For a lenient format, the three rules on what's accepted and what a fault means are about the cleaned text, with no lines if the break is skipped. A separator counts as a line break.
+**Proved,** for every format, input, method and vector width.
+
+Writing and reading:
 - `encode` and an `Encoder` write the model's text. `decode` and a `Decoder` give the model's bytes, or its fault with the same kind and position. So the answers are the same whole or in any pieces.
-- What you encode, you get back when you decode it.
-- A text is accepted exactly if the encoder could have written it, apart from optional padding and a last line break or separator.
-- A fault is true of the text. What's at its position fits its kind, and breaks that rule. For example, `line_too_long` names data or padding that comes just after a full line, and `nonzero_leftover_bits` names the last of the data, with a spare bit set.
-- Some ending makes the part before a fault a sound text. A `Decoder` gives you the bytes of that part's whole groups, and no others.
-- `Format.new` refuses a format exactly when its alphabet has a repeated or unprintable character or the wrong size, its padding is unprintable or in the alphabet, or its line length is less than 1. Its error is true of the format, and names the alphabet's first bad character if there is one. A format that it accepts follows the settings that you gave.
-- A format from `Format.new` cleans nothing. A lenient one writes the same text as the strict one, and gives its bytes and kind of fault for the cleaned text. The fault names the same character in the text that you gave, or for `cut_short`, the place just after the same one.
-- `with_leniency` refuses settings exactly when one of its five errors is true of them, and gives one that is. So no character has two meanings. A format that it accepts skips and replaces just what you said.
-- With a separator you get the text that LF lines would give, without its last break, and with the separator for each of the others. The cleaned text gives the bytes and the fault that it would in LF lines, with LF and the separator swapped.
-- `with_separator` refuses a character exactly when one of its four errors is true of it, and gives one that is. A format that it accepts differs only in what ends its lines.
+- What you encode, you get back when you decode it with the same format.
 - All the public functions, including those that word an error or a fault, always end and never panic. The one exception is a check in `Decoder.push`, for a text that reaches 2^63 characters. Running out of memory isn't covered.
 
+Strict decoding:
+- A text is accepted exactly if the encoder could have written it, apart from optional padding and a last line break or separator.
+- A fault is true: the text breaks the rule that it names, at its position. For example, `line_too_long` names data or padding that comes just after a full line.
+- Nothing before a fault is wrong: the text up to there is the start of some text that's accepted. Where two faults would both fit these rules, which one you get is only tested.
+- After a fault, a `Decoder` has given you the bytes of the whole groups before it, and no others. A padded group doesn't count as whole.
+
+Lenient settings and separators:
+- A lenient format writes the same text as the strict one.
+- It reads as if it cleaned the text and then decoded that strictly, with no line length if it skips the line break or separator. So the rules of strict decoding hold for the cleaned text, and not for the one that you gave.
+- Its fault points to the same character in the text that you gave, or for `cut_short`, just after the same one.
+- With a separator you get the text that LF lines would give, without its last break, and with the separator for each of the others.
+- A separator is read just as LF is in a format with LF lines, with the same faults at the same positions.
+
+Making a format:
+- `Format.new` refuses a format exactly when its alphabet has a repeated or unprintable character or the wrong size, its padding is unprintable or in the alphabet, or its line length is less than 1. The error is true, and names the alphabet's first bad character if there is one.
+- `with_leniency` and `with_separator` refuse exactly when one of the errors in their tables above is true, and give one that is.
+- A format that's accepted follows the settings that you gave. One from `Format.new` is strict, `with_leniency` skips and replaces just what you said, and `with_separator` changes only what ends a line.
+
 **Only tested:**
-- That the model says what it should. The package matches RFC 4648's examples, Python's base64 module and a second plain version (tests/plain.stet and tests/plain_leniency.stet), which shares no code with the model. That comparison uses random alphabets, padding characters, line lengths, separators, lenient settings, pieces and damage, and every short text of a few characters. It's also what shows which fault is named, where a text has two that fit what's proved.
-- That the machine code does what the source says. test/vectors.sh repeats the comparison on the real instructions, with and without AVX-512, and a fault is placed correctly after 4.6 GB. The tests also pass as Wasm, apart from those of memory and the demo, which can't run there. That takes `stet test --wasm`, which the gate doesn't run. Nothing has been run on arm64.
+- That the model says what it should, and that the five named alphabets are RFC 4648's. The package matches that RFC's examples, Python's base64 module and a second plain version (tests/plain.stet and tests/plain_leniency.stet), which shares no code with the model. That comparison uses random alphabets, padding characters, line lengths, separators, lenient settings, pieces and damage, and every short text of a few characters.
+- That the machine code does what the source says. test/vectors.sh repeats the comparison on the real instructions, with and without AVX-512, and checks a fault's position after 4.3 GB of skipped characters. The tests also pass as Wasm, apart from those of memory and the demo, which can't run there. That takes `stet test --wasm`, which the gate doesn't run. Nothing has been run on arm64.
 - Which method is chosen, that the vector code doesn't give up on sound text, and what's allocated. A slip there would cost time or memory, but couldn't change an answer.
 - The wording of errors and faults.
 - That your program can add the package and use it, with no permissions. test/outside.py adds it to new programs outside this folder, and runs the three examples above and the tests in tests/ there.
 
-**Checked at run time:** the search for an alphabet's range tables isn't proved to find right ones. `Format.new` tries its answer with a proved check, and uses another method if that fails. The compiler also leaves a few dozen guards in the code, which the proofs show can't fail.
+**Checked at run time:** the search for an alphabet's range tables isn't proved to find right ones. `Format.new` and `with_leniency` try its answer with a proved check, and use another method if that fails. The compiler also leaves a few dozen guards in the code, which the proofs show can't fail.
