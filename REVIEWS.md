@@ -19,3 +19,21 @@ Each of these looks deliberate, but could hurt a user.
 - The demo with bad arguments, a full disk and a folder for its input.
 
 The panic at 2^63 characters is out of reach, and wasn't tried.
+
+## 2027-01-07, a second review, at 3206994
+**No bug found.** The four points above are still open.
+
+### For the owner to decide
+Neither gives a wrong answer or breaks a promise in README.md, but either could turn a user away.
+
+5. **A program that says `must not panic` can't be released if it uses the package.** With that line, `fn main() { Console.print(Format.new(printable.base64).encode("foobar")) }` is refused by `stet release`, which says that "`encode` may panic". `stet prove` says the same of `decode`. README.md says that they never panic, and that's proved: a caller's own `claim never panics` on an `encode` and a `decode` goes through. So does `must only panic explicitly`. Should the strictest callers be served too, or README.md tell them what to write?
+6. **A caller's release takes over three minutes when there's no cache.** README.md's first example took 3 min 20 s on four cores with `stet release --fresh`, nearly all of it spent proving the package's claims again. An empty program took 5 s, and with a warm cache the example took 7 s. A CI that starts clean would pay this on every run, even with the saved proofs. `stet publish` passes, but warns that importers will have to prove the claims, and names five `proved require` lines in stretches.stet and whole.stet. Should that be mended, or README.md warn of it?
+
+### What was tried
+- **Processors without AVX2, and memory safety.** A C program called the package, and was made to run each version of its vector code: the oldest, AVX2 and AVX-512. Every input and allocation lay against a page that couldn't be read, and leaks were counted. 108,000 formats and 7.4 million texts agreed with a new plain version in C, whole and in pieces, in plain builds and a release. They had faults and runs of skipped characters at the edges of blocks, bytes over 127, output lists that weren't empty, calls after a fault, and decoders dropped partway.
+- **Output that's never emptied.** In 252 mixes of format and piece size, a list's growth copied at most twice its final size. The slowest round trip of 16 MB took 0.9 s, or 1.6 s without AVX2.
+- **Other targets.** The tests in tests/ pass as JavaScript, apart from the six of memory, which can't run there. tests/soak passes as a Wasm release, with a tenth of its random trials and without its gigabytes of skips. That took `stet run --release --wasm`.
+- **Callers.** Texts encoded and decoded in a `const` match those at run time. Also two encoders that share a list, settings that aren't ASCII, 5 million stand-ins, and `stet prove deps`.
+- **The demo** against coreutils' `basenc` at five widths, piped into itself, and with slow, closed and non-blocking pipes.
+
+Nothing was run on arm64, and this toolchain can't build for a Mac or Windows.
