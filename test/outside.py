@@ -1,14 +1,10 @@
 #!/usr/bin/env python3
 """Adds the package to new programs outside the project, as README.md says, and uses it there."""
 
-import contextlib
 import json
-import pathlib
 import re
-import subprocess
-import tempfile
 
-PROJECT = pathlib.Path.cwd()
+from callers import PROJECT, output_of, program_with, readme_examples, run, shown_in
 
 CASES = """\
 import local/printable { Format }
@@ -30,42 +26,12 @@ fn main() {
 """
 
 
-def run(folder, *command):
-    done = subprocess.run(command, cwd=folder, capture_output=True)
-    output, errors = done.stdout.decode(), done.stderr.decode()
-    assert done.returncode == 0, f"{command} exited with {done.returncode}:\n{output}{errors}"
-    return output
-
-
-@contextlib.contextmanager
-def program_with(name):
-    """Gives the folder of an empty program that has added the package as `name`, with no grants."""
-    with tempfile.TemporaryDirectory() as folder:
-        app = pathlib.Path(folder, "app").resolve()
-        assert PROJECT not in app.parents, "TMPDIR has to be outside the project"
-        run(folder, "stet", "new", "app", "tool", "empty")
-        run(app, "stet", "add", PROJECT, name)
-        yield app
-
-
-def output_of(app, source):
-    (app / "src/main.stet").write_text(source)
-    run(app, "stet", "build")
-    return run(app, app / "tmp/main")
-
-
 def as_caller(path):
     """Returns the source of one of the project's callers, with the import that a user writes."""
     return re.sub(r"(?m)^import printable\b", "import local/printable", path.read_text())
 
 
-def shown_in(source):
-    """Returns what an example's comments say that it prints."""
-    return "".join(re.findall(r"Console\.print\(.*\)  // (.*\n)", source))
-
-
-readme = (PROJECT / "README.md").read_text()
-example, separator_example, lenient_example = re.findall(r"```stet\n(.*?)```", readme, re.DOTALL)
+example, separator_example, lenient_example = readme_examples()
 shown = shown_in(example)
 assert shown == "Zm9vYmFy\nfooba\nstray character at position 4\n", shown
 
