@@ -1,0 +1,39 @@
+#!/usr/bin/env python3
+"""Checks that a caller's program isn't built if it can drop a stream that it hasn't finished."""
+
+from callers import attempt, program_with
+
+START = """\
+import local/printable { Decoder, Encoder, Format }
+
+fn main() {
+  format = Format.new(printable.base64)
+  var out = List<u8>()
+"""
+
+END = """\
+  Stdout.write(out)
+}
+"""
+
+MISTAKES = {
+    "an encoder is never finished": """\
+  var encoder = Encoder.new(format)
+  encoder.push("foob", edit out)
+""",
+    "a decoder is never finished": """\
+  var decoder = Decoder.new(format)
+  decoder.push("Zm9vYg==", edit out) catch _ {}
+""",
+    "an encoder is only finished if there's an argument": """\
+  var encoder = Encoder.new(format)
+  encoder.push("foob", edit out)
+  if not Env.args().is_empty() { encoder.finish(edit out) }
+""",
+}
+
+with program_with("local/printable") as app:
+    for name, mistake in MISTAKES.items():
+        (app / "src/main.stet").write_text(START + mistake + END)
+        code, _, errors = attempt(app, "stet", "build")
+        assert code == 1 and "error: not-finished" in errors, f"{name}:\n{errors}"
