@@ -40,7 +40,7 @@ pub unique type Decoder {
   // All the text that has been pushed, and all the bytes that have been appended for it.
   pub readonly input: ProofOnly<List<u8>> = proof_only([]),
   pub readonly output: ProofOnly<List<u8>> = proof_only([]),
-}
+} must finish
   claim @output == given(@reader.rules(), @reader.reading_of(@input))
   claim if @fault is some(fault) {
     @reader.would_find(@input, fault)

@@ -14,7 +14,7 @@ pub unique type Encoder {
   // All the bytes that have been pushed, and all the text that's been appended for them.
   pub readonly input: ProofOnly<List<u8>> = proof_only([]),
   pub readonly output: ProofOnly<List<u8>> = proof_only([]),
-}
+} must finish
   claim @held_size == @input.size % @format.group_bytes()
     and @held_size <= @input.size
     and @held_size < max_group_bytes
