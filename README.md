@@ -18,8 +18,8 @@ fn main() {
   encoder.finish(edit text)
 
   var decoder = Decoder.new(format), bytes = List<u8>()
-  for piece in text.chunks(3) { decoder.push(piece, edit bytes) }
-  decoder.finish(edit bytes)
+  for piece in text.chunks(3) { decoder.push(piece, edit bytes) catch _ { break } }
+  decoder.finish(edit bytes)  // This fails with the first fault, even one that `push` met.
   Console.print(bytes.utf8_lossy())  // fooba
 
   _ = format.decode("Zm9v!mFy") catch fault {
@@ -28,12 +28,44 @@ fn main() {
 }
 ```
 
-Always call `finish`. It writes the last bytes, and a text isn't known to be sound until the decoder's `finish` has succeeded.
-
 demo/main.stet is a whole program that filters standard input:
 
     stet build demo/main.stet -o tmp/demo
     printf foobar | tmp/demo encode base32 76 | tmp/demo decode base32 76
+
+## Finishing or giving up
+`finish` writes the last bytes, and a text isn't known to be sound until the decoder's `finish` has succeeded. So your program isn't built if it could drop an encoder or a decoder, even where a failure passes up. To leave one early, call `give_up`. That works at any point, adds nothing to the output, and never fails.
+
+```stet
+import local/printable { Decoder, Format }
+
+fn decode(format: Format, pieces: [Str], edit bytes: List<u8>) {
+  var decoder = Decoder.new(format)
+  for piece in pieces {
+    decoder.push(piece, edit bytes) catch fault {
+      decoder.give_up()
+      fail fault
+    }
+  }
+
+  decoder.finish(edit bytes)
+}
+
+fn main() {
+  format = Format.new(printable.base64)
+  var bytes = List<u8>()
+  decode(format, ["Zm9v", "!mFy"], edit bytes) catch fault {
+    Console.print("{bytes.utf8_lossy()}, {fault}")  // foo, stray character at position 4
+  }
+
+  // A server can keep one for each connection, and has to end each one that it takes out.
+  var decoders = Map<Int, Decoder>()
+  if decoders.put(7, Decoder.new(format)) is some(replaced) { replaced.give_up() }
+  for (_, decoder) in take decoders.into_list() { decoder.give_up() }
+}
+```
+
+Give up in the same way if your input fails, as the demo does. What you've had by then may look complete, as `Zm9v` does for an encoder that was given `foob`, so don't pass it off as the whole. A panic or a kill still stops your program without finishing anything.
 
 ## Formats
 `Format.new` takes these, and fails with a `FormatError` that says what's wrong.
@@ -204,6 +236,7 @@ Making a format:
 - That the machine code does what the source says. test/vectors.sh repeats the comparison on the real instructions, with and without AVX-512, and checks a fault's position after 4.3 GB of skipped characters. The tests also pass as Wasm, apart from those of memory and the demo, which can't run there. That takes `stet test --wasm`, which the gate doesn't run. Nothing has been run on arm64.
 - Which method is chosen, that the vector code doesn't give up on sound text, and what's allocated. A slip there would cost time or memory, but couldn't change an answer.
 - The wording of errors and faults.
-- That your program can add the package and use it, with no permissions. test/outside.py adds it to new programs outside this folder, and runs the three examples above and the tests in tests/ there.
+- That a program which could drop a stream isn't built. It's the compiler that checks this, and test/unfinished.py tries it on several kinds of mistake.
+- That your program can add the package and use it, with no permissions. test/outside.py adds it to new programs outside this folder, and runs the four examples above and the tests in tests/ there.
 
 **Checked at run time:** the search for an alphabet's range tables isn't proved to find right ones. `Format.new` and `with_leniency` try its answer with a proved check, and use another method if that fails. The compiler also leaves a few dozen guards in the code, which the proofs show can't fail.

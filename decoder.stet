@@ -30,8 +30,8 @@ Fault is Shown {
   }
 }
 
-// Decodes text that arrives in pieces. Call `push` for each piece, and then `finish`. Only when
-// that succeeds is the text known to be sound.
+// Decodes text that arrives in pieces. Call `push` for each piece, and then `finish` or `give_up`.
+// Only when `finish` succeeds is the text known to be sound.
 pub unique type Decoder {
   reader: Reader,
   fault: Fault? = none,
@@ -112,6 +112,15 @@ pub fn Decoder.finish(take self, edit out: List<u8>) fails Fault {
     is_same_fault(@cleaning().placed(@input, flaw_in(@rules(), cleaned)), fault)
   }
 
-  if @fault is some(fault) { fail fault }
-  @reader.finish(edit out)
+  Decoder { reader, fault: earlier, .. } = take self
+  if earlier is some(fault) { fail fault }
+  reader.finish(edit out)
+}
+
+// Ends the stream without checking the text's end or giving its last bytes, even after a fault.
+pub fn Decoder.give_up(take self) {
+  claim never panics
+  claim terminates
+
+  Decoder { .. } = take self
 }

@@ -1,6 +1,6 @@
 part of printable
 
-// Encodes bytes that arrive in pieces. Call `push` for each piece, and then `finish`.
+// Encodes bytes that arrive in pieces. Call `push` for each piece, and then `finish` or `give_up`.
 pub unique type Encoder {
   format: Format,
   // The first `held_size` bytes begin a group that the next piece may complete.
@@ -85,6 +85,16 @@ pub fn Encoder.finish(take self, edit out: List<u8>) {
 
   proof emits_text(@format.rules(), @input, @output + out[(old out).size..], column)
   @format.end_line(edit column, edit out)
+  Encoder { .. } = take self
+}
+
+// Ends the stream without writing what was held back. The text so far may look complete, but lacks
+// those bytes.
+pub fn Encoder.give_up(take self) {
+  claim never panics
+  claim terminates
+
+  Encoder { .. } = take self
 }
 
 // Appends the text for `bytes`. They're whole groups, unless they're the last.

@@ -112,7 +112,11 @@ pub fn fault_comes_first(format: Format, text: [u8], edit bytes: List<u8>) fails
   }
 
   var decoder = Decoder.new(format)
-  decoder.push(text, edit bytes)
+  decoder.push(text, edit bytes) catch fault {
+    decoder.give_up()
+    fail fault
+  }
+
   decoder.finish(edit bytes)
 }
 
@@ -184,7 +188,10 @@ pub fn decode_in_pieces(format: Format, pieces: [List<u8>], edit bytes: List<u8>
       joined(pieces[..at + 1]),
       joined(pieces[at + 1..]),
     )
-    decoder.push(piece, edit bytes)
+    decoder.push(piece, edit bytes) catch fault {
+      decoder.give_up()
+      fail fault
+    }
   }
 
   decoder.finish(edit bytes)

@@ -57,7 +57,11 @@ fn Format.decode_with_skips(self, text: [u8]) -> List<u8> fails Fault {
 
   var decoder = Decoder.new(self), out = List<u8>()
   out.reserve_exact(text.size * @bits / 8 + spare_room)
-  decoder.push(text, edit out)
+  decoder.push(text, edit out) catch fault {
+    decoder.give_up()
+    fail fault
+  }
+
   decoder.finish(edit out)
   out
 }

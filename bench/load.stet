@@ -137,7 +137,10 @@ fn Traffic.stream(self, format: Format, spans: [Span], piece_sizes: [Size]) -> D
       decoder.push(piece, edit back)
       size += back.size
       back.clear()
-    })
+    }) catch fault {
+      decoder.give_up()
+      fail fault
+    }
 
     decoder.finish(edit back)
     if size + back.size != message.size { panic("the bytes didn't come back") }

@@ -135,19 +135,26 @@ fn time_streams(name: Str, format: Format, bytes: [u8], separator: Char? = none)
 
   // Pieces can only be joined if each ends its last line.
   if separator is some(character) { text.push_char(character) }
-  var encoder = Encoder.new(format), decoder = Decoder.new(format), out = List<u8>()
+  var encoder = Encoder.new(format), out = List<u8>()
   encoding = speed(bytes.size, () => {
     out.clear()
     encoder.push(bytes, edit out)
     out.size
   })
 
+  encoder.give_up()
+
+  var decoder = Decoder.new(format)
   decoding = speed(bytes.size, () => {
     out.clear()
     decoder.push(text, edit out)
     out.size
-  })
+  }) catch fault {
+    decoder.give_up()
+    fail fault
+  }
 
+  decoder.give_up()
   print_row(name, encoding, decoding)
 }
 

@@ -43,10 +43,13 @@ fn run(action: Str, name: Str, line_length: Int?) -> u8 {
 
 fn encode(format: Format) {
   var encoder = Encoder.new(format), text = List<u8>()
-  while io.read_stdin_chunk() is some(piece) {
+  each_piece(piece => {
     encoder.push(piece, edit text)
     Stdout.write(text)
     text.clear()
+  }) catch error {
+    encoder.give_up()
+    fail error
   }
 
   encoder.finish(edit text)
@@ -56,17 +59,22 @@ fn encode(format: Format) {
 // A fault passes up to main, which prints it and exits with 1.
 fn decode(format: Format) {
   var decoder = Decoder.new(format), bytes = List<u8>()
-  while io.read_stdin_chunk() is some(piece) {
-    decoder.push(piece, edit bytes) catch fault {
-      // Without these last bytes, the output would depend on where this piece began.
-      Stdout.write(bytes)
-      fail fault
-    }
-
+  each_piece(piece => {
+    decoder.push(piece, edit bytes)
     Stdout.write(bytes)
     bytes.clear()
+  }) catch error {
+    decoder.give_up()
+
+    // Without the last bytes before a fault, the output would depend on where its piece began.
+    Stdout.write(bytes)
+    fail error
   }
 
   decoder.finish(edit bytes)
   Stdout.write(bytes)
+}
+
+fn each_piece<E>(use: fn([u8]) fails E) fails E | io.Error {
+  while io.read_stdin_chunk() is some(piece) { use(piece) }
 }

@@ -31,13 +31,16 @@ def as_caller(path):
     return re.sub(r"(?m)^import printable\b", "import local/printable", path.read_text())
 
 
-example, separator_example, lenient_example = readme_examples()
+example, giving_up_example, separator_example, lenient_example = readme_examples()
 shown = shown_in(example)
 assert shown == "Zm9vYmFy\nfooba\nstray character at position 4\n", shown
 
 with program_with("local/printable") as app:
     output = output_of(app, example)
     assert output == shown, output
+
+    output = output_of(app, giving_up_example)
+    assert output == shown_in(giving_up_example) == "foo, stray character at position 4\n", output
 
     output = output_of(app, separator_example)
     assert output == shown_in(separator_example) == (

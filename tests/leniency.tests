@@ -24,10 +24,11 @@ test spaced {
 
 test "bytes come with the piece that completes their group" {
   var decoder = Decoder.new(spaced_format()), out = List<u8>()
-  decoder.push("Zm 9\n", edit out)
+  expect decoder.push("Zm 9\n", edit out) succeeds
   expect out.is_empty()
-  decoder.push("v", edit out)
+  expect decoder.push("v", edit out) succeeds
   expect out == "foo"
+  decoder.give_up()
   expect streams.decode(spaced_format(), "Zm9v\n\tYmFy", [10]).bytes == "foo"
 }
 

@@ -28,7 +28,10 @@ test "a stream in the usual lines, or in none, needs no memory but its output" {
     var encoder = Encoder.new(format), decoder = Decoder.new(format)
     for piece in bytes.chunks(1001) { encoder.push(piece, edit text) }
     encoder.finish(edit text)
-    for piece in text.chunks(1001) { decoder.push(piece, edit back) }
+    for piece in text.chunks(1001) {
+      decoder.push(piece, edit back) catch fault { panic("{fault}") }
+    }
+
     decoder.finish(edit back)
   })
 
@@ -56,9 +59,13 @@ test "other lines need no more than a block as well, however long the input is" 
   })
 
   to_decode = sim.bytes_allocated(() => {
-    for piece in text.bytes.chunks(piece_size) { decoder.push(piece, edit out) }
+    for piece in text.bytes.chunks(piece_size) {
+      decoder.push(piece, edit out) catch fault { panic("{fault}") }
+    }
   })
 
+  encoder.give_up()
+  decoder.give_up()
   expect to_encode <= max_block and to_decode <= max_block
 }
 
@@ -78,8 +85,8 @@ test "skipping takes one more block, however much is skipped" {
   out.reserve(100)
   allocated = sim.bytes_allocated(() => {
     for character in "Zm9vYg==".bytes {
-      decoder.push([character], edit out)
-      decoder.push(spaces, edit out)
+      decoder.push([character], edit out) catch fault { panic("{fault}") }
+      decoder.push(spaces, edit out) catch fault { panic("{fault}") }
     }
   })
 

@@ -75,7 +75,11 @@ pub fn decode(format: Format, text: [u8], pieces: [Size]) -> Outcome {
 
   var decoder = Decoder.new(format), bytes = List<u8>(), at = 0
   for size in pieces {
-    decoder.push(text[at..at + size], edit bytes) catch fault { return Outcome { bytes, fault } }
+    decoder.push(text[at..at + size], edit bytes) catch fault {
+      decoder.give_up()
+      return Outcome { bytes, fault }
+    }
+
     at += size
   }
 

@@ -49,12 +49,17 @@ fn try_long_skips() {
   format = printable.Format.new(printable.base64).with_leniency(skipped: " ")
   megabyte = " ".repeat(1_000_000)
   var decoder = printable.Decoder.new(format), out = List<u8>()
-  for _ in 0..4300 { decoder.push(megabyte, edit out) }
-  decoder.push("Zh", edit out)
-  for _ in 0..1000 { decoder.push(megabyte, edit out) }
+  {
+    for _ in 0..4300 { decoder.push(megabyte, edit out) }
+    decoder.push("Zh", edit out)
+    for _ in 0..1000 { decoder.push(megabyte, edit out) }
+  } catch fault {
+    panic("{fault}, before any padding")
+  }
+
   decoder.push("==", edit out) catch fault {
     if fault == (printable.Fault { kind: :nonzero_leftover_bits, position: 4_300_000_001 }) {
-      return
+      return decoder.give_up()
     }
   }
 
