@@ -8,6 +8,15 @@ import tempfile
 
 PROJECT = pathlib.Path.cwd()
 
+# This program calls every public function.
+FULL_CALLER = PROJECT / "tests/caller/main.stet"
+FULL_OUTPUT = "Zm9vYmFy\nstray character at position 4\n" * 4 + """\
+ranges ranges
+the alphabet has 3 characters, and needs 16, 32 or 64
+the separator is also the padding character
+'A' would have two meanings
+"""
+
 
 def attempt(folder, *command):
     """Returns the exit code, standard output and standard error."""
@@ -36,6 +45,11 @@ def output_of(app, source):
     (app / "src/main.stet").write_text(source)
     run(app, "stet", "build")
     return run(app, app / "tmp/main")
+
+
+def as_caller(path):
+    """Returns the source of one of the project's callers, with the import that a user writes."""
+    return re.sub(r"(?m)^import printable\b", "import local/printable", path.read_text())
 
 
 def readme_examples():

@@ -2,9 +2,8 @@
 """Adds the package to new programs outside the project, as README.md says, and uses it there."""
 
 import json
-import re
 
-from callers import PROJECT, output_of, program_with, readme_examples, run, shown_in
+from callers import PROJECT, as_caller, output_of, program_with, readme_examples, run, shown_in
 
 CASES = """\
 import local/printable { Format }
@@ -24,12 +23,6 @@ fn main() {
   _ = Format.new("0123456789ABCDEA") catch error { Console.print("{error}") }
 }
 """
-
-
-def as_caller(path):
-    """Returns the source of one of the project's callers, with the import that a user writes."""
-    return re.sub(r"(?m)^import printable\b", "import local/printable", path.read_text())
-
 
 example, giving_up_example, separator_example, lenient_example = readme_examples()
 shown = shown_in(example)
