@@ -34,19 +34,6 @@ pub proof fn flaw_stays(rules: Rules, state: Reading, text: [u8], at: Int) {
   if at < text.size { flaw_stays(rules, state, text, at + 1) }
 }
 
-// There's no flaw, and no line break is in doubt.
-pub spec fn is_open(rules: Rules, state: Reading) -> Bool {
-  state.flaw is none
-    and not state.is_after_cr
-    and not state.is_after_last_line
-    and state.pads >= 0
-    and 0 <= state.column <= (rules.line_length else 0)
-}
-
-pub spec fn is_between_groups(rules: Rules, state: Reading) -> Bool {
-  is_open(rules, state) and state.pads == 0 and state.data.size % rules.group_size() == 0
-}
-
 // Says whether `run`, which is all data or all padding, may come next, apart from line breaks.
 pub spec fn may_take(rules: Rules, state: Reading, run: [u8], is_padding: Bool) -> Bool {
   if not is_padding { return state.pads == 0 and is_data(rules.alphabet, run) }
@@ -140,21 +127,6 @@ pub proof fn takes_lines(rules: Rules, state: Reading, run: [u8], is_padding: Bo
   }
 }
 
-// Says whether `text` is whole groups that stand for `bytes`, and leaves the line at `column`.
-pub spec fn passes_over(
-  rules: Rules,
-  state: Reading,
-  text: [u8],
-  bytes: [u8],
-  column: Int,
-) -> Bool {
-  after = read(rules, state, text)
-  is_between_groups(rules, after)
-    and after.position == state.position + text.size
-    and after.column == column
-    and given(rules, after) == given(rules, state) + bytes
-}
-
 pub proof fn passes_over_nothing(rules: Rules, state: Reading, text: [u8], bytes: [u8]) {
   require is_between_groups(rules, state), text.is_empty(), bytes.is_empty()
   claim passes_over(rules, state, text, bytes, state.column)
@@ -246,22 +218,6 @@ pub proof fn passes_over_full_lines(rules: Rules, state: Reading, bytes: [u8]) {
     rules.data(bytes),
     read(rules, state, rules.lines(rules.data(bytes), state.column)),
   )
-}
-
-// What's true of every state that a text leads to, until there's a flaw.
-pub spec fn is_consistent(rules: Rules, state: Reading) -> Bool {
-  0 <= state.column <= (rules.line_length else 0)
-    and is_data(rules.alphabet, state.data)
-    and (state.pads == 0
-      or state.pads > 0
-        and rules.pad is not none
-        and can_end(rules.bits, state.data.size)
-        and has_no_leftover(rules.alphabet, rules.bits, state.data)
-        and state.data.size + state.pads <= rules.padded_size(state.data.size))
-    and (if state.is_after_cr {
-      rules.line_length is not none and rules.newline.size == 2 and not state.is_after_last_line
-    })
-    and (if state.is_after_last_line { rules.line_length is not none and state.column == 0 })
 }
 
 pub proof fn step_is_consistent(rules: Rules, state: Reading, character: u8) {
