@@ -20,6 +20,7 @@ None.
 14. With a separator I get the text that LF lines would give, without its last break, and with my separator for each of the others.
 15. A separator is read just as LF is in a format with LF lines, with the same kinds of fault at the same positions.
 16. I can't lose the end of a stream by accident: my program either finishes it, gives it up on purpose, or isn't built.
+17. Releasing my program with no cache takes seconds, unless it asks for proofs that rest on the package's. Publishing the package doesn't warn that importers have to prove its claims.
 
 ## Other rules
 - In a format with lines, the encoder ends the last line with a break, unless the format has a separator. The decoder accepts the text with a last break or separator, or without it.

@@ -215,5 +215,18 @@ fn Block.locate(self, skipper: Skipper, position: Int) -> Int {
     }
 
   if position < @start { return position }
-  @start + skipper.locate(@text, @kept_size, position - @start)
+
+  // The search starts from the end, which is where a sound text's unfinished group is.
+  at = position - @start
+  var place: Size = @text.size, left = @kept_size
+  while left > at {
+    decreases place
+    invariant place <= @text.size and at <= left and left == skipper.set.kept(@text[..place]).size
+    invariant skipper.set.place(@text[..place], at) == skipper.set.place(@text, at)
+
+    place -= 1
+    if not skipper.skips(@text[place]) { left -= 1 }
+  }
+
+  @start + place
 }

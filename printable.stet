@@ -102,7 +102,7 @@ pub type Format {
   padding: Padding,
   // The encoder fills the text out to a multiple of `padded_to` characters with `filler`. These say
   // what `padding` and `bits` do, in a form that needs no branch.
-  padded_to: u8,
+  padded_to: encoding.PaddedTo,
   filler: Ascii,
   endings: Endings,
   newline: Newline,
@@ -264,11 +264,10 @@ fn Format.group_bytes(self) -> Int {
   }
 }
 
-// `padded_to` is a power of two.
 fn Format.padded_size(self, characters: Size) -> Int {
   claim result == @rules().padded_size(characters)
 
-  (characters + @padded_to - 1) & -Int(@padded_to)
+  encoding.padded_size(characters, @padded_to)
 }
 
 fn Format.is_whole_groups(self, characters: Size) -> Bool { characters * @bits % 8 == 0 }

@@ -1,3 +1,5 @@
+import random
+
 // `decode` would hide a table that refused sound endings, by falling back on a Reader.
 test "the table of endings finds the data in every text that's written" {
   format =
@@ -55,4 +57,16 @@ test "vector code takes stand-ins and either case" {
 
   expect format.decoding.decode_short(text, edit out)
   expect out == bytes
+}
+
+test "a block's kept characters are found again, whatever is skipped" (seed: u64) {
+  var rng = random.new(seed), is_skipped = [false; 128]
+  for _ in 0..=rng.below([3, 100, 2000][rng.below(3)]) { is_skipped[rng.below(128)] = true }
+  skipper = Skipper.find(is_skipped) else panic("something is skipped")
+
+  (size, limit) = (rng.below(400), [128, 256][rng.below(2)])
+  text = List.filled_by(size, _ => u8(rng.below(limit)))
+  places = List.filled_by(size, at => at).filter(at => is_skipped.get(text[at]) != true)
+  block = Block { start: 1000, text, kept_size: places.size }
+  for at, place in places { expect block.locate(skipper, 1000 + at) == 1000 + place }
 }

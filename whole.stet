@@ -12,7 +12,7 @@ pub fn Format.encode(self, bytes: [u8]) -> Text {
   claim result.bytes == @rules().text(bytes)
 
   if @layout is none and encoding.min_short <= bytes.size <= encoding.max_short {
-    return @encoding.short_text(bytes, @padded_size(@encoding.character_count(bytes.size)), @filler)
+    return @encoding.short_text(bytes, @padded_to, @filler)
   }
 
   @encode_any(bytes)

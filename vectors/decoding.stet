@@ -43,7 +43,6 @@ spec fn is_method_for(method: Method, alphabet: Alphabet) -> Bool {
 pub fn Plan.new(alphabet: [u8], use_avx512: Bool) -> Plan {
   require alphabet.size == 16 or alphabet.size == 32 or alphabet.size == 64
   require alphabet.is_ascii()
-  proved require is_distinct(alphabet)
   claim result.values.alphabet == Alphabet { members: alphabet }
 
   bits = alphabet.size.trailing_zeros()
@@ -59,10 +58,7 @@ pub fn Plan.new(alphabet: [u8], use_avx512: Bool) -> Plan {
 // Returns a plan for the same `alphabet` and processor, which reads each character as its entry in
 // `read_as`.
 pub fn Plan.with_stand_ins(self, alphabet: [u8], read_as: [Ascii; 128]) -> Plan {
-  proved require alphabet == @values.alphabet.members
-    and alphabet.is_ascii()
-    and is_distinct(alphabet)
-  proved require every character in 0..32 { read_as[character] == character }
+  require alphabet.size == 1 << @bits, alphabet.is_ascii()
   claim result.bits == @bits and result.values.alphabet == Alphabet { members: alphabet, read_as }
 
   values = Values.new(alphabet).with_stand_ins(read_as)

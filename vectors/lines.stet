@@ -166,7 +166,7 @@ pub spec fn Layout.unwrapped(self, text: [u8], column: Int) -> [u8] {
 pub fn Layout.advance(self, edit column: Column, count: Size) -> Size {
   spec final = old column + count - 1
 
-  proved require column <= @length, count <= 1 << 48
+  require column <= @length, count <= 1 << 48
   claim result >= count
   claim if count == 0 {
     result == 0 and column == old column

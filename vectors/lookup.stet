@@ -89,7 +89,7 @@ pub fn Chain.new(entry: fn(Int) -> Ascii) -> Chain<count> {
 
 // Returns each lane's entry at `index - first`, or 0 if its index is less than `first` or over 127.
 // Only the first `used` tables are read, and the result means nothing for an index beyond them.
-pub inline fn Chain.get_row<count, lanes>(
+internal inline fn Chain.get_row<count, lanes>(
   self,
   indexes: [u8; lanes],
   first: u8,

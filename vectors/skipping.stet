@@ -121,22 +121,3 @@ inline fn copy_window(source: [u8], from: Size, edit target: [u8], to: Size) {
   for k in 0..32 { target[to + k] = source[from + k] }
   for k in 32..64 { target[to + k] = source[from + k] }
 }
-
-// Returns where `text` has the character that's at `at` among the `count` that are kept. It
-// searches from the end, which is where a sound text's unfinished group is.
-pub fn Skipper.locate(self, text: [u8], count: Size, at: Size) -> Size {
-  proved require at < count and count == @set.kept(text).size
-  claim result == @set.place(text, at)
-
-  var place: Size = text.size, left = count
-  while left > at {
-    decreases place
-    invariant place <= text.size and at <= left and left == @set.kept(text[..place]).size
-    invariant @set.place(text[..place], at) == @set.place(text, at)
-
-    place -= 1
-    if not @skips(text[place]) { left -= 1 }
-  }
-
-  place
-}

@@ -8,7 +8,7 @@ import ./values { Values }
 // Looking for strays in every row would take as long as translating it. So `translate` only leaves
 // a mark in each lane that had one, and `strays` reads the marks of any number of rows. They start
 // as zeros.
-pub trait Translator<lanes> {
+internal trait Translator<lanes> {
   // The characters that it reads.
   spec letters(self) -> Alphabet
 
@@ -41,7 +41,7 @@ pub spec fn is_clear(marks: [u8]) -> Bool {
 }
 
 // Returns a mask of the lanes that have had a stray.
-pub inline fn strays<T: Translator<lanes>, lanes>(translator: T, marks: [u8; lanes]) -> u64 {
+internal inline fn strays<T: Translator<lanes>, lanes>(translator: T, marks: [u8; lanes]) -> u64 {
   proved require are_marks(marks)
   claim every k in 0..64 {
     has_bit(result, k) == (k < lanes and means_stray(marks[k], lanes))
@@ -273,7 +273,7 @@ pub type FewTables { first: i8, chain: Chain<3>, alphabet: ProofOnly<Alphabet> }
 
 const last_entry = 47
 
-pub fn FewTables.find(characters: [u8], values: Values) -> FewTables? {
+internal fn FewTables.find(characters: [u8], values: Values) -> FewTables? {
   require characters.is_ascii()
   proved require values.are_all_in(characters)
   claim if result is some(tables) { tables.letters() == values.alphabet }

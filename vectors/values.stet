@@ -1,7 +1,6 @@
 // The value of each character of an alphabet.
 
 import ../model/alphabets { Alphabet, value_of }
-import ../model/groups { is_distinct }
 
 // Any entry with this bit set stands for a character that isn't in the alphabet.
 const absent: u8 = 128
@@ -13,7 +12,6 @@ pub type Values { pub readonly table: [u8; 128], pub readonly alphabet: ProofOnl
 
 pub fn Values.new(alphabet: [u8]) -> Values {
   require alphabet.size <= 64, alphabet.is_ascii()
-  proved require is_distinct(alphabet)
   claim result.alphabet == Alphabet { members: alphabet }
 
   // A character has a value exactly if it's in the alphabet, and that value is its position there.
@@ -24,20 +22,27 @@ pub fn Values.new(alphabet: [u8]) -> Values {
     }
   }
 
+  // Going backward gives each character its first position, so the claims hold for any alphabet.
   var table = [absent; 128]
-  for value, character in alphabet { table[character] = u8(value) }
+  for value, character in reverse alphabet {
+    invariant every other in 0..128 {
+      table[other]
+        == if alphabet[value..].find(u8(other)) is some(at) { value + at } else { absent }
+    }
+
+    table[character] = u8(value)
+  }
 
   Values { table, alphabet: proof_only(Alphabet { members: alphabet }) }
 }
 
-// Gives each character the value of the one that it's read as.
-pub fn Values.with_stand_ins(self, read_as: [Ascii; 128]) -> Values {
+// Gives each character from the space on the value of the one that it's read as.
+internal fn Values.with_stand_ins(self, read_as: [Ascii; 128]) -> Values {
   proved require @alphabet.read_as.is_empty()
-  proved require every character in 0..32 { read_as[character] == character }
   claim result.alphabet == Alphabet { members: @alphabet.members, read_as }
 
-  var table = [absent; 128]
-  for character, member in read_as { table[character] = @table[member] }
+  var table = copy @table
+  for character in 32..128 { table[character] = @table[read_as[character]] }
 
   Values { table, alphabet: proof_only(Alphabet { members: @alphabet.members, read_as }) }
 }
