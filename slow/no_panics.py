@@ -4,7 +4,7 @@
 import sys
 
 sys.path.insert(0, "test")
-from callers import program_with, run
+from callers import FULL_CALLER, FULL_OUTPUT, as_caller, program_with, run
 
 FOOBAR = """\
 must not panic
@@ -15,6 +15,8 @@ fn main() { Console.print(Format.new(printable.base64).encode("foobar")) }
 """
 
 with program_with("local/printable") as app:
-    (app / "src/main.stet").write_text(FOOBAR)
-    run(app, "stet", "release")
-    assert run(app, app / "out/main") == "Zm9vYmFy\n"
+    for source, output in [(FOOBAR, "Zm9vYmFy\n"), (as_caller(FULL_CALLER), FULL_OUTPUT)]:
+        assert "must not panic\n" in source
+        (app / "src/main.stet").write_text(source)
+        run(app, "stet", "release", "--fresh")
+        assert run(app, app / "out/main") == output

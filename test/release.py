@@ -17,9 +17,9 @@ with program_with("local/printable") as app:
     # This leaves room for a slow machine that's running the other scripts too.
     assert seconds < 90, f"the release took {seconds:.0f} s"
 
-# Whatever a caller uses, its release has none of the package's claims to prove.
+# Whatever a caller uses, a release that asks for no proofs has none of the package's claims to prove.
 with program_with("local/printable") as app:
-    source = as_caller(FULL_CALLER)
+    source = as_caller(FULL_CALLER).replace("must not panic\n", "")
     public = {
         name
         for path in PROJECT.glob("*.stet")

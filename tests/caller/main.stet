@@ -1,6 +1,8 @@
 // Calls every public function, for the scripts that release a caller. A release only looks at the
 // code that it reaches, so a function that's missing here could spoil one unnoticed.
 
+must not panic
+
 import printable { Decoder, Encoder, Format }
 
 fn main() {
