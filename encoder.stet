@@ -21,9 +21,7 @@ pub unique type Encoder {
   claim @held[..@held_size] == @input[@input.size - @held_size..]
   claim @format.rules().emits(@input[..@input.size - @held_size], 0, @output, @column)
   claim @unwrapped.is_empty()
-  claim if @format.bits == 6 and @format.layout is some(layout) and layout.is_usual() {
-    @column % 4 == 0
-  }
+  claim @format.is_aligned(@column)
 
 internal spec fn Encoder.rules(self) -> Rules { @format.rules() }
 
@@ -97,6 +95,11 @@ pub fn Encoder.give_up(take self) {
   Encoder { .. } = take self
 }
 
+// The usual lines of base64 hold whole groups, so `column` has to be between two of them.
+spec fn Format.is_aligned(self, column: Int) -> Bool {
+  if @bits == 6 and @layout is some(layout) and layout.length is 64 | 76 { column % 4 == 0 }
+}
+
 // Appends the text for `bytes`. They're whole groups, unless they're the last.
 fn Format.write(
   self,
@@ -108,13 +111,11 @@ fn Format.write(
   proved require @rules().is_column(column)
     or @rules().has_separator() and @rules().line_length == column
   proved require unwrapped.is_empty()
-  proved require if @bits == 6 and @layout is some(layout) and layout.is_usual() { column % 4 == 0 }
+  proved require @is_aligned(column)
   claim (old out).is_prefix_of(out)
     and @rules().emits(bytes, old column, out[(old out).size..], column)
   claim unwrapped.is_empty()
-  claim if @bits == 6 and @layout is some(layout) and layout.is_usual() {
-    column % 4 == 0 or bytes.size % 3 != 0
-  }
+  claim @is_aligned(column) or bytes.size % 3 != 0
 
   layout = @layout else return @write_unwrapped(bytes, edit out)
   if @encoding.writes_lines(layout) {
@@ -167,8 +168,8 @@ fn Format.write_usual_lines(
   edit column: Column,
   edit out: List<u8>,
 ) {
-  proved require @layout == layout and @encoding.writes_lines(layout)
-  proved require column < layout.length and column % 4 == 0
+  require @encoding.writes_lines(layout)
+  proved require @layout == layout and column < layout.length and column % 4 == 0
   claim (old out).is_prefix_of(out)
     and @rules().writes(bytes, old column, out[(old out).size..], column)
 
@@ -208,10 +209,9 @@ fn Format.write_on_line(
   edit column: Column,
   edit out: List<u8>,
 ) {
-  proved require @layout == layout and @bits == 6 and layout.is_usual()
-  proved require column < layout.length
-    and column % 4 == 0
-    and bytes.size <= (layout.length - column) / 4 * 3
+  require @bits == 6 and layout.is_usual()
+  proved require @layout == layout and column < layout.length and column % 4 == 0
+  proved require bytes.size <= (layout.length - column) / 4 * 3
   claim (old out).is_prefix_of(out)
     and @rules().writes(bytes, old column, out[(old out).size..], column)
   claim if bytes.size == (layout.length - old column) / 4 * 3 { column == 0 }

@@ -138,17 +138,25 @@ pub type Format {
     skipper.set.has('\r') == skipper.set.has('\n')
   }
 
-// What the claims about a format's encoders and decoders go by.
+// What the claims about a format's encoders and decoders go by. It calls no ordinary code, since
+// that would keep a caller's `must not panic` from relying on them.
 internal spec fn Format.rules(self) -> Rules {
   claim result.is_sound()
 
   Rules {
     alphabet: @encoding.alphabet,
     bits: @bits,
-    pad: @padding.character(),
+    pad: match @padding {
+      :required(pad) | :optional(pad) => pad
+      :omitted => none
+    },
     is_pad_required: @padding is :required(_),
     line_length: if @layout is some(layout) { layout.length } else { none },
-    newline: @newline.characters(),
+    newline: match @newline {
+      :line_break(:lf) => ['\n']
+      :line_break(:crlf) => ['\r', '\n']
+      :separator(characters) => characters
+    },
   }
 }
 

@@ -143,7 +143,8 @@ fn Reader.is_between_groups(self) -> Bool { @group_size == 0 and @pending_break 
 inline fn Reader.read_groups(edit self, text: [u8], edit out: List<u8>) -> Size {
   spec own = respelled(old @format.letters(), text)
 
-  proved require @is_valid() and @is_between_groups() and @position + text.size <= Int.max_value()
+  require @is_between_groups()
+  proved require @is_valid() and @position + text.size <= Int.max_value()
   claim result <= text.size
     and @position == old @position + result
     and @format == old @format

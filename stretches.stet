@@ -89,7 +89,8 @@ fn Format.read_usual_lines(
 ) -> Size {
   spec own = respelled(@letters(), text)
 
-  proved require @layout == layout and @decoding.reads_lines(layout)
+  require @decoding.reads_lines(layout)
+  proved require @layout == layout
   proved require is_between_groups(@rules(), _seen) and column == _seen.column
   claim result <= text.size and (old out).is_prefix_of(out)
   claim passes_over(@rules(), _seen, own[..result], out[(old out).size..], column)
@@ -135,7 +136,8 @@ inline fn Format.read_full_lines(
 ) -> Size {
   spec own = respelled(@letters(), text)
 
-  proved require @layout == layout and @decoding.reads_lines(layout)
+  require @decoding.reads_lines(layout)
+  proved require @layout == layout
   proved require is_between_groups(@rules(), _seen) and _seen.column == 0
   claim result <= text.size and (old out).is_prefix_of(out)
   claim passes_over(@rules(), _seen, own[..result], out[(old out).size..], 0)

@@ -2,6 +2,7 @@
 
 part line_encoding, short_encoding, proofs/encoding
 
+import arrays
 import ../model/groups { Bits, bits_of, encoded, encoded_grows, item, value_at }
 import ../model/wrapping { wrapped_line }
 import ./lines { Layout, no_usual_lines, usual_lines, usual_lines_grow, usual_lines_size }
@@ -103,11 +104,19 @@ fn last_of_range(alphabet: [u8], first: Size) -> Size {
 
 // The comparison is signed because x86 has no unsigned one.
 inline fn Ranges.slot(self, value: u8) -> u8 {
+  claim result == @slot_of(value)
+
   is_past_first = i8.wrap(value) > i8.wrap(@last_of_first)
   value.saturating_sub(@last_of_second) -% if is_past_first { 255 } else { 0 }
 }
 
-spec fn Ranges.letter(self, value: u8) -> u8 { looked_up(@offsets, @slot(value)) +% value }
+// `Speller`'s requirement leads here, so this can't just call `slot`.
+spec fn Ranges.slot_of(self, value: u8) -> u8 {
+  u8(max(value - @last_of_second, 0))
+    +% if i8.wrap(value) > i8.wrap(@last_of_first) { 1 } else { 0 }
+}
+
+spec fn Ranges.letter(self, value: u8) -> u8 { looked_up(@offsets, @slot_of(value)) +% value }
 
 // Turns a row of values into their characters.
 trait Speller<lanes> {

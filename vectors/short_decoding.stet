@@ -114,14 +114,8 @@ simd fn token_bytes<T: Translator<lanes>, lanes>(
   // The first cell never reaches past the end, and the last can only end with the text.
   last = text.size - 16
   var rows = [[u8(0); lanes]; 64 / lanes]
-  run = last_step<T, lanes>(translator, bits, text, u8(text.size), edit rows, cell => if cell == 0 {
-    0
-  } else if cell == 3 {
-    last
-  } else {
-    min(16 * cell, last)
-  })
-
+  starts = [0, min(16, last), min(32, last), last]
+  run = last_step<T, lanes>(translator, bits, text, u8(text.size), edit rows, starts)
   if run != data_size { return none }
 
   var bytes = List<u8>()
@@ -196,14 +190,8 @@ inline fn run_steps<T: Translator<lanes>, lanes>(
     at += 64
   }
 
-  run = last_step<T, lanes>(
-    translator,
-    bits,
-    text,
-    u8(text.size - at),
-    edit rows,
-    cell => min(at + 16 * cell, text.size - 16),
-  )
+  starts = arrays.map([0, 1, 2, 3], cell => min(at + 16 * cell, text.size - 16))
+  run = last_step<T, lanes>(translator, bits, text, u8(text.size - at), edit rows, starts)
   put_step<lanes>(rows, bits, edit out)
   is_sound = strays<T, lanes>(translator, marks) == 0 and at + run == data_size
   proof if is_sound {
@@ -266,7 +254,7 @@ spec fn step_bytes<lanes>(rows: [[u8; lanes]; 64 / lanes], bits: Bits, count: In
 }
 
 // Packs the values of the last `left` characters, up to the first that isn't in the alphabet, and
-// returns how many that is. `start_of` says where a cell's characters are, but a cell that would
+// returns how many that is. `starts` says where a cell's characters are, but a cell that would
 // reach past the end has to load the last 16 instead.
 inline fn last_step<T: Translator<lanes>, lanes>(
   translator: T,
@@ -274,14 +262,14 @@ inline fn last_step<T: Translator<lanes>, lanes>(
   text: [u8],
   left: u8,
   edit rows: [[u8; lanes]; 64 / lanes],
-  start_of: fn(Int) -> Int,
+  starts: [Int; 4],
 ) -> Int {
   spec tail = text[text.size - left..]
 
   proved require translator.letters().members.size == 1 << bits
   proved require 16 <= text.size, left <= text.size, left <= 64
   proved require every cell in 0..4 {
-    start_of(cell) == min(text.size - left + 16 * cell, text.size - 16)
+    starts[cell] == min(text.size - left + 16 * cell, text.size - 16)
   }
 
   claim 0 <= result <= 64
@@ -303,7 +291,7 @@ inline fn last_step<T: Translator<lanes>, lanes>(
       has_bit(mask, k) or done[k] < 64 and done[k] == value_of(translator.letters(), item(tail, k))
     }
 
-    cells = load_cells<lanes>(text, cell => start_of(row * lanes / 16 + cell))
+    cells = load_cells<lanes>(text, cell => starts[row * lanes / 16 + cell])
     prove every k in 0..lanes {
       cells[k] == text[min(text.size - left + (row * lanes + k) / 16 * 16, text.size - 16) + k % 16]
     }

@@ -123,13 +123,7 @@ simd fn Plan.token_text<lanes>(self, bytes: [u8], size: Size, filler: Ascii) -> 
   // Only the second cell may or may not reach past the end.
   last = bytes.size - 16
   second = min(2 * @bits, last)
-  rows = @last_step<lanes>(bytes, i8(bytes.size), filler, cell => if cell == 0 {
-    0
-  } else if cell == 1 {
-    second
-  } else {
-    last
-  })
+  rows = @last_step<lanes>(bytes, i8(bytes.size), filler, [0, second, last, last])
 
   var text = List<Ascii>()
   text.reserve_exact(64)
@@ -190,12 +184,8 @@ inline fn Plan.each_row<lanes>(self, bytes: [u8], filler: Ascii, put: fn(Int, [A
     count += 64
   }
 
-  last = @last_step<lanes>(
-    bytes,
-    i8(bytes.size - at),
-    filler,
-    cell => min(at + cell * 2 * @bits, bytes.size - 16),
-  )
+  starts = arrays.map([0, 1, 2, 3], cell => min(at + cell * 2 * @bits, bytes.size - 16))
+  last = @last_step<lanes>(bytes, i8(bytes.size - at), filler, starts)
   proof characters_move(self, bytes, filler, at, bytes.size, count)
   for row in 0..64 / lanes { put(count + row * lanes, last[row]) }
 }
@@ -236,18 +226,18 @@ inline fn Plan.full_step<lanes>(self, bytes: [u8]) -> [[Ascii; lanes]; 64 / lane
 }
 
 // Returns the characters for the last `left` bytes, with `filler` in any lanes that those don't
-// reach. `start_of` says where a cell's bytes are, but a cell that would reach past the end has to
+// reach. `starts` says where a cell's bytes are, but a cell that would reach past the end has to
 // load the last 16 instead.
 inline fn Plan.last_step<lanes>(
   self,
   bytes: [u8],
   left: i8,
   filler: Ascii,
-  start_of: fn(Int) -> Int,
+  starts: [Int; 4],
 ) -> [[Ascii; lanes]; 64 / lanes] {
   proved require 16 <= bytes.size, 0 <= left <= bytes.size, left <= 8 * @bits
   proved require every cell in 0..4 {
-    start_of(cell) == min(bytes.size - left + cell * 2 * @bits, bytes.size - 16)
+    starts[cell] == min(bytes.size - left + cell * 2 * @bits, bytes.size - 16)
   }
 
   claim every row in 0..64 / lanes {
@@ -258,7 +248,7 @@ inline fn Plan.last_step<lanes>(
 
   var rows = [[Ascii(0); lanes]; 64 / lanes]
   for row in 0..64 / lanes {
-    cells = load_cells<lanes>(bytes, cell => start_of(row * lanes / 16 + cell))
+    cells = load_cells<lanes>(bytes, cell => starts[row * lanes / 16 + cell])
     prove every k in 0..lanes {
       cells[k]
         == bytes[
