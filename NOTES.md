@@ -1,7 +1,7 @@
 # Notes
 
 ## Open questions
-None.
+- Should a text that reaches 2^63 characters have a kind of fault of its own? `Decoder.push` used to panic there, which `must not panic` can't allow. A new kind would break the matches of callers who only decode all at once, and a second type of failure would burden every stream. So it's `line_too_long` at position 2^63 - 1, where no other fault of that kind can be, and it prints as "text too long".
 
 ## Rules that must always hold
 1. What I encode, I get back when I decode it.
@@ -21,6 +21,7 @@ None.
 15. A separator is read just as LF is in a format with LF lines, with the same kinds of fault at the same positions.
 16. I can't lose the end of a stream by accident: my program either finishes it, gives it up on purpose, or isn't built.
 17. Releasing my program with no cache takes seconds, unless it asks for proofs that rest on the package's. Publishing the package doesn't warn that importers have to prove its claims.
+18. My program can say `must not panic` and be released, whatever it uses of the package.
 
 ## Other rules
 - In a format with lines, the encoder ends the last line with a break, unless the format has a separator. The decoder accepts the text with a last break or separator, or without it.

@@ -92,6 +92,8 @@ By then `push` has given you the bytes of the whole groups before the fault. A w
 | `line_too_long` | `Zm9vYmFy` in lines of 4 | 4, the first character that doesn't fit |
 | `misplaced_line_break` | `Zm\n9v` in lines of 4 | 2, the break |
 
+A position has to fit an `Int`, so a `Decoder` reads at most 2^63 - 1 characters, which would take years. The next one is a fault of the kind `line_too_long`, at position 2^63 - 1, and prints as "text too long".
+
 ## Writing keys and fingerprints
 `with_separator` returns a format that has a character of your choice in place of the line break. It works whole or in pieces.
 
@@ -210,8 +212,9 @@ The code is proved to match model/, a plain version that says what text is writt
 
 Writing and reading:
 - `encode` and an `Encoder` write the model's text. `decode` and a `Decoder` give the model's bytes, or its fault with the same kind and position. So the answers are the same whole or in any pieces.
+- A text that reaches 2^63 characters may get "text too long" in place of the model's answer, but only if no fault was found in the part that fits, and with the bytes of that part's whole groups. The rules of decoding below are for shorter texts.
 - What you encode, you get back when you decode it with the same format.
-- All the public functions, including those that word an error or a fault, always end and never panic. The one exception is a check in `Decoder.push`, for a text that reaches 2^63 characters. Running out of memory isn't covered.
+- All the public functions, including those that word an error or a fault, always end and never panic. Running out of memory isn't covered.
 
 Strict decoding:
 - A text is accepted exactly if the encoder could have written it, apart from optional padding and a last line break or separator.

@@ -12,7 +12,7 @@ pub table FaultKind     | description: Str {
   nonzero_leftover_bits | "nonzero leftover bits"
   // The start of a line break that ends an empty line, or a short one that isn't the last.
   misplaced_line_break  | "misplaced line break"
-  // The first that doesn't fit on its line.
+  // The first that doesn't fit on its line, or in a text of 2^63 - 1 characters.
   line_too_long         | "line too long"
   // The place just after the last data or padding, where the group needed more.
   cut_short             | "text cut short"
@@ -21,12 +21,33 @@ pub table FaultKind     | description: Str {
 // `position` counts bytes from the start of the whole text, from 0, including its line breaks.
 pub data Fault { kind: FaultKind, position: Int }
 
+// A position has to fit an Int, so a Decoder reads no more than this, and refuses the character
+// after. That fault has no kind of its own, since a new kind would break callers' matches.
+const max_text_size = Int.max_value()
+const text_too_long = Fault { kind: :line_too_long, position: max_text_size }
+
+// Says whether `text` is too long, has no other fault in the part that fits, and gave `bytes` for
+// the whole groups of that part.
+internal spec fn is_cut_off(
+  rules: Rules,
+  cleaning: Cleaning,
+  text: [u8],
+  bytes: [u8],
+  fault: Fault,
+) -> Bool {
+  if text.size < 1 << 63 { return false }
+
+  state = reading_of(rules, cleaning.cleaned(text[..(1 << 63) - 1]))
+  fault == text_too_long and state.flaw is none and bytes == given(rules, state)
+}
+
 Fault is Shown {
   fn text(self) -> Text {
     claim never panics
     claim terminates
 
-    "{@kind.description} at position {@position}"
+    description = if self == text_too_long { "text too long" } else { @kind.description }
+    "{description} at position {@position}"
   }
 }
 
@@ -42,11 +63,13 @@ pub unique type Decoder {
   pub readonly output: ProofOnly<List<u8>> = proof_only([]),
 } must finish
   claim @output == given(@reader.rules(), @reader.reading_of(@input))
-  claim if @fault is some(fault) {
-    @reader.would_find(@input, fault)
-  } else {
-    @reader.has_read(@input)
-  }
+      and (if @fault is some(fault) {
+        @reader.would_find(@input, fault)
+      } else {
+        @reader.has_read(@input)
+      })
+    or @fault is some(fault)
+      and is_cut_off(@reader.rules(), @reader.format.cleaning(), @input, @output, fault)
 
 // The rules that it holds the cleaned text to.
 internal spec fn Decoder.rules(self) -> Rules { @reader.rules() }
@@ -74,21 +97,30 @@ pub inline fn Decoder.new(format: Format) -> Decoder {
 pub inline fn Decoder.push(edit self, text: [u8], edit out: List<u8>) fails Fault {
   spec state = reading_of((old self).rules(), (old self).cleaning().cleaned(old @input + text))
 
-  claim never panics except [text_is_too_long]
+  claim never panics
   claim terminates
   claim @rules() == (old self).rules()
     and @cleaning() == (old self).cleaning()
     and @input == old @input + text
   claim (old out).is_prefix_of(out) and @output == old @output + out[(old out).size..]
-  claim @output == given(@rules(), state)
-  claim if succeeds { state.flaw is none }
-  claim if fails fault { is_same_fault(@cleaning().placed(@input, state.flaw), fault) }
+  claim if succeeds { state.flaw is none and @output == given(@rules(), state) }
+  claim if fails fault {
+    is_same_fault(@cleaning().placed(@input, state.flaw), fault)
+        and @output == given(@rules(), state)
+      or is_cut_off(@rules(), @cleaning(), @input, @output, fault)
+  }
 
   proof cleaned_joins(@reader.rules(), @reader.format.cleaning(), @input, text)
   @input = proof_only(@input + text)
   if @fault is some(fault) { fail fault }
-  if @reader.position.checked_add(text.size) is none { text_is_too_long() }
-  @reader.read_piece(proof_only(old @input), text, edit @kept, edit out) catch fault {
+
+  {
+    if @reader.position.checked_add(text.size) is none {
+      @reader.read_to_limit(proof_only(old @input), text, edit @kept, edit out)
+    }
+
+    @reader.read_piece(proof_only(old @input), text, edit @kept, edit out)
+  } catch fault {
     @fault = fault
     @output = proof_only(@output + out[(old out).size..])
     fail fault
@@ -97,7 +129,30 @@ pub inline fn Decoder.push(edit self, text: [u8], edit out: List<u8>) fails Faul
   @output = proof_only(@output + out[(old out).size..])
 }
 
-fn text_is_too_long() -> never { panic("a text can't have 2^63 characters") }
+// Reads the part of `text` that fits, in case that has a fault, and refuses the rest.
+fn Reader.read_to_limit(
+  edit self,
+  _before: ProofOnly<List<u8>>,
+  text: [u8],
+  edit kept: List<u8>,
+  edit out: List<u8>,
+) -> never fails Fault {
+  spec all = _before + text
+  spec bytes = given(old @rules(), old @seen)
+
+  proved require @has_read(_before) and @position + text.size > max_text_size
+  claim @format == old @format and (old out).is_prefix_of(out)
+  claim if fails fault {
+    @would_find(all, fault) and adds_bytes(@rules(), old @seen, @reading_of(all), old out, out)
+      or is_cut_off(@rules(), @format.cleaning(), all, bytes + out[(old out).size..], fault)
+  }
+
+  room = max_text_size - @position
+  prove _before + text[..room] + text[room..] == all
+  proof cleaned_joins(@rules(), @format.cleaning(), _before + text[..room], text[room..])
+  @read_piece(proof_only(_before), text[..room], edit kept, edit out)
+  fail text_too_long
+}
 
 // Checks that the text may end here, and appends the bytes of its last group if that's short.
 pub fn Decoder.finish(take self, edit out: List<u8>) fails Fault {
@@ -106,10 +161,15 @@ pub fn Decoder.finish(take self, edit out: List<u8>) fails Fault {
   claim never panics
   claim terminates
   claim (old out).is_prefix_of(out)
-    and @output + out[(old out).size..] == bytes_of(@rules(), cleaned)
-  claim if succeeds { flaw_in(@rules(), cleaned) is none }
+  claim if succeeds {
+    flaw_in(@rules(), cleaned) is none
+      and @output + out[(old out).size..] == bytes_of(@rules(), cleaned)
+  }
+
   claim if fails fault {
     is_same_fault(@cleaning().placed(@input, flaw_in(@rules(), cleaned)), fault)
+        and @output + out[(old out).size..] == bytes_of(@rules(), cleaned)
+      or is_cut_off(@rules(), @cleaning(), @input, @output, fault) and out == old out
   }
 
   Decoder { reader, fault: earlier, .. } = take self

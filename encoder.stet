@@ -209,9 +209,11 @@ fn Format.write_on_line(
   edit column: Column,
   edit out: List<u8>,
 ) {
-  require @bits == 6 and layout.is_usual()
-  proved require @layout == layout and column < layout.length and column % 4 == 0
-  proved require bytes.size <= (layout.length - column) / 4 * 3
+  proved require @layout == layout and @newline is :line_break(_)
+  proved require @bits == 6 and layout.length is 64 | 76
+  proved require column < layout.length
+    and column % 4 == 0
+    and bytes.size <= (layout.length - column) / 4 * 3
   claim (old out).is_prefix_of(out)
     and @rules().writes(bytes, old column, out[(old out).size..], column)
   claim if bytes.size == (layout.length - old column) / 4 * 3 { column == 0 }

@@ -70,3 +70,36 @@ test "a block's kept characters are found again, whatever is skipped" (seed: u64
   block = Block { start: 1000, text, kept_size: places.size }
   for at, place in places { expect block.locate(skipper, 1000 + at) == 1000 + place }
 }
+
+// Returns what a Decoder gives for `text` if it has room for just `room` more characters, once
+// every way to cut that in two has agreed.
+fn near_limit(room: Size, text: Str) -> Text {
+  skipped = if text.contains(" ") { " " } else { "" }
+  format = Format.new(base64).with_leniency(skipped: skipped)
+  var verdicts = Set<Text>()
+  for cut in 0..=text.size {
+    var decoder = Decoder { reader: Reader { format, position: Int.max_value() - room } }
+    var out = List<u8>(), verdict = "accepted"
+    for piece in [text[..cut], text[cut..], ""] {
+      decoder.push(piece, edit out) catch _ {}
+    }
+
+    decoder.finish(edit out) catch fault { verdict = "{fault}" }
+    verdicts.add("{out.utf8_lossy()}, {verdict}")
+  }
+
+  verdicts.keys().join(" or ")
+}
+
+test near_limit {
+  8, "Zm9vYmFy"          => "foobar, accepted"
+  8, "Zm9vYg=="          => "foob, accepted"
+  7, "Zm9vYmFy"          => "foo, text too long at position 9223372036854775807"
+  0, "Zm9v"              => ", text too long at position 9223372036854775807"
+  12, "Zm9vYmFyZm9vYmFy" => "foobarfoo, text too long at position 9223372036854775807"
+  5, "Zm9v "             => "foo, accepted"
+  5, "Zm9v  "            => "foo, text too long at position 9223372036854775807"
+  6, "Zm9v!mFy"          => "foo, stray character at position 9223372036854775805"
+  6, "Zm 9v!mFy"         => "foo, stray character at position 9223372036854775806"
+  5, "Zm9vY"             => "foo, text cut short at position 9223372036854775807"
+}

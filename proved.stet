@@ -11,7 +11,7 @@ import ./model/reading { bytes_of, flaw_in, given, is_same_fault, reading_of }
 import ./model/reasons { fault_has_reason, has_reason }
 import ./model/separators { is_read_as_lf, is_written_as_lf, swapped, with_lf }
 import ./model/writing { text_lacks_separator }
-import ./printable { Decoder, Encoder, Fault, Format, SeparatorError }
+import ./printable { Decoder, Encoder, Fault, Format, SeparatorError, is_cut_off }
 
 // What I encode, I get back when I decode it.
 pub fn round_trip(format: Format, bytes: [u8]) -> List<u8> fails Fault {
@@ -169,15 +169,25 @@ pub fn encode_in_pieces(format: Format, pieces: [List<u8>]) -> List<u8> {
   text
 }
 
-// So are the bytes and the fault, however I divide the text.
+// So are the bytes and the fault, however I divide the text. One that reaches 2^63 characters
+// may be cut off there.
 pub fn decode_in_pieces(format: Format, pieces: [List<u8>], edit bytes: List<u8>) fails Fault {
-  claim bytes == old bytes + format.bytes_of(joined(pieces))
-  claim if succeeds { format.flaw_in(joined(pieces)) is none }
-  claim if fails fault { is_same_fault(format.flaw_in(joined(pieces)), fault) }
+  spec text = joined(pieces)
+  spec rules = format.cleaning().relaxed(format.rules())
+
+  claim if succeeds {
+    format.flaw_in(text) is none and bytes == old bytes + format.bytes_of(text)
+  }
+
+  claim if fails fault {
+    is_same_fault(format.flaw_in(text), fault) and bytes == old bytes + format.bytes_of(text)
+      or (old bytes).is_prefix_of(bytes)
+        and is_cut_off(rules, format.cleaning(), text, bytes[(old bytes).size..], fault)
+  }
 
   var decoder = Decoder.new(format)
   for at, piece in pieces {
-    invariant decoder.rules() == format.cleaning().relaxed(format.rules())
+    invariant decoder.rules() == rules
     invariant decoder.cleaning() == format.cleaning() and decoder.input == joined(pieces[..at])
     invariant bytes == old bytes + decoder.output
 

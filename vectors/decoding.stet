@@ -4,7 +4,6 @@
 
 part line_decoding, short_decoding, proofs/decoding
 
-import arrays
 import ../model/alphabets {
   Alphabet, decoded, decoded_grows, decoded_prefix, decodes, is_data, reads_as_respelled, respelled,
   value_of, values_of,

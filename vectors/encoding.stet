@@ -2,7 +2,6 @@
 
 part line_encoding, short_encoding, proofs/encoding
 
-import arrays
 import ../model/groups { Bits, bits_of, encoded, encoded_grows, item, value_at }
 import ../model/wrapping { wrapped_line }
 import ./lines { Layout, no_usual_lines, usual_lines, usual_lines_grow, usual_lines_size }

@@ -184,7 +184,13 @@ inline fn Plan.each_row<lanes>(self, bytes: [u8], filler: Ascii, put: fn(Int, [A
     count += 64
   }
 
-  starts = arrays.map([0, 1, 2, 3], cell => min(at + cell * 2 * @bits, bytes.size - 16))
+  (limit, cell) = (bytes.size - 16, 2 * @bits)
+  starts = [
+    min(at, limit),
+    min(at + cell, limit),
+    min(at + 2 * cell, limit),
+    min(at + 3 * cell, limit),
+  ]
   last = @last_step<lanes>(bytes, i8(bytes.size - at), filler, starts)
   proof characters_move(self, bytes, filler, at, bytes.size, count)
   for row in 0..64 / lanes { put(count + row * lanes, last[row]) }
