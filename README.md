@@ -177,6 +177,11 @@ It fails with a `LeniencyError`, which holds the character that it's about.
 | `two_meanings` | A character would have two different meanings, counting those from `either_case`. A meaning is one value, padding, or being skipped. The separator may be skipped, but can't have a value. |
 | `half_of_line_break` | The format has CRLF lines, and skips only one of CR and LF. |
 
+## Releasing your program
+`stet release` doesn't prove the package's claims again, unless you ask for something that rests on them. With no cache, the first example takes about 8 s on four cores.
+
+Your program can say `must not panic`, whatever it uses of the package. That does rest on the claims, so a release with no cache takes about 1 minute if you only encode, and 2 to 3 if you use everything. Keep Stet's cache between builds to avoid paying that each time.
+
 ## Speed
 `Format.new` studies the alphabet, so make a format once and keep it. If the alphabet is mostly ranges such as A-Z, and that saves instructions, characters are translated by adding a distance for each range. Otherwise they're looked up in tables of 16 bytes. With AVX-512, one wide table beats both. `encoding_method()` and `decoding_method()` say which was chosen.
 
@@ -240,6 +245,7 @@ Making a format:
 - Which method is chosen, that the vector code doesn't give up on sound text, and what's allocated. A slip there would cost time or memory, but couldn't change an answer.
 - The wording of errors and faults.
 - That a program which could drop a stream isn't built. It's the compiler that checks this, and test/unfinished.py tries it on several kinds of mistake.
+- That a caller's release is quick (test/release.py), that one can say `must not panic` (slow/no_panics.py), and that publishing gives no warning about the claims (slow/publish.py). The gate doesn't run the last two.
 - That your program can add the package and use it, with no permissions. test/outside.py adds it to new programs outside this folder, and runs the four examples above and the tests in tests/ there.
 
 **Checked at run time:** the search for an alphabet's range tables isn't proved to find right ones. `Format.new` and `with_leniency` try its answer with a proved check, and use another method if that fails. The compiler also leaves a few dozen guards in the code, which the proofs show can't fail.
