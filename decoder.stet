@@ -148,7 +148,6 @@ fn Reader.read_to_limit(
   }
 
   room = max_text_size - @position
-  prove _before + text[..room] + text[room..] == all
   proof cleaned_joins(@rules(), @format.cleaning(), _before + text[..room], text[room..])
   @read_piece(proof_only(_before), text[..room], edit kept, edit out)
   fail text_too_long

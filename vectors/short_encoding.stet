@@ -76,7 +76,7 @@ pub inline fn Plan.character_count(self, size: Size) -> Size {
 pub type PaddedTo = u8 where it == 1 or it == 2 or it == 4 or it == 8
 
 pub inline fn padded_size(characters: Size, padded_to: PaddedTo) -> Int {
-  claim result == (characters + padded_to - 1) / padded_to * padded_to by { cases padded_to }
+  claim result == (characters + padded_to - 1) / padded_to * padded_to
 
   (characters + padded_to - 1) & -Int(padded_to)
 }
