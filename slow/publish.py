@@ -1,11 +1,15 @@
 #!/usr/bin/env python3
 """Publishes the package to a temporary folder, and checks that importers may assume its claims."""
 
+import shutil
 import subprocess
 import tempfile
 
+# Publishing writes package.proved beside the source, so this works on a copy.
 with tempfile.TemporaryDirectory() as folder:
-    done = subprocess.run(["stet", "publish", folder, "printable", "1.0.0"], capture_output=True, text=True)
+    source = shutil.copytree(".", f"{folder}/printable", ignore=shutil.ignore_patterns(".git", "tmp", "out"))
+    command = ["stet", "publish", f"{folder}/release", "printable", "1.0.0"]
+    done = subprocess.run(command, cwd=source, capture_output=True, text=True)
 
 report = done.stdout + done.stderr
 assert done.returncode == 0, report
