@@ -1,7 +1,7 @@
 # Notes
 
 ## Open questions
-- Should a text that reaches 2^63 characters have a kind of fault of its own? `Decoder.push` used to panic there, which `must not panic` can't allow. A new kind would break the matches of callers who only decode all at once, and a second type of failure would burden every stream. So it's `line_too_long` at position 2^63 - 1, where no other fault of that kind can be, and it prints as "text too long".
+- Should a text that reaches 2^63 characters have a kind of fault of its own? Its positions don't fit an Int, so it has to be refused, and rule 18 rules out a panic. A new kind would break the matches of callers who only decode all at once, and a second type of failure would burden every stream. So it's `line_too_long` at position 2^63 - 1, where no other fault of that kind can be, and it prints as "text too long".
 
 ## Rules that must always hold
 1. What I encode, I get back when I decode it.

@@ -1,4 +1,5 @@
 # Reviews
+The owner has ruled on all six points below. Points 2, 5 and 6 are mended, and 1, 3 and 4 stand as they are.
 
 ## 2027-01-07, at fb9de34
 **No bug found.**
