@@ -4,20 +4,16 @@ import ./plain { Settings }
 import ./samples
 import ./streams
 import ./trial
+import ./verdicts { verdict }
 
-// Returns the bytes or the fault in words, once the plain version and every cut have agreed on it.
-fn verdict(settings: Settings, text: Str) -> Text {
+// Returns the verdict on `text`, once the plain version has agreed with it.
+fn judged(settings: Settings, text: Str) -> Text {
   format = streams.format_of(settings)
-  outcome = plain.decode(settings, text)
-  for cut in 0..=text.size {
-    expect streams.decode(format, text, [cut, text.size - cut]) == outcome
-  }
-
-  bytes = format.decode(text) catch fault { return "{fault}" }
-  bytes.utf8_lossy()
+  expect streams.decode(format, text, [text.size]) == plain.decode(settings, text)
+  verdict(format, text)
 }
 
-fn base64(text: Str) -> Text { verdict(Settings { alphabet: printable.base64 }, text) }
+fn base64(text: Str) -> Text { judged(Settings { alphabet: printable.base64 }, text) }
 
 test base64 {
   ""         => ""
@@ -43,7 +39,7 @@ test base64 {
   "Zg="      => "text cut short at position 3"
 }
 
-fn other(alphabet: Str, text: Str) -> Text { verdict(Settings { alphabet }, text) }
+fn other(alphabet: Str, text: Str) -> Text { judged(Settings { alphabet }, text) }
 
 test other {
   printable.base32, "MZXW6YTBOI======" => "foobar"
@@ -59,7 +55,7 @@ test other {
 }
 
 fn padded(padding: Padding, text: Str) -> Text {
-  verdict(Settings { alphabet: printable.base64, padding }, text)
+  judged(Settings { alphabet: printable.base64, padding }, text)
 }
 
 test padded {
@@ -75,7 +71,7 @@ test padded {
 }
 
 fn lines_of_three(text: Str) -> Text {
-  verdict(Settings { alphabet: printable.base64, line_length: 3, line_break: :crlf }, text)
+  judged(Settings { alphabet: printable.base64, line_length: 3, line_break: :crlf }, text)
 }
 
 test lines_of_three {
@@ -93,7 +89,7 @@ test lines_of_three {
 }
 
 fn in_lines(line_length: Int, text: Str) -> Text {
-  verdict(Settings { alphabet: printable.base64, line_length }, text)
+  judged(Settings { alphabet: printable.base64, line_length }, text)
 }
 
 // What lies beyond a fault isn't held against anything before it.
@@ -110,8 +106,8 @@ test in_lines {
 
 test "whole groups aren't read past a line break that's still in doubt" {
   settings = Settings { alphabet: printable.base64, line_length: 8, line_break: :crlf }
-  expect verdict(settings, "Zm9v\r\nYmFy") == "misplaced line break at position 4"
-  expect verdict(settings, "Zm9v\rYmFy\n") == "stray character at position 4"
+  expect judged(settings, "Zm9v\r\nYmFy") == "misplaced line break at position 4"
+  expect judged(settings, "Zm9v\rYmFy\n") == "stray character at position 4"
 }
 
 test "after a fault, the decoder gives nothing more" {

@@ -3,6 +3,7 @@ import random
 import ./plain { Settings }
 import ./samples
 import ./streams
+import ./verdicts { written }
 
 fn foobar(alphabet: Str) -> List<Text> {
   format = Format.new(alphabet)
@@ -47,14 +48,8 @@ test "a group is written as soon as it's whole, and the caller may empty the out
 test "every way to cut a short input in three gives the same text" {
   alphabet = each(printable.base16, printable.base32, printable.base64)
   settings = Settings { alphabet, line_length: each(none, 1, 5, 8), line_break: :crlf }
-  format = streams.format_of(settings)
   bytes = "many hands!".bytes
-  for first in 0..=bytes.size {
-    for second in first..=bytes.size {
-      pieces: List<Size> = [first, second - first, bytes.size - second]
-      expect streams.encode(format, bytes, pieces) == plain.encode(settings, bytes)
-    }
-  }
+  expect written(streams.format_of(settings), bytes).bytes == plain.encode(settings, bytes)
 }
 
 test "any format, in any pieces, matches the plain version" (seed: u64, use_avx512: Bool) {

@@ -1,10 +1,11 @@
 import printable { Decoder, Format, LineBreak, Padding }
 import random
 import ./lenient_trial
+import ./plain { Outcome }
 import ./plain_leniency
 import ./samples
 import ./streams
-import ./verdicts { verdict }
+import ./verdicts { outcome, verdict }
 
 fn spaced_format() -> Format { Format.new(printable.base64).with_leniency(skipped: " \r\n") }
 
@@ -78,9 +79,8 @@ test key {
 }
 
 test "a stand-in is read in either case, and never written" {
-  _ = key("oO0-iIl-L1")
-  bytes = key_format().decode("oO0-iIl-L1")
-  expect bytes == [0x00, 0x00, 0x10, 0x84, 0x21]
+  bytes: List<u8> = [0x00, 0x00, 0x10, 0x84, 0x21]
+  expect outcome(key_format(), "oO0-iIl-L1") == Outcome { bytes, fault: none }
   expect key_format().encode(bytes) == "00011111"
 }
 
@@ -94,9 +94,7 @@ test "hex is read in either case" {
 test "one format reads both kinds of base64" {
   format =
     Format.new(printable.base64, :optional('=')).with_leniency(stand_ins: [('-', '+'), ('_', '/')])
-  text = each("-_8", "+/8=", "-/8")
-  _ = verdict(format, text)
-  expect format.decode(text) == [0xfb, 0xff]
+  expect outcome(format, each("-_8", "+/8=", "-/8")) == Outcome { bytes: [0xfb, 0xff], fault: none }
 }
 
 test "a format with no padding may skip the usual character" {

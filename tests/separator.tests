@@ -1,12 +1,12 @@
 import printable { Encoder, Format, LineBreak, Padding }
 import random
 import ./lenient_trial
-import ./plain { Settings }
+import ./plain { Outcome, Settings }
 import ./plain_leniency
 import ./samples
 import ./streams
 import ./trial
-import ./verdicts { verdict }
+import ./verdicts { outcome, verdict, written }
 
 fn key_format() -> Format {
   Format.new(printable.base32, :omitted, line_length: 4).with_separator('-')
@@ -18,20 +18,6 @@ fn fingerprint_format() -> Format {
 
 fn padded_format() -> Format {
   Format.new(printable.base32, line_length: 4).with_separator(' ')
-}
-
-// Returns the text, once the whole input and any three pieces of it have agreed on that.
-fn written(format: Format, bytes: [u8]) -> Text {
-  text = format.encode(bytes)
-  expect streams.encode(format, bytes, List.filled(bytes.size, Size(1))) == text.bytes
-  for first in 0..=bytes.size {
-    for second in first..=bytes.size {
-      pieces: List<Size> = [first, second - first, bytes.size - second]
-      expect streams.encode(format, bytes, pieces) == text.bytes
-    }
-  }
-
-  text
 }
 
 test "a separator goes between lines, and not after the last" {
@@ -73,9 +59,8 @@ test "a separator waits for the text after it, and the caller may empty the outp
 
 test "one separator may follow the last line" {
   expect verdict(key_format(), each("MZXW-6YTB-OI", "MZXW-6YTB-OI-")) == "foobar"
-  text = each("DE:AD", "DE:AD:")
-  _ = verdict(fingerprint_format(), text)
-  expect fingerprint_format().decode(text) == [0xde, 0xad]
+  expect outcome(fingerprint_format(), each("DE:AD", "DE:AD:"))
+    == Outcome { bytes: [0xde, 0xad], fault: none }
 }
 
 fn fingerprint(text: Str) -> Text { verdict(fingerprint_format(), text) }
@@ -146,8 +131,7 @@ test "a format that skips its separator still writes it, but reads no lines" {
 
 test "a format that skips LF still needs its separators" {
   format = lenient(Format.new(printable.base16, line_length: 2), ':', " \n")
-  _ = verdict(format, " DE : AD\n")
-  expect format.decode(" DE : AD\n") == [0xde, 0xad]
+  expect outcome(format, " DE : AD\n") == Outcome { bytes: [0xde, 0xad], fault: none }
   expect verdict(format, "DE AD") == "line too long at position 3"
 }
 

@@ -1,16 +1,35 @@
+// These give the package's answer, once they've checked that it's the same whole and in pieces.
+
 import printable { Format }
+import ./plain { Outcome }
 import ./streams
 
-// Returns the bytes or the fault in words, once the whole text and any three pieces of it have
-// agreed on that.
+pub fn written(format: Format, bytes: [u8]) -> Text {
+  text = format.encode(bytes)
+  for pieces in divisions(bytes.size) { expect streams.encode(format, bytes, pieces) == text.bytes }
+  text
+}
+
+pub fn outcome(format: Format, text: Str) -> Outcome {
+  first = streams.decode(format, text, [text.size])
+  expect streams.is_whole_decoding(format, text, first)
+  for pieces in divisions(text.size) { expect streams.decode(format, text, pieces) == first }
+  first
+}
+
+// The bytes or the fault, in words.
 pub fn verdict(format: Format, text: Str) -> Text {
-  outcome = streams.decode(format, text, List.filled(text.size, Size(1)))
-  expect streams.is_whole_decoding(format, text, outcome)
-  for first in 0..=text.size {
-    for second in first..=text.size {
-      expect streams.decode(format, text, [first, second - first, text.size - second]) == outcome
-    }
+  Outcome { bytes, fault } = outcome(format, text)
+  if fault is some(found) { "{found}" } else { bytes.utf8_lossy() }
+}
+
+// Returns the sizes of the pieces for taking an input one at a time, and for each way to cut it in
+// three.
+fn divisions(size: Size) -> List<List<Size>> {
+  var all: List<List<Size>> = [List.filled(size, Size(1))]
+  for first in 0..=size {
+    for second in first..=size { all.push([first, second - first, size - second]) }
   }
 
-  if outcome.fault is some(fault) { "{fault}" } else { outcome.bytes.utf8_lossy() }
+  all
 }
