@@ -23,12 +23,17 @@ pub fn verdict(format: Format, text: Str) -> Text {
   if fault is some(found) { "{found}" } else { bytes.utf8_lossy() }
 }
 
+// Trying every two cuts takes time in the cube of the size. No case is longer than this, but
+// `stet test --thorough` makes much longer inputs by damaging them.
+const max_fully_cut = 64
+
 // Returns the sizes of the pieces for taking an input one at a time, and for each way to cut it in
-// three.
+// three. A long input is only cut at its quarters.
 fn divisions(size: Size) -> List<List<Size>> {
+  step = if size <= max_fully_cut { 1 } else { size / 4 }
   var all: List<List<Size>> = [List.filled(size, Size(1))]
-  for first in 0..=size {
-    for second in first..=size { all.push([first, second - first, size - second]) }
+  for first in 0..=size by step {
+    for second in first..=size by step { all.push([first, second - first, size - second]) }
   }
 
   all
