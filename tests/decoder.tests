@@ -122,7 +122,7 @@ test "any format, in any pieces, sound or damaged, matches the plain version" (
   seed: u64,
   use_avx512: Bool,
 ) {
-  expect trial.run(seed, use_avx512) == none
+  expect trial.run(seed, streams.any_settings, use_avx512) == none
 }
 
 test "a whole text of each short size is decoded" {

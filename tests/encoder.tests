@@ -3,6 +3,7 @@ import random
 import ./plain { Settings }
 import ./samples
 import ./streams
+import ./trial
 import ./verdicts { written }
 
 fn foobar(alphabet: Str) -> List<Text> {
@@ -55,12 +56,8 @@ test "every way to cut a short input in three gives the same text" {
 test "any format, in any pieces, matches the plain version" (seed: u64, use_avx512: Bool) {
   var rng = random.new(seed)
   settings = streams.any_settings(edit rng)
-  size = rng.below([20, 300, 7000][rng.below(3)])
-  bytes = samples.bytes(edit rng, size)
-  format = streams.format_of(settings, use_avx512)
-  expected = plain.encode(settings, bytes)
-  expect streams.encode(format, bytes, streams.any_pieces(edit rng, size)) == expected
-  expect format.encode(bytes).bytes == expected
+  sample = trial.any_sample(edit rng, settings)
+  expect trial.is_written(edit rng, streams.format_of(settings, use_avx512), sample)
 }
 
 test "a whole input of each short size matches the plain version" {

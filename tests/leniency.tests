@@ -147,9 +147,16 @@ test "CRLF lines can't skip half of their break" {
   expect unbroken.with_leniency(skipped: each("\r", "\n")) succeeds
 }
 
-test "any settings are refused for a true reason, or else have none" (seed: u64) {
+test "any settings, with a separator or without, are refused for a true reason or else have none" (
+  seed: u64,
+) {
   var rng = random.new(seed)
-  settings = streams.any_settings(edit rng)
+  settings = if each(false, true) {
+    streams.any_separated_settings(edit rng)
+  } else {
+    streams.any_settings(edit rng)
+  }
+
   leniency = lenient_trial.any_leniency(edit rng, settings)
   reasons = plain_leniency.refusals(settings, leniency)
   _ = lenient_trial.format_of(settings, leniency) catch printable.LeniencyError(error) {
@@ -164,5 +171,5 @@ test "any lenient format, in any pieces, sound or damaged, matches the plain ver
   seed: u64,
   use_avx512: Bool,
 ) {
-  expect lenient_trial.run(seed, use_avx512) == none
+  expect lenient_trial.run(seed, streams.any_settings, use_avx512) == none
 }

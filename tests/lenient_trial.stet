@@ -6,7 +6,7 @@ import ./plain { Outcome, Settings }
 import ./plain_leniency { Leniency }
 import ./samples
 import ./streams
-import ./trial
+import ./trial { any_sample, damage, is_read_as, is_written }
 
 pub fn format_of(settings: Settings, leniency: Leniency, use_avx512: Bool = false) -> Format {
   streams.format_of(settings, use_avx512)
@@ -14,34 +14,22 @@ pub fn format_of(settings: Settings, leniency: Leniency, use_avx512: Bool = fals
 }
 
 // Returns what went wrong in the trial that `seed` stands for, or none.
-pub fn run(seed: u64, use_avx512: Bool, is_separated: Bool = false) -> Text? {
+pub fn run(seed: u64, any_settings: fn(edit random.Rng) -> Settings, use_avx512: Bool) -> Text? {
   var rng = random.new(seed)
-  settings = if is_separated {
-    streams.any_separated_settings(edit rng)
-  } else {
-    streams.any_settings(edit rng)
-  }
-
-  var leniency = any_leniency(edit rng, settings)
-  while not plain_leniency.refusals(settings, leniency).is_empty() {
-    leniency = any_leniency(edit rng, settings)
-  }
-
+  settings = any_settings(edit rng)
+  leniency = any_sound_leniency(edit rng, settings)
   format = format_of(settings, leniency, use_avx512)
-  size = rng.below([20, 300, 7000][rng.below(3)])
-  bytes = samples.bytes(edit rng, size)
-  text = plain.encode(settings, bytes)
-  if format.encode(bytes).bytes != text
-      or streams.encode(format, bytes, streams.any_pieces(edit rng, size)) != text {
+  sample = any_sample(edit rng, settings)
+  if not is_written(edit rng, format, sample) {
     return "the text differs, with {settings} and {leniency}"
   }
 
-  untidy = scramble(edit rng, settings, leniency, text)
-  if not is_read_as(edit rng, format, untidy, Outcome { bytes, fault: none }) {
+  untidy = scramble(edit rng, settings, leniency, sample.text)
+  if not is_read_as(edit rng, format, untidy, Outcome { bytes: sample.bytes, fault: none }) {
     return "the bytes didn't come back, with {settings} and {leniency}"
   }
 
-  broken = trial.damage(edit rng, settings, text)
+  broken = damage(edit rng, settings, sample.text)
   damaged = scramble(edit rng, settings, leniency, broken)
   if not is_read_as(edit rng, format, damaged, plain_leniency.decode(settings, leniency, damaged)) {
     return "damaged text was read differently, with {settings} and {leniency}"
@@ -50,9 +38,11 @@ pub fn run(seed: u64, use_avx512: Bool, is_separated: Bool = false) -> Text? {
   none
 }
 
-fn is_read_as(edit rng: random.Rng, format: Format, text: [u8], expected: Outcome) -> Bool {
-  streams.decode(format, text, streams.any_pieces(edit rng, text.size)) == expected
-    and streams.is_whole_decoding(format, text, expected)
+fn any_sound_leniency(edit rng: random.Rng, settings: Settings) -> Leniency {
+  loop {
+    leniency = any_leniency(edit rng, settings)
+    if plain_leniency.refusals(settings, leniency).is_empty() { return leniency }
+  }
 }
 
 // Many of these are refused, for each of the reasons.

@@ -1,8 +1,6 @@
 import printable { Encoder, Format, LineBreak, Padding }
-import random
 import ./lenient_trial
 import ./plain { Outcome, Settings }
-import ./plain_leniency
 import ./samples
 import ./streams
 import ./trial
@@ -161,26 +159,11 @@ test "any separated format, in any pieces, sound or damaged, matches the plain v
   seed: u64,
   use_avx512: Bool,
 ) {
-  expect trial.run(seed, use_avx512, is_separated: true) == none
+  expect trial.run(seed, streams.any_separated_settings, use_avx512) == none
 }
 
 test "so does any that's lenient too" (seed: u64, use_avx512: Bool) {
-  expect lenient_trial.run(seed, use_avx512, is_separated: true) == none
-}
-
-test "any lenient settings are refused with a separator for a true reason, or else have none" (
-  seed: u64,
-) {
-  var rng = random.new(seed)
-  settings = streams.any_separated_settings(edit rng)
-  leniency = lenient_trial.any_leniency(edit rng, settings)
-  reasons = plain_leniency.refusals(settings, leniency)
-  _ = lenient_trial.format_of(settings, leniency) catch printable.LeniencyError(error) {
-    expect reasons.has(error)
-    return
-  }
-
-  expect reasons.is_empty()
+  expect lenient_trial.run(seed, streams.any_separated_settings, use_avx512) == none
 }
 
 // A block is 4,096 characters, so these lines end with it, or a character to either side.

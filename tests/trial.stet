@@ -1,48 +1,49 @@
 // One random trial of the package against the plain version.
 
+import printable { Format }
 import random
 import ./plain { Outcome, Settings }
 import ./samples
 import ./streams
 
 // Returns what went wrong in the trial that `seed` stands for, or none.
-pub fn run(seed: u64, use_avx512: Bool, is_separated: Bool = false) -> Text? {
+pub fn run(seed: u64, any_settings: fn(edit random.Rng) -> Settings, use_avx512: Bool) -> Text? {
   var rng = random.new(seed)
-  settings = if is_separated {
-    streams.any_separated_settings(edit rng)
-  } else {
-    streams.any_settings(edit rng)
-  }
-
+  settings = any_settings(edit rng)
   format = streams.format_of(settings, use_avx512)
-  size = rng.below([20, 300, 7000][rng.below(3)])
-  bytes = samples.bytes(edit rng, size)
-
-  text = plain.encode(settings, bytes)
-  if streams.encode(format, bytes, streams.any_pieces(edit rng, size)) != text {
-    return "the text differs, with {settings}"
-  }
-
-  if format.encode(bytes).bytes != text { return "the whole text differs, with {settings}" }
-
-  if streams.decode(format, text, streams.any_pieces(edit rng, text.size))
-      != (Outcome { bytes, fault: none }) {
+  sample = any_sample(edit rng, settings)
+  if not is_written(edit rng, format, sample) { return "the text differs, with {settings}" }
+  if not is_read_as(edit rng, format, sample.text, Outcome { bytes: sample.bytes, fault: none }) {
     return "the bytes didn't come back, with {settings}"
   }
 
-  if not streams.is_whole_decoding(format, text, Outcome { bytes, fault: none }) {
-    return "the whole text was read differently, with {settings}"
-  }
-
-  damaged = damage(edit rng, settings, text)
-  outcome = streams.decode(format, damaged, streams.any_pieces(edit rng, damaged.size))
-  expected = plain.decode(settings, damaged)
-  if outcome != expected { return "damaged text was read differently, with {settings}" }
-  if not streams.is_whole_decoding(format, damaged, expected) {
-    return "the whole damaged text was read differently, with {settings}"
+  damaged = damage(edit rng, settings, sample.text)
+  if not is_read_as(edit rng, format, damaged, plain.decode(settings, damaged)) {
+    return "damaged text was read differently, with {settings}"
   }
 
   none
+}
+
+// Some bytes, and the plain version's text for them.
+pub data Sample { bytes: List<u8>, text: List<u8> }
+
+pub fn any_sample(edit rng: random.Rng, settings: Settings) -> Sample {
+  size = rng.below([20, 300, 7000][rng.below(3)])
+  bytes = samples.bytes(edit rng, size)
+  Sample { text: plain.encode(settings, bytes), bytes }
+}
+
+// This and `is_read_as` try the input both in random pieces and whole.
+pub fn is_written(edit rng: random.Rng, format: Format, sample: Sample) -> Bool {
+  pieces = streams.any_pieces(edit rng, sample.bytes.size)
+  streams.encode(format, sample.bytes, pieces) == sample.text
+    and format.encode(sample.bytes).bytes == sample.text
+}
+
+pub fn is_read_as(edit rng: random.Rng, format: Format, text: [u8], expected: Outcome) -> Bool {
+  streams.decode(format, text, streams.any_pieces(edit rng, text.size)) == expected
+    and streams.is_whole_decoding(format, text, expected)
 }
 
 // Changes, adds or removes a character, adds whole groups or a line break, or cuts the text, up to

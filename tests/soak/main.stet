@@ -11,21 +11,8 @@ import /tests/trial
 
 fn main() {
   for use_avx512 in [false, true] {
-    for seed in 0..15_000 {
-      if (trial.run(u64(seed), use_avx512) else lenient_trial.run(u64(seed), use_avx512))
-          is some(problem) {
-        panic("seed {seed}, AVX-512 {use_avx512}: {problem}")
-      }
-    }
-
-    for seed in 0..5000 {
-      problem = trial.run(u64(seed), use_avx512, is_separated: true)
-        else lenient_trial.run(u64(seed), use_avx512, is_separated: true)
-      if problem is some(text) {
-        panic("separated, seed {seed}, AVX-512 {use_avx512}: {text}")
-      }
-    }
-
+    run_trials(15_000, streams.any_settings, use_avx512)
+    run_trials(5000, streams.any_separated_settings, use_avx512)
     for alphabet in samples.alphabets {
       try_every_byte(alphabet, use_avx512)
       try_every_place(Settings { alphabet }, use_avx512)
@@ -42,6 +29,14 @@ fn main() {
   }
 
   try_long_skips()
+}
+
+fn run_trials(count: u64, any_settings: fn(edit random.Rng) -> Settings, use_avx512: Bool) {
+  for seed in 0..count {
+    problem = trial.run(seed, any_settings, use_avx512)
+      else lenient_trial.run(seed, any_settings, use_avx512)
+    if problem is some(text) { panic("seed {seed}, AVX-512 {use_avx512}: {text}") }
+  }
 }
 
 // The fault's position doesn't fit in 32 bits, and a gigabyte is skipped before it comes to light.
