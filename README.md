@@ -246,6 +246,6 @@ Making a format:
 - The wording of errors and faults.
 - That a program which could drop a stream isn't built. It's the compiler that checks this, and test/unfinished.py tries it on several kinds of mistake.
 - That a caller's release is quick (test/release.py), that one can say `must not panic` (slow/no_panics.py), and that publishing gives no warning about the claims (slow/publish.py). The gate doesn't run the last two.
-- That your program can add the package and use it, with no permissions. test/outside.py adds it to new programs outside this folder, and runs the four examples above and the tests in tests/ there.
+- That your program can add the package and use it, with no permissions. test/outside.py adds it to new programs outside this folder, and runs every example above and the tests in tests/ there.
 
 **Checked at run time:** the search for an alphabet's range tables isn't proved to find right ones. `Format.new` and `with_leniency` try its answer with a proved check, and use another method if that fails. The compiler also leaves a few dozen guards in the code, which the proofs show can't fail.

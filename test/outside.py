@@ -24,24 +24,13 @@ fn main() {
 }
 """
 
-example, giving_up_example, separator_example, lenient_example = readme_examples()
-shown = shown_in(example)
-assert shown == "Zm9vYmFy\nfooba\nstray character at position 4\n", shown
+examples = readme_examples()
+assert examples
 
 with program_with("local/printable") as app:
-    output = output_of(app, example)
-    assert output == shown, output
-
-    output = output_of(app, giving_up_example)
-    assert output == shown_in(giving_up_example) == "foo, stray character at position 4\n", output
-
-    output = output_of(app, separator_example)
-    assert output == shown_in(separator_example) == (
-        "MZXW-6YTB-OI\nDE:AD:BE:EF\nmisplaced line break at position 1\nMZXW-6YTB-OI\n"
-    ), output
-
-    output = output_of(app, lenient_example)
-    assert output == shown_in(lenient_example) == "foobar\n00011111\nstray character at position 3\n", output
+    for example in examples:
+        output = output_of(app, example)
+        assert output and output == shown_in(example), f"{example}printed:\n{output}"
 
     output = output_of(app, CASES)
     assert output == (
@@ -54,8 +43,8 @@ with program_with("local/printable") as app:
     ), output
 
 with program_with("vendor/printable") as app:
-    output = output_of(app, example.replace("local/printable", "vendor/printable"))
-    assert output == shown, output
+    output = output_of(app, examples[0].replace("local/printable", "vendor/printable"))
+    assert output == shown_in(examples[0]), output
 
 # The demo and the tests in tests/ use all that README.md offers, so they have to work outside too.
 with program_with("local/printable") as app:
