@@ -4,7 +4,7 @@ import ./plain { Settings }
 import ./samples
 import ./streams
 import ./trial
-import ./verdicts { verdict }
+import ./verdicts { outcome, verdict }
 
 // Returns the verdict on `text`, once the plain version has agreed with it.
 fn judged(settings: Settings, text: Str) -> Text {
@@ -108,6 +108,16 @@ test "whole groups aren't read past a line break that's still in doubt" {
   settings = Settings { alphabet: printable.base64, line_length: 8, line_break: :crlf }
   expect judged(settings, "Zm9v\r\nYmFy") == "misplaced line break at position 4"
   expect judged(settings, "Zm9v\rYmFy\n") == "stray character at position 4"
+}
+
+test "a fault after the last line withholds its padded group" {
+  settings = Settings { alphabet: printable.base64, line_length: 4, line_break: :crlf }
+  (text, fault) = each(
+    ("Zm9v\r\nYg==\r", "stray character at position 10"),
+    ("Zm9v\r\nYg==\r\n\r\n", "misplaced line break at position 12"),
+  )
+  expect judged(settings, text) == fault
+  expect outcome(streams.format_of(settings), text).bytes == "foo"
 }
 
 test "after a fault, the decoder gives nothing more" {

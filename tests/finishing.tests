@@ -16,6 +16,24 @@ test "an encoder writes its last bytes if it's finished, and not if it's given u
   }
 }
 
+fn given_up(format: Format, bytes: [u8]) -> Text {
+  var encoder = Encoder.new(format), out = List<u8>()
+  encoder.push(bytes, edit out)
+  encoder.give_up()
+  out.utf8_lossy()
+}
+
+test "an encoder that's given up ends no line" {
+  fingerprint = Format.new(printable.base16, line_length: 2).with_separator(':')
+  expect given_up(fingerprint, [0xde, 0xad]) == "DE:AD"
+
+  mail = Format.new(printable.base64, line_length: 76, line_break: :crlf)
+  expect given_up(mail, "foobar") == "Zm9vYmFy"
+
+  fours = Format.new(printable.base64, line_length: 4, line_break: :crlf)
+  expect given_up(fours, "foob") == "Zm9v\r\n"
+}
+
 test "finishing a decoder gives its last bytes" {
   var decoder = Decoder.new(base64), out = List<u8>()
   expect decoder.push("Zm9vYg==", edit out) succeeds

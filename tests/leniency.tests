@@ -23,6 +23,14 @@ test spaced {
   "Zm9v Yg= \n"        => "text cut short at position 8"
 }
 
+// `decode` has a shortcut for texts of this size, which has to leave these to the code that skips.
+test "a skipped character is found in a text that's as long as a token" {
+  format = Format.new(printable.base64).with_leniency(skipped: " ")
+  text = each("Zm9vYmFyZm9vYmFyZm9v Yg==", "Zm9vYmFyZm9vYmFyZm9vYg== ")
+  expect verdict(format, text) == "foobarfoobarfoob"
+  expect verdict(format, "Zm9vYmFyZm9vYmFyZm9v Yh==") == "nonzero leftover bits at position 22"
+}
+
 test "bytes come with the piece that completes their group" {
   var decoder = Decoder.new(spaced_format()), out = List<u8>()
   expect decoder.push("Zm 9\n", edit out) succeeds

@@ -84,6 +84,23 @@ test padded {
   "MY======"  => "line too long at position 4"
 }
 
+fn threes_format() -> Format {
+  Format.new(printable.base32, :optional('='), line_length: 3).with_separator('-')
+}
+
+expect written(threes_format(), "f") == "MY=-===-=="
+
+fn in_threes(text: Str) -> Text { verdict(threes_format(), text) }
+
+test in_threes {
+  "MY=-===-=="  => "f"
+  "MY"          => "f"
+  "MY-"         => "f"
+  "MY=-="       => "text cut short at position 5"
+  "MY-======"   => "misplaced line break at position 2"
+  "MY=-===-===" => "misplaced padding at position 10"
+}
+
 fn refusal(line_length: Int?, separator: Char) -> Text {
   format = Format.new(printable.base16, line_length: line_length)
   _ = format.with_separator(separator) catch error { return "{error}" }
@@ -137,6 +154,34 @@ test "a separator leaves no CRLF to skip half of" {
   format = Format.new(printable.base16, line_length: 2, line_break: :crlf).with_separator(':')
   expect verdict(format.with_leniency(skipped: "\r"), "66:\r6F") == "fo"
   expect verdict(format.with_leniency(skipped: "\n"), "66:\r6F") == "stray character at position 3"
+}
+
+test "half of a CRLF can only be skipped once the separator has replaced it" {
+  format = Format.new(printable.base16, line_length: 2, line_break: :crlf)
+  expect format.with_leniency(skipped: "\r") fails :half_of_line_break('\r')
+  expect written(format.with_separator(':').with_leniency(skipped: "\r"), "fo") == "66:6F"
+}
+
+test "a separator that has been replaced is a stray character" {
+  format = fingerprint_format().with_separator('-')
+  expect verdict(format, "66-6F") == "fo"
+  expect verdict(format, "66:6F") == "stray character at position 2"
+}
+
+test "lines count again once a skipped separator is replaced" {
+  format = fingerprint_format().with_leniency(skipped: ":").with_separator('-')
+  expect verdict(format, "6:6-6F") == "fo"
+  expect verdict(format, "66:6F") == "line too long at position 3"
+}
+
+test "a stand-in that has been dropped can be the separator" {
+  format = Format.new(printable.base16, line_length: 2).with_leniency(stand_ins: [('O', '0')])
+  expect outcome(format, "6O") == Outcome { bytes: [0x60], fault: none }
+  expect format.with_separator('O') fails :separator_has_value
+
+  strict = format.with_leniency()
+  expect verdict(strict, "6O") == "stray character at position 1"
+  expect written(strict.with_separator('O'), "fo") == "66O6F"
 }
 
 test "a separator can't be a stand-in or another case, whichever comes first" {
