@@ -3,7 +3,7 @@
 
 pub module
 
-part encoder, decoder, leniency, reader, separator, stretches, whole, proofs/decoder
+part encoder, decoder, endings, leniency, reader, separator, stretches, whole, proofs/decoder
 
 import ./meanings
 import ./model/accepting { ending_is_accepted, ends_soundly, is_last_line }
