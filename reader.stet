@@ -33,6 +33,13 @@ type Reader {
   sifted: ProofOnly<List<u8>> = proof_only([]),
 }
 
+// Returns a Reader for the rest of a text whose first `size` characters have been decoded. They're
+// whole groups and full lines, and `_front` is those characters without their stand-ins.
+inline fn Reader.after_front(format: Format, size: Size, _front: ProofOnly<List<u8>>) -> Reader {
+  proof read_is_consistent(format.rules(), Reading {}, _front)
+  Reader { format, position: size, seen: proof_only(reading_of(format.rules(), _front)) }
+}
+
 spec fn Reader.rules(self) -> Rules { @format.rules() }
 
 // Where the text that was given has the cleaned text's character number `at`.

@@ -15,10 +15,11 @@ pub fn Format.encode(self, bytes: [u8]) -> Text {
     return @encoding.short_text(bytes, @padded_to, @filler)
   }
 
-  @encode_any(bytes)
+  @encode_as_one_piece(bytes)
 }
 
-fn Format.encode_any(self, bytes: [u8]) -> Text {
+// Writes as an Encoder does, but holds nothing back, and allocates the text once.
+fn Format.encode_as_one_piece(self, bytes: [u8]) -> Text {
   claim result.bytes == @rules().text(bytes)
 
   var size = @padded_size((bytes.size * 8).ceil_div(@bits))
@@ -48,15 +49,23 @@ pub fn Format.decode(self, text: [u8]) -> List<u8> fails Fault {
     return bytes
   }
 
-  @decode_any(text)
+  @decode_as_one_piece(text)
 }
 
+// With this choice in `decode` itself, the compiler inlines neither way, which slows short texts.
+fn Format.decode_as_one_piece(self, text: [u8]) -> List<u8> fails Fault {
+  claim if succeeds { @flaw_in(text) is none and result == @bytes_of(text) }
+  claim if fails fault { is_same_fault(@flaw_in(text), fault) }
+
+  if @skipper is none { @decode_without_skips(text) } else { @decode_with_skips(text) }
+}
+
+// Skipped characters may be anywhere, so this takes no shortcut.
 fn Format.decode_with_skips(self, text: [u8]) -> List<u8> fails Fault {
   claim if succeeds { @flaw_in(text) is none and result == @bytes_of(text) }
   claim if fails fault { is_same_fault(@flaw_in(text), fault) }
 
-  var decoder = Decoder.new(self), out = List<u8>()
-  out.reserve_exact(text.size * @bits / 8 + spare_room)
+  var decoder = Decoder.new(self), out = @room_to_decode(text)
   decoder.push(text, edit out) catch fault {
     decoder.give_up()
     fail fault
@@ -66,91 +75,89 @@ fn Format.decode_with_skips(self, text: [u8]) -> List<u8> fails Fault {
   out
 }
 
-fn Format.decode_any(self, text: [u8]) -> List<u8> fails Fault {
-  claim if succeeds { @flaw_in(text) is none and result == @bytes_of(text) }
+// A sound text usually takes two steps of vector code, one for its front and one for its ending.
+// Anything else is left to a Reader, which is what finds every fault.
+fn Format.decode_without_skips(self, text: [u8]) -> List<u8> fails Fault {
+  spec own = respelled(@letters(), text)
 
+  proved require @skipper is none
+  claim if succeeds { @flaw_in(text) is none and result == @bytes_of(text) }
   claim if fails fault { is_same_fault(@flaw_in(text), fault) }
 
-  if @skipper is not none { return @decode_with_skips(text) }
-
-  var out = List<u8>()
-  out.reserve_exact(text.size * @bits / 8 + spare_room)
-
-  spec own = respelled(@letters(), text)
   prove @flaw_in(text) == flaw_in(@rules(), own) and @bytes_of(text) == bytes_of(@rules(), own)
-  proof passes_over_nothing(@rules(), Reading {}, own[..0], out)
-  var used: Size = 0
-  if @layout is some(layout) {
-    if @decoding.reads_lines(layout) {
-      content = text.strip_suffix(@newline.characters()) else text
-      used = @read_full_lines(layout, content, proof_only(Reading {}), edit out)
+  var out = @room_to_decode(text)
+  (used, end) = @read_front(text, edit out)
+  if @read_ending(text, used, end, edit out) { return out }
 
-      // The ending is respelled where it lies.
-      proof respelled_part(@letters(), text, used, content.size)
-
-      // A last break has no stand-ins.
-      prove content.size == text.size or own[content.size..] == @rules().newline
-      prove respelled(@letters(), content)[..used] == own[..used] and out[0..] == out
-      if 0 < content.size - used <= layout.length
-          and @read_ending(content[used..], proof_only(own), proof_only(used), edit out) {
-        return out
-      }
-    }
-  } else {
-    // The ending keeps enough characters to fill a cell.
-    front = text[..max(text.size - decoding.min_short - 8, 0) & -8]
-    used = @read_run(front, proof_only(Reading {}), edit out)
-    prove respelled(@letters(), front)[..used] == own[..used]
-
-    // The ending is respelled where it lies.
-    proof respelled_part(@letters(), text, used, text.size)
-    if text.size - used <= decoding.max_short
-        and @read_ending(text[used..], proof_only(own), proof_only(used), edit out) {
-      return out
-    }
-  }
-
-  // Anything else is left to a Reader, which is what finds every fault.
-  prove used <= text.size and passes_over(@rules(), Reading {}, own[..used], out, 0)
-  proof read_is_consistent(@rules(), Reading {}, own[..used])
   proof read_joins(@rules(), Reading {}, own[..used], own[used..])
   prove own[..used] + own[used..] == own
-  var reader = Reader {
-    format: self,
-    position: used,
-    seen: proof_only(reading_of(@rules(), own[..used])),
-  }
-
+  var reader = Reader.after_front(self, used, proof_only(own[..used]))
   reader.read(text[used..], edit out)
   reader.finish(edit out)
   out
 }
 
-// Appends the bytes of a text's last characters, or returns false if they aren't sound. They come
-// after `_used` characters of `_text`, which has no stand-ins, and before any last break.
-fn Format.read_ending(
-  self,
-  ending: [u8],
-  _text: ProofOnly<List<u8>>,
-  _used: ProofOnly<Size>,
-  edit out: List<u8>,
-) -> Bool {
-  proved require _used + ending.size <= _text.size
-    and respelled(@letters(), ending) == _text[_used.._used + ending.size]
-  proved require passes_over(@rules(), Reading {}, _text[.._used], out, 0)
-  proved require is_last_line(@rules(), _text, _used, _used + ending.size)
+// Returns an empty list that the bytes of `text` will fit in.
+inline fn Format.room_to_decode(self, text: [u8]) -> List<u8> {
+  var out = List<u8>()
+  out.reserve_exact(text.size * @bits / 8 + spare_room)
+  out
+}
+
+// Decodes the full lines that `text` begins with, or most of its groups if it has no lines. Returns
+// where that stopped, and where the ending after it stops, which is before any last break. The
+// ending is empty if what's left is too much for `read_ending`.
+inline fn Format.read_front(self, text: [u8], edit out: List<u8>) -> (Size, Size) {
+  spec own = respelled(@letters(), text)
+
+  proved require out.is_empty()
+  claim result.0 <= result.1 <= text.size
+  claim passes_over(@rules(), Reading {}, own[..result.0], out, 0)
+  claim result.0 == result.1 or is_last_line(@rules(), own, result.0, result.1)
+
+  proof passes_over_nothing(@rules(), Reading {}, own[..0], out)
+  layout = @layout else {
+    // Any eight characters are whole groups, and are more than a text's padding. So the front is a
+    // multiple of eight, and leaves an ending whose data is enough for the vector code.
+    front = text[..max(text.size - decoding.min_short - 8, 0) & -8]
+    used = @read_run(front, proof_only(Reading {}), edit out)
+    prove respelled(@letters(), front)[..used] == own[..used] and out[0..] == out
+    return (used, if text.size - used <= decoding.max_short { text.size } else { used })
+  }
+
+  if not @decoding.reads_lines(layout) { return (0, 0) }
+
+  content = text.strip_suffix(@newline.characters()) else text
+  used = @read_full_lines(layout, content, proof_only(Reading {}), edit out)
+
+  // A last break has no stand-ins.
+  prove content.size == text.size or own[content.size..] == @rules().newline
+  prove respelled(@letters(), content)[..used] == own[..used] and out[0..] == out
+  (used, if content.size - used <= layout.length { content.size } else { used })
+}
+
+// Appends the bytes of `text[start..end]`, which is the rest of its data and padding, or returns
+// false if that's empty or isn't sound.
+inline fn Format.read_ending(self, text: [u8], start: Size, end: Size, edit out: List<u8>) -> Bool {
+  spec own = respelled(@letters(), text)
+
+  proved require start <= end <= text.size
+  proved require passes_over(@rules(), Reading {}, own[..start], out, 0)
+  proved require start == end or is_last_line(@rules(), own, start, end)
   claim if result {
-    flaw_in(@rules(), _text) is none and out == bytes_of(@rules(), _text)
+    flaw_in(@rules(), own) is none and out == bytes_of(@rules(), own)
   } else {
     out == old out
   }
 
+  ending = text[start..end]
+  proof respelled_part(@letters(), text, start, end)
   size = @data_size(ending) else return false
   is_sound = @decoding.decode_short(ending[..size], edit out)
   proof if is_sound {
     reads_as_respelled(@letters(), ending[..size])
     respelled_part(@letters(), ending, 0, size)
-    ending_is_accepted(@rules(), _text, _used, _used + ending.size, size, old out, out)
+    ending_is_accepted(@rules(), own, start, end, size, old out, out)
   }
 
   is_sound
