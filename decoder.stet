@@ -183,3 +183,42 @@ pub fn Decoder.give_up(take self) {
 
   Decoder { .. } = take self
 }
+
+// What the model makes of `text`, once it's cleaned.
+spec fn Reader.reading_of(self, text: [u8]) -> Reading {
+  reading_of(@rules(), @format.cleaning().cleaned(text))
+}
+
+spec fn Reader.has_read(self, text: [u8]) -> Bool {
+  @is_valid()
+    and @seen == @reading_of(text)
+    and @position == text.size
+    and @sifted == if @format.skipper is none { [] } else { text }
+}
+
+spec fn Reader.would_find(self, text: [u8], fault: Fault) -> Bool {
+  is_same_fault(@format.cleaning().placed(text, @reading_of(text).flaw), fault)
+}
+
+// Reads the piece that follows `_before`, as it was given. `kept` is scratch space.
+inline fn Reader.read_piece(
+  edit self,
+  _before: ProofOnly<List<u8>>,
+  text: [u8],
+  edit kept: List<u8>,
+  edit out: List<u8>,
+) fails Fault {
+  spec all = _before + text
+
+  proved require @has_read(_before) and @position + text.size <= Int.max_value()
+  claim @format == old @format and adds_bytes(@rules(), old @seen, @reading_of(all), old out, out)
+  claim if succeeds { @has_read(all) }
+  claim if fails fault { @would_find(all, fault) }
+
+  proof cleaned_joins(@rules(), @format.cleaning(), _before, text)
+  proof positions_are_inside(@rules(), @format.cleaning().cleaned(all))
+  match @format.skipper {
+    some(skipper) => @read_blocks(skipper, text, edit kept, edit out)
+    none => @read(text, edit out)
+  }
+}

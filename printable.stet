@@ -3,7 +3,16 @@
 
 pub module
 
-part encoder, decoder, endings, leniency, reader, separator, stretches, whole, proofs/decoder
+part encoder
+part decoder
+part endings
+part leniency
+part reader
+part separator
+part sifting
+part stretches
+part whole
+part proofs/decoder
 
 import ./meanings
 import ./model/accepting { ending_is_accepted, ends_soundly, is_last_line }

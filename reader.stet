@@ -160,7 +160,7 @@ inline fn Reader.read_groups(edit self, text: [u8], edit out: List<u8>) -> Size 
   claim adds_bytes(@rules(), old @seen, @seen, old out, out)
 
   proof last_group(@rules(), @seen)
-  used = @format.read_groups(text, @seen, edit @column, edit @unwrapped, edit out)
+  used = @format.read_stretch(text, @seen, edit @column, edit @unwrapped, edit out)
   proof read_is_consistent(@rules(), @seen, own[..used])
   @position += used
   @seen = proof_only(read(@rules(), @seen, own[..used]))

@@ -5,7 +5,7 @@ part of printable
 // text with its stand-ins replaced.
 
 // Decodes whole groups from the start of `text`, and returns how much of it they took.
-fn Format.read_groups(
+fn Format.read_stretch(
   self,
   text: [u8],
   seen: ProofOnly<Reading>,
