@@ -56,12 +56,13 @@ Fault is Shown {
 pub unique type Decoder {
   reader: Reader,
   fault: Fault? = none,
-  // Scratch space for the characters of a block that aren't skipped.
-  kept: List<u8> = [],
+  // If the format skips characters, the text goes through this on its way to the Reader.
+  sifter: Sifter? = none,
   // All the text that has been pushed, and all the bytes that have been appended for it.
   pub readonly input: ProofOnly<List<u8>> = proof_only([]),
   pub readonly output: ProofOnly<List<u8>> = proof_only([]),
 } must finish
+  claim @sifter?.skipper == @reader.format.skipper
   claim @output == given(@reader.rules(), @reader.reading_of(@input))
       and (if @fault is some(fault) {
         @reader.would_find(@input, fault)
@@ -84,12 +85,11 @@ pub inline fn Decoder.new(format: Format) -> Decoder {
     and result.cleaning() == format.cleaning()
   claim result.input.is_empty() and result.output.is_empty()
 
-  // Without its line breaks, a text has no lines.
-  if format.skipper is some(skipper) and skipper.skips(format.newline.characters()[0]) {
-    return Decoder { reader: Reader { format: Format { ..format, layout: none } } }
-  }
+  skipper = format.skipper else return Decoder { reader: Reader { format } }
 
-  Decoder { reader: Reader { format } }
+  // Without its newlines, a text has no lines.
+  layout = if skipper.skips(format.newline.characters()[0]) { none } else { format.layout }
+  Decoder { reader: Reader { format: Format { ..format, layout } }, sifter: Sifter { skipper } }
 }
 
 // Appends the bytes of each group that `text` completes to `out`. If it fails, `out` still gets
@@ -114,12 +114,22 @@ pub inline fn Decoder.push(edit self, text: [u8], edit out: List<u8>) fails Faul
   @input = proof_only(@input + text)
   if @fault is some(fault) { fail fault }
 
+  // The part that fits is read first, in case it has a fault.
+  piece = text.first_items(max_text_size - @reader.position)
+  proof {
+    cleaned_joins(@rules(), @cleaning(), old @input, piece)
+    cleaned_joins(@rules(), @cleaning(), old @input + piece, text[piece.size..])
+    positions_are_inside(@rules(), @cleaning().cleaned(old @input + piece))
+  }
+
   {
-    if @reader.position.checked_add(text.size) is none {
-      @reader.read_to_limit(proof_only(old @input), text, edit @kept, edit out)
+    if edit @sifter is some(sifter) {
+      sifter.read(edit @reader, piece, edit out)
+    } else {
+      @reader.read(piece, edit out)
     }
 
-    @reader.read_piece(proof_only(old @input), text, edit @kept, edit out)
+    if piece.size < text.size { fail text_too_long }
   } catch fault {
     @fault = fault
     @output = proof_only(@output + out[(old out).size..])
@@ -127,30 +137,6 @@ pub inline fn Decoder.push(edit self, text: [u8], edit out: List<u8>) fails Faul
   }
 
   @output = proof_only(@output + out[(old out).size..])
-}
-
-// Reads the part of `text` that fits, in case that has a fault, and refuses the rest.
-fn Reader.read_to_limit(
-  edit self,
-  _before: ProofOnly<List<u8>>,
-  text: [u8],
-  edit kept: List<u8>,
-  edit out: List<u8>,
-) -> never fails Fault {
-  spec all = _before + text
-  spec bytes = given(old @rules(), old @seen)
-
-  proved require @has_read(_before) and @position + text.size > max_text_size
-  claim @format == old @format and (old out).is_prefix_of(out)
-  claim if fails fault {
-    @would_find(all, fault) and adds_bytes(@rules(), old @seen, @reading_of(all), old out, out)
-      or is_cut_off(@rules(), @format.cleaning(), all, bytes + out[(old out).size..], fault)
-  }
-
-  room = max_text_size - @position
-  proof cleaned_joins(@rules(), @format.cleaning(), _before + text[..room], text[room..])
-  @read_piece(proof_only(_before), text[..room], edit kept, edit out)
-  fail text_too_long
 }
 
 // Checks that the text may end here, and appends the bytes of its last group if that's short.
@@ -198,27 +184,4 @@ spec fn Reader.has_read(self, text: [u8]) -> Bool {
 
 spec fn Reader.would_find(self, text: [u8], fault: Fault) -> Bool {
   is_same_fault(@format.cleaning().placed(text, @reading_of(text).flaw), fault)
-}
-
-// Reads the piece that follows `_before`, as it was given. `kept` is scratch space.
-inline fn Reader.read_piece(
-  edit self,
-  _before: ProofOnly<List<u8>>,
-  text: [u8],
-  edit kept: List<u8>,
-  edit out: List<u8>,
-) fails Fault {
-  spec all = _before + text
-
-  proved require @has_read(_before) and @position + text.size <= Int.max_value()
-  claim @format == old @format and adds_bytes(@rules(), old @seen, @reading_of(all), old out, out)
-  claim if succeeds { @has_read(all) }
-  claim if fails fault { @would_find(all, fault) }
-
-  proof cleaned_joins(@rules(), @format.cleaning(), _before, text)
-  proof positions_are_inside(@rules(), @format.cleaning().cleaned(all))
-  match @format.skipper {
-    some(skipper) => @read_blocks(skipper, text, edit kept, edit out)
-    none => @read(text, edit out)
-  }
 }

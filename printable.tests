@@ -78,8 +78,8 @@ fn near_limit(room: Size, text: Str) -> Text {
   format = Format.new(base64).with_leniency(skipped: skipped)
   var verdicts = Set<Text>()
   for cut in 0..=text.size {
-    var decoder = Decoder { reader: Reader { format, position: Int.max_value() - room } }
-    var out = List<u8>(), verdict = "accepted"
+    var decoder = Decoder.new(format), out = List<u8>(), verdict = "accepted"
+    decoder.reader.position = Int.max_value() - room
     for piece in [text[..cut], text[cut..], ""] {
       decoder.push(piece, edit out) catch _ {}
     }

@@ -3,69 +3,65 @@ part of printable
 // Reads the text of a format that skips characters. They're taken out a block at a time, what's
 // kept is read like any other text, and positions are then moved to where the given text has them.
 
-fn Reader.read_blocks(
-  edit self,
-  skipper: Skipper,
-  text: [u8],
-  edit kept: List<u8>,
-  edit out: List<u8>,
-) fails Fault {
-  spec all = old @sifted + text
+// `kept` is scratch space for the characters of a block that aren't skipped.
+type Sifter { skipper: Skipper, kept: List<u8> = [] }
 
-  proved require @format.skipper == skipper
-    and @has_read(@sifted)
-    and @position + text.size <= Int.max_value()
-  claim @format == old @format and adds_bytes(@rules(), old @seen, @reading_of(all), old out, out)
-  claim if succeeds { @has_read(all) }
-  claim if fails fault { @would_find(all, fault) }
+// Gives `reader` the characters of `text` that aren't skipped.
+fn Sifter.read(edit self, edit reader: Reader, text: [u8], edit out: List<u8>) fails Fault {
+  spec all = old reader.sifted + text
+
+  proved require reader.format.skipper == @skipper
+    and reader.has_read(reader.sifted)
+    and reader.position + text.size <= Int.max_value()
+  claim @skipper == old @skipper and reader.format == old reader.format
+  claim adds_bytes(reader.rules(), old reader.seen, reader.reading_of(all), old out, out)
+  claim if succeeds { reader.has_read(all) }
+  claim if fails fault { reader.would_find(all, fault) }
 
   var at: Size = 0
   while at < text.size {
     decreases text.size - at
+    invariant at <= text.size and @skipper == old @skipper and reader.format == old reader.format
 
     // Between blocks, every position points into the text as it was given.
-    invariant at <= text.size and @format == old @format and @has_read(old @sifted + text[..at])
-    invariant adds_bytes(@rules(), old @seen, @seen, old out, out)
+    invariant reader.has_read(old reader.sifted + text[..at])
+    invariant adds_bytes(reader.rules(), old reader.seen, reader.seen, old out, out)
 
     block = text[at..].first_items(block_characters)
-    prove @sifted + block + text[at + block.size..] == all
-    proof cleaned_joins(@rules(), @format.cleaning(), @sifted + block, text[at + block.size..])
-    @read_block(skipper, block, edit kept, edit out)
+    spec rest = text[at + block.size..]
+    prove reader.sifted + block + rest == all
+    proof cleaned_joins(reader.rules(), reader.format.cleaning(), reader.sifted + block, rest)
+    @read_block(edit reader, block, edit out)
     at += block.size
   }
 }
 
 // While a block is read, the positions from its start on count only the kept characters. Those that
 // outlast it are then moved to where the block has them, so the block needn't be stored.
-fn Reader.read_block(
-  edit self,
-  skipper: Skipper,
-  text: [u8],
-  edit kept: List<u8>,
-  edit out: List<u8>,
-) fails Fault {
-  spec all = old @sifted + text
+fn Sifter.read_block(edit self, edit reader: Reader, text: [u8], edit out: List<u8>) fails Fault {
+  spec all = old reader.sifted + text
 
-  proved require @format.skipper == skipper
-    and @has_read(@sifted)
-    and @position + text.size <= Int.max_value()
-  claim @format == old @format and adds_bytes(@rules(), old @seen, @reading_of(all), old out, out)
-  claim if succeeds { @has_read(all) }
-  claim if fails fault { @would_find(all, fault) }
+  proved require reader.format.skipper == @skipper
+    and reader.has_read(reader.sifted)
+    and reader.position + text.size <= Int.max_value()
+  claim @skipper == old @skipper and reader.format == old reader.format
+  claim adds_bytes(reader.rules(), old reader.seen, reader.reading_of(all), old out, out)
+  claim if succeeds { reader.has_read(all) }
+  claim if fails fault { reader.would_find(all, fault) }
 
-  proof cleaned_joins(@rules(), @format.cleaning(), @sifted, text)
-  proof positions_are_inside(@rules(), @format.cleaning().cleaned(all))
-  skipper.sift(text, edit kept)
-  block = Block { start: @position, text, kept_size: kept.size }
-  @read(kept, edit out) catch fault {
-    proof if @reading_of(all).flaw is some(flaw) {
-      place_joins(skipper.set, old @sifted, text, flaw.position)
+  proof cleaned_joins(reader.rules(), reader.format.cleaning(), reader.sifted, text)
+  proof positions_are_inside(reader.rules(), reader.format.cleaning().cleaned(all))
+  @skipper.sift(text, edit @kept)
+  block = Block { start: reader.position, text, kept_size: @kept.size }
+  reader.read(@kept, edit out) catch fault {
+    proof if reader.reading_of(all).flaw is some(flaw) {
+      place_joins(@skipper.set, old reader.sifted, text, flaw.position)
     }
 
-    fail Fault { ..fault, position: block.locate(skipper, fault.position) }
+    fail Fault { ..fault, position: block.locate(@skipper, fault.position) }
   }
 
-  @restore_positions(skipper, block)
+  reader.restore_positions(@skipper, block)
 }
 
 fn Reader.restore_positions(edit self, skipper: Skipper, block: Block) {
