@@ -23,21 +23,21 @@ pub data Fault { kind: FaultKind, position: Int }
 
 // A position has to fit an Int, so a Decoder reads no more than this, and refuses the character
 // after. That fault has no kind of its own, since a new kind would break callers' matches.
-const max_text_size = Int.max_value()
+internal const max_text_size = Int.max_value()
 const text_too_long = Fault { kind: :line_too_long, position: max_text_size }
 
 // Says whether `text` is too long, has no other fault in the part that fits, and gave `bytes` for
 // the whole groups of that part.
-internal spec fn is_cut_off(
+internal spec fn is_refused_as_too_long(
   rules: Rules,
   cleaning: Cleaning,
   text: [u8],
   bytes: [u8],
   fault: Fault,
 ) -> Bool {
-  if text.size < 1 << 63 { return false }
+  if text.size <= max_text_size { return false }
 
-  state = reading_of(rules, cleaning.cleaned(text[..(1 << 63) - 1]))
+  state = reading_of(rules, cleaning.cleaned(text[..max_text_size]))
   fault == text_too_long and state.flaw is none and bytes == given(rules, state)
 }
 
@@ -70,7 +70,7 @@ pub unique type Decoder {
         @reader.has_read(@input)
       })
     or @fault is some(fault)
-      and is_cut_off(@reader.rules(), @reader.format.cleaning(), @input, @output, fault)
+      and is_refused_as_too_long(@reader.rules(), @reader.format.cleaning(), @input, @output, fault)
 
 // The rules that it holds the cleaned text to.
 internal spec fn Decoder.rules(self) -> Rules { @reader.rules() }
@@ -107,7 +107,7 @@ pub inline fn Decoder.push(edit self, text: [u8], edit out: List<u8>) fails Faul
   claim if fails fault {
     is_same_fault(@cleaning().placed(@input, state.flaw), fault)
         and @output == given(@rules(), state)
-      or is_cut_off(@rules(), @cleaning(), @input, @output, fault)
+      or is_refused_as_too_long(@rules(), @cleaning(), @input, @output, fault)
   }
 
   proof cleaned_joins(@reader.rules(), @reader.format.cleaning(), @input, text)
@@ -154,7 +154,7 @@ pub fn Decoder.finish(take self, edit out: List<u8>) fails Fault {
   claim if fails fault {
     is_same_fault(@cleaning().placed(@input, flaw_in(@rules(), cleaned)), fault)
         and @output + out[(old out).size..] == bytes_of(@rules(), cleaned)
-      or is_cut_off(@rules(), @cleaning(), @input, @output, fault) and out == old out
+      or is_refused_as_too_long(@rules(), @cleaning(), @input, @output, fault) and out == old out
   }
 
   Decoder { reader, fault: earlier, .. } = take self

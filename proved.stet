@@ -11,7 +11,9 @@ import ./model/reading { bytes_of, flaw_in, given, is_same_fault, reading_of }
 import ./model/reasons { fault_has_reason, has_reason }
 import ./model/separators { is_read_as_lf, is_written_as_lf, swapped, with_lf }
 import ./model/writing { text_lacks_separator }
-import ./printable { Decoder, Encoder, Fault, Format, SeparatorError, is_cut_off }
+import ./printable {
+  Decoder, Encoder, Fault, Format, SeparatorError, is_refused_as_too_long, max_text_size,
+}
 
 // What I encode, I get back when I decode it.
 pub fn round_trip(format: Format, bytes: [u8]) -> List<u8> fails Fault {
@@ -170,7 +172,7 @@ pub fn encode_in_pieces(format: Format, pieces: [List<u8>]) -> List<u8> {
 }
 
 // So are the bytes and the fault, however I divide the text. One that reaches 2^63 characters
-// may be cut off there.
+// may be refused as too long.
 pub fn decode_in_pieces(format: Format, pieces: [List<u8>], edit bytes: List<u8>) fails Fault {
   spec text = joined(pieces)
   spec rules = format.cleaning().relaxed(format.rules())
@@ -182,7 +184,7 @@ pub fn decode_in_pieces(format: Format, pieces: [List<u8>], edit bytes: List<u8>
   claim if fails fault {
     is_same_fault(format.flaw_in(text), fault) and bytes == old bytes + format.bytes_of(text)
       or (old bytes).is_prefix_of(bytes)
-        and is_cut_off(rules, format.cleaning(), text, bytes[(old bytes).size..], fault)
+        and is_refused_as_too_long(rules, format.cleaning(), text, bytes[(old bytes).size..], fault)
   }
 
   var decoder = Decoder.new(format)
@@ -206,5 +208,8 @@ pub fn decode_in_pieces(format: Format, pieces: [List<u8>], edit bytes: List<u8>
 
   decoder.finish(edit bytes)
 }
+
+// The claims that allow a text to be refused as too long take this limit from the code.
+claim max_text_size == (1 << 63) - 1
 
 spec fn joined(pieces: [List<u8>]) -> [u8] { pieces.flat_map(piece => piece) }

@@ -111,7 +111,7 @@ fn Reader.read(edit self, text: [u8], edit out: List<u8>) fails Fault {
   spec own = respelled(old @format.letters(), text)
   spec after = read(rules, old @seen, own)
 
-  proved require @is_valid() and @position + text.size <= Int.max_value()
+  proved require @is_valid() and @position + text.size <= max_text_size
   claim @format == old @format and adds_bytes(rules, old @seen, after, old out, out)
   claim if succeeds { @is_valid() and @seen == after }
   claim if fails fault { is_same_fault((old self).placed(after.flaw), fault) }
@@ -151,7 +151,7 @@ inline fn Reader.read_groups(edit self, text: [u8], edit out: List<u8>) -> Size 
   spec own = respelled(old @format.letters(), text)
 
   require @is_between_groups()
-  proved require @is_valid() and @position + text.size <= Int.max_value()
+  proved require @is_valid() and @position + text.size <= max_text_size
   claim result <= text.size
     and @position == old @position + result
     and @format == old @format
@@ -171,7 +171,7 @@ fn Reader.read_character(edit self, character: u8, edit out: List<u8>) fails Fau
   spec own = (old @format).letters().own(character)
   spec after = step(old @rules(), old @seen, own)
 
-  proved require @is_valid() and @position < Int.max_value()
+  proved require @is_valid() and @position < max_text_size
   claim @format == old @format and adds_bytes(@rules(), old @seen, after, old out, out)
   claim if succeeds {
     @position == old @position + 1 and @is_valid() and @seen == after
@@ -207,7 +207,7 @@ fn Reader.read_value(edit self, value: u8, edit out: List<u8>) fails Fault {
   spec character = item(old @rules().alphabet, value)
   spec after = step(old @rules(), old @seen, character)
 
-  proved require @is_valid() and @pending_break is none and @position < Int.max_value()
+  proved require @is_valid() and @pending_break is none and @position < max_text_size
   proved require value < 64 and value == value_of(@rules().alphabet, character)
   claim @format == old @format and @position == old @position
   claim adds_bytes(@rules(), old @seen, after, old out, out)
@@ -235,7 +235,7 @@ fn Reader.read_padding(edit self) fails Fault {
 
   proved require @is_valid()
     and @pending_break is none
-    and @position < Int.max_value()
+    and @position < max_text_size
     and @rules().pad is not none
   claim @format == old @format and @position == old @position and after.data == (old @seen).data
   claim if succeeds { @agrees_with(after) }

@@ -12,7 +12,7 @@ fn Sifter.read(edit self, edit reader: Reader, text: [u8], edit out: List<u8>) f
 
   proved require reader.format.skipper == @skipper
     and reader.has_read(reader.sifted)
-    and reader.position + text.size <= Int.max_value()
+    and reader.position + text.size <= max_text_size
   claim @skipper == old @skipper and reader.format == old reader.format
   claim adds_bytes(reader.rules(), old reader.seen, reader.reading_of(all), old out, out)
   claim if succeeds { reader.has_read(all) }
@@ -43,7 +43,7 @@ fn Sifter.read_block(edit self, edit reader: Reader, text: [u8], edit out: List<
 
   proved require reader.format.skipper == @skipper
     and reader.has_read(reader.sifted)
-    and reader.position + text.size <= Int.max_value()
+    and reader.position + text.size <= max_text_size
   claim @skipper == old @skipper and reader.format == old reader.format
   claim adds_bytes(reader.rules(), old reader.seen, reader.reading_of(all), old out, out)
   claim if succeeds { reader.has_read(all) }
@@ -95,7 +95,7 @@ fn Reader.restore_positions(edit self, skipper: Skipper, block: Block) {
 type Block { start: Position, text: [u8], kept_size: Size }
 
 spec fn Block.is_sifted_by(self, skipper: Skipper) -> Bool {
-  @kept_size == skipper.set.kept(@text).size and @start + @text.size <= Int.max_value()
+  @kept_size == skipper.set.kept(@text).size and @start + @text.size <= max_text_size
 }
 
 // A position before the block already points into the text as it was given.
