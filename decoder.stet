@@ -88,8 +88,16 @@ pub inline fn Decoder.new(format: Format) -> Decoder {
   skipper = format.skipper else return Decoder { reader: Reader { format } }
 
   // Without its newlines, a text has no lines.
-  layout = if skipper.skips(format.newline.characters()[0]) { none } else { format.layout }
-  Decoder { reader: Reader { format: Format { ..format, layout } }, sifter: Sifter { skipper } }
+  line_length = if skipper.skips(format.newline.characters()[0]) {
+    none
+  } else {
+    format.line_length
+  }
+
+  Decoder {
+    reader: Reader { format: Format { ..format, line_length } },
+    sifter: Sifter { skipper },
+  }
 }
 
 // Appends the bytes of each group that `text` completes to `out`. If it fails, `out` still gets

@@ -97,7 +97,7 @@ pub fn Encoder.give_up(take self) {
 
 // The usual lines of base64 hold whole groups, so `column` has to be between two of them.
 spec fn Format.is_aligned(self, column: Int) -> Bool {
-  if @bits == 6 and @layout is some(layout) and layout.length is 64 | 76 { column % 4 == 0 }
+  if @bits == 6 and @line_length is some(64 | 76) { column % 4 == 0 }
 }
 
 // Appends the text for `bytes`. They're whole groups, unless they're the last.
@@ -117,27 +117,28 @@ fn Format.write(
   claim unwrapped.is_empty()
   claim @is_aligned(column) or bytes.size % 3 != 0
 
-  layout = @layout else return @write_unwrapped(bytes, edit out)
+  layout = @layout() else return @write_unwrapped(bytes, edit out)
   if @encoding.writes_lines(layout) {
     return @write_usual_lines(layout, bytes, edit column, edit out)
   }
 
-  match @newline {
-    :line_break(_) => @write_blocks(layout, bytes, edit column, edit unwrapped, edit out)
-    :separator(_) => @write_separated(layout, bytes, edit column, edit unwrapped, edit out)
+  if @newline.is_separator() {
+    @write_separated(layout, bytes, edit column, edit unwrapped, edit out)
+  } else {
+    @write_blocks(layout, bytes, edit column, edit unwrapped, edit out)
   }
 }
 
 // Ends every line that's filled, even the last.
 fn Format.write_blocks(
   self,
-  layout: lines.Layout,
+  layout: Layout,
   bytes: [u8],
   edit column: Column,
   edit unwrapped: List<u8>,
   edit out: List<u8>,
 ) {
-  proved require @layout == layout and column < layout.length and unwrapped.is_empty()
+  proved require @has_layout(layout) and column < layout.length and unwrapped.is_empty()
   claim (old out).is_prefix_of(out)
     and @rules().writes(bytes, old column, out[(old out).size..], column)
   claim unwrapped.is_empty()
@@ -163,13 +164,13 @@ fn Format.write_blocks(
 // These lines hold whole groups, so each can be encoded where it belongs.
 fn Format.write_usual_lines(
   self,
-  layout: lines.Layout,
+  layout: Layout,
   bytes: [u8],
   edit column: Column,
   edit out: List<u8>,
 ) {
   require @encoding.writes_lines(layout)
-  proved require @layout == layout and column < layout.length and column % 4 == 0
+  proved require @has_layout(layout) and column < layout.length and column % 4 == 0
   claim (old out).is_prefix_of(out)
     and @rules().writes(bytes, old column, out[(old out).size..], column)
 
@@ -204,12 +205,12 @@ fn Format.write_usual_lines(
 // The characters for `bytes` have to fit on the current line.
 fn Format.write_on_line(
   self,
-  layout: lines.Layout,
+  layout: Layout,
   bytes: [u8],
   edit column: Column,
   edit out: List<u8>,
 ) {
-  proved require @layout == layout and @newline is :line_break(_)
+  proved require @has_layout(layout) and not @rules().has_separator()
   proved require @bits == 6 and layout.length is 64 | 76
   proved require column < layout.length
     and column % 4 == 0
@@ -218,7 +219,7 @@ fn Format.write_on_line(
     and @rules().writes(bytes, old column, out[(old out).size..], column)
   claim if bytes.size == (layout.length - old column) / 4 * 3 { column == 0 }
 
-  proof wrapped_line(@rules().content(bytes), column, layout.length, layout.line_break())
+  proof wrapped_line(@rules().content(bytes), column, layout.length, layout.newline.text())
   start = out.size
   @write_unwrapped(bytes, edit out)
   column += out.size - start
@@ -226,10 +227,10 @@ fn Format.write_on_line(
 }
 
 fn Format.end_line(self, edit column: Column, edit out: List<u8>) {
-  proved require column == 0 or @layout is not none
+  proved require column == 0 or @line_length is not none
   claim column == 0 and out == old out + @rules().ending(old column)
 
-  if column > 0 and @newline is :line_break(line_break) { out.extend(line_break.characters) }
+  if column > 0 and not @newline.is_separator() { out.extend(@newline.characters()) }
   column = 0
 }
 

@@ -44,11 +44,12 @@ pub fn Format.with_leniency(
     meanings.assign(alphabet, @padding.character(), skipped.char_list(), stand_ins, either_case)
 
   (skips_cr, skips_lf) = (assigned['\r'] == :skipped, assigned['\n'] == :skipped)
-  if @layout is not none and @newline is :line_break(:crlf) and skips_cr != skips_lf {
+  if @line_length is not none and @newline.size == 2 and skips_cr != skips_lf {
     fail :half_of_line_break(if skips_cr { '\r' } else { '\n' })
   }
 
-  if @newline is :separator([separator]) and assigned[separator] is some(:member(_)) {
+  separator = @newline.characters()[0]
+  if @newline.is_separator() and assigned[separator] is some(:member(_)) {
     fail :two_meanings(Char(separator))
   }
 

@@ -32,7 +32,7 @@ import ./model/wrapping { wrapped_ends, wrapped_line }
 import ./model/writing { Rules, emits_text, text_is_ascii, writes_grow, writes_nothing }
 import ./vectors/decoding { group_characters }
 import ./vectors/encoding
-import ./vectors/lines { Column }
+import ./vectors/lines { Column, Layout, Length, Newline }
 import ./vectors/skipping { Skipper }
 
 // The alphabets of RFC 4648.
@@ -59,16 +59,6 @@ fn Padding.character(self) -> u8? {
 pub table LineBreak | characters: Str {
   lf                | "\n"
   crlf              | "\r\n"
-}
-
-// What ends a format's lines.
-type Newline = line_break(LineBreak) | separator([u8; 1])
-
-fn Newline.characters(self) -> [u8] {
-  match self {
-    :line_break(line_break) => line_break.characters
-    :separator(characters) => characters
-  }
 }
 
 // Why a format was refused. A position counts bytes of the alphabet, from 0.
@@ -114,8 +104,8 @@ pub type Format {
   padded_to: encoding.PaddedTo,
   filler: Ascii,
   endings: Endings,
+  line_length: Length?,
   newline: Newline,
-  layout: lines.Layout?,
   encoding: encoding.Plan,
   decoding: decoding.Plan,
   // Only a format that skips some characters has one.
@@ -129,11 +119,12 @@ pub type Format {
     == if @padding is :omitted { 1 } else if @bits == 4 { 2 } else if @bits == 5 { 8 } else { 4 }
   claim @endings.suit(@bits, @padding)
   claim @filler == (@padding.character() else 0)
-  claim if @layout is some(layout) { layout.line_break() == @newline.characters() }
-  claim if @newline is :separator(separator) {
-    32 <= separator[0] <= 126
-      and @padding.character() != separator[0]
-      and not @encoding.alphabet.has(@decoding.values.alphabet.own(separator[0]))
+  claim match @newline.text() {
+    ['\n'] | ['\r', '\n'] => true
+    [separator] => 32 <= separator <= 126
+      and @padding.character() != separator
+      and not @encoding.alphabet.has(@decoding.values.alphabet.own(separator))
+    else => false
   }
   claim if @skipper is some(skipper) {
     every character: u8 {
@@ -143,7 +134,7 @@ pub type Format {
       }
     }
   }
-  claim if @skipper is some(skipper) and @layout is not none and @newline is :line_break(:crlf) {
+  claim if @skipper is some(skipper) and @line_length is not none and @newline.size == 2 {
     skipper.set.has('\r') == skipper.set.has('\n')
   }
 
@@ -160,12 +151,8 @@ internal spec fn Format.rules(self) -> Rules {
       :omitted => none
     },
     is_pad_required: @padding is :required(_),
-    line_length: if @layout is some(layout) { layout.length } else { none },
-    newline: match @newline {
-      :line_break(:lf) => ['\n']
-      :line_break(:crlf) => ['\r', '\n']
-      :separator(characters) => characters
-    },
+    line_length: @line_length,
+    newline: @newline.text(),
   }
 }
 
@@ -248,8 +235,8 @@ pub fn Format.new(
     padded_to: if padding is :omitted { 1 } else { u8(group_characters(bits)) },
     filler: Ascii(padding.character() else 0),
     endings: Endings.new(bits, padding),
-    newline: :line_break(line_break),
-    layout: line_length.map(length => lines.Layout.new(length, line_break.characters)),
+    line_length: line_length.map(length => Length(length)),
+    newline: Newline.new(line_break.characters),
     encoding: encoding.Plan.new(alphabet, use_avx512),
     decoding: decoding.Plan.new(alphabet, use_avx512),
   }
@@ -271,6 +258,13 @@ pub fn Format.decoding_method(self) -> Method {
   claim terminates
 
   if @decoding.method is :ranges(_) { :ranges } else { :tables }
+}
+
+// What the code for lines needs to know, if the format has any.
+inline fn Format.layout(self) -> Layout? { Layout { length: try @line_length, newline: @newline } }
+
+spec fn Format.has_layout(self, layout: Layout) -> Bool {
+  @line_length == layout.length and @newline == layout.newline
 }
 
 fn Format.group_bytes(self) -> Int {

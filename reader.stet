@@ -25,7 +25,7 @@ type Reader {
   // The number of characters on the current line, if the format has lines.
   column: Column = 0,
   pending_break: PendingBreak? = none,
-  // Scratch space for a block's characters, without their line breaks.
+  // Scratch space for a block's characters, without their newlines.
   unwrapped: List<u8> = [],
   // What the model has made of the same text, once it's cleaned.
   seen: ProofOnly<Reading> = proof_only(Reading {}),
@@ -193,7 +193,7 @@ fn Reader.read_character(edit self, character: u8, edit out: List<u8>) fails Fau
     @read_value(value, edit out)
   } else if @format.padding.character() == character {
     @read_padding()
-  } else if @format.layout is not none and character == @format.newline.characters()[0] {
+  } else if @format.line_length is not none and character == @format.newline.characters()[0] {
     if character == '\r' { @pending_break = :half(@position) } else { @end_line(@position) }
   } else {
     fail Fault { kind: :stray_character, position: @position }
@@ -258,8 +258,8 @@ fn Reader.read_padding(edit self) fails Fault {
 }
 
 fn Reader.add_to_line(edit self) fails Fault {
-  if @format.layout is some(layout) {
-    if @column == layout.length { fail Fault { kind: :line_too_long, position: @position } }
+  if @format.line_length is some(length) {
+    if @column == length { fail Fault { kind: :line_too_long, position: @position } }
     @column += 1
   }
 
@@ -271,7 +271,7 @@ fn Reader.end_line(edit self, break_start: Int) fails Fault {
     fail Fault { kind: :misplaced_line_break, position: break_start }
   }
 
-  @pending_break = if @format.layout?.length == @column { none } else { :early(break_start) }
+  @pending_break = if @format.line_length == @column { none } else { :early(break_start) }
   @column = 0
 }
 

@@ -42,16 +42,12 @@ pub fn Format.with_separator(self, separator: Char) -> Format fails SeparatorErr
   }
 
   if separator is not ' '..='~' { fail :unprintable_separator }
-  layout = @layout else fail :no_line_length
+  if @line_length is none { fail :no_line_length }
   character = u8(Int(separator))
   if @decoding.values.get(character) is not none { fail :separator_has_value }
   if @padding.character() == character { fail :separator_is_padding }
 
-  Format {
-    ..self,
-    newline: :separator([character]),
-    layout: lines.Layout.new(layout.length, [character]),
-  }
+  Format { ..self, newline: Newline.new([character]) }
 }
 
 // Says whether `error` is true of this format and `separator`.
@@ -68,13 +64,13 @@ spec fn Format.refuses_separator(self, separator: Char, error: SeparatorError) -
 // A `column` of the whole line length means that the line's separator is being held back.
 fn Format.write_separated(
   self,
-  layout: lines.Layout,
+  layout: Layout,
   bytes: [u8],
   edit column: Column,
   edit unwrapped: List<u8>,
   edit out: List<u8>,
 ) {
-  proved require @layout == layout and @rules().has_separator()
+  proved require @has_layout(layout) and @rules().has_separator()
   proved require column <= layout.length and unwrapped.is_empty()
   claim (old out).is_prefix_of(out)
     and @rules().emits(bytes, old column, out[(old out).size..], column)
@@ -86,7 +82,7 @@ fn Format.write_separated(
     column = 0
   }
 
-  proof wrapped_ends(@rules().content(bytes), column, layout.length, layout.line_break())
+  proof wrapped_ends(@rules().content(bytes), column, layout.length, layout.newline.text())
   @write_blocks(layout, bytes, edit column, edit unwrapped, edit out)
   if column == 0 {
     out.truncate(out.size - 1)

@@ -19,7 +19,7 @@ fn Format.read_stretch(
   claim result <= text.size and (old out).is_prefix_of(out)
   claim passes_over(@rules(), seen, own[..result], out[(old out).size..], column)
 
-  layout = @layout else return @read_run(text, seen, edit out)
+  layout = @layout() else return @read_run(text, seen, edit out)
   if @decoding.reads_lines(layout) {
     return @read_usual_lines(layout, text, seen, edit column, edit out)
   }
@@ -61,14 +61,14 @@ inline fn Format.read_run(self, text: [u8], _seen: ProofOnly<Reading>, edit out:
   spec own = respelled(@letters(), text)
 
   proved require is_between_groups(@rules(), _seen)
-  proved require if @layout is some(layout) { _seen.column + text.size <= layout.length }
+  proved require if @line_length is some(length) { _seen.column + text.size <= length }
   claim result <= text.size and (old out).is_prefix_of(out)
   claim passes_over(
     @rules(),
     _seen,
     own[..result],
     out[(old out).size..],
-    if @layout is none { 0 } else { _seen.column + result },
+    if @line_length is none { 0 } else { _seen.column + result },
   )
 
   count = @decoding.decode(text, edit out)
@@ -81,7 +81,7 @@ inline fn Format.read_run(self, text: [u8], _seen: ProofOnly<Reading>, edit out:
 // These lines hold whole groups, so each can be decoded where it lies.
 fn Format.read_usual_lines(
   self,
-  layout: lines.Layout,
+  layout: Layout,
   text: [u8],
   _seen: ProofOnly<Reading>,
   edit column: Column,
@@ -90,7 +90,7 @@ fn Format.read_usual_lines(
   spec own = respelled(@letters(), text)
 
   require @decoding.reads_lines(layout)
-  proved require @layout == layout
+  proved require @has_layout(layout)
   proved require is_between_groups(@rules(), _seen) and column == _seen.column
   claim result <= text.size and (old out).is_prefix_of(out)
   claim passes_over(@rules(), _seen, own[..result], out[(old out).size..], column)
@@ -122,14 +122,14 @@ fn Format.read_usual_lines(
     prove passes_over(@rules(), _seen, own[..at], out[(old out).size..], column)
     if column < layout.length or not text[at..].starts_with(@newline.characters()) { return at }
     proof passes_over_newline(@rules(), _seen, own, at, out[(old out).size..], column)
-    at += layout.newline_size
+    at += layout.newline.size
     column = 0
   }
 }
 
 inline fn Format.read_full_lines(
   self,
-  layout: lines.Layout,
+  layout: Layout,
   text: [u8],
   _seen: ProofOnly<Reading>,
   edit out: List<u8>,
@@ -137,7 +137,7 @@ inline fn Format.read_full_lines(
   spec own = respelled(@letters(), text)
 
   require @decoding.reads_lines(layout)
-  proved require @layout == layout
+  proved require @has_layout(layout)
   proved require is_between_groups(@rules(), _seen) and _seen.column == 0
   claim result <= text.size and (old out).is_prefix_of(out)
   claim passes_over(@rules(), _seen, own[..result], out[(old out).size..], 0)

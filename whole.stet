@@ -11,7 +11,7 @@ pub fn Format.encode(self, bytes: [u8]) -> Text {
   claim terminates
   claim result.bytes == @rules().text(bytes)
 
-  if @layout is none and encoding.min_short <= bytes.size <= encoding.max_short {
+  if @line_length is none and encoding.min_short <= bytes.size <= encoding.max_short {
     return @encoding.short_text(bytes, @padded_to, @filler)
   }
 
@@ -23,7 +23,7 @@ fn Format.encode_as_one_piece(self, bytes: [u8]) -> Text {
   claim result.bytes == @rules().text(bytes)
 
   var size = @padded_size((bytes.size * 8).ceil_div(@bits))
-  if @layout is some(layout) { size += size.ceil_div(layout.length) * layout.newline_size }
+  if @line_length is some(length) { size += size.ceil_div(length) * @newline.size }
 
   var column: Column = 0, unwrapped = List<u8>(), out = List<u8>()
   out.reserve_exact(size + spare_room)
@@ -41,7 +41,7 @@ pub fn Format.decode(self, text: [u8]) -> List<u8> fails Fault {
 
   claim if fails fault { is_same_fault(@flaw_in(text), fault) }
 
-  if @layout is none
+  if @line_length is none
       and decoding.min_short <= text.size <= decoding.max_short
       and @data_size(text) is some(size)
       and @decoding.short_bytes(text, size) is some(bytes) {
@@ -116,7 +116,7 @@ inline fn Format.read_front(self, text: [u8], edit out: List<u8>) -> (Size, Size
   claim result.0 == result.1 or is_last_line(@rules(), own, result.0, result.1)
 
   proof passes_over_nothing(@rules(), Reading {}, own[..0], out)
-  layout = @layout else {
+  layout = @layout() else {
     // Any eight characters are whole groups, and are more than a text's padding. So the front is a
     // multiple of eight, and leaves an ending whose data is enough for the vector code.
     front = text[..max(text.size - decoding.min_short - 8, 0) & -8]

@@ -5,7 +5,7 @@ part of printable
 // `run` is the whole groups that were decoded from a block, and they took `used` of the text.
 proof fn passes_over_block(
   format: Format,
-  layout: lines.Layout,
+  layout: Layout,
   seen: Reading,
   text: [u8],
   run: [u8],
@@ -15,13 +15,13 @@ proof fn passes_over_block(
   spec rules = format.rules()
   spec last = seen.column + run.size - 1
 
-  require format.layout == layout, is_between_groups(rules, seen)
+  require format.has_layout(layout), is_between_groups(rules, seen)
   require run.is_prefix_of(layout.unwrapped(text, seen.column))
   require is_data(rules.alphabet, run), run.size * rules.bits % 8 == 0
   require if run.is_empty() {
     used == 0 and column == seen.column
   } else {
-    used == run.size + last / layout.length * layout.newline_size
+    used == run.size + last / layout.length * layout.newline.size
       and column == last % layout.length + 1
   }
 
@@ -38,18 +38,19 @@ proof fn passes_over_block(
 }
 
 // No stand-in is a line break or a separator, or is read as one.
-proof fn unwraps_respelled(format: Format, layout: lines.Layout, text: [u8], column: Int) {
+proof fn unwraps_respelled(format: Format, layout: Layout, text: [u8], column: Int) {
   spec own = respelled(format.letters(), text)
 
-  require format.layout == layout, 0 <= column <= layout.length
+  require format.has_layout(layout), 0 <= column <= layout.length
   decreases text.size
 
   claim layout.unwrapped(own, column) == respelled(format.letters(), layout.unwrapped(text, column))
 
   room = layout.length - column
-  prove appears_at(own, layout.line_break(), room) == appears_at(text, layout.line_break(), room)
-  if appears_at(text, layout.line_break(), room) {
-    unwraps_respelled(format, layout, text[room + layout.newline_size..], 0)
+  prove appears_at(own, layout.newline.text(), room)
+    == appears_at(text, layout.newline.text(), room)
+  if appears_at(text, layout.newline.text(), room) {
+    unwraps_respelled(format, layout, text[room + layout.newline.size..], 0)
   }
 }
 
@@ -98,7 +99,7 @@ proof fn entry_is_sound(format: Format, text: [u8], size: Int, entry: u8) {
 proof fn short_text_is_accepted(format: Format, text: [u8], size: Int, bytes: [u8]) {
   spec own = respelled(format.letters(), text)
 
-  require format.layout is none, 0 < size <= text.size, ends_soundly(format.rules(), own, size)
+  require format.line_length is none, 0 < size <= text.size, ends_soundly(format.rules(), own, size)
   require format.decoding.reads(text[..size], [], bytes)
 
   claim format.flaw_in(text) is none and format.bytes_of(text) == bytes

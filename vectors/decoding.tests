@@ -64,9 +64,13 @@ test "the usual lines are decoded up to the last full one, or nearly to any dama
     line_break: each(printable.LineBreak.lf, :crlf),
   }
 
-  layout = Layout.new(settings.line_length else 1, settings.line_break.characters)
+  layout = Layout {
+    length: settings.line_length else 1,
+    newline: lines.Newline.new(settings.line_break.characters),
+  }
+
   plan = Plan.new(printable.base64, use_avx512: each(false, true))
-  line_size = layout.length + layout.newline_size
+  line_size = layout.length + layout.newline.size
   line_bytes = layout.length / 4 * 3
   var rng = random.new(1)
   bytes = samples.bytes(edit rng, 9 * line_bytes)

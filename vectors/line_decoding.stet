@@ -33,13 +33,13 @@ pub fn Plan.decode_lines(self, layout: Layout, text: [u8], edit out: List<u8>) -
     @values.alphabet,
     text[..result],
     layout.length,
-    layout.newline_size,
+    layout.newline.size,
     old out,
     out,
   )
 
-  if text.size < 4 * (layout.length + layout.newline_size) { return 0 }
-  match (layout.length, layout.newline_size) {
+  if text.size < 4 * (layout.length + layout.newline.size) { return 0 }
+  match (layout.length, layout.newline.size) {
     (64, 1) => @decode_lines_of<64, 1>(text, edit out)
     (64, _) => @decode_lines_of<64, 2>(text, edit out)
     (_, 1) => @decode_lines_of<76, 1>(text, edit out)

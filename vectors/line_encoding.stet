@@ -14,7 +14,7 @@ pub fn Plan.encode_lines(self, layout: Layout, bytes: [u8], edit out: List<u8>) 
   claim out == old out + layout.lines(@characters_for(bytes[..result]), 0)
 
   if bytes.size < 3 * layout.length { return 0 }
-  match (layout.length, layout.newline_size) {
+  match (layout.length, layout.newline.size) {
     (64, 1) => @encode_lines_of<64, 1>(bytes, edit out)
     (64, _) => @encode_lines_of<64, 2>(bytes, edit out)
     (_, 1) => @encode_lines_of<76, 1>(bytes, edit out)

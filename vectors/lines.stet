@@ -1,6 +1,6 @@
-// Puts line breaks into text, and takes them out. Lines are copied in whole vectors, which is
-// faster than copying them exactly. What a copy writes past the end of a line is overwritten by the
-// next one, or cut off.
+// Puts newlines into text, and takes them out. A newline is whatever ends a line, which is a line
+// break or a separator. Lines are copied in whole vectors, which is faster than copying them
+// exactly. What a copy writes past the end of a line is overwritten by the next one, or cut off.
 
 part proofs/lines
 
@@ -16,33 +16,45 @@ pub type Length = Int where it >= 1
 // The number of characters on a line so far. A stream's line can be longer than any list.
 pub type Column = Int where it >= 0
 
-// `newline` holds the one or two characters of a line break, the first in its low byte.
-pub type Layout { pub readonly length: Length, newline: u16, pub readonly newline_size: Int }
-  where 1 <= newline_size <= 2
+// LF, CR LF or a separator. It isn't a variant, since the loops would then match it on every line.
+pub type Newline { bytes: [u8; 2], pub readonly size: Int } where 1 <= size <= 2
 
-pub fn Layout.new(length: Length, newline: [u8]) -> Layout {
-  require 1 <= newline.size <= 2
-  claim result.length == length and result.line_break() == newline
+pub fn Newline.new(characters: [u8]) -> Newline {
+  require 1 <= characters.size <= 2
+  claim result.text() == characters
 
-  Layout { length, newline: u16(newline.load_le64_padded()), newline_size: newline.size }
+  Newline { bytes: u16(characters.load_le64_padded()).le_bytes(), size: characters.size }
 }
 
-pub spec fn Layout.line_break(self) -> [u8] {
-  if @newline_size == 1 { [u8.wrap(@newline)] } else { [u8.wrap(@newline), u8.wrap(@newline >> 8)] }
+pub spec fn Newline.text(self) -> [u8] {
+  if @size == 1 { [@bytes[0]] } else { [@bytes[0], @bytes[1]] }
 }
+
+pub inline fn Newline.characters(self) -> [u8] {
+  claim result == @text()
+
+  @bytes[..@size]
+}
+
+pub inline fn Newline.is_separator(self) -> Bool { @bytes[0] >= ' ' }
+
+// Its characters as one number, with the first in the low byte.
+inline fn Newline.word(self) -> u16 { @bytes.load_le16(0) }
+
+pub data Layout { length: Length, newline: Newline }
 
 pub spec fn Layout.lines(self, characters: [u8], column: Int) -> [u8] {
   require 0 <= column <= @length
 
-  wrapped(characters, column, @length, @line_break())
+  wrapped(characters, column, @length, @newline.text())
 }
 
 // PEM's lines and MIME's, for which base64 has code of its own.
 pub fn Layout.is_usual(self) -> Bool {
-  (@length == 64 or @length == 76) and @newline == usual_break(@newline_size)
+  (@length == 64 or @length == 76) and @newline.word() == usual_break(@newline.size)
 }
 
-// Returns LF or CR LF, as `Layout` holds them.
+// Returns LF or CR LF as one number, with the first character in the low byte.
 pub inline fn usual_break(size: Int) -> u16 {
   if size == 1 { 0x0a } else { 0x0a0d }
 }
@@ -51,7 +63,7 @@ pub spec fn usual_characters(size: Int) -> [u8] {
   if size == 1 { ['\n'] } else { ['\r', '\n'] }
 }
 
-// Moves `characters` to the end of `out`, with a line break after each line that they fill.
+// Moves `characters` to the end of `out`, with a newline after each line that they fill.
 // `column` is the number of characters that are already on the current line.
 pub simd fn Layout.wrap(self, edit characters: List<u8>, edit column: Column, edit out: List<u8>) {
   require column < @length
@@ -62,10 +74,10 @@ pub simd fn Layout.wrap(self, edit characters: List<u8>, edit column: Column, ed
   characters.grow_by(overshoot, 0)
 
   start = out.size
-  (breaks, last_column) = @divide(column, size)
-  end = start + size + breaks * @newline_size
+  (newlines, last_column) = @divide(column, size)
+  end = start + size + newlines * @newline.size
   out.grow_to(end + overshoot, 0)
-  proof wrapped_size(old characters, column, @length, @line_break())
+  proof wrapped_size(old characters, column, @length, @newline.text())
   (from, to) = @write_full_lines(characters, @length - column, edit out[start..])
   copy_line(characters, from, edit out, start + to, size - from)
   column = last_column
@@ -93,17 +105,17 @@ inline fn Layout.write_full_lines(
     invariant whole == target[..to] + @lines(source[from..source.size - overshoot], @length - room)
 
     copy_line(source, from, edit target, to, room)
-    target.store_le16(to + room, @newline)
+    target.store_le16(to + room, @newline.word())
     from += room
-    to += room + @newline_size
+    to += room + @newline.size
     room = @length
   }
 
   (from, to)
 }
 
-// Sets `characters` to the first `limit` characters of `text`, without the line break after each
-// full line. There are fewer if the text ends, or if one of those breaks is missing. It doesn't
+// Sets `characters` to the first `limit` characters of `text`, without the newline after each
+// full line. There are fewer if the text ends, or if one of those newlines is missing. It doesn't
 // look inside the lines.
 pub simd fn Layout.unwrap(
   self,
@@ -118,7 +130,8 @@ pub simd fn Layout.unwrap(
 
   spec whole = @unwrapped(text, column)
   characters.grow_to(min(limit, text.size) + overshoot, 0)
-  mask: u16 = if @newline_size == 1 { 0xff } else { 0xffff }
+  newline = @newline.word()
+  mask: u16 = if @newline.size == 1 { 0xff } else { 0xffff }
   var from: Size = 0, to: Size = 0, room: Int = @length - column
   while room <= limit - to and room <= text.size - from - overshoot {
     invariant 0 <= room <= @length and to <= from <= text.size and to <= limit
@@ -127,8 +140,8 @@ pub simd fn Layout.unwrap(
     proof unfold @unwrapped(text[from..], @length - room)
     copy_line(text, from, edit characters, to, room)
     to += room
-    if (text.load_le16(from + room) & mask) != @newline { return characters.truncate(to) }
-    from += room + @newline_size
+    if (text.load_le16(from + room) & mask) != newline { return characters.truncate(to) }
+    from += room + @newline.size
     room = @length
   }
 
@@ -142,9 +155,9 @@ pub simd fn Layout.unwrap(
     size = min(room, min(limit - to, text.size - from))
     characters[to..to + size].copy_from(text[from..from + size])
     to += size
-    has_break = size == room and text.le16(from + size) is some(next) and (next & mask) == @newline
-    if not has_break { return characters.truncate(to) }
-    from += size + @newline_size
+    has_newline = size == room and text.le16(from + size) is some(next) and (next & mask) == newline
+    if not has_newline { return characters.truncate(to) }
+    from += size + @newline.size
     room = @length
   }
 }
@@ -157,12 +170,12 @@ pub spec fn Layout.unwrapped(self, text: [u8], column: Int) -> [u8] {
   decreases text.size
 
   room = @length - column
-  if not appears_at(text, @line_break(), room) { return text[..min(room, text.size)] }
-  text[..room] + @unwrapped(text[room + @newline_size..], 0)
+  if not appears_at(text, @newline.text(), room) { return text[..min(room, text.size)] }
+  text[..room] + @unwrapped(text[room + @newline.size..], 0)
 }
 
-// Moves `column` past `count` characters, and returns how much text they take up with the line
-// breaks before and between them.
+// Moves `column` past `count` characters, and returns how much text they take up with the
+// newlines before and between them.
 pub fn Layout.advance(self, edit column: Column, count: Size) -> Size {
   spec final = old column + count - 1
 
@@ -171,13 +184,13 @@ pub fn Layout.advance(self, edit column: Column, count: Size) -> Size {
   claim if count == 0 {
     result == 0 and column == old column
   } else {
-    result == count + final / @length * @newline_size and column == final % @length + 1
+    result == count + final / @length * @newline.size and column == final % @length + 1
   }
 
   if count == 0 { return 0 }
-  (breaks, last_column) = @divide(column, count - 1)
+  (newlines, last_column) = @divide(column, count - 1)
   column = last_column + 1
-  count + breaks * @newline_size
+  count + newlines * @newline.size
 }
 
 // Returns how many lines `count` more characters fill, and the column that they end at.

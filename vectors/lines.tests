@@ -1,6 +1,6 @@
 fn unwrapped(text: Str, column: Column, limit: Size) -> Text {
   var characters = copy "left from the last block".bytes
-  Layout.new(4, "\r\n").unwrap(text, column, limit, edit characters)
+  Layout { length: 4, newline: Newline.new("\r\n") }.unwrap(text, column, limit, edit characters)
   characters.utf8_lossy()
 }
 
@@ -22,9 +22,9 @@ test "far from the end of the text, it stops at a missing break too" {
 // The decoder would hide an `unwrap` that gave up early, so this checks that it doesn't.
 test "what's wrapped is unwrapped in full, and `advance` finds its end" {
   length = each(1, 2, 31, 32, 33, 76, 79, 80, 81, 161, 500)
-  newline = each("\n", "\r\n")
+  newline = Newline.new(each("\n", "\r\n"))
   start: Size = each(0, length - 1)
-  layout = Layout.new(length, newline)
+  layout = Layout { length, newline }
   original = List.filled_by(301, at => u8(33 + at % 90))
 
   var characters = copy original, column: Column = start, text = List<u8>()
@@ -39,7 +39,7 @@ test "what's wrapped is unwrapped in full, and `advance` finds its end" {
 // No test could push enough to reach these columns.
 test "the longest line ends where it should" {
   longest = Int.max_value()
-  layout = Layout.new(longest, "\n")
+  layout = Layout { length: longest, newline: Newline.new("\n") }
   var characters = copy "abcde".bytes, column: Column = longest - 2, text = List<u8>()
   layout.wrap(edit characters, edit column, edit text)
   expect text == "ab\ncde".bytes and column == 3

@@ -51,7 +51,7 @@ pub proof fn unwrapped_wraps(layout: Layout, text: [u8], column: Int, count: Int
 
   room = layout.length - column
   if count > room {
-    rest = text[room + layout.newline_size..]
+    rest = text[room + layout.newline.size..]
     unwrapped_wraps(layout, rest, 0, count - room)
   }
 }
