@@ -122,14 +122,10 @@ fn Format.write(
     return @write_usual_lines(layout, bytes, edit column, edit out)
   }
 
-  if @newline.is_separator() {
-    @write_separated(layout, bytes, edit column, edit unwrapped, edit out)
-  } else {
-    @write_blocks(layout, bytes, edit column, edit unwrapped, edit out)
-  }
+  @write_blocks(layout, bytes, edit column, edit unwrapped, edit out)
 }
 
-// Ends every line that's filled, even the last.
+// Other lines are encoded a block at a time, and then cut.
 fn Format.write_blocks(
   self,
   layout: Layout,
@@ -138,9 +134,10 @@ fn Format.write_blocks(
   edit unwrapped: List<u8>,
   edit out: List<u8>,
 ) {
-  proved require @has_layout(layout) and column < layout.length and unwrapped.is_empty()
+  proved require @has_layout(layout) and unwrapped.is_empty()
+  proved require column < layout.length or @rules().has_separator() and column == layout.length
   claim (old out).is_prefix_of(out)
-    and @rules().writes(bytes, old column, out[(old out).size..], column)
+    and @rules().emits(bytes, old column, out[(old out).size..], column)
   claim unwrapped.is_empty()
 
   var at: Size = 0
@@ -149,7 +146,7 @@ fn Format.write_blocks(
       and (at == bytes.size or 8 * at % @bits == 0)
       and unwrapped.is_empty()
     invariant (old out).is_prefix_of(out)
-      and @rules().writes(bytes[..at], old column, out[(old out).size..], column)
+      and @rules().emits(bytes[..at], old column, out[(old out).size..], column)
 
     end = min(at + block_characters / 8 * @bits, bytes.size)
     @write_unwrapped(bytes[at..end], edit unwrapped)

@@ -1,7 +1,7 @@
 part of printable
 
 // A separator takes the place of the line break, so it's read and written by the code for lines.
-// The one difference is that the encoder holds it back until more text follows.
+// The one difference is that `Layout.wrap` doesn't write it until more text follows.
 
 // Why `Format.with_separator` refused a character.
 pub type SeparatorError =
@@ -58,34 +58,5 @@ spec fn Format.refuses_separator(self, separator: Char, error: SeparatorError) -
     :no_line_length => @rules().line_length is none
     :separator_has_value => code <= 255 and @rules().alphabet.has(@letters().own(u8(code)))
     :separator_is_padding => code <= 255 and @rules().pad == u8(code)
-  }
-}
-
-// A `column` of the whole line length means that the line's separator is being held back.
-fn Format.write_separated(
-  self,
-  layout: Layout,
-  bytes: [u8],
-  edit column: Column,
-  edit unwrapped: List<u8>,
-  edit out: List<u8>,
-) {
-  proved require @has_layout(layout) and @rules().has_separator()
-  proved require column <= layout.length and unwrapped.is_empty()
-  claim (old out).is_prefix_of(out)
-    and @rules().emits(bytes, old column, out[(old out).size..], column)
-  claim unwrapped.is_empty()
-
-  if bytes.is_empty() { return }
-  if column == layout.length {
-    out.extend(@newline.characters())
-    column = 0
-  }
-
-  proof wrapped_ends(@rules().content(bytes), column, layout.length, layout.newline.text())
-  @write_blocks(layout, bytes, edit column, edit unwrapped, edit out)
-  if column == 0 {
-    out.truncate(out.size - 1)
-    column = layout.length
   }
 }

@@ -63,33 +63,47 @@ pub spec fn usual_characters(size: Int) -> [u8] {
   if size == 1 { ['\n'] } else { ['\r', '\n'] }
 }
 
-// Moves `characters` to the end of `out`, with a newline after each line that they fill.
-// `column` is the number of characters that are already on the current line.
+// Moves `characters` to the end of `out`, in lines. `column` is the number of characters that are
+// already on the current line. A line break is written as soon as its line is full, but a separator
+// only with the character after it, so a line that needs one may be left full.
 pub simd fn Layout.wrap(self, edit characters: List<u8>, edit column: Column, edit out: List<u8>) {
-  require column < @length
-  claim out == old out + @lines(old characters, old column)
-  claim column == (old column + (old characters).size) % @length and characters.is_empty()
+  spec front = (old characters)[..@front_size((old characters).size)]
+
+  require column <= @length, not characters.is_empty()
+  claim out == old out + @lines(front, old column) + (old characters)[front.size..]
+  claim column == (old column + front.size) % @length + (old characters).size - front.size
+  claim characters.is_empty()
 
   size = characters.size
+  front_size = @front_size(size)
   characters.grow_by(overshoot, 0)
 
   start = out.size
-  (newlines, last_column) = @divide(column, size)
+  (newlines, front_column) = @divide(column, front_size)
   end = start + size + newlines * @newline.size
   out.grow_to(end + overshoot, 0)
-  proof wrapped_size(old characters, column, @length, @newline.text())
-  (from, to) = @write_full_lines(characters, @length - column, edit out[start..])
+  proof wrapped_size(front, column, @length, @newline.text())
+  (from, to) = @write_full_lines(
+    characters[..front_size + overshoot],
+    @length - column,
+    edit out[start..end - (size - front_size) + overshoot],
+  )
   copy_line(characters, from, edit out, start + to, size - from)
-  column = last_column
+  column = front_column + (size - front_size)
   out.truncate(end)
   characters.clear()
+}
+
+// Says how many of `size` characters are followed by a newline if they fill a line.
+inline fn Layout.front_size(self, size: Size) -> Int {
+  if @newline.is_separator() { size - 1 } else { size }
 }
 
 // Returns how much it read and wrote. The loop tests both sizes so that it needs no guards.
 inline fn Layout.write_full_lines(
   self,
   source: [u8],
-  first_room: Length,
+  first_room: Column,
   edit target: [u8],
 ) -> (Size, Size) {
   spec whole = @lines(source[..source.size - overshoot], @length - first_room)

@@ -47,3 +47,15 @@ test "the longest line ends where it should" {
   column = longest - 2
   expect layout.advance(edit column, 5) == 6 and column == 3
 }
+
+test "a separator is only written with the character after it" {
+  layout = Layout { length: 2, newline: Newline.new(":") }
+  var column: Column = 0, text = List<u8>()
+  for (piece, expected) in [("abcd", "ab:cd"), ("e", "ab:cd:e"), ("f", "ab:cd:ef")] {
+    var characters = copy piece.bytes
+    layout.wrap(edit characters, edit column, edit text)
+    expect text == expected.bytes
+  }
+
+  expect column == 2
+}
