@@ -15,7 +15,7 @@ pub unique type Encoder {
   pub readonly input: ProofOnly<List<u8>> = proof_only([]),
   pub readonly output: ProofOnly<List<u8>> = proof_only([]),
 } must finish
-  claim @held_size == @input.size % @format.group_bytes()
+  claim @held_size == @input.size % group_bytes(@format.bits)
     and @held_size <= @input.size
     and @held_size < max_group_bytes
   claim @held[..@held_size] == @input[@input.size - @held_size..]
@@ -43,7 +43,7 @@ pub fn Encoder.push(edit self, bytes: [u8], edit out: List<u8>) {
 
   spec start = @input.size - @held_size
   @input = proof_only(@input + bytes)
-  group_size = @format.group_bytes()
+  group_size = group_bytes(@format.bits)
   var at: Size = 0
   if @held_size > 0 {
     at = min(group_size - @held_size, bytes.size)

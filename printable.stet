@@ -30,9 +30,10 @@ import ./model/reading {
 import ./model/skips { Skips, all_are_kept, kept_joins, place_joins }
 import ./model/wrapping { wrapped_ends, wrapped_line }
 import ./model/writing { Rules, emits_text, text_is_ascii, writes_grow, writes_nothing }
-import ./vectors/decoding { group_characters }
+import ./vectors/decoding
 import ./vectors/encoding
 import ./vectors/lines { Column, Layout, Length, Newline }
+import ./vectors/sizes { PaddedTo, group_bytes, group_characters, max_group_bytes }
 import ./vectors/skipping { Skipper }
 
 // The alphabets of RFC 4648.
@@ -86,10 +87,6 @@ FormatError is Shown {
   }
 }
 
-// A group is the fewest characters that stand for a whole number of bytes. It's 2 characters for 1
-// byte in an alphabet of 16, 8 for 5 in one of 32, and 4 for 3 in one of 64.
-const max_group_bytes = 5
-
 // Unusual lines are put in or taken out in blocks of this size, which stay in the cache.
 const block_characters = 4096
 
@@ -101,7 +98,7 @@ pub type Format {
   padding: Padding,
   // The encoder fills the text out to a multiple of `padded_to` characters with `filler`. These say
   // what `padding` and `bits` do, in a form that needs no branch.
-  padded_to: encoding.PaddedTo,
+  padded_to: PaddedTo,
   filler: Ascii,
   endings: Endings,
   line_length: Length?,
@@ -267,18 +264,10 @@ spec fn Format.has_layout(self, layout: Layout) -> Bool {
   @line_length == layout.length and @newline == layout.newline
 }
 
-fn Format.group_bytes(self) -> Int {
-  match @bits {
-    4 => 1
-    5 => 5
-    else => 3
-  }
-}
-
 fn Format.padded_size(self, characters: Size) -> Int {
   claim result == @rules().padded_size(characters)
 
-  encoding.padded_size(characters, @padded_to)
+  sizes.padded_size(characters, @padded_to)
 }
 
 fn Format.is_whole_groups(self, characters: Size) -> Bool { characters * @bits % 8 == 0 }

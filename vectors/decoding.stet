@@ -15,6 +15,7 @@ import ../model/groups {
 import ./lines { Layout, usual_lines, usual_lines_grow, usual_lines_size }
 import ./lookup { cell_of, load_cells, shuffle_cells, store_cells }
 import ./passes
+import ./sizes { group_bytes, group_characters }
 import ./translators { FewTables, Ranges, Tables, Translator, are_marks, is_clear, strays }
 import ./values { Values }
 
@@ -184,7 +185,7 @@ simd fn decode_groups<T: Translator<lanes>, bits, lanes>(
     characters,
     pass_size / characters,
     edit out,
-    characters * bits / 8,
+    group_bytes(bits),
     (_at, window, edit bytes) => {
       invariant decodes(translator.letters(), bits, text[.._at], before, out)
 
@@ -280,10 +281,6 @@ inline fn store_row<lanes>(row: [u8; lanes], bits: Bits, edit bytes: [u8], start
   store_cells(row, edit bytes, cell => start + cell * 2 * bits)
 }
 
-pub inline fn group_characters(bits: Int) -> Int {
-  if bits == 4 { 2 } else if bits == 5 { 8 } else { 4 }
-}
-
 // Packs a row of values into `lanes * bits / 8` bytes. With AVX-512 they're all at the start of the
 // result, and otherwise each cell's are at the start of that cell.
 inline fn pack<bits, lanes>(values: [u8; lanes]) -> [u8; lanes] {
@@ -293,7 +290,7 @@ inline fn pack<bits, lanes>(values: [u8; lanes]) -> [u8; lanes] {
 
   // The bytes of each number are reversed, and the gaps between numbers are closed.
   characters = group_characters(bits)
-  size = characters * bits / 8
+  size = group_bytes(bits)
   span = if lanes == 64 { 64 } else { 16 }
   var bytes = [u8(0); lanes]
   for k in 0..lanes {

@@ -1,4 +1,5 @@
-// Turns bytes into characters, a vector at a time. It knows nothing of padding.
+// Turns bytes into characters, a vector at a time. Padding is left to the caller, except that
+// `short_text` fills a text out as it's told to.
 
 part line_encoding, short_encoding, proofs/encoding
 
@@ -7,6 +8,7 @@ import ../model/wrapping { wrapped_line }
 import ./lines { Layout, no_usual_lines, usual_lines, usual_lines_grow, usual_lines_size }
 import ./lookup { Chain, Table, cell_of, load_cells, looked_up, lookup_row, shuffle_cells }
 import ./passes
+import ./sizes { PaddedTo, group_bytes, group_characters, padded_size }
 
 // How values are turned into the characters of one alphabet.
 pub type Plan {
@@ -241,8 +243,8 @@ simd fn encode_groups<S: Speller<lanes>, bits, lanes>(
   claim out == old out + encoded(speller.letters(), bits, bytes[..result])
 
   spec before = out
-  characters = if bits == 4 { 2 } else if bits == 5 { 8 } else { 4 }
-  group_size = characters * bits / 8
+  characters = group_characters(bits)
+  group_size = group_bytes(bits)
   groups = passes.run(
     bytes,
     group_size,

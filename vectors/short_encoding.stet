@@ -72,15 +72,6 @@ pub inline fn Plan.character_count(self, size: Size) -> Size {
   ((size * 8 + @bits - 1) * reciprocals[@bits]) >> 16
 }
 
-// The number of characters in a group, or 1 for a text that isn't filled out.
-pub type PaddedTo = u8 where it == 1 or it == 2 or it == 4 or it == 8
-
-pub inline fn padded_size(characters: Size, padded_to: PaddedTo) -> Int {
-  claim result == (characters + padded_to - 1) / padded_to * padded_to
-
-  (characters + padded_to - 1) & -Int(padded_to)
-}
-
 // Returns the characters for `bytes`, filled out to a multiple of `padded_to` with `filler`.
 pub inline fn Plan.short_text(self, bytes: [u8], padded_to: PaddedTo, filler: Ascii) -> Text {
   require min_short <= bytes.size <= max_short
