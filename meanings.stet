@@ -1,6 +1,7 @@
 // Works out what each character means in a lenient format, and refuses one that would mean two
 // things.
 
+import ./ascii { is_printable }
 import ./model/leniency { Leniency, is_spelling }
 
 // Why `Format.with_leniency` refused its settings. Each case holds the character that it's about.
@@ -89,7 +90,7 @@ pub fn assign(
       either_case,
     })
 
-    if stand_in is not ' '..='~' { fail :unprintable_stand_in(stand_in) }
+    if not is_printable(stand_in) { fail :unprintable_stand_in(stand_in) }
     if Int(target) >= 128 or not alphabet.has(u8(Int(target))) { fail :not_in_alphabet(target) }
     meaning = Meaning.member(Ascii(Int(target)))
 

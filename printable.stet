@@ -14,6 +14,7 @@ part stretches
 part whole
 part proofs/decoder
 
+import ./ascii { is_printable }
 import ./meanings
 import ./model/accepting { ending_is_accepted, ends_soundly, is_last_line }
 import ./model/alphabets { Alphabet, reads_as_respelled, respelled, respelled_part }
@@ -220,7 +221,7 @@ pub fn Format.new(
   }
 
   if padding.character() is some(character) {
-    if not is_printable(character) { fail :unprintable_padding }
+    if not is_printable(Char(character)) { fail :unprintable_padding }
     if alphabet.bytes.has(character) { fail :padding_in_alphabet }
   }
 
@@ -272,14 +273,12 @@ fn Format.padded_size(self, characters: Size) -> Int {
 
 fn Format.is_whole_groups(self, characters: Size) -> Bool { characters * @bits % 8 == 0 }
 
-fn is_printable(character: u8) -> Bool { character is ' '..='~' }
-
 fn check_characters(alphabet: [u8]) fails FormatError {
   claim succeeds == is_sound(alphabet)
   claim if fails error { is_first_bad_character(error, alphabet) }
 
   for at, character in alphabet {
-    if not is_printable(character) { fail :unprintable_character(at) }
+    if not is_printable(Char(character)) { fail :unprintable_character(at) }
     if alphabet[..at].has(character) { fail :repeated_character(at) }
   }
 }

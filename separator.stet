@@ -41,7 +41,7 @@ pub fn Format.with_separator(self, separator: Char) -> Format fails SeparatorErr
       and result.cleaning() == @cleaning()
   }
 
-  if separator is not ' '..='~' { fail :unprintable_separator }
+  if not is_printable(separator) { fail :unprintable_separator }
   if @line_length is none { fail :no_line_length }
   character = u8(Int(separator))
   if @decoding.values.get(character) is not none { fail :separator_has_value }
