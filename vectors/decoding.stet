@@ -13,7 +13,7 @@ import ../model/groups {
   packed_prefix,
 }
 import ./lines { Layout, usual_lines, usual_lines_grow, usual_lines_size }
-import ./lookup { cell_of, load_cells, shuffle_cells, store_cells }
+import ./lookup { cell_of, cell_starts, load_cells, shuffle_cells, store_cells }
 import ./passes
 import ./sizes { group_bytes, group_characters }
 import ./translators { FewTables, Ranges, Tables, Translator, are_marks, is_clear, strays }

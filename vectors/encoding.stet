@@ -6,7 +6,9 @@ part line_encoding, short_encoding, proofs/encoding
 import ../model/groups { Bits, bits_of, encoded, encoded_grows, item, value_at }
 import ../model/wrapping { wrapped_line }
 import ./lines { Layout, no_usual_lines, usual_lines, usual_lines_grow, usual_lines_size }
-import ./lookup { Chain, Table, cell_of, load_cells, looked_up, lookup_row, shuffle_cells }
+import ./lookup {
+  Chain, Table, cell_of, cell_starts, load_cells, looked_up, lookup_row, shuffle_cells,
+}
 import ./passes
 import ./sizes { PaddedTo, group_bytes, group_characters, padded_size }
 
@@ -111,7 +113,9 @@ inline fn Ranges.slot(self, value: u8) -> u8 {
   value.saturating_sub(@last_of_second) -% if is_past_first { 255 } else { 0 }
 }
 
-// `Speller`'s requirement leads here, so this can't just call `slot`.
+// This says what `slot` returns, and mustn't just call it. The `proved require` of `Speller.spell`
+// depends on this, through `letters`. When another program is proved, such a requirement is of no
+// use if it calls ordinary code, and then that program can't say `must not panic`.
 spec fn Ranges.slot_of(self, value: u8) -> u8 {
   u8(max(value - @last_of_second, 0))
     +% if i8.wrap(value) > i8.wrap(@last_of_first) { 1 } else { 0 }

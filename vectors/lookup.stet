@@ -13,6 +13,17 @@ pub inline fn load_cells<lanes>(bytes: [u8], start_of: fn(Int) -> Int) -> [u8; l
   row
 }
 
+// Returns where to load four cells that are `stride` apart, from `at` in an input of `size`. One
+// that would reach past the end is moved back to end with it.
+//
+// A loop here would cost each short encoding some instructions. Each `last_step` takes this array,
+// and not a closure as `load_cells` does, because its `proved require` has to name the starts. If
+// that called a closure, a program that says `must not panic` couldn't use the package.
+pub inline fn cell_starts(at: Size, stride: Size, size: Size) -> [Int; 4] {
+  last = size - 16
+  [min(at, last), min(at + stride, last), min(at + 2 * stride, last), min(at + 3 * stride, last)]
+}
+
 pub inline fn store_cells<lanes>(row: [u8; lanes], edit bytes: [u8], start_of: fn(Int) -> Int) {
   for cell in 0..lanes / 16 {
     start = start_of(cell)

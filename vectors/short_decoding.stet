@@ -190,8 +190,7 @@ inline fn run_steps<T: Translator<lanes>, lanes>(
     at += 64
   }
 
-  var starts = [0; 4]
-  for cell in 0..4 { starts[cell] = min(at + 16 * cell, text.size - 16) }
+  starts = cell_starts(at, 16, text.size)
   run = last_step<T, lanes>(translator, bits, text, u8(text.size - at), edit rows, starts)
   put_step<lanes>(rows, bits, edit out)
   is_sound = strays<T, lanes>(translator, marks) == 0 and at + run == data_size

@@ -20,7 +20,7 @@ data Shape {
   // The same for `full_step`, counted from the start of the cell's load.
   in_full_step: [u8; 64],
   // The byte in which each lane's character begins.
-  starts: [i8; 64],
+  first_bytes: [i8; 64],
   first_factors: [u16; 32],
   second_factors: [u16; 32],
 }
@@ -32,7 +32,7 @@ fn shape_for(bits: Bits) -> Shape {
     in_cell: [0; 64],
     in_step: [0; 64],
     in_full_step: [0; 64],
-    starts: [0; 64],
+    first_bytes: [0; 64],
     first_factors: [0; 32],
     second_factors: [0; 32],
   }
@@ -41,7 +41,7 @@ fn shape_for(bits: Bits) -> Shape {
     shape.in_cell[k] = u8(0x70 + source_of(k % 16, bits))
     shape.in_step[k] = u8(0x80 + source_of(k, bits))
     shape.in_full_step[k] = u8(source_of(k % 16, bits) + if k < 48 { 0 } else { 16 - 2 * bits })
-    shape.starts[k] = i8(k * bits / 8)
+    shape.first_bytes[k] = i8(k * bits / 8)
   }
 
   for k in 0..32 {
@@ -175,13 +175,7 @@ inline fn Plan.each_row<lanes>(self, bytes: [u8], filler: Ascii, put: fn(Int, [A
     count += 64
   }
 
-  (limit, cell) = (bytes.size - 16, 2 * @bits)
-  starts = [
-    min(at, limit),
-    min(at + cell, limit),
-    min(at + 2 * cell, limit),
-    min(at + 3 * cell, limit),
-  ]
+  starts = cell_starts(at, 2 * @bits, bytes.size)
   last = @last_step<lanes>(bytes, i8(bytes.size - at), filler, starts)
   proof characters_move(self, bytes, filler, at, bytes.size, count)
   for row in 0..64 / lanes { put(count + row * lanes, last[row]) }
@@ -299,12 +293,12 @@ inline fn Plan.last_row<lanes>(
   proof pairs_have_values(pairs, tail, @bits, row * lanes)
   characters = @spell_pairs(pairs)
   for k in 0..lanes {
-    filled[k] = if shape.starts[row * lanes + k] < lefts[k] { characters[k] } else { filler }
+    filled[k] = if shape.first_bytes[row * lanes + k] < lefts[k] { characters[k] } else { filler }
   }
 
   prove every k in 0..lanes { filled[k] == @character_at(tail, filler, row * lanes + k) } by {
     shape_holds(@bits)
-    prove (shape.starts[row * lanes + k] < left) == ((row * lanes + k) * @bits < 8 * left)
+    prove (shape.first_bytes[row * lanes + k] < left) == ((row * lanes + k) * @bits < 8 * left)
   }
 
   filled

@@ -56,7 +56,7 @@ proof fn shape_holds(bits: Bits) {
       == k % 16 / 2 * bits / 4 + 1 - k % 2 + if k < 48 { 0 } else { 16 - 2 * bits }
   }
 
-  claim every k in 0..64 { shape.starts[k] == k * bits / 8 }
+  claim every k in 0..64 { shape.first_bytes[k] == k * bits / 8 }
   claim every k in 0..32 { shape.first_factors[k] == 1 << (bits + 2 * bits * k % 8) }
 
   claim every k in 0..32 {
