@@ -88,11 +88,7 @@ pub inline fn Decoder.new(format: Format) -> Decoder {
   skipper = format.skipper else return Decoder { reader: Reader { format } }
 
   // Without its newlines, a text has no lines.
-  line_length = if skipper.skips(format.newline.characters()[0]) {
-    none
-  } else {
-    format.line_length
-  }
+  line_length = if skipper.skips(format.newline.first()) { none } else { format.line_length }
 
   Decoder {
     reader: Reader { format: Format { ..format, line_length } },
@@ -123,7 +119,7 @@ pub inline fn Decoder.push(edit self, text: [u8], edit out: List<u8>) fails Faul
   if @fault is some(fault) { fail fault }
 
   // The part that fits is read first, in case it has a fault.
-  piece = text.first_items(max_text_size - @reader.position)
+  piece = text[..min(text.size, max_text_size - @reader.position)]
   proof {
     cleaned_joins(@rules(), @cleaning(), old @input, piece)
     cleaned_joins(@rules(), @cleaning(), old @input + piece, text[piece.size..])

@@ -227,7 +227,7 @@ fn Format.end_line(self, edit column: Column, edit out: List<u8>) {
   proved require column == 0 or @line_length is not none
   claim column == 0 and out == old out + @rules().ending(old column)
 
-  if column > 0 and not @newline.is_separator() { out.extend(@newline.characters()) }
+  if column > 0 and not @newline.is_separator() { @newline.write(edit out) }
   column = 0
 }
 

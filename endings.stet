@@ -42,6 +42,7 @@ spec fn is_entry(
 fn Endings.new(bits: Bits, padding: Padding) -> Endings {
   claim result.suit(bits, padding)
 
+  padded_to = PaddedTo(group_characters(bits))
   var spare_bits = [no_ending; 64]
   for data_size in 0..8 {
     invariant every at in 0..64 {
@@ -52,7 +53,7 @@ fn Endings.new(bits: Bits, padding: Padding) -> Endings {
     if leftover_bits >= bits { continue }
 
     mask = (u8(1) << leftover_bits) - 1
-    padded_size = data_size.round_up(group_characters(bits))
+    padded_size = sizes.padded_size(data_size, padded_to)
     if padding is not :omitted {
       spare_bits[padded_size % 8 * 8 + padded_size - data_size] = mask
     }

@@ -48,7 +48,7 @@ pub fn Format.with_leniency(
     fail :half_of_line_break(if skips_cr { '\r' } else { '\n' })
   }
 
-  separator = @newline.characters()[0]
+  separator = @newline.first()
   if @newline.is_separator() and assigned[separator] is some(:member(_)) {
     fail :two_meanings(Char(separator))
   }

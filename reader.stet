@@ -193,7 +193,7 @@ fn Reader.read_character(edit self, character: u8, edit out: List<u8>) fails Fau
     @read_value(value, edit out)
   } else if @format.padding.character() == character {
     @read_padding()
-  } else if @format.line_length is not none and character == @format.newline.characters()[0] {
+  } else if @format.line_length is not none and character == @format.newline.first() {
     if character == '\r' { @pending_break = :half(@position) } else { @end_line(@position) }
   } else {
     fail Fault { kind: :stray_character, position: @position }

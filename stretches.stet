@@ -120,7 +120,7 @@ fn Format.read_usual_lines(
     at += count
     column += count
     prove passes_over(@rules(), _seen, own[..at], out[(old out).size..], column)
-    if column < layout.length or not text[at..].starts_with(@newline.characters()) { return at }
+    if column < layout.length or not @newline.is_at(text, at) { return at }
     proof passes_over_newline(@rules(), _seen, own, at, out[(old out).size..], column)
     at += layout.newline.size
     column = 0

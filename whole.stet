@@ -127,7 +127,8 @@ inline fn Format.read_front(self, text: [u8], edit out: List<u8>) -> (Size, Size
 
   if not @decoding.reads_lines(layout) { return (0, 0) }
 
-  content = text.strip_suffix(@newline.characters()) else text
+  break_start = text.size - @newline.size
+  content = if @newline.is_at(text, break_start) { text[..break_start] } else { text }
   used = @read_full_lines(layout, content, proof_only(Reading {}), edit out)
 
   // A last break has no stand-ins.

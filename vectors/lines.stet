@@ -16,30 +16,41 @@ pub type Length = Int where it >= 1
 // The number of characters on a line so far. A stream's line can be longer than any list.
 pub type Column = Int where it >= 0
 
-// LF, CR LF or a separator. It isn't a variant, since the loops would then match it on every line.
-pub type Newline { bytes: [u8; 2], pub readonly size: Int } where 1 <= size <= 2
+// LF, CR LF or a separator. `word` holds its characters, the first in the low byte. The loops over
+// lines are slower if this is a variant or holds an array.
+pub type Newline { word: u16, pub readonly size: Int } where 1 <= size <= 2
 
 pub fn Newline.new(characters: [u8]) -> Newline {
   require 1 <= characters.size <= 2
   claim result.text() == characters
 
-  Newline { bytes: u16(characters.load_le64_padded()).le_bytes(), size: characters.size }
+  Newline { word: u16(characters.load_le64_padded()), size: characters.size }
 }
 
 pub spec fn Newline.text(self) -> [u8] {
-  if @size == 1 { [@bytes[0]] } else { [@bytes[0], @bytes[1]] }
+  if @size == 1 { [u8.wrap(@word)] } else { [u8.wrap(@word), u8.wrap(@word >> 8)] }
 }
 
-pub inline fn Newline.characters(self) -> [u8] {
-  claim result == @text()
+pub inline fn Newline.first(self) -> u8 { u8.wrap(@word) }
 
-  @bytes[..@size]
+pub inline fn Newline.is_separator(self) -> Bool { @first() >= ' ' }
+
+inline fn Newline.second(self) -> u8 { u8(@word >> 8) }
+
+pub inline fn Newline.is_at(self, text: [u8], at: Int) -> Bool {
+  claim result == appears_at(text, @text(), at)
+
+  0 <= at <= text.size - @size
+    and text[at] == @first()
+    and (@size == 1 or text[at + 1] == @second())
 }
 
-pub inline fn Newline.is_separator(self) -> Bool { @bytes[0] >= ' ' }
+pub inline fn Newline.write(self, edit out: List<u8>) {
+  claim out == old out + @text()
 
-// Its characters as one number, with the first in the low byte.
-inline fn Newline.word(self) -> u16 { @bytes.load_le16(0) }
+  out.push(@first())
+  if @size == 2 { out.push(@second()) }
+}
 
 pub data Layout { length: Length, newline: Newline }
 
@@ -51,7 +62,7 @@ pub spec fn Layout.lines(self, characters: [u8], column: Int) -> [u8] {
 
 // PEM's lines and MIME's, for which base64 has code of its own.
 pub fn Layout.is_usual(self) -> Bool {
-  (@length == 64 or @length == 76) and @newline.word() == usual_break(@newline.size)
+  (@length == 64 or @length == 76) and @newline.word == usual_break(@newline.size)
 }
 
 // Returns LF or CR LF as one number, with the first character in the low byte.
@@ -83,11 +94,8 @@ pub simd fn Layout.wrap(self, edit characters: List<u8>, edit column: Column, ed
   end = start + size + newlines * @newline.size
   out.grow_to(end + overshoot, 0)
   proof wrapped_size(front, column, @length, @newline.text())
-  (from, to) = @write_full_lines(
-    characters[..front_size + overshoot],
-    @length - column,
-    edit out[start..end - (size - front_size) + overshoot],
-  )
+  (from, to) =
+    @write_full_lines(characters[..front_size + overshoot], @length - column, edit out[start..])
   copy_line(characters, from, edit out, start + to, size - from)
   column = front_column + (size - front_size)
   out.truncate(end)
@@ -109,7 +117,7 @@ inline fn Layout.write_full_lines(
   spec whole = @lines(source[..source.size - overshoot], @length - first_room)
 
   proved require first_room <= @length, source.size >= overshoot
-  proved require target.size == whole.size + overshoot
+  proved require target.size >= whole.size + overshoot
   claim result.0 <= source.size - overshoot and result.1 <= target.size
   claim whole == target[..result.1] + source[result.0..source.size - overshoot]
 
@@ -119,7 +127,7 @@ inline fn Layout.write_full_lines(
     invariant whole == target[..to] + @lines(source[from..source.size - overshoot], @length - room)
 
     copy_line(source, from, edit target, to, room)
-    target.store_le16(to + room, @newline.word())
+    target.store_le16(to + room, @newline.word)
     from += room
     to += room + @newline.size
     room = @length
@@ -144,7 +152,6 @@ pub simd fn Layout.unwrap(
 
   spec whole = @unwrapped(text, column)
   characters.grow_to(min(limit, text.size) + overshoot, 0)
-  newline = @newline.word()
   mask: u16 = if @newline.size == 1 { 0xff } else { 0xffff }
   var from: Size = 0, to: Size = 0, room: Int = @length - column
   while room <= limit - to and room <= text.size - from - overshoot {
@@ -154,7 +161,7 @@ pub simd fn Layout.unwrap(
     proof unfold @unwrapped(text[from..], @length - room)
     copy_line(text, from, edit characters, to, room)
     to += room
-    if (text.load_le16(from + room) & mask) != newline { return characters.truncate(to) }
+    if (text.load_le16(from + room) & mask) != @newline.word { return characters.truncate(to) }
     from += room + @newline.size
     room = @length
   }
@@ -169,7 +176,8 @@ pub simd fn Layout.unwrap(
     size = min(room, min(limit - to, text.size - from))
     characters[to..to + size].copy_from(text[from..from + size])
     to += size
-    has_newline = size == room and text.le16(from + size) is some(next) and (next & mask) == newline
+    has_newline =
+      size == room and text.le16(from + size) is some(next) and (next & mask) == @newline.word
     if not has_newline { return characters.truncate(to) }
     from += size + @newline.size
     room = @length

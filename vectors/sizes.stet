@@ -4,11 +4,11 @@ import ../model/groups { Bits }
 
 // A group is the fewest characters that stand for a whole number of bytes. It's 2 characters for 1
 // byte in an alphabet of 16, 8 for 5 in one of 32, and 4 for 3 in one of 64.
-pub inline fn group_characters(bits: Bits) -> Int {
-  if bits == 4 { 2 } else if bits == 5 { 8 } else { 4 }
+pub inline fn group_bytes(bits: Bits) -> Int {
+  if bits == 4 { 1 } else if bits == 5 { 5 } else { 3 }
 }
 
-pub inline fn group_bytes(bits: Bits) -> Int { group_characters(bits) * bits / 8 }
+pub inline fn group_characters(bits: Bits) -> Int { 8 * group_bytes(bits) / bits }
 
 pub const max_group_bytes = 5
 
