@@ -121,9 +121,10 @@ pub inline fn Decoder.push(edit self, text: [u8], edit out: List<u8>) fails Faul
   // The part that fits is read first, in case it has a fault.
   piece = text[..min(text.size, max_text_size - @reader.position)]
   proof {
-    cleaned_joins(@rules(), @cleaning(), old @input, piece)
-    cleaned_joins(@rules(), @cleaning(), old @input + piece, text[piece.size..])
-    positions_are_inside(@rules(), @cleaning().cleaned(old @input + piece))
+    (rules, cleaning) = (@reader.rules(), @reader.format.cleaning())
+    cleaned_joins(rules, cleaning, old @input, piece)
+    cleaned_joins(rules, cleaning, old @input + piece, text[piece.size..])
+    positions_are_inside(rules, cleaning.cleaned(old @input + piece))
   }
 
   {

@@ -151,8 +151,15 @@ fn Format.write_blocks(
     end = min(at + block_characters / 8 * @bits, bytes.size)
     @write_unwrapped(bytes[at..end], edit unwrapped)
     prove unwrapped == @rules().content(bytes[at..end])
+    proof if @rules().has_separator() {
+      holds_separator_back(@rules(), bytes[at..end], column, layout.length)
+    }
+
+    spec before = out
+    spec from = column
     layout.wrap(edit unwrapped, edit column, edit out)
-    proof writes_grow(@rules(), bytes, at, end, old column)
+    prove @rules().emits(bytes[at..end], from, out[before.size..], column)
+    proof writes_grow(@rules(), bytes, at, end, @rules().next_column(old column))
     prove end == bytes.size or 8 * end % @bits == 0
     at = end
   }

@@ -3,16 +3,8 @@
 
 pub module
 
-part encoder
-part decoder
-part endings
-part leniency
-part reader
-part separator
-part sifting
-part stretches
-part whole
-part proofs/decoder
+part encoder, decoder, endings, leniency, reader, separator, sifting, stretches, whole
+part proofs/decoder, proofs/encoder
 
 import ./ascii { is_printable }
 import ./meanings
@@ -29,7 +21,7 @@ import ./model/reading {
   read_is_consistent, read_joins, read_one_more, reading_of, step, step_is_consistent,
 }
 import ./model/skips { Skips, all_are_kept, kept_joins, place_joins }
-import ./model/wrapping { wrapped_ends, wrapped_line }
+import ./model/wrapping { wrapped_line }
 import ./model/writing { Rules, emits_text, text_is_ascii, writes_grow, writes_nothing }
 import ./vectors/decoding
 import ./vectors/encoding
