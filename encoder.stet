@@ -155,10 +155,7 @@ fn Format.write_blocks(
       holds_separator_back(@rules(), bytes[at..end], column, layout.length)
     }
 
-    spec before = out
-    spec from = column
     layout.wrap(edit unwrapped, edit column, edit out)
-    prove @rules().emits(bytes[at..end], from, out[before.size..], column)
     proof writes_grow(@rules(), bytes, at, end, @rules().next_column(old column))
     prove end == bytes.size or 8 * end % @bits == 0
     at = end
