@@ -118,23 +118,12 @@ pub inline fn Decoder.push(edit self, text: [u8], edit out: List<u8>) fails Faul
   @input = proof_only(@input + text)
   if @fault is some(fault) { fail fault }
 
-  // The part that fits is read first, in case it has a fault.
-  piece = text[..min(text.size, max_text_size - @reader.position)]
-  proof {
-    (rules, cleaning) = (@reader.rules(), @reader.format.cleaning())
-    cleaned_joins(rules, cleaning, old @input, piece)
-    cleaned_joins(rules, cleaning, old @input + piece, text[piece.size..])
-    positions_are_inside(rules, cleaning.cleaned(old @input + piece))
-  }
-
   {
-    if edit @sifter is some(sifter) {
-      sifter.read(edit @reader, piece, edit out)
-    } else {
-      @reader.read(piece, edit out)
+    if text.size > max_text_size - @reader.position {
+      read_to_limit(edit @reader, edit @sifter, proof_only(old @input), text, edit out)
     }
 
-    if piece.size < text.size { fail text_too_long }
+    read_piece(edit @reader, edit @sifter, proof_only(old @input), text, edit out)
   } catch fault {
     @fault = fault
     @output = proof_only(@output + out[(old out).size..])
@@ -142,6 +131,67 @@ pub inline fn Decoder.push(edit self, text: [u8], edit out: List<u8>) fails Faul
   }
 
   @output = proof_only(@output + out[(old out).size..])
+}
+
+// Reads the piece that follows `_before`, through the Sifter if there is one.
+inline fn read_piece(
+  edit reader: Reader,
+  edit sifter: Sifter?,
+  _before: ProofOnly<List<u8>>,
+  text: [u8],
+  edit out: List<u8>,
+) fails Fault {
+  spec all = _before + text
+
+  proved require sifter?.skipper == reader.format.skipper
+  proved require reader.has_read(_before) and reader.position + text.size <= max_text_size
+  claim sifter?.skipper == reader.format.skipper and reader.format == old reader.format
+  claim adds_bytes(reader.rules(), old reader.seen, reader.reading_of(all), old out, out)
+  claim if succeeds { reader.has_read(all) }
+  claim if fails fault { reader.would_find(all, fault) }
+
+  proof cleaned_joins(reader.rules(), reader.format.cleaning(), _before, text)
+  proof positions_are_inside(reader.rules(), reader.format.cleaning().cleaned(all))
+  if edit sifter is some(present) {
+    present.read(edit reader, text, edit out)
+  } else {
+    reader.read(text, edit out)
+  }
+}
+
+// Reads the part of `text` that fits, in case that has a fault, and refuses the rest. To do this in
+// `push` itself would slow small pieces.
+fn read_to_limit(
+  edit reader: Reader,
+  edit sifter: Sifter?,
+  _before: ProofOnly<List<u8>>,
+  text: [u8],
+  edit out: List<u8>,
+) -> never fails Fault {
+  spec all = _before + text
+  spec rules = old reader.rules()
+  spec bytes = given(rules, old reader.seen)
+
+  proved require sifter?.skipper == reader.format.skipper
+  proved require reader.has_read(_before) and reader.position + text.size > max_text_size
+  claim sifter?.skipper == reader.format.skipper and reader.format == old reader.format
+  claim (old out).is_prefix_of(out)
+  claim if fails fault {
+    reader.would_find(all, fault)
+        and adds_bytes(rules, old reader.seen, reader.reading_of(all), old out, out)
+      or is_refused_as_too_long(
+        rules,
+        reader.format.cleaning(),
+        all,
+        bytes + out[(old out).size..],
+        fault,
+      )
+  }
+
+  room = max_text_size - reader.position
+  proof cleaned_joins(rules, reader.format.cleaning(), _before + text[..room], text[room..])
+  read_piece(edit reader, edit sifter, proof_only(_before), text[..room], edit out)
+  fail text_too_long
 }
 
 // Checks that the text may end here, and appends the bytes of its last group if that's short.
