@@ -95,6 +95,7 @@ pub type Format {
   filler: Ascii,
   endings: Endings,
   line_length: Length?,
+  // The line break or the separator.
   newline: Newline,
   encoding: encoding.Plan,
   decoding: decoding.Plan,

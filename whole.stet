@@ -106,7 +106,7 @@ inline fn Format.room_to_decode(self, text: [u8]) -> List<u8> {
 
 // Decodes the full lines that `text` begins with, or most of its groups if it has no lines. Returns
 // where that stopped, and where the ending after it stops, which is before any last break. The
-// ending is empty if what's left is too much for `read_ending`.
+// ending is empty if what's left needs a Reader, as unusual lines always do.
 inline fn Format.read_front(self, text: [u8], edit out: List<u8>) -> (Size, Size) {
   spec own = respelled(@letters(), text)
 

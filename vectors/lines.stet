@@ -102,7 +102,8 @@ pub simd fn Layout.wrap(self, edit characters: List<u8>, edit column: Column, ed
   characters.clear()
 }
 
-// Says how many of `size` characters are followed by a newline if they fill a line.
+// The front is the characters that get a newline after them if they fill a line. With a separator,
+// that leaves out the last.
 inline fn Layout.front_size(self, size: Size) -> Int {
   if @newline.is_separator() { size - 1 } else { size }
 }
